@@ -1,0 +1,8 @@
+// The rules measure in whole numbers, so that no thread is ever lost to rounding.
+
+// The distance from one row or column of pins to the next.
+pub const pitch = 100
+pub const millimeter = 50
+
+// A place on the pillow. y runs down from the first row of pins.
+pub data Spot { x: Int, y: Int }
