@@ -46,20 +46,21 @@ pub fn Edge.ready_pin(self, column: Column) -> Pin? {
 // Sends a pin's two pairs on to their next pins.
 pub fn Edge.pass(edit self, pin: Pin) {
   proved require @is_ready(pin)
-  claim not (old self).is_worked(pin)
   claim every other: Pin {
     @is_worked(other) == (other == pin or (old self).is_worked(other))
   }
 
-  // No pin is left behind: every higher one that needs either of these pairs was worked first.
-  claim every higher: Pin {
-    if higher.row < pin.row and (higher.column - pin.column).abs() <= 1 {
-      (old self).is_worked(higher)
-    }
-  }
-
   @rows[pin.column] += if pin.column == 0 { 2 } else { 1 }
   @rows[pin.column + 1] += if pin.column == column_count - 1 { 2 } else { 1 }
+}
+
+// No pin is worked twice, or before a higher one that needs either of its pairs.
+pub proof fn never_out_of_turn(edge: Edge, pin: Pin, higher: Pin) {
+  require edge.is_ready(pin)
+  claim not edge.is_worked(pin)
+  claim if higher.row < pin.row and (higher.column - pin.column).abs() <= 1 {
+    edge.is_worked(higher)
+  }
 }
 
 // The work never gets stuck, since a pair that's farthest behind always has its pin ready.
