@@ -1,0 +1,36 @@
+// A stitch as it lies on the pillow.
+import ./measure { Spot }
+import ./stitch { Place, Stitch }
+
+// `gape` holds each pair that far to its own side of the pin, as round the rim of an eyelet.
+pub data Knot { at: Spot, stitch: Stitch, gape: u16 = 0 }
+
+// Threads come in by the upper sides of a diamond round the pin, and leave by the lower sides.
+// These are the places on those sides, in quarters of the stitch's spread.
+const across = [-3, -1, 1, 3]
+const down = [1, 3, 3, 1]
+
+pub fn Knot.entry(self, place: Place) -> Spot { @beside_pin(place, -down[place]) }
+pub fn Knot.exit(self, place: Place) -> Spot { @beside_pin(place, down[place]) }
+
+fn Knot.beside_pin(self, place: Place, quarters_down: Int) -> Spot {
+  outward = if place < 2 { -Int(@gape) } else { Int(@gape) }
+  Spot {
+    x: @at.x + outward + across[place] * @stitch.spread / 4,
+    y: @at.y + quarters_down * @stitch.spread / 4,
+  }
+}
+
+const thread_per_twist = 6
+const thread_round_pin = 8
+
+// How much thread it takes to come from `tip` and go through this stitch.
+pub fn Knot.thread_needed(self, tip: Spot) -> Int {
+  claim result >= thread_round_pin
+
+  (dx, dy) = (@at.x - tip.x, @at.y - tip.y)
+  (dx * dx + dy * dy).isqrt()
+    + @stitch.spread / 2
+    + Int(@stitch.twists) * thread_per_twist
+    + thread_round_pin
+}

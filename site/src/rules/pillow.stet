@@ -1,0 +1,139 @@
+// The pillow, with its thousand bobbins. Whoever makes the lace chooses the stitches and the order
+// of work, and the pillow refuses whatever would break its rules.
+import ./bobbin { Bobbin, Length, Span, ThreadId, Yarn }
+import ./edge { Edge, Pin, pair_count }
+import ./knot { Knot }
+import ./measure { Spot }
+import ./stitch { Place, Route }
+
+pub const slot_count = 2 * pair_count
+pub type SlotIndex = Int where 0 <= it < slot_count
+
+// A place that lost its thread at `since_row`, and is waiting for a bobbin of this yarn.
+pub data Gap { since_row: Size, yarn: Yarn }
+pub type Slot = held(Bobbin) | gap(Gap)
+
+// One thread's part in a stitch. `end` is the place that it left by.
+pub data Strand { span: Span, route: Route, end: Place }
+
+pub type Refusal = pairs_not_arrived | bobbin_too_short
+
+// The slots run from left to right, two to a pair.
+pub type Pillow {
+  pub readonly edge: Edge,
+  pub readonly slots: List<Slot>,
+  next_thread: ThreadId = 0,
+} where slots.size == slot_count
+
+// A pillow with no bobbins on it yet.
+pub fn Pillow.new() -> Pillow {
+  Pillow {
+    edge: Edge(),
+    slots: List.filled(slot_count, Slot.gap(Gap { since_row: 0, yarn: :linen })),
+  }
+}
+
+pub fn Slot.is_too_short_for(self, knot: Knot) -> Bool {
+  self is :held(bobbin) and not bobbin.can_lay(knot.thread_needed(bobbin.tip))
+}
+
+// Works a pin, and returns the strand that was laid by the thread from each of its four places.
+pub fn Pillow.work(edit self, pin: Pin, knot: Knot) -> [Strand?; 4] {
+  spec from = 2 * pin.column
+  spec has_thread_enough = every place in 0..4 {
+    not (old @slots)[from + place].is_too_short_for(knot)
+  }
+
+  claim succeeds == ((old @edge).is_ready(pin) and has_thread_enough)
+  claim if fails { identical(self, old self) } else { @edge.is_worked(pin) }
+
+  // Each bobbin that arrives lays one strand, from its old tip to its new one, and leaves again.
+  claim if succeeds {
+    every place in 0..4 {
+      match (old @slots)[from + place] {
+        :gap(_) => result[place] is none
+        :held(before) => result[place] is some(strand)
+          and @slots[from + strand.end] is :held(after)
+          and after.follows(before, strand.span)
+      }
+    }
+  }
+
+  // No bobbin comes from nowhere, and none at any other pin is touched.
+  claim held_count(@slots, from) == held_count(old @slots, from)
+  claim every index in 0..slot_count {
+    from <= index < from + 4 or identical(@slots[index], (old @slots)[index])
+  }
+
+  first = 2 * pin.column
+  arrived = [@slots[first], @slots[first + 1], @slots[first + 2], @slots[first + 3]]
+  if not @edge.is_ready(pin) { fail Refusal.pairs_not_arrived }
+  if arrived.any(slot => slot.is_too_short_for(knot)) { fail Refusal.bobbin_too_short }
+
+  hand = knot.stitch.work([
+    arrived[0] is :held(_),
+    arrived[1] is :held(_),
+    arrived[2] is :held(_),
+    arrived[3] is :held(_),
+  ])
+  var strands: [Strand?; 4] = [none; 4]
+  for end in 0..4 {
+    route = hand.routes[end]
+    var slot = arrived[route.start]
+    if edit slot is :held(bobbin) {
+      span = bobbin.lay(knot.exit(end), knot.thread_needed(bobbin.tip))
+      strands[route.start] = Strand { span, route, end }
+    }
+
+    @slots[first + end] = slot
+  }
+
+  @edge.pass(pin)
+  strands
+}
+
+spec fn held_count(slots: [Slot], from: Int) -> Int {
+  [slots[from], slots[from + 1], slots[from + 2], slots[from + 3]].count(slot => slot is :held(_))
+}
+
+// Cuts the thread in this slot, if it has one, and returns its bobbin.
+pub fn Pillow.cut(edit self, index: SlotIndex, next_yarn: Yarn) -> Bobbin? {
+  claim match (old @slots)[index] {
+    :gap(_) => result is none
+    :held(before) => result is some(after)
+      and after.cut_off == before.cut_off + before.left
+      and (after.thread, after.wound, after.laid, after.tip)
+        == (before.thread, before.wound, before.laid, before.tip)
+  }
+
+  claim @slots[index] is :gap(_) and @differs_only_at(old self, index)
+
+  :held(held) = @slots[index] else return none
+  var bobbin = held
+  bobbin.cut()
+  @slots[index] = :gap(Gap { since_row: @edge.rows[index / 2], yarn: next_yarn })
+  bobbin
+}
+
+// Hangs a fresh bobbin in this slot, if it's a gap. One that's at work is never pushed out.
+pub fn Pillow.hang(edit self, index: SlotIndex, wound: Length, at: Spot) {
+  claim match (old @slots)[index] {
+    :held(_) => identical(self, old self)
+    :gap(gap) => @slots[index] is :held(fresh)
+      and fresh.yarn == gap.yarn
+      and fresh.left == fresh.wound == wound
+      and fresh.tip == fresh.hung_at == at
+  }
+
+  claim @differs_only_at(old self, index)
+
+  :gap(gap) = @slots[index] else return
+  @slots[index] = :held(Bobbin(@next_thread, gap.yarn, wound, at))
+  @next_thread += 1
+}
+
+spec fn Pillow.differs_only_at(self, before: Pillow, index: Int) -> Bool {
+  identical(@edge, before.edge) and every other in 0..slot_count {
+    other == index or identical(@slots[other], before.slots[other])
+  }
+}
