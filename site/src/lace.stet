@@ -1,0 +1,57 @@
+// The finished lace: a record of every pin, in the order that they were worked.
+import ./rules/bobbin { Bobbin }
+import ./rules/knot { Knot }
+import ./rules/measure { pitch }
+import ./rules/pillow { Strand }
+import ./rules/stitch { Stitch }
+
+// Older lace is wound onto a roller and forgotten. No bobbin lasts this many rows.
+pub const kept_rows = 700
+const pins_per_panel = 500
+
+// A pin that was worked at `beat`. `came_from` has the stitch that each of its pairs made last.
+pub data Worked { knot: Knot, strands: [Strand?; 4], came_from: [Stitch; 2], beat: F64 }
+
+// A run of pins, whose threads all lie between `top` and `bottom`. Only the last panel grows, so
+// the others need sending to the GPU just once.
+pub data Panel { number: Size, top: Int, bottom: Int, pins: List<Worked> = [] }
+
+// `cut_bobbins` are those whose threads have ended, and `top` is where the roller is.
+pub type Lace {
+  pub readonly panels: List<Panel> = [],
+  pub readonly cut_bobbins: List<Bobbin> = [],
+  pub readonly top: Int = 0,
+  pub readonly pin_count: Size = 0,
+  pub readonly thread_laid: Int = 0,
+}
+
+pub fn Lace.new() -> Lace { Lace {} }
+
+pub fn Lace.add(edit self, take pin: Worked) {
+  y = pin.knot.at.y
+  if @pin_count % pins_per_panel == 0 {
+    @panels.push(Panel { number: @pin_count / pins_per_panel, top: y, bottom: y })
+  }
+
+  edit panel = @panels[@panels.size - 1]
+  for laid in pin.strands {
+    strand = laid else continue
+    panel.top = min(panel.top, strand.span.from.y)
+    panel.bottom = max(panel.bottom, strand.span.to.y)
+    @thread_laid += strand.span.length
+  }
+
+  panel.pins.push(pin)
+  @pin_count += 1
+}
+
+pub fn Lace.end_thread(edit self, take bobbin: Bobbin) { @cut_bobbins.push(bobbin) }
+
+// Winds up whatever is more than `kept_rows` above this row.
+pub fn Lace.roll_up(edit self, row: Int) {
+  top = (row - kept_rows) * pitch
+  if top <= @top { return }
+  @top = top
+  @panels.retain(panel => panel.bottom >= top)
+  @cut_bobbins.retain(bobbin => bobbin.tip.y >= top)
+}

@@ -1,0 +1,116 @@
+// The lacemaker decides when each pin is worked, and keeps the pillow supplied with bobbins. Time
+// is counted in beats, and the lace grows by a row for each.
+import math { pi }
+import shading { random }
+import ./lace { Lace, Worked }
+import ./rules/bobbin { Length, Yarn }
+import ./rules/edge { Column, Pin, column_count, pair_count }
+import ./rules/knot { Knot }
+import ./rules/measure { Spot, millimeter, pitch }
+import ./rules/pillow { Pillow, SlotIndex, slot_count }
+import ./rules/stitch { Stitch }
+
+// A snipped thread's neighbors do without it for this many rows.
+pub const rows_to_mend = 16
+
+// A stitch takes less than a beat, so a part of the edge that's been held up can catch up.
+pub const stitch_beats = 0.7
+const short_handed_beats = 1.35
+
+const scallop_columns = 500.0 / 7.0
+pub const scallop_rows = 9.0
+
+// The last stitch that a pair made, and the beat at which it can start another.
+data Progress { stitch: Stitch = :tulle, free_at: F64 = 0.0 }
+
+pub type Lacemaker {
+  pub readonly pillow: Pillow,
+  pub readonly lace: Lace,
+  pub readonly beat: F64 = 0.0,
+  pairs: List<Progress>,
+}
+
+// Hangs a thousand bobbins in a row along the top.
+pub fn Lacemaker.new() -> Lacemaker {
+  var pillow = Pillow()
+  for index in 0..slot_count {
+    at = Spot { x: (2 * index - 3) * pitch / 4, y: -2 * pitch }
+    pillow.hang(index, winding_for(at), at)
+  }
+
+  Lacemaker { pillow, lace: Lace(), pairs: List.filled(pair_count, Progress {}) }
+}
+
+// Bobbins are wound with from 0.9 to 1.4 meters, so that they don't all run out together, and so
+// that each runs out before the start of its thread reaches the roller.
+fn winding_for(at: Spot) -> Length {
+  (900 + (random(at.x + at.y * 977) * 500).to_int_clamped(0, 500)) * millimeter
+}
+
+// Works every pin that falls due in this many beats.
+pub fn Lacemaker.advance(edit self, beats: F64) {
+  @beat += beats
+  loop {
+    pins_before = @lace.pin_count
+    for column in 0..column_count {
+      pin = @pillow.edge.ready_pin(column) else continue
+      start = max(due_beat(pin), max(@pairs[column].free_at, @pairs[column + 1].free_at))
+      if start <= @beat { @work(pin, plain_net(pin), start) }
+    }
+
+    if @lace.pin_count == pins_before { break }
+  }
+
+  @lace.roll_up(@beat.to_int_clamped())
+}
+
+fn plain_net(pin: Pin) -> Knot {
+  Knot { at: Spot { x: pin.column * pitch, y: pin.row * pitch }, stitch: :tulle }
+}
+
+// The edge is worked in scallops, so each row starts in the middle of one and runs out to its
+// sides.
+fn due_beat(pin: Pin) -> F64 {
+  F64(pin.row) + scallop_rows * (1.0 - (pi * F64(pin.column + 1) / scallop_columns).sin().abs())
+}
+
+fn Lacemaker.work(edit self, pin: Pin, knot: Knot, start: F64) {
+  @replace_spent_bobbins(pin.column, knot)
+  strands = @pillow.work(pin, knot) catch refusal {
+    panic("a ready pin was refused: {refusal.name}")
+  }
+
+  came_from = [@pairs[pin.column].stitch, @pairs[pin.column + 1].stitch]
+  is_short_handed = strands.any(strand => strand is none)
+  @lace.add(Worked { knot, strands, came_from, beat: start })
+  if is_short_handed { @fill_old_gaps(pin, knot) }
+
+  free_at = start + (if is_short_handed { short_handed_beats } else { stitch_beats })
+  @pairs[pin.column..pin.column + 2].fill(Progress { stitch: knot.stitch, free_at })
+}
+
+// A bobbin that's running out is seen in good time, so the next one starts just where it ends.
+fn Lacemaker.replace_spent_bobbins(edit self, column: Column, knot: Knot) {
+  for index in 2 * column..2 * column + 4 {
+    if not @pillow.slots[index].is_too_short_for(knot) { continue }
+    spent = @pillow.cut(index, :linen) else continue
+    @pillow.hang(index, winding_for(spent.tip), spent.tip)
+    @lace.end_thread(spent)
+  }
+}
+
+fn Lacemaker.fill_old_gaps(edit self, pin: Pin, knot: Knot) {
+  for place in 0..4 {
+    index = 2 * pin.column + place
+    if @pillow.slots[index] is :gap(gap) and pin.row >= gap.since_row + rows_to_mend {
+      @pillow.hang(index, winding_for(knot.exit(place)), knot.exit(place))
+    }
+  }
+}
+
+// Cuts the thread in this slot. A bobbin of `next_yarn` will take its place.
+pub fn Lacemaker.snip(edit self, index: SlotIndex, next_yarn: Yarn) {
+  if @pillow.cut(index, next_yarn) is some(bobbin) { @lace.end_thread(bobbin) }
+}
+
+pub fn Lacemaker.bobbins_at_work(self) -> Int { @pillow.slots.count(slot => slot is :held(_)) }

@@ -1,0 +1,86 @@
+import ./audit { audit }
+import ./lace { kept_rows }
+
+// A gap may wait 9 beats for its scallop to start. Then those 9 rows and its own 17 may all be
+// worked short-handed, at 1.35 beats each.
+const longest_mend = 45
+
+fn run(edit maker: Lacemaker, beats: Int) {
+  for _ in 0..beats { maker.advance(1.0) }
+}
+
+fn after(beats: Int) -> Lacemaker {
+  var maker = Lacemaker()
+  run(edit maker, beats)
+  maker
+}
+
+test "the lace grows by a row a beat, along a scalloped edge" {
+  maker = after(30)
+  expect maker.pillow.edge.rows.max() == 30 and maker.pillow.edge.rows.min() == 22
+  expect maker.bobbins_at_work() == 1000
+  audit(maker)
+}
+
+test "a snip holds up the work near it, until a fresh bobbin is hung in" {
+  var maker = after(20)
+  maker.snip(500, :madder)
+  run(edit maker, 18)
+  (rows, usual) = (maker.pillow.edge.rows, after(38).pillow.edge.rows)
+  expect maker.bobbins_at_work() == 999
+  expect rows[250] < usual[250] - 2 and rows[200] == usual[200]
+
+  run(edit maker, 32)
+  expect maker.bobbins_at_work() == 1000
+  expect maker.pillow.slots.count(slot => slot is :held(bobbin) and bobbin.yarn == :madder) == 1
+  expect maker.pillow.edge.rows == after(70).pillow.edge.rows
+  audit(maker)
+}
+
+test "neighbors move into a wide gap from both sides" {
+  var maker = after(20)
+  for index in 490..510 { maker.snip(index, :woad) }
+  run(edit maker, 15)
+  expect maker.bobbins_at_work() == 980
+  expect maker.pillow.slots[490..500].count(slot => slot is :held(_)) >= 3
+  expect maker.pillow.slots[500..510].count(slot => slot is :held(_)) >= 3
+}
+
+test "the lace starts again after every thread has been cut" {
+  var maker = after(12)
+  for index in 0..slot_count { maker.snip(index, :fern) }
+  expect maker.bobbins_at_work() == 0
+  run(edit maker, longest_mend)
+  expect maker.bobbins_at_work() == 1000
+  audit(maker)
+}
+
+type Pause = Int where 0 <= it <= 12
+data Slash { first: SlotIndex, width: u8, pause: Pause }
+
+test "the rules hold through any snips, and every gap is filled" (slashes: [Slash; 3]) {
+  var maker = Lacemaker()
+  for slash in slashes {
+    run(edit maker, slash.pause)
+    for index in slash.first..min(slash.first + slash.width, slot_count) {
+      maker.snip(index, :saffron)
+    }
+  }
+
+  run(edit maker, longest_mend)
+  expect maker.bobbins_at_work() == 1000
+  audit(maker)
+}
+
+test "spent bobbins are replaced, and old lace is rolled up" {
+  var maker = after(kept_rows)
+  expect maker.lace.cut_bobbins.size >= 1000 and maker.bobbins_at_work() == 1000
+  audit(maker)
+
+  panel_count = maker.lace.panels.size
+  run(edit maker, 100)
+  expect maker.lace.top == 100 * pitch and maker.lace.panels.size < panel_count + 8
+
+  // The whole of each thread that's still at work can be seen.
+  expect maker.pillow.slots.all(slot => slot is :held(bobbin) and bobbin.hung_at.y > maker.lace.top)
+}
