@@ -1,0 +1,58 @@
+import test_tabs { BrowserTab, TestColor, css, open_blank_tab, open_tab, wait }
+
+with test_tabs
+
+// In a window of this size a pitch is 3 pixels. The middle of the lace is at x = 400, and the
+// working edge's lowest points are at y = 303.
+fn open() -> BrowserTab {
+  tab = open_blank_tab()
+  tab.add_gpu()
+  tab.resize(800, 560)
+  tab.set_frame_rate(4)
+  tab.visit("/")
+  tab.set_gpu_drawing(false)
+  wait(500ms)
+  tab
+}
+
+// The GPU is in software, so it only draws the frames that are looked at.
+fn draw(tab: BrowserTab) {
+  tab.set_gpu_drawing(true)
+  wait(500ms)
+  tab.set_gpu_drawing(false)
+}
+
+// The colors at evenly spaced points along a line.
+fn colors(tab: BrowserTab, from: (F64, F64), to: (F64, F64), count: Int = 16) -> List<TestColor> {
+  List.filled_by(count, k => {
+    part = F64(k) / F64(count)
+    tab.color_at(css("canvas"), from.0 + (to.0 - from.0) * part, from.1 + (to.1 - from.1) * part)
+  })
+}
+
+// Linen has plenty of red and the velvet has little, so this says how much thread is near a point.
+fn whiteness(tab: BrowserTab, x: F64, y: F64) -> Int {
+  colors(tab, (x - 8.0, y - 3.0), (x + 8.0, y + 3.0)).sum(color => color.r) / 16
+}
+
+test "there's lace above the working edge, and velvet below it" {
+  set_time_limit(120s)
+  tab = open()
+  draw(tab)
+  expect whiteness(tab, 400.0, 250.0) > 40
+  expect whiteness(tab, 400.0, 500.0) < 30
+  expect tab.browser_messages().is_empty()
+}
+
+test "the lace is still there after the GPU has been lost" {
+  set_time_limit(120s)
+  tab = open()
+  tab.lose_gpu()
+  wait(8s)
+  draw(tab)
+  expect whiteness(tab, 400.0, 250.0) > 40
+}
+
+test "a browser with no GPU is told so" {
+  expect open_tab("/").is_visible("This page needs WebGPU.")
+}

@@ -1,0 +1,21 @@
+// What every shader knows about the frame that it's drawing.
+import shading { Camera2d, Vec2, saturate }
+
+// `pixel` is the width of one of the picture's pixels, in pitches. The working edge is at `beat`.
+pub data Lens { view: Camera2d, pixel: F32, beat: F32, seconds: F32 }
+
+// Nothing is drawn farther than this from the place where it belongs.
+pub const margin: F32 = 6
+
+pub fn Lens.is_near_view(self, place: Vec2) -> Bool {
+  beyond = (place - @view.top_left - @view.size / 2).abs() - @view.size / 2
+  max(beyond.x, beyond.y) < margin
+}
+
+// How much of a pixel is covered by a shape that it's this deep inside.
+pub fn Lens.coverage(self, depth: F32) -> F32 { saturate(depth / @pixel + 0.5) }
+
+// The same for a pixel that's this far from the middle of a line, which may be thinner than it is.
+pub fn Lens.line_coverage(self, distance: F32, radius: F32) -> F32 {
+  @coverage(radius - distance) - @coverage(-radius - distance)
+}

@@ -1,0 +1,52 @@
+// Puts the picture together: all that lies on the pillow, and then the pillow under it.
+import browser
+import graphics { Fragment, Frame, Texture }
+import shading { Rgb, black, transparent, vec2 }
+import ../world { World }
+import ./colors { as_light, velvet }
+import ./lens { Lens }
+import ./threads { Threads }
+
+// All that's kept on the GPU between frames. It can be made again from the World at any time.
+pub type Scene { threads: Threads }
+
+pub fn Scene.new() -> Scene { Scene { threads: Threads() } }
+
+pub fn Scene.draw(edit self, world: World, canvas: HTMLCanvasElement) {
+  var frame = Frame.new(canvas)
+  view = world.camera.view()
+  lens = Lens {
+    view,
+    pixel: view.size.y / F32(frame.height),
+    beat: F32(world.maker.beat),
+    seconds: F32(world.seconds),
+  }
+
+  @threads.update(world.maker.lace, lens)
+
+  work = frame.render_to_texture(frame.width, frame.height, transparent, (edit pass) => {
+    pass.camera = view
+    @threads.draw(edit pass, lens)
+  })
+
+  frame.render_to_screen(black, (edit pass) => {
+    pass.camera = view
+    pass.fill(pixel => {
+      under = velvet * (1 - 0.6 * shadow(work, pixel, lens))
+      over = work.sample(pixel.uv)
+      as_light((under * (1 - over.a) + over.rgb()) * lamplight(pixel))
+    })
+  })
+}
+
+// The lamp is above and to the left.
+fn shadow(work: Texture, pixel: Fragment, lens: Lens) -> F32 {
+  var sum: F32 = 0
+  for offset in [vec2(0.3, 0.5), vec2(0.5, 0.55), vec2(0.35, 0.75), vec2(0.58, 0.82)] {
+    sum += work.sample(pixel.uv - offset / lens.view.size).a
+  }
+
+  sum / 4
+}
+
+fn lamplight(pixel: Fragment) -> F32 { 1.04 - 0.5 * (pixel.uv - vec2(0.47, 0.42)).length_squared() }
