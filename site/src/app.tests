@@ -44,6 +44,16 @@ test "there's lace above the working edge, and velvet below it" {
   expect tab.browser_messages().is_empty()
 }
 
+test "a rose has dense petals, lighter ones round them, and an eyelet in its heart" {
+  set_time_limit(120s)
+  tab = open()
+  draw(tab)
+  (inner, outer, net) =
+    (whiteness(tab, 400.0, 150.0), whiteness(tab, 455.0, 172.0), whiteness(tab, 490.0, 222.0))
+  expect inner > outer + 40 and outer > net + 20
+  expect colors(tab, (396.0, 96.0), (404.0, 96.0), count: 8).all(color => color.r < 30)
+}
+
 test "the lace is still there after the GPU has been lost" {
   set_time_limit(120s)
   tab = open()

@@ -1,8 +1,10 @@
 // The lacemaker decides when each pin is worked, and keeps the pillow supplied with bobbins. Time
 // is counted in beats, and the lace grows by a row for each.
 import math { pi }
-import shading { random }
+import shading { Vec2, random, vec2 }
 import ./lace { Lace, Worked }
+import ./pattern/mark { Mark }
+import ./pattern/pricking { prick }
 import ./rules/bobbin { Length, Yarn }
 import ./rules/edge { Column, Pin, column_count, pair_count }
 import ./rules/knot { Knot }
@@ -48,24 +50,21 @@ fn winding_for(at: Spot) -> Length {
 }
 
 // Works every pin that falls due in this many beats.
-pub fn Lacemaker.advance(edit self, beats: F64) {
+pub fn Lacemaker.advance(edit self, beats: F64, pattern: fn(Vec2) -> Mark) {
   @beat += beats
   loop {
     pins_before = @lace.pin_count
     for column in 0..column_count {
       pin = @pillow.edge.ready_pin(column) else continue
       start = max(due_beat(pin), max(@pairs[column].free_at, @pairs[column + 1].free_at))
-      if start <= @beat { @work(pin, plain_net(pin), start) }
+      if start > @beat { continue }
+      @work(pin, prick(vec2(F32(pin.column), F32(pin.row)), pattern).knot(), start)
     }
 
     if @lace.pin_count == pins_before { break }
   }
 
   @lace.roll_up(@beat.to_int_clamped())
-}
-
-fn plain_net(pin: Pin) -> Knot {
-  Knot { at: Spot { x: pin.column * pitch, y: pin.row * pitch }, stitch: :tulle }
 }
 
 // The edge is worked in scallops, so each row starts in the middle of one and runs out to its

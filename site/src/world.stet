@@ -1,6 +1,7 @@
 // Everything that moves, and what a visitor can do to it. None of it needs a GPU.
 import ./camera { Camera }
 import ./lacemaker { Lacemaker }
+import ./pattern/friezes
 
 const beats_per_second = 2.5
 
@@ -16,7 +17,7 @@ pub type World {
 // The window's size is in CSS pixels.
 pub fn World.new(width: F64, height: F64) -> World {
   var maker = Lacemaker()
-  for _ in 0..head_start { maker.advance(1.0) }
+  for _ in 0..head_start { maker.advance(1.0, friezes.mark_at) }
   World { camera: Camera(width, height, maker.beat), maker }
 }
 
@@ -25,6 +26,6 @@ pub fn World.resize(edit self, width: F64, height: F64) { @camera.resize(width, 
 pub fn World.step(edit self, seconds: F64) {
   beats = seconds * beats_per_second
   @seconds += seconds
-  @maker.advance(beats)
+  @maker.advance(beats, friezes.mark_at)
   @camera.follow_edge(beats)
 }

@@ -1,5 +1,5 @@
-// What a pattern asks for at one place. Shapes are laid over each other like paper cutouts, and each
-// is given as a depth: how far the place is inside it, which is negative outside.
+// What a pattern asks for at one place. Shapes are laid over each other like paper cutouts, and
+// each is given as a depth: how far the place is inside it, which is negative outside.
 
 // These run from the most open to the densest.
 pub type Ground = open | net | veil | dense
