@@ -2,8 +2,10 @@
 import browser
 import gpu
 import graphics
+import extra/gestures
+import extra/zoomable/buttons
 import ./draw/scene { Scene }
-import ./world { World }
+import ./world { Input, World }
 
 // A hidden tab gets no frames, so the time between two is limited.
 const longest_step = 0.25
@@ -11,6 +13,12 @@ const longest_step = 0.25
 // `gpu_number` changes whenever the GPU is replaced, since all that was on the old one is gone.
 var has_gpu: Bool? = none
 var gpu_number = 0
+
+// The world is too large to be a var, so handlers leave their input here for the next frame.
+var inputs: List<Input> = []
+var pointers = gestures.Pointers()
+var can_zoom_in = true
+var can_zoom_out = true
 
 // A browser may take its GPU away, as after a long sleep, and then have none for a while.
 task find_gpu {
@@ -39,7 +47,9 @@ fn play(canvas: HTMLCanvasElement) {
 
     graphics.resize_to_display(canvas, most_pixels: 6_000_000)
     world.resize(width_of(canvas), height_of(canvas))
+    for input in replace(edit @inputs, []) { world.handle(input) }
     world.step(seconds)
+    (@can_zoom_in, @can_zoom_out) = (world.camera.can_zoom_in(), world.camera.can_zoom_out())
 
     // allow(lost-edit): The next frame draws with what this one has sent to the GPU.
     scene.draw(world, canvas)
@@ -49,13 +59,30 @@ fn play(canvas: HTMLCanvasElement) {
 fn width_of(canvas: HTMLCanvasElement) -> F64 { F64(max(canvas.client_width, 1)) }
 fn height_of(canvas: HTMLCanvasElement) -> F64 { F64(max(canvas.client_height, 1)) }
 
+fn press_key(event: KeyEvent) {
+  (width, height) = Window.size()
+  if gestures.key(event, F64(width), F64(height)) is some(motion) { @inputs.push(:move(motion)) }
+}
+
 view Page() {
-  <main>
+  <main class="dark">
     <canvas
       role="img"
       aria-label="A wide curtain of bobbin lace, which is working itself downward."
       on.mount={await play(element)}
+      tabindex="0"
+      on.keydown={press_key(event)}
+      on.pointerdown={@pointers.press(event)}
+      on.pointermove={if @pointers.move(event) is some(motion) { @inputs.push(:move(motion)) }}
+      on.pointerup={@pointers.lift(event)}
+      on.pointercancel={@pointers.cancel(event)}
+      on.wheel.prevent={@inputs.push(:move(gestures.wheel(event, always_zooms: true)))}
     ></canvas>
+    <buttons.Buttons
+      can_zoom_in={@can_zoom_in}
+      can_zoom_out={@can_zoom_out}
+      on.zoom={@inputs.push(:zoom(value))}
+    />
     if @has_gpu == false { <p>"This page needs WebGPU."</p> }
   </main>
 }

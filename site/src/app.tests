@@ -54,6 +54,15 @@ test "a rose has dense petals, lighter ones round them, and an eyelet in its hea
   expect colors(tab, (396.0, 96.0), (404.0, 96.0), count: 8).all(color => color.r < 30)
 }
 
+test "showing all brings both hems into the window" {
+  set_time_limit(120s)
+  tab = open()
+  tab.click("Show all")
+  draw(tab)
+  expect whiteness(tab, 12.0, 230.0) < 30 and whiteness(tab, 788.0, 230.0) < 30
+  expect whiteness(tab, 45.0, 230.0) > 60 and whiteness(tab, 755.0, 230.0) > 60
+}
+
 test "the lace is still there after the GPU has been lost" {
   set_time_limit(120s)
   tab = open()

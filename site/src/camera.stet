@@ -1,8 +1,14 @@
 // Which part of the lace is in the window. Places are in pitches, and the window is in CSS pixels.
 import shading { Camera2d, Vec2, vec2 }
+import extra/gestures { Motion }
 import ./rules/edge { column_count }
 
 const middle = F64(column_count - 1) / 2.0
+const widest_view = F64(column_count + 40)
+const closest_scale = 40.0
+
+// The edge's scallops and notches reach about this far above its lowest points.
+const edge_depth = 20.0
 
 // (`x`, `y`) is the place at the middle of the window, and `scale` is the pixels in a pitch.
 pub type Camera { x: F64 = middle, y: F64, pub readonly scale: F64, width: F64, height: F64 }
@@ -15,7 +21,35 @@ pub fn Camera.new(width: F64, height: F64, edge_y: F64) -> Camera {
 
 pub fn Camera.resize(edit self, width: F64, height: F64) { (@width, @height) = (width, height) }
 
-pub fn Camera.follow_edge(edit self, moved: F64) { @y += moved }
+// Keeps up with the working edge, unless the visitor has left it to look at older lace.
+pub fn Camera.follow_edge(edit self, edge_y: F64, moved: F64) {
+  if edge_y < @y + @height / @scale / 2.0 + edge_depth { @y += moved }
+}
+
+// Pans and zooms, so that what was under the gesture stays under it.
+pub fn Camera.follow(edit self, motion: Motion) {
+  (right, down) = (motion.x - @width / 2.0, motion.y - @height / 2.0)
+  scale = (@scale * motion.scale).clamp(@farthest_scale(), closest_scale)
+  @x += (right - motion.dx) / @scale - right / scale
+  @y += (down - motion.dy) / @scale - down / scale
+  @scale = scale
+}
+
+pub fn Camera.zoom(edit self, factor: F64) {
+  @follow(Motion { x: @width / 2.0, y: @height / 2.0, scale: factor })
+}
+
+pub fn Camera.can_zoom_in(self) -> Bool { @scale < closest_scale }
+pub fn Camera.can_zoom_out(self) -> Bool { @scale > @farthest_scale() }
+
+fn Camera.farthest_scale(self) -> F64 { min(@width / widest_view, 3.0) }
+
+// Stops the lace from being dragged out of sight.
+pub fn Camera.keep_between(edit self, top: F64, bottom: F64) {
+  slack = max(widest_view - @width / @scale, 0.0) / 2.0
+  @x = @x.clamp(middle - slack, middle + slack)
+  @y = min(max(@y, top + 0.35 * @height / @scale), bottom)
+}
 
 pub fn Camera.view(self) -> Camera2d {
   Camera2d {
