@@ -8,13 +8,15 @@ import ./rules/measure { Spot, pitch }
 import ./rules/pillow { Strand }
 import ./rules/stitch { Place }
 
-// A sway goes from the middle of a pair to this thread, as it would lie with no twists. The bend is
-// a cubic Bezier curve with two handles. A lift is 1 if the thread's first crossing is over, and -1
+// A sway goes from the middle of a pair to this thread, as it would lie with no twists. `ease`
+// starts the leg off the way that the last strand ended, so that there's no kink. The bend is a
+// cubic Bezier curve with two handles. A lift is 1 if the thread's first crossing is over, and -1
 // if it's under. From there on it goes over and under by turns, as in all bobbin lace.
 pub data Curve {
   from: Vec2,
   entry: Vec2,
   to: Vec2,
+  ease: Vec2,
   from_sway: Vec2,
   entry_sway: Vec2,
   entry_handle: Vec2,
@@ -43,11 +45,13 @@ pub fn Curve.of(pin: Worked, strand: Strand) -> Curve {
   // A thread that crosses others and comes back to its own side has to reach round them.
   hooks_back = route.crossings > 0 and route.entry / 2 == strand.end / 2
   reach = (to - entry).length() * (if hooks_back { F32(0.6) } else { 0.35 })
-  heading = (entry - entry_sway) - (from - from_sway) + inward(route.entry) * 0.5
+  leg = if route.twists == 0 { entry - from } else { (entry - entry_sway) - (from - from_sway) }
+  heading = leg + inward(route.entry) * 0.1
   Curve {
     from,
     entry,
     to,
+    ease: inward(route.start) * min(leg.length(), 1) - leg,
     from_sway,
     entry_sway: if route.twists % 2 == 0 { entry_sway } else { -entry_sway },
     entry_handle: entry + heading.normalize_or_zero() * reach,
@@ -88,7 +92,8 @@ pub fn Curve.girth_at(self, along: F32) -> F32 {
 
 fn Curve.on_leg(self, t: F32) -> Vec3 {
   turn = pi * @twists
-  middle = (@from - @from_sway).mix(@entry - @entry_sway * cos(turn), t)
+  middle =
+    (@from - @from_sway).mix(@entry - @entry_sway * cos(turn), t) + @ease * (t * (1 - t).powi(4))
   Vec3.of(middle + @from_sway.mix(@entry_sway, t) * cos(turn * t), @leg_lift * sin(turn * t))
 }
 

@@ -20,8 +20,8 @@ pub fn Ribbon.of(pin: Worked, strand: Strand) -> Ribbon {
   }
 }
 
-// A point on a ribbon, which is `aside` from its middle.
-pub data Fiber { color: Rgb, along: F32, aside: F32, girth: F32, height: F32 }
+// A point on a ribbon, which is `aside` from its middle and `down` from its start.
+pub data Fiber { color: Rgb, down: F32, aside: F32, girth: F32, height: F32 }
 
 type Segments = Int where 3 <= it <= 24
 
@@ -46,7 +46,7 @@ pub fn Strip.vertex(self, ribbons: [Ribbon], vertex: Size, lens: Lens) -> (Vec4,
 // Corners go down a ribbon two by two, one on each side.
 fn Ribbon.corner(self, corner: u32, segments: Segments, lens: Lens) -> (Vec4, Fiber) {
   // Each end overshoots a little, so that there's no chink where two ribbons meet at an angle.
-  along = F32(corner / 2) / F32(segments) * 1.02 - 0.01
+  along = F32(corner / 2) / F32(segments) * 1.01 - 0.005
   point = @curve.at(along)
   heading = (@curve.at(along + 0.02) - point).xy().normalize_or_zero()
   girth = max(@curve.girth_at(along), @least_girth)
@@ -55,14 +55,14 @@ fn Ribbon.corner(self, corner: u32, segments: Segments, lens: Lens) -> (Vec4, Fi
   clip = lens.view.project(grown + heading.perpendicular() * aside)
   (
     vec4(clip.x, clip.y, 0.5 - 0.25 * point.z, 1),
-    Fiber { color: @color, along, aside, girth, height: point.z },
+    Fiber { color: @color, down: point.y - @curve.from.y, aside, girth, height: point.z },
   )
 }
 
 pub fn Fiber.shade(self, lens: Lens) -> Rgba {
   across = @aside / @girth
   roundness = 0.5 + 0.55 * sqrt(saturate(1 - across * across))
-  plies = 1 + 0.07 * sin(@along * 60 + across * 3) * smoothstep(1.5, 4, @girth / lens.pixel)
+  plies = 1 + 0.05 * sin(@down * 26 + across * 4) * smoothstep(1.5, 4, @girth / lens.pixel)
   detail = smoothstep(0.4, 1.6, @girth / lens.pixel)
   light = mix(0.97, roundness * plies * (0.9 + 0.13 * @height), detail)
 

@@ -12,9 +12,9 @@ pub type Meeting = apart | cross | weave
 // both in hundredths of a pitch. Twisting draws a thread tight and thin, which is what makes some
 // stitches look open and others dense.
 pub table Stitch | twists: u8 | meeting: Meeting | spread: u8 | girth: u8 {
-  cloth          | 0          | :weave           | 86         | 23
-  cord           | 0          | :weave           | 58         | 22
-  half           | 1          | :cross           | 56         | 13
+  cloth          | 0          | :weave           | 86         | 22
+  cord           | 0          | :weave           | 52         | 18
+  half           | 1          | :cross           | 52         | 14
   tulle          | 2          | :cross           | 26         | 7
   torchon        | 1          | :weave           | 24         | 8
   eyelet         | 2          | :apart           | 22         | 8
