@@ -5,7 +5,7 @@ import graphics
 import extra/gestures
 import extra/zoomable/buttons
 import ./draw/scene { Scene }
-import ./world { Input, World }
+import ./world { Input, Point, World }
 
 // A hidden tab gets no frames, so the time between two is limited.
 const longest_step = 0.25
@@ -59,6 +59,11 @@ fn play(canvas: HTMLCanvasElement) {
 fn width_of(canvas: HTMLCanvasElement) -> F64 { F64(max(canvas.client_width, 1)) }
 fn height_of(canvas: HTMLCanvasElement) -> F64 { F64(max(canvas.client_height, 1)) }
 
+fn move(event: PointerEvent) {
+  @inputs.push(:hover(Point { x: event.x, y: event.y }))
+  if @pointers.move(event) is some(motion) { @inputs.push(:move(motion)) }
+}
+
 fn press_key(event: KeyEvent) {
   (width, height) = Window.size()
   if gestures.key(event, F64(width), F64(height)) is some(motion) { @inputs.push(:move(motion)) }
@@ -73,7 +78,8 @@ view Page() {
       tabindex="0"
       on.keydown={press_key(event)}
       on.pointerdown={@pointers.press(event)}
-      on.pointermove={if @pointers.move(event) is some(motion) { @inputs.push(:move(motion)) }}
+      on.pointermove={move(event)}
+      on.pointerleave={@inputs.push(:hover(none))}
       on.pointerup={@pointers.lift(event)}
       on.pointercancel={@pointers.cancel(event)}
       on.wheel.prevent={@inputs.push(:move(gestures.wheel(event, always_zooms: true)))}

@@ -30,6 +30,10 @@ fn colors(tab: BrowserTab, from: (F64, F64), to: (F64, F64), count: Int = 16) ->
   })
 }
 
+fn across(tab: BrowserTab, y: F64) -> List<TestColor> {
+  colors(tab, (360.0, y), (440.0, y), count: 40)
+}
+
 // Linen has plenty of red and the velvet has little, so this says how much thread is near a point.
 fn whiteness(tab: BrowserTab, x: F64, y: F64) -> Int {
   colors(tab, (x - 8.0, y - 3.0), (x + 8.0, y + 3.0)).sum(color => color.r) / 16
@@ -52,6 +56,19 @@ test "a rose has dense petals, lighter ones round them, and an eyelet in its hea
     (whiteness(tab, 400.0, 150.0), whiteness(tab, 455.0, 172.0), whiteness(tab, 490.0, 222.0))
   expect inner > outer + 40 and outer > net + 20
   expect colors(tab, (396.0, 96.0), (404.0, 96.0), count: 8).all(color => color.r < 30)
+}
+
+fn is_golden(color: TestColor) -> Bool { color.r > color.g > color.b and color.r > color.b + 60 }
+
+test "close up, there are pins in the newest rows, then threads, and then wooden bobbins" {
+  set_time_limit(120s)
+  tab = open()
+  for _ in 0..2 { tab.click("Zoom in") }
+  draw(tab)
+  expect not across(tab, 200.0).any(is_golden)
+  expect colors(tab, (398.0, 300.0), (398.0, 348.0), count: 24).any(is_golden)
+  expect across(tab, 400.0).any(color => color.r > 90) and not across(tab, 400.0).any(is_golden)
+  expect across(tab, 555.0).any(is_golden)
 }
 
 test "showing all brings both hems into the window" {

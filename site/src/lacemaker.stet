@@ -22,8 +22,8 @@ const short_handed_beats = 1.35
 const scallop_columns = 500.0 / 7.0
 pub const scallop_rows = 9.0
 
-// The last stitch that a pair made, and the beat at which it can start another.
-data Progress { stitch: Stitch = :tulle, free_at: F64 = 0.0 }
+// The last stitch that a pair made, when it began that, and when it can begin another.
+data Progress { stitch: Stitch = :tulle, began: F64 = 0.0, free_at: F64 = 0.0 }
 
 pub type Lacemaker {
   pub readonly pillow: Pillow,
@@ -85,7 +85,7 @@ fn Lacemaker.work(edit self, pin: Pin, knot: Knot, start: F64) {
   if is_short_handed { @fill_old_gaps(pin, knot) }
 
   free_at = start + (if is_short_handed { short_handed_beats } else { stitch_beats })
-  @pairs[pin.column..pin.column + 2].fill(Progress { stitch: knot.stitch, free_at })
+  @pairs[pin.column..pin.column + 2].fill(Progress { stitch: knot.stitch, began: start, free_at })
 }
 
 // A bobbin that's running out is seen in good time, so the next one starts just where it ends.
@@ -113,3 +113,5 @@ pub fn Lacemaker.snip(edit self, index: SlotIndex, next_yarn: Yarn) {
 }
 
 pub fn Lacemaker.bobbins_at_work(self) -> Int { @pillow.slots.count(slot => slot is :held(_)) }
+
+pub fn Lacemaker.stitch_began(self, pair: Int) -> F64 { @pairs[pair].began }

@@ -3,8 +3,10 @@ import browser
 import graphics { Fragment, Frame, Texture }
 import shading { Rgb, black, transparent, vec2 }
 import ../world { World }
+import ./bobbins
 import ./colors { as_light, velvet }
 import ./lens { Lens }
+import ./pins
 import ./threads { Threads }
 
 // All that's kept on the GPU between frames. It can be made again from the World at any time.
@@ -26,7 +28,9 @@ pub fn Scene.draw(edit self, world: World, canvas: HTMLCanvasElement) {
 
   work = frame.render_to_texture(frame.width, frame.height, transparent, (edit pass) => {
     pass.camera = view
+    bobbins.draw(edit pass, world.fringe, lens)
     @threads.draw(edit pass, lens)
+    pins.draw(edit pass, world.maker.lace, lens)
   })
 
   frame.render_to_screen(black, (edit pass) => {

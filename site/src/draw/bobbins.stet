@@ -1,0 +1,85 @@
+// Draws the fringe: each bobbin, and the thread that it hangs by.
+import gpu
+import graphics { RenderPass }
+import shading {
+  Quad, Rgb, Rgba, Vec2, abs, black, exp, mix, random, rgb, saturate, sin, smoothstep, sqrt, vec2,
+  white,
+}
+import ../fringe { Fringe, Hanging, bobbin_length }
+import ./colors { yarn_color }
+import ./lens { Lens }
+
+const walnut = rgb(0.42, 0.24, 0.14)
+const boxwood = rgb(0.86, 0.62, 0.34)
+
+data Sprite { top: Vec2, head: Vec2, yarn: Rgb, wood: Rgb, girth: F32, fullness: F32, opacity: F32 }
+
+fn Sprite.of(thread: Int, hanging: Hanging) -> Sprite {
+  Sprite {
+    top: hanging.top,
+    head: hanging.head,
+    yarn: yarn_color(hanging.yarn),
+    wood: walnut.mix(boxwood, random(thread)),
+    girth: if hanging.yarn == :linen { 0.06 } else { 0.13 },
+    fullness: hanging.fullness,
+    opacity: hanging.opacity,
+  }
+}
+
+pub fn draw(edit pass: RenderPass, fringe: Fringe, lens: Lens) {
+  sprites = gpu.Buffer.of(fringe.hanging.map((thread, hanging) => Sprite.of(thread, hanging)))
+  pass.draw_quads(
+    sprites,
+    :alpha,
+    sprite => Quad.stroke(sprite.top, sprite.head, sprite.girth + lens.pixel),
+    (pixel, sprite) => sprite.thread_color(sprite.from_head(pixel.position_2d()), lens),
+  )
+  pass.draw_quads(
+    sprites,
+    :premultiplied,
+    sprite => Quad.stroke(sprite.head, sprite.head + sprite.down() * bobbin_length, 1.3),
+    (pixel, sprite) => sprite.bobbin_color(sprite.from_head(pixel.position_2d()), lens),
+  )
+}
+
+fn Sprite.down(self) -> Vec2 { (@head - @top).normalize_or_zero() }
+
+// A place's distance to the right of the bobbin's axis, and along that from its head.
+fn Sprite.from_head(self, place: Vec2) -> Vec2 {
+  vec2((place - @head).cross(@down()), (place - @head).dot(@down()))
+}
+
+// Threads dim as they leave the lace, or a thousand of them would hide the pattern behind.
+fn Sprite.thread_color(self, place: Vec2, lens: Lens) -> Rgba {
+  from_lace = (@head - @top).length() + place.y
+  strength = mix(0.9, 0.4, smoothstep(0, 12, from_lace)) * @opacity
+  (@yarn * 0.85).with_alpha(lens.line_coverage(abs(place.x), @girth) * strength)
+}
+
+fn Sprite.bobbin_color(self, place: Vec2, lens: Lens) -> Rgba {
+  winding = (0.2 + 0.26 * @fullness) * sqrt(smoothstep(1.15, 0.8, abs(place.y - 1.75)))
+  radius = max(turned_radius(place.y), winding)
+  across = place.x / max(radius, 0.01)
+  turns = 1 + 0.08 * sin(place.y * 42 + across * 1.5) * smoothstep(0.1, 0.04, lens.pixel)
+  polish = white * (0.35 * exp(-12 * (across + 0.4).powi(2)))
+  surface = if winding >= radius { @yarn * turns } else { @wood + polish }
+  lit = surface * (0.45 + 0.5 * sqrt(saturate(1 - across * across)) - 0.15 * across.clamp(-1, 1))
+
+  shadow = 0.45 * smoothstep(0.4, -0.3, abs(place.x - 0.4) - turned_radius(place.y - 0.6))
+  covered = lens.line_coverage(abs(place.x), radius)
+  black.with_alpha(shadow).mix(lit.opaque(), covered) * @opacity
+}
+
+// The outline that the lathe left: a head, a long neck for the thread, a collar, and a handle that
+// swells to a bulb. It's negative past either end.
+fn turned_radius(y: F32) -> F32 {
+  if y < 0 or y > bobbin_length { return min(y, bobbin_length - y) }
+  shank = if y < 6.2 { 0.15 + 0.35 * smoothstep(3, 6.2, y) } else { 0 }
+  (head, collar, bulb) =
+    (bead(y - 0.32, 0.32, 0.34), bead(y - 3.05, 0.2, 0.4), bead(y - 6.2, 0.8, 0.5))
+  max(max(head, collar), max(shank, bulb))
+}
+
+fn bead(y: F32, half_length: F32, radius: F32) -> F32 {
+  radius * sqrt(saturate(1 - (y / half_length).powi(2)))
+}

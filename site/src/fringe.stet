@@ -1,0 +1,105 @@
+// The fringe of bobbins that hangs from the working edge. It follows the pillow, just for show.
+import shading { Vec2, smoothstep, vec2 }
+import ./curve { growth, in_pitches }
+import ./lacemaker { Lacemaker }
+import ./rules/bobbin { Bobbin, ThreadId, Yarn }
+import ./rules/pillow { SlotIndex }
+
+// There's no room for a thousand bobbins side by side, so they hang in tiers.
+const tier_count = 3
+const shortest_leash: F32 = 9
+pub const bobbin_length: F32 = 7
+const bobbin_width: F32 = 1.1
+
+// A thread runs from `top`, where it leaves the lace, to the `head` of its bobbin. While a stitch
+// is being made, `top` moves from `last_tip` to `tip`.
+pub data Hanging {
+  slot: SlotIndex,
+  yarn: Yarn,
+  last_tip: Vec2,
+  tip: Vec2,
+  top: Vec2,
+  head: Vec2,
+  velocity: Vec2 = Vec2.zero(),
+  fullness: F32 = 1,
+  opacity: F32 = 1,
+}
+
+pub type Fringe { pub readonly hanging: Map<ThreadId, Hanging> = Map() }
+
+pub fn Fringe.new(maker: Lacemaker) -> Fringe {
+  var fringe = Fringe {}
+  fringe.step(maker, 0, none)
+  for _, edit hanging in fringe.hanging { hanging.opacity = 1 }
+  fringe
+}
+
+// The bobbins swing out of the way of a `hand`.
+pub fn Fringe.step(edit self, maker: Lacemaker, seconds: F32, hand: Vec2?) {
+  for tier in 0..tier_count { @step_tier(tier, maker, seconds, hand) }
+  @hanging.retain(
+    (thread, hanging) => maker.pillow.slots[hanging.slot] is :held(bobbin)
+      and bobbin.thread == thread
+  )
+}
+
+fn Fringe.step_tier(edit self, tier: Int, maker: Lacemaker, seconds: F32, hand: Vec2?) {
+  var members = List<SlotIndex>()
+  for index, slot in maker.pillow.slots {
+    if slot is :held(bobbin) and bobbin.thread % tier_count == tier { members.push(index) }
+  }
+
+  for k, x in spaced_out(members.map(index => F32(index) / 2 - 0.75)) {
+    index = members[k]
+    :held(bobbin) = maker.pillow.slots[index] else continue
+    row = F32(F64(maker.pillow.edge.rows[index / 2]))
+    rest = vec2(x, row + shortest_leash + F32(tier) * bobbin_length)
+    edit hanging = @hanging.get_or_insert(bobbin.thread, newly_hung(bobbin, index, rest))
+    hanging.follow(bobbin, index, growth(F32(maker.stitch_began(index / 2)), F32(maker.beat)))
+    hanging.swing_toward(rest + push(rest, hand), seconds)
+  }
+}
+
+// Moves bobbins apart till none overlaps. Pushing them all one way would skew the fringe, so this
+// takes the mean of pushing each way.
+fn spaced_out(xs: [F32]) -> List<F32> {
+  var rightward: List<F32> = copy xs, leftward: List<F32> = copy xs
+  for k in 1..xs.size {
+    rightward[k] = max(rightward[k], rightward[k - 1] + bobbin_width)
+  }
+
+  for k in reverse 1..xs.size {
+    leftward[k - 1] = min(leftward[k - 1], leftward[k] - bobbin_width)
+  }
+
+  List.filled_by(xs.size, k => (rightward[k] + leftward[k]) / 2)
+}
+
+fn newly_hung(bobbin: Bobbin, slot: SlotIndex, head: Vec2) -> Hanging {
+  tip = in_pitches(bobbin.tip)
+  Hanging { slot, yarn: bobbin.yarn, last_tip: tip, tip, top: tip, head, opacity: 0 }
+}
+
+fn push(rest: Vec2, hand: Vec2?) -> Vec2 {
+  away = rest + vec2(0, bobbin_length / 2) - (hand else return Vec2.zero())
+  vec2(away.x.clamp(-1, 1) * 3.5 * smoothstep(16, 0, away.length()), 0)
+}
+
+fn Hanging.follow(edit self, bobbin: Bobbin, slot: SlotIndex, grown: F32) {
+  tip = in_pitches(bobbin.tip)
+  if tip != @tip { (@last_tip, @tip) = (@tip, tip) }
+  @top = @last_tip.mix(@tip, grown)
+  @slot = slot
+  @fullness = F32(F64(bobbin.left) / F64(bobbin.wound))
+}
+
+const stiffness: F32 = 70
+const damping: F32 = 9
+
+// This is a backward Euler step of a spring, which is stable however long the step is.
+fn Hanging.swing_toward(edit self, rest: Vec2, seconds: F32) {
+  pulled = @velocity + (rest - @head) * (stiffness * seconds)
+  @velocity = pulled / (1 + seconds * (damping + stiffness * seconds))
+  @head += @velocity * seconds
+  @opacity = min(@opacity + 2 * seconds, 1)
+}
