@@ -1,9 +1,10 @@
 // Draws the brass pins that hold the newest rows. Each is pulled out once its lace is firm.
 import gpu
 import graphics { RenderPass }
-import shading { Quad, Rgba, Vec2, exp, saturate, vec2, white }
+import shading { Quad, Rgba, Vec2, exp, vec2, white }
 import ../curve { growth, in_pitches }
 import ../lace { Lace }
+import ../pattern/shapes { distance_to_segment }
 import ../rules/measure { pitch }
 import ./colors { brass }
 import ./lens { Lens }
@@ -45,11 +46,10 @@ fn pins_in_place(lace: Lace, beat: F32) -> List<Sprite> {
 fn Sprite.head(self) -> Vec2 { @point + vec2(-0.12, -0.5) * (1 + 3 * @lifted) }
 
 fn Sprite.color_at(self, place: Vec2, lens: Lens) -> Rgba {
-  (shaft, from_head) = (@point - @head(), place - @head())
-  from_shaft = from_head - shaft * saturate(from_head.dot(shaft) / shaft.length_squared())
+  from_head = place - @head()
   covered = max(
     lens.coverage(head_radius - from_head.length()),
-    lens.line_coverage(from_shaft.length(), 0.05),
+    lens.line_coverage(distance_to_segment(place, @head(), @point), 0.05),
   )
   glint = exp(-(from_head + 0.08).length_squared() * 24)
   color = brass * (0.72 + 0.4 * glint) + white * (0.45 * glint.powi(4))

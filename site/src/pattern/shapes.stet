@@ -1,6 +1,6 @@
 // The shapes that motifs are made of. Each gives the depth of a place inside it.
 import math { tau }
-import shading { Vec2, abs, direction, modulo, vec2 }
+import shading { Vec2, abs, direction, modulo, saturate, vec2 }
 
 pub fn disk(place: Vec2, radius: F32) -> F32 { radius - place.length() }
 
@@ -37,3 +37,8 @@ pub fn around(place: Vec2, count: F32, turn: F32 = 0) -> Vec2 {
 
 // The distance, to either side, from the nearest multiple of `period`.
 pub fn repeated(x: F32, period: F32) -> F32 { modulo(x + period / 2, period) - period / 2 }
+
+pub fn distance_to_segment(place: Vec2, from: Vec2, to: Vec2) -> F32 {
+  along = (place - from).dot(to - from) / max((to - from).length_squared(), 0.000001)
+  (place - from.mix(to, saturate(along))).length()
+}

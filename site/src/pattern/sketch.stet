@@ -1,0 +1,95 @@
+// What the visitor has painted ahead of the working edge.
+import shading { Vec2, fract, vec2 }
+import ../rules/edge { column_count }
+import ./mark { Mark }
+import ./shapes { distance_to_segment }
+
+// An eyelet needs room, so the open brush is the widest.
+pub table Brush | radius: F32 {
+  dense         | 3
+  veil          | 6
+  open          | 10
+}
+
+// How deep a place is inside each brush's paint. Keeping depths, and not just which paint is there,
+// lets an outline run smoothly between the pins.
+pub data Paint { dense: F32, veil: F32, open: F32 }
+pub Paint is vector
+
+// Paint is felt this far outside its edge.
+const reach: F32 = 6
+const bare = Paint { dense: -reach, veil: -reach, open: -reach }
+
+// The pattern underneath gives way to a margin of plain net, so that a sketch stands out.
+const margin: F32 = 4
+
+pub fn Paint.add_to(self, edit mark: Mark) {
+  mark.add_patch(@depth() + margin, :net)
+  mark.add_shape(@open, :open)
+  mark.add_shape(@veil, :veil)
+  mark.add_shape(@dense, :dense)
+}
+
+pub fn Paint.depth(self) -> F32 { max(@dense, max(@veil, @open)) }
+
+// New paint joins its own kind, and covers the others.
+fn Paint.under(self, brush: Brush, depth: F32) -> Paint {
+  Paint {
+    dense: if brush == :dense { max(@dense, depth) } else { min(@dense, -depth) },
+    veil: if brush == :veil { max(@veil, depth) } else { min(@veil, -depth) },
+    open: if brush == :open { max(@open, depth) } else { min(@open, -depth) },
+  }
+}
+
+pub const row_count = 256
+
+// `cells` is a ring of `row_count` rows from `first_row` on. `stroke_count` and `first_row` between
+// them change whenever it does.
+pub type Sketch {
+  pub readonly cells: List<Paint>,
+  pub readonly first_row: Size = 0,
+  pub readonly stroke_count: Size = 0,
+} where cells.size == row_count * column_count
+
+pub fn Sketch.new() -> Sketch {
+  Sketch { cells: List.filled(row_count * column_count, bare) }
+}
+
+pub fn Sketch.stroke(edit self, brush: Brush, from: Vec2, to: Vec2) {
+  (low, high) = (from.min(to) - (brush.radius + reach), from.max(to) + (brush.radius + reach + 1))
+  end_row = @first_row + row_count
+  for row in low.y.to_int_clamped(@first_row, end_row)..high.y.to_int_clamped(@first_row, end_row) {
+    for column in low.x.to_int_clamped(0, column_count)..high.x.to_int_clamped(0, column_count) {
+      depth = brush.radius - distance_to_segment(vec2(F32(column), F32(row)), from, to)
+      edit cell = @cells[row % row_count * column_count + column]
+      cell = cell.under(brush, depth)
+    }
+  }
+
+  @stroke_count += 1
+}
+
+// Wipes the rows above this one, which come round again as new rows at the bottom.
+pub fn Sketch.advance_to(edit self, row: Int) {
+  while @first_row < row {
+    start = @first_row % row_count * column_count
+    @cells[start..start + column_count].fill(bare)
+    @first_row += 1
+  }
+}
+
+pub fn Sketch.at(self, place: Vec2) -> Paint { paint_at(@cells, F32(F64(@first_row)), place) }
+
+// This takes a Sketch's parts, so that a shader can call it too.
+pub fn paint_at(cells: [Paint], first_row: F32, place: Vec2) -> Paint {
+  if not (first_row <= place.y < first_row + row_count - 1) { return bare }
+  (right, down) = (fract(place.x), fract(place.y))
+  upper = cell_at(cells, place) * (1 - right) + cell_at(cells, place + vec2(1, 0)) * right
+  lower = cell_at(cells, place + vec2(0, 1)) * (1 - right) + cell_at(cells, place + 1) * right
+  upper * (1 - down) + lower * down
+}
+
+fn cell_at(cells: [Paint], place: Vec2) -> Paint {
+  row = (fract(place.y / row_count) * row_count).to_int_clamped(0, row_count - 1)
+  cells[row * column_count + place.x.to_int_clamped(0, column_count - 1)]
+}
