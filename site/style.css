@@ -1,7 +1,22 @@
 @import "stet/look";
 @palette { color: #d9b26a; gray: cool }
 
+:root { --font-heading: "Iowan Old Style", Palatino, Georgia, serif; --linen: #f6efdd; }
+
 html, body { margin: 0; height: 100%; overflow: hidden; background: #0b1530; }
-canvas { position: fixed; inset: 0; width: 100%; height: 100%; touch-action: none; }
-main { position: fixed; inset: 0; }
-p { position: fixed; margin: 1rem; }
+main { position: fixed; inset: 0; color: var(--linen); }
+canvas { position: absolute; inset: 0; width: 100%; height: 100%; touch-action: none; cursor: crosshair; outline-offset: -2px; }
+
+.plate { padding: 0.4rem; border: 1px solid #d9b26a55; border-radius: 0.8rem; background: #091128f0; box-shadow: 0 0.3rem 1.4rem #0009; }
+.no-gpu { position: absolute; inset: 45% 0 auto; text-align: center; }
+
+.toolbar { position: absolute; inset: auto 0 0.6rem; display: grid; justify-items: center; gap: 0.4rem; pointer-events: none; }
+.toolbar .plate { --gap: 0.4rem; justify-content: center; pointer-events: auto; }
+.toolbar .segmented { background: none; }
+.toolbar [aria-pressed=true] { background: #d9b26a2e; box-shadow: inset 0 0 0 1px #d9b26a99; color: var(--linen); }
+.hint { margin: 0 0.5rem; padding: 0.1rem 0.8rem; border-radius: 1rem; background: #091128c0; font: italic 1rem/1.4 var(--font-heading); text-align: center; }
+
+.swatch { width: 0.95rem; height: 0.95rem; border-radius: 50%; box-shadow: 0 0 0 1px #f5b84d99; }
+.swatch.dense { background: #cc9e5c; }
+.swatch.veil { background: #804d6b; }
+.swatch.open { background: #05404d; }

@@ -4,6 +4,7 @@ import gpu
 import graphics
 import extra/gestures
 import extra/zoomable/buttons
+import ./controls { Toolbar }
 import ./draw/scene { Scene }
 import ./world { Input, Point, World }
 
@@ -37,50 +38,69 @@ task find_gpu {
 fn play(canvas: HTMLCanvasElement) {
   var last_frame = await Window.next_frame()
   var world = World(width_of(canvas), height_of(canvas))
-  var scene = Scene(), scene_gpu = @gpu_number
+  var scene: Scene? = none, scene_gpu = @gpu_number
   loop {
     now = await Window.next_frame()
     seconds = min((now - last_frame) / 1000.0, longest_step)
     last_frame = now
     if @has_gpu != true { continue }
-    if scene_gpu != @gpu_number { (scene, scene_gpu) = (Scene(), @gpu_number) }
+    if scene is none or scene_gpu != @gpu_number {
+      (scene, scene_gpu) = (Scene(world), @gpu_number)
+    }
 
     graphics.resize_to_display(canvas, most_pixels: 6_000_000)
     world.resize(width_of(canvas), height_of(canvas))
+    world.settings = controls.settings
     for input in replace(edit @inputs, []) { world.handle(input) }
     world.step(seconds)
     (@can_zoom_in, @can_zoom_out) = (world.camera.can_zoom_in(), world.camera.can_zoom_out())
 
-    // allow(lost-edit): The next frame draws with what this one has sent to the GPU.
-    scene.draw(world, canvas)
+    if edit scene is some(current) { current.draw(world, canvas) }
   }
 }
 
 fn width_of(canvas: HTMLCanvasElement) -> F64 { F64(max(canvas.client_width, 1)) }
 fn height_of(canvas: HTMLCanvasElement) -> F64 { F64(max(canvas.client_height, 1)) }
 
+fn point_of(event: PointerEvent) -> Point { Point { x: event.x, y: event.y } }
+
+fn press(event: PointerEvent) {
+  @pointers.press(event)
+  can_use_tool = event.button == 0 and @pointers.count() == 1
+  @inputs.push(:press(if can_use_tool { point_of(event) } else { none }))
+}
+
 fn move(event: PointerEvent) {
-  @inputs.push(:hover(Point { x: event.x, y: event.y }))
+  @inputs.push(:hover(point_of(event)))
   if @pointers.move(event) is some(motion) { @inputs.push(:move(motion)) }
 }
 
+fn lift(event: PointerEvent) {
+  if @pointers.lift(event) and event.button == 0 { @inputs.push(:tap(point_of(event))) }
+}
+
+// The arrows move the pillow, and Enter taps whatever they've brought to the middle.
 fn press_key(event: KeyEvent) {
   (width, height) = Window.size()
+  if event.key == "Enter" {
+    @inputs.push(:tap(Point { x: F64(width) / 2.0, y: F64(height) / 2.0 }))
+  }
+
   if gestures.key(event, F64(width), F64(height)) is some(motion) { @inputs.push(:move(motion)) }
 }
 
 view Page() {
-  <main class="dark">
+  <main class="dark" on.keydown={controls.press_key(event)}>
     <canvas
       role="img"
       aria-label="A wide curtain of bobbin lace, which is working itself downward."
       on.mount={await play(element)}
       tabindex="0"
       on.keydown={press_key(event)}
-      on.pointerdown={@pointers.press(event)}
+      on.pointerdown={press(event)}
       on.pointermove={move(event)}
       on.pointerleave={@inputs.push(:hover(none))}
-      on.pointerup={@pointers.lift(event)}
+      on.pointerup={lift(event)}
       on.pointercancel={@pointers.cancel(event)}
       on.wheel.prevent={@inputs.push(:move(gestures.wheel(event, always_zooms: true)))}
     ></canvas>
@@ -89,6 +109,6 @@ view Page() {
       can_zoom_out={@can_zoom_out}
       on.zoom={@inputs.push(:zoom(value))}
     />
-    if @has_gpu == false { <p>"This page needs WebGPU."</p> }
+    if @has_gpu == false { <p class="no-gpu">"This page needs WebGPU."</p> } else { <Toolbar/> }
   </main>
 }

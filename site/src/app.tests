@@ -39,12 +39,14 @@ fn whiteness(tab: BrowserTab, x: F64, y: F64) -> Int {
   colors(tab, (x - 8.0, y - 3.0), (x + 8.0, y + 3.0)).sum(color => color.r) / 16
 }
 
-test "there's lace above the working edge, and velvet below it" {
+test "there's lace above the working edge, and chalk lines on velvet below it" {
   set_time_limit(120s)
   tab = open()
   draw(tab)
   expect whiteness(tab, 400.0, 250.0) > 40
-  expect whiteness(tab, 400.0, 500.0) < 30
+  ahead = across(tab, 440.0)
+  expect ahead.all(color => color.b > color.r + 20)
+  expect ahead.any(color => color.b < 80) and ahead.any(color => color.b > 95)
   expect tab.browser_messages().is_empty()
 }
 
@@ -69,6 +71,39 @@ test "close up, there are pins in the newest rows, then threads, and then wooden
   expect colors(tab, (398.0, 300.0), (398.0, 348.0), count: 24).any(is_golden)
   expect across(tab, 400.0).any(color => color.r > 90) and not across(tab, 400.0).any(is_golden)
   expect across(tab, 555.0).any(is_golden)
+}
+
+fn drag(tab: BrowserTab, from: (F64, F64), to: (F64, F64)) {
+  tab.point_at(css("canvas"), from.0, from.1)
+  tab.pointer_down()
+  tab.point_at(css("canvas"), to.0, to.1)
+  tab.pointer_up()
+}
+
+test "a stroke shows as paint under the brush's ring, and then as cloth" {
+  set_time_limit(180s)
+  tab = open()
+  drag(tab, (300.0, 420.0), (500.0, 420.0))
+  tab.point_at(css("canvas"), 100.5, 450.5)
+  draw(tab)
+  expect across(tab, 417.0).all(is_golden) and not across(tab, 440.0).any(is_golden)
+  expect colors(tab, (100.0, 450.0), (118.0, 450.0), count: 2).map(is_golden) == [false, true]
+
+  // The lace moves up by 7.5 pixels a second.
+  wait(23s)
+  draw(tab)
+  for x in [320.0, 360.0, 400.0, 440.0, 480.0] { expect whiteness(tab, x, 240.0) > 170 }
+}
+
+test "a tool is chosen by its button or its key, and the hint follows" {
+  set_time_limit(120s)
+  tab = open()
+  expect tab.has_text(css(".hint"), "solid cloth")
+  tab.click("Open")
+  expect tab.has_text(css(".hint"), "eyelets")
+  tab.press("2")
+  expect tab.has_text(css(".hint"), "half stitch")
+    and tab.attribute("Veil", "aria-pressed") == "true"
 }
 
 test "showing all brings both hems into the window" {

@@ -115,3 +115,13 @@ pub fn Lacemaker.snip(edit self, index: SlotIndex, next_yarn: Yarn) {
 pub fn Lacemaker.bobbins_at_work(self) -> Int { @pillow.slots.count(slot => slot is :held(_)) }
 
 pub fn Lacemaker.stitch_began(self, pair: Int) -> F64 { @pairs[pair].began }
+
+// The highest row that still has a pin to be worked.
+pub fn Lacemaker.first_open_row(self) -> Int {
+  @pillow.edge.rows.min() else panic("there are always pairs")
+}
+
+// Whether the lace has yet to reach this place, which is in pitches.
+pub fn Lacemaker.is_ahead(self, place: Vec2) -> Bool {
+  F64(place.y) >= F64(@pillow.edge.rows[(place.x + 1).to_int_clamped(0, pair_count - 1)])
+}

@@ -5,6 +5,8 @@ import ./camera { Camera }
 import ./fringe { Fringe }
 import ./lacemaker { Lacemaker }
 import ./pattern/friezes
+import ./pattern/mark { Mark }
+import ./pattern/sketch { Brush, Sketch }
 import ./rules/measure { pitch }
 
 const beats_per_second = 2.5
@@ -14,45 +16,99 @@ const farthest_ahead = 100.0
 // A visitor arrives to find this much already made.
 const head_start = 128
 
+// A pin looks this many rows back in the pattern, for the center of its eyelet.
+const rows_looked_back = 8
+
+pub type Tool = paint(Brush)
+pub data Settings { tool: Tool = :paint(:dense) }
+
 // A point in the window, in CSS pixels.
 pub data Point { x: F64, y: F64 }
 
-pub type Input = hover(Point?) | move(Motion) | zoom(F64)
+// A press is followed by either some moves or a tap. One with no point can only drag the pillow.
+pub type Input = hover(Point?) | press(Point?) | move(Motion) | tap(Point) | zoom(F64)
 
 pub type World {
+  pub settings: Settings = Settings {},
   pub readonly maker: Lacemaker,
   pub readonly fringe: Fringe,
+  pub readonly sketch: Sketch,
   pub readonly camera: Camera,
   pub readonly seconds: F64 = 0.0,
   pointer: Point? = none,
+  is_using_tool: Bool = false,
 }
 
 // The window's size is in CSS pixels.
 pub fn World.new(width: F64, height: F64) -> World {
   var maker = Lacemaker()
   for _ in 0..head_start { maker.advance(1.0, friezes.mark_at) }
-  World { camera: Camera(width, height, maker.beat), fringe: Fringe(maker), maker }
+  World {
+    camera: Camera(width, height, maker.beat),
+    fringe: Fringe(maker),
+    sketch: Sketch(),
+    maker,
+  }
 }
+
+// ## Input
 
 pub fn World.resize(edit self, width: F64, height: F64) { @camera.resize(width, height) }
 
 pub fn World.handle(edit self, input: Input) {
   match input {
     :hover(point) => @pointer = point
-    :move(motion) => @camera.follow(motion)
+    :press(point) => @is_using_tool = point is some(at) and @maker.is_ahead(@place_under(at))
+    :move(motion) => @move(motion)
+    :tap(point) => @tap(@place_under(point))
     :zoom(factor) => @camera.zoom(factor)
   }
 }
+
+fn World.move(edit self, motion: Motion) {
+  // The last finger of a pinch mustn't paint as it leaves.
+  if motion.pointer_count > 1 { @is_using_tool = false }
+  if @is_using_tool and motion.pointer_count == 1 {
+    from = @camera.place_under(motion.x - motion.dx, motion.y - motion.dy)
+    @use_tool(from, @camera.place_under(motion.x, motion.y))
+  } else {
+    @camera.follow(motion)
+  }
+}
+
+fn World.tap(edit self, place: Vec2) {
+  if @maker.is_ahead(place) { @use_tool(place, place) }
+}
+
+fn World.use_tool(edit self, from: Vec2, to: Vec2) {
+  match @settings.tool {
+    :paint(brush) => @sketch.stroke(brush, from, to)
+  }
+}
+
+fn World.place_under(self, point: Point) -> Vec2 { @camera.place_under(point.x, point.y) }
+
+// The place under the pointer, if that's ahead of the working edge.
+pub fn World.hand(self) -> Vec2? {
+  place = @place_under(try @pointer)
+  if @maker.is_ahead(place) { place } else { none }
+}
+
+// ## Time
 
 pub fn World.step(edit self, seconds: F64) {
   // The work slows down for someone who leans in, or it would rush past too fast to follow.
   beats = seconds * beats_per_second * min(full_speed_scale / @camera.scale, 1.0).pow(0.75)
   @seconds += seconds
-  @maker.advance(beats, friezes.mark_at)
+  @maker.advance(beats, place => pattern_at(place, @sketch))
+  @sketch.advance_to(@maker.first_open_row() - rows_looked_back)
   @fringe.step(@maker, F32(seconds), @hand())
   @camera.follow_edge(@maker.beat, beats)
   @camera.keep_between(F64(@maker.lace.top) / pitch, @maker.beat + farthest_ahead)
 }
 
-// The place on the pillow that's under the pointer.
-pub fn World.hand(self) -> Vec2? { @pointer.map(point => @camera.place_under(point.x, point.y)) }
+fn pattern_at(place: Vec2, sketch: Sketch) -> Mark {
+  var mark = friezes.mark_at(place)
+  sketch.at(place).add_to(edit mark)
+  mark
+}

@@ -3,16 +3,18 @@ import browser
 import graphics { Fragment, Frame, Texture }
 import shading { Rgb, black, transparent, vec2 }
 import ../world { World }
+import ./backdrop { Backdrop }
 import ./bobbins
-import ./colors { as_light, velvet }
+import ./colors { as_light, brass }
 import ./lens { Lens }
 import ./pins
+import ./rings { Ring }
 import ./threads { Threads }
 
 // All that's kept on the GPU between frames. It can be made again from the World at any time.
-pub type Scene { threads: Threads }
+pub type Scene { threads: Threads, backdrop: Backdrop }
 
-pub fn Scene.new() -> Scene { Scene { threads: Threads() } }
+pub fn Scene.new(world: World) -> Scene { Scene { threads: Threads(), backdrop: Backdrop(world) } }
 
 pub fn Scene.draw(edit self, world: World, canvas: HTMLCanvasElement) {
   var frame = Frame.new(canvas)
@@ -25,18 +27,22 @@ pub fn Scene.draw(edit self, world: World, canvas: HTMLCanvasElement) {
   }
 
   @threads.update(world.maker.lace, lens)
+  @backdrop.update(world)
 
   work = frame.render_to_texture(frame.width, frame.height, transparent, (edit pass) => {
     pass.camera = view
     bobbins.draw(edit pass, world.fringe, lens)
     @threads.draw(edit pass, lens)
     pins.draw(edit pass, world.maker.lace, lens)
+    if world.hand() is some(center) and world.settings.tool is :paint(brush) {
+      rings.draw(edit pass, [Ring { center, radius: brush.radius, color: brass }], lens)
+    }
   })
 
   frame.render_to_screen(black, (edit pass) => {
     pass.camera = view
     pass.fill(pixel => {
-      under = velvet * (1 - 0.6 * shadow(work, pixel, lens))
+      under = @backdrop.color_at(pixel.position_2d(), lens) * (1 - 0.6 * shadow(work, pixel, lens))
       over = work.sample(pixel.uv)
       as_light((under * (1 - over.a) + over.rgb()) * lamplight(pixel))
     })

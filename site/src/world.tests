@@ -1,0 +1,50 @@
+import ./curve { in_pitches }
+import ./rules/stitch { Stitch }
+
+// A pitch is 4 pixels in this window, and the working edge is at about y = 410.
+fn new_world() -> World { World(1000.0, 760.0) }
+
+fn run(edit world: World, seconds: Int) {
+  for _ in 0..seconds * 4 { world.step(0.25) }
+}
+
+fn drag(edit world: World, x: F64, y: F64, dx: F64, dy: F64) {
+  world.handle(:press(Point { x, y }))
+  world.handle(:move(Motion { x: x + dx, y: y + dy, dx, dy, pointer_count: 1 }))
+}
+
+fn stitches_near(world: World, place: Vec2, radius: F32) -> Set<Stitch> {
+  knots = world.maker.lace.panels.flat_map(panel => panel.pins.map(pin => pin.knot))
+  Set.of(
+    knots.filter(knot => (in_pitches(knot.at) - place).length() < radius).map(knot => knot.stitch)
+  )
+}
+
+test "each brush's paint is worked in its own stitches" {
+  var world = new_world()
+  (brush, stitches) = each(
+    (Brush.dense, [Stitch.cloth, :cloth]),
+    (Brush.veil, [Stitch.half, :half]),
+    (Brush.open, [Stitch.torchon, :eyelet]),
+  )
+  world.settings.tool = :paint(brush)
+  middle = world.camera.place_under(400.0, 600.0)
+  drag(edit world, 300.0, 600.0, 200.0, 0.0)
+  run(edit world, 30)
+  expect stitches_near(world, middle, brush.radius - 1.5) == Set.of(stitches)
+}
+
+test "a drag that starts on the lace moves the pillow, and paints nothing" {
+  var world = new_world()
+  held = world.camera.place_under(500.0, 350.0)
+  drag(edit world, 500.0, 350.0, 40.0, 120.0)
+  expect world.camera.place_under(540.0, 470.0) == held and world.sketch.stroke_count == 0
+}
+
+test "a pinch ahead of the edge paints nothing, even once a finger has lifted" {
+  var world = new_world()
+  world.handle(:press(Point { x: 500.0, y: 600.0 }))
+  world.handle(:move(Motion { x: 500.0, y: 600.0, scale: 1.5, pointer_count: 2 }))
+  world.handle(:move(Motion { x: 510.0, y: 600.0, dx: 10.0, pointer_count: 1 }))
+  expect world.camera.scale == 6.0 and world.sketch.stroke_count == 0
+}
