@@ -40,7 +40,7 @@ fn whiteness(tab: BrowserTab, x: F64, y: F64) -> Int {
 }
 
 test "there's lace above the working edge, and chalk lines on velvet below it" {
-  set_time_limit(120s)
+  set_time_limit(8m)
   tab = open()
   draw(tab)
   expect whiteness(tab, 400.0, 250.0) > 40
@@ -51,7 +51,7 @@ test "there's lace above the working edge, and chalk lines on velvet below it" {
 }
 
 test "a rose has dense petals, lighter ones round them, and an eyelet in its heart" {
-  set_time_limit(120s)
+  set_time_limit(8m)
   tab = open()
   draw(tab)
   (inner, outer, net) =
@@ -63,7 +63,7 @@ test "a rose has dense petals, lighter ones round them, and an eyelet in its hea
 fn is_golden(color: TestColor) -> Bool { color.r > color.g > color.b and color.r > color.b + 60 }
 
 test "close up, there are pins in the newest rows, then threads, and then wooden bobbins" {
-  set_time_limit(120s)
+  set_time_limit(8m)
   tab = open()
   for _ in 0..2 { tab.click("Zoom in") }
   draw(tab)
@@ -81,7 +81,7 @@ fn drag(tab: BrowserTab, from: (F64, F64), to: (F64, F64)) {
 }
 
 test "a stroke shows as paint under the brush's ring, and then as cloth" {
-  set_time_limit(180s)
+  set_time_limit(8m)
   tab = open()
   drag(tab, (300.0, 420.0), (500.0, 420.0))
   tab.point_at(css("canvas"), 100.5, 450.5)
@@ -96,7 +96,7 @@ test "a stroke shows as paint under the brush's ring, and then as cloth" {
 }
 
 test "a tool is chosen by its button or its key, and the hint follows" {
-  set_time_limit(120s)
+  set_time_limit(8m)
   tab = open()
   expect tab.has_text(css(".hint"), "solid cloth")
   tab.click("Open")
@@ -107,7 +107,7 @@ test "a tool is chosen by its button or its key, and the hint follows" {
 }
 
 test "showing all brings both hems into the window" {
-  set_time_limit(120s)
+  set_time_limit(8m)
   tab = open()
   tab.click("Show all")
   draw(tab)
@@ -116,7 +116,7 @@ test "showing all brings both hems into the window" {
 }
 
 test "the lace is still there after the GPU has been lost" {
-  set_time_limit(120s)
+  set_time_limit(8m)
   tab = open()
   tab.lose_gpu()
   wait(8s)

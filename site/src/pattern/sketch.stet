@@ -17,14 +17,14 @@ pub data Paint { dense: F32, veil: F32, open: F32 }
 pub Paint is vector
 
 // Paint is felt this far outside its edge.
-const reach: F32 = 6
+const reach: F32 = 13
 const bare = Paint { dense: -reach, veil: -reach, open: -reach }
 
 // The pattern underneath gives way to a margin of plain net, so that a sketch stands out.
-const margin: F32 = 4
+const margin: F32 = 9
 
 pub fn Paint.add_to(self, edit mark: Mark) {
-  mark.add_patch(@depth() + margin, :net)
+  mark.add_shape(@depth() + margin, :net)
   mark.add_shape(@open, :open)
   mark.add_shape(@veil, :veil)
   mark.add_shape(@dense, :dense)

@@ -9,7 +9,7 @@ test "a stroke has an outline, and then a margin of net before the pattern resum
   sketch.stroke(:veil, vec2(100, 50.5), vec2(140, 50.5))
   expect mark_over_cloth(sketch, 120, 56.25) == Mark { ground: :veil, outline: 0.25 }
   expect mark_over_cloth(sketch, 120, 58) == Mark { ground: :net, outline: 1.5 }
-  expect mark_over_cloth(sketch, 120, 61).ground == :dense
+  expect mark_over_cloth(sketch, 120, 66) == Mark { ground: :dense, outline: 0.5 }
 }
 
 test "paint merges with its own kind, and covers another" {
