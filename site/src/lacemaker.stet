@@ -4,6 +4,7 @@ import math { pi }
 import shading { Vec2, random, vec2 }
 import ./lace { Lace, Worked }
 import ./pattern/mark { Mark }
+import ./pattern/mending { Mending, rows_to_mend }
 import ./pattern/pricking { prick }
 import ./rules/bobbin { Length, Yarn }
 import ./rules/edge { Column, Pin, column_count, pair_count }
@@ -12,12 +13,12 @@ import ./rules/measure { Spot, millimeter, pitch }
 import ./rules/pillow { Pillow, SlotIndex, slot_count }
 import ./rules/stitch { Stitch }
 
-// A snipped thread's neighbors do without it for this many rows.
-pub const rows_to_mend = 16
-
 // A stitch takes less than a beat, so a part of the edge that's been held up can catch up.
 pub const stitch_beats = 0.7
 const short_handed_beats = 1.35
+
+// However much is snipped, no pin falls further behind than this, or it could be left out of sight.
+const most_beats_late = 8.0
 
 const scallop_columns = 500.0 / 7.0
 pub const scallop_rows = 9.0
@@ -58,13 +59,21 @@ pub fn Lacemaker.advance(edit self, beats: F64, pattern: fn(Vec2) -> Mark) {
       pin = @pillow.edge.ready_pin(column) else continue
       start = max(due_beat(pin), max(@pairs[column].free_at, @pairs[column + 1].free_at))
       if start > @beat { continue }
-      @work(pin, prick(vec2(F32(pin.column), F32(pin.row)), pattern).knot(), start)
+      @work(pin, @knot_for(pin, pattern), start)
     }
 
     if @lace.pin_count == pins_before { break }
   }
 
   @lace.roll_up(@beat.to_int_clamped())
+}
+
+fn Lacemaker.knot_for(self, pin: Pin, pattern: fn(Vec2) -> Mark) -> Knot {
+  place = vec2(F32(pin.column), F32(pin.row))
+  mending = Mending.near(pin.column, @pillow.slots)
+  var pricked = prick(place, at => mending.darn(at, pattern(at)))
+  pricked.at.x += mending.lean(pricked.at)
+  pricked.knot()
 }
 
 // The edge is worked in scallops, so each row starts in the middle of one and runs out to its
@@ -84,7 +93,8 @@ fn Lacemaker.work(edit self, pin: Pin, knot: Knot, start: F64) {
   @lace.add(Worked { knot, strands, came_from, beat: start })
   if is_short_handed { @fill_old_gaps(pin, knot) }
 
-  free_at = start + (if is_short_handed { short_handed_beats } else { stitch_beats })
+  can_linger = is_short_handed and start - due_beat(pin) < most_beats_late
+  free_at = start + (if can_linger { short_handed_beats } else { stitch_beats })
   @pairs[pin.column..pin.column + 2].fill(Progress { stitch: knot.stitch, began: start, free_at })
 }
 

@@ -2,9 +2,9 @@ import ./audit { audit }
 import ./lace { kept_rows }
 import ./pattern/friezes
 
-// A gap may wait 9 beats for its scallop to start. Then those 9 rows and its own 17 may all be
+// A gap may wait 9 beats for its scallop to start. Then those 9 rows and its own 23 may all be
 // worked short-handed, at 1.35 beats each.
-const longest_mend = 45
+const longest_mend = 53
 
 fn run(edit maker: Lacemaker, beats: Int) {
   for _ in 0..beats { maker.advance(1.0, friezes.mark_at) }
@@ -31,10 +31,10 @@ test "a snip holds up the work near it, until a fresh bobbin is hung in" {
   expect maker.bobbins_at_work() == 999
   expect rows[250] < usual[250] - 2 and rows[200] == usual[200]
 
-  run(edit maker, 32)
+  run(edit maker, 42)
   expect maker.bobbins_at_work() == 1000
   expect maker.pillow.slots.count(slot => slot is :held(bobbin) and bobbin.yarn == :madder) == 1
-  expect maker.pillow.edge.rows == after(70).pillow.edge.rows
+  expect maker.pillow.edge.rows == after(80).pillow.edge.rows
   audit(maker)
 }
 
@@ -54,6 +54,16 @@ test "the lace starts again after every thread has been cut" {
   run(edit maker, longest_mend)
   expect maker.bobbins_at_work() == 1000
   audit(maker)
+}
+
+test "endless snipping doesn't leave the edge ever farther behind" {
+  var maker = Lacemaker()
+  for _ in 0..200 {
+    for index in 400..600 { maker.snip(index, :fern) }
+    run(edit maker, 1)
+  }
+
+  expect maker.first_open_row() > 180
 }
 
 type Pause = Int where 0 <= it <= 12
