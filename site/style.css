@@ -20,3 +20,13 @@ canvas { position: absolute; inset: 0; width: 100%; height: 100%; touch-action: 
 .swatch.dense { background: #cc9e5c; }
 .swatch.veil { background: #804d6b; }
 .swatch.open { background: #05404d; }
+.swatch.linen { background: var(--linen); }
+.swatch.madder { background: #fa404d; }
+.swatch.saffron { background: #ffb324; }
+.swatch.woad { background: #40a8ff; }
+.swatch.fern { background: #4dd980; }
+
+.heading { position: absolute; top: 0.6rem; left: 0.6rem; width: 19.5rem; padding: 0.6rem 0.9rem; }
+.heading h1 { margin: 0; font: italic 1.45rem/1.2 var(--font-heading); letter-spacing: 0.01em; }
+.tally { display: flex; justify-content: space-between; margin: 0; padding: 0; list-style: none; font-size: 0.78rem; font-variant-numeric: tabular-nums; color: #d9c9a6; }
+.tally li { margin: 0; }

@@ -6,6 +6,7 @@ import extra/gestures
 import extra/zoomable/buttons
 import ./controls { Toolbar }
 import ./draw/scene { Scene }
+import ./readouts { Heading, Tally }
 import ./world { Input, Point, World }
 
 // A hidden tab gets no frames, so the time between two is limited.
@@ -18,6 +19,7 @@ var gpu_number = 0
 // The world is too large to be a var, so handlers leave their input here for the next frame.
 var inputs: List<Input> = []
 var pointers = gestures.Pointers()
+var tally: Tally? = none
 var can_zoom_in = true
 var can_zoom_out = true
 
@@ -53,6 +55,7 @@ fn play(canvas: HTMLCanvasElement) {
     world.settings = controls.settings
     for input in replace(edit @inputs, []) { world.handle(input) }
     world.step(seconds)
+    @tally = Tally.of(world.maker)
     (@can_zoom_in, @can_zoom_out) = (world.camera.can_zoom_in(), world.camera.can_zoom_out())
 
     if edit scene is some(current) { current.draw(world, canvas) }
@@ -104,6 +107,7 @@ view Page() {
       on.pointercancel={@pointers.cancel(event)}
       on.wheel.prevent={@inputs.push(:move(gestures.wheel(event, always_zooms: true)))}
     ></canvas>
+    <Heading tally={@tally}/>
     <buttons.Buttons
       can_zoom_in={@can_zoom_in}
       can_zoom_out={@can_zoom_out}

@@ -95,6 +95,33 @@ test "a stroke shows as paint under the brush's ring, and then as cloth" {
   for x in [320.0, 360.0, 400.0, 440.0, 480.0] { expect whiteness(tab, x, 240.0) > 170 }
 }
 
+fn is_red(color: TestColor) -> Bool {
+  color.r > 2 * color.g and color.r > 2 * color.b and color.r > 90
+}
+
+fn figures(tab: BrowserTab) -> List<Text> { tab.texts(css(".tally li")) }
+
+test "a slash drops bobbins and leaves a hole, and the lace goes on in red silk" {
+  set_time_limit(8m)
+  tab = open()
+  expect figures(tab)[0] == "1,000 at work"
+  tab.click("Snip")
+  drag(tab, (310.0, 318.0), (490.0, 318.0))
+  wait(500ms)
+  draw(tab)
+
+  // The slash is 60 pitches long, and there are two threads to a pitch.
+  expect figures(tab)[0].strip_suffix(" at work")?.to_int() is some(875..=885)
+  expect across(tab, 346.0).all(color => color.b > color.r)
+  expect across(tab, 475.0).any(color => color.r > color.b)
+
+  wait(20s)
+  draw(tab)
+  expect figures(tab)[0] == "1,000 at work"
+  expect whiteness(tab, 400.0, 165.0) < 30
+  expect across(tab, 255.0).count(is_red) > 10
+}
+
 test "a tool is chosen by its button or its key, and the hint follows" {
   set_time_limit(8m)
   tab = open()

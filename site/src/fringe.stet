@@ -1,7 +1,8 @@
 // The fringe of bobbins that hangs from the working edge. It follows the pillow, just for show.
-import shading { Vec2, smoothstep, vec2 }
+import shading { Vec2, random, smoothstep, vec2 }
 import ./curve { growth, in_pitches }
 import ./lacemaker { Lacemaker }
+import ./pattern/shapes { distance_to_segment }
 import ./rules/bobbin { Bobbin, ThreadId, Yarn }
 import ./rules/pillow { SlotIndex }
 
@@ -25,7 +26,10 @@ pub data Hanging {
   opacity: F32 = 1,
 }
 
-pub type Fringe { pub readonly hanging: Map<ThreadId, Hanging> = Map() }
+pub type Fringe {
+  pub readonly hanging: Map<ThreadId, Hanging> = Map(),
+  pub readonly falling: Map<ThreadId, Hanging> = Map(),
+}
 
 pub fn Fringe.new(maker: Lacemaker) -> Fringe {
   var fringe = Fringe {}
@@ -36,6 +40,9 @@ pub fn Fringe.new(maker: Lacemaker) -> Fringe {
 
 // The bobbins swing out of the way of a `hand`.
 pub fn Fringe.step(edit self, maker: Lacemaker, seconds: F32, hand: Vec2?) {
+  for _, edit falling in @falling { falling.fall(seconds) }
+  @falling.retain((_, falling) => falling.opacity > 0)
+
   for tier in 0..tier_count { @step_tier(tier, maker, seconds, hand) }
   @hanging.retain(
     (thread, hanging) => maker.pillow.slots[hanging.slot] is :held(bobbin)
@@ -102,4 +109,51 @@ fn Hanging.swing_toward(edit self, rest: Vec2, seconds: F32) {
   @velocity = pulled / (1 + seconds * (damping + stiffness * seconds))
   @head += @velocity * seconds
   @opacity = min(@opacity + 2 * seconds, 1)
+}
+
+// ## Cutting
+
+// The threads that a stroke of the scissors passes through.
+pub fn Fringe.crossed_by(self, from: Vec2, to: Vec2) -> List<ThreadId> {
+  @hanging
+    .filter(
+      (_, hanging) => divides(from, to, hanging.top, hanging.foot())
+        and divides(hanging.top, hanging.foot(), from, to)
+    )
+    .keys()
+}
+
+// Whether a and b are on opposite sides of the line through `from` and `to`.
+fn divides(from: Vec2, to: Vec2, a: Vec2, b: Vec2) -> Bool {
+  ((to - from).cross(a - from) > 0) != ((to - from).cross(b - from) > 0)
+}
+
+pub fn Fringe.nearest(self, place: Vec2, within: F32) -> ThreadId? {
+  distances = @hanging.map(
+    (thread, hanging) => (thread, distance_to_segment(place, hanging.top, hanging.foot()))
+  )
+  (thread, distance) = try distances.min_by(entry => entry.1)
+  if distance <= within { thread } else { none }
+}
+
+fn Hanging.foot(self) -> Vec2 { @head + (@head - @top).normalize_or_zero() * bobbin_length }
+
+// Lets a bobbin fall, and returns the slot that it hung in.
+pub fn Fringe.let_fall(edit self, thread: ThreadId) -> SlotIndex? {
+  hanging = try @hanging.swap_remove(thread)
+  kick = vec2(random(thread + 1) * 10 - 5, random(thread + 2) * 12)
+  @falling[thread] = Hanging { ..hanging, velocity: kick }
+  hanging.slot
+}
+
+const gravity = vec2(0, 55)
+const seconds_to_fade: F32 = 2.5
+
+// The loose thread trails behind its bobbin.
+fn Hanging.fall(edit self, seconds: F32) {
+  length = (@head - @top).length()
+  @velocity += gravity * seconds
+  @head += @velocity * seconds
+  @top = @head + (@top - @head).normalize_or_zero() * length
+  @opacity -= seconds / seconds_to_fade
 }

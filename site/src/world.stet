@@ -7,11 +7,13 @@ import ./lacemaker { Lacemaker }
 import ./pattern/friezes
 import ./pattern/mark { Mark }
 import ./pattern/sketch { Brush, Sketch }
+import ./rules/bobbin { ThreadId, Yarn }
 import ./rules/measure { pitch }
 
 const beats_per_second = 2.5
 const full_speed_scale = 7.0
 const farthest_ahead = 100.0
+const scissors_reach: F32 = 3
 
 // A visitor arrives to find this much already made.
 const head_start = 128
@@ -19,8 +21,10 @@ const head_start = 128
 // A pin looks this many rows back in the pattern, for the center of its eyelet.
 const rows_looked_back = 8
 
-pub type Tool = paint(Brush)
-pub data Settings { tool: Tool = :paint(:dense) }
+pub type Tool = paint(Brush) | snip
+
+// `silk` is what's hung in place of a snipped thread.
+pub data Settings { tool: Tool = :paint(:dense), silk: Yarn = :madder }
 
 // A point in the window, in CSS pixels.
 pub data Point { x: F64, y: F64 }
@@ -77,13 +81,22 @@ fn World.move(edit self, motion: Motion) {
 }
 
 fn World.tap(edit self, place: Vec2) {
-  if @maker.is_ahead(place) { @use_tool(place, place) }
+  if not @maker.is_ahead(place) { return }
+  match @settings.tool {
+    :paint(brush) => @sketch.stroke(brush, place, place)
+    :snip => if @fringe.nearest(place, scissors_reach) is some(thread) { @snip(thread) }
+  }
 }
 
 fn World.use_tool(edit self, from: Vec2, to: Vec2) {
   match @settings.tool {
     :paint(brush) => @sketch.stroke(brush, from, to)
+    :snip => for thread in @fringe.crossed_by(from, to) { @snip(thread) }
   }
+}
+
+fn World.snip(edit self, thread: ThreadId) {
+  if @fringe.let_fall(thread) is some(slot) { @maker.snip(slot, @settings.silk) }
 }
 
 fn World.place_under(self, point: Point) -> Vec2 { @camera.place_under(point.x, point.y) }
@@ -102,7 +115,9 @@ pub fn World.step(edit self, seconds: F64) {
   @seconds += seconds
   @maker.advance(beats, place => pattern_at(place, @sketch))
   @sketch.advance_to(@maker.first_open_row() - rows_looked_back)
-  @fringe.step(@maker, F32(seconds), @hand())
+
+  // Bobbins make way for a brush, but they don't dodge the scissors.
+  @fringe.step(@maker, F32(seconds), if @settings.tool == :snip { none } else { @hand() })
   @camera.follow_edge(@maker.beat, beats)
   @camera.keep_between(F64(@maker.lace.top) / pitch, @maker.beat + farthest_ahead)
 }

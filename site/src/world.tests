@@ -1,3 +1,4 @@
+import ./audit { audit }
 import ./curve { in_pitches }
 import ./rules/stitch { Stitch }
 
@@ -47,4 +48,32 @@ test "a pinch ahead of the edge paints nothing, even once a finger has lifted" {
   world.handle(:move(Motion { x: 500.0, y: 600.0, scale: 1.5, pointer_count: 2 }))
   world.handle(:move(Motion { x: 510.0, y: 600.0, dx: 10.0, pointer_count: 1 }))
   expect world.camera.scale == 6.0 and world.sketch.stroke_count == 0
+}
+
+test "a tap of the scissors cuts the one thread under them, and its bobbin falls away" {
+  var world = new_world()
+  world.settings.tool = :snip
+  world.handle(:tap(Point { x: 500.0, y: 700.0 }))
+  expect world.maker.bobbins_at_work() == 1000
+
+  hanging = world.fringe.hanging[500]
+  world.tap(hanging.top.mix(hanging.head, 0.5))
+  expect world.maker.lace.cut_bobbins.map(bobbin => bobbin.thread) == [500]
+  run(edit world, 1)
+  expect world.fringe.falling[500].head.y > hanging.head.y + 20
+  run(edit world, 2)
+  expect world.fringe.falling.size == 0 and world.fringe.hanging.size == 999
+}
+
+test "a slash cuts the threads that it crosses, and the chosen silk replaces them" {
+  var world = new_world()
+  world.settings = Settings { tool: :snip, silk: :fern }
+  drag(edit world, 480.0, 430.0, 40.0, 0.0)
+
+  // There are two threads to a pitch, though they don't hang quite straight.
+  cut = world.maker.lace.cut_bobbins
+  expect 17 <= cut.size <= 23 and cut.all(bobbin => (in_pitches(bobbin.tip).x - 249).abs() < 7)
+  run(edit world, 15)
+  expect world.fringe.hanging.count((_, hanging) => hanging.yarn == :fern) == cut.size
+  audit(world.maker)
 }

@@ -27,7 +27,7 @@ fn Sprite.of(thread: Int, hanging: Hanging) -> Sprite {
 }
 
 pub fn draw(edit pass: RenderPass, fringe: Fringe, lens: Lens) {
-  sprites = gpu.Buffer.of(fringe.hanging.map((thread, hanging) => Sprite.of(thread, hanging)))
+  sprites = gpu.Buffer.of(fringe.hanging.map(Sprite.of) + fringe.falling.map(Sprite.of))
   pass.draw_quads(
     sprites,
     :alpha,

@@ -4,7 +4,14 @@ import ./measure { Spot }
 
 pub type ThreadId = Size
 pub type Length = Int where 1 <= it
-pub type Yarn = linen | madder | saffron | woad | fern
+
+pub table Yarn | label: Str {
+  linen        | "Linen"
+  madder       | "Red silk"
+  saffron      | "Gold silk"
+  woad         | "Blue silk"
+  fern         | "Green silk"
+}
 
 // The piece of a thread that one stitch used.
 pub data Span { thread: ThreadId, yarn: Yarn, from: Spot, to: Spot, length: Length }
