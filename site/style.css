@@ -30,3 +30,13 @@ canvas { position: absolute; inset: 0; width: 100%; height: 100%; touch-action: 
 .heading h1 { margin: 0; font: italic 1.45rem/1.2 var(--font-heading); letter-spacing: 0.01em; }
 .tally { display: flex; justify-content: space-between; margin: 0; padding: 0; list-style: none; font-size: 0.78rem; font-variant-numeric: tabular-nums; color: #d9c9a6; }
 .tally li { margin: 0; }
+.heading p { margin: 0.35rem 0 0; padding-top: 0.35rem; border-top: 1px solid #d9b26a33; font: italic 0.92rem/1.3 var(--font-heading); }
+
+.thread { position: absolute; top: 0.6rem; right: 0.6rem; width: 19.5rem; padding: 0.6rem 0.9rem; }
+.thread h2 { display: flex; align-items: center; gap: 0.5rem; margin: 0; font: italic 1.15rem/1.4 var(--font-heading); }
+.thread dl { display: grid; grid-template-columns: 1.5fr 1fr 1fr 0.9fr; gap: 0; margin: 0.3rem 0 0.6rem; text-align: center; }
+.thread dl > div { display: block; position: relative; }
+.thread dl > div + div::before { content: "+"; position: absolute; left: -0.3em; bottom: 0; color: #d9b26a; }
+.thread dl > div:nth-child(2)::before { content: "="; }
+.thread dt { font-size: 0.75rem; color: #d9c9a6; }
+.thread dd { margin: 0; font-variant-numeric: tabular-nums; }

@@ -6,7 +6,7 @@ import extra/gestures
 import extra/zoomable/buttons
 import ./controls { Toolbar }
 import ./draw/scene { Scene }
-import ./readouts { Heading, Tally }
+import ./readouts { Account, Heading, Tally, ThreadCard }
 import ./world { Input, Point, World }
 
 // A hidden tab gets no frames, so the time between two is limited.
@@ -20,6 +20,7 @@ var gpu_number = 0
 var inputs: List<Input> = []
 var pointers = gestures.Pointers()
 var tally: Tally? = none
+var account: Account? = none
 var can_zoom_in = true
 var can_zoom_out = true
 
@@ -56,6 +57,7 @@ fn play(canvas: HTMLCanvasElement) {
     for input in replace(edit @inputs, []) { world.handle(input) }
     world.step(seconds)
     @tally = Tally.of(world.maker)
+    @account = world.lit_bobbin().map(Account.of)
     (@can_zoom_in, @can_zoom_out) = (world.camera.can_zoom_in(), world.camera.can_zoom_out())
 
     if edit scene is some(current) { current.draw(world, canvas) }
@@ -93,7 +95,12 @@ fn press_key(event: KeyEvent) {
 }
 
 view Page() {
-  <main class="dark" on.keydown={controls.press_key(event)}>
+  <main
+    class="dark"
+    on.keydown={
+      if event.key == "Escape" { @inputs.push(:let_go) } else { controls.press_key(event) }
+    }
+  >
     <canvas
       role="img"
       aria-label="A wide curtain of bobbin lace, which is working itself downward."
@@ -108,6 +115,13 @@ view Page() {
       on.wheel.prevent={@inputs.push(:move(gestures.wheel(event, always_zooms: true)))}
     ></canvas>
     <Heading tally={@tally}/>
+    if @account is some(account) {
+      <ThreadCard
+        account={account}
+        on.snip={@inputs.push(:snip_lit_thread)}
+        on.close={@inputs.push(:let_go)}
+      />
+    }
     <buttons.Buttons
       can_zoom_in={@can_zoom_in}
       can_zoom_out={@can_zoom_out}

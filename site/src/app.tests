@@ -122,6 +122,33 @@ test "a slash drops bobbins and leaves a hole, and the lace goes on in red silk"
   expect across(tab, 255.0).count(is_red) > 10
 }
 
+// The lit bobbin's lengths: wound, left, laid and cut off.
+fn lengths(tab: BrowserTab) -> List<Int> {
+  tab.texts(css(".thread dd")).map(text => text.cut(' ').0.to_int() else panic("not a length"))
+}
+
+test "a touch lights a thread and dims the rest, and its card accounts for a snip" {
+  set_time_limit(8m)
+  tab = open()
+  drag(tab, (400.0, 230.0), (400.0, 230.0))
+  wait(500ms)
+  draw(tab)
+  expect colors(tab, (396.0, 222.0), (404.0, 222.0), count: 8).any(is_golden)
+  expect whiteness(tab, 760.0, 146.0) < 110
+
+  // It has come down some 125 rows of 2 mm, mostly on the slant.
+  [wound, left, laid, 0] = lengths(tab) else panic("nothing should be cut off yet")
+  expect wound == left + laid and 320 < laid < 450
+  tab.click("Snip this thread")
+  wait(1s)
+  expect lengths(tab) == [wound, 0, laid, left] and tab.is_disabled("Snip this thread")
+  expect figures(tab)[0] == "999 at work"
+
+  tab.click("Let go")
+  draw(tab)
+  expect whiteness(tab, 760.0, 135.0) > 130 and lengths(tab).is_empty()
+}
+
 test "a tool is chosen by its button or its key, and the hint follows" {
   set_time_limit(8m)
   tab = open()

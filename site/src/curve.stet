@@ -90,6 +90,12 @@ pub fn Curve.girth_at(self, along: F32) -> F32 {
   mix(@from_girth, @girth, saturate(along / leg_share))
 }
 
+pub fn Curve.distance_to(self, place: Vec2) -> F32 {
+  var least = (@to - place).length()
+  for k in 0..16 { least = min(least, (@at(F32(k) / 16).xy() - place).length()) }
+  least
+}
+
 fn Curve.on_leg(self, t: F32) -> Vec3 {
   turn = pi * @twists
   middle =

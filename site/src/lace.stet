@@ -16,6 +16,16 @@ pub data Worked { knot: Knot, strands: [Strand?; 4], came_from: [Stitch; 2], bea
 // the others need sending to the GPU just once.
 pub data Panel { number: Size, top: Int, bottom: Int, pins: List<Worked> = [] }
 
+// Whether any of the panel is between these heights, which are in pitches.
+pub fn Panel.overlaps(self, top: F32, bottom: F32) -> Bool {
+  F64(@bottom) > F64(top) * pitch and F64(@top) < F64(bottom) * pitch
+}
+
+// The panel's pins that came after the first `count` of the whole lace.
+pub fn Panel.pins_after(self, count: Size) -> [Worked] {
+  @pins[(count - @number * pins_per_panel).clamp(0, @pins.size)..]
+}
+
 // `cut_bobbins` are those whose threads have ended, and `top` is where the roller is.
 pub type Lace {
   pub readonly panels: List<Panel> = [],

@@ -6,7 +6,7 @@ import ./lace { Lace, Worked }
 import ./pattern/mark { Mark }
 import ./pattern/mending { Mending, rows_to_mend }
 import ./pattern/pricking { prick }
-import ./rules/bobbin { Length, Yarn }
+import ./rules/bobbin { Bobbin, Length, ThreadId, Yarn }
 import ./rules/edge { Column, Pin, column_count, pair_count }
 import ./rules/knot { Knot }
 import ./rules/measure { Spot, millimeter, pitch }
@@ -134,4 +134,13 @@ pub fn Lacemaker.first_open_row(self) -> Int {
 // Whether the lace has yet to reach this place, which is in pitches.
 pub fn Lacemaker.is_ahead(self, place: Vec2) -> Bool {
   F64(place.y) >= F64(@pillow.edge.rows[(place.x + 1).to_int_clamped(0, pair_count - 1)])
+}
+
+// It's none once the whole thread has been rolled up.
+pub fn Lacemaker.bobbin_of(self, thread: ThreadId) -> Bobbin? {
+  for slot in @pillow.slots {
+    if slot is :held(bobbin) and bobbin.thread == thread { return bobbin }
+  }
+
+  @lace.cut_bobbins.first_where(bobbin => bobbin.thread == thread)
 }

@@ -1,5 +1,7 @@
 // The figures that the page shows about the lace.
+import icons { Icon }
 import ./lacemaker { Lacemaker }
+import ./rules/bobbin { Bobbin, Yarn }
 import ./rules/measure { millimeter }
 
 pub data Tally { bobbins: Int, pins: Int, meters_laid: Int }
@@ -21,6 +23,48 @@ pub view Heading(tally: Tally?) {
         <li>"{counts.pins.with_commas()} pins"</li>
         <li>"{counts.meters_laid.with_commas()} m laid"</li>
       </ul>
+      <p>"Touch the lace to follow one thread."</p>
     }
   </header>
+}
+
+// Where one bobbin's thread has gone, in millimeters.
+pub data Account { number: Int, yarn: Yarn, wound: Int, left: Int, laid: Int, cut_off: Int }
+
+// The running totals are rounded, and not the parts, so that the parts still add up.
+pub fn Account.of(bobbin: Bobbin) -> Account {
+  claim result.wound == result.left + result.laid + result.cut_off
+
+  wound = bobbin.wound / millimeter
+  laid = bobbin.laid / millimeter
+  gone = (bobbin.laid + bobbin.cut_off) / millimeter
+  Account {
+    number: bobbin.thread + 1,
+    yarn: bobbin.yarn,
+    wound,
+    left: wound - gone,
+    laid,
+    cut_off: gone - laid,
+  }
+}
+
+pub view ThreadCard(account: Account, on.snip, on.close) {
+  <section class="thread plate" aria-label="The lit thread">
+    <h2>
+      <span class="swatch {account.yarn.name}"></span>
+      "{account.yarn.label}, bobbin {account.number}"
+    </h2>
+    <dl>
+      <div><dt>"Wound"</dt><dd>"{account.wound} mm"</dd></div>
+      <div><dt>"Left"</dt><dd>"{account.left}"</dd></div>
+      <div><dt>"Laid"</dt><dd>"{account.laid}"</dd></div>
+      <div><dt>"Cut off"</dt><dd>"{account.cut_off}"</dd></div>
+    </dl>
+    <div class="row">
+      <button class="small" disabled={account.left == 0} on.click={on.snip()}>
+        <Icon name={icons.scissors}/>"Snip this thread"
+      </button>
+      <button class="small ghost end" on.click={on.close()}>"Let go"</button>
+    </div>
+  </section>
 }

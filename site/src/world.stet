@@ -3,11 +3,12 @@ import shading { Vec2 }
 import extra/gestures { Motion }
 import ./camera { Camera }
 import ./fringe { Fringe }
+import ./journey { Journey }
 import ./lacemaker { Lacemaker }
 import ./pattern/friezes
 import ./pattern/mark { Mark }
 import ./pattern/sketch { Brush, Sketch }
-import ./rules/bobbin { ThreadId, Yarn }
+import ./rules/bobbin { Bobbin, ThreadId, Yarn }
 import ./rules/measure { pitch }
 
 const beats_per_second = 2.5
@@ -30,7 +31,14 @@ pub data Settings { tool: Tool = :paint(:dense), silk: Yarn = :madder }
 pub data Point { x: F64, y: F64 }
 
 // A press is followed by either some moves or a tap. One with no point can only drag the pillow.
-pub type Input = hover(Point?) | press(Point?) | move(Motion) | tap(Point) | zoom(F64)
+pub type Input =
+  | hover(Point?)
+  | press(Point?)
+  | move(Motion)
+  | tap(Point)
+  | zoom(F64)
+  | snip_lit_thread
+  | let_go
 
 pub type World {
   pub settings: Settings = Settings {},
@@ -38,6 +46,7 @@ pub type World {
   pub readonly fringe: Fringe,
   pub readonly sketch: Sketch,
   pub readonly camera: Camera,
+  pub readonly journey: Journey? = none,
   pub readonly seconds: F64 = 0.0,
   pointer: Point? = none,
   is_using_tool: Bool = false,
@@ -66,6 +75,8 @@ pub fn World.handle(edit self, input: Input) {
     :move(motion) => @move(motion)
     :tap(point) => @tap(@place_under(point))
     :zoom(factor) => @camera.zoom(factor)
+    :snip_lit_thread => if @journey?.thread is some(thread) { @snip(thread) }
+    :let_go => @journey = none
   }
 }
 
@@ -81,7 +92,11 @@ fn World.move(edit self, motion: Motion) {
 }
 
 fn World.tap(edit self, place: Vec2) {
-  if not @maker.is_ahead(place) { return }
+  if not @maker.is_ahead(place) {
+    @journey = Journey.through(place, @maker.lace)
+    return
+  }
+
   match @settings.tool {
     :paint(brush) => @sketch.stroke(brush, place, place)
     :snip => if @fringe.nearest(place, scissors_reach) is some(thread) { @snip(thread) }
@@ -107,6 +122,8 @@ pub fn World.hand(self) -> Vec2? {
   if @maker.is_ahead(place) { place } else { none }
 }
 
+pub fn World.lit_bobbin(self) -> Bobbin? { @maker.bobbin_of(try @journey?.thread) }
+
 // ## Time
 
 pub fn World.step(edit self, seconds: F64) {
@@ -115,6 +132,8 @@ pub fn World.step(edit self, seconds: F64) {
   @seconds += seconds
   @maker.advance(beats, place => pattern_at(place, @sketch))
   @sketch.advance_to(@maker.first_open_row() - rows_looked_back)
+  if edit @journey is some(journey) { journey.follow(@maker.lace, seconds) }
+  if @lit_bobbin() is none { @journey = none }
 
   // Bobbins make way for a brush, but they don't dodge the scissors.
   @fringe.step(@maker, F32(seconds), if @settings.tool == :snip { none } else { @hand() })

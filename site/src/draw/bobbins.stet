@@ -27,7 +27,22 @@ fn Sprite.of(thread: Int, hanging: Hanging) -> Sprite {
 }
 
 pub fn draw(edit pass: RenderPass, fringe: Fringe, lens: Lens) {
-  sprites = gpu.Buffer.of(fringe.hanging.map(Sprite.of) + fringe.falling.map(Sprite.of))
+  draw_sprites(edit pass, fringe.hanging.map(Sprite.of) + fringe.falling.map(Sprite.of), lens)
+}
+
+pub fn draw_lit(edit pass: RenderPass, thread: Int, hanging: Hanging, light: Rgb, lens: Lens) {
+  sprite = Sprite {
+    ..Sprite.of(thread, hanging),
+    yarn: light * 1.3,
+    wood: boxwood * 1.2,
+    girth: max(0.12, lens.pixel),
+  }
+
+  draw_sprites(edit pass, [sprite], lens)
+}
+
+fn draw_sprites(edit pass: RenderPass, list: [Sprite], lens: Lens) {
+  sprites = gpu.Buffer.of(list)
   pass.draw_quads(
     sprites,
     :alpha,

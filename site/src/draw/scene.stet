@@ -6,6 +6,7 @@ import ../world { World }
 import ./backdrop { Backdrop }
 import ./bobbins
 import ./colors { as_light, brass }
+import ./glow
 import ./lens { Lens }
 import ./pins
 import ./rings { Ring }
@@ -34,6 +35,7 @@ pub fn Scene.draw(edit self, world: World, canvas: HTMLCanvasElement) {
     bobbins.draw(edit pass, world.fringe, lens)
     @threads.draw(edit pass, lens)
     pins.draw(edit pass, world.maker.lace, lens)
+    if world.journey is some(journey) { glow.draw(edit pass, journey, world, lens) }
     if world.hand() is some(center) and world.settings.tool is :paint(brush) {
       rings.draw(edit pass, [Ring { center, radius: brush.radius, color: brass }], lens)
     }

@@ -2,7 +2,6 @@
 import gpu
 import graphics { RenderPass }
 import ../lace { Lace, Panel }
-import ../rules/measure { pitch }
 import ./lens { Lens, margin }
 import ./ribbon { Ribbon, Strip }
 
@@ -26,8 +25,7 @@ pub fn Threads.update(edit self, lace: Lace, lens: Lens) {
 
 fn is_in_view(panel: Panel, lens: Lens) -> Bool {
   top = lens.view.top_left.y
-  F32(panel.bottom) / pitch > top - margin
-    and F32(panel.top) / pitch < top + lens.view.size.y + margin
+  panel.overlaps(top - margin, top + lens.view.size.y + margin)
 }
 
 fn upload(panel: Panel) -> Upload {

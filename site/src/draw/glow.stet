@@ -1,0 +1,70 @@
+// Lights one thread's journey, and dims everything else.
+import gpu
+import graphics { RenderPass }
+import shading { Quad, Vec2, abs, gray, rgb, sin, smoothstep }
+import ../curve { in_pitches }
+import ../journey { Journey }
+import ../world { World }
+import ./bobbins
+import ./lens { Lens }
+import ./ribbon { Ribbon, Strip }
+import ./rings { Ring }
+
+const filament = rgb(1.3, 1.15, 0.62)
+const halo = rgb(1, 0.55, 0.12)
+const rows_lit_per_second: F32 = 160
+
+pub fn draw(edit pass: RenderPass, journey: Journey, world: World, lens: Lens) {
+  dimmed = gray(1 - 0.5 * smoothstep(0, 0.4, F32(journey.seconds)))
+  pass.fill_with_alpha(:multiply, _ => dimmed.opaque())
+
+  ribbons = gpu.Buffer.of(lit_ribbons(journey, lens))
+  draw_halo(edit pass, ribbons, lens)
+  draw_filament(edit pass, ribbons, lens)
+
+  // A ring marks each end of the thread, unless that end is still on its bobbin.
+  bobbin = world.maker.bobbin_of(journey.thread) else return
+  var ends: List<Vec2> = [in_pitches(bobbin.hung_at)]
+  match world.fringe.hanging.get(journey.thread) {
+    some(hanging) => bobbins.draw_lit(edit pass, journey.thread, hanging, filament, lens)
+    none => ends.push(in_pitches(bobbin.tip))
+  }
+
+  radius = max(0.8, 7 * lens.pixel)
+  rings.draw(edit pass, ends.map(center => Ring { center, radius, color: filament }), lens)
+}
+
+fn lit_ribbons(journey: Journey, lens: Lens) -> List<Ribbon> {
+  reach = F32(journey.seconds) * rows_lit_per_second
+  least_girth = max(0.14, lens.pixel)
+  journey.steps
+    .filter(step => abs(step.curve.from.y - journey.touched.y) < reach)
+    .map(step => Ribbon { curve: step.curve, color: filament, least_girth, began: F32(step.began) })
+}
+
+// Pulses run down the halo, the way that the thread was laid.
+fn draw_halo(edit pass: RenderPass, ribbons: gpu.Buffer<Ribbon>, lens: Lens) {
+  radius = max(2.5, 14 * lens.pixel)
+  pass.draw_quads(
+    ribbons,
+    :sum,
+    ribbon => Quad.square(ribbon.curve.from, radius),
+    (pixel, ribbon) => {
+      nearness = smoothstep(radius, 0, (pixel.position_2d() - ribbon.curve.from).length())
+      pulse = 1 + 1.6 * smoothstep(0.8, 1, sin(ribbon.curve.from.y * 0.1 - lens.seconds * 4))
+      (halo * (nearness * nearness * pulse * 0.8 / radius)).with_alpha(0)
+    },
+  )
+}
+
+fn draw_filament(edit pass: RenderPass, ribbons: gpu.Buffer<Ribbon>, lens: Lens) {
+  strip = Strip.for_lens(lens)
+  pass.draw(
+    :triangle_strip,
+    ribbons.size * strip.vertices_each(),
+    1,
+    :alpha,
+    (vertex, _) => strip.vertex(ribbons.items(), vertex, lens),
+    (_, fiber, _) => fiber.shade(lens),
+  )
+}

@@ -1,0 +1,59 @@
+// One thread's way through the lace, which a touch lights up.
+import shading { Vec2 }
+import ./curve { Curve, in_pitches }
+import ./lace { Lace }
+import ./rules/bobbin { ThreadId }
+
+// A touch in the middle of an eyelet still finds its rim.
+const touch_reach: F32 = 4.5
+
+pub data Step { curve: Curve, began: F64 }
+
+// The light has been spreading from `touched` for `seconds`.
+pub type Journey {
+  pub readonly thread: ThreadId,
+  pub readonly touched: Vec2,
+  pub readonly steps: List<Step> = [],
+  pub readonly seconds: F64 = 0.0,
+  pins_seen: Size = 0,
+}
+
+// The journey of the thread that's nearest to this place, if any is in reach.
+pub fn Journey.through(place: Vec2, lace: Lace) -> Journey? {
+  var journey = Journey { thread: try nearest_thread(place, lace), touched: place }
+  journey.follow(lace, 0.0)
+  journey
+}
+
+fn nearest_thread(place: Vec2, lace: Lace) -> ThreadId? {
+  var nearest: ThreadId? = none, least = touch_reach
+  for panel in lace.panels {
+    if not panel.overlaps(place.y - touch_reach, place.y + touch_reach) { continue }
+    for pin in panel.pins {
+      if (in_pitches(pin.knot.at) - place).length() > 2 * touch_reach { continue }
+      for laid in pin.strands {
+        strand = laid else continue
+        distance = Curve.of(pin, strand).distance_to(place)
+        if distance < least { (nearest, least) = (strand.span.thread, distance) }
+      }
+    }
+  }
+
+  nearest
+}
+
+// Adds the strands that the thread has laid since the last call.
+pub fn Journey.follow(edit self, lace: Lace, seconds: F64) {
+  for panel in lace.panels {
+    for pin in panel.pins_after(@pins_seen) {
+      for laid in pin.strands {
+        if laid is some(strand) and strand.span.thread == @thread {
+          @steps.push(Step { curve: Curve.of(pin, strand), began: pin.beat })
+        }
+      }
+    }
+  }
+
+  @pins_seen = lace.pin_count
+  @seconds += seconds
+}

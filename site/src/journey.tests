@@ -1,0 +1,34 @@
+import ./lacemaker { Lacemaker }
+import ./pattern/friezes
+
+fn run(edit maker: Lacemaker, beats: Int) {
+  for _ in 0..beats { maker.advance(1.0, friezes.mark_at) }
+}
+
+test "a touch on any strand finds that strand's thread" {
+  var maker = Lacemaker()
+  run(edit maker, 40)
+  for pin in maker.lace.panels[15].pins[..60] {
+    for strand in pin.strands.filter_map(laid => laid) {
+      expect nearest_thread(in_pitches(strand.span.to), maker.lace) == strand.span.thread
+    }
+  }
+
+  expect Journey.through(Vec2 { x: -20, y: 20 }, maker.lace) is none
+}
+
+test "a journey is unbroken from where its thread was hung in, and grows with it" (x: u8) {
+  var maker = Lacemaker()
+  run(edit maker, 20)
+  var journey =
+    Journey.through(Vec2 { x: F32(x), y: 5 }, maker.lace) else panic("there's lace there")
+  for _ in 0..10 {
+    run(edit maker, 1)
+    journey.follow(maker.lace, 0.4)
+  }
+
+  bobbin = maker.bobbin_of(journey.thread) else panic("it's still at work")
+  curves = journey.steps.map(step => step.curve)
+  expect [in_pitches(bobbin.hung_at)] + curves.map(curve => curve.to)
+    == curves.map(curve => curve.from) + [in_pitches(bobbin.tip)]
+}
