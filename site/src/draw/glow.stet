@@ -1,7 +1,7 @@
 // Lights one thread's journey, and dims everything else.
 import gpu
 import graphics { RenderPass }
-import shading { Quad, Vec2, abs, gray, rgb, sin, smoothstep }
+import shading { Quad, Vec2, abs, rgb, sin, smoothstep, white }
 import ../curve { in_pitches }
 import ../journey { Journey }
 import ../world { World }
@@ -12,10 +12,11 @@ import ./rings { Ring }
 
 const filament = rgb(1.3, 1.15, 0.62)
 const halo = rgb(1, 0.55, 0.12)
+const dusk = rgb(0.46, 0.54, 0.76)
 const rows_lit_per_second: F32 = 160
 
 pub fn draw(edit pass: RenderPass, journey: Journey, world: World, lens: Lens) {
-  dimmed = gray(1 - 0.5 * smoothstep(0, 0.4, F32(journey.seconds)))
+  dimmed = white.mix(dusk, smoothstep(0, 0.4, F32(journey.seconds)))
   pass.fill_with_alpha(:multiply, _ => dimmed.opaque())
 
   ribbons = gpu.Buffer.of(lit_ribbons(journey, lens))
