@@ -1,6 +1,6 @@
 // The pattern that the lace follows when it's left to itself: friezes without end, with a row of
 // eyelets between each and the next.
-import shading { Vec2, abs, floor, random, vec2 }
+import shading { Vec2, abs, floor, modulo, random, vec2 }
 import ./mark { Mark }
 import ./motifs
 import ./shapes { repeated }
@@ -13,13 +13,25 @@ const hem_distance: F32 = 243
 
 pub fn mark_at(place: Vec2) -> Mark {
   from_first = place - first_middle
-  number = floor(from_first.y / frieze_rows + 0.5).to_int_clamped(0, 1_000_000)
+  number = u16(modulo(floor(from_first.y / frieze_rows + 0.5), 6000).to_int_clamped(0, 5999))
   within = vec2(from_first.x, repeated(from_first.y, frieze_rows))
-  var mark = motifs.roses(within, random(number))
+  var mark = motif_at(within, number)
 
   from_border = frieze_rows / 2 - abs(within.y)
   mark.add_shape(5.5 - from_border, :dense)
   mark.add_shape(4.4 - from_border, :open)
   mark.add_shape(abs(within.x) - hem_distance, :dense)
   mark
+}
+
+fn motif_at(place: Vec2, number: u16) -> Mark {
+  variety = random(number)
+  match number % 6 {
+    0 => motifs.roses(place, variety)
+    1 => motifs.butterflies(place, variety)
+    2 => motifs.stars(place, variety)
+    3 => motifs.vine(place, variety)
+    4 => motifs.peacocks(place, variety)
+    else => motifs.fans(place, variety)
+  }
 }
