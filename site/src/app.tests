@@ -149,6 +149,37 @@ test "a touch lights a thread and dims the rest, and its card accounts for a sni
   expect whiteness(tab, 760.0, 135.0) > 130 and lengths(tab).is_empty()
 }
 
+fn pins_worked_in(tab: BrowserTab, time: Duration) -> Int {
+  before = pin_count(tab)
+  wait(time)
+  pin_count(tab) - before
+}
+
+fn pin_count(tab: BrowserTab) -> Int {
+  figures(tab)[1].replace(",", "").strip_suffix(" pins")?.to_int() else panic("not a count of pins")
+}
+
+// Two rows have 499 pins.
+test "the work goes at two and a half rows a second, or ten in a hurry, or pauses" {
+  set_time_limit(8m)
+  tab = open()
+  expect pins_worked_in(tab, 4s) == 5 * 499
+  tab.click("Hurry")
+  expect pins_worked_in(tab, 1s) == 5 * 499
+  tab.press("p")
+  expect pins_worked_in(tab, 1s) == 0
+}
+
+test "it starts paused for someone who wants less motion" {
+  set_time_limit(8m)
+  tab = open_blank_tab()
+  tab.add_gpu()
+  tab.set_reduced_motion(true)
+  tab.set_frame_rate(4)
+  tab.visit("/")
+  expect tab.attribute("Pause", "aria-pressed") == "true"
+}
+
 test "a tool is chosen by its button or its key, and the hint follows" {
   set_time_limit(8m)
   tab = open()

@@ -3,7 +3,7 @@ import icons { Icon }
 import widgets/shortcuts
 import widgets/tooltips
 import ./rules/bobbin { Yarn }
-import ./world { Settings, Tool }
+import ./world { Pace, Settings, Tool }
 
 table Choice | tool: Tool     | label: Str | keys: Str | hint: Str {
   dense      | :paint(:dense) | "Dense"    | "1"       | "Draw below the bobbins, and they'll weave it in solid cloth."
@@ -14,40 +14,95 @@ table Choice | tool: Tool     | label: Str | keys: Str | hint: Str {
 
 var choice = Choice.dense
 var silk = Yarn.madder
+
+var pace: Pace = if Window.matches_media("(prefers-reduced-motion: reduce)") {
+  :paused
+} else {
+  :steady
+}
+
+var has_friezes = true
 var listener = shortcuts.Listener()
 
-pub live settings = Settings { tool: @choice.tool, silk: @silk }
+pub live settings = Settings {
+  tool: @choice.tool,
+  silk: @silk,
+  pace: @pace,
+  has_friezes: @has_friezes,
+}
+
+type Command = choose(Choice) | toggle_pace(Pace) | toggle_friezes
+
+const commands = Choice.all.map(each => shortcuts.Command {
+  id: Command.choose(each),
+  label: each.label,
+  keys: each.keys,
+})
+  + [
+    shortcuts.Command { id: Command.toggle_pace(:paused), label: "Pause", keys: "p" },
+    shortcuts.Command { id: Command.toggle_pace(:hurried), label: "Hurry", keys: "h" },
+    shortcuts.Command { id: Command.toggle_friezes, label: "Friezes", keys: "f" },
+  ]
+
+fn run(command: Command) {
+  match command {
+    :choose(chosen) => @choice = chosen
+    :toggle_pace(chosen) => @pace = if @pace == chosen { :steady } else { chosen }
+    :toggle_friezes => @has_friezes = not @has_friezes
+  }
+}
 
 pub fn press_key(event: KeyEvent) {
-  commands = Choice.all.map(id => shortcuts.Command { id, label: id.label, keys: id.keys })
-  if @listener.press(event, commands) is some(chosen) { @choice = chosen }
+  if @listener.press(event, commands) is some(command) { run(command) }
 }
 
 pub view Toolbar() {
   <footer class="toolbar">
     <p class="hint">{@choice.hint}</p>
     <div class="plate row">
-      <div class="segmented" role="group" aria-label="Tool">
-        for each in Choice.all {
-          <button
-            aria-pressed={each == @choice}
-            data-tip={each.label}
-            data-tip-keys={each.keys}
-            on.click={@choice = each}
-          >
-            if each == :snip {
-              <Icon name={icons.scissors}/>
-            } else {
-              <span class="swatch {each.name}"></span>
-            }
-            {each.label}
-          </button>
-        }
-      </div>
+      <Tools/>
       if @choice == :snip { <Silks/> }
+      <div class="segmented" role="group" aria-label="The work">
+        <Toggle command={:toggle_friezes} is_on={@has_friezes}><Icon name={icons.flower}/></Toggle>
+        <Toggle command={:toggle_pace(:paused)} is_on={@pace == :paused}>
+          <Icon name={icons.pause}/>
+        </Toggle>
+        <Toggle command={:toggle_pace(:hurried)} is_on={@pace == :hurried}>
+          <Icon name={icons.fast_forward}/>
+        </Toggle>
+      </div>
     </div>
     <tooltips.Tooltips/>
   </footer>
+}
+
+view Tools() {
+  <div class="segmented" role="group" aria-label="Tool">
+    for each in Choice.all {
+      <Toggle command={:choose(each)} is_on={each == @choice}>
+        if each == :snip {
+          <Icon name={icons.scissors}/>
+        } else {
+          <span class="swatch {each.name}"></span>
+        }
+        {each.label}
+      </Toggle>
+    }
+  </div>
+}
+
+view Toggle(command: Command, is_on: Bool, children: view()) {
+  listed = commands.first_where(each => each.id == command) else return
+
+  <button
+    aria-pressed={is_on}
+    aria-label={listed.label}
+    data-tip={listed.label}
+    data-tip-keys={listed.keys}
+    on.click={run(command)}
+  >
+    children()
+  </button>
 }
 
 view Silks() {

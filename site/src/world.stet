@@ -11,7 +11,6 @@ import ./pattern/sketch { Brush, Sketch }
 import ./rules/bobbin { Bobbin, ThreadId, Yarn }
 import ./rules/measure { pitch }
 
-const beats_per_second = 2.5
 const full_speed_scale = 7.0
 const farthest_ahead = 100.0
 const scissors_reach: F32 = 3
@@ -22,10 +21,21 @@ const head_start = 128
 // A pin looks this many rows back in the pattern, for the center of its eyelet.
 const rows_looked_back = 8
 
+pub table Pace | beats_per_second: F64 {
+  paused       | 0.0
+  steady       | 2.5
+  hurried      | 10.0
+}
+
 pub type Tool = paint(Brush) | snip
 
 // `silk` is what's hung in place of a snipped thread.
-pub data Settings { tool: Tool = :paint(:dense), silk: Yarn = :madder }
+pub data Settings {
+  tool: Tool = :paint(:dense),
+  silk: Yarn = :madder,
+  pace: Pace = :steady,
+  has_friezes: Bool = true,
+}
 
 // A point in the window, in CSS pixels.
 pub data Point { x: F64, y: F64 }
@@ -128,9 +138,10 @@ pub fn World.lit_bobbin(self) -> Bobbin? { @maker.bobbin_of(try @journey?.thread
 
 pub fn World.step(edit self, seconds: F64) {
   // The work slows down for someone who leans in, or it would rush past too fast to follow.
-  beats = seconds * beats_per_second * min(full_speed_scale / @camera.scale, 1.0).pow(0.75)
+  beats =
+    seconds * @settings.pace.beats_per_second * min(full_speed_scale / @camera.scale, 1.0).pow(0.75)
   @seconds += seconds
-  @maker.advance(beats, place => pattern_at(place, @sketch))
+  @maker.advance(beats, place => pattern_at(place, @sketch, @settings.has_friezes))
   @sketch.advance_to(@maker.first_open_row() - rows_looked_back)
   if edit @journey is some(journey) { journey.follow(@maker.lace, seconds) }
   if @lit_bobbin() is none { @journey = none }
@@ -141,8 +152,8 @@ pub fn World.step(edit self, seconds: F64) {
   @camera.keep_between(F64(@maker.lace.top) / pitch, @maker.beat + farthest_ahead)
 }
 
-fn pattern_at(place: Vec2, sketch: Sketch) -> Mark {
-  var mark = friezes.mark_at(place)
+fn pattern_at(place: Vec2, sketch: Sketch, has_friezes: Bool) -> Mark {
+  var mark = friezes.mark_at(place, has_friezes)
   sketch.at(place).add_to(edit mark)
   mark
 }

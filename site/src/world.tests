@@ -77,3 +77,11 @@ test "a slash cuts the threads that it crosses, and the chosen silk replaces the
   expect world.fringe.hanging.count((_, hanging) => hanging.yarn == :fern) == cut.size
   audit(world.maker)
 }
+
+test "without friezes, the lace is plain net" {
+  var world = new_world()
+  world.settings.has_friezes = false
+  middle = world.camera.place_under(500.0, 600.0)
+  run(edit world, 30)
+  expect stitches_near(world, middle, 40) == Set.of([Stitch.tulle])
+}

@@ -39,13 +39,13 @@ fn edge_rows(world: World) -> gpu.Buffer<F32> {
   gpu.Buffer.of(world.maker.pillow.edge.rows.map(row => F32(F64(row))))
 }
 
-pub fn Backdrop.color_at(self, place: Vec2, lens: Lens) -> Rgb {
+pub fn Backdrop.color_at(self, place: Vec2, has_friezes: Bool, lens: Lens) -> Rgb {
   cloth = velvet * (0.86 + 0.2 * noise(place * 0.03) + 0.09 * noise(place * 2.3))
   showing = @pattern_strength(place)
   if showing == 0 { return cloth }
 
   paint = paint_at(@paint.items(), @first_row, place)
-  var mark = friezes.mark_at(place)
+  var mark = friezes.mark_at(place, has_friezes)
   paint.add_to(edit mark)
   drawn = if paint.depth() > -1 { painted(cloth, mark, lens) } else { chalked(cloth, mark, lens) }
   cloth.mix(drawn * (1 - 0.6 * pinhole(place, lens)), showing)

@@ -41,10 +41,12 @@ pub fn Scene.draw(edit self, world: World, canvas: HTMLCanvasElement) {
     }
   })
 
+  has_friezes = world.settings.has_friezes
   frame.render_to_screen(black, (edit pass) => {
     pass.camera = view
     pass.fill(pixel => {
-      under = @backdrop.color_at(pixel.position_2d(), lens) * (1 - 0.6 * shadow(work, pixel, lens))
+      under = @backdrop.color_at(pixel.position_2d(), has_friezes, lens)
+        * (1 - 0.6 * shadow(work, pixel, lens))
       over = work.sample(pixel.uv)
       as_light((under * (1 - over.a) + over.rgb()) * lamplight(pixel))
     })
