@@ -40,3 +40,13 @@ canvas { position: absolute; inset: 0; width: 100%; height: 100%; touch-action: 
 .thread dl > div:nth-child(2)::before { content: "="; }
 .thread dt { font-size: 0.75rem; color: #d9c9a6; }
 .thread dd { margin: 0; font-variant-numeric: tabular-nums; }
+
+@media (max-width: 56rem) {
+  .toolbar { bottom: 3.1rem; margin-inline: 0.4rem; }
+}
+
+@media (max-width: 42rem) {
+  .heading, .thread { right: 0.6rem; left: 0.6rem; width: auto; }
+  main:has(.thread) .heading { display: none; }
+  .toolbar button { padding-inline: 0.5rem; }
+}

@@ -191,13 +191,14 @@ test "a tool is chosen by its button or its key, and the hint follows" {
     and tab.attribute("Veil", "aria-pressed") == "true"
 }
 
-test "showing all brings both hems into the window" {
+test "showing all brings both hems and the roller into the window" {
   set_time_limit(8m)
   tab = open()
   tab.click("Show all")
   draw(tab)
   expect whiteness(tab, 12.0, 230.0) < 30 and whiteness(tab, 788.0, 230.0) < 30
   expect whiteness(tab, 45.0, 230.0) > 60 and whiteness(tab, 755.0, 230.0) > 60
+  expect across(tab, 81.0).all(color => color.r > color.b + 40)
 }
 
 test "the lace is still there after the GPU has been lost" {

@@ -33,6 +33,7 @@ fn nearest_thread(place: Vec2, lace: Lace) -> ThreadId? {
       if (in_pitches(pin.knot.at) - place).length() > 2 * touch_reach { continue }
       for laid in pin.strands {
         strand = laid else continue
+        if strand.span.to.y < lace.top { continue }
         distance = Curve.of(pin, strand).distance_to(place)
         if distance < least { (nearest, least) = (strand.span.thread, distance) }
       }

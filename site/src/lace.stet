@@ -57,9 +57,9 @@ pub fn Lace.add(edit self, take pin: Worked) {
 
 pub fn Lace.end_thread(edit self, take bobbin: Bobbin) { @cut_bobbins.push(bobbin) }
 
-// Winds up whatever is more than `kept_rows` above this row.
-pub fn Lace.roll_up(edit self, row: Int) {
-  top = (row - kept_rows) * pitch
+// Winds up whatever is more than `kept_rows` above this height.
+pub fn Lace.roll_up(edit self, edge_y: Int) {
+  top = edge_y - kept_rows * pitch
   if top <= @top { return }
   @top = top
   @panels.retain(panel => panel.bottom >= top)

@@ -21,7 +21,7 @@ const short_handed_beats = 1.35
 const most_beats_late = 8.0
 
 const scallop_columns = 500.0 / 7.0
-pub const scallop_rows = 9.0
+const scallop_rows = 9.0
 
 // The last stitch that a pair made, when it began that, and when it can begin another.
 data Progress { stitch: Stitch = :tulle, began: F64 = 0.0, free_at: F64 = 0.0 }
@@ -65,7 +65,7 @@ pub fn Lacemaker.advance(edit self, beats: F64, pattern: fn(Vec2) -> Mark) {
     if @lace.pin_count == pins_before { break }
   }
 
-  @lace.roll_up(@beat.to_int_clamped())
+  @lace.roll_up((@beat * pitch).to_int_clamped())
 }
 
 fn Lacemaker.knot_for(self, pin: Pin, pattern: fn(Vec2) -> Mark) -> Knot {

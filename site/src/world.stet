@@ -2,6 +2,7 @@
 import shading { Vec2 }
 import extra/gestures { Motion }
 import ./camera { Camera }
+import ./drape { undraped }
 import ./fringe { Fringe }
 import ./journey { Journey }
 import ./lacemaker { Lacemaker }
@@ -103,7 +104,7 @@ fn World.move(edit self, motion: Motion) {
 
 fn World.tap(edit self, place: Vec2) {
   if not @maker.is_ahead(place) {
-    @journey = Journey.through(place, @maker.lace)
+    @journey = Journey.through(undraped(place, F32(@maker.beat)), @maker.lace)
     return
   }
 
@@ -149,8 +150,10 @@ pub fn World.step(edit self, seconds: F64) {
   // Bobbins make way for a brush, but they don't dodge the scissors.
   @fringe.step(@maker, F32(seconds), if @settings.tool == :snip { none } else { @hand() })
   @camera.follow_edge(@maker.beat, beats)
-  @camera.keep_between(F64(@maker.lace.top) / pitch, @maker.beat + farthest_ahead)
+  @camera.keep_between(@roller_y(), @maker.beat + farthest_ahead)
 }
+
+pub fn World.roller_y(self) -> F64 { F64(@maker.lace.top) / pitch }
 
 fn pattern_at(place: Vec2, sketch: Sketch, has_friezes: Bool) -> Mark {
   var mark = friezes.mark_at(place, has_friezes)

@@ -2,15 +2,11 @@
 import gpu
 import graphics { RenderPass }
 import shading {
-  Quad, Rgb, Rgba, Vec2, abs, black, exp, mix, random, rgb, saturate, sin, smoothstep, sqrt, vec2,
-  white,
+  Quad, Rgb, Rgba, Vec2, abs, black, exp, mix, random, saturate, sin, smoothstep, sqrt, vec2, white,
 }
 import ../fringe { Fringe, Hanging, bobbin_length }
-import ./colors { yarn_color }
+import ./colors { boxwood, walnut, yarn_color }
 import ./lens { Lens }
-
-const walnut = rgb(0.42, 0.24, 0.14)
-const boxwood = rgb(0.86, 0.62, 0.34)
 
 data Sprite { top: Vec2, head: Vec2, yarn: Rgb, wood: Rgb, girth: F32, fullness: F32, opacity: F32 }
 

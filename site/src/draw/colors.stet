@@ -6,6 +6,8 @@ import ../rules/bobbin { Yarn }
 pub const velvet = rgb(0.075, 0.115, 0.215)
 pub const brass = rgb(0.96, 0.72, 0.3)
 pub const chalk = rgb(0.62, 0.74, 0.92)
+pub const walnut = rgb(0.42, 0.24, 0.14)
+pub const boxwood = rgb(0.86, 0.62, 0.34)
 
 pub table yarn_color(yarn: Yarn) -> Rgb {
   :linen   => rgb(0.98, 0.95, 0.87)

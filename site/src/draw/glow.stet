@@ -3,6 +3,7 @@ import gpu
 import graphics { RenderPass }
 import shading { Quad, Vec2, abs, rgb, sin, smoothstep, white }
 import ../curve { in_pitches }
+import ../drape { draped }
 import ../journey { Journey }
 import ../world { World }
 import ./bobbins
@@ -32,14 +33,17 @@ pub fn draw(edit pass: RenderPass, journey: Journey, world: World, lens: Lens) {
   }
 
   radius = max(0.8, 7 * lens.pixel)
-  rings.draw(edit pass, ends.map(center => Ring { center, radius, color: filament }), lens)
+  centers = ends.filter(end => end.y > lens.roller_y).map(end => draped(end, lens.beat))
+  rings.draw(edit pass, centers.map(center => Ring { center, radius, color: filament }), lens)
 }
 
 fn lit_ribbons(journey: Journey, lens: Lens) -> List<Ribbon> {
   reach = F32(journey.seconds) * rows_lit_per_second
   least_girth = max(0.14, lens.pixel)
   journey.steps
-    .filter(step => abs(step.curve.from.y - journey.touched.y) < reach)
+    .filter(
+      step => lens.shows(step.curve.to) and abs(step.curve.from.y - journey.touched.y) < reach
+    )
     .map(step => Ribbon { curve: step.curve, color: filament, least_girth, began: F32(step.began) })
 }
 
@@ -49,9 +53,9 @@ fn draw_halo(edit pass: RenderPass, ribbons: gpu.Buffer<Ribbon>, lens: Lens) {
   pass.draw_quads(
     ribbons,
     :sum,
-    ribbon => Quad.square(ribbon.curve.from, radius),
+    ribbon => Quad.square(draped(ribbon.curve.from, lens.beat), radius),
     (pixel, ribbon) => {
-      nearness = smoothstep(radius, 0, (pixel.position_2d() - ribbon.curve.from).length())
+      nearness = smoothstep(0.5, 0, (pixel.uv - 0.5).length())
       pulse = 1 + 1.6 * smoothstep(0.8, 1, sin(ribbon.curve.from.y * 0.1 - lens.seconds * 4))
       (halo * (nearness * nearness * pulse * 0.8 / radius)).with_alpha(0)
     },

@@ -2,14 +2,15 @@
 import shading { Camera2d, Vec2, saturate }
 
 // `pixel` is the width of one of the picture's pixels, in pitches. The working edge is at `beat`.
-pub data Lens { view: Camera2d, pixel: F32, beat: F32, seconds: F32 }
+pub data Lens { view: Camera2d, pixel: F32, beat: F32, roller_y: F32, seconds: F32 }
 
 // Nothing is drawn farther than this from the place where it belongs.
 pub const margin: F32 = 6
 
-pub fn Lens.is_near_view(self, place: Vec2) -> Bool {
+// Whether a piece of lace is near the window, and hasn't been rolled up.
+pub fn Lens.shows(self, place: Vec2) -> Bool {
   beyond = (place - @view.top_left - @view.size / 2).abs() - @view.size / 2
-  max(beyond.x, beyond.y) < margin
+  max(beyond.x, beyond.y) < margin and place.y > @roller_y - 2
 }
 
 // How much of a pixel is covered by a shape that it's this deep inside.

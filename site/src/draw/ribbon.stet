@@ -1,6 +1,7 @@
 // A strand is drawn as a ribbon of triangles, which is shaded to look like thread.
 import shading { Rgb, Rgba, Vec4, abs, mix, random, saturate, sin, smoothstep, sqrt, vec4 }
 import ../curve { Curve, growth }
+import ../drape { fold_at }
 import ../lace { Worked }
 import ../rules/pillow { Strand }
 import ./colors { yarn_color }
@@ -38,7 +39,7 @@ pub fn Strip.vertices_each(self) -> u32 { u32(2 * @segments + 4) }
 pub fn Strip.vertex(self, ribbons: [Ribbon], vertex: Size, lens: Lens) -> (Vec4, Fiber)? {
   number = u32.wrap(vertex)
   ribbon = try ribbons.get(number / @vertices_each())
-  if not lens.is_near_view(ribbon.curve.to) { return none }
+  if not lens.shows(ribbon.curve.to) { return none }
   corner = (number % @vertices_each()).clamp(1, @vertices_each() - 2) - 1
   ribbon.corner(corner, @segments, lens)
 }
@@ -52,10 +53,17 @@ fn Ribbon.corner(self, corner: u32, segments: Segments, lens: Lens) -> (Vec4, Fi
   girth = max(@curve.girth_at(along), @least_girth)
   aside = (girth + lens.pixel * 0.5) * (F32(corner % 2) * 2 - 1)
   grown = @curve.from.mix(point.xy(), growth(@began, lens.beat))
-  clip = lens.view.project(grown + heading.perpendicular() * aside)
+  fold = fold_at(grown, lens.beat)
+  clip = lens.view.project(grown + fold.shift + heading.perpendicular() * aside)
   (
     vec4(clip.x, clip.y, 0.5 - 0.25 * point.z, 1),
-    Fiber { color: @color, down: point.y - @curve.from.y, aside, girth, height: point.z },
+    Fiber {
+      color: @color * fold.light,
+      down: point.y - @curve.from.y,
+      aside,
+      girth,
+      height: point.z,
+    },
   )
 }
 

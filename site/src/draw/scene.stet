@@ -10,6 +10,7 @@ import ./glow
 import ./lens { Lens }
 import ./pins
 import ./rings { Ring }
+import ./roller
 import ./threads { Threads }
 
 // All that's kept on the GPU between frames. It can be made again from the World at any time.
@@ -24,6 +25,7 @@ pub fn Scene.draw(edit self, world: World, canvas: HTMLCanvasElement) {
     view,
     pixel: view.size.y / F32(frame.height),
     beat: F32(world.maker.beat),
+    roller_y: F32(world.roller_y()),
     seconds: F32(world.seconds),
   }
 
@@ -36,6 +38,7 @@ pub fn Scene.draw(edit self, world: World, canvas: HTMLCanvasElement) {
     @threads.draw(edit pass, lens)
     pins.draw(edit pass, world.maker.lace, lens)
     if world.journey is some(journey) { glow.draw(edit pass, journey, world, lens) }
+    roller.draw(edit pass, lens)
     if world.hand() is some(center) and world.settings.tool is :paint(brush) {
       rings.draw(edit pass, [Ring { center, radius: brush.radius, color: brass }], lens)
     }
@@ -63,4 +66,4 @@ fn shadow(work: Texture, pixel: Fragment, lens: Lens) -> F32 {
   sum / 4
 }
 
-fn lamplight(pixel: Fragment) -> F32 { 1.04 - 0.5 * (pixel.uv - vec2(0.47, 0.42)).length_squared() }
+fn lamplight(pixel: Fragment) -> F32 { 1.05 - 0.4 * (pixel.uv - vec2(0.47, 0.42)).length_squared() }
