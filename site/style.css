@@ -12,6 +12,7 @@ canvas { position: absolute; inset: 0; width: 100%; height: 100%; touch-action: 
 
 .toolbar { position: absolute; inset: auto 0 0.6rem; display: grid; justify-items: center; gap: 0.4rem; pointer-events: none; }
 .toolbar .plate { --gap: 0.4rem; justify-content: center; pointer-events: auto; }
+.toolbar > button { pointer-events: auto; }
 .toolbar .segmented { background: none; }
 .toolbar [aria-pressed=true] { background: #d9b26a2e; box-shadow: inset 0 0 0 1px #d9b26a99; color: var(--linen); }
 .hint { margin: 0 0.5rem; padding: 0.1rem 0.8rem; border-radius: 1rem; background: #091128c0; font: italic 1rem/1.4 var(--font-heading); text-align: center; }

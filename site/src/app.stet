@@ -19,8 +19,11 @@ var gpu_number = 0
 // The world is too large to be a var, so handlers leave their input here for the next frame.
 var inputs: List<Input> = []
 var pointers = gestures.Pointers()
+
+// These are copied out of the world after each step, for the views.
 var tally: Tally? = none
 var account: Account? = none
+var sees_edge = true
 var can_zoom_in = true
 var can_zoom_out = true
 
@@ -56,12 +59,16 @@ fn play(canvas: HTMLCanvasElement) {
     world.settings = controls.settings
     for input in replace(edit @inputs, []) { world.handle(input) }
     world.step(seconds)
-    @tally = Tally.of(world.maker)
-    @account = world.lit_bobbin().map(Account.of)
-    (@can_zoom_in, @can_zoom_out) = (world.camera.can_zoom_in(), world.camera.can_zoom_out())
-
+    update_readouts(world)
     if edit scene is some(current) { current.draw(world, canvas) }
   }
+}
+
+fn update_readouts(world: World) {
+  @tally = Tally.of(world.maker)
+  @account = world.lit_bobbin().map(Account.of)
+  @sees_edge = world.camera.sees_edge(world.maker.beat)
+  (@can_zoom_in, @can_zoom_out) = (world.camera.can_zoom_in(), world.camera.can_zoom_out())
 }
 
 fn width_of(canvas: HTMLCanvasElement) -> F64 { F64(max(canvas.client_width, 1)) }
@@ -103,7 +110,7 @@ view Page() {
   >
     <canvas
       role="img"
-      aria-label="A wide curtain of bobbin lace, which is working itself downward."
+      aria-label="A wide curtain of bobbin lace, which is working itself downward. The arrow keys move it, plus and minus zoom, and Enter taps the middle of the window."
       on.mount={await play(element)}
       tabindex="0"
       on.keydown={press_key(event)}
@@ -112,6 +119,7 @@ view Page() {
       on.pointerleave={@inputs.push(:hover(none))}
       on.pointerup={lift(event)}
       on.pointercancel={@pointers.cancel(event)}
+      on.contextmenu={event.prevent_default()}
       on.wheel.prevent={@inputs.push(:move(gestures.wheel(event, always_zooms: true)))}
     ></canvas>
     <Heading tally={@tally}/>
@@ -127,6 +135,10 @@ view Page() {
       can_zoom_out={@can_zoom_out}
       on.zoom={@inputs.push(:zoom(value))}
     />
-    if @has_gpu == false { <p class="no-gpu">"This page needs WebGPU."</p> } else { <Toolbar/> }
+    if @has_gpu == false {
+      <p class="no-gpu">"This page needs WebGPU."</p>
+    } else {
+      <Toolbar sees_edge={@sees_edge} on.go_to_edge={@inputs.push(:go_to_edge)}/>
+    }
   </main>
 }

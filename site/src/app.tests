@@ -191,6 +191,29 @@ test "a tool is chosen by its button or its key, and the hint follows" {
     and tab.attribute("Veil", "aria-pressed") == "true"
 }
 
+test "someone who has wandered from the edge is offered the way back" {
+  set_time_limit(8m)
+  tab = open()
+  expect not tab.is_visible("Back to the bobbins")
+  tab.click("Zoom in")
+  drag(tab, (500.0, 50.0), (500.0, 450.0))
+  wait(500ms)
+  tab.click("Back to the bobbins")
+  wait(500ms)
+  expect not tab.is_visible("Back to the bobbins")
+}
+
+test "the keyboard can light a thread, and let it go" {
+  set_time_limit(8m)
+  tab = open()
+  tab.press_in(css("canvas"), "enter")
+  wait(500ms)
+  expect tab.has_text(css(".thread h2"), "Linen, bobbin")
+  tab.press("escape")
+  wait(500ms)
+  expect tab.count(css(".thread")) == 0
+}
+
 test "showing all brings both hems and the roller into the window" {
   set_time_limit(8m)
   tab = open()

@@ -16,8 +16,14 @@ pub type Camera { x: F64 = middle, y: F64, pub readonly scale: F64, width: F64, 
 // Starts close enough to make out the net, with the working edge just below the middle.
 pub fn Camera.new(width: F64, height: F64, edge_y: F64) -> Camera {
   scale = max(height / 190.0, 3.0)
-  Camera { y: edge_y - 0.04 * height / scale, scale, width, height }
+  var camera = Camera { y: edge_y, scale, width, height }
+  camera.go_to_edge(edge_y)
+  camera
 }
+
+pub fn Camera.go_to_edge(edit self, edge_y: F64) { @y = edge_y - 0.04 * @height / @scale }
+
+pub fn Camera.sees_edge(self, edge_y: F64) -> Bool { (edge_y - @y).abs() < @height / @scale / 2.0 }
 
 pub fn Camera.resize(edit self, width: F64, height: F64) { (@width, @height) = (width, height) }
 

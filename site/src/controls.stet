@@ -56,9 +56,13 @@ pub fn press_key(event: KeyEvent) {
   if @listener.press(event, commands) is some(command) { run(command) }
 }
 
-pub view Toolbar() {
+pub view Toolbar(sees_edge: Bool, on.go_to_edge) {
   <footer class="toolbar">
-    <p class="hint">{@choice.hint}</p>
+    if sees_edge {
+      <p class="hint">{@choice.hint}</p>
+    } else {
+      <button class="primary" on.click={on.go_to_edge()}>"Back to the bobbins"</button>
+    }
     <div class="plate row">
       <Tools/>
       if @choice == :snip { <Silks/> }

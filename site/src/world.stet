@@ -14,7 +14,6 @@ import ./rules/measure { pitch }
 
 const full_speed_scale = 7.0
 const farthest_ahead = 100.0
-const scissors_reach: F32 = 3
 
 // A visitor arrives to find this much already made.
 const head_start = 128
@@ -29,6 +28,13 @@ pub table Pace | beats_per_second: F64 {
 }
 
 pub type Tool = paint(Brush) | snip
+
+pub fn Tool.reach(self) -> F32 {
+  match self {
+    :paint(brush) => brush.radius
+    :snip => 3
+  }
+}
 
 // `silk` is what's hung in place of a snipped thread.
 pub data Settings {
@@ -48,6 +54,7 @@ pub type Input =
   | move(Motion)
   | tap(Point)
   | zoom(F64)
+  | go_to_edge
   | snip_lit_thread
   | let_go
 
@@ -86,6 +93,7 @@ pub fn World.handle(edit self, input: Input) {
     :move(motion) => @move(motion)
     :tap(point) => @tap(@place_under(point))
     :zoom(factor) => @camera.zoom(factor)
+    :go_to_edge => @camera.go_to_edge(@maker.beat)
     :snip_lit_thread => if @journey?.thread is some(thread) { @snip(thread) }
     :let_go => @journey = none
   }
@@ -110,7 +118,7 @@ fn World.tap(edit self, place: Vec2) {
 
   match @settings.tool {
     :paint(brush) => @sketch.stroke(brush, place, place)
-    :snip => if @fringe.nearest(place, scissors_reach) is some(thread) { @snip(thread) }
+    :snip => if @fringe.nearest(place, Tool.snip.reach()) is some(thread) { @snip(thread) }
   }
 }
 

@@ -39,8 +39,12 @@ pub fn Scene.draw(edit self, world: World, canvas: HTMLCanvasElement) {
     pins.draw(edit pass, world.maker.lace, lens)
     if world.journey is some(journey) { glow.draw(edit pass, journey, world, lens) }
     roller.draw(edit pass, lens)
-    if world.hand() is some(center) and world.settings.tool is :paint(brush) {
-      rings.draw(edit pass, [Ring { center, radius: brush.radius, color: brass }], lens)
+    if world.hand() is some(center) {
+      rings.draw(
+        edit pass,
+        [Ring { center, radius: world.settings.tool.reach(), color: brass }],
+        lens,
+      )
     }
   })
 
