@@ -1,7 +1,7 @@
 // Puts the picture together: all that lies on the pillow, and then the pillow under it.
 import browser
-import graphics { Fragment, Frame, Texture }
-import shading { Rgb, black, transparent, vec2 }
+import graphics { Fragment, Frame, RenderPass, Texture }
+import shading { black, transparent, vec2 }
 import ../world { World }
 import ./backdrop { Backdrop }
 import ./bobbins
@@ -20,43 +20,52 @@ pub fn Scene.new(world: World) -> Scene { Scene { threads: Threads(), backdrop: 
 
 pub fn Scene.draw(edit self, world: World, canvas: HTMLCanvasElement) {
   var frame = Frame.new(canvas)
+  lens = lens_on(world, frame.height)
+  @threads.update(world.maker.lace, lens)
+  @backdrop.update(world)
+  work = frame.render_to_texture(
+    frame.width,
+    frame.height,
+    transparent,
+    (edit pass) => @draw_work(edit pass, world, lens),
+  )
+  frame.render_to_screen(
+    black,
+    (edit pass) => @lay_on_pillow(edit pass, work, world.settings.has_friezes, lens),
+  )
+}
+
+fn lens_on(world: World, pixels_high: Int) -> Lens {
   view = world.camera.view()
-  lens = Lens {
+  Lens {
     view,
-    pixel: view.size.y / F32(frame.height),
+    pixel: view.size.y / F32(pixels_high),
     beat: F32(world.maker.beat),
     roller_y: F32(world.roller_y()),
     seconds: F32(world.seconds),
   }
+}
 
-  @threads.update(world.maker.lace, lens)
-  @backdrop.update(world)
+fn Scene.draw_work(self, edit pass: RenderPass, world: World, lens: Lens) {
+  pass.camera = lens.view
+  bobbins.draw(edit pass, world.fringe, lens)
+  @threads.draw(edit pass, lens)
+  pins.draw(edit pass, world.maker.lace, lens)
+  if world.journey is some(journey) { glow.draw(edit pass, journey, world, lens) }
+  roller.draw(edit pass, lens)
+  if world.hand() is some(center) {
+    cursor = Ring { center, radius: world.settings.tool.reach(), color: brass }
+    rings.draw(edit pass, [cursor], lens)
+  }
+}
 
-  work = frame.render_to_texture(frame.width, frame.height, transparent, (edit pass) => {
-    pass.camera = view
-    bobbins.draw(edit pass, world.fringe, lens)
-    @threads.draw(edit pass, lens)
-    pins.draw(edit pass, world.maker.lace, lens)
-    if world.journey is some(journey) { glow.draw(edit pass, journey, world, lens) }
-    roller.draw(edit pass, lens)
-    if world.hand() is some(center) {
-      rings.draw(
-        edit pass,
-        [Ring { center, radius: world.settings.tool.reach(), color: brass }],
-        lens,
-      )
-    }
-  })
-
-  has_friezes = world.settings.has_friezes
-  frame.render_to_screen(black, (edit pass) => {
-    pass.camera = view
-    pass.fill(pixel => {
-      under = @backdrop.color_at(pixel.position_2d(), has_friezes, lens)
-        * (1 - 0.6 * shadow(work, pixel, lens))
-      over = work.sample(pixel.uv)
-      as_light((under * (1 - over.a) + over.rgb()) * lamplight(pixel))
-    })
+fn Scene.lay_on_pillow(self, edit pass: RenderPass, work: Texture, has_friezes: Bool, lens: Lens) {
+  pass.camera = lens.view
+  pass.fill(pixel => {
+    velvet = @backdrop.color_at(pixel.position_2d(), has_friezes, lens)
+    under = velvet * (1 - 0.6 * shadow(work, pixel, lens))
+    over = work.sample(pixel.uv)
+    as_light((under * (1 - over.a) + over.rgb()) * lamplight(pixel))
   })
 }
 
