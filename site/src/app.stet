@@ -49,6 +49,9 @@ fn play(canvas: HTMLCanvasElement) {
     now = await Window.next_frame()
     seconds = min((now - last_frame) / 1000.0, longest_step)
     last_frame = now
+
+    // Input is dropped while there's nothing to see.
+    latest = replace(edit @inputs, [])
     if @has_gpu != true { continue }
     if scene is none or scene_gpu != @gpu_number {
       (scene, scene_gpu) = (Scene(world), @gpu_number)
@@ -57,7 +60,7 @@ fn play(canvas: HTMLCanvasElement) {
     graphics.resize_to_display(canvas, most_pixels: 6_000_000)
     world.resize(width_of(canvas), height_of(canvas))
     world.settings = controls.settings
-    for input in replace(edit @inputs, []) { world.handle(input) }
+    for input in latest { world.handle(input) }
     world.step(seconds)
     update_readouts(world)
     if edit scene is some(current) { current.draw(world, canvas) }

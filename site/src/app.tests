@@ -224,11 +224,14 @@ test "showing all brings both hems and the roller into the window" {
   expect across(tab, 81.0).all(color => color.r > color.b + 40)
 }
 
-test "the lace is still there after the GPU has been lost" {
+test "the lace is still there after the GPU has been lost, and blind touches are ignored" {
   set_time_limit(8m)
   tab = open()
   tab.lose_gpu()
-  wait(8s)
+  wait(1s)
+  drag(tab, (400.0, 230.0), (400.0, 230.0))
+  wait(7s)
+  expect tab.count(css(".thread")) == 0
   draw(tab)
   expect whiteness(tab, 400.0, 250.0) > 40
 }
