@@ -1,13 +1,16 @@
+import shading { Vec2, vec2 }
 import test_tabs { BrowserTab, TestColor, css, open_blank_tab, open_tab, wait }
+import ./drape { draped }
 
 with test_tabs
 
 // In a window of this size a pitch is 3 pixels. The middle of the lace is at x = 400, and the
 // working edge's lowest points are at y = 303.
-fn open() -> BrowserTab {
+fn open(wants_less_motion: Bool = false) -> BrowserTab {
   tab = open_blank_tab()
   tab.add_gpu()
   tab.resize(800, 560)
+  tab.set_reduced_motion(wants_less_motion)
   tab.set_frame_rate(4)
   tab.visit("/")
   tab.set_gpu_drawing(false)
@@ -170,14 +173,54 @@ test "the work goes at two and a half rows a second, or ten in a hurry, or pause
   expect pins_worked_in(tab, 1s) == 0
 }
 
-test "it starts paused for someone who wants less motion" {
+fn is_lit(tab: BrowserTab, world: World, place: Vec2) -> Bool {
+  point = ((draped(place, F32(world.maker.beat)) - world.camera.view().top_left) * 3).to_f64()
+  color = tab.color_at(css("canvas"), point.x, point.y)
+  color.r > 190 and color.g > 170 and color.b > 100
+}
+
+// The page starts paused for someone who wants less motion, so a new World matches what it shows.
+test "the touched thread is lit all the way to its bobbin, and is ringed where it's cut" {
   set_time_limit(8m)
-  tab = open_blank_tab()
-  tab.add_gpu()
-  tab.set_reduced_motion(true)
-  tab.set_frame_rate(4)
-  tab.visit("/")
+  tab = open(wants_less_motion: true)
   expect tab.attribute("Pause", "aria-pressed") == "true"
+  var world = World(800.0, 560.0)
+  world.handle(:tap(Point { x: 400.0, y: 230.0 }))
+  journey = world.journey else panic("there's lace there")
+  drag(tab, (400.0, 230.0), (400.0, 230.0))
+  wait(1s)
+  draw(tab)
+  for step in journey.steps.filter(step => 32 < step.curve.to.y < 118) {
+    expect is_lit(tab, world, step.curve.entry.mix(step.curve.to, 0.5))
+    expect not is_lit(tab, world, step.curve.to + vec2(20, 0))
+  }
+
+  hanging = world.fringe.hanging[journey.thread]
+  expect is_lit(tab, world, hanging.top.mix(hanging.head, 0.2))
+  on_ring = hanging.tip + vec2(7.0 / 3, 0)
+  expect not is_lit(tab, world, on_ring)
+  tab.click("Snip this thread")
+  draw(tab)
+  expect is_lit(tab, world, on_ring)
+}
+
+test "the chalk goes when the friezes are turned off" {
+  set_time_limit(8m)
+  tab = open()
+  tab.click("Friezes")
+  draw(tab)
+  expect across(tab, 440.0).all(color => color.b < 80)
+}
+
+test "the controls fit a phone" {
+  set_time_limit(8m)
+  tab = open()
+  tab.resize(360, 700)
+  tab.click("Snip")
+  tools = tab.bounding_box(css(".toolbar .plate"))
+  expect tools.x >= 0.0
+    and tools.x + tools.width <= 360.0
+    and not tools.overlaps(tab.bounding_box("Zoom in"))
 }
 
 test "a tool is chosen by its button or its key, and the hint follows" {

@@ -1,5 +1,6 @@
 import ./audit { audit }
 import ./curve { in_pitches }
+import ./drape { draped }
 import ./rules/stitch { Stitch }
 
 // A pitch is 4 pixels in this window, and the working edge is at about y = 410.
@@ -84,4 +85,13 @@ test "without friezes, the lace is plain net" {
   middle = world.camera.place_under(500.0, 600.0)
   run(edit world, 30)
   expect stitches_near(world, middle, 40) == Set.of([Stitch.tulle])
+}
+
+test "a touch in the folds lights the thread that's seen there" {
+  var world = new_world()
+  spans = world.maker.lace.panels[10].pins[..20].filter_map(pin => pin.strands[0]?.span)
+  for span in spans {
+    world.tap(draped(in_pitches(span.to), F32(world.maker.beat)))
+    expect world.lit_bobbin()?.thread == span.thread
+  }
 }
