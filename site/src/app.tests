@@ -166,6 +166,9 @@ fn pin_count(tab: BrowserTab) -> Int {
 test "the work goes at two and a half rows a second, or ten in a hurry, or pauses" {
   set_time_limit(8m)
   tab = open()
+
+  // A thousand threads have each come down some 126 rows of 2 mm, taking about 3 mm for each.
+  expect figures(tab)[2].strip_suffix(" m laid")?.to_int() is some(360..=400)
   expect pins_worked_in(tab, 4s) == 5 * 499
   tab.click("Hurry")
   expect pins_worked_in(tab, 1s) == 5 * 499
