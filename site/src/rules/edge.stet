@@ -26,7 +26,11 @@ pub type Edge { pub readonly rows: List<Size> } where rows.size == pair_count
 // The first row, from `row` on, that has a pin in this column.
 spec fn next_row(column: Int, row: Int) -> Int { row + (row + column) % 2 }
 
-pub fn Edge.new() -> Edge { Edge { rows: List.filled(pair_count, 0) } }
+pub fn Edge.new() -> Edge {
+  claim every pin: Pin { not result.is_worked(pin) }
+
+  Edge { rows: List.filled(pair_count, 0) }
+}
 
 pub fn Edge.is_ready(self, pin: Pin) -> Bool {
   @rows[pin.column] == pin.row and @rows[pin.column + 1] == pin.row
@@ -50,9 +54,25 @@ pub fn Edge.pass(edit self, pin: Pin) {
     @is_worked(other) == (other == pin or (old self).is_worked(other))
   }
 
+  claim @follows(old self, pin)
+
   @rows[pin.column] += if pin.column == 0 { 2 } else { 1 }
   @rows[pin.column + 1] += if pin.column == column_count - 1 { 2 } else { 1 }
 }
+
+// Whether this is `before`, with just this pin's two pairs moved on to their next pins.
+pub spec fn Edge.follows(self, before: Edge, pin: Pin) -> Bool {
+  every pair in 0..pair_count {
+    @rows[pair]
+      == if pin.column <= pair <= pin.column + 1 {
+        pin.row + (if is_outermost(pair) { 2 } else { 1 })
+      } else {
+        before.rows[pair]
+      }
+  }
+}
+
+pub spec fn is_outermost(pair: Int) -> Bool { pair == 0 or pair == pair_count - 1 }
 
 // No pin is worked twice, or before a higher one that needs either of its pairs.
 pub proof fn never_out_of_turn(edge: Edge, pin: Pin, higher: Pin) {

@@ -47,6 +47,13 @@ pub fn Pillow.work(edit self, pin: Pin, knot: Knot) -> [Strand?; 4] {
   claim succeeds == ((old @edge).is_ready(pin) and has_thread_enough)
   claim if fails { identical(self, old self) } else { @edge.is_worked(pin) }
 
+  // No other pin is worked, and no other pair moves on.
+  claim every other: Pin {
+    other == pin or @edge.is_worked(other) == (old @edge).is_worked(other)
+  }
+
+  claim if succeeds { @edge.follows(old @edge, pin) }
+
   // Each bobbin that arrives lays one strand, from its old tip to its new one, and leaves again.
   claim if succeeds {
     every place in 0..4 {
