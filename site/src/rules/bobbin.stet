@@ -66,7 +66,8 @@ pub fn Bobbin.lay(edit self, to: Spot, length: Length) -> Span {
 // Whether this is the same bobbin as `before`, after laying just this span.
 pub spec fn Bobbin.follows(self, before: Bobbin, span: Span) -> Bool {
   @thread == before.thread == span.thread
-    and (@yarn, @wound, @hung_at) == (before.yarn, before.wound, before.hung_at)
+    and @yarn == before.yarn == span.yarn
+    and (@wound, @hung_at) == (before.wound, before.hung_at)
     and (span.from, span.to) == (before.tip, @tip)
     and @left == before.left - span.length
     and @laid == before.laid + span.length

@@ -66,6 +66,30 @@ pub fn Pillow.work(edit self, pin: Pin, knot: Knot) -> [Strand?; 4] {
     }
   }
 
+  // A strand ends where it leaves this knot, and takes the thread that the knot needs.
+  claim if succeeds {
+    every place in 0..4 {
+      if result[place] is some(strand) { strand.lies_in(knot) }
+    }
+  }
+
+  // The threads take the routes that the stitch gives for the places that really have one, and a
+  // gap is carried along its route as it was.
+  claim if succeeds {
+    every end, route in knot.stitch.work(are_held(old @slots, from)).routes {
+      match (old @slots)[from + route.start] {
+        :gap(gap) => @slots[from + end] is :gap(moved) and moved == gap
+        :held(_) =>
+          result[route.start] is some(strand) and (strand.route, strand.end) == (route, end)
+      }
+    }
+  }
+
+  // Neighbors close ranks: pairs that meet leave with their threads shared evenly, to within one.
+  claim if succeeds and knot.stitch.meeting != :apart {
+    (@threads_in(pin.column) - @threads_in(pin.column + 1)).abs() <= 1
+  }
+
   // No bobbin comes from nowhere, and none at any other pin is touched.
   claim held_count(@slots, from) == held_count(old @slots, from)
   claim every index in 0..slot_count {
@@ -97,6 +121,23 @@ pub fn Pillow.work(edit self, pin: Pin, knot: Knot) -> [Strand?; 4] {
 
   @edge.pass(pin)
   strands
+}
+
+spec fn Strand.lies_in(self, knot: Knot) -> Bool {
+  @span.to == knot.exit(@end) and @span.length == knot.thread_needed(@span.from)
+}
+
+spec fn are_held(slots: [Slot], from: Int) -> [Bool; 4] {
+  [
+    slots[from] is :held(_),
+    slots[from + 1] is :held(_),
+    slots[from + 2] is :held(_),
+    slots[from + 3] is :held(_),
+  ]
+}
+
+spec fn Pillow.threads_in(self, pair: Int) -> Int {
+  [@slots[2 * pair], @slots[2 * pair + 1]].count(slot => slot is :held(_))
 }
 
 spec fn held_count(slots: [Slot], from: Int) -> Int {
