@@ -84,3 +84,10 @@ pub fn Bobbin.cut(edit self) {
   @cut_off += @left
   @left = 0
 }
+
+// Whether this is the same bobbin as `before`, with all that was left cut off.
+pub spec fn Bobbin.is_cut_from(self, before: Bobbin) -> Bool {
+  (@thread, @yarn, @wound, @laid) == (before.thread, before.yarn, before.wound, before.laid)
+    and (@hung_at, @tip) == (before.hung_at, before.tip)
+    and @cut_off == before.cut_off + before.left
+}

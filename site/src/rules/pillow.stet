@@ -18,12 +18,26 @@ pub data Strand { span: Span, route: Route, end: Place }
 
 pub type Refusal = pairs_not_arrived | bobbin_too_short
 
-// The slots run from left to right, two to a pair.
+// The slots run from left to right, two to a pair. Threads are numbered as they're hung in, so
+// `next_thread` is higher than any number that has been used.
 pub type Pillow {
   pub readonly edge: Edge,
   pub readonly slots: List<Slot>,
-  next_thread: ThreadId = 0,
+  pub readonly next_thread: ThreadId = 0,
 } where slots.size == slot_count
+  // No two bobbins share a number, and a fresh one's is new.
+  claim every slot in @slots {
+    if slot is :held(bobbin) { bobbin.thread < @next_thread }
+  }
+  claim every a in 0..slot_count {
+    every b in 0..slot_count {
+      if a != b and @slots[a] is :held(bobbin) { not @slots[b].holds(bobbin.thread) }
+    }
+  }
+  // No bobbin on the pillow has been cut, or is empty.
+  claim every slot in @slots {
+    if slot is :held(bobbin) { bobbin.cut_off == 0 and bobbin.left > 0 }
+  }
 
 // A pillow with no bobbins on it yet.
 pub fn Pillow.new() -> Pillow {
@@ -31,6 +45,10 @@ pub fn Pillow.new() -> Pillow {
     edge: Edge(),
     slots: List.filled(slot_count, Slot.gap(Gap { since_row: 0, yarn: :linen })),
   }
+}
+
+pub spec fn Slot.holds(self, thread: ThreadId) -> Bool {
+  self is :held(bobbin) and bobbin.thread == thread
 }
 
 pub fn Slot.is_too_short_for(self, knot: Knot) -> Bool {
@@ -92,6 +110,7 @@ pub fn Pillow.work(edit self, pin: Pin, knot: Knot) -> [Strand?; 4] {
 
   // No bobbin comes from nowhere, and none at any other pin is touched.
   claim held_count(@slots, from) == held_count(old @slots, from)
+  claim @next_thread == old @next_thread
   claim every index in 0..slot_count {
     from <= index < from + 4 or identical(@slots[index], (old @slots)[index])
   }
@@ -147,14 +166,15 @@ spec fn held_count(slots: [Slot], from: Int) -> Int {
 // Cuts the thread in this slot, if it has one, and returns its bobbin.
 pub fn Pillow.cut(edit self, index: SlotIndex, next_yarn: Yarn) -> Bobbin? {
   claim match (old @slots)[index] {
-    :gap(_) => result is none
+    :gap(_) => result is none and identical(self, old self)
     :held(before) => result is some(after)
-      and after.cut_off == before.cut_off + before.left
-      and (after.thread, after.wound, after.laid, after.tip)
-        == (before.thread, before.wound, before.laid, before.tip)
+      and after.is_cut_from(before)
+      and @slots[index] is :gap(gap)
+      and gap == Gap { since_row: @edge.rows[index / 2], yarn: next_yarn }
   }
 
   claim @slots[index] is :gap(_) and @differs_only_at(old self, index)
+  claim @next_thread == old @next_thread
 
   :held(held) = @slots[index] else return none
   var bobbin = held
@@ -168,6 +188,8 @@ pub fn Pillow.hang(edit self, index: SlotIndex, wound: Length, at: Spot) {
   claim match (old @slots)[index] {
     :held(_) => identical(self, old self)
     :gap(gap) => @slots[index] is :held(fresh)
+      and fresh.thread == old @next_thread
+      and @next_thread == fresh.thread + 1
       and fresh.yarn == gap.yarn
       and fresh.left == fresh.wound == wound
       and fresh.tip == fresh.hung_at == at
