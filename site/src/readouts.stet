@@ -34,6 +34,9 @@ pub data Account { number: Int, yarn: Yarn, wound: Int, left: Int, laid: Int, cu
 // The running totals are rounded, and not the parts, so that the parts still add up.
 pub fn Account.of(bobbin: Bobbin) -> Account {
   claim result.wound == result.left + result.laid + result.cut_off
+  claim is_rounded(result.wound, bobbin.wound) and is_rounded(result.left, bobbin.left)
+  claim is_rounded(result.laid, bobbin.laid) and is_rounded(result.cut_off, bobbin.cut_off)
+  claim result.number == bobbin.thread + 1 and result.yarn == bobbin.yarn
 
   wound = bobbin.wound / millimeter
   laid = bobbin.laid / millimeter
@@ -46,6 +49,12 @@ pub fn Account.of(bobbin: Bobbin) -> Account {
     laid,
     cut_off: gone - laid,
   }
+}
+
+// Whether a figure is less than a millimeter from the length that it stands for. So a length of
+// nothing always shows as 0.
+spec fn is_rounded(millimeters: Int, length: Int) -> Bool {
+  (millimeters * millimeter - length).abs() < millimeter
 }
 
 pub view ThreadCard(account: Account, on.snip, on.close) {
