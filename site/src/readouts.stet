@@ -38,6 +38,9 @@ pub fn Account.of(bobbin: Bobbin) -> Account {
   claim is_rounded(result.laid, bobbin.laid) and is_rounded(result.cut_off, bobbin.cut_off)
   claim result.number == bobbin.thread + 1 and result.yarn == bobbin.yarn
 
+  // The card offers a snip until it shows nothing left. Bobbins are wound in whole millimeters.
+  claim if bobbin.wound % millimeter == 0 { (result.left == 0) == (bobbin.cut_off > 0) }
+
   wound = bobbin.wound / millimeter
   laid = bobbin.laid / millimeter
   gone = (bobbin.laid + bobbin.cut_off) / millimeter

@@ -33,6 +33,8 @@ pub type Bobbin {
   claim @wound == @left + @laid + @cut_off
   claim @left >= 0 and @laid >= 0 and @cut_off >= 0
   claim @laid == @path.sum(span => span.length)
+  // Only a cut empties a bobbin, and a cut leaves nothing on it.
+  claim (@left == 0) == (@cut_off > 0)
   // The thread runs without a break from where it was hung in to its tip.
   claim every i in 1..@path.size { @path[i - 1].to == @path[i].from }
   claim if @path.is_empty() {

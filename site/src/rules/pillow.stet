@@ -34,10 +34,8 @@ pub type Pillow {
       if a != b and @slots[a] is :held(bobbin) { not @slots[b].holds(bobbin.thread) }
     }
   }
-  // No bobbin on the pillow has been cut, or is empty.
-  claim every slot in @slots {
-    if slot is :held(bobbin) { bobbin.cut_off == 0 and bobbin.left > 0 }
-  }
+  // No bobbin on the pillow has been cut.
+  claim every slot in @slots { if slot is :held(bobbin) { bobbin.cut_off == 0 } }
 
 // A pillow with no bobbins on it yet.
 pub fn Pillow.new() -> Pillow {
