@@ -7,10 +7,10 @@ import ./pattern/mark { Mark }
 import ./pattern/mending { Mending, rows_to_mend }
 import ./pattern/pricking { prick }
 import ./rules/bobbin { Bobbin, Length, ThreadId, Yarn }
-import ./rules/edge { Column, Pin, column_count, pair_count }
+import ./rules/edge { Column, Pin, column_count, is_outermost, pair_count }
 import ./rules/knot { Knot }
 import ./rules/measure { Spot, millimeter, pitch }
-import ./rules/pillow { Pillow, SlotIndex, slot_count }
+import ./rules/pillow { Gap, Pillow, SlotIndex, slot_count }
 import ./rules/stitch { Stitch }
 
 // A stitch takes less than a beat, so a part of the edge that's been held up can catch up.
@@ -31,6 +31,17 @@ pub type Lacemaker {
   pub readonly lace: Lace,
   pub readonly beat: F64 = 0.0,
   pairs: List<Progress>,
+}
+  // No gap is ever carried past the pin at which it's due to be filled.
+  claim every index in 0..slot_count { not is_overdue(@pillow, index) }
+
+spec fn is_overdue(pillow: Pillow, index: Int) -> Bool {
+  pillow.slots[index] is :gap(gap) and pillow.edge.rows[index / 2] > filling_row(gap, index / 2)
+}
+
+// A gap is filled 22 rows on, unless it's in an outermost pair, and that has no pin in that row.
+spec fn filling_row(gap: Gap, pair: Int) -> Int {
+  gap.since_row + 22 + (if is_outermost(pair) { gap.since_row % 2 } else { 0 })
 }
 
 // Hangs a thousand bobbins in a row along the top.
@@ -91,7 +102,7 @@ fn Lacemaker.work(edit self, pin: Pin, knot: Knot, start: F64) {
   came_from = [@pairs[pin.column].stitch, @pairs[pin.column + 1].stitch]
   is_short_handed = strands.any(strand => strand is none)
   @lace.add(Worked { knot, strands, came_from, beat: start })
-  if is_short_handed { @fill_old_gaps(pin, knot) }
+  if is_short_handed { fill_old_gaps(edit @pillow, pin, knot) }
 
   can_linger = is_short_handed and start - due_beat(pin) < most_beats_late
   free_at = start + (if can_linger { short_handed_beats } else { stitch_beats })
@@ -108,11 +119,24 @@ fn Lacemaker.replace_spent_bobbins(edit self, column: Column, knot: Knot) {
   }
 }
 
-fn Lacemaker.fill_old_gaps(edit self, pin: Pin, knot: Knot) {
+// Hangs a bobbin from this pin in each gap that has waited long enough, and in no other.
+fn fill_old_gaps(edit pillow: Pillow, pin: Pin, knot: Knot) {
+  claim every index, before in old pillow.slots {
+    place = index - 2 * pin.column
+    if 0 <= place < 4 and before is :gap(gap) and pin.row >= gap.since_row + 22 {
+      pillow.slots[index] is :held(fresh)
+        and (fresh.yarn, fresh.hung_at) == (gap.yarn, knot.exit(place))
+    } else {
+      identical(pillow.slots[index], before)
+    }
+  }
+
+  claim identical(pillow.edge, old pillow.edge)
+
   for place in 0..4 {
     index = 2 * pin.column + place
-    if @pillow.slots[index] is :gap(gap) and pin.row >= gap.since_row + rows_to_mend {
-      @pillow.hang(index, winding_for(knot.exit(place)), knot.exit(place))
+    if pillow.slots[index] is :gap(gap) and pin.row >= gap.since_row + rows_to_mend {
+      pillow.hang(index, winding_for(knot.exit(place)), knot.exit(place))
     }
   }
 }

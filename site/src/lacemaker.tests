@@ -38,6 +38,42 @@ test "a snip holds up the work near it, until a fresh bobbin is hung in" {
   audit(maker)
 }
 
+// Snips a thread, and counts the rows from the pin that it was waiting at to the one that the
+// fresh bobbin is hung from. No pair can work two pins in a quarter of a beat.
+fn rows_to_silk(take maker: Lacemaker, index: SlotIndex) -> Int? {
+  first_row = maker.pillow.edge.rows[index / 2]
+  maker.snip(index, :madder)
+  for _ in 0..4 * longest_mend {
+    rows = maker.pillow.edge.rows
+    maker.advance(0.25, friezes.mark_at)
+    silk = maker.pillow.slots.find_where(slot => slot is :held(bobbin) and bobbin.yarn == :madder)
+    if silk is some(slot) { return rows[slot / 2] - first_row }
+  }
+
+  none
+}
+
+test "a fresh bobbin is hung in 22 rows on" {
+  expect rows_to_silk(after(each(0, 20, 21)), each(100, 501, 502, 903)) == 22
+}
+
+// Pairs 1 and 2 lose all their threads in row 13. The outermost pair then gives up one of its own,
+// and takes one of pair 1's gaps in return.
+test "at a hem it's 23 rows on, if the outermost pair has no pin in the 22nd" {
+  var waits = Set<Int?>()
+  for watched in 2..4 {
+    var maker = after(21)
+    expect maker.pillow.edge.rows[..3] == [14, 13, 13]
+    for index in 2..6 {
+      if index != watched { maker.snip(index, :woad) }
+    }
+
+    waits.add(rows_to_silk(maker, watched))
+  }
+
+  expect waits == Set.of([some(22), some(23)])
+}
+
 test "neighbors move into a wide gap from both sides" {
   var maker = after(20)
   for index in 490..510 { maker.snip(index, :woad) }

@@ -35,7 +35,9 @@ pub type Pillow {
     }
   }
   // No bobbin on the pillow has been cut.
-  claim every slot in @slots { if slot is :held(bobbin) { bobbin.cut_off == 0 } }
+  claim every slot in @slots {
+    if slot is :held(bobbin) { bobbin.cut_off == 0 }
+  }
 
 // A pillow with no bobbins on it yet.
 pub fn Pillow.new() -> Pillow {
