@@ -34,10 +34,29 @@ pub type Lace {
   pub readonly pin_count: Size = 0,
   pub readonly thread_laid: Int = 0,
 }
+  // So a panel that's out of sight, or on the roller, has no strand that should be seen.
+  claim every panel in @panels {
+    every pin in panel.pins { pin.lies_between(panel.top, panel.bottom) }
+  }
+
+spec fn Worked.lies_between(self, top: Int, bottom: Int) -> Bool {
+  every laid in @strands {
+    if laid is some(strand) {
+      top <= strand.span.from.y <= bottom and top <= strand.span.to.y <= bottom
+    }
+  }
+}
+
+// Every pin that's still kept.
+pub spec fn Lace.pins(self) -> [Worked] { @panels.flat_map(panel => panel.pins) }
 
 pub fn Lace.new() -> Lace { Lace {} }
 
 pub fn Lace.add(edit self, take pin: Worked) {
+  claim identical(@pins(), (old self).pins() + [old pin])
+  claim @thread_laid == old @thread_laid + (old pin).strands.sum(laid => laid?.span.length else 0)
+  claim identical(@cut_bobbins, old @cut_bobbins)
+
   y = pin.knot.at.y
   if @pin_count % pins_per_panel == 0 {
     @panels.push(Panel { number: @pin_count / pins_per_panel, top: y, bottom: y })
@@ -46,8 +65,11 @@ pub fn Lace.add(edit self, take pin: Worked) {
   edit panel = @panels[@panels.size - 1]
   for laid in pin.strands {
     strand = laid else continue
-    panel.top = min(panel.top, strand.span.from.y)
-    panel.bottom = max(panel.bottom, strand.span.to.y)
+
+    // Where pins are crowded together, a strand can run upward.
+    (from, to) = (strand.span.from.y, strand.span.to.y)
+    panel.top = min(panel.top, min(from, to))
+    panel.bottom = max(panel.bottom, max(from, to))
     @thread_laid += strand.span.length
   }
 
@@ -59,6 +81,17 @@ pub fn Lace.end_thread(edit self, take bobbin: Bobbin) { @cut_bobbins.push(bobbi
 
 // Winds up whatever is more than `kept_rows` above this height.
 pub fn Lace.roll_up(edit self, edge_y: Int) {
+  claim @top == max(old @top, edge_y - 700 * pitch)
+
+  // Nothing below the roller is lost.
+  claim every panel in old @panels {
+    panel.bottom < @top or any kept in @panels { identical(kept, panel) }
+  }
+
+  claim every bobbin in old @cut_bobbins {
+    bobbin.tip.y < @top or any kept in @cut_bobbins { identical(kept, bobbin) }
+  }
+
   top = edge_y - kept_rows * pitch
   if top <= @top { return }
   @top = top
