@@ -50,6 +50,8 @@ spec fn Worked.lies_between(self, top: Int, bottom: Int) -> Bool {
 // Every pin that's still kept.
 pub spec fn Lace.pins(self) -> [Worked] { @panels.flat_map(panel => panel.pins) }
 
+pub spec fn Lace.last_pin(self) -> Worked { @pins()[@pins().size - 1] }
+
 pub fn Lace.new() -> Lace { Lace {} }
 
 pub fn Lace.add(edit self, take pin: Worked) {

@@ -24,7 +24,8 @@ const scallop_columns = 500.0 / 7.0
 const scallop_rows = 9.0
 
 // The last stitch that a pair made, when it began that, and when it can begin another.
-data Progress { stitch: Stitch = :tulle, began: F64 = 0.0, free_at: F64 = 0.0 }
+type Progress { stitch: Stitch = :tulle, began: F64 = -1.0, free_at: F64 = 0.0 }
+  claim @free_at >= @began + stitch_beats
 
 pub type Lacemaker {
   pub readonly pillow: Pillow,
@@ -32,6 +33,7 @@ pub type Lacemaker {
   pub readonly beat: F64 = 0.0,
   pairs: List<Progress>,
 }
+  claim @pairs.size == pair_count
   // No gap is ever carried past the pin at which it's due to be filled.
   claim every index in 0..slot_count { not is_overdue(@pillow, index) }
 
@@ -69,8 +71,7 @@ pub fn Lacemaker.advance(edit self, beats: F64, pattern: fn(Vec2) -> Mark) {
     for column in 0..column_count {
       pin = @pillow.edge.ready_pin(column) else continue
       start = max(due_beat(pin), max(@pairs[column].free_at, @pairs[column + 1].free_at))
-      if start > @beat { continue }
-      @work(pin, @knot_for(pin, pattern), start)
+      if start <= @beat { @work(pin, @knot_for(pin, pattern), start) }
     }
 
     if @lace.pin_count == pins_before { break }
@@ -94,6 +95,31 @@ fn due_beat(pin: Pin) -> F64 {
 }
 
 fn Lacemaker.work(edit self, pin: Pin, knot: Knot, start: F64) {
+  // A pin doesn't begin until the stitches that bring its two pairs are finished.
+  proved require every pair in pin.column..pin.column + 2 {
+    start >= @pairs[pair].began + stitch_beats
+  }
+
+  claim every pair, progress in @pairs {
+    identical(
+      progress.began,
+      if pin.column <= pair <= pin.column + 1 { start } else { (old @pairs)[pair].began },
+    )
+  }
+
+  // It goes into the record, with a strand from the tip of each thread that came to it.
+  claim identical(@lace.pins(), (old @lace).pins() + [@lace.last_pin()])
+  claim @lace.last_pin().knot == knot and identical(@lace.last_pin().beat, start)
+  claim every place, laid in @lace.last_pin().strands {
+    match (old @pillow).slots[2 * pin.column + place] {
+      :gap(_) => laid is none
+      :held(before) => laid is some(strand)
+        and @pillow.slots[2 * pin.column + strand.end] is :held(after)
+        and (strand.span.from, strand.span.to, strand.span.thread)
+          == (before.tip, after.tip, after.thread)
+    }
+  }
+
   @replace_spent_bobbins(pin.column, knot)
   strands = @pillow.work(pin, knot) catch refusal {
     panic("a ready pin was refused: {refusal.name}")
@@ -104,13 +130,30 @@ fn Lacemaker.work(edit self, pin: Pin, knot: Knot, start: F64) {
   @lace.add(Worked { knot, strands, came_from, beat: start })
   if is_short_handed { fill_old_gaps(edit @pillow, pin, knot) }
 
+  proof lingering_is_longer(start)
   can_linger = is_short_handed and start - due_beat(pin) < most_beats_late
   free_at = start + (if can_linger { short_handed_beats } else { stitch_beats })
   @pairs[pin.column..pin.column + 2].fill(Progress { stitch: knot.stitch, began: start, free_at })
 }
 
+proof fn lingering_is_longer(start: F64) {
+  claim start.is_nan() or start + short_handed_beats >= start + stitch_beats
+}
+
 // A bobbin that's running out is seen in good time, so the next one starts just where it ends.
 fn Lacemaker.replace_spent_bobbins(edit self, column: Column, knot: Knot) {
+  claim every index, before in old @pillow.slots {
+    if 2 * column <= index < 2 * column + 4
+        and before is :held(spent)
+        and before.is_too_short_for(knot) {
+      @pillow.slots[index] is :held(fresh)
+        and fresh.yarn == :linen
+        and fresh.hung_at == fresh.tip == spent.tip
+    } else {
+      identical(@pillow.slots[index], before)
+    }
+  }
+
   for index in 2 * column..2 * column + 4 {
     if not @pillow.slots[index].is_too_short_for(knot) { continue }
     spent = @pillow.cut(index, :linen) else continue
