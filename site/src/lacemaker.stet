@@ -36,6 +36,13 @@ pub type Lacemaker {
   claim @pairs.size == pair_count
   // No gap is ever carried past the pin at which it's due to be filled.
   claim every index in 0..slot_count { not is_overdue(@pillow, index) }
+  // A thread that has ended never goes back to work, and its number isn't used again.
+  claim every ended in @lace.cut_bobbins {
+    ended.cut_off > 0 and @pillow.is_done_with(ended.thread)
+  }
+  claim every a, ended in @lace.cut_bobbins {
+    every b in 0..a { @lace.cut_bobbins[b].thread != ended.thread }
+  }
 
 spec fn is_overdue(pillow: Pillow, index: Int) -> Bool {
   pillow.slots[index] is :gap(gap) and pillow.edge.rows[index / 2] > filling_row(gap, index / 2)
@@ -174,7 +181,7 @@ fn fill_old_gaps(edit pillow: Pillow, pin: Pin, knot: Knot) {
     }
   }
 
-  claim identical(pillow.edge, old pillow.edge)
+  claim identical(pillow.edge, old pillow.edge) and pillow.brings_none_back(old pillow)
 
   for place in 0..4 {
     index = 2 * pin.column + place
@@ -186,6 +193,17 @@ fn fill_old_gaps(edit pillow: Pillow, pin: Pin, knot: Knot) {
 
 // Cuts the thread in this slot. A bobbin of `next_yarn` will take its place.
 pub fn Lacemaker.snip(edit self, index: SlotIndex, next_yarn: Yarn) {
+  claim match (old @pillow).slots[index] {
+    :gap(_) => identical(self, old self)
+    :held(before) => @pillow.slots[index] is :gap(gap)
+      and gap == Gap { since_row: @pillow.edge.rows[index / 2], yarn: next_yarn }
+      and @lace.cut_bobbins.last() is some(ended)
+      and ended.is_cut_from(before)
+      and identical(@lace.cut_bobbins, (old @lace).cut_bobbins + [ended])
+  }
+
+  claim @pillow.differs_only_at(old @pillow, index)
+
   if @pillow.cut(index, next_yarn) is some(bobbin) { @lace.end_thread(bobbin) }
 }
 
@@ -205,6 +223,15 @@ pub fn Lacemaker.is_ahead(self, place: Vec2) -> Bool {
 
 // It's none once the whole thread has been rolled up.
 pub fn Lacemaker.bobbin_of(self, thread: ThreadId) -> Bobbin? {
+  claim if result is some(found) { found.thread == thread }
+  claim every slot in @pillow.slots {
+    if slot is :held(bobbin) and bobbin.thread == thread { identical(result, some(bobbin)) }
+  }
+
+  claim every ended in @lace.cut_bobbins {
+    if ended.thread == thread { identical(result, some(ended)) }
+  }
+
   for slot in @pillow.slots {
     if slot is :held(bobbin) and bobbin.thread == thread { return bobbin }
   }

@@ -110,7 +110,7 @@ pub fn Pillow.work(edit self, pin: Pin, knot: Knot) -> [Strand?; 4] {
 
   // No bobbin comes from nowhere, and none at any other pin is touched.
   claim held_count(@slots, from) == held_count(old @slots, from)
-  claim @next_thread == old @next_thread
+  claim @next_thread == old @next_thread and @brings_none_back(old self)
   claim every index in 0..slot_count {
     from <= index < from + 4 or identical(@slots[index], (old @slots)[index])
   }
@@ -195,15 +195,24 @@ pub fn Pillow.hang(edit self, index: SlotIndex, wound: Length, at: Spot) {
       and fresh.tip == fresh.hung_at == at
   }
 
-  claim @differs_only_at(old self, index)
+  claim @differs_only_at(old self, index) and @brings_none_back(old self)
 
   :gap(gap) = @slots[index] else return
   @slots[index] = :held(Bobbin(@next_thread, gap.yarn, wound, at))
   @next_thread += 1
 }
 
-spec fn Pillow.differs_only_at(self, before: Pillow, index: Int) -> Bool {
+pub spec fn Pillow.differs_only_at(self, before: Pillow, index: Int) -> Bool {
   identical(@edge, before.edge) and every other in 0..slot_count {
     other == index or identical(@slots[other], before.slots[other])
   }
+}
+
+// Whether this number has been given out, and its bobbin has since left the pillow.
+pub spec fn Pillow.is_done_with(self, thread: ThreadId) -> Bool {
+  thread < @next_thread and every slot in @slots { not slot.holds(thread) }
+}
+
+pub spec fn Pillow.brings_none_back(self, before: Pillow) -> Bool {
+  every thread: ThreadId { not before.is_done_with(thread) or @is_done_with(thread) }
 }
