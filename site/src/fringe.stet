@@ -4,7 +4,7 @@ import ./curve { growth, in_pitches }
 import ./lacemaker { Lacemaker }
 import ./pattern/shapes { distance_to_segment }
 import ./rules/bobbin { Bobbin, ThreadId, Yarn }
-import ./rules/pillow { SlotIndex }
+import ./rules/pillow { Pillow, SlotIndex }
 
 // There's no room for a thousand bobbins side by side, so they hang in tiers.
 const tier_count = 3
@@ -32,14 +32,23 @@ pub type Fringe {
 }
 
 pub fn Fringe.new(maker: Lacemaker) -> Fringe {
+  claim result.hangs_from(maker.pillow)
+
   var fringe = Fringe {}
   fringe.step(maker, 0, none)
   for _, edit hanging in fringe.hanging { hanging.opacity = 1 }
   fringe
 }
 
+// Whether each hanging thread is in the slot that the fringe has for it.
+pub spec fn Fringe.hangs_from(self, pillow: Pillow) -> Bool {
+  every thread, hanging in @hanging { pillow.slots[hanging.slot].holds(thread) }
+}
+
 // The bobbins swing out of the way of a `hand`.
 pub fn Fringe.step(edit self, maker: Lacemaker, seconds: F32, hand: Vec2?) {
+  claim @hangs_from(maker.pillow)
+
   for _, edit falling in @falling { falling.fall(seconds) }
   @falling.retain((_, falling) => falling.opacity > 0)
 

@@ -69,6 +69,8 @@ pub type World {
   pointer: Point? = none,
   is_using_tool: Bool = false,
 }
+  // The scissors find a thread's slot by the fringe, so that mustn't lag behind the pillow.
+  claim @fringe.hangs_from(@maker.pillow)
 
 // The window's size is in CSS pixels.
 pub fn World.new(width: F64, height: F64) -> World {
@@ -130,6 +132,15 @@ fn World.use_tool(edit self, from: Vec2, to: Vec2) {
 }
 
 fn World.snip(edit self, thread: ThreadId) {
+  // It cuts this thread if it's hanging there, and never any other.
+  claim every index, before in (old @maker).pillow.slots {
+    if before.holds(thread) and (old @fringe).hanging.has(thread) {
+      @maker.pillow.slots[index] is :gap(gap) and gap.yarn == @settings.silk
+    } else {
+      identical(@maker.pillow.slots[index], before)
+    }
+  }
+
   if @fringe.let_fall(thread) is some(slot) { @maker.snip(slot, @settings.silk) }
 }
 
@@ -150,13 +161,15 @@ pub fn World.step(edit self, seconds: F64) {
   beats =
     seconds * @settings.pace.beats_per_second * min(full_speed_scale / @camera.scale, 1.0).pow(0.75)
   @seconds += seconds
+
+  // Bobbins make way for a brush, but they don't dodge the scissors.
+  brush_at = if @settings.tool == :snip { none } else { @hand() }
   @maker.advance(beats, place => pattern_at(place, @sketch, @settings.has_friezes))
+  @fringe.step(@maker, F32(seconds), brush_at)
+
   @sketch.advance_to(@maker.first_open_row() - rows_looked_back)
   if edit @journey is some(journey) { journey.follow(@maker.lace, seconds) }
   if @lit_bobbin() is none { @journey = none }
-
-  // Bobbins make way for a brush, but they don't dodge the scissors.
-  @fringe.step(@maker, F32(seconds), if @settings.tool == :snip { none } else { @hand() })
   @camera.follow_edge(@maker.beat, beats)
   @camera.keep_between(@roller_y(), @maker.beat + farthest_ahead)
 }
