@@ -1,19 +1,31 @@
 // Checks the three rules from the finished lace alone, as someone with a magnifying glass would.
-import ./lacemaker { Lacemaker }
+import ./lace { Lace }
+import ./lacemaker { Lacemaker, stitch_beats }
 import ./rules/bobbin { Bobbin }
-import ./rules/measure { Spot }
+import ./rules/edge { column_count }
+import ./rules/measure { Spot, millimeter }
 
 data Trail { start: Spot, end: Spot, length: Int = 0, beat: F64 = -1.0 }
 
-// Follows every thread. Each strand has to begin where the one before it ended, and after it.
-fn follow_threads(maker: Lacemaker) -> Map<Int, Trail> {
+fn trail_from(start: Spot) -> Trail { Trail { start, end: start } }
+
+// The first bobbins are hung above the roller, but nothing is on it until it has turned.
+fn is_on_roller(spot: Spot, lace: Lace) -> Bool { lace.top > 0 and spot.y < lace.top }
+
+// Follows every thread. Each strand has to begin where the one before it ended, and not until that
+// one was finished. Only on the roller may strands be missing.
+fn follow_threads(lace: Lace) -> Map<Int, Trail> {
   var trails = Map<Int, Trail>()
-  for panel in maker.lace.panels {
+  for panel in lace.panels {
     for pin in panel.pins {
       for laid in pin.strands {
         span = laid?.span else continue
-        edit trail = trails.get_or_insert(span.thread, Trail { start: span.from, end: span.from })
-        expect span.from == trail.end and pin.beat > trail.beat
+        edit trail = trails.get_or_insert(span.thread, trail_from(span.from))
+        if span.from != trail.end and is_on_roller(trail.end, lace) and is_on_roller(span.from, lace) {
+          trail = trail_from(span.from)
+        }
+
+        expect span.from == trail.end and pin.beat >= trail.beat + stitch_beats
         trail = Trail { ..trail, end: span.to, length: trail.length + span.length, beat: pin.beat }
       }
     }
@@ -22,21 +34,43 @@ fn follow_threads(maker: Lacemaker) -> Map<Int, Trail> {
   trails
 }
 
-// This needs all of the lace, so none of it can have been rolled up.
-pub fn audit(maker: Lacemaker) {
-  var trails = follow_threads(maker)
+fn audit_bobbin(bobbin: Bobbin, trail: Trail, lace: Lace) {
+  // Only a thread that has ended may lead into the roller.
+  may_be_partial = bobbin.cut_off > 0 and is_on_roller(trail.start, lace)
+  expect (trail.start == bobbin.hung_at or may_be_partial) and trail.end == bobbin.tip
+
+  unseen = bobbin.wound - (bobbin.left + trail.length + bobbin.cut_off)
+  expect if trail.start == bobbin.hung_at { unseen == 0 } else { unseen > 0 }
+
+  // The lit thread's card relies on this.
+  expect bobbin.wound % millimeter == 0
+}
+
+// A column has a pin in every other row.
+fn pins_above_edge(maker: Lacemaker) -> Int {
+  List.filled_by(column_count, column => (maker.pillow.edge.rows[column] + 1 - column % 2) / 2).sum()
+}
+
+pub fn bobbins_in(maker: Lacemaker) -> List<Bobbin> {
   var bobbins: List<Bobbin> = copy maker.lace.cut_bobbins
   for slot in maker.pillow.slots {
     if slot is :held(bobbin) { bobbins.push(bobbin) }
   }
 
+  bobbins
+}
+
+pub fn audit(maker: Lacemaker) {
+  lace = maker.lace
+  bobbins = bobbins_in(maker)
+  var trails = follow_threads(lace)
   for bobbin in bobbins {
-    trail = trails.swap_remove(bobbin.thread)
-      else Trail { start: bobbin.hung_at, end: bobbin.hung_at }
-    expect (trail.start, trail.end) == (bobbin.hung_at, bobbin.tip)
-    expect bobbin.wound == bobbin.left + trail.length + bobbin.cut_off
+    audit_bobbin(bobbin, trails.swap_remove(bobbin.thread) else trail_from(bobbin.hung_at), lace)
   }
 
-  expect trails.size == 0
-  expect maker.lace.thread_laid == bobbins.sum(bobbin => bobbin.laid)
+  // A bobbin is forgotten only once the end of its thread is on the roller.
+  expect trails.all((_, trail) => is_on_roller(trail.end, lace))
+  forgotten = lace.thread_laid - bobbins.sum(bobbin => bobbin.laid)
+  expect if lace.top == 0 { forgotten == 0 } else { forgotten >= 0 }
+  expect lace.pin_count == pins_above_edge(maker)
 }

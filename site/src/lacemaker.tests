@@ -1,4 +1,4 @@
-import ./audit { audit }
+import ./audit { audit, bobbins_in }
 import ./lace { kept_rows }
 import ./pattern/friezes
 
@@ -127,7 +127,30 @@ test "spent bobbins are replaced, and old lace is rolled up" {
   panel_count = maker.lace.panels.size
   run(edit maker, 100)
   expect maker.lace.top == 100 * pitch and maker.lace.panels.size < panel_count + 8
+  audit(maker)
 
   // The whole of each thread that's still at work can be seen.
   expect maker.pillow.slots.all(slot => slot is :held(bobbin) and bobbin.hung_at.y > maker.lace.top)
+}
+
+test "the rules hold as holes and whole threads go onto the roller" {
+  set_time_limit(2m)
+  var maker = Lacemaker(), laid_by_thread = Map<ThreadId, Int>()
+  for beat in 0..kept_rows + 500 {
+    if beat == 20 {
+      for index in 0..slot_count { maker.snip(index, :fern) }
+    }
+
+    if beat == 60 {
+      for index in 300..700 { maker.snip(index, :woad) }
+    }
+
+    run(edit maker, 1)
+    for bobbin in bobbins_in(maker) { laid_by_thread[bobbin.thread] = bobbin.laid }
+    if beat - kept_rows is 0 | 1 | 15 | 30 | 40 | 55 | 499 { audit(maker) }
+  }
+
+  // Bobbins are forgotten, but what they laid still counts.
+  expect maker.lace.cut_bobbins.all(bobbin => bobbin.tip.y >= maker.lace.top)
+  expect maker.bobbin_of(0) is none and maker.lace.thread_laid == laid_by_thread.values().sum()
 }
