@@ -1,6 +1,8 @@
 import ./audit { audit }
 import ./curve { in_pitches }
 import ./drape { draped }
+import ./lace { kept_rows }
+import ./rules/bobbin { Span }
 import ./rules/stitch { Stitch }
 
 // A pitch is 4 pixels in this window, and the working edge is at about y = 410.
@@ -94,4 +96,101 @@ test "a touch in the folds lights the thread that's seen there" {
     world.tap(draped(in_pitches(span.to), F32(world.maker.beat)))
     expect world.lit_bobbin()?.thread == span.thread
   }
+}
+
+// ## The roller
+
+fn spans_of(thread: ThreadId, world: World) -> List<Span> {
+  var spans = List<Span>()
+  for panel in world.maker.lace.panels {
+    for pin in panel.pins {
+      for laid in pin.strands {
+        if laid is some(strand) and strand.span.thread == thread { spans.push(strand.span) }
+      }
+    }
+  }
+
+  spans
+}
+
+// The light has to cover just the lit thread's strands, from the roller down to its tip.
+fn audit_light(world: World) {
+  journey = world.journey else return
+  bobbin = world.lit_bobbin() else panic("a lit thread has a card")
+  lit = journey.steps.map(step => (step.curve.from, step.curve.to))
+  laid = spans_of(journey.thread, world).map(span => (in_pitches(span.from), in_pitches(span.to)))
+  top = F32(world.roller_y())
+  expect lit.filter(((_, to)) => to.y >= top) == laid.filter(((_, to)) => to.y >= top)
+  expect bobbin.thread == journey.thread and lit[lit.size - 1].1 == in_pitches(bobbin.tip)
+}
+
+test "a thread stays lit as it runs out and goes onto the roller, until the last of it has gone" {
+  set_time_limit(2m)
+  var world = new_world()
+  world.settings.pace = :hurried
+  world.handle(:tap(Point { x: 500.0, y: 300.0 }))
+  thread = world.journey?.thread else panic("there's lace there")
+  run(edit world, 60)
+  spent = world.lit_bobbin() else panic("it should still be lit")
+  expect spent.thread == thread and spent.cut_off > 0 and world.maker.lace.top > 0
+
+  while world.maker.lace.top <= spent.tip.y {
+    expect world.journey?.thread == thread
+    audit_light(world)
+    world.step(0.25)
+  }
+
+  expect world.journey is none and world.lit_bobbin() is none
+}
+
+// The first 48 rows are on the roller.
+fn rolled_world() -> World {
+  var world = new_world()
+  world.settings.pace = :hurried
+  run(edit world, 62)
+  expect world.roller_y() == 48.0
+  world
+}
+
+fn touch(edit world: World, place: Vec2) { world.tap(draped(place, F32(world.maker.beat))) }
+
+test "a touch finds any thread below the roller, and none that's wound onto it" {
+  set_time_limit(2m)
+  var world = rolled_world(), touched = 0
+  panels = world.maker.lace.panels
+  for panel in panels[..8] + [panels[150]] {
+    for pins in panel.pins.chunks(25) {
+      span = pins[0].strands[0]?.span else panic("nothing has been snipped")
+      if span.to.y < world.maker.lace.top { continue }
+      touch(edit world, in_pitches(span.to))
+      expect world.lit_bobbin()?.thread == span.thread
+      audit_light(world)
+      touched += 1
+    }
+  }
+
+  expect touched > 100
+
+  // The edge was scalloped, so the oldest panels still have some strands up here. It's just out
+  // of reach of a hem's strand, which comes down two rows.
+  for x in 0..500 by 5 {
+    touch(edit world, Vec2 { x: F32(x), y: 41 })
+    expect world.journey is none
+  }
+}
+
+test "a thread that's touched once the roller has turned is lit from its start, and as it grows" {
+  set_time_limit(2m)
+  var world = rolled_world()
+  world.handle(:tap(Point { x: 500.0, y: 350.0 }))
+  touched = world.lit_bobbin() else panic("there's lace there")
+  expect touched.cut_off == 0
+  for _ in 0..5 {
+    run(edit world, 1)
+    audit_light(world)
+  }
+
+  steps = world.journey?.steps else panic("it should still be lit")
+  expect steps[0].curve.from == in_pitches(touched.hung_at)
+  expect steps[steps.size - 1].curve.to.y > in_pitches(touched.tip).y + 10
 }
