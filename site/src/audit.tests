@@ -5,6 +5,10 @@ import ./rules/bobbin { Bobbin }
 import ./rules/edge { column_count }
 import ./rules/measure { Spot, millimeter }
 
+// A gap may wait 9 beats for its scallop to start. Then those 9 rows and its own 23 may all be
+// worked short-handed, at 1.35 beats each.
+pub const longest_mend = 53
+
 data Trail { start: Spot, end: Spot, length: Int = 0, beat: F64 = -1.0 }
 
 fn trail_from(start: Spot) -> Trail { Trail { start, end: start } }

@@ -1,10 +1,6 @@
-import ./audit { audit, bobbins_in }
+import ./audit { audit, bobbins_in, longest_mend }
 import ./lace { kept_rows }
 import ./pattern/friezes
-
-// A gap may wait 9 beats for its scallop to start. Then those 9 rows and its own 23 may all be
-// worked short-handed, at 1.35 beats each.
-const longest_mend = 53
 
 fn run(edit maker: Lacemaker, beats: Int) {
   for _ in 0..beats { maker.advance(1.0, friezes.mark_at) }

@@ -1,4 +1,5 @@
-import ./audit { audit }
+import random { Rng }
+import ./audit { audit, longest_mend }
 import ./curve { in_pitches }
 import ./drape { draped }
 import ./lace { kept_rows }
@@ -193,4 +194,109 @@ test "a thread that's touched once the roller has turned is lit from its start, 
   steps = world.journey?.steps else panic("it should still be lit")
   expect steps[0].curve.from == in_pitches(touched.hung_at)
   expect steps[steps.size - 1].curve.to.y > in_pitches(touched.tip).y + 10
+}
+
+// ## A visitor who tries everything
+
+fn threads_at_work(world: World) -> Set<ThreadId> {
+  Set.of(world.maker.pillow.slots.filter_map(slot => if slot is :held(bobbin) {
+    bobbin.thread
+  } else {
+    none
+  }))
+}
+
+// Half of these are near the working edge, where the tools and the lacemaker meet.
+fn random_point(edit rng: Rng, world: World) -> Point {
+  edge = (world.maker.beat - F64(world.camera.view().top_left.y)) * world.camera.scale
+  near_edge = edge + (rng.float() - 0.5) * 40.0 * world.camera.scale
+  Point {
+    x: rng.float() * 1000.0,
+    y: if rng.chance(0.5) { near_edge } else { rng.float() * 760.0 },
+  }
+}
+
+fn random_settings(edit rng: Rng) -> Settings {
+  Settings {
+    tool: if rng.chance(0.4) { :snip } else { :paint(Brush.all[rng.below(Brush.all.size)]) },
+    silk: Yarn.all[rng.below(Yarn.all.size)],
+    pace: Pace.all[rng.below(Pace.all.size)],
+    has_friezes: rng.chance(0.7),
+  }
+}
+
+fn random_gesture(edit rng: Rng, world: World) -> List<Input> {
+  (from, to) = (random_point(edit rng, world), random_point(edit rng, world))
+  motion = Motion { x: to.x, y: to.y, dx: to.x - from.x, dy: to.y - from.y, pointer_count: 1 }
+  match rng.below(12) {
+    0..=3 => [:press(from), :hover(to), :move(motion)]
+    4..=7 => [:press(from), :tap(from)]
+    8 => [:snip_lit_thread]
+    9 => [:let_go]
+    10 => [:zoom((2.0 + rng.float() * 8.0) / world.camera.scale)]
+    else => [:go_to_edge]
+  }
+}
+
+// Only the scissors and the lit thread's button may cut, and the button cuts just that thread.
+fn handle_and_check(edit world: World, input: Input) {
+  var expected = threads_at_work(world)
+  if input is :snip_lit_thread and world.journey is some(lit) {
+    _ = expected.swap_remove(lit.thread)
+  }
+
+  ended_before = world.maker.lace.cut_bobbins.size
+  world.handle(input)
+  if world.settings.tool == :snip and input is :move(_) | :tap(_) {
+    for bobbin in world.maker.lace.cut_bobbins[ended_before..] {
+      _ = expected.swap_remove(bobbin.thread)
+    }
+  }
+
+  expect threads_at_work(world) == expected
+}
+
+// Several gestures may come between two frames, and a frame may take no time at all.
+fn visit_for_a_frame(edit world: World, edit rng: Rng) {
+  if rng.chance(0.2) { world.settings = random_settings(edit rng) }
+  while rng.chance(0.4) {
+    for input in random_gesture(edit rng, world) { handle_and_check(edit world, input) }
+  }
+
+  world.step([0.0, 1.0 / 60, 0.25, 0.25][rng.below(4)])
+  expect Set.of(world.fringe.hanging.keys()) == threads_at_work(world)
+}
+
+// Audits the world ten times in a visit of this many rows, and again once it's been left to mend.
+fn visit(seed: Int, rows: F64) -> World {
+  var world = new_world(), rng = random.new(seed)
+  for _ in 0..10 {
+    until = world.maker.beat + rows / 10
+    while world.maker.beat < until { visit_for_a_frame(edit world, edit rng) }
+    audit(world.maker)
+    audit_light(world)
+    expect F64(world.maker.first_open_row()) > world.maker.beat - 20
+  }
+
+  world.settings.pace = :hurried
+  until = world.maker.beat + longest_mend
+  while world.maker.beat < until { world.step(0.25) }
+  expect world.maker.bobbins_at_work() == 1000
+  audit(world.maker)
+  audit_light(world)
+  world
+}
+
+test "the rules hold through any mix of painting, snipping and touching" (seed: Int) {
+  set_time_limit(4m)
+  _ = visit(seed, 50)
+}
+
+test "they still hold when such a visit goes on until its own lace is on the roller" {
+  set_time_limit(4m)
+  world = visit(1, kept_rows + 100)
+
+  // The gestures did land.
+  silks = world.maker.lace.cut_bobbins.count(bobbin => bobbin.yarn != :linen)
+  expect world.roller_y() > head_start and world.sketch.stroke_count > 50 and silks > 1000
 }
