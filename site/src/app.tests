@@ -270,6 +270,26 @@ test "showing all brings both hems and the roller into the window" {
   expect across(tab, 81.0).all(color => color.r > color.b + 40)
 }
 
+test "a lit thread that has run out is seen to lead into the roller, and no farther" {
+  set_time_limit(8m)
+  tab = open()
+  drag(tab, (400.0, 230.0), (400.0, 230.0))
+  tab.click("Hurry")
+  wait(1s)
+  name = tab.texts(css(".thread h2"))
+  wait(64s)
+  tab.click("Pause")
+  [wound, 0, laid, cut_off] = lengths(tab) else panic("it should have run out")
+  expect tab.texts(css(".thread h2")) == name and wound == laid + cut_off and cut_off < 10
+
+  // This goes as far up as the lace allows, which leaves the roller between y = 64 and y = 92.
+  for _ in 0..8 { drag(tab, (600.0, 150.0), (600.0, 450.0)) }
+  draw(tab)
+  expect across(tab, 54.0).all(color => color.r < 30)
+  expect across(tab, 76.0).all(color => color.b > 150)
+  expect across(tab, 104.0).any(is_golden) and whiteness(tab, 398.0, 350.0) > 60
+}
+
 test "the lace is still there after the GPU has been lost, and blind touches are ignored" {
   set_time_limit(8m)
   tab = open()
