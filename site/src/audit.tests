@@ -25,7 +25,9 @@ fn follow_threads(lace: Lace) -> Map<Int, Trail> {
       for laid in pin.strands {
         span = laid?.span else continue
         edit trail = trails.get_or_insert(span.thread, trail_from(span.from))
-        if span.from != trail.end and is_on_roller(trail.end, lace) and is_on_roller(span.from, lace) {
+        if span.from != trail.end
+            and is_on_roller(trail.end, lace)
+            and is_on_roller(span.from, lace) {
           trail = trail_from(span.from)
         }
 
@@ -52,7 +54,9 @@ fn audit_bobbin(bobbin: Bobbin, trail: Trail, lace: Lace) {
 
 // A column has a pin in every other row.
 fn pins_above_edge(maker: Lacemaker) -> Int {
-  List.filled_by(column_count, column => (maker.pillow.edge.rows[column] + 1 - column % 2) / 2).sum()
+  List
+    .filled_by(column_count, column => (maker.pillow.edge.rows[column] + 1 - column % 2) / 2)
+    .sum()
 }
 
 pub fn bobbins_in(maker: Lacemaker) -> List<Bobbin> {

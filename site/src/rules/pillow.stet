@@ -138,6 +138,14 @@ pub fn Pillow.work(edit self, pin: Pin, knot: Knot) -> [Strand?; 4] {
     @slots[first + end] = slot
   }
 
+  // Each slot now has whatever was at the start of its route.
+  prove every end, route in hand.routes { (@slots[first + end] is :held(_)) == route.has_thread }
+  prove every end, route in hand.routes {
+    if @slots[first + end] is :held(bobbin) {
+      (old @slots)[first + route.start].holds(bobbin.thread)
+    }
+  }
+
   @edge.pass(pin)
   strands
 }

@@ -34,6 +34,7 @@ pub type Hand { pub readonly routes: [Route; 4] }
 // Works this stitch with whichever of the four threads are there.
 pub fn Stitch.work(self, has_thread: [Bool; 4]) -> Hand {
   claim every route in result.routes { route.has_thread == has_thread[route.start] }
+  claim result.threads_in(0) + result.threads_in(1) == has_thread.count(has_one => has_one)
 
   // Wherever pairs meet, neither leaves empty while the other has a thread to spare.
   claim @meeting == :apart or (result.threads_in(0) - result.threads_in(1)).abs() <= 1
