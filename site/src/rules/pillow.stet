@@ -138,11 +138,19 @@ pub fn Pillow.work(edit self, pin: Pin, knot: Knot) -> [Strand?; 4] {
     @slots[first + end] = slot
   }
 
-  // Each slot now has whatever was at the start of its route.
+  // Each place starts one route, and each slot now has whatever was at the start of its route.
+  prove every place in 0..4 {
+    any route in hand.routes { route.start == place }
+  }
+
   prove every end, route in hand.routes { (@slots[first + end] is :held(_)) == route.has_thread }
   prove every end, route in hand.routes {
-    if @slots[first + end] is :held(bobbin) {
-      (old @slots)[first + route.start].holds(bobbin.thread)
+    match (old @slots)[first + route.start] {
+      :gap(_) => strands[route.start] is none and @slots[first + end] is :gap(_)
+      :held(before) => strands[route.start] is some(strand)
+        and strand.end == end
+        and @slots[first + end] is :held(after)
+        and after.follows(before, strand.span)
     }
   }
 
