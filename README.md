@@ -9,7 +9,7 @@ A curtain of bobbin lace, a meter wide, works itself downward in the browser. It
 ## What you can do
 
 - **Paint** ahead of the working edge. Dense paint becomes cloth stitch, a veil becomes half stitch, and open paint becomes eyelets. The friezes give way round your sketch, or you can turn them off.
-- **Snip** a hanging thread, or slash through many. The neighbors lean in, share out their threads and darn over the loss, which holds up the pins that are waiting for them. 22 rows on, a bobbin of colored silk is hung in, and wanders through the lace until it runs out.
+- **Snip** a hanging thread, or slash through many. The neighbors lean in, share out their threads and darn over the loss, which holds up the pins that are waiting for them. 22 rows on, or at a hem sometimes 23, a bobbin of colored silk is hung in, and wanders through the lace until it runs out.
 - **Touch** the finished lace to light one thread's journey, and to see its bobbin's account.
 - **Look around** by dragging the lace, and zoom by the wheel, a pinch or the buttons. The work slows as you lean in.
 
@@ -17,27 +17,41 @@ The keys 1 to 4 choose a tool, P pauses, H hurries, and F turns the friezes on a
 
 ## Its rules
 
-These are proved of the whole numbers in site/src/rules, which no other code can change except through that folder's methods.
+These three are proved of the whole numbers in site/src/rules, which no other code can change except through that folder's methods.
 
-1. **Each bobbin's starting length is what's left, plus what's been laid or cut off.** None of those is ever negative, and what's laid is the sum of the strands that the bobbin gave out. The rounded figures for the lit thread's card add up too.
-2. **A pin is never worked before its two pairs have arrived.** The pillow accepts a pin exactly when they have, and their bobbins have thread enough. A pin whose pairs have arrived hasn't been worked yet, and every higher pin that needs either pair has been. The pair that's farthest behind never waits for another.
+1. **Each bobbin's starting length is what's left, plus what's been laid or cut off.** None of those is ever negative, and what's laid is the sum of the strands that the bobbin gave out.
+2. **A pin is never worked before its two pairs have arrived.** The pillow accepts a pin exactly when they have, and their bobbins have thread enough. It then works that pin alone, and only those two pairs move on. A pin whose pairs have arrived hasn't been worked yet, and every higher pin that needs either pair has been. The pair that's farthest behind never waits for another.
 3. **Every thread is continuous from where it was hung in to where it was cut.** Each strand starts where the last one ended, and a cut bobbin lays no more. Every bobbin that arrives at a pin lays one strand and leaves again, and no other bobbin is touched.
 
-It's also proved that where two pairs meet, they leave with their threads shared evenly, to within one. That's how neighbors close ranks.
+### What else is proved, and where each proof stops
 
-These are only tested:
+| Proved | Only tested |
+|-|-|
+| Neighbors close ranks. Where two pairs meet on the pillow, they leave with their threads shared evenly, to within one. | Which stitch goes where, that pairs meet in all but an eyelet, and the order that each leaves its threads in. |
+| No two bobbins share a number, whether they're at work or cut, and a number is never used again. Looking one up finds that bobbin, if it's still kept. | That a touch finds the thread that's seen there, and that the light covers just that thread, until the last of it is on the roller. |
+| A snip of a hanging thread cuts that one and no other, and its bobbin goes into the record. | Which threads the scissors and the card's button choose, and that every thread at work is seen hanging. |
+| No gap is carried more than 22 rows past the first pin that missed its thread. At a hem that can be 23, since the outermost pairs have no pin in odd rows. The code that fills gaps leaves younger ones alone. | That nothing else fills one sooner, and that the work keeps going, so that those rows are reached. |
+| A bobbin that's too short for its pin gives way to one of linen, at the same spot. | That the spent bobbin goes into the record. |
+| A pin doesn't begin until the stitches that bring its two pairs have had their time. | That the picture keeps those times, so that no strand is drawn until the one before it is finished. |
+| When the lacemaker works a pin, it goes into the record that's drawn, with a strand from each thread's old tip to its new one. The roller takes no strand or cut bobbin that's still below it. | That the record as a whole has unbroken threads of the right lengths, and that a thread at work never leads into the roller. |
+| Each figure for the lit thread's card is less than a millimeter from its bobbin's, and they add up. | That the page shows each under its own label. |
 
-- That the record of the lace, which is what's drawn, has the strands that the bobbins gave out. An audit follows every thread through it, after random snips and after 700 rows.
-- That the lacemaker keeps the work going, replaces spent bobbins and fills every gap.
-- Which stitch goes where, the order that it leaves its threads in, and how much thread it takes. That length is an estimate from the distance and the twists, and isn't measured along the curve that's drawn.
-- That threads go over and under where they cross, and that a touch finds the thread that's seen there.
+An audit follows every thread through the record. The tests run it after random snips, through random visits that mix painting, snipping and touching, and as lace goes onto the roller, up to row 1,200.
+
+These are only tested too:
+
+- How much thread a stitch takes. That's an estimate from the distance and the twists, and isn't measured along the curve that's drawn.
+- That threads go over and under where they cross.
 - The picture and the page's text. Tests open it with a GPU, and look for the lace, chalk, paint, pins, bobbins, silk, roller and lit thread. That GPU is in software, so the frame rate on a real one hasn't been measured.
+
+One thing is checked as it runs, at every pin: that the pillow accepts what the lacemaker gives it, which needs a fresh bobbin to be long enough for one stitch. If not, it panics. No proof says that the program never panics.
 
 ## Choices that the brief left open
 
 - A pair that has lost one thread, or both, still takes its turn. So pins go on across a hole, and the fresh bobbins are hung from them.
 - A bobbin holds about a meter. When it runs out it's cut off, and a fresh one of linen starts at the same spot.
 - The last 700 rows are kept, which takes roughly 150 MB, and older lace is wound onto the roller. A thread that's still at work can be followed to its start, but one that has ended may lead into the roller.
+- Paint only takes within about 240 rows of the edge. From far out, it's possible to reach beyond that.
 - Places are drawn as 32-bit floats, so close-ups will coarsen if it's left working for days.
 
 ## The code
