@@ -6,6 +6,7 @@ fn worked(stitch: Stitch, threads: Str) -> Text {
 
 test "each stitch leaves the threads where a lacemaker would" {
   expect worked(:cloth, "abcd") == "cdab"
+  expect worked(:cord, "abcd") == "cdab"
   expect worked(:half, "abcd") == "bdac"
   expect worked(:tulle, "abcd") == "acbd"
   expect worked(:torchon, "abcd") == "dcba"
