@@ -39,6 +39,18 @@ test "each brush's paint is worked in its own stitches" {
   expect stitches_near(world, middle, brush.radius - 1.5) == Set.of(stitches)
 }
 
+test "paint far below the edge of a phone that shows all is worked in its turn" {
+  set_time_limit(2m)
+  var world = World(390.0, 800.0)
+  world.settings = Settings { pace: :hurried, has_friezes: false }
+  world.handle(:zoom(0.0))
+  world.step(0.0)
+  middle = world.camera.place_under(200.0, 580.0)
+  drag(edit world, 100.0, 580.0, 200.0, 0.0)
+  run(edit world, 40)
+  expect stitches_near(world, middle, 1.5) == Set.of([Stitch.cloth])
+}
+
 test "a drag that starts on the lace moves the pillow, and paints nothing" {
   var world = new_world()
   held = world.camera.place_under(500.0, 350.0)
