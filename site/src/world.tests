@@ -111,6 +111,32 @@ test "a touch in the folds lights the thread that's seen there" {
   }
 }
 
+// ## Any window
+
+type Pixels = Int where 200 <= it <= 4000
+
+fn pan(edit world: World, dx: F64, dy: F64) {
+  world.handle(:move(Motion { x: 0.0, y: 0.0, dx, dy }))
+  world.step(0.0)
+}
+
+test "paint takes wherever a window can show the pillow ahead" (width: Pixels, height: Pixels) {
+  set_time_limit(2m)
+  var world = World(F64(width), F64(height))
+  for factor in [1.0, 0.5, 0.0] {
+    world.handle(:zoom(factor))
+    pan(edit world, 0.0, -99_999.0)
+    for tenths in 5..=10 {
+      point = Point { x: F64(width) / 2, y: F64(height * tenths) / 10 }
+      place = world.place_under(point)
+      world.handle(:tap(point))
+      expect world.sketch.at(place).dense > 2 or not world.maker.is_ahead(place)
+    }
+
+    expect world.maker.is_ahead(world.camera.place_under(0.0, F64(height)))
+  }
+}
+
 // ## The roller
 
 fn spans_of(thread: ThreadId, world: World) -> List<Span> {
