@@ -51,7 +51,7 @@ One thing is checked as it runs, at every pin: that the pillow accepts what the 
 - A pair that has lost one thread, or both, still takes its turn. So pins go on across a hole, and the fresh bobbins are hung from them.
 - A bobbin holds about a meter. When it runs out it's cut off, and a fresh one of linen starts at the same spot.
 - The last 700 rows are kept, which takes roughly 150 MB, and older lace is wound onto the roller. A thread that's still at work can be followed to its start, but one that has ended may lead into the roller.
-- Paint only takes within about 240 rows of the edge. From far out, it's possible to reach beyond that.
+- Paint takes up to about 1,000 rows ahead of the edge, and the window never shows more than that.
 - Places are drawn as 32-bit floats, so close-ups will coarsen if it's left working for days.
 
 ## The code

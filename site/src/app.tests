@@ -226,6 +226,17 @@ test "the controls fit a phone" {
     and not tools.overlaps(tab.bounding_box("Zoom in"))
 }
 
+test "a phone that shows all has paint wherever it's put" {
+  set_time_limit(8m)
+  tab = open(wants_less_motion: true)
+  tab.resize(390, 800)
+  tab.click("Show all")
+  wait(500ms)
+  drag(tab, (100.0, 580.0), (300.0, 580.0))
+  draw(tab)
+  expect colors(tab, (110.0, 580.0), (290.0, 580.0)).all(is_golden)
+}
+
 test "a tool is chosen by its button or its key, and the hint follows" {
   set_time_limit(8m)
   tab = open()

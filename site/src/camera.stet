@@ -23,13 +23,15 @@ pub fn Camera.new(width: F64, height: F64, edge_y: F64) -> Camera {
 
 pub fn Camera.go_to_edge(edit self, edge_y: F64) { @y = edge_y - 0.04 * @height / @scale }
 
-pub fn Camera.sees_edge(self, edge_y: F64) -> Bool { (edge_y - @y).abs() < @height / @scale / 2.0 }
+pub fn Camera.sees_edge(self, edge_y: F64) -> Bool { (edge_y - @y).abs() < @half_height() }
+
+pub fn Camera.half_height(self) -> F64 { @height / @scale / 2.0 }
 
 pub fn Camera.resize(edit self, width: F64, height: F64) { (@width, @height) = (width, height) }
 
 // Keeps up with the working edge, unless the visitor has left it to look at older lace.
 pub fn Camera.follow_edge(edit self, edge_y: F64, moved: F64) {
-  if edge_y < @y + @height / @scale / 2.0 + edge_depth { @y += moved }
+  if edge_y < @y + @half_height() + edge_depth { @y += moved }
 }
 
 // Pans and zooms, so that what was under the gesture stays under it.

@@ -171,7 +171,10 @@ pub fn World.step(edit self, seconds: F64) {
   if edit @journey is some(journey) { journey.follow(@maker.lace, seconds) }
   if @lit_bobbin() is none { @journey = none }
   @camera.follow_edge(@maker.beat, beats)
-  @camera.keep_between(@roller_y(), @maker.beat + farthest_ahead)
+
+  // The window never shows more of the pillow than can be painted.
+  lowest = min(@maker.beat + farthest_ahead, @sketch.bottom() - @camera.half_height())
+  @camera.keep_between(@roller_y(), lowest)
 }
 
 pub fn World.roller_y(self) -> F64 { F64(@maker.lace.top) / pitch }

@@ -4,7 +4,7 @@ import gpu
 import shading { Rgb, Vec2, fract, noise, rgb, smoothstep, vec2 }
 import ../pattern/friezes
 import ../pattern/mark { Ground, Mark }
-import ../pattern/sketch { Paint, paint_at, row_count }
+import ../pattern/sketch { Paint, paint_at }
 import ../rules/edge { pair_count }
 import ../world { World }
 import ./colors { brass, chalk, velvet }
@@ -51,11 +51,11 @@ pub fn Backdrop.color_at(self, place: Vec2, has_friezes: Bool, lens: Lens) -> Rg
   cloth.mix(drawn * (1 - 0.6 * pinhole(place, lens)), showing)
 }
 
-// The pattern fades out under the lace, and where the sketch has no more rows to paint on.
+// The pattern fades out under the lace.
 fn Backdrop.pattern_strength(self, place: Vec2) -> F32 {
   if not (-1 < place.x < pair_count - 1) { return 0 }
   edge = @edge_rows.items().get((place.x + 1).to_int_clamped(0, pair_count - 1)) else return 0
-  smoothstep(-3, 3, place.y - edge) * smoothstep(0, 40, @first_row + row_count - place.y)
+  smoothstep(-3, 3, place.y - edge)
 }
 
 table chalk_dust(ground: Ground) -> F32 {

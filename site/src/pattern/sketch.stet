@@ -41,27 +41,32 @@ fn Paint.under(self, brush: Brush, depth: F32) -> Paint {
   }
 }
 
-pub const row_count = 256
+// A phone that shows the whole width of the lace sees some 700 rows ahead.
+const most_rows = 1024
 
-// `cells` is a ring of `row_count` rows from `first_row` on. `stroke_count` and `first_row` between
-// them change whenever it does.
+// `cells` has the rows from `first_row` to the last that's been painted, since they all have to be
+// sent to the GPU. `stroke_count` and `first_row` between them change whenever it does.
 pub type Sketch {
-  pub readonly cells: List<Paint>,
+  pub readonly cells: List<Paint> = [],
   pub readonly first_row: Size = 0,
   pub readonly stroke_count: Size = 0,
-} where cells.size == row_count * column_count
+}
 
-pub fn Sketch.new() -> Sketch {
-  Sketch { cells: List.filled(row_count * column_count, bare) }
+pub fn Sketch.new() -> Sketch { Sketch {} }
+
+// The lowest that a brush can go, and leave all of its paint.
+pub fn Sketch.bottom(self) -> F64 {
+  F64(@first_row + most_rows - 1) - F64(Brush.open.radius + reach)
 }
 
 pub fn Sketch.stroke(edit self, brush: Brush, from: Vec2, to: Vec2) {
   (low, high) = (from.min(to) - (brush.radius + reach), from.max(to) + (brush.radius + reach + 1))
-  end_row = @first_row + row_count
-  for row in low.y.to_int_clamped(@first_row, end_row)..high.y.to_int_clamped(@first_row, end_row) {
+  end_row = high.y.to_int_clamped(@first_row, @first_row + most_rows)
+  @cells.grow_by(max((end_row - @first_row) * column_count - @cells.size, 0), bare)
+  for row in low.y.to_int_clamped(@first_row, end_row)..end_row {
     for column in low.x.to_int_clamped(0, column_count)..high.x.to_int_clamped(0, column_count) {
       depth = brush.radius - distance_to_segment(vec2(F32(column), F32(row)), from, to)
-      edit cell = @cells[row % row_count * column_count + column]
+      edit cell = @cells[(row - @first_row) * column_count + column]
       cell = cell.under(brush, depth)
     }
   }
@@ -69,27 +74,26 @@ pub fn Sketch.stroke(edit self, brush: Brush, from: Vec2, to: Vec2) {
   @stroke_count += 1
 }
 
-// Wipes the rows above this one, which come round again as new rows at the bottom.
+// Forgets the rows above this one.
 pub fn Sketch.advance_to(edit self, row: Int) {
-  while @first_row < row {
-    start = @first_row % row_count * column_count
-    @cells[start..start + column_count].fill(bare)
-    @first_row += 1
-  }
+  if row <= @first_row { return }
+  @cells.remove_range(0, min((row - @first_row) * column_count, @cells.size))
+  @first_row = row
 }
 
 pub fn Sketch.at(self, place: Vec2) -> Paint { paint_at(@cells, F32(F64(@first_row)), place) }
 
 // This takes a Sketch's parts, so that a shader can call it too.
 pub fn paint_at(cells: [Paint], first_row: F32, place: Vec2) -> Paint {
-  if not (first_row <= place.y < first_row + row_count - 1) { return bare }
-  (right, down) = (fract(place.x), fract(place.y))
-  upper = cell_at(cells, place) * (1 - right) + cell_at(cells, place + vec2(1, 0)) * right
-  lower = cell_at(cells, place + vec2(0, 1)) * (1 - right) + cell_at(cells, place + 1) * right
+  if place.y < first_row { return bare }
+  within = place - vec2(0, first_row)
+  (right, down) = (fract(within.x), fract(within.y))
+  upper = cell_at(cells, within) * (1 - right) + cell_at(cells, within + vec2(1, 0)) * right
+  lower = cell_at(cells, within + vec2(0, 1)) * (1 - right) + cell_at(cells, within + 1) * right
   upper * (1 - down) + lower * down
 }
 
-fn cell_at(cells: [Paint], place: Vec2) -> Paint {
-  row = (fract(place.y / row_count) * row_count).to_int_clamped(0, row_count - 1)
-  cells[row * column_count + place.x.to_int_clamped(0, column_count - 1)]
+fn cell_at(cells: [Paint], within: Vec2) -> Paint {
+  row = within.y.to_int_clamped(0, most_rows)
+  cells.get(row * column_count + within.x.to_int_clamped(0, column_count - 1)) else bare
 }

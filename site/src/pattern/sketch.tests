@@ -23,13 +23,16 @@ test "paint merges with its own kind, and covers another" {
   expect mark_over_cloth(sketch, 120, 60).ground == :open
 }
 
-test "paint that has gone by doesn't come round again, and paint can cross the ring's seam" {
+test "paint that has gone by is forgotten, and paint ahead stays where it was put" {
   var sketch = Sketch()
   sketch.stroke(:open, vec2(100, 20), vec2(100, 20))
+  sketch.stroke(:dense, vec2(300, 150), vec2(300, 150))
   sketch.advance_to(100)
   sketch.stroke(:veil, vec2(200, 250), vec2(200, 260))
-  expect sketch.at(vec2(100, 20 + row_count)) == bare
-  expect sketch.at(vec2(200, 255.5)).veil == 6
+  for row in 0..2 * most_rows { expect sketch.at(vec2(100, F32(row))) == bare }
+  expect sketch.at(vec2(300, 150)).dense == 3 and sketch.at(vec2(200, 255.5)).veil == 6
+  sketch.advance_to(300)
+  expect sketch.cells.is_empty()
 }
 
 test "a stroke may run off any side of the sketch" (brush: Brush, ends: [i16; 4]) {
