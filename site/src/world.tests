@@ -1,6 +1,6 @@
 import random { Rng }
 import ./audit { audit, longest_mend }
-import ./curve { in_pitches }
+import ./curve { growth, in_pitches }
 import ./drape { draped }
 import ./lace { kept_rows }
 import ./rules/bobbin { Span }
@@ -294,6 +294,27 @@ fn handle_and_check(edit world: World, input: Input) {
   expect threads_at_work(world) == expected
 }
 
+// Each thread has to hang from the end of its last strand, as far as that has been drawn.
+fn audit_fringe(world: World) {
+  panels = world.maker.lace.panels
+  var ends = Map<ThreadId, Vec2>()
+  for panel in panels[panels.size - 6..] {
+    for pin in panel.pins {
+      grown = growth(F32(pin.beat), F32(world.maker.beat))
+      for laid in pin.strands {
+        span = laid?.span else continue
+        ends[span.thread] = in_pitches(span.from).mix(in_pitches(span.to), grown)
+      }
+    }
+  }
+
+  for slot in world.maker.pillow.slots {
+    :held(bobbin) = slot else continue
+    end = if bobbin.laid == 0 { in_pitches(bobbin.hung_at) } else { ends[bobbin.thread] }
+    expect (world.fringe.hanging[bobbin.thread].top - end).length() < 0.001
+  }
+}
+
 // Several gestures may come between two frames, and a frame may take no time at all.
 fn visit_for_a_frame(edit world: World, edit rng: Rng) {
   if rng.chance(0.2) { world.settings = random_settings(edit rng) }
@@ -313,6 +334,7 @@ fn visit(seed: Int, rows: F64) -> World {
     while world.maker.beat < until { visit_for_a_frame(edit world, edit rng) }
     audit(world.maker)
     audit_light(world)
+    audit_fringe(world)
     expect F64(world.maker.first_open_row()) > world.maker.beat - 20
   }
 
