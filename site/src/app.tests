@@ -1,5 +1,6 @@
 import shading { Vec2, vec2 }
 import test_tabs { BrowserTab, TestColor, css, open_blank_tab, open_tab, wait }
+import ./curve { in_pitches }
 import ./drape { draped }
 
 with test_tabs
@@ -200,7 +201,8 @@ test "the touched thread is lit all the way to its bobbin, and is ringed where i
 
   hanging = world.fringe.hanging[journey.thread]
   expect is_lit(tab, world, hanging.top.mix(hanging.head, 0.2))
-  on_ring = hanging.tip + vec2(7.0 / 3, 0)
+  bobbin = world.lit_bobbin() else panic("a lit thread has a card")
+  on_ring = in_pitches(bobbin.tip) + vec2(7.0 / 3, 0)
   expect not is_lit(tab, world, on_ring)
   tab.click("Snip this thread")
   draw(tab)

@@ -12,13 +12,10 @@ const shortest_leash: F32 = 9
 pub const bobbin_length: F32 = 7
 const bobbin_width: F32 = 1.1
 
-// A thread runs from `top`, where it leaves the lace, to the `head` of its bobbin. While a stitch
-// is being made, `top` moves from `last_tip` to `tip`.
+// A thread runs from `top`, where it leaves the lace, to the `head` of its bobbin.
 pub data Hanging {
   slot: SlotIndex,
   yarn: Yarn,
-  last_tip: Vec2,
-  tip: Vec2,
   top: Vec2,
   head: Vec2,
   velocity: Vec2 = Vec2.zero(),
@@ -92,8 +89,7 @@ fn spaced_out(xs: [F32]) -> List<F32> {
 }
 
 fn newly_hung(bobbin: Bobbin, slot: SlotIndex, head: Vec2) -> Hanging {
-  tip = in_pitches(bobbin.tip)
-  Hanging { slot, yarn: bobbin.yarn, last_tip: tip, tip, top: tip, head, opacity: 0 }
+  Hanging { slot, yarn: bobbin.yarn, top: in_pitches(bobbin.tip), head, opacity: 0 }
 }
 
 fn push(rest: Vec2, hand: Vec2?) -> Vec2 {
@@ -101,10 +97,9 @@ fn push(rest: Vec2, hand: Vec2?) -> Vec2 {
   vec2(away.x.clamp(-1, 1) * 3.5 * smoothstep(16, 0, away.length()), 0)
 }
 
+// While a stitch is being made, the thread hangs from the end of the strand that's growing.
 fn Hanging.follow(edit self, bobbin: Bobbin, slot: SlotIndex, grown: F32) {
-  tip = in_pitches(bobbin.tip)
-  if tip != @tip { (@last_tip, @tip) = (@tip, tip) }
-  @top = @last_tip.mix(@tip, grown)
+  @top = in_pitches(bobbin.last_tip).mix(in_pitches(bobbin.tip), grown)
   @slot = slot
   @fullness = F32(F64(bobbin.left) / F64(bobbin.wound))
 }

@@ -17,7 +17,9 @@ test "each bobbin on the pillow hangs below the tip of its own thread" {
   expect fringe.hanging.size == 999
   for thread, hanging in fringe.hanging {
     expect maker.pillow.slots[hanging.slot] is :held(bobbin)
-      and (bobbin.thread, in_pitches(bobbin.tip)) == (thread, hanging.tip)
+      and bobbin.thread == thread
+      and distance_to_segment(hanging.top, in_pitches(bobbin.last_tip), in_pitches(bobbin.tip))
+        < 0.001
     expect (hanging.head - hanging.top).x.abs() < 8 and 5 < (hanging.head - hanging.top).y < 30
   }
 }

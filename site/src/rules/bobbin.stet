@@ -16,8 +16,8 @@ pub table Yarn | label: Str {
 // The piece of a thread that one stitch used.
 pub data Span { thread: ThreadId, yarn: Yarn, from: Spot, to: Spot, length: Length }
 
-// `tip` is where the thread leaves the lace, or where it was cut. `path` has every span that the
-// bobbin has given out.
+// `tip` is where the thread leaves the lace, or where it was cut, and `last_tip` is where that was
+// one span ago. `path` has every span that the bobbin has given out.
 pub type Bobbin {
   pub readonly thread: ThreadId,
   pub readonly yarn: Yarn,
@@ -27,6 +27,7 @@ pub type Bobbin {
   pub readonly cut_off: Int = 0,
   pub readonly hung_at: Spot,
   pub readonly tip: Spot,
+  pub readonly last_tip: Spot,
   path: ProofOnly<List<Span>> = proof_only([]),
 }
   // The starting length is what's left, plus what's been laid or cut off.
@@ -42,11 +43,12 @@ pub type Bobbin {
   } else {
     @path[0].from == @hung_at and @path[@path.size - 1].to == @tip
   }
+  claim @last_tip == (@path.last()?.from else @hung_at)
 
 pub fn Bobbin.new(thread: ThreadId, yarn: Yarn, wound: Length, at: Spot) -> Bobbin {
   claim result.left == result.wound == wound and result.hung_at == result.tip == at
 
-  Bobbin { thread, yarn, wound, left: wound, hung_at: at, tip: at }
+  Bobbin { thread, yarn, wound, left: wound, hung_at: at, tip: at, last_tip: at }
 }
 
 // Some thread always has to stay behind, for the bobbin to hang by.
@@ -60,7 +62,7 @@ pub fn Bobbin.lay(edit self, to: Spot, length: Length) -> Span {
   span = Span { thread: @thread, yarn: @yarn, from: @tip, to, length }
   @left -= length
   @laid += length
-  @tip = to
+  (@last_tip, @tip) = (@tip, to)
   @path = proof_only(@path + [span])
   span
 }
