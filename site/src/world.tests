@@ -51,6 +51,16 @@ test "paint far below the edge of a phone that shows all is worked in its turn" 
   expect stitches_near(world, middle, 1.5) == Set.of([Stitch.cloth])
 }
 
+test "a stroke is unbroken if the hand rests while the pillow moves on" {
+  var world = new_world()
+  drag(edit world, 480.0, 700.0, 20.0, 0.0)
+  run(edit world, 2)
+  passed = world.camera.place_under(500.0, 700.0)
+  run(edit world, 2)
+  world.handle(:move(Motion { x: 520.0, y: 700.0, dx: 20.0, pointer_count: 1 }))
+  expect world.sketch.at(passed).dense > 0
+}
+
 test "a drag that starts on the lace moves the pillow, and paints nothing" {
   var world = new_world()
   held = world.camera.place_under(500.0, 350.0)
