@@ -61,6 +61,41 @@ test "a stroke is unbroken if the hand rests while the pillow moves on" {
   expect world.sketch.at(passed).dense > 0
 }
 
+type Frames = Int where 0 <= it <= 8
+data Leg { rest: Frames, dx: i8, dy: i8 }
+
+test "a brush paints all that passes under it" (brush: Brush, pace: Pace, legs: [Leg; 3]) {
+  set_time_limit(2m)
+  var world = new_world(), at = Point { x: 500.0, y: 700.0 }
+  world.settings = Settings { tool: :paint(brush), pace }
+  world.handle(:press(at))
+  for leg in legs {
+    var passed: List<Vec2> = [world.place_under(at)]
+    for _ in 0..leg.rest {
+      world.step(0.25)
+      passed.push(world.place_under(at))
+    }
+
+    (dx, dy) = (F64(leg.dx), F64(leg.dy) / 4)
+    at = Point { x: at.x + dx, y: at.y + dy }
+    world.handle(:move(Motion { x: at.x, y: at.y, dx, dy, pointer_count: 1 }))
+    for place in passed + [world.place_under(at)] {
+      expect world.sketch.at(place).depth() > brush.radius - 1
+    }
+  }
+}
+
+test "scissors that rest among the threads move on with them, and cut none" {
+  var world = new_world()
+  world.settings = Settings { tool: :snip, pace: :hurried }
+  for x in 400..600 by 10 {
+    world.handle(:press(Point { x: F64(x), y: 470.0 }))
+    run(edit world, 1)
+    world.handle(:move(Motion { x: F64(x), y: 470.0, pointer_count: 1 }))
+    expect world.maker.bobbins_at_work() == 1000
+  }
+}
+
 test "a drag that starts on the lace moves the pillow, and paints nothing" {
   var world = new_world()
   held = world.camera.place_under(500.0, 350.0)
