@@ -58,6 +58,7 @@ pub type Input =
   | snip_lit_thread
   | let_go
 
+// `tool_at` is where the tool last touched the pillow, unless the latest press is to drag it.
 pub type World {
   pub settings: Settings = Settings {},
   pub readonly maker: Lacemaker,
@@ -67,7 +68,7 @@ pub type World {
   pub readonly journey: Journey? = none,
   pub readonly seconds: F64 = 0.0,
   pointer: Point? = none,
-  is_using_tool: Bool = false,
+  tool_at: Vec2? = none,
 }
   // The scissors find a thread's slot by the fringe, so that mustn't lag behind the pillow.
   claim @fringe.hangs_from(@maker.pillow)
@@ -91,7 +92,7 @@ pub fn World.resize(edit self, width: F64, height: F64) { @camera.resize(width, 
 pub fn World.handle(edit self, input: Input) {
   match input {
     :hover(point) => @pointer = point
-    :press(point) => @is_using_tool = point is some(at) and @maker.is_ahead(@place_under(at))
+    :press(point) => @tool_at = @place_ahead(point)
     :move(motion) => @move(motion)
     :tap(point) => @tap(@place_under(point))
     :zoom(factor) => @camera.zoom(factor)
@@ -103,10 +104,9 @@ pub fn World.handle(edit self, input: Input) {
 
 fn World.move(edit self, motion: Motion) {
   // The last finger of a pinch mustn't paint as it leaves.
-  if motion.pointer_count > 1 { @is_using_tool = false }
-  if @is_using_tool and motion.pointer_count == 1 {
-    from = @camera.place_under(motion.x - motion.dx, motion.y - motion.dy)
-    @use_tool(from, @camera.place_under(motion.x, motion.y))
+  if motion.pointer_count > 1 { @tool_at = none }
+  if @tool_at is some(last) and motion.pointer_count == 1 {
+    @use_tool(last, motion)
   } else {
     @camera.follow(motion)
   }
@@ -124,11 +124,20 @@ fn World.tap(edit self, place: Vec2) {
   }
 }
 
-fn World.use_tool(edit self, from: Vec2, to: Vec2) {
+// The pillow may have slid under the tool since it was at `last`. The hanging threads haven't,
+// since the window keeps up with them.
+fn World.use_tool(edit self, last: Vec2, motion: Motion) {
+  from = @camera.place_under(motion.x - motion.dx, motion.y - motion.dy)
+  to = @camera.place_under(motion.x, motion.y)
   match @settings.tool {
-    :paint(brush) => @sketch.stroke(brush, from, to)
+    :paint(brush) => {
+      @sketch.stroke(brush, last, from)
+      @sketch.stroke(brush, from, to)
+    }
     :snip => for thread in @fringe.crossed_by(from, to) { @snip(thread) }
   }
+
+  @tool_at = to
 }
 
 fn World.snip(edit self, thread: ThreadId) {
@@ -146,11 +155,13 @@ fn World.snip(edit self, thread: ThreadId) {
 
 fn World.place_under(self, point: Point) -> Vec2 { @camera.place_under(point.x, point.y) }
 
-// The place under the pointer, if that's ahead of the working edge.
-pub fn World.hand(self) -> Vec2? {
-  place = @place_under(try @pointer)
+// The place under this point, if that's ahead of the working edge.
+fn World.place_ahead(self, point: Point?) -> Vec2? {
+  place = @place_under(try point)
   if @maker.is_ahead(place) { place } else { none }
 }
+
+pub fn World.hand(self) -> Vec2? { @place_ahead(@pointer) }
 
 pub fn World.lit_bobbin(self) -> Bobbin? { @maker.bobbin_of(try @journey?.thread) }
 

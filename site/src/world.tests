@@ -403,5 +403,5 @@ test "they still hold when such a visit goes on until its own lace is on the rol
 
   // The gestures did land.
   silks = world.maker.lace.cut_bobbins.count(bobbin => bobbin.yarn != :linen)
-  expect world.roller_y() > head_start and world.sketch.stroke_count > 50 and silks > 1000
+  expect world.roller_y() > head_start and world.sketch.stroke_count > 100 and silks > 1000
 }
