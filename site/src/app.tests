@@ -315,21 +315,29 @@ test "the lace is still there after the GPU has been lost, and blind touches are
   expect whiteness(tab, 400.0, 250.0) > 40
 }
 
-test "a drag on the lace that began with no GPU cuts nothing once it's back" {
+test "a gesture that began with no GPU does nothing once it's back" {
   set_time_limit(8m)
+  on_lace = (310.0, 230.0)
+  in_fringe = (490.0, 330.0)
+  from = each(on_lace, in_fringe)
+  to = each(on_lace, in_fringe)
   tab = open(wants_less_motion: true)
   tab.click("Snip")
   drag(tab, (400.0, 425.0), (400.0, 425.0))
   wait(500ms)
   tab.lose_gpu()
   wait(1s)
-  tab.point_at(css("canvas"), 310.0, 230.0)
+  tab.point_at(css("canvas"), from.0, from.1)
   tab.pointer_down()
   wait(7s)
-  tab.point_at(css("canvas"), 490.0, 330.0)
+  tab.point_at(css("canvas"), to.0, to.1)
   tab.pointer_up()
   wait(500ms)
-  expect figures(tab)[0] == "1,000 at work"
+  expect figures(tab)[0] == "1,000 at work" and tab.count(css(".thread")) == 0
+
+  drag(tab, in_fringe, in_fringe)
+  wait(500ms)
+  expect figures(tab)[0] == "999 at work"
 }
 
 test "a browser with no GPU is told so" {
