@@ -50,9 +50,13 @@ fn play(canvas: HTMLCanvasElement) {
     seconds = min((now - last_frame) / 1000.0, longest_step)
     last_frame = now
 
-    // Input is dropped while there's nothing to see.
+    // Input is dropped while there's nothing to see, and so is the rest of any gesture.
     latest = replace(edit @inputs, [])
-    if @has_gpu != true { continue }
+    if @has_gpu != true {
+      @pointers = gestures.Pointers()
+      continue
+    }
+
     if scene is none or scene_gpu != @gpu_number {
       (scene, scene_gpu) = (Scene(world), @gpu_number)
     }
