@@ -17,6 +17,20 @@ test "a touch on any strand finds that strand's thread" {
   expect Journey.through(Vec2 { x: -20, y: 20 }, maker.lace) is none
 }
 
+test "a touch where two threads of cloth cross finds the one on top" {
+  var maker = Lacemaker()
+  run(edit maker, 20)
+  pin = maker.lace.panels
+      .flat_map(panel => panel.pins)
+      .first_where(pin => in_pitches(pin.knot.at) == Vec2 { x: 2, y: 6 })
+    else panic("that's in the hem")
+
+  // A cross lifts place 1 over place 2, and a thread of cloth is 0.44 wide.
+  over = pin.strands[1] else panic("nothing has been snipped")
+  crossing = Curve.of(pin, over).at(0.75).xy()
+  expect nearest_thread(crossing + Vec2 { x: 0.1, y: -0.1 }, maker.lace) == over.span.thread
+}
+
 test "a journey is unbroken from where its thread was hung in, and grows with it" (x: u8) {
   var maker = Lacemaker()
   run(edit maker, 20)
