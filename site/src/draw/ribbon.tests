@@ -1,5 +1,9 @@
 import shading { Camera2d, Vec2, vec2 }
+import ../curve { in_pitches }
+import ../drape { draped }
+import ../journey { Journey }
 import ../lacemaker { Lacemaker, stitch_beats }
+import ../pattern/friezes
 import ../pattern/mark { Mark }
 
 test "a thread is nearer to the viewer where it goes over than where it goes under" {
@@ -44,4 +48,65 @@ test "a strand isn't seen to begin until the one before it is drawn to its end" 
   }
 
   expect close_calls > 100
+}
+
+// How far out from its middle a ribbon is at the middle of the window, as a share of its girth, and
+// its depth there. That's for each of its triangles that the GPU would find there.
+fn fragments(ribbon: Ribbon, lens: Lens) -> List<(F32, F32)> {
+  corners = List.filled_by(50, k => ribbon.corner(u32(k), 24, lens))
+  var found = List<(F32, F32)>()
+  for k in 2..corners.size {
+    (a, b, c) = (corners[k - 2].0.xy(), corners[k - 1].0.xy(), corners[k].0.xy())
+    weights = [b.cross(c), c.cross(a), a.cross(b)].map(area => area / (b - a).cross(c - a))
+    if not weights.all(weight => weight >= 0) { continue }
+    var across: F32 = 0, depth: F32 = 0
+    for i, weight in weights {
+      (clip, fiber) = corners[k - 2 + i]
+      across += weight * fiber.aside / fiber.girth
+      depth += weight * clip.z
+    }
+
+    found.push((abs(across), depth))
+  }
+
+  found
+}
+
+// The thread that's drawn on top at this place, unless that's a close call.
+fn plainly_seen(place: Vec2, maker: Lacemaker) -> Int? {
+  beat = F32(maker.beat)
+  view = Camera2d { top_left: draped(place, beat) - 1, size: vec2(2, 2) }
+  lens = Lens { view, pixel: 0.1, beat, roller_y: 0, seconds: 0 }
+  var layers = List<(Int, F32, F32)>()
+  for panel in maker.lace.panels {
+    for pin in panel.pins.filter(pin => (in_pitches(pin.knot.at) - place).length() < 5) {
+      for strand in pin.strands.filter_map(laid => laid) {
+        for (across, depth) in fragments(Ribbon.of(pin, strand), lens) {
+          layers.push((strand.span.thread, across, depth))
+        }
+      }
+    }
+  }
+
+  (thread, across, depth) = try layers.min_by(layer => layer.2)
+  is_clear = layers.all(layer => layer.0 == thread or layer.2 > depth + 0.1)
+  if across < 0.7 and is_clear { thread } else { none }
+}
+
+test "a touch finds the thread that's drawn on top, in any stitch and any yarn" {
+  set_time_limit(2m)
+  var maker = Lacemaker(), touched = 0, silks = 0
+  for index in 440..560 by 3 { maker.snip(index, :woad) }
+  for _ in 0..100 { maker.advance(1.0, friezes.mark_at) }
+
+  // These are scattered over a darn and a rose.
+  for k in 0..3000 {
+    place = vec2(210 + 80 * random(2 * k), 80 * random(2 * k + 1))
+    thread = plainly_seen(place, maker) else continue
+    expect Journey.through(place, maker.lace)?.thread == thread
+    touched += 1
+    if thread >= 1000 { silks += 1 }
+  }
+
+  expect touched > 500 and silks > 50
 }
