@@ -1,9 +1,12 @@
 // Checks the three rules from the finished lace alone, as someone with a magnifying glass would.
-import ./lace { Lace }
+import shading { Vec2 }
+import ./curve { Curve }
+import ./lace { Lace, Worked }
 import ./lacemaker { Lacemaker, stitch_beats }
 import ./rules/bobbin { Bobbin }
 import ./rules/edge { column_count }
 import ./rules/measure { Spot, millimeter }
+import ./rules/pillow { Strand }
 
 // A gap may wait 9 beats for its scallop to start. Then those 9 rows and its own 23 may all be
 // worked short-handed, at 1.35 beats each.
@@ -81,4 +84,10 @@ pub fn audit(maker: Lacemaker) {
   forgotten = lace.thread_laid - bobbins.sum(bobbin => bobbin.laid)
   expect if lace.top == 0 { forgotten == 0 } else { forgotten >= 0 }
   expect lace.pin_count == pins_above_edge(maker)
+}
+
+// The highest point of a strand, where no other thread lies over it.
+pub fn crest_of(pin: Worked, strand: Strand) -> Vec2 {
+  points = List.filled_by(24, k => Curve.of(pin, strand).at(F32(k + 1) / 24))
+  (points.max_by(point => point.z) else panic("there are 24")).xy()
 }

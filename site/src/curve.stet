@@ -4,6 +4,7 @@ import math { pi }
 import shading { Vec2, Vec3, cos, mix, saturate, sin, smoothstep, vec2 }
 import ./lace { Worked }
 import ./lacemaker { stitch_beats }
+import ./pattern/shapes { nearest_on_segment }
 import ./rules/measure { Spot, pitch }
 import ./rules/pillow { Strand }
 import ./rules/stitch { Place }
@@ -34,6 +35,9 @@ pub fn in_pitches(spot: Spot) -> Vec2 { vec2(F32(F64(spot.x) / pitch), F32(F64(s
 // How much of a stitch that began at one beat has been made by another, from 0 to 1.
 pub fn growth(began: F32, beat: F32) -> F32 { smoothstep(0, stitch_beats, beat - began) }
 
+// Dyed silk is heavier than linen, so that one thread of it can be followed from afar.
+const silk_girth: F32 = 0.15
+
 pub fn Curve.of(pin: Worked, strand: Strand) -> Curve {
   (knot, route) = (pin.knot, strand.route)
   mate = pin.strands[route.start ^ 1] else strand
@@ -47,6 +51,7 @@ pub fn Curve.of(pin: Worked, strand: Strand) -> Curve {
   reach = (to - entry).length() * (if hooks_back { F32(0.6) } else { 0.35 })
   leg = if route.twists == 0 { entry - from } else { (entry - entry_sway) - (from - from_sway) }
   heading = leg + inward(route.entry) * 0.1
+  least_girth = if strand.span.yarn == :linen { 0 } else { silk_girth }
   Curve {
     from,
     entry,
@@ -60,8 +65,8 @@ pub fn Curve.of(pin: Worked, strand: Strand) -> Curve {
     crossings: F32(route.crossings),
     leg_lift: lift(route.start),
     bend_lift: lift(route.entry),
-    from_girth: F32(pin.came_from[route.start / 2].girth) / pitch,
-    girth: F32(knot.stitch.girth) / pitch,
+    from_girth: max(F32(pin.came_from[route.start / 2].girth) / pitch, least_girth),
+    girth: max(F32(knot.stitch.girth) / pitch, least_girth),
   }
 }
 
@@ -90,10 +95,20 @@ pub fn Curve.girth_at(self, along: F32) -> F32 {
   mix(@from_girth, @girth, saturate(along / leg_share))
 }
 
-pub fn Curve.distance_to(self, place: Vec2) -> F32 {
-  var least = (@to - place).length()
-  for k in 0..16 { least = min(least, (@at(F32(k) / 16).xy() - place).length()) }
-  least
+// How far this place is from the thread's edge, which is 0 if it's on the thread, and the height of
+// the thread where it's nearest.
+pub fn Curve.approach(self, place: Vec2) -> (F32, F32) {
+  steps = 24
+  var least = (@from - place).length(), along: F32 = 0, start = @from
+  for k in 0..steps {
+    end = @at(F32(k + 1) / F32(steps)).xy()
+    share = nearest_on_segment(place, start, end)
+    distance = (start.mix(end, share) - place).length()
+    if distance < least { (least, along) = (distance, (F32(k) + share) / F32(steps)) }
+    start = end
+  }
+
+  (max(least - @girth_at(along), 0), @at(along).z)
 }
 
 fn Curve.on_leg(self, t: F32) -> Vec3 {

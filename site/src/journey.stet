@@ -18,7 +18,8 @@ pub type Journey {
   pins_seen: Size = 0,
 }
 
-// The journey of the thread that's nearest to this place, if any is in reach.
+// The journey of the thread that's nearest to this place, if any is in reach. Where several cross,
+// it's the one on top.
 pub fn Journey.through(place: Vec2, lace: Lace) -> Journey? {
   var journey = Journey { thread: try nearest_thread(place, lace), touched: place }
   journey.follow(lace, 0.0)
@@ -26,7 +27,7 @@ pub fn Journey.through(place: Vec2, lace: Lace) -> Journey? {
 }
 
 fn nearest_thread(place: Vec2, lace: Lace) -> ThreadId? {
-  var nearest: ThreadId? = none, least = touch_reach
+  var nearest: ThreadId? = none, least = (touch_reach, F32(0))
   for panel in lace.panels {
     if not panel.overlaps(place.y - touch_reach, place.y + touch_reach) { continue }
     for pin in panel.pins {
@@ -34,8 +35,9 @@ fn nearest_thread(place: Vec2, lace: Lace) -> ThreadId? {
       for laid in pin.strands {
         strand = laid else continue
         if strand.span.to.y < lace.top { continue }
-        distance = Curve.of(pin, strand).distance_to(place)
-        if distance < least { (nearest, least) = (strand.span.thread, distance) }
+        (distance, height) = Curve.of(pin, strand).approach(place)
+        rank = (distance, -height)
+        if rank < least { (nearest, least) = (strand.span.thread, rank) }
       }
     }
   }

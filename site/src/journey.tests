@@ -1,3 +1,4 @@
+import ./audit { crest_of }
 import ./lacemaker { Lacemaker }
 import ./pattern/friezes
 
@@ -10,7 +11,7 @@ test "a touch on any strand finds that strand's thread" {
   run(edit maker, 40)
   for pin in maker.lace.panels[15].pins[..60] {
     for strand in pin.strands.filter_map(laid => laid) {
-      expect nearest_thread(in_pitches(strand.span.to), maker.lace) == strand.span.thread
+      expect nearest_thread(crest_of(pin, strand), maker.lace) == strand.span.thread
     }
   }
 

@@ -1,5 +1,5 @@
 import random { Rng }
-import ./audit { audit, longest_mend }
+import ./audit { audit, crest_of, longest_mend }
 import ./curve { growth, in_pitches }
 import ./drape { draped }
 import ./lace { kept_rows }
@@ -244,10 +244,10 @@ test "a touch finds any thread below the roller, and none that's wound onto it" 
   panels = world.maker.lace.panels
   for panel in panels[..8] + [panels[150]] {
     for pins in panel.pins.chunks(25) {
-      span = pins[0].strands[0]?.span else panic("nothing has been snipped")
-      if span.to.y < world.maker.lace.top { continue }
-      touch(edit world, in_pitches(span.to))
-      expect world.lit_bobbin()?.thread == span.thread
+      strand = pins[0].strands[0] else panic("nothing has been snipped")
+      if strand.span.to.y < world.maker.lace.top { continue }
+      touch(edit world, crest_of(pins[0], strand))
+      expect world.lit_bobbin()?.thread == strand.span.thread
       audit_light(world)
       touched += 1
     }

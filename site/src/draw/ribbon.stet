@@ -7,16 +7,12 @@ import ../rules/pillow { Strand }
 import ./colors { yarn_color }
 import ./lens { Lens }
 
-// Dyed silk is heavier than linen, so that one thread of it can be followed from afar.
-const silk_girth: F32 = 0.15
-
-pub data Ribbon { curve: Curve, color: Rgb, least_girth: F32, began: F32 }
+pub data Ribbon { curve: Curve, color: Rgb, least_girth: F32 = 0, began: F32 }
 
 pub fn Ribbon.of(pin: Worked, strand: Strand) -> Ribbon {
   Ribbon {
     curve: Curve.of(pin, strand),
     color: yarn_color(strand.span.yarn) * (0.93 + 0.07 * random(strand.span.thread)),
-    least_girth: if strand.span.yarn == :linen { 0 } else { silk_girth },
     began: F32(pin.beat),
   }
 }

@@ -38,7 +38,11 @@ pub fn around(place: Vec2, count: F32, turn: F32 = 0) -> Vec2 {
 // The distance, to either side, from the nearest multiple of `period`.
 pub fn repeated(x: F32, period: F32) -> F32 { modulo(x + period / 2, period) - period / 2 }
 
+// How far along a segment its nearest point to this place is, from 0 to 1.
+pub fn nearest_on_segment(place: Vec2, from: Vec2, to: Vec2) -> F32 {
+  saturate((place - from).dot(to - from) / max((to - from).length_squared(), 0.000001))
+}
+
 pub fn distance_to_segment(place: Vec2, from: Vec2, to: Vec2) -> F32 {
-  along = (place - from).dot(to - from) / max((to - from).length_squared(), 0.000001)
-  (place - from.mix(to, saturate(along))).length()
+  (place - from.mix(to, nearest_on_segment(place, from, to))).length()
 }
