@@ -126,6 +126,17 @@ test "a tap of the scissors cuts the one thread under them, and its bobbin falls
   expect world.fringe.falling.size == 0 and world.fringe.hanging.size == 999
 }
 
+test "a tap of the scissors on a bobbin cuts its own thread, and not one behind it" {
+  var world = new_world()
+  world.settings.tool = :snip
+  hanging = world.fringe.hanging[501]
+  down = (hanging.head - hanging.top).normalize_or_zero()
+
+  // This is on the bulb of its handle.
+  world.tap(hanging.head + down * 6.2 + down.perpendicular() * each(F32(-0.3), 0.3))
+  expect world.maker.lace.cut_bobbins.map(bobbin => bobbin.thread) == [501]
+}
+
 test "a slash cuts the threads that it crosses, and the chosen silk replaces them" {
   var world = new_world()
   world.settings = Settings { tool: :snip, silk: :fern }
