@@ -63,7 +63,7 @@ It's in site/src, and world.stet is the place to start.
 | rules/ | Bobbins, stitches, the working edge, and the pillow that holds them to the rules |
 | pattern/ | Friezes, the visitor's sketch and darns, and how they become a stitch and a place for each pin |
 | lacemaker.stet, lace.stet | When each pin is worked, and the record of what was made |
-| curve.stet, drape.stet, fringe.stet, journey.stet, camera.stet | Shapes and motion, which need no GPU |
+| curve.stet, drape.stet, fringe.stet, spindle.stet, journey.stet, camera.stet | Shapes and motion, which need no GPU |
 | draw/ | The shaders |
 | app.stet, controls.stet, readouts.stet | The page |
 

@@ -5,11 +5,11 @@ import ./lacemaker { Lacemaker }
 import ./pattern/shapes { distance_to_segment }
 import ./rules/bobbin { Bobbin, ThreadId, Yarn }
 import ./rules/pillow { Pillow, SlotIndex }
+import ./spindle { bobbin_length, turned_radius, winding_radius }
 
 // There's no room for a thousand bobbins side by side, so they hang in tiers.
 const tier_count = 3
 const shortest_leash: F32 = 9
-pub const bobbin_length: F32 = 7
 const bobbin_width: F32 = 1.1
 
 // A thread runs from `top`, where it leaves the lace, to the `head` of its bobbin.
@@ -132,7 +132,11 @@ fn divides(from: Vec2, to: Vec2, a: Vec2, b: Vec2) -> Bool {
   ((to - from).cross(a - from) > 0) != ((to - from).cross(b - from) > 0)
 }
 
+// Bobbins are drawn over all the threads, and later ones over earlier ones.
 pub fn Fringe.nearest(self, place: Vec2, within: F32) -> ThreadId? {
+  covering = @hanging.filter((_, hanging) => hanging.covers(place)).keys()
+  if covering.last() is some(front) { return front }
+
   distances = @hanging.map(
     (thread, hanging) => (thread, distance_to_segment(place, hanging.top, hanging.foot()))
   )
@@ -140,7 +144,13 @@ pub fn Fringe.nearest(self, place: Vec2, within: F32) -> ThreadId? {
   if distance <= within { thread } else { none }
 }
 
-fn Hanging.foot(self) -> Vec2 { @head + (@head - @top).normalize_or_zero() * bobbin_length }
+fn Hanging.covers(self, place: Vec2) -> Bool {
+  (aside, y) = ((place - @head).cross(@down()), (place - @head).dot(@down()))
+  aside.abs() < max(turned_radius(y), winding_radius(y, @fullness))
+}
+
+fn Hanging.down(self) -> Vec2 { (@head - @top).normalize_or_zero() }
+fn Hanging.foot(self) -> Vec2 { @head + @down() * bobbin_length }
 
 // Lets a bobbin fall, and returns the slot that it hung in.
 pub fn Fringe.let_fall(edit self, thread: ThreadId) -> SlotIndex? {

@@ -118,7 +118,7 @@ test "a tap of the scissors cuts the one thread under them, and its bobbin falls
   expect world.maker.bobbins_at_work() == 1000
 
   hanging = world.fringe.hanging[500]
-  world.tap(hanging.top.mix(hanging.head, 0.5))
+  world.tap(hanging.top.mix(hanging.head, 0.25))
   expect world.maker.lace.cut_bobbins.map(bobbin => bobbin.thread) == [500]
   run(edit world, 1)
   expect world.fringe.falling[500].head.y > hanging.head.y + 20

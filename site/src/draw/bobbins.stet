@@ -4,7 +4,8 @@ import graphics { RenderPass }
 import shading {
   Quad, Rgb, Rgba, Vec2, abs, black, exp, mix, random, saturate, sin, smoothstep, sqrt, vec2, white,
 }
-import ../fringe { Fringe, Hanging, bobbin_length }
+import ../fringe { Fringe, Hanging }
+import ../spindle { bobbin_length, turned_radius, winding_radius }
 import ./colors { boxwood, walnut, yarn_color }
 import ./lens { Lens }
 
@@ -68,7 +69,7 @@ fn Sprite.thread_color(self, place: Vec2, lens: Lens) -> Rgba {
 }
 
 fn Sprite.bobbin_color(self, place: Vec2, lens: Lens) -> Rgba {
-  winding = (0.2 + 0.26 * @fullness) * sqrt(smoothstep(1.15, 0.8, abs(place.y - 1.75)))
+  winding = winding_radius(place.y, @fullness)
   radius = max(turned_radius(place.y), winding)
   across = place.x / max(radius, 0.01)
   turns = 1 + 0.08 * sin(place.y * 42 + across * 1.5) * smoothstep(0.1, 0.04, lens.pixel)
@@ -79,18 +80,4 @@ fn Sprite.bobbin_color(self, place: Vec2, lens: Lens) -> Rgba {
   shadow = 0.45 * smoothstep(0.4, -0.3, abs(place.x - 0.4) - turned_radius(place.y - 0.6))
   covered = lens.line_coverage(abs(place.x), radius)
   black.with_alpha(shadow).mix(lit.opaque(), covered) * @opacity
-}
-
-// The outline that the lathe left: a head, a long neck for the thread, a collar, and a handle that
-// swells to a bulb. It's negative past either end.
-fn turned_radius(y: F32) -> F32 {
-  if y < 0 or y > bobbin_length { return min(y, bobbin_length - y) }
-  shank = if y < 6.2 { 0.15 + 0.35 * smoothstep(3, 6.2, y) } else { 0 }
-  (head, collar, bulb) =
-    (bead(y - 0.32, 0.32, 0.34), bead(y - 3.05, 0.2, 0.4), bead(y - 6.2, 0.8, 0.5))
-  max(max(head, collar), max(shank, bulb))
-}
-
-fn bead(y: F32, half_length: F32, radius: F32) -> F32 {
-  radius * sqrt(saturate(1 - (y / half_length).powi(2)))
 }
