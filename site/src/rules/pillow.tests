@@ -24,6 +24,15 @@ test "cloth stitch takes two pairs through each other, and each bobbin pays for 
     and (bobbin.laid, bobbin.tip) == (Int(used), first_knot.exit(0))
 }
 
+test "a thread that goes straight through cloth pays for the whole diagonal" {
+  above = Knot { at: Spot { x: -70, y: -60 }, stitch: :cloth }
+  var pillow = Pillow()
+  for index in 0..4 { pillow.hang(index, 1000, above.exit(2)) }
+  span = pillow.work(first_pin, first_knot)[0]?.span else panic("it has a thread")
+  expect (span.to.x - span.from.x, span.to.y - span.from.y) == (100, 100)
+  expect span.length == 142
+}
+
 test "a pin is refused before its pairs arrive, and after they've left" {
   var pillow = four_bobbins(1000)
   _ = pillow.work(first_pin, first_knot)
