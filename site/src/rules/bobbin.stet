@@ -1,6 +1,6 @@
 // A bobbin and its one thread. Other modules can change a Bobbin only through these methods, so its
 // claims hold whatever they do.
-import ./measure { Spot }
+import ./measure { Spot, reaches }
 
 pub type ThreadId = Size
 pub type Length = Int where 1 <= it
@@ -34,6 +34,8 @@ pub type Bobbin {
   claim @wound == @left + @laid + @cut_off
   claim @left >= 0 and @laid >= 0 and @cut_off >= 0
   claim @laid == @path.sum(span => span.length)
+  // No thread goes farther than its bobbin paid for.
+  claim every span in @path { reaches(span.length, span.from, span.to) }
   // Only a cut empties a bobbin, and a cut leaves nothing on it.
   claim (@left == 0) == (@cut_off > 0)
   // The thread runs without a break from where it was hung in to its tip.
@@ -55,7 +57,7 @@ pub fn Bobbin.new(thread: ThreadId, yarn: Yarn, wound: Length, at: Spot) -> Bobb
 pub fn Bobbin.can_lay(self, length: Length) -> Bool { length < @left }
 
 pub fn Bobbin.lay(edit self, to: Spot, length: Length) -> Span {
-  proved require @can_lay(length)
+  proved require @can_lay(length) and reaches(length, @tip, to)
   claim result == Span { thread: @thread, yarn: @yarn, from: old @tip, to, length }
   claim @follows(old self, result)
 

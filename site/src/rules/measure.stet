@@ -6,3 +6,9 @@ pub const millimeter = 50
 
 // A place on the pillow. y runs down from the first row of pins.
 pub data Spot { x: Int, y: Int }
+
+// Whether this much thread would stretch from one spot to the other.
+pub spec fn reaches(length: Int, from: Spot, to: Spot) -> Bool {
+  (dx, dy) = (to.x - from.x, to.y - from.y)
+  length >= 0 and length * length >= dx * dx + dy * dy
+}
