@@ -1,5 +1,5 @@
 // A stitch as it lies on the pillow.
-import ./measure { Spot }
+import ./measure { Spot, distance, reaches }
 import ./stitch { Place, Stitch }
 
 // `gape` holds each pair that far to its own side of the pin, as round the rim of an eyelet.
@@ -24,13 +24,17 @@ fn Knot.beside_pin(self, place: Place, quarters_down: Int) -> Spot {
 const thread_per_twist = 6
 const thread_round_pin = 8
 
-// How much thread it takes to come from `tip` and go through this stitch.
-pub fn Knot.thread_needed(self, tip: Spot) -> Int {
-  claim result >= thread_round_pin
+// How much thread it takes to come from `tip`, go through this stitch, and leave by `end`.
+pub fn Knot.thread_needed(self, tip: Spot, end: Place) -> Int {
+  claim result >= thread_round_pin and reaches(result, tip, @exit(end))
 
-  (dx, dy) = (@at.x - tip.x, @at.y - tip.y)
-  (dx * dx + dy * dy).isqrt()
-    + @stitch.spread / 2
-    + Int(@stitch.twists) * thread_per_twist
-    + thread_round_pin
+  in_stitch = @stitch.spread / 2 + Int(@stitch.twists) * thread_per_twist + thread_round_pin
+  max(distance(tip, @at) + in_stitch, distance(tip, @exit(end)))
+}
+
+pub fn Knot.most_thread_needed(self, tip: Spot) -> Int {
+  max(
+    max(@thread_needed(tip, 0), @thread_needed(tip, 1)),
+    max(@thread_needed(tip, 2), @thread_needed(tip, 3)),
+  )
 }

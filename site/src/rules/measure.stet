@@ -12,3 +12,13 @@ pub spec fn reaches(length: Int, from: Spot, to: Spot) -> Bool {
   (dx, dy) = (to.x - from.x, to.y - from.y)
   length >= 0 and length * length >= dx * dx + dy * dy
 }
+
+// It's rounded up.
+pub fn distance(from: Spot, to: Spot) -> Int {
+  claim reaches(result, from, to) and not reaches(result - 1, from, to)
+
+  (dx, dy) = (to.x - from.x, to.y - from.y)
+  square = dx * dx + dy * dy
+  root = square.isqrt()
+  if root * root == square { root } else { root + 1 }
+}

@@ -51,8 +51,9 @@ pub spec fn Slot.holds(self, thread: ThreadId) -> Bool {
   self is :held(bobbin) and bobbin.thread == thread
 }
 
+// A bobbin needs enough for whichever way its thread may leave.
 pub fn Slot.is_too_short_for(self, knot: Knot) -> Bool {
-  self is :held(bobbin) and not bobbin.can_lay(knot.thread_needed(bobbin.tip))
+  self is :held(bobbin) and not bobbin.can_lay(knot.most_thread_needed(bobbin.tip))
 }
 
 // Works a pin, and returns the strand that was laid by the thread from each of its four places.
@@ -131,7 +132,7 @@ pub fn Pillow.work(edit self, pin: Pin, knot: Knot) -> [Strand?; 4] {
     route = hand.routes[end]
     var slot = arrived[route.start]
     if edit slot is :held(bobbin) {
-      span = bobbin.lay(knot.exit(end), knot.thread_needed(bobbin.tip))
+      span = bobbin.lay(knot.exit(end), knot.thread_needed(bobbin.tip, end))
       strands[route.start] = Strand { span, route, end }
     }
 
@@ -159,7 +160,7 @@ pub fn Pillow.work(edit self, pin: Pin, knot: Knot) -> [Strand?; 4] {
 }
 
 spec fn Strand.lies_in(self, knot: Knot) -> Bool {
-  @span.to == knot.exit(@end) and @span.length == knot.thread_needed(@span.from)
+  @span.to == knot.exit(@end) and @span.length == knot.thread_needed(@span.from, @end)
 }
 
 spec fn are_held(slots: [Slot], from: Int) -> [Bool; 4] {
