@@ -273,6 +273,18 @@ test "the keyboard can light a thread, and let it go" {
   expect tab.count(css(".thread")) == 0
 }
 
+test "the keyboard is shown where Enter will tap" {
+  set_time_limit(8m)
+  tab = open()
+  drag(tab, (400.0, 230.0), (400.0, 230.0))
+  expect not tab.is_visible(css(".aim"))
+  tab.press("tab")
+  tab.press("shift+tab")
+  expect tab.is_focused(css("canvas")) and tab.is_visible(css(".aim"))
+  aim = tab.bounding_box(css(".aim"))
+  expect (aim.x + aim.width / 2, aim.y + aim.height / 2) == (400.0, 280.0)
+}
+
 test "showing all brings both hems and the roller into the window" {
   set_time_limit(8m)
   tab = open()

@@ -193,6 +193,13 @@ test "paint takes wherever a window can show the pillow ahead" (width: Pixels, h
   }
 }
 
+test "the middle of a wide window, where Enter taps, can be brought to the first thread" {
+  var world = World(2560.0, 1300.0)
+  world.handle(:zoom(99.0))
+  pan(edit world, 99_999.0, 0.0)
+  expect world.camera.place_under(1280.0, 650.0).x < 0
+}
+
 // ## The roller
 
 fn spans_of(thread: ThreadId, world: World) -> List<Span> {
