@@ -200,6 +200,16 @@ test "the middle of a wide window, where Enter taps, can be brought to the first
   expect world.camera.place_under(1280.0, 650.0).x < 0
 }
 
+test "close up, the middle of any window goes as far as each hem" (width: Pixels, height: Pixels) {
+  set_time_limit(2m)
+  var world = World(F64(width), F64(height))
+  world.handle(:zoom(99.0))
+  for (dx, hem) in [(99_999.0, F32(-1)), (-99_999.0, 499)] {
+    pan(edit world, dx, 0.0)
+    expect world.camera.place_under(F64(width) / 2, 0.0).x == hem
+  }
+}
+
 // ## The roller
 
 fn spans_of(thread: ThreadId, world: World) -> List<Span> {
