@@ -13,7 +13,7 @@ A curtain of bobbin lace, a meter wide, works itself downward in the browser. It
 - **Touch** the finished lace to light one thread's journey, and to see its bobbin's account.
 - **Look around** by dragging the lace, and zoom by the wheel, a pinch or the buttons. The work slows as you lean in.
 
-The keys 1 to 4 choose a tool, P pauses, H hurries, and F turns the friezes on and off. While the picture has the focus, the arrows move it, + and - zoom, and Enter taps its middle.
+The keys 1 to 4 choose a tool, P pauses, H hurries, and F turns the friezes on and off. While the picture has the focus, the arrows move it, + and - zoom, and Enter taps the ring in its middle.
 
 ## Its rules
 

@@ -6,6 +6,8 @@
 html, body { margin: 0; height: 100%; overflow: hidden; background: #0b1530; }
 main { position: fixed; inset: 0; color: var(--linen); }
 canvas { position: absolute; inset: 0; width: 100%; height: 100%; touch-action: none; cursor: crosshair; outline-offset: -2px; }
+.aim { display: none; position: absolute; inset: 0; margin: auto; width: 0.75rem; height: 0.75rem; border-radius: 50%; box-shadow: 0 0 0 2px #f5b84d, 0 0 0 4px #091128; pointer-events: none; }
+canvas:focus-visible + .aim { display: block; }
 
 .plate { padding: 0.4rem; border: 1px solid #d9b26a55; border-radius: 0.8rem; background: #091128f0; box-shadow: 0 0.3rem 1.4rem #0009; }
 .no-gpu { position: absolute; inset: 45% 0 auto; text-align: center; }

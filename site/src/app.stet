@@ -129,6 +129,7 @@ view Page() {
       on.contextmenu={event.prevent_default()}
       on.wheel.prevent={@inputs.push(:move(gestures.wheel(event, always_zooms: true)))}
     ></canvas>
+    <span class="aim"></span>
     <Heading tally={@tally}/>
     if @account is some(account) {
       <ThreadCard

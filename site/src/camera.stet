@@ -52,9 +52,10 @@ pub fn Camera.can_zoom_out(self) -> Bool { @scale > @farthest_scale() }
 
 fn Camera.farthest_scale(self) -> F64 { min(@width / widest_view, 3.0) }
 
-// Stops the lace from being dragged out of sight.
+// Stops the lace from being dragged out of sight. The keyboard taps the middle of the window, so
+// that can go as far as a hem, unless most of the lace's width is in view.
 pub fn Camera.keep_between(edit self, top: F64, bottom: F64) {
-  slack = max(widest_view - @width / @scale, 0.0) / 2.0
+  slack = (widest_view - @width / @scale).clamp(0.0, middle + 1.0)
   @x = @x.clamp(middle - slack, middle + slack)
   @y = min(max(@y, top + 0.35 * @height / @scale), bottom)
 }
