@@ -1,6 +1,7 @@
 import ./audit { audit, bobbins_in, longest_mend }
 import ./lace { kept_rows }
 import ./pattern/friezes
+import ./pattern/mark { Mark }
 
 fn run(edit maker: Lacemaker, beats: Int) {
   for _ in 0..beats { maker.advance(1.0, friezes.mark_at) }
@@ -77,6 +78,29 @@ test "neighbors move into a wide gap from both sides" {
   expect maker.bobbins_at_work() == 980
   expect maker.pillow.slots[490..500].count(slot => slot is :held(_)) >= 3
   expect maker.pillow.slots[500..510].count(slot => slot is :held(_)) >= 3
+}
+
+test "plain net is darned below a snip, its pins lean in, and it's plain everywhere else" {
+  index = each(100, 501, 903)
+  var maker = Lacemaker()
+  maker.advance(20.0, _ => Mark {})
+  lost = Spot { x: index / 2 * pitch - pitch / 2, y: maker.pillow.edge.rows[index / 2] * pitch }
+  maker.snip(index, :madder)
+  maker.advance(60.0, _ => Mark {})
+
+  var darned = 0
+  for knot in maker.lace.panels.flat_map(panel => panel.pins.map(pin => pin.knot)) {
+    (aside, below) = ((knot.at.x - lost.x).abs(), knot.at.y - lost.y)
+    if below < -pitch or below > 23 * pitch or aside > 19 * pitch {
+      expect knot.stitch == :tulle and knot.at.x % pitch == 0
+    } else if 9 * pitch <= below < 13 * pitch and aside < 4 * pitch {
+      expect knot.stitch == :cloth
+      darned += 1
+    }
+  }
+
+  // Straight pins would number 16 in those four rows of eight columns.
+  expect darned >= 20
 }
 
 test "the lace starts again after every thread has been cut" {
