@@ -114,7 +114,8 @@ fn Lacemaker.work(edit self, pin: Pin, knot: Knot, start: F64) {
     )
   }
 
-  // It goes into the record, with a strand from the tip of each thread that came to it.
+  // It goes into the record, with a strand from the tip of each thread that came to it, of the
+  // length that its bobbin paid for.
   claim identical(@lace.pins(), (old @lace).pins() + [@lace.last_pin()])
   claim @lace.last_pin().knot == knot and identical(@lace.last_pin().beat, start)
   claim every place, laid in @lace.last_pin().strands {
@@ -124,6 +125,8 @@ fn Lacemaker.work(edit self, pin: Pin, knot: Knot, start: F64) {
         and @pillow.slots[2 * pin.column + strand.end] is :held(after)
         and (strand.span.from, strand.span.to, strand.span.thread)
           == (before.tip, after.tip, after.thread)
+        and strand.span.length
+          == after.laid - (if after.thread == before.thread { before.laid } else { 0 })
     }
   }
 
@@ -154,10 +157,19 @@ fn Lacemaker.replace_spent_bobbins(edit self, column: Column, knot: Knot) {
         and before is :held(spent)
         and before.is_too_short_for(knot) {
       @pillow.slots[index] is :held(fresh)
-        and fresh.yarn == :linen
+        and (fresh.yarn, fresh.laid) == (:linen, 0)
+        and fresh.thread != spent.thread
         and fresh.hung_at == fresh.tip == spent.tip
     } else {
       identical(@pillow.slots[index], before)
+    }
+  }
+
+  // The spent one goes into the record, with the rest of its thread cut off.
+  claim every index in 2 * column..2 * column + 4 {
+    before = (old @pillow.slots)[index]
+    if before is :held(spent) and before.is_too_short_for(knot) {
+      any ended in @lace.cut_bobbins { ended.is_cut_from(spent) }
     }
   }
 
