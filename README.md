@@ -6,6 +6,13 @@ A curtain of bobbin lace, a meter wide, works itself downward in the browser. It
     stet prove    # proves the rules
     stet test     # takes a few minutes, since the page's tests draw in software
 
+## Questions for the owner
+
+1. **Has a pair "arrived" if both of its threads are cut?** It takes its turn anyway, and rule 2's proof permits that. So pins go on across a hole with no thread at them, some 440 for a slash of 120 threads. They're counted in the tally, and the fresh bobbins are hung from them. If they waited instead, bobbins would have to be hung at the cut, and a slash would leave no hole.
+2. **Is a journey "entire" if it leads into the roller?** The last 700 rows are kept, which takes roughly 150 MB. A thread that's at work can be followed to its start, but one that has ended may lose its start. Keeping some 1,300 rows would show the whole of each thread in the last 700, for nearly twice the memory.
+3. **Should a visitor be able to keep their lace?** A sketch goes onto the roller under five minutes after it's worked, unless the work is paused, and a reload starts afresh. The page could offer a picture to save.
+4. **Will it be left running, as an exhibit?** Places are drawn as 32-bit floats. Close up, threads look frayed by 300,000 rows, which is 8 hours in a hurry or 33 at the usual pace, and they look broken by a million. The whole numbers that the rules use stay exact. To mend it, the pattern, the camera and every shader would have to measure from a row near the edge.
+
 ## What you can do
 
 - **Paint** ahead of the working edge. Dense paint becomes cloth stitch, a veil becomes half stitch, and open paint becomes eyelets. The friezes give way round your sketch, or you can turn them off.
@@ -19,40 +26,38 @@ The keys 1 to 4 choose a tool, P pauses, H hurries, and F turns the friezes on a
 
 These three are proved of the whole numbers in site/src/rules, which no other code can change except through that folder's methods.
 
-1. **Each bobbin's starting length is what's left, plus what's been laid or cut off.** None of those is ever negative, and what's laid is the sum of the strands that the bobbin gave out.
-2. **A pin is never worked before its two pairs have arrived.** The pillow accepts a pin exactly when they have, and their bobbins have thread enough. It then works that pin alone, and only those two pairs move on. A pin whose pairs have arrived hasn't been worked yet, and every higher pin that needs either pair has been. The pair that's farthest behind never waits for another.
+1. **Each bobbin's starting length is what's left, plus what's been laid or cut off.** None of those is ever negative, and what's laid is the sum of the strands that the bobbin gave out. No strand counts for less than the straight line between its ends.
+2. **A pin is never worked before its two pairs have arrived.** The pillow accepts a pin exactly when they have, and their bobbins have thread enough for any way through the stitch. It then works that pin alone, and only those two pairs move on. A pin whose pairs have arrived hasn't been worked yet, and every higher pin that needs either pair has been. The pair that's farthest behind never waits for another.
 3. **Every thread is continuous from where it was hung in to where it was cut.** Each strand starts where the last one ended, and a cut bobbin lays no more. Every bobbin that arrives at a pin lays one strand and leaves again, and no other bobbin is touched.
 
 ### What else is proved, and where each proof stops
 
 | Proved | Only tested |
 |-|-|
-| Neighbors close ranks. Where two pairs meet on the pillow, they leave with their threads shared evenly, to within one. | Which stitch goes where, that pairs meet in all but an eyelet, and the order that each leaves its threads in. |
+| Neighbors close ranks. Where two pairs meet on the pillow, they leave with their threads shared evenly, to within one. | Which stitch goes where, that pairs meet in all but an eyelet, and the order that each leaves its threads in. That the pins round a loss lean in and darn it. |
 | No two bobbins share a number, whether they're at work or cut, and a number is never used again. Looking one up finds that bobbin, if it's still kept. | That a touch finds the thread that's seen there, and that the light covers just that thread, until the last of it is on the roller. |
-| A snip of a hanging thread cuts that one and no other, and its bobbin goes into the record. | Which threads the scissors and the card's button choose, and that every thread at work is seen hanging. |
+| A snip of a hanging thread cuts that one and no other, and its bobbin goes into the record. | Which threads the scissors and the card's button choose, and that every thread at work is seen hanging from the end of its last strand. |
 | No gap is carried more than 22 rows past the first pin that missed its thread. At a hem that can be 23, since the outermost pairs have no pin in odd rows. The code that fills gaps leaves younger ones alone. | That nothing else fills one sooner, and that the work keeps going, so that those rows are reached. |
-| A bobbin that's too short for its pin gives way to one of linen, at the same spot. | That the spent bobbin goes into the record. |
+| A bobbin that's too short for its pin gives way to one of linen, at the same spot, and goes into the record. | That it stays there until its thread is on the roller. |
 | A pin doesn't begin until the stitches that bring its two pairs have had their time. | That the picture keeps those times, so that no strand is drawn until the one before it is finished. |
-| When the lacemaker works a pin, it goes into the record that's drawn, with a strand from each thread's old tip to its new one. The roller takes no strand or cut bobbin that's still below it. | That the record as a whole has unbroken threads of the right lengths, and that a thread at work never leads into the roller. |
+| When the lacemaker works a pin, it goes into the record that's drawn, with a strand from each thread's old tip to its new one, of the length that its bobbin paid for. The roller takes no strand or cut bobbin that's still below it. | That the record as a whole has unbroken threads of the right lengths, and that a thread at work never leads into the roller. |
 | Each figure for the lit thread's card is less than a millimeter from its bobbin's, and they add up. | That the page shows each under its own label. |
 
 An audit follows every thread through the record. The tests run it after random snips, through random visits that mix painting, snipping and touching, and as lace goes onto the roller, up to row 1,200.
 
 These are only tested too:
 
-- How much thread a stitch takes. That's an estimate from the distance and the twists, and isn't measured along the curve that's drawn.
-- That threads go over and under where they cross.
+- How much more than the straight line a stitch takes. That's an estimate from the distance and the twists. It's about a tenth more than the curve that's drawn in net, and a quarter more in the middle of an eyelet.
+- That threads go over and under where they cross, in a stitch that has all four and isn't crowded. In open work, about one crossing in fifty is drawn level.
 - The picture and the page's text. Tests open it with a GPU, and look for the lace, chalk, paint, pins, bobbins, silk, roller and lit thread. That GPU is in software, so the frame rate on a real one hasn't been measured.
 
 One thing is checked as it runs, at every pin: that the pillow accepts what the lacemaker gives it, which needs a fresh bobbin to be long enough for one stitch. If not, it panics. No proof says that the program never panics.
 
 ## Choices that the brief left open
 
-- A pair that has lost one thread, or both, still takes its turn. So pins go on across a hole, and the fresh bobbins are hung from them.
 - A bobbin holds about a meter. When it runs out it's cut off, and a fresh one of linen starts at the same spot.
-- The last 700 rows are kept, which takes roughly 150 MB, and older lace is wound onto the roller. A thread that's still at work can be followed to its start, but one that has ended may lead into the roller.
 - Paint takes up to about 1,000 rows ahead of the edge, and the window never shows more than that.
-- Places are drawn as 32-bit floats, so close-ups will coarsen if it's left working for days.
+- The keyboard only taps, so it paints a line as a row of dabs, and snips one thread at a time.
 
 ## The code
 
