@@ -32,9 +32,17 @@ pub fn Knot.thread_needed(self, tip: Spot, end: Place) -> Int {
   max(distance(tip, @at) + in_stitch, distance(tip, @exit(end)))
 }
 
-pub fn Knot.most_thread_needed(self, tip: Spot) -> Int {
-  max(
-    max(@thread_needed(tip, 0), @thread_needed(tip, 1)),
-    max(@thread_needed(tip, 2), @thread_needed(tip, 3)),
-  )
+// Whether some way through this stitch would take all of this much thread.
+pub fn Knot.could_use_up(self, tip: Spot, thread: Int) -> Bool {
+  claim result == any end in 0..4 { @thread_needed(tip, end) >= thread }
+
+  // Nearly every bobbin has ample, and that takes no square roots to see.
+  in_stitch =
+    Int(@gape) + @stitch.spread + Int(@stitch.twists) * thread_per_twist + thread_round_pin
+  if thread > (@at.x - tip.x).abs() + (@at.y - tip.y).abs() + in_stitch { return false }
+  for end in 0..4 {
+    if @thread_needed(tip, end) >= thread { return true }
+  }
+
+  false
 }

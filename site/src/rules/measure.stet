@@ -16,6 +16,7 @@ pub spec fn reaches(length: Int, from: Spot, to: Spot) -> Bool {
 // It's rounded up.
 pub fn distance(from: Spot, to: Spot) -> Int {
   claim reaches(result, from, to) and not reaches(result - 1, from, to)
+  claim result <= (to.x - from.x).abs() + (to.y - from.y).abs()
 
   (dx, dy) = (to.x - from.x, to.y - from.y)
   square = dx * dx + dy * dy

@@ -53,7 +53,7 @@ pub spec fn Slot.holds(self, thread: ThreadId) -> Bool {
 
 // A bobbin needs enough for whichever way its thread may leave.
 pub fn Slot.is_too_short_for(self, knot: Knot) -> Bool {
-  self is :held(bobbin) and not bobbin.can_lay(knot.most_thread_needed(bobbin.tip))
+  self is :held(bobbin) and knot.could_use_up(bobbin.tip, bobbin.left)
 }
 
 // Works a pin, and returns the strand that was laid by the thread from each of its four places.
