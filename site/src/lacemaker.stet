@@ -84,6 +84,13 @@ pub fn Lacemaker.advance(edit self, beats: F64, pattern: fn(Vec2) -> Mark) {
     if @lace.pin_count == pins_before { break }
   }
 
+  @turn_roller()
+}
+
+// On its own, this is proved to keep the type's claims once, and not again for each pattern.
+fn Lacemaker.turn_roller(edit self) {
+  claim identical(self, Lacemaker { ..old self, lace: @lace })
+
   @lace.roll_up((@beat * pitch).to_int_clamped())
 }
 
