@@ -10,7 +10,7 @@ A curtain of bobbin lace, a meter wide, works itself downward in the browser. It
 
 1. **Has a pair "arrived" if both of its threads are cut?** It takes its turn anyway, and rule 2's proof permits that. So pins go on across a hole with no thread at them, some 440 for a slash of 120 threads. They're counted in the tally, and the fresh bobbins are hung from them. If they waited instead, bobbins would have to be hung at the cut, and a slash would leave no hole.
 2. **Is a journey "entire" if it leads into the roller?** The last 700 rows are kept, which takes roughly 150 MB. A thread that's at work can be followed to its start, but one that has ended may lose its start. Keeping some 1,300 rows would show the whole of each thread in the last 700, for nearly twice the memory.
-3. **Should a visitor be able to keep their lace?** A sketch goes onto the roller under five minutes after it's worked, unless the work is paused, and a reload starts afresh. The page could offer a picture to save.
+3. **Should a visitor be able to keep their lace?** At the usual pace, a sketch goes onto the roller under five minutes after it's worked, and a reload starts afresh. The page could offer a picture to save.
 4. **Will it be left running, as an exhibit?** Places are drawn as 32-bit floats. Close up, threads look frayed by 300,000 rows, which is 8 hours in a hurry or 33 at the usual pace, and they look broken by a million. The whole numbers that the rules use stay exact. To mend it, the pattern, the camera and every shader would have to measure from a row near the edge.
 
 ## What you can do
