@@ -6,13 +6,6 @@ A curtain of bobbin lace, a meter wide, works itself downward in the browser. It
     stet prove    # proves the rules
     stet test     # takes a few minutes, since the page's tests draw in software
 
-## Questions for the owner
-
-1. **Has a pair "arrived" if both of its threads are cut?** It takes its turn anyway, and rule 2's proof permits that. So pins go on across a hole with no thread at them, some 440 for a slash of 120 threads. They're counted in the tally, and the fresh bobbins are hung from them. If they waited instead, bobbins would have to be hung at the cut, and a slash would leave no hole.
-2. **Is a journey "entire" if it leads into the roller?** The last 700 rows are kept, which takes roughly 150 MB. A thread that's at work can be followed to its start, but one that has ended may lose its start. Keeping some 1,300 rows would show the whole of each thread in the last 700, for nearly twice the memory.
-3. **Should a visitor be able to keep their lace?** At the usual pace, a sketch goes onto the roller under five minutes after it's worked, and a reload starts afresh. The page could offer a picture to save.
-4. **Will it be left running, as an exhibit?** Places are drawn as 32-bit floats. Close up, threads look frayed by 300,000 rows, which is 8 hours in a hurry or 33 at the usual pace, and they look broken by a million. The whole numbers that the rules use stay exact. To mend it, the pattern, the camera and every shader would have to measure from a row near the edge.
-
 ## What you can do
 
 - **Paint** ahead of the working edge. Dense paint becomes cloth stitch, a veil becomes half stitch, and open paint becomes eyelets. The friezes give way round your sketch, or you can turn them off.
@@ -29,6 +22,13 @@ These three are proved of the whole numbers in site/src/rules, which no other co
 1. **Each bobbin's starting length is what's left, plus what's been laid or cut off.** None of those is ever negative, and what's laid is the sum of the strands that the bobbin gave out. No strand counts for less than the straight line between its ends.
 2. **A pin is never worked before its two pairs have arrived.** The pillow accepts a pin exactly when they have, and their bobbins have thread enough for any way through the stitch. It then works that pin alone, and only those two pairs move on. A pin whose pairs have arrived hasn't been worked yet, and every higher pin that needs either pair has been. The pair that's farthest behind never waits for another.
 3. **Every thread is continuous from where it was hung in to where it was cut.** Each strand starts where the last one ended, and a cut bobbin lays no more. Every bobbin that arrives at a pin lays one strand and leaves again, and no other bobbin is touched.
+
+The owner has added these. The table below says how far each is proved.
+
+4. **A pin counts as worked only if a thread was laid at it.** A pair that has lost both threads still takes its turn, so a slash leaves a hole. A pin to which no thread comes is passed over. The tally leaves it out, and never falls, even as the roller takes lace. No brass pin is shown there, unless a fresh bobbin is hung from it.
+5. **Every thread is drawn unbroken.** One that crosses a hole alone is taut or gently curved, and joins the lace at both ends.
+6. **A lit journey can be followed to its start, or else its card says "Its start is wound on the roller."** It says so just when the roller has begun to turn, and has passed the place where the thread was hung in.
+7. **A sketch holds whole rows, and never more than 1,024,** since all are sent to the GPU.
 
 ### What else is proved, and where each proof stops
 
@@ -56,6 +56,9 @@ One thing is checked as it runs, at every pin: that the pillow accepts what the 
 ## Choices that the brief left open
 
 - A bobbin holds about a meter. When it runs out it's cut off, and a fresh one of linen starts at the same spot.
+- The last 700 rows are kept, which takes roughly 150 MB. A journey is entire if all of it that hangs below the roller is lit.
+- A visitor can't keep their lace. At the usual pace, a sketch goes onto the roller under five minutes after it's worked, and a reload starts afresh.
+- The page is for a visit, and isn't an exhibit that runs for days. Places are drawn as 32-bit floats, so close up, threads look frayed by 300,000 rows, which is 8 hours in a hurry or 33 at the usual pace. They look broken by a million. The whole numbers that the rules use stay exact.
 - Paint takes up to about 1,000 rows ahead of the edge, and the window never shows more than that.
 - The keyboard only taps, so it paints a line as a row of dabs, and snips one thread at a time.
 
