@@ -5,12 +5,12 @@ import ./drape { draped }
 
 with test_tabs
 
-// In a window of this size a pitch is 3 pixels. The middle of the lace is at x = 400, and the
+// In the usual window here, a pitch is 3 pixels. The middle of the lace is at x = 400, and the
 // working edge's lowest points are at y = 303.
-fn open(wants_less_motion: Bool = false) -> BrowserTab {
+fn open(wants_less_motion: Bool = false, width: Int = 800, height: Int = 560) -> BrowserTab {
   tab = open_blank_tab()
   tab.add_gpu()
-  tab.resize(800, 560)
+  tab.resize(width, height)
   tab.set_reduced_motion(wants_less_motion)
   tab.set_frame_rate(4)
   tab.visit("/")
@@ -124,6 +124,29 @@ test "a slash drops bobbins and leaves a hole, and the lace goes on in red silk"
   expect figures(tab)[0] == "1,000 at work"
   expect whiteness(tab, 400.0, 165.0) < 30
   expect across(tab, 255.0).count(is_red) > 10
+}
+
+// Slashes through 122 threads before the work has moved, and then lets it go on.
+fn open_and_slash() -> BrowserTab {
+  tab = open(wants_less_motion: true, width: 1280, height: 800)
+  tab.click("Snip")
+  drag(tab, (510.0, 445.0), (770.0, 445.0))
+  tab.click("Pause")
+  tab
+}
+
+test "no brass pin stands on the bare velvet of a hole, or is in the tally" {
+  set_time_limit(8m)
+  tab = open_and_slash()
+  wait(7500ms)
+  draw(tab)
+  expect figures(tab)[0] == "878 at work"
+  expect colors(tab, (625.0, 382.0), (655.0, 392.0), count: 30).all(color => color.b > color.r)
+
+  // Those that hold a thread are still there, at the side of the hole.
+  expect colors(tab, (520.0, 368.0), (550.0, 378.0), count: 30).any(is_golden)
+  wait(12s)
+  expect figures(tab)[..2] == ["1,000 at work", "42,963 pins"]
 }
 
 // The lit bobbin's lengths: wound, left, laid and cut off.

@@ -3,6 +3,7 @@ import ./audit { audit, crest_of, longest_mend }
 import ./curve { growth, in_pitches }
 import ./drape { draped }
 import ./lace { kept_rows }
+import ./readouts { Tally }
 import ./rules/bobbin { Span }
 import ./rules/stitch { Stitch }
 
@@ -165,6 +166,53 @@ test "a touch in the folds lights the thread that's seen there" {
     world.tap(draped(in_pitches(span.to), F32(world.maker.beat)))
     expect world.lit_bobbin()?.thread == span.thread
   }
+}
+
+// ## Holes
+
+pub fn first_screen() -> World { World(1280.0, 800.0) }
+
+// The first screen, this long after a slash through 122 threads in the middle of it.
+pub fn slashed_world(seconds: Int) -> World {
+  var world = first_screen()
+  world.settings.tool = :snip
+  drag(edit world, 510.0, 445.0, 260.0, 0.0)
+  expect world.maker.bobbins_at_work() == 1000 - 122
+  run(edit world, seconds)
+  world
+}
+
+fn bobbins_and_pins(world: World) -> (Int, Int) {
+  tally = Tally.of(world.maker)
+  (tally.bobbins, tally.pins)
+}
+
+test "no pin is counted while no thread is at work" {
+  var world = first_screen(), idle_frames = 0
+  for thread in 0..1000 { world.snip(thread) }
+  for _ in 0..15 * 4 {
+    if bobbins_and_pins(world) is (0, pins) {
+      expect pins == 31_110
+      idle_frames += 1
+    }
+
+    world.step(0.25)
+  }
+
+  expect idle_frames > 11 * 4 and bobbins_and_pins(world) == (1000, 32_909)
+}
+
+test "the bare pins in a slash's hole aren't counted" {
+  expect bobbins_and_pins(slashed_world(20)) == (1000, 42_963)
+}
+
+test "every pin round a single snip is counted" {
+  var world = first_screen()
+  world.settings.tool = :snip
+  world.handle(:tap(Point { x: 510.0, y: 445.0 }))
+  expect bobbins_and_pins(world) == (999, 31_110)
+  run(edit world, 20)
+  expect bobbins_and_pins(world) == (1000, 43_451)
 }
 
 // ## Any window
