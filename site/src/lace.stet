@@ -38,6 +38,8 @@ pub type Lace {
   claim every panel in @panels {
     every pin in panel.pins { pin.lies_between(panel.top, panel.bottom) }
   }
+  // Only a new pin changes the count, so it doesn't fall as the roller takes lace.
+  claim every method except [add] { @pin_count == old @pin_count }
 
 spec fn Worked.lies_between(self, top: Int, bottom: Int) -> Bool {
   every laid in @strands {
@@ -57,6 +59,7 @@ pub fn Lace.new() -> Lace { Lace {} }
 pub fn Lace.add(edit self, take pin: Worked) {
   claim identical(@pins(), (old self).pins() + [old pin])
   claim @thread_laid == old @thread_laid + (old pin).strands.sum(laid => laid?.span.length else 0)
+  claim @pin_count == old @pin_count + min((old pin).strands.count(laid => laid is not none), 1)
   claim identical(@cut_bobbins, old @cut_bobbins)
 
   y = pin.knot.at.y

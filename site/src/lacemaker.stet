@@ -137,6 +137,13 @@ fn Lacemaker.work(edit self, pin: Pin, knot: Knot, start: F64) {
     }
   }
 
+  // It's counted just if a thread came to it.
+  spec has_thread = any index in 2 * pin.column..2 * pin.column + 4 {
+    (old @pillow).slots[index] is :held(_)
+  }
+
+  claim @lace.pin_count == (old @lace).pin_count + (if has_thread { 1 } else { 0 })
+
   @replace_spent_bobbins(pin.column, knot)
   strands = @pillow.work(pin, knot) catch refusal {
     panic("a ready pin was refused: {refusal.name}")
