@@ -83,7 +83,12 @@ pub fn audit(maker: Lacemaker) {
   expect trails.all((_, trail) => is_on_roller(trail.end, lace))
   forgotten = lace.thread_laid - bobbins.sum(bobbin => bobbin.laid)
   expect if lace.top == 0 { forgotten == 0 } else { forgotten >= 0 }
-  expect lace.pin_count == pins_above_edge(maker)
+  expect lace.turn_count == pins_above_edge(maker)
+
+  // Only the pins that had no thread are left out of the count. Some may be on the roller.
+  bare = lace.panels.sum(panel => panel.pins.count(pin => pin.strands.all(laid => laid is none)))
+  uncounted = lace.turn_count - lace.pin_count
+  expect if lace.top == 0 { uncounted == bare } else { uncounted >= bare }
 }
 
 // The highest point of a strand, where no other thread lies over it.

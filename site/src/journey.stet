@@ -57,6 +57,6 @@ pub fn Journey.follow(edit self, lace: Lace, seconds: F64) {
     }
   }
 
-  @pins_seen = lace.pin_count
+  @pins_seen = lace.turn_count
   @seconds += seconds
 }

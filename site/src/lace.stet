@@ -9,8 +9,16 @@ import ./rules/stitch { Stitch }
 pub const kept_rows = 700
 const pins_per_panel = 500
 
-// A pin that was worked at `beat`. `came_from` has the stitch that each of its pairs made last.
-pub data Worked { knot: Knot, strands: [Strand?; 4], came_from: [Stitch; 2], beat: F64 }
+// A pin whose turn came at `beat`. If it has no strands, it was passed over, and holds no thread
+// unless a fresh bobbin was hung from it. `came_from` has the stitch that each of its pairs made
+// last.
+pub data Worked {
+  knot: Knot,
+  strands: [Strand?; 4],
+  came_from: [Stitch; 2],
+  beat: F64,
+  holds_thread: Bool,
+}
 
 // A run of pins, whose threads all lie between `top` and `bottom`. Only the last panel grows, so
 // the others need sending to the GPU just once.
@@ -26,11 +34,13 @@ pub fn Panel.pins_after(self, count: Size) -> [Worked] {
   @pins[(count - @number * pins_per_panel).clamp(0, @pins.size)..]
 }
 
-// `cut_bobbins` are those whose threads have ended, and `top` is where the roller is.
+// `cut_bobbins` are those whose threads have ended, and `top` is where the roller is. `turn_count`
+// counts every pin so far, and `pin_count` just those that were worked.
 pub type Lace {
   pub readonly panels: List<Panel> = [],
   pub readonly cut_bobbins: List<Bobbin> = [],
   pub readonly top: Int = 0,
+  pub readonly turn_count: Size = 0,
   pub readonly pin_count: Size = 0,
   pub readonly thread_laid: Int = 0,
 }
@@ -63,8 +73,8 @@ pub fn Lace.add(edit self, take pin: Worked) {
   claim identical(@cut_bobbins, old @cut_bobbins)
 
   y = pin.knot.at.y
-  if @pin_count % pins_per_panel == 0 {
-    @panels.push(Panel { number: @pin_count / pins_per_panel, top: y, bottom: y })
+  if @turn_count % pins_per_panel == 0 {
+    @panels.push(Panel { number: @turn_count / pins_per_panel, top: y, bottom: y })
   }
 
   edit panel = @panels[@panels.size - 1]
@@ -78,8 +88,9 @@ pub fn Lace.add(edit self, take pin: Worked) {
     @thread_laid += strand.span.length
   }
 
+  if pin.strands.any(laid => laid is not none) { @pin_count += 1 }
   panel.pins.push(pin)
-  @pin_count += 1
+  @turn_count += 1
 }
 
 pub fn Lace.end_thread(edit self, take bobbin: Bobbin) { @cut_bobbins.push(bobbin) }

@@ -74,14 +74,14 @@ fn winding_for(at: Spot) -> Length {
 pub fn Lacemaker.advance(edit self, beats: F64, pattern: fn(Vec2) -> Mark) {
   @beat += beats
   loop {
-    pins_before = @lace.pin_count
+    turns_before = @lace.turn_count
     for column in 0..column_count {
       pin = @pillow.edge.ready_pin(column) else continue
       start = max(due_beat(pin), max(@pairs[column].free_at, @pairs[column + 1].free_at))
       if start <= @beat { @work(pin, @knot_for(pin, pattern), start) }
     }
 
-    if @lace.pin_count == pins_before { break }
+    if @lace.turn_count == turns_before { break }
   }
 
   @turn_roller()
@@ -137,12 +137,10 @@ fn Lacemaker.work(edit self, pin: Pin, knot: Knot, start: F64) {
     }
   }
 
-  // It's counted just if a thread came to it.
-  spec has_thread = any index in 2 * pin.column..2 * pin.column + 4 {
-    (old @pillow).slots[index] is :held(_)
-  }
-
-  claim @lace.pin_count == (old @lace).pin_count + (if has_thread { 1 } else { 0 })
+  // It's counted just if a thread came to it, and holds thread just if one leaves it.
+  spec is_worked = has_bobbin_at(old @pillow, pin)
+  claim @lace.pin_count == (old @lace).pin_count + (if is_worked { 1 } else { 0 })
+  claim @lace.last_pin().holds_thread == has_bobbin_at(@pillow, pin)
 
   @replace_spent_bobbins(pin.column, knot)
   strands = @pillow.work(pin, knot) catch refusal {
@@ -151,13 +149,18 @@ fn Lacemaker.work(edit self, pin: Pin, knot: Knot, start: F64) {
 
   came_from = [@pairs[pin.column].stitch, @pairs[pin.column + 1].stitch]
   is_short_handed = strands.any(strand => strand is none)
-  @lace.add(Worked { knot, strands, came_from, beat: start })
   if is_short_handed { fill_old_gaps(edit @pillow, pin, knot) }
+  holds_thread = @pillow.slots[2 * pin.column..2 * pin.column + 4].any(slot => slot is :held(_))
+  @lace.add(Worked { knot, strands, came_from, beat: start, holds_thread })
 
   proof lingering_is_longer(start)
   can_linger = is_short_handed and start - due_beat(pin) < most_beats_late
   free_at = start + (if can_linger { short_handed_beats } else { stitch_beats })
   @pairs[pin.column..pin.column + 2].fill(Progress { stitch: knot.stitch, began: start, free_at })
+}
+
+spec fn has_bobbin_at(pillow: Pillow, pin: Pin) -> Bool {
+  any place in 0..4 { pillow.slots[2 * pin.column + place] is :held(_) }
 }
 
 proof fn lingering_is_longer(start: F64) {

@@ -112,6 +112,15 @@ test "the lace starts again after every thread has been cut" {
   audit(maker)
 }
 
+test "pairs with no thread take their turns, however long a frame is" {
+  var slowly = after(12)
+  for index in 0..slot_count { slowly.snip(index, :fern) }
+  var at_once = copy slowly
+  run(edit slowly, 20)
+  at_once.advance(20.0, friezes.mark_at)
+  expect at_once.pillow.edge.rows == slowly.pillow.edge.rows and at_once.first_open_row() > 12
+}
+
 test "endless snipping doesn't leave the edge ever farther behind" {
   var maker = Lacemaker()
   for _ in 0..200 {
@@ -155,7 +164,7 @@ test "spent bobbins are replaced, and old lace is rolled up" {
 
 test "the rules hold as holes and whole threads go onto the roller" {
   set_time_limit(2m)
-  var maker = Lacemaker(), laid_by_thread = Map<ThreadId, Int>()
+  var maker = Lacemaker(), laid_by_thread = Map<ThreadId, Int>(), worked = 0
   for beat in 0..kept_rows + 500 {
     if beat == 20 {
       for index in 0..slot_count { maker.snip(index, :fern) }
@@ -165,7 +174,13 @@ test "the rules hold as holes and whole threads go onto the roller" {
       for index in 300..700 { maker.snip(index, :woad) }
     }
 
+    turns = maker.lace.turn_count
     run(edit maker, 1)
+    for panel in maker.lace.panels {
+      worked += panel.pins_after(turns).count(pin => pin.strands != [none; 4])
+    }
+
+    expect maker.lace.pin_count == worked
     for bobbin in bobbins_in(maker) { laid_by_thread[bobbin.thread] = bobbin.laid }
     if beat - kept_rows is 0 | 1 | 15 | 30 | 40 | 55 | 499 { audit(maker) }
   }

@@ -27,16 +27,18 @@ pub fn draw(edit pass: RenderPass, lace: Lace, lens: Lens) {
 fn pins_in_place(lace: Lace, beat: F32) -> List<Sprite> {
   var sprites = List<Sprite>()
   for panel in reverse lace.panels {
-    count_before = sprites.size
+    var is_recent = false
     for pin in panel.pins {
       began = F32(pin.beat)
       pulled = growth(began + beats_in_place, beat)
       if pulled == 1 { continue }
+      is_recent = true
+      if not pin.holds_thread { continue }
       point = in_pitches(pin.knot.at) - vec2(F32(pin.knot.gape) / pitch, 0)
       sprites.push(Sprite { point, lifted: 1 - growth(began, beat) + pulled })
     }
 
-    if sprites.size == count_before { break }
+    if not is_recent { break }
   }
 
   sprites
