@@ -1,7 +1,7 @@
 // Checks the three rules from the finished lace alone, as someone with a magnifying glass would.
 import shading { Vec2 }
 import ./curve { Curve }
-import ./lace { Lace, Worked }
+import ./lace { Lace, Turn }
 import ./lacemaker { Lacemaker, stitch_beats }
 import ./rules/bobbin { Bobbin }
 import ./rules/edge { column_count }
@@ -92,7 +92,7 @@ pub fn audit(maker: Lacemaker) {
 }
 
 // The highest point of a strand, where no other thread lies over it.
-pub fn crest_of(pin: Worked, strand: Strand) -> Vec2 {
+pub fn crest_of(pin: Turn, strand: Strand) -> Vec2 {
   points = List.filled_by(24, k => Curve.of(pin, strand).at(F32(k + 1) / 24))
   (points.max_by(point => point.z) else panic("there are 24")).xy()
 }

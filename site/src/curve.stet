@@ -2,7 +2,7 @@
 // then a bend through the stitch.
 import math { pi }
 import shading { Vec2, Vec3, cos, mix, saturate, sin, smoothstep, vec2 }
-import ./lace { Worked }
+import ./lace { Turn }
 import ./lacemaker { stitch_beats }
 import ./pattern/shapes { nearest_on_segment }
 import ./rules/measure { Spot, pitch }
@@ -38,7 +38,7 @@ pub fn growth(began: F32, beat: F32) -> F32 { smoothstep(0, stitch_beats, beat -
 // Dyed silk is heavier than linen, so that one thread of it can be followed from afar.
 const silk_girth: F32 = 0.15
 
-pub fn Curve.of(pin: Worked, strand: Strand) -> Curve {
+pub fn Curve.of(pin: Turn, strand: Strand) -> Curve {
   (knot, route) = (pin.knot, strand.route)
   mate = pin.strands[route.start ^ 1] else strand
   (from, to) = (in_pitches(strand.span.from), in_pitches(strand.span.to))

@@ -19,7 +19,7 @@ fn curves_of(stitch: Stitch) -> List<Curve> {
   }
 
   strands = pillow.work(Pin { row: 0, column: 0 }, knot)
-  pin = Worked { knot, strands, came_from: [stitch; 2], beat: 0.0, holds_thread: true }
+  pin = Turn { knot, strands, came_from: [stitch; 2], beat: 0.0, holds_thread: true }
   strands.filter_map(strand => Curve.of(pin, try strand))
 }
 

@@ -1,4 +1,4 @@
-// The finished lace: a record of every pin, in the order that they were worked.
+// The finished lace: a record of every pin, in the order that their turns came.
 import ./rules/bobbin { Bobbin }
 import ./rules/knot { Knot }
 import ./rules/measure { pitch }
@@ -12,7 +12,7 @@ const pins_per_panel = 500
 // A pin whose turn came at `beat`. If it has no strands, it was passed over, and holds no thread
 // unless a fresh bobbin was hung from it. `came_from` has the stitch that each of its pairs made
 // last.
-pub data Worked {
+pub data Turn {
   knot: Knot,
   strands: [Strand?; 4],
   came_from: [Stitch; 2],
@@ -22,7 +22,7 @@ pub data Worked {
 
 // A run of pins, whose threads all lie between `top` and `bottom`. Only the last panel grows, so
 // the others need sending to the GPU just once.
-pub data Panel { number: Size, top: Int, bottom: Int, pins: List<Worked> = [] }
+pub data Panel { number: Size, top: Int, bottom: Int, pins: List<Turn> = [] }
 
 // Whether any of the panel is between these heights, which are in pitches.
 pub fn Panel.overlaps(self, top: F32, bottom: F32) -> Bool {
@@ -30,7 +30,7 @@ pub fn Panel.overlaps(self, top: F32, bottom: F32) -> Bool {
 }
 
 // The panel's pins that came after the first `count` of the whole lace.
-pub fn Panel.pins_after(self, count: Size) -> [Worked] {
+pub fn Panel.pins_after(self, count: Size) -> [Turn] {
   @pins[(count - @number * pins_per_panel).clamp(0, @pins.size)..]
 }
 
@@ -51,7 +51,7 @@ pub type Lace {
   // Only a new pin changes the count, so it doesn't fall as the roller takes lace.
   claim every method except [add] { @pin_count == old @pin_count }
 
-spec fn Worked.lies_between(self, top: Int, bottom: Int) -> Bool {
+spec fn Turn.lies_between(self, top: Int, bottom: Int) -> Bool {
   every laid in @strands {
     if laid is some(strand) {
       top <= strand.span.from.y <= bottom and top <= strand.span.to.y <= bottom
@@ -60,13 +60,13 @@ spec fn Worked.lies_between(self, top: Int, bottom: Int) -> Bool {
 }
 
 // Every pin that's still kept.
-pub spec fn Lace.pins(self) -> [Worked] { @panels.flat_map(panel => panel.pins) }
+pub spec fn Lace.pins(self) -> [Turn] { @panels.flat_map(panel => panel.pins) }
 
-pub spec fn Lace.last_pin(self) -> Worked { @pins()[@pins().size - 1] }
+pub spec fn Lace.last_pin(self) -> Turn { @pins()[@pins().size - 1] }
 
 pub fn Lace.new() -> Lace { Lace {} }
 
-pub fn Lace.add(edit self, take pin: Worked) {
+pub fn Lace.add(edit self, take pin: Turn) {
   claim identical(@pins(), (old self).pins() + [old pin])
   claim @thread_laid == old @thread_laid + (old pin).strands.sum(laid => laid?.span.length else 0)
   claim @pin_count == old @pin_count + min((old pin).strands.count(laid => laid is not none), 1)

@@ -2,7 +2,7 @@
 // is counted in beats, and the lace grows by a row for each.
 import math { pi }
 import shading { Vec2, random, vec2 }
-import ./lace { Lace, Worked }
+import ./lace { Lace, Turn }
 import ./pattern/mark { Mark }
 import ./pattern/mending { Mending, rows_to_mend }
 import ./pattern/pricking { prick }
@@ -70,7 +70,7 @@ fn winding_for(at: Spot) -> Length {
   (900 + (random(at.x + at.y * 977) * 500).to_int_clamped(0, 500)) * millimeter
 }
 
-// Works every pin that falls due in this many beats.
+// Works or passes over every pin that falls due in this many beats.
 pub fn Lacemaker.advance(edit self, beats: F64, pattern: fn(Vec2) -> Mark) {
   @beat += beats
   loop {
@@ -151,7 +151,7 @@ fn Lacemaker.work(edit self, pin: Pin, knot: Knot, start: F64) {
   is_short_handed = strands.any(strand => strand is none)
   if is_short_handed { fill_old_gaps(edit @pillow, pin, knot) }
   holds_thread = @pillow.slots[2 * pin.column..2 * pin.column + 4].any(slot => slot is :held(_))
-  @lace.add(Worked { knot, strands, came_from, beat: start, holds_thread })
+  @lace.add(Turn { knot, strands, came_from, beat: start, holds_thread })
 
   proof lingering_is_longer(start)
   can_linger = is_short_handed and start - due_beat(pin) < most_beats_late

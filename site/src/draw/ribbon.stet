@@ -2,14 +2,14 @@
 import shading { Rgb, Rgba, Vec4, abs, mix, random, saturate, sin, smoothstep, sqrt, vec4 }
 import ../curve { Curve, growth }
 import ../drape { fold_at }
-import ../lace { Worked }
+import ../lace { Turn }
 import ../rules/pillow { Strand }
 import ./colors { yarn_color }
 import ./lens { Lens }
 
 pub data Ribbon { curve: Curve, color: Rgb, least_girth: F32 = 0, began: F32 }
 
-pub fn Ribbon.of(pin: Worked, strand: Strand) -> Ribbon {
+pub fn Ribbon.of(pin: Turn, strand: Strand) -> Ribbon {
   Ribbon {
     curve: Curve.of(pin, strand),
     color: yarn_color(strand.span.yarn) * (0.93 + 0.07 * random(strand.span.thread)),

@@ -27,7 +27,7 @@ pub type Edge { pub readonly rows: List<Size> } where rows.size == pair_count
 spec fn next_row(column: Int, row: Int) -> Int { row + (row + column) % 2 }
 
 pub fn Edge.new() -> Edge {
-  claim every pin: Pin { not result.is_worked(pin) }
+  claim every pin: Pin { not result.has_had_turn(pin) }
 
   Edge { rows: List.filled(pair_count, 0) }
 }
@@ -36,7 +36,7 @@ pub fn Edge.is_ready(self, pin: Pin) -> Bool {
   @rows[pin.column] == pin.row and @rows[pin.column + 1] == pin.row
 }
 
-pub spec fn Edge.is_worked(self, pin: Pin) -> Bool { @rows[pin.column] > pin.row }
+pub spec fn Edge.has_had_turn(self, pin: Pin) -> Bool { @rows[pin.column] > pin.row }
 
 // The pin in this column at which both pairs have arrived, if there is one.
 pub fn Edge.ready_pin(self, column: Column) -> Pin? {
@@ -51,7 +51,7 @@ pub fn Edge.ready_pin(self, column: Column) -> Pin? {
 pub fn Edge.pass(edit self, pin: Pin) {
   proved require @is_ready(pin)
   claim every other: Pin {
-    @is_worked(other) == (other == pin or (old self).is_worked(other))
+    @has_had_turn(other) == (other == pin or (old self).has_had_turn(other))
   }
 
   claim @follows(old self, pin)
@@ -74,12 +74,12 @@ pub spec fn Edge.follows(self, before: Edge, pin: Pin) -> Bool {
 
 pub spec fn is_outermost(pair: Int) -> Bool { pair == 0 or pair == pair_count - 1 }
 
-// No pin is worked twice, or before a higher one that needs either of its pairs.
+// No pin has its turn twice, or before a higher one that needs either of its pairs.
 pub proof fn never_out_of_turn(edge: Edge, pin: Pin, higher: Pin) {
   require edge.is_ready(pin)
-  claim not edge.is_worked(pin)
+  claim not edge.has_had_turn(pin)
   claim if higher.row < pin.row and (higher.column - pin.column).abs() <= 1 {
-    edge.is_worked(higher)
+    edge.has_had_turn(higher)
   }
 }
 

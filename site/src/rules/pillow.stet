@@ -57,6 +57,7 @@ pub fn Slot.is_too_short_for(self, knot: Knot) -> Bool {
 }
 
 // Works a pin, and returns the strand that was laid by the thread from each of its four places.
+// If none has a thread, the pin is passed over, and its pairs still move on.
 pub fn Pillow.work(edit self, pin: Pin, knot: Knot) -> [Strand?; 4] {
   spec from = 2 * pin.column
   spec has_thread_enough = every place in 0..4 {
@@ -64,11 +65,11 @@ pub fn Pillow.work(edit self, pin: Pin, knot: Knot) -> [Strand?; 4] {
   }
 
   claim succeeds == ((old @edge).is_ready(pin) and has_thread_enough)
-  claim if fails { identical(self, old self) } else { @edge.is_worked(pin) }
+  claim if fails { identical(self, old self) } else { @edge.has_had_turn(pin) }
 
-  // No other pin is worked, and no other pair moves on.
+  // No other pin has its turn, and no other pair moves on.
   claim every other: Pin {
-    other == pin or @edge.is_worked(other) == (old @edge).is_worked(other)
+    other == pin or @edge.has_had_turn(other) == (old @edge).has_had_turn(other)
   }
 
   claim if succeeds { @edge.follows(old @edge, pin) }
