@@ -96,3 +96,15 @@ pub fn crest_of(pin: Turn, strand: Strand) -> Vec2 {
   points = List.filled_by(24, k => Curve.of(pin, strand).at(F32(k + 1) / 24))
   (points.max_by(point => point.z) else panic("there are 24")).xy()
 }
+
+// Each strand that was the only one at its pin, with that pin.
+pub fn lone_strands(lace: Lace) -> List<(Turn, Strand)> {
+  var found = List<(Turn, Strand)>()
+  for panel in lace.panels {
+    for pin in panel.pins {
+      if pin.strands.filter_map(laid => laid) is [strand] { found.push((pin, strand)) }
+    }
+  }
+
+  found
+}

@@ -1,8 +1,9 @@
 import random { Rng }
-import ./audit { audit, crest_of, longest_mend }
-import ./curve { growth, in_pitches }
+import ./audit { audit, crest_of, lone_strands, longest_mend }
+import ./curve { Curve, growth, in_pitches }
 import ./drape { draped }
 import ./lace { kept_rows }
+import ./pattern/shapes { distance_to_segment }
 import ./readouts { Tally }
 import ./rules/bobbin { Span }
 import ./rules/stitch { Stitch }
@@ -213,6 +214,29 @@ test "every pin round a single snip is counted" {
   expect bobbins_and_pins(world) == (999, 31_110)
   run(edit world, 20)
   expect bobbins_and_pins(world) == (1000, 43_451)
+}
+
+// These threads are 0.44 wide.
+test "the threads that cross a hole alone go straight from pin to pin" {
+  lone = lone_strands(slashed_world(20).maker.lace)
+  expect lone.size > 400
+  for (pin, strand) in lone {
+    (from, to) = (in_pitches(strand.span.from), in_pitches(strand.span.to))
+    for k in 0..=24 {
+      expect distance_to_segment(Curve.of(pin, strand).at(F32(k) / 24).xy(), from, to) < 0.1
+    }
+  }
+}
+
+test "a touch on a lone thread lights it, along the curve that's drawn" {
+  set_time_limit(2m)
+  var world = slashed_world(20)
+  for (pin, strand) in lone_strands(world.maker.lace) {
+    curve = Curve.of(pin, strand)
+    touch(edit world, curve.at(0.5).xy())
+    journey = world.journey else panic("there's a thread there")
+    expect journey.thread == strand.span.thread and journey.steps.any(step => step.curve == curve)
+  }
 }
 
 // ## Any window
