@@ -1,6 +1,10 @@
+import ./audit { longest_mend }
+import ./lacemaker { Lacemaker }
+import ./pattern/friezes
+import ./pattern/shapes { distance_to_segment }
 import ./rules/edge { Pin }
 import ./rules/knot { Knot }
-import ./rules/pillow { Pillow }
+import ./rules/pillow { Pillow, SlotIndex, slot_count }
 import ./rules/stitch { Stitch }
 
 // Works one stitch below two more of its kind, and returns the curves of its four threads.
@@ -46,4 +50,63 @@ test "where two threads meet, one is over and the other is under" (stitch: Stitc
   }
 
   expect meetings >= 4
+}
+
+// ## Lone threads
+
+fn heading(curve: Curve, along: F32) -> Vec2 {
+  (curve.at(along + 0.005) - curve.at(along - 0.005)).xy().normalize_or_zero()
+}
+
+// Whether two headings are within some 25 degrees of each other.
+fn are_in_line(a: Vec2, b: Vec2) -> Bool { a.dot(b) > 0.9 }
+
+// It has to join its two tips with no corner, and keep near the straight line between them.
+fn expect_taut(curve: Curve, strand: Strand) {
+  (from, to) = (in_pitches(strand.span.from), in_pitches(strand.span.to))
+  expect (curve.at(0).xy() - from).length() < 0.001 and (curve.at(1).xy() - to).length() < 0.001
+  for k in 0..=24 {
+    expect distance_to_segment(curve.at(F32(k) / 24).xy(), from, to) < (to - from).length() / 10
+  }
+
+  expect are_in_line(heading(curve, leg_share - 0.005), heading(curve, leg_share + 0.005))
+}
+
+type Pause = Int where 0 <= it <= 12
+data Slash { first: SlotIndex, width: u8, pause: Pause }
+
+fn expect_lone_threads_taut(slashes: [Slash]) {
+  var maker = Lacemaker(), last = Map<Int, (Curve, Place)>()
+  for slash in slashes {
+    maker.advance(F64(slash.pause), friezes.mark_at)
+    for index in slash.first..min(slash.first + slash.width, slot_count) {
+      maker.snip(index, :woad)
+    }
+  }
+
+  for _ in 0..longest_mend { maker.advance(1.0, friezes.mark_at) }
+  for pin in maker.lace.panels.flat_map(panel => panel.pins) {
+    strands = pin.strands.filter_map(laid => laid)
+    for strand in strands {
+      curve = Curve.of(pin, strand)
+      if strands.size == 1 {
+        expect_taut(curve, strand)
+        if last.get(strand.span.thread) is some((before, end)) {
+          turns_at_hem = end / 2 == strand.route.start / 2
+          expect turns_at_hem or are_in_line(heading(before, 1), heading(curve, 0))
+        }
+      }
+
+      last[strand.span.thread] = (curve, strand.end)
+    }
+  }
+}
+
+test "after any slashes, a lone thread is taut, and has no corner at a pin" (slashes: [Slash; 3]) {
+  set_time_limit(2m)
+  expect_lone_threads_taut(slashes)
+}
+
+test "a lone thread has no corner where its pins are crowded" {
+  expect_lone_threads_taut([Slash { first: 30, width: 11, pause: 11 }])
 }
