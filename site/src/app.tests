@@ -1,7 +1,9 @@
 import shading { Vec2, vec2 }
 import test_tabs { BrowserTab, TestColor, css, open_blank_tab, open_tab, wait }
+import ./audit { lone_strands }
 import ./curve { in_pitches }
 import ./drape { draped }
+import ./world { slashed_world }
 
 with test_tabs
 
@@ -200,9 +202,18 @@ test "the work goes at two and a half rows a second, or ten in a hurry, or pause
   expect pins_worked_in(tab, 1s) == 0
 }
 
+fn in_window(world: World, place: Vec2) -> (F64, F64) {
+  offset = (draped(place, F32(world.maker.beat)) - world.camera.view().top_left).to_f64()
+  (offset.x * world.camera.scale, offset.y * world.camera.scale)
+}
+
+fn color_of(tab: BrowserTab, world: World, place: Vec2) -> TestColor {
+  (x, y) = in_window(world, place)
+  tab.color_at(css("canvas"), x, y)
+}
+
 fn is_lit(tab: BrowserTab, world: World, place: Vec2) -> Bool {
-  point = ((draped(place, F32(world.maker.beat)) - world.camera.view().top_left) * 3).to_f64()
-  color = tab.color_at(css("canvas"), point.x, point.y)
+  color = color_of(tab, world, place)
   color.r > 190 and color.g > 170 and color.b > 100
 }
 
@@ -230,6 +241,37 @@ test "the touched thread is lit all the way to its bobbin, and is ringed where i
   tab.click("Snip this thread")
   draw(tab)
   expect is_lit(tab, world, on_ring)
+}
+
+test "close up, a lone thread runs straight from pin to pin, and a touch lights it there" {
+  set_time_limit(8m)
+  tab = open_and_slash()
+  wait(20s)
+  tab.click("Pause")
+  tab.click("Zoom in")
+  draw(tab)
+  var world = slashed_world(20)
+  world.handle(:zoom(2.0))
+  lone = lone_strands(world.maker.lace).map(((_, strand)) => strand.span)
+  spans = lone.filter(span => span.thread == lone[0].thread)[8..16]
+  places = spans.flat_map(
+    span => List.filled_by(4, k => in_pitches(span.from).mix(in_pitches(span.to), F32(k) / 4))
+  )
+
+  // This is the first thread to cross from the left, so there's bare velvet above it.
+  for place in places {
+    expect color_of(tab, world, place).r > 150
+    expect color_of(tab, world, place + vec2(0.4, -0.4)).r < 30
+  }
+
+  middle = in_window(world, places[14])
+  drag(tab, middle, middle)
+  wait(1s)
+  draw(tab)
+  expect tab.texts(css(".thread h2")) == ["Linen, bobbin {lone[0].thread + 1}"]
+  for place in places {
+    expect is_lit(tab, world, place) and not is_lit(tab, world, place + vec2(0, 2))
+  }
 }
 
 test "the chalk goes when the friezes are turned off" {

@@ -42,15 +42,19 @@ pub fn Curve.of(pin: Turn, strand: Strand) -> Curve {
   (knot, route) = (pin.knot, strand.route)
   mate = pin.strands[route.start ^ 1] else strand
   (from, to) = (in_pitches(strand.span.from), in_pitches(strand.span.to))
-  entry = in_pitches(knot.entry(route.entry))
   from_sway = (from - in_pitches(mate.span.from)) / 2
-  entry_sway = (entry - in_pitches(knot.entry(mate.route.entry))) / 2
+  in_knot = in_pitches(knot.entry(route.entry))
+  entry_sway = (in_knot - in_pitches(knot.entry(mate.route.entry))) / 2
+
+  // A thread that's alone at its pin has no others to go round, so it's pulled taut.
+  is_alone = pin.strands.count(laid => laid is not none) == 1
+  entry = if is_alone { from.mix(to, 0.5) } else { in_knot }
 
   // A thread that crosses others and comes back to its own side has to reach round them.
   hooks_back = route.crossings > 0 and route.entry / 2 == strand.end / 2
   reach = (to - entry).length() * (if hooks_back { F32(0.6) } else { 0.35 })
   leg = if route.twists == 0 { entry - from } else { (entry - entry_sway) - (from - from_sway) }
-  heading = leg + inward(route.entry) * 0.1
+  heading = if is_alone { leg } else { leg + inward(route.entry) * 0.1 }
   least_girth = if strand.span.yarn == :linen { 0 } else { silk_girth }
   Curve {
     from,
