@@ -43,6 +43,7 @@ canvas:focus-visible + .aim { display: block; }
 .thread dl > div:nth-child(2)::before { content: "="; }
 .thread dt { font-size: 0.75rem; color: #d9c9a6; }
 .thread dd { margin: 0; font-variant-numeric: tabular-nums; }
+.thread p { margin: 0 0 0.6rem; font: italic 0.92rem/1.3 var(--font-heading); }
 
 @media (max-width: 56rem) {
   .toolbar { bottom: 3.1rem; margin-inline: 0.4rem; }

@@ -73,7 +73,7 @@ fn play(canvas: HTMLCanvasElement) {
 
 fn update_readouts(world: World) {
   @tally = Tally.of(world.maker)
-  @account = world.lit_bobbin().map(Account.of)
+  @account = world.lit_bobbin().map(bobbin => Account.of(bobbin, world.maker.lace))
   @sees_edge = world.camera.sees_edge(world.maker.beat)
   (@can_zoom_in, @can_zoom_out) = (world.camera.can_zoom_in(), world.camera.can_zoom_out())
 }

@@ -380,6 +380,28 @@ test "a lit thread that has run out is seen to lead into the roller, and no fart
   expect across(tab, 104.0).any(is_golden) and whiteness(tab, 398.0, 350.0) > 60
 }
 
+test "the card says when its thread's start goes onto the roller, and that fits a phone" {
+  set_time_limit(8m)
+  line = "Its start is wound on the roller."
+  tab = open(wants_less_motion: true, width: 1280, height: 800)
+  drag(tab, (500.0, 250.0), (500.0, 250.0))
+  wait(500ms)
+  name = tab.texts(css(".thread h2"))
+  expect name.size == 1 and not tab.has_text(css(".thread"), "roller")
+  tab.click("Hurry")
+  wait(50s)
+  expect not tab.has_text(css(".thread"), "roller")
+  wait(20s)
+  expect tab.texts(css(".thread h2")) == name and tab.is_visible(line)
+
+  tab.resize(320, 600)
+  (card, words) = (tab.bounding_box(css(".thread")), tab.bounding_box(css(".thread p")))
+  expect card.x >= 0.0 and card.x + card.width <= 320.0 and words.height < 25.0
+  expect not tab.overflows_horizontally(css(".thread"))
+  expect not words.overlaps(tab.bounding_box("Snip this thread"))
+  expect not card.overlaps(tab.bounding_box(css(".toolbar")))
+}
+
 test "the lace is still there after the GPU has been lost, and blind touches are ignored" {
   set_time_limit(8m)
   tab = open()

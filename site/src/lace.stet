@@ -1,7 +1,7 @@
 // The finished lace: a record of every pin, in the order that their turns came.
 import ./rules/bobbin { Bobbin }
 import ./rules/knot { Knot }
-import ./rules/measure { pitch }
+import ./rules/measure { Spot, pitch }
 import ./rules/pillow { Strand }
 import ./rules/stitch { Stitch }
 
@@ -94,6 +94,9 @@ pub fn Lace.add(edit self, take pin: Turn) {
 }
 
 pub fn Lace.end_thread(edit self, take bobbin: Bobbin) { @cut_bobbins.push(bobbin) }
+
+// The first bobbins are hung above `top`, but nothing is on the roller until it has turned.
+pub fn Lace.has_wound(self, spot: Spot) -> Bool { @top > 0 and spot.y < @top }
 
 // Winds up whatever is more than `kept_rows` above this height.
 pub fn Lace.roll_up(edit self, edge_y: Int) {

@@ -1,5 +1,6 @@
 // The figures that the page shows about the lace.
 import icons { Icon }
+import ./lace { Lace }
 import ./lacemaker { Lacemaker }
 import ./rules/bobbin { Bobbin, Yarn }
 import ./rules/measure { millimeter }
@@ -29,10 +30,10 @@ pub view Heading(tally: Tally?) {
 }
 
 // Where one bobbin's thread has gone, in millimeters.
-pub data Account { number: Int, yarn: Yarn, wound: Int, left: Int, laid: Int, cut_off: Int }
+pub data Account { number: Int, yarn: Yarn, wound: Int, left: Int, laid: Int, cut_off: Int, starts_on_roller: Bool }
 
 // The running totals are rounded, and not the parts, so that the parts still add up.
-pub fn Account.of(bobbin: Bobbin) -> Account {
+pub fn Account.of(bobbin: Bobbin, lace: Lace) -> Account {
   claim result.wound == result.left + result.laid + result.cut_off
   claim is_rounded(result.wound, bobbin.wound) and is_rounded(result.left, bobbin.left)
   claim is_rounded(result.laid, bobbin.laid) and is_rounded(result.cut_off, bobbin.cut_off)
@@ -40,6 +41,9 @@ pub fn Account.of(bobbin: Bobbin) -> Account {
 
   // The card offers a snip until it shows nothing left. Bobbins are wound in whole millimeters.
   claim if bobbin.wound % millimeter == 0 { (result.left == 0) == (bobbin.cut_off > 0) }
+
+  // The roller has left 0, where it began, and has passed the place where the thread was hung in.
+  claim result.starts_on_roller == (lace.top > max(0, bobbin.hung_at.y))
 
   wound = bobbin.wound / millimeter
   laid = bobbin.laid / millimeter
@@ -51,6 +55,7 @@ pub fn Account.of(bobbin: Bobbin) -> Account {
     left: wound - gone,
     laid,
     cut_off: gone - laid,
+    starts_on_roller: lace.has_wound(bobbin.hung_at),
   }
 }
 
@@ -72,6 +77,7 @@ pub view ThreadCard(account: Account, on.snip, on.close) {
       <div><dt>"Laid"</dt><dd>"{account.laid}"</dd></div>
       <div><dt>"Cut off"</dt><dd>"{account.cut_off}"</dd></div>
     </dl>
+    if account.starts_on_roller { <p>"Its start is wound on the roller."</p> }
     <div class="row">
       <button class="small" disabled={account.left == 0} on.click={on.snip()}>
         <Icon name={icons.scissors}/>"Snip this thread"

@@ -4,7 +4,7 @@ import ./curve { Curve, growth, in_pitches }
 import ./drape { draped }
 import ./lace { kept_rows }
 import ./pattern/shapes { distance_to_segment }
-import ./readouts { Tally }
+import ./readouts { Account, Tally }
 import ./rules/bobbin { Span }
 import ./rules/stitch { Stitch }
 
@@ -297,7 +297,12 @@ fn spans_of(thread: ThreadId, world: World) -> List<Span> {
   spans
 }
 
-// The light has to cover just the lit thread's strands, from the roller down to its tip.
+fn card(world: World) -> Account {
+  Account.of(world.lit_bobbin() else panic("no thread is lit"), world.maker.lace)
+}
+
+// The light has to cover just the lit thread's strands, from the roller down to its tip. It has to
+// begin where the thread was hung in, unless the card says why not.
 fn audit_light(world: World) {
   journey = world.journey else return
   bobbin = world.lit_bobbin() else panic("a lit thread has a card")
@@ -306,6 +311,56 @@ fn audit_light(world: World) {
   top = F32(world.roller_y())
   expect lit.filter(((_, to)) => to.y >= top) == laid.filter(((_, to)) => to.y >= top)
   expect bobbin.thread == journey.thread and lit[lit.size - 1].1 == in_pitches(bobbin.tip)
+
+  shows_start = lit[0].0 == in_pitches(bobbin.hung_at) and (top == 0 or lit[0].0.y >= top)
+  expect card(world).starts_on_roller == not shows_start
+}
+
+test "the card tells of the roller from the moment that it turns" {
+  set_time_limit(2m)
+  var world = first_screen()
+  world.settings.pace = :hurried
+  world.handle(:tap(Point { x: 500.0, y: 250.0 }))
+  number = card(world).number
+
+  // It's 572 rows from the first screen to row 700.
+  for frame in 0..=70 * 4 {
+    expect card(world).number == number and card(world).starts_on_roller == (F64(frame) * 2.5 > 572)
+    world.step(0.25)
+  }
+}
+
+test "for a thread that was hung in later, it waits until the roller has passed that place" {
+  set_time_limit(2m)
+  var world = slashed_world(20)
+  silk = world.maker.bobbin_of(1060) else panic("it was hung in the hole")
+  while world.maker.lace.top < silk.hung_at.y - 3 * pitch { world.step(0.25) }
+  touch(edit world, in_pitches(spans_of(silk.thread, world)[30].to))
+  expect card(world).number == 1061
+
+  // Each of these steps turns the roller by less than one unit.
+  var offsets = Set<Int>()
+  while world.maker.lace.top < silk.hung_at.y + 2 {
+    offset = world.maker.lace.top - silk.hung_at.y
+    expect card(world).starts_on_roller == (offset > 0)
+    if offset >= -1 { audit_light(world) }
+    offsets.add(offset)
+    world.step(0.003)
+  }
+
+  expect offsets.has(0) and offsets.has(1)
+}
+
+test "the card of a thread that's still at work says nothing of the roller" {
+  set_time_limit(2m)
+  var world = first_screen()
+  world.settings.pace = :hurried
+  run(edit world, 130)
+  world.handle(:tap(Point { x: 640.0, y: 400.0 }))
+  expect world.roller_y() == 728.0 and card(world).left > 0 and not card(world).starts_on_roller
+  for slot in world.maker.pillow.slots {
+    expect slot is :held(bobbin) and not Account.of(bobbin, world.maker.lace).starts_on_roller
+  }
 }
 
 test "a thread stays lit as it runs out and goes onto the roller, until the last of it has gone" {
