@@ -3,7 +3,7 @@ import test_tabs { BrowserTab, TestColor, css, open_blank_tab, open_tab, wait }
 import ./audit { lone_strands }
 import ./curve { in_pitches }
 import ./drape { draped }
-import ./world { slashed_world }
+import ./world { pan, slashed_world, spans_of }
 
 with test_tabs
 
@@ -400,6 +400,39 @@ test "the card says when its thread's start goes onto the roller, and that fits 
   expect not tab.overflows_horizontally(css(".thread"))
   expect not words.overlaps(tab.bounding_box("Snip this thread"))
   expect not card.overlaps(tab.bounding_box(css(".toolbar")))
+}
+
+test "a thread's start is ringed until its card tells of the roller, even once that hides it" {
+  set_time_limit(8m)
+  tab = open_and_slash()
+  wait(20s)
+  var world = slashed_world(20)
+  silk = world.maker.bobbin_of(1060) else panic("it was hung in the hole")
+  on_silk = in_window(world, in_pitches(spans_of(silk.thread, world)[8].to))
+  drag(tab, on_silk, on_silk)
+  tab.click("Hurry")
+  world.settings.pace = :hurried
+  while world.roller_y() + 2.5 < F64(in_pitches(silk.hung_at).y) {
+    world.step(0.25)
+    wait(250ms)
+  }
+
+  tab.click("Pause")
+  for _ in 0..8 { drag(tab, (600.0, 200.0), (600.0, 600.0)) }
+  pan(edit world, 0.0, 8 * 400.0)
+  draw(tab)
+  on_ring = in_pitches(silk.hung_at) - vec2(0, F32(7 / world.camera.scale))
+  expect tab.texts(css(".thread h2")) == ["Red silk, bobbin 1061"]
+  before = color_of(tab, world, on_ring)
+  expect before.r > before.b + 60 and not tab.has_text(css(".thread"), "roller")
+
+  tab.click("Hurry")
+  wait(250ms)
+  tab.click("Pause")
+  world.step(0.25)
+  draw(tab)
+  after = color_of(tab, world, on_ring)
+  expect after.r < after.b + 40 and tab.has_text(css(".thread"), "roller")
 }
 
 test "the lace is still there after the GPU has been lost, and blind touches are ignored" {

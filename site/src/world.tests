@@ -243,7 +243,7 @@ test "a touch on a lone thread lights it, along the curve that's drawn" {
 
 type Pixels = Int where 200 <= it <= 4000
 
-fn pan(edit world: World, dx: F64, dy: F64) {
+pub fn pan(edit world: World, dx: F64, dy: F64) {
   world.handle(:move(Motion { x: 0.0, y: 0.0, dx, dy }))
   world.step(0.0)
 }
@@ -284,7 +284,7 @@ test "close up, the middle of any window goes as far as each hem" (width: Pixels
 
 // ## The roller
 
-fn spans_of(thread: ThreadId, world: World) -> List<Span> {
+pub fn spans_of(thread: ThreadId, world: World) -> List<Span> {
   var spans = List<Span>()
   for panel in world.maker.lace.panels {
     for pin in panel.pins {

@@ -23,17 +23,18 @@ pub fn draw(edit pass: RenderPass, journey: Journey, world: World, lens: Lens) {
   ribbons = gpu.Buffer.of(lit_ribbons(journey, lens))
   draw_halo(edit pass, ribbons, lens)
   draw_filament(edit pass, ribbons, lens)
-
-  // A ring marks each end of the thread, unless that end is still on its bobbin.
-  bobbin = world.maker.bobbin_of(journey.thread) else return
-  var ends: List<Vec2> = [in_pitches(bobbin.hung_at)]
-  match world.fringe.hanging.get(journey.thread) {
-    some(hanging) => bobbins.draw_lit(edit pass, journey.thread, hanging, filament, lens)
-    none => ends.push(in_pitches(bobbin.tip))
+  if world.fringe.hanging.get(journey.thread) is some(hanging) {
+    bobbins.draw_lit(edit pass, journey.thread, hanging, filament, lens)
   }
+}
 
+// A ring marks each end of the lit thread, unless that end is on its bobbin or on the roller.
+pub fn draw_ends(edit pass: RenderPass, world: World, lens: Lens) {
+  bobbin = world.lit_bobbin() else return
+  var ends: List<Vec2> = [in_pitches(bobbin.hung_at)]
+  if not world.fringe.hanging.has(bobbin.thread) { ends.push(in_pitches(bobbin.tip)) }
   radius = max(0.8, 7 * lens.pixel)
-  centers = ends.filter(end => end.y > lens.roller_y).map(end => draped(end, lens.beat))
+  centers = ends.filter(end => end.y >= lens.roller_y).map(end => draped(end, lens.beat))
   rings.draw(edit pass, centers.map(center => Ring { center, radius, color: filament }), lens)
 }
 

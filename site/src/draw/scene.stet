@@ -53,6 +53,9 @@ fn Scene.draw_work(self, edit pass: RenderPass, world: World, lens: Lens) {
   pins.draw(edit pass, world.maker.lace, lens)
   if world.journey is some(journey) { glow.draw(edit pass, journey, world, lens) }
   roller.draw(edit pass, lens)
+
+  // The roller is thick enough to hide a few rows that it has yet to wind.
+  glow.draw_ends(edit pass, world, lens)
   if world.hand() is some(center) {
     cursor = Ring { center, radius: world.settings.tool.reach(), color: brass }
     rings.draw(edit pass, [cursor], lens)
