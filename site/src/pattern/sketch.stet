@@ -51,6 +51,8 @@ pub type Sketch {
   pub readonly first_row: Size = 0,
   pub readonly stroke_count: Size = 0,
 }
+  // It holds whole rows, and never more than 1,024 of them.
+  claim @cells.size % column_count == 0 and @cells.size <= 1024 * column_count
 
 pub fn Sketch.new() -> Sketch { Sketch {} }
 

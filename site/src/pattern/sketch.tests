@@ -41,3 +41,9 @@ test "a stroke may run off any side of the sketch" (brush: Brush, ends: [i16; 4]
   sketch.stroke(brush, vec2(F32(ends[2]), F32(ends[3])), vec2(F32(ends[2]), F32(ends[3])))
   expect sketch.at(vec2(250, 100)).depth() > brush.radius - 0.1
 }
+
+test "a stroke that runs far ahead leaves just 1,024 rows" {
+  var sketch = Sketch()
+  sketch.stroke(:dense, vec2(250, 100), vec2(250, 5000))
+  expect sketch.cells.size == 1024 * column_count
+}
