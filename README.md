@@ -20,7 +20,7 @@ The keys 1 to 4 choose a tool, P pauses, H hurries, and F turns the friezes on a
 These three are proved of the whole numbers in site/src/rules, which no other code can change except through that folder's methods.
 
 1. **Each bobbin's starting length is what's left, plus what's been laid or cut off.** None of those is ever negative, and what's laid is the sum of the strands that the bobbin gave out. No strand counts for less than the straight line between its ends.
-2. **A pin is never worked before its two pairs have arrived.** The pillow accepts a pin exactly when they have, and their bobbins have thread enough for any way through the stitch. It then works that pin alone, and only those two pairs move on. A pin whose pairs have arrived hasn't been worked yet, and every higher pin that needs either pair has been. The pair that's farthest behind never waits for another.
+2. **A pin is never worked before its two pairs have arrived.** The pillow accepts a pin exactly when they have, and their bobbins have thread enough for any way through the stitch. That pin alone then has its turn, and only those two pairs move on. A pin whose pairs have arrived hasn't had its turn yet, and every higher pin that needs either pair has. The pair that's farthest behind never waits for another.
 3. **Every thread is continuous from where it was hung in to where it was cut.** Each strand starts where the last one ended, and a cut bobbin lays no more. Every bobbin that arrives at a pin lays one strand and leaves again, and no other bobbin is touched.
 
 The owner has added these. The table below says how far each is proved.
@@ -40,8 +40,11 @@ The owner has added these. The table below says how far each is proved.
 | No gap is carried more than 22 rows past the first pin that missed its thread. At a hem that can be 23, since the outermost pairs have no pin in odd rows. The code that fills gaps leaves younger ones alone. | That nothing else fills one sooner, and that the work keeps going, so that those rows are reached. |
 | A bobbin that's too short for its pin gives way to one of linen, at the same spot, and goes into the record. | That it stays there until its thread is on the roller. |
 | A pin doesn't begin until the stitches that bring its two pairs have had their time. | That the picture keeps those times, so that no strand is drawn until the one before it is finished. |
-| When the lacemaker works a pin, it goes into the record that's drawn, with a strand from each thread's old tip to its new one, of the length that its bobbin paid for. The roller takes no strand or cut bobbin that's still below it. | That the record as a whole has unbroken threads of the right lengths, and that a thread at work never leads into the roller. |
+| When the lacemaker works a pin or passes it over, it goes into the record that's drawn, with a strand from each thread's old tip to its new one, of the length that its bobbin paid for. The roller takes no strand or cut bobbin that's still below it. | That the record as a whole has unbroken threads of the right lengths, and that a thread at work never leads into the roller. |
 | Each figure for the lit thread's card is less than a millimeter from its bobbin's, and they add up. | That the page shows each under its own label. |
+| The count of pins goes up by one for each pin that a thread came to, and nothing else changes it. The record says that a pin holds thread just if a bobbin leaves it. | That the tally shows that count, and that brass is drawn at just the recent pins that hold thread. |
+| The card is told that its thread's start is on the roller just when the roller has turned and passed it. | That the page then shows the line, and that the light reaches the start otherwise. |
+| A sketch holds whole rows, and at most 1,024. | That it grows to hold what's painted. |
 
 An audit follows every thread through the record. The tests run it after random snips, through random visits that mix painting, snipping and touching, and as lace goes onto the roller, up to row 1,200.
 
@@ -49,6 +52,7 @@ These are only tested too:
 
 - How much more than the straight line a stitch takes. That's an estimate from the distance and the twists. It's about a tenth more than the curve that's drawn in net, and a quarter more in the middle of an eyelet.
 - That threads go over and under where they cross, in a stitch that has all four and isn't crowded. In open work, about one crossing in fifty is drawn level.
+- Rule 5, that threads are drawn unbroken and lone ones taut. That's tried after random slashes.
 - The picture and the page's text. Tests open it with a GPU, and look for the lace, chalk, paint, pins, bobbins, silk, roller and lit thread. That GPU is in software, so the frame rate on a real one hasn't been measured.
 
 One thing is checked as it runs, at every pin: that the pillow accepts what the lacemaker gives it, which needs a fresh bobbin to be long enough for one stitch. If not, it panics. No proof says that the program never panics.
@@ -56,7 +60,8 @@ One thing is checked as it runs, at every pin: that the pillow accepts what the 
 ## Choices that the brief left open
 
 - A bobbin holds about a meter. When it runs out it's cut off, and a fresh one of linen starts at the same spot.
-- The last 700 rows are kept, which takes roughly 150 MB. A journey is entire if all of it that hangs below the roller is lit.
+- A thread is lone at a pin that no other comes to. It still goes from pin to pin, so it bends in its last row or two, where a darn's rim draws the pins aside, and it turns back at a hem.
+- The last 700 rows are kept, which takes roughly 150 MB. A journey is entire if all of it that hangs below the roller is lit. The roller hides up to five rows that it has yet to wind, so a thread that starts there has its ring drawn over the roller.
 - A visitor can't keep their lace. At the usual pace, a sketch goes onto the roller under five minutes after it's worked, and a reload starts afresh.
 - The page is for a visit, and isn't an exhibit that runs for days. Places are drawn as 32-bit floats, so close up, threads look frayed by 300,000 rows, which is 8 hours in a hurry or 33 at the usual pace. They look broken by a million. The whole numbers that the rules use stay exact.
 - Paint takes up to about 1,000 rows ahead of the edge, and the window never shows more than that.
