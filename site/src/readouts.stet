@@ -30,7 +30,15 @@ pub view Heading(tally: Tally?) {
 }
 
 // Where one bobbin's thread has gone, in millimeters.
-pub data Account { number: Int, yarn: Yarn, wound: Int, left: Int, laid: Int, cut_off: Int, starts_on_roller: Bool }
+pub data Account {
+  number: Int,
+  yarn: Yarn,
+  wound: Int,
+  left: Int,
+  laid: Int,
+  cut_off: Int,
+  starts_on_roller: Bool,
+}
 
 // The running totals are rounded, and not the parts, so that the parts still add up.
 pub fn Account.of(bobbin: Bobbin, lace: Lace) -> Account {
