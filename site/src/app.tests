@@ -373,7 +373,7 @@ test "a lit thread that has run out is seen to lead into the roller, and no fart
   expect tab.texts(css(".thread h2")) == name and wound == laid + cut_off and cut_off < 10
 
   // This goes as far up as the lace allows, which leaves the roller between y = 64 and y = 92.
-  for _ in 0..8 { drag(tab, (600.0, 150.0), (600.0, 450.0)) }
+  for _ in 0..8 { drag(tab, (600.0, 180.0), (600.0, 450.0)) }
   draw(tab)
   expect across(tab, 54.0).all(color => color.r < 30)
   expect across(tab, 76.0).all(color => color.b > 150)
