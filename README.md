@@ -11,9 +11,11 @@ A curtain of bobbin lace, a meter wide, works itself downward in the browser. It
 - **Paint** ahead of the working edge. Dense paint becomes cloth stitch, a veil becomes half stitch, and open paint becomes eyelets. The friezes give way round your sketch, or you can turn them off.
 - **Snip** a hanging thread, or slash through many. The neighbors lean in, share out their threads and darn over the loss, which holds up the pins that are waiting for them. 22 rows on, or at a hem sometimes 23, a bobbin of colored silk is hung in, and wanders through the lace until it runs out.
 - **Touch** the finished lace to light one thread's journey, and to see its bobbin's account.
+- **Keep** a piece of the finished lace. Frame it by a drag, or by taps at two corners, and a copy goes into the album.
+- **Open the album** to see your pieces, newest first. An opened one lies flat, and can be dragged, zoomed, touched and saved as a picture.
 - **Look around** by dragging the lace, and zoom by the wheel, a pinch or the buttons. The work slows as you lean in.
 
-The keys 1 to 4 choose a tool, P pauses, H hurries, and F turns the friezes on and off. While the picture has the focus, the arrows move it, + and - zoom, and Enter taps the ring in its middle.
+The keys 1 to 5 choose a tool, P pauses, H hurries, F turns the friezes on and off, and Escape drops a frame. While the picture has the focus, the arrows move it, + and - zoom, and Enter taps the ring in its middle.
 
 ## Its rules
 
@@ -29,6 +31,12 @@ The owner has added these. The table below says how far each is proved.
 5. **Every thread is drawn unbroken.** One that crosses a hole alone is taut or gently curved, and joins the lace at both ends.
 6. **A lit journey can be followed to its start, or else its card says "Its start is wound on the roller."** It says so just when the roller has begun to turn, and has passed the place where the thread was hung in.
 7. **A sketch holds whole rows, and never more than 1,024,** since all are sent to the GPU.
+8. **A kept piece is exactly the lace that was framed, and never changes.** It holds each worked pin that stands in the frame as the lace lies flat, with every strand laid there, whole. A pin on the left or top side is in, and one on the right or bottom is out. It leaves the album only when the visitor throws it away.
+9. **Keeping and viewing pieces changes nothing in the curtain.** The work waits while a frame is up or the album is open, and then goes on at its former pace.
+10. **On a piece's card, what was wound equals what's left, here, elsewhere and cut off,** as they stood when the piece was kept.
+11. **A frame holds only finished lace.** Its sides fall on even millimeters, between 0 and 1,000 across, below the roller and above the highest unfinished row. It's at most 400 mm tall, and can't be kept under 20 mm either way.
+12. **The album takes twelve pieces,** which stay in this browser through a reload. Two tabs never overwrite each other's. One that the browser won't store is kept for the visit, and one that can't be read harms no other. The page says so of both.
+13. **A picture is a PNG at 4 pixels to the millimeter,** with 12 mm of velvet round the frame, whatever the window or zoom.
 
 ### What else is proved, and where each proof stops
 
@@ -62,7 +70,7 @@ One thing is checked as it runs, at every pin: that the pillow accepts what the 
 - A bobbin holds about a meter. When it runs out it's cut off, and a fresh one of linen starts at the same spot.
 - A thread is lone at a pin that no other comes to. It still goes from pin to pin, so it bends in its last row or two, where a darn's rim draws the pins aside, and it turns back at a hem.
 - The last 700 rows are kept, which takes roughly 150 MB. A journey is entire if all of it that hangs below the roller is lit. The roller hides up to five rows that it has yet to wind, so a thread that starts there has its ring drawn over the roller.
-- A visitor can't keep their lace. At the usual pace, a sketch goes onto the roller under five minutes after it's worked, and a reload starts afresh.
+- At the usual pace, a sketch goes onto the roller under five minutes after it's worked. A reload starts the curtain afresh, and only the album lasts.
 - The page is for a visit, and isn't an exhibit that runs for days. Places are drawn as 32-bit floats, so close up, threads look frayed by 300,000 rows, which is 8 hours in a hurry or 33 at the usual pace. They look broken by a million. The whole numbers that the rules use stay exact.
 - Paint takes up to about 1,000 rows ahead of the edge, and the window never shows more than that.
 - The keyboard only taps, so it paints a line as a row of dabs, and snips one thread at a time.
