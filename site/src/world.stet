@@ -3,6 +3,7 @@ import shading { Vec2 }
 import extra/gestures { Motion }
 import ./camera { Camera }
 import ./drape { undraped }
+import ./frame { Corner, Framing }
 import ./fringe { Fringe }
 import ./journey { Journey }
 import ./lacemaker { Lacemaker }
@@ -27,12 +28,16 @@ pub table Pace | beats_per_second: F64 {
   hurried      | 10.0
 }
 
-pub type Tool = paint(Brush) | snip
+pub type Tool = paint(Brush) | snip | keep
 
-pub fn Tool.reach(self) -> F32 {
+const scissors_reach: F32 = 3
+
+// It's none for a tool that does nothing ahead of the working edge.
+pub fn Tool.reach(self) -> F32? {
   match self {
     :paint(brush) => brush.radius
-    :snip => 3
+    :snip => scissors_reach
+    :keep => none
   }
 }
 
@@ -47,16 +52,19 @@ pub data Settings {
 // A point in the window, in CSS pixels.
 pub data Point { x: F64, y: F64 }
 
-// A press is followed by either some moves or a tap. One with no point can only drag the pillow.
+// A press is followed by either some moves or a tap, and by a lift. One with no point can only drag
+// the pillow.
 pub type Input =
   | hover(Point?)
   | press(Point?)
   | move(Motion)
   | tap(Point)
+  | lift
   | zoom(F64)
   | go_to_edge
   | snip_lit_thread
   | let_go
+  | drop_frame
 
 // `tool_at` is where the tool last touched the pillow, unless the latest press is to drag it.
 pub type World {
@@ -66,6 +74,7 @@ pub type World {
   pub readonly sketch: Sketch,
   pub readonly camera: Camera,
   pub readonly journey: Journey? = none,
+  pub readonly framing: Framing = Framing(),
   pub readonly seconds: F64 = 0.0,
   pointer: Point? = none,
   tool_at: Vec2? = none,
@@ -92,20 +101,34 @@ pub fn World.resize(edit self, width: F64, height: F64) { @camera.resize(width, 
 pub fn World.handle(edit self, input: Input) {
   match input {
     :hover(point) => @pointer = point
-    :press(point) => @tool_at = @place_ahead(point)
+    :press(point) => @press(point)
     :move(motion) => @move(motion)
     :tap(point) => @tap(@place_under(point))
+    :lift => @framing.lift()
     :zoom(factor) => @camera.zoom(factor)
     :go_to_edge => @camera.go_to_edge(@maker.beat)
     :snip_lit_thread => if @journey?.thread is some(thread) { @snip(thread) }
     :let_go => @journey = none
+    :drop_frame => @framing = Framing()
+  }
+}
+
+fn World.press(edit self, point: Point?) {
+  @tool_at = @place_ahead(point)
+
+  // A second finger makes it a pinch, and the first may have slipped meanwhile.
+  @framing.undo_drag()
+  if @settings.tool == :keep and point is some(pressed) {
+    @framing.press(@corner_at(@place_under(pressed)))
   }
 }
 
 fn World.move(edit self, motion: Motion) {
   // The last finger of a pinch mustn't paint as it leaves.
   if motion.pointer_count > 1 { @tool_at = none }
-  if @tool_at is some(last) and motion.pointer_count == 1 {
+  if @framing.is_dragging() and motion.pointer_count == 1 {
+    @framing.drag_to(@corner_at(@camera.place_under(motion.x, motion.y)), @maker)
+  } else if @tool_at is some(last) and motion.pointer_count == 1 {
     @use_tool(last, motion)
   } else {
     @camera.follow(motion)
@@ -113,14 +136,15 @@ fn World.move(edit self, motion: Motion) {
 }
 
 fn World.tap(edit self, place: Vec2) {
-  if not @maker.is_ahead(place) {
+  if @settings.tool != :keep and not @maker.is_ahead(place) {
     @journey = Journey.through(undraped(place, F32(@maker.beat)), @maker.lace)
     return
   }
 
   match @settings.tool {
     :paint(brush) => @sketch.stroke(brush, place, place)
-    :snip => if @fringe.nearest(place, Tool.snip.reach()) is some(thread) { @snip(thread) }
+    :snip => if @fringe.nearest(place, scissors_reach) is some(thread) { @snip(thread) }
+    :keep => @framing.tap(@corner_at(place), @maker)
   }
 }
 
@@ -135,6 +159,7 @@ fn World.use_tool(edit self, last: Vec2, motion: Motion) {
       @sketch.stroke(brush, from, to)
     }
     :snip => for thread in @fringe.crossed_by(from, to) { @snip(thread) }
+    :keep => {}
   }
 
   @tool_at = to
@@ -155,6 +180,11 @@ fn World.snip(edit self, thread: ThreadId) {
 
 fn World.place_under(self, point: Point) -> Vec2 { @camera.place_under(point.x, point.y) }
 
+// The corner of the flat lace that's seen nearest to this place.
+fn World.corner_at(self, shown: Vec2) -> Corner {
+  Corner.nearest(undraped(shown, F32(@maker.beat)))
+}
+
 // The place under this point, if that's ahead of the working edge.
 fn World.place_ahead(self, point: Point?) -> Vec2? {
   place = @place_under(try point)
@@ -168,14 +198,20 @@ pub fn World.lit_bobbin(self) -> Bobbin? { @maker.bobbin_of(try @journey?.thread
 // ## Time
 
 pub fn World.step(edit self, seconds: F64) {
+  if @settings.tool != :keep { @framing = Framing() }
+  is_waiting = @framing.frame is not none
+  pace = if is_waiting { Pace.paused } else { @settings.pace }
+
   // The work slows down for someone who leans in, or it would rush past too fast to follow.
-  beats =
-    seconds * @settings.pace.beats_per_second * min(full_speed_scale / @camera.scale, 1.0).pow(0.75)
+  beats = seconds * pace.beats_per_second * min(full_speed_scale / @camera.scale, 1.0).pow(0.75)
   @seconds += seconds
 
   // Bobbins make way for a brush, but they don't dodge the scissors.
-  brush_at = if @settings.tool == :snip { none } else { @hand() }
-  @maker.advance(beats, place => pattern_at(place, @sketch, @settings.has_friezes))
+  brush_at = if @settings.tool is :paint(_) { @hand() } else { none }
+  if not is_waiting {
+    @maker.advance(beats, place => pattern_at(place, @sketch, @settings.has_friezes))
+  }
+
   @fringe.step(@maker, F32(seconds), brush_at)
 
   @sketch.advance_to(@maker.first_open_row() - rows_looked_back)

@@ -11,11 +11,11 @@ import ./rules/stitch { Stitch }
 // A pitch is 4 pixels in this window, and the working edge is at about y = 410.
 fn new_world() -> World { World(1000.0, 760.0) }
 
-fn run(edit world: World, seconds: Int) {
+pub fn run(edit world: World, seconds: Int) {
   for _ in 0..seconds * 4 { world.step(0.25) }
 }
 
-fn drag(edit world: World, x: F64, y: F64, dx: F64, dy: F64) {
+pub fn drag(edit world: World, x: F64, y: F64, dx: F64, dy: F64) {
   world.handle(:press(Point { x, y }))
   world.handle(:move(Motion { x: x + dx, y: y + dy, dx, dy, pointer_count: 1 }))
 }

@@ -56,8 +56,8 @@ fn Scene.draw_work(self, edit pass: RenderPass, world: World, lens: Lens) {
 
   // The roller is thick enough to hide a few rows that it has yet to wind.
   glow.draw_ends(edit pass, world, lens)
-  if world.hand() is some(center) {
-    cursor = Ring { center, radius: world.settings.tool.reach(), color: brass }
+  if world.hand() is some(center) and world.settings.tool.reach() is some(radius) {
+    cursor = Ring { center, radius, color: brass }
     rings.draw(edit pass, [cursor], lens)
   }
 }

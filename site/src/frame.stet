@@ -1,0 +1,81 @@
+// The rectangle of finished lace that a visitor picks out to keep.
+import shading { Vec2 }
+import ./lacemaker { Lacemaker }
+import ./rules/measure { millimeter, pitch }
+
+// These are in pitches, which are 2 mm.
+const full_width = 500
+const tallest = 200
+const least_side = 10
+
+// Its sides are on columns and rows of pins, as the lace lies flat.
+pub data Frame { left: Size, top: Size, right: Size, bottom: Size }
+  where left <= right <= full_width and top <= bottom <= top + tallest
+
+pub data Corner { column: Int, row: Int }
+
+pub fn Corner.nearest(place: Vec2) -> Corner {
+  Corner { column: place.x.round().to_int_clamped(), row: place.y.round().to_int_clamped() }
+}
+
+// The frame that reaches from `anchor` as far toward `far` as it may.
+pub fn Frame.between(anchor: Corner, far: Corner, maker: Lacemaker) -> Frame {
+  (highest, lowest) = (maker.lace.top.ceil_div(pitch), maker.first_open_row())
+  (x, far_x) = (anchor.column.clamp(0, full_width), far.column.clamp(0, full_width))
+  y = anchor.row.clamp(highest, lowest)
+  far_y = far.row.clamp(max(highest, y - tallest), min(lowest, y + tallest))
+  Frame { left: min(x, far_x), top: min(y, far_y), right: max(x, far_x), bottom: max(y, far_y) }
+}
+
+pub fn Frame.can_be_kept(self) -> Bool {
+  @right - @left >= least_side and @bottom - @top >= least_side
+}
+
+// Its width and height.
+pub fn Frame.millimeters(self) -> (Int, Int) {
+  ((@right - @left) * (pitch / millimeter), (@bottom - @top) * (pitch / millimeter))
+}
+
+pub fn Frame.size_text(self) -> Text {
+  (width, height) = @millimeters()
+  "{width.with_commas()} by {height} mm"
+}
+
+// A frame that's up, if there is one, and the gesture that's making it. `first_tap` is a corner
+// that's waiting for its opposite.
+pub type Framing {
+  pub readonly frame: Frame? = none,
+  pub readonly first_tap: Corner? = none,
+  drag: Drag? = none,
+}
+
+// The rest is how things stood at the press, in case that turns out to begin a pinch.
+data Drag { anchor: Corner, frame: Frame?, first_tap: Corner? }
+
+pub fn Framing.new() -> Framing { Framing {} }
+
+pub fn Framing.is_dragging(self) -> Bool { @drag is not none }
+
+pub fn Framing.press(edit self, anchor: Corner) {
+  @drag = Drag { anchor, frame: @frame, first_tap: @first_tap }
+}
+
+pub fn Framing.drag_to(edit self, far: Corner, maker: Lacemaker) {
+  drag = @drag else return
+  @frame = Frame.between(drag.anchor, far, maker)
+  @first_tap = none
+}
+
+pub fn Framing.lift(edit self) { @drag = none }
+
+// Takes back whatever a drag that's under way has done.
+pub fn Framing.undo_drag(edit self) {
+  if @drag is some(drag) {
+    self = Framing { frame: drag.frame, first_tap: drag.first_tap }
+  }
+}
+
+pub fn Framing.tap(edit self, corner: Corner, maker: Lacemaker) {
+  @frame = Frame.between(@first_tap else corner, corner, maker)
+  @first_tap = if @first_tap is none { corner } else { none }
+}
