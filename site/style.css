@@ -18,6 +18,9 @@ canvas:focus-visible + .aim { display: block; }
 .toolbar .segmented { background: none; }
 .toolbar [aria-pressed=true] { background: #d9b26a2e; box-shadow: inset 0 0 0 1px #d9b26a99; color: var(--linen); }
 .hint { margin: 0 0.5rem; padding: 0.1rem 0.8rem; border-radius: 1rem; background: #091128c0; font: italic 1rem/1.4 var(--font-heading); text-align: center; }
+.framing { flex-wrap: nowrap; padding-left: 0.8rem; }
+.framing p { display: grid; min-width: 7.6rem; margin: 0; line-height: 1.15; white-space: nowrap; font-variant-numeric: tabular-nums; }
+.framing small { font-size: 0.75rem; color: #d9c9a6; }
 
 .swatch { width: 0.95rem; height: 0.95rem; border-radius: 50%; box-shadow: 0 0 0 1px #f5b84d99; }
 .swatch.dense { background: #cc9e5c; }
@@ -45,12 +48,25 @@ canvas:focus-visible + .aim { display: block; }
 .thread dd { margin: 0; font-variant-numeric: tabular-nums; }
 .thread p { margin: 0 0 0.6rem; font: italic 0.92rem/1.3 var(--font-heading); }
 
-@media (max-width: 56rem) {
+@media (max-width: 64rem) {
   .toolbar { bottom: 3.1rem; margin-inline: 0.4rem; }
 }
 
 @media (max-width: 42rem) {
   .heading, .thread { right: 0.6rem; left: 0.6rem; width: auto; }
   main:has(.thread) .heading { display: none; }
-  .toolbar button { padding-inline: 0.5rem; }
+  .toolbar { gap: 0.2rem; }
+  .toolbar .plate { --gap: 0.2rem; padding-block: 0.125rem; }
+  .toolbar .tools { padding-inline: 0.15rem; }
+  .toolbar .segmented { padding: 0; }
+  .toolbar button { flex: none; min-width: 2.1rem; height: 2.375rem; gap: 0.25rem; padding-inline: 0.4rem; font-size: 0.875rem; }
+  .hint { font-size: 0.95rem; }
+
+  /* There's no room for a fourth row, so this goes beside the zoom buttons. */
+  .toolbar:has(.framing) .back { position: fixed; bottom: 0.35rem; left: 5.9rem; }
+}
+
+@media (max-width: 22rem) {
+  .toolbar button { gap: 0.15rem; padding-inline: 0.2rem; }
+  .framing p { min-width: 0; }
 }

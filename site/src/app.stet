@@ -6,6 +6,7 @@ import extra/gestures
 import extra/zoomable/buttons
 import ./controls { Toolbar }
 import ./draw/scene { Scene }
+import ./frame { Framing }
 import ./readouts { Account, Heading, Tally, ThreadCard }
 import ./world { Input, Point, World }
 
@@ -23,6 +24,7 @@ var pointers = gestures.Pointers()
 // These are copied out of the world after each step, for the views.
 var tally: Tally? = none
 var account: Account? = none
+var framing = Framing()
 var sees_edge = true
 var can_zoom_in = true
 var can_zoom_out = true
@@ -51,8 +53,8 @@ fn play(canvas: HTMLCanvasElement) {
     last_frame = now
 
     // Input is dropped while there's nothing to see, and so is the rest of any gesture.
-    latest = replace(edit @inputs, [])
     if @has_gpu != true {
+      @inputs = if @inputs.has(:drop_frame) { [:drop_frame] } else { [:lift] }
       @pointers = gestures.Pointers()
       continue
     }
@@ -64,7 +66,7 @@ fn play(canvas: HTMLCanvasElement) {
     graphics.resize_to_display(canvas, most_pixels: 6_000_000)
     world.resize(width_of(canvas), height_of(canvas))
     world.settings = controls.settings
-    for input in latest { world.handle(input) }
+    for input in replace(edit @inputs, []) { world.handle(input) }
     world.step(seconds)
     update_readouts(world)
     if edit scene is some(current) { current.draw(world, canvas) }
@@ -74,6 +76,7 @@ fn play(canvas: HTMLCanvasElement) {
 fn update_readouts(world: World) {
   @tally = Tally.of(world.maker)
   @account = world.lit_bobbin().map(bobbin => Account.of(bobbin, world.maker.lace))
+  @framing = world.framing
   @sees_edge = world.camera.sees_edge(world.maker.beat)
   (@can_zoom_in, @can_zoom_out) = (world.camera.can_zoom_in(), world.camera.can_zoom_out())
 }
@@ -96,6 +99,12 @@ fn move(event: PointerEvent) {
 
 fn lift(event: PointerEvent) {
   if @pointers.lift(event) and event.button == 0 { @inputs.push(:tap(point_of(event))) }
+  @inputs.push(:lift)
+}
+
+fn cancel(event: PointerEvent) {
+  @pointers.cancel(event)
+  @inputs.push(:lift)
 }
 
 // The arrows move the pillow, and Enter taps whatever they've brought to the middle.
@@ -112,7 +121,11 @@ view Page() {
   <main
     class="dark"
     on.keydown={
-      if event.key == "Escape" { @inputs.push(:let_go) } else { controls.press_key(event) }
+      if event.key == "Escape" {
+        @inputs.extend([:drop_frame, :let_go])
+      } else {
+        controls.press_key(event)
+      }
     }
   >
     <canvas
@@ -125,12 +138,12 @@ view Page() {
       on.pointermove={move(event)}
       on.pointerleave={@inputs.push(:hover(none))}
       on.pointerup={lift(event)}
-      on.pointercancel={@pointers.cancel(event)}
+      on.pointercancel={cancel(event)}
       on.contextmenu={event.prevent_default()}
       on.wheel.prevent={@inputs.push(:move(gestures.wheel(event, always_zooms: true)))}
     ></canvas>
     <span class="aim"></span>
-    <Heading tally={@tally}/>
+    <Heading tally={@tally} is_framing={controls.settings.tool == :keep}/>
     if @account is some(account) {
       <ThreadCard
         account={account}
@@ -146,7 +159,12 @@ view Page() {
     if @has_gpu == false {
       <p class="no-gpu">"This page needs WebGPU."</p>
     } else {
-      <Toolbar sees_edge={@sees_edge} on.go_to_edge={@inputs.push(:go_to_edge)}/>
+      <Toolbar
+        sees_edge={@sees_edge}
+        framing={@framing}
+        on.go_to_edge={@inputs.push(:go_to_edge)}
+        on.cancel={@inputs.push(:drop_frame)}
+      />
     }
   </main>
 }

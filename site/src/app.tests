@@ -9,7 +9,7 @@ with test_tabs
 
 // In the usual window here, a pitch is 3 pixels. The middle of the lace is at x = 400, and the
 // working edge's lowest points are at y = 303.
-fn open(wants_less_motion: Bool = false, width: Int = 800, height: Int = 560) -> BrowserTab {
+pub fn open(wants_less_motion: Bool = false, width: Int = 800, height: Int = 560) -> BrowserTab {
   tab = open_blank_tab()
   tab.add_gpu()
   tab.resize(width, height)
@@ -22,14 +22,19 @@ fn open(wants_less_motion: Bool = false, width: Int = 800, height: Int = 560) ->
 }
 
 // The GPU is in software, so it only draws the frames that are looked at.
-fn draw(tab: BrowserTab) {
+pub fn draw(tab: BrowserTab) {
   tab.set_gpu_drawing(true)
   wait(500ms)
   tab.set_gpu_drawing(false)
 }
 
 // The colors at evenly spaced points along a line.
-fn colors(tab: BrowserTab, from: (F64, F64), to: (F64, F64), count: Int = 16) -> List<TestColor> {
+pub fn colors(
+  tab: BrowserTab,
+  from: (F64, F64),
+  to: (F64, F64),
+  count: Int = 16,
+) -> List<TestColor> {
   List.filled_by(count, k => {
     part = F64(k) / F64(count)
     tab.color_at(css("canvas"), from.0 + (to.0 - from.0) * part, from.1 + (to.1 - from.1) * part)
@@ -41,7 +46,7 @@ fn across(tab: BrowserTab, y: F64) -> List<TestColor> {
 }
 
 // Linen has plenty of red and the velvet has little, so this says how much thread is near a point.
-fn whiteness(tab: BrowserTab, x: F64, y: F64) -> Int {
+pub fn whiteness(tab: BrowserTab, x: F64, y: F64) -> Int {
   colors(tab, (x - 8.0, y - 3.0), (x + 8.0, y + 3.0)).sum(color => color.r) / 16
 }
 
@@ -66,7 +71,9 @@ test "a rose has dense petals, lighter ones round them, and an eyelet in its hea
   expect colors(tab, (396.0, 96.0), (404.0, 96.0), count: 8).all(color => color.r < 30)
 }
 
-fn is_golden(color: TestColor) -> Bool { color.r > color.g > color.b and color.r > color.b + 60 }
+pub fn is_golden(color: TestColor) -> Bool {
+  color.r > color.g > color.b and color.r > color.b + 60
+}
 
 test "close up, there are pins in the newest rows, then threads, and then wooden bobbins" {
   set_time_limit(8m)
@@ -79,7 +86,7 @@ test "close up, there are pins in the newest rows, then threads, and then wooden
   expect across(tab, 555.0).any(is_golden)
 }
 
-fn drag(tab: BrowserTab, from: (F64, F64), to: (F64, F64)) {
+pub fn drag(tab: BrowserTab, from: (F64, F64), to: (F64, F64)) {
   tab.point_at(css("canvas"), from.0, from.1)
   tab.pointer_down()
   tab.point_at(css("canvas"), to.0, to.1)
@@ -105,7 +112,7 @@ fn is_red(color: TestColor) -> Bool {
   color.r > 2 * color.g and color.r > 2 * color.b and color.r > 90
 }
 
-fn figures(tab: BrowserTab) -> List<Text> { tab.texts(css(".tally li")) }
+pub fn figures(tab: BrowserTab) -> List<Text> { tab.texts(css(".tally li")) }
 
 test "a slash drops bobbins and leaves a hole, and the lace goes on in red silk" {
   set_time_limit(8m)

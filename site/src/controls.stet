@@ -2,6 +2,7 @@
 import icons { Icon }
 import widgets/shortcuts
 import widgets/tooltips
+import ./frame { Frame, Framing }
 import ./rules/bobbin { Yarn }
 import ./world { Pace, Settings, Tool }
 
@@ -10,6 +11,7 @@ table Choice | tool: Tool     | label: Str | keys: Str | hint: Str {
   veil       | :paint(:veil)  | "Veil"     | "2"       | "Draw below the bobbins, and they'll shade it in half stitch."
   open       | :paint(:open)  | "Open"     | "3"       | "Draw below the bobbins, and they'll open it into eyelets."
   snip       | :snip          | "Snip"     | "4"       | "Tap a hanging thread, or slash through a few. Silk will take their place."
+  keep       | :keep          | "Keep"     | "5"       | "Drag a frame round some finished lace, or tap two corners."
 }
 
 var choice = Choice.dense
@@ -56,18 +58,27 @@ pub fn press_key(event: KeyEvent) {
   if @listener.press(event, commands) is some(command) { run(command) }
 }
 
-pub view Toolbar(sees_edge: Bool, on.go_to_edge) {
+pub view Toolbar(sees_edge: Bool, framing: Framing, on.go_to_edge, on.cancel) {
   <footer class="toolbar">
-    if sees_edge {
-      <p class="hint">{@choice.hint}</p>
-    } else {
-      <button class="primary" on.click={on.go_to_edge()}>"Back to the bobbins"</button>
+    if not sees_edge {
+      <button class="primary back" on.click={on.go_to_edge()}>"Back to the bobbins"</button>
     }
-    <div class="plate row">
+    if framing.frame is some(frame) {
+      <FrameBar
+        frame={frame}
+        has_one_corner={framing.first_tap is not none}
+        on.cancel={on.cancel()}
+      />
+    } else if sees_edge {
+      <p class="hint">{@choice.hint}</p>
+    }
+    <div class="tools plate row">
       <Tools/>
       if @choice == :snip { <Silks/> }
       <div class="segmented" role="group" aria-label="The work">
-        <Toggle command={:toggle_friezes} is_on={@has_friezes}><Icon name={icons.flower}/></Toggle>
+        <Toggle command={:toggle_friezes} is_on={@has_friezes}>
+          <Icon name={icons.flower}/>"Friezes"
+        </Toggle>
         <Toggle command={:toggle_pace(:paused)} is_on={@pace == :paused}>
           <Icon name={icons.pause}/>
         </Toggle>
@@ -80,14 +91,28 @@ pub view Toolbar(sees_edge: Bool, on.go_to_edge) {
   </footer>
 }
 
+view FrameBar(frame: Frame, has_one_corner: Bool, on.cancel) {
+  <section class="framing plate row" aria-label="The frame">
+    <p role="status">
+      <strong>{frame.size_text()}</strong>
+      if has_one_corner {
+        <small>"Tap the other corner."</small>
+      } else if not frame.can_be_kept() {
+        <small>"It needs 20 each way."</small>
+      }
+    </p>
+    <button class="ghost" on.click={on.cancel()}>"Cancel"</button>
+  </section>
+}
+
 view Tools() {
   <div class="segmented" role="group" aria-label="Tool">
     for each in Choice.all {
       <Toggle command={:choose(each)} is_on={each == @choice}>
-        if each == :snip {
-          <Icon name={icons.scissors}/>
-        } else {
-          <span class="swatch {each.name}"></span>
+        match each.tool {
+          :paint(_) => <span class="swatch {each.name}"></span>
+          :snip => <Icon name={icons.scissors}/>
+          :keep => <Icon name={icons.crop}/>
         }
         {each.label}
       </Toggle>

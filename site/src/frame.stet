@@ -1,5 +1,5 @@
 // The rectangle of finished lace that a visitor picks out to keep.
-import shading { Vec2 }
+import shading { Camera2d, Vec2, vec2 }
 import ./lacemaker { Lacemaker }
 import ./rules/measure { millimeter, pitch }
 
@@ -29,6 +29,13 @@ pub fn Frame.between(anchor: Corner, far: Corner, maker: Lacemaker) -> Frame {
 
 pub fn Frame.can_be_kept(self) -> Bool {
   @right - @left >= least_side and @bottom - @top >= least_side
+}
+
+pub fn Frame.area(self) -> Camera2d {
+  Camera2d {
+    top_left: vec2(F32(@left), F32(@top)),
+    size: vec2(F32(@right - @left), F32(@bottom - @top)),
+  }
 }
 
 // Its width and height.

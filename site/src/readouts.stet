@@ -15,7 +15,7 @@ pub fn Tally.of(maker: Lacemaker) -> Tally {
   }
 }
 
-pub view Heading(tally: Tally?) {
+pub view Heading(tally: Tally?, is_framing: Bool) {
   <header class="heading plate">
     <h1>"A Thousand Bobbins"</h1>
     if tally is some(counts) {
@@ -24,7 +24,13 @@ pub view Heading(tally: Tally?) {
         <li>"{counts.pins.with_commas()} pins"</li>
         <li>"{counts.meters_laid.with_commas()} m laid"</li>
       </ul>
-      <p>"Touch the lace to follow one thread."</p>
+      <p>
+        if is_framing {
+          "Frame a piece of the lace to keep it."
+        } else {
+          "Touch the lace to follow one thread."
+        }
+      </p>
     }
   </header>
 }

@@ -8,6 +8,7 @@ import ./bobbins
 import ./colors { as_light, brass }
 import ./glow
 import ./lens { Lens }
+import ./outline
 import ./pins
 import ./rings { Ring }
 import ./roller
@@ -29,10 +30,10 @@ pub fn Scene.draw(edit self, world: World, canvas: HTMLCanvasElement) {
     transparent,
     (edit pass) => @draw_work(edit pass, world, lens),
   )
-  frame.render_to_screen(
-    black,
-    (edit pass) => @lay_on_pillow(edit pass, work, world.settings.has_friezes, lens),
-  )
+  frame.render_to_screen(black, (edit pass) => {
+    @lay_on_pillow(edit pass, work, world.settings.has_friezes, lens)
+    if world.framing.frame is some(framed) { outline.draw(edit pass, framed, lens) }
+  })
 }
 
 fn lens_on(world: World, pixels_high: Int) -> Lens {

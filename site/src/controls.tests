@@ -1,0 +1,93 @@
+import test_tabs { BrowserTab, css, open_blank_tab, wait }
+import ./app { colors, drag, draw, figures, is_golden, open, whiteness }
+import ./frame { seen_at }
+import ./world { World, first_screen }
+
+with test_tabs
+
+// The first screen, paused before the work has moved.
+pub fn open_first_screen() -> BrowserTab { open(wants_less_motion: true, width: 1280, height: 800) }
+
+// Drags between two corners, which are in millimeters. The tab has to show what `world` does.
+pub fn put_up_frame(tab: BrowserTab, world: World, from: (Int, Int), to: (Int, Int)) {
+  (start, end) = (seen_at(world, from.0, from.1), seen_at(world, to.0, to.1))
+  tab.click("Keep")
+  drag(tab, (start.x, start.y), (end.x, end.y))
+  wait(250ms)
+}
+
+pub fn frame_size(tab: BrowserTab) -> Text? { tab.texts(css(".framing strong")).first() }
+
+test "a frame is drawn round bright lace, and the rest is shaded until it's dropped" {
+  set_time_limit(8m)
+  (tab, world) = (open_first_screen(), first_screen())
+  put_up_frame(tab, world, (400, 60), (600, 200))
+  draw(tab)
+  expect frame_size(tab) == "200 by 140 mm"
+  for (x, y) in [(400, 100), (600, 160), (450, 60), (550, 200)] {
+    side = seen_at(world, x, y)
+    expect is_golden(tab.color_at(css("canvas"), side.x, side.y))
+  }
+
+  // These are the same petal of two roses.
+  expect whiteness(tab, 640.0, 225.0) > 170 and whiteness(tab, 1142.0, 225.0) < 130
+  tab.click("Cancel")
+  draw(tab)
+  expect frame_size(tab) is none and whiteness(tab, 1142.0, 225.0) > 170
+}
+
+test "the keyboard can frame, the work waits, and Escape or another tool drops the frame" {
+  set_time_limit(8m)
+  tab = open_first_screen()
+  tab.press("5")
+  tab.press_in(css("canvas"), "enter")
+  tab.press("p")
+  wait(250ms)
+  expect tab.texts(css(".framing p")) == ["0 by 0 mm Tap the other corner."]
+
+  // An arrow moves by a tenth of the window, which is 61 mm across or 38 down. The folds add a
+  // little, since the frame is measured on the flat lace.
+  for key in ["up", "up", "right", "enter"] { tab.press_in(css("canvas"), key) }
+  wait(2s)
+  expect frame_size(tab) == "62 by 76 mm" and figures(tab)[1] == "31,110 pins"
+
+  tab.press(each("escape", "1"))
+  wait(1s)
+  expect frame_size(tab) is none and figures(tab)[1] != "31,110 pins"
+}
+
+fn expect_to_fit_phone(tab: BrowserTab) {
+  wait(250ms)
+  toolbar = tab.bounding_box(css(".toolbar"))
+  expect toolbar.y >= 510.0 and not tab.overflows_horizontally(css(".toolbar, .toolbar button"))
+  buttons = tab.bounding_boxes(css("button"))
+  for i, button in buttons {
+    expect button.y >= 510.0 and button.x >= 0.0 and button.x + button.width <= 375.0
+    expect min(button.width, button.height) >= 32.0
+    expect not buttons[..i].any(other => other.overlaps(button))
+  }
+}
+
+test "on a phone, the hint and controls reach no higher than 510, and are easy to tap" {
+  set_time_limit(8m)
+  tab = open_blank_tab()
+  tab.add_gpu()
+  if each(true, false) { tab.add_touch_screen() }
+  tab.resize(375, 700)
+  tab.set_frame_rate(4)
+  tab.visit("/")
+  tab.set_gpu_drawing(false)
+  wait(500ms)
+  expect tab.texts("Friezes") == ["Friezes"]
+  for tool in Choice.all {
+    tab.click(tool.label)
+    expect_to_fit_phone(tab)
+  }
+
+  drag(tab, (100.0, 200.0), (100.0, 200.0))
+  expect_to_fit_phone(tab)
+  tab.click("Zoom in")
+  for _ in 0..8 { tab.press_in(css("canvas"), "up") }
+  expect_to_fit_phone(tab)
+  expect frame_size(tab) == "0 by 0 mm" and tab.is_visible("Back to the bobbins")
+}
