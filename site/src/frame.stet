@@ -1,7 +1,7 @@
 // The rectangle of finished lace that a visitor picks out to keep.
 import shading { Camera2d, Vec2, vec2 }
 import ./lacemaker { Lacemaker }
-import ./rules/measure { millimeter, pitch }
+import ./rules/measure { Spot, millimeter, pitch }
 
 // These are in pitches, which are 2 mm.
 const full_width = 500
@@ -29,6 +29,10 @@ pub fn Frame.between(anchor: Corner, far: Corner, maker: Lacemaker) -> Frame {
 
 pub fn Frame.can_be_kept(self) -> Bool {
   @right - @left >= least_side and @bottom - @top >= least_side
+}
+
+pub fn Frame.holds(self, spot: Spot) -> Bool {
+  @left * pitch <= spot.x < @right * pitch and @top * pitch <= spot.y < @bottom * pitch
 }
 
 pub fn Frame.area(self) -> Camera2d {

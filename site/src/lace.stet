@@ -20,6 +20,8 @@ pub data Turn {
   holds_thread: Bool,
 }
 
+pub fn Turn.is_worked(self) -> Bool { @strands.any(laid => laid is not none) }
+
 // A run of pins, whose threads all lie between `top` and `bottom`. Only the last panel grows, so
 // the others need sending to the GPU just once.
 pub data Panel { number: Size, top: Int, bottom: Int, pins: List<Turn> = [] }
@@ -88,7 +90,7 @@ pub fn Lace.add(edit self, take pin: Turn) {
     @thread_laid += strand.span.length
   }
 
-  if pin.strands.any(laid => laid is not none) { @pin_count += 1 }
+  if pin.is_worked() { @pin_count += 1 }
   panel.pins.push(pin)
   @turn_count += 1
 }

@@ -1,0 +1,94 @@
+import random
+import ./frame { hurried_world }
+import ./readouts { Account }
+import ./world { World, drag, first_screen, run, slashed_world }
+
+const day = Date.parse("2027-03-01") else panic("that's a date")
+
+// The sides are in millimeters.
+pub fn piece_of(world: World, across: (Int, Int), down: (Int, Int)) -> Piece {
+  frame = Frame { left: across.0 / 2, right: across.1 / 2, top: down.0 / 2, bottom: down.1 / 2 }
+  Piece.of(world.maker, frame, day)
+}
+
+fn counts(piece: Piece) -> (Int, Int, Int) {
+  label = piece.label()
+  (label.pins, label.threads, label.millimeters)
+}
+
+test "a piece of the first screen has the pins of its two halves, which share some threads" {
+  world = first_screen()
+  expect counts(piece_of(world, (400, 600), (60, 200))) == (3500, 241, 41_729)
+  expect counts(piece_of(world, (400, 500), (60, 200))) is (1754, 155, _)
+  expect counts(piece_of(world, (500, 600), (60, 200))) is (1746, 151, _)
+}
+
+test "a thread that runs in and out has one account, which splits what it laid" {
+  share = piece_of(first_screen(), (400, 600), (60, 200)).shares[599]
+  expect share == Share {
+    number: 600,
+    yarn: :linen,
+    wound: 1255,
+    left: 874,
+    here: 207,
+    elsewhere: 174,
+    cut_off: 0,
+  }
+}
+
+test "a piece with a hole leaves out the pins that were passed over, and has its red silk" {
+  piece = piece_of(slashed_world(20), (400, 600), (230, 320))
+  expect counts(piece) == (1953, 356, 19_452)
+  expect piece.shares.count((_, share) => share.yarn == :madder) == 122
+}
+
+test "the largest piece reaches from hem to hem, just below the roller" {
+  set_time_limit(2m)
+  expect counts(piece_of(hurried_world(70), (0, 1000), (256, 656))) == (50_044, 1211, 607_901)
+}
+
+// Every thread was cut on the first screen, 20 seconds ago.
+pub fn bare_world() -> World {
+  var world = first_screen()
+  world.settings.tool = :snip
+  drag(edit world, 640.0, 445.0, 1200.0, 0.0)
+  drag(edit world, 640.0, 445.0, -1200.0, 0.0)
+  run(edit world, 20)
+  world
+}
+
+test "a piece of a bare hole has nothing in it" {
+  expect counts(piece_of(bare_world(), (400, 420), (260, 280))) == (0, 0, 0)
+}
+
+fn audit_piece(world: World, left: Int, right: Int, top: Int, bottom: Int) {
+  piece = piece_of(world, (left, right), (top, bottom))
+  framed = world.maker.lace.panels.flat_map(panel => panel.pins).filter(pin => {
+    (across, down) = (F64(pin.knot.at.x) / 50, F64(pin.knot.at.y) / 50)
+    F64(left) <= across < F64(right) and F64(top) <= down < F64(bottom)
+  })
+
+  expect piece.pins == framed.filter(pin => pin.strands != [none; 4])
+
+  spans = framed.flat_map(pin => pin.strands.filter_map(laid => laid?.span))
+  expect Set.of(piece.shares.keys()) == Set.of(spans.map(span => span.thread))
+  for thread, share in piece.shares {
+    card = Account.of(world.maker.bobbin_of(thread) else panic("it's kept"), world.maker.lace)
+    expect share.here == spans.filter(span => span.thread == thread).sum(span => span.length) / 50
+    expect share.elsewhere >= 0 and share.here + share.elsewhere == card.laid
+    expect (share.number, share.yarn, share.wound, share.left, share.cut_off)
+      == (card.number, card.yarn, card.wound, card.left, card.cut_off)
+  }
+}
+
+test "any piece has just the strands laid in its frame, and accounts that agree with the curtain's" {
+  set_time_limit(4m)
+  world = slashed_world(20)
+  var rng = random.new(1)
+
+  // These are in and around the slash's hole.
+  for _ in 0..100 {
+    (left, top) = (400 + 2 * rng.below(100), 200 + 2 * rng.below(40))
+    audit_piece(world, left, left + 20 + 2 * rng.below(30), top, top + 20 + 2 * rng.below(16))
+  }
+}
