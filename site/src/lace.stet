@@ -110,12 +110,12 @@ pub fn Lace.roll_up(edit self, edge_y: Int) {
   }
 
   claim every bobbin in old @cut_bobbins {
-    bobbin.tip.y < @top or any kept in @cut_bobbins { identical(kept, bobbin) }
+    bobbin.lowest < @top or any kept in @cut_bobbins { identical(kept, bobbin) }
   }
 
   top = edge_y - kept_rows * pitch
   if top <= @top { return }
   @top = top
   @panels.retain(panel => panel.bottom >= top)
-  @cut_bobbins.retain(bobbin => bobbin.tip.y >= top)
+  @cut_bobbins.retain(bobbin => bobbin.lowest >= top)
 }

@@ -1,7 +1,8 @@
 import random
 import ./frame { hurried_world }
 import ./readouts { Account }
-import ./world { World, drag, first_screen, run, slashed_world }
+import ./rules/measure { pitch }
+import ./world { World, drag, first_screen, run, slashed_world, snip_thread }
 
 const day = Date.parse("2027-03-01") else panic("that's a date")
 
@@ -91,4 +92,33 @@ test "any piece has just the strands laid in its frame, and accounts that agree 
     (left, top) = (400 + 2 * rng.below(100), 200 + 2 * rng.below(40))
     audit_piece(world, left, left + 20 + 2 * rng.below(30), top, top + 20 + 2 * rng.below(16))
   }
+}
+
+// The threads whose last strand rises from a pin to above that pin's row, with that row.
+fn rising_threads(world: World) -> List<(ThreadId, Int)> {
+  world.maker.pillow.slots.filter_map(slot => {
+    :held(bobbin) = slot else return none
+    if bobbin.tip.y >= bobbin.last_tip.y { return none }
+    pins = world.maker.lace.panels.flat_map(panel => panel.pins)
+    pin = try pins.last_where(pin => pin.strands.any(laid => laid?.span.to == bobbin.last_tip))
+    row = pin.knot.at.y / pitch
+    if bobbin.tip.y < row * pitch - 5 { (bobbin.thread, row) } else { none }
+  })
+}
+
+// Round an eyelet, pins are crowded enough for a strand to run upward.
+test "a thread has its account in a piece, even if the roller has passed its cut end" {
+  set_time_limit(4m)
+  var world = first_screen()
+  world.settings.tool = :paint(:open)
+  for y in 560..700 by 20 { drag(edit world, 400.0, F64(y), 480.0, 0.0) }
+  while rising_threads(world).is_empty() { world.step(0.25) }
+  (thread, row) = rising_threads(world)[0]
+  snip_thread(edit world, thread)
+  tip = world.maker.bobbin_of(thread)?.tip else panic("it has only just been cut")
+
+  while world.maker.lace.top < tip.y - pitch { world.step(0.25) }
+  while world.maker.lace.top <= tip.y { world.step(0.003) }
+  expect world.maker.lace.top <= row * pitch
+  expect piece_of(world, (0, 1000), (2 * row, 2 * row + 20)).shares[thread].cut_off > 0
 }

@@ -20,6 +20,8 @@ pub fn drag(edit world: World, x: F64, y: F64, dx: F64, dy: F64) {
   world.handle(:move(Motion { x: x + dx, y: y + dy, dx, dy, pointer_count: 1 }))
 }
 
+pub fn snip_thread(edit world: World, thread: ThreadId) { world.snip(thread) }
+
 fn stitches_near(world: World, place: Vec2, radius: F32) -> Set<Stitch> {
   knots = world.maker.lace.panels.flat_map(panel => panel.pins.map(pin => pin.knot))
   Set.of(

@@ -17,7 +17,8 @@ pub table Yarn | label: Str {
 pub data Span { thread: ThreadId, yarn: Yarn, from: Spot, to: Spot, length: Length }
 
 // `tip` is where the thread leaves the lace, or where it was cut, and `last_tip` is where that was
-// one span ago. `path` has every span that the bobbin has given out.
+// one span ago. A span can run upward, so `lowest` is the greatest y that the thread has reached.
+// `path` has every span that the bobbin has given out.
 pub type Bobbin {
   pub readonly thread: ThreadId,
   pub readonly yarn: Yarn,
@@ -28,6 +29,7 @@ pub type Bobbin {
   pub readonly hung_at: Spot,
   pub readonly tip: Spot,
   pub readonly last_tip: Spot,
+  pub readonly lowest: Int,
   path: ProofOnly<List<Span>> = proof_only([]),
 }
   // The starting length is what's left, plus what's been laid or cut off.
@@ -46,11 +48,13 @@ pub type Bobbin {
     @path[0].from == @hung_at and @path[@path.size - 1].to == @tip
   }
   claim @last_tip == (@path.last()?.from else @hung_at)
+  // None of the thread is below `lowest`.
+  claim @tip.y <= @lowest and every span in @path { span.to.y <= @lowest }
 
 pub fn Bobbin.new(thread: ThreadId, yarn: Yarn, wound: Length, at: Spot) -> Bobbin {
   claim result.left == result.wound == wound and result.hung_at == result.tip == at
 
-  Bobbin { thread, yarn, wound, left: wound, hung_at: at, tip: at, last_tip: at }
+  Bobbin { thread, yarn, wound, left: wound, hung_at: at, tip: at, last_tip: at, lowest: at.y }
 }
 
 // Some thread always has to stay behind, for the bobbin to hang by.
@@ -65,6 +69,7 @@ pub fn Bobbin.lay(edit self, to: Spot, length: Length) -> Span {
   @left -= length
   @laid += length
   (@last_tip, @tip) = (@tip, to)
+  @lowest = max(@lowest, to.y)
   @path = proof_only(@path + [span])
   span
 }
