@@ -21,6 +21,7 @@ canvas:focus-visible + .aim { display: block; }
 .framing { flex-wrap: nowrap; padding-left: 0.8rem; }
 .framing p { display: grid; min-width: 7.6rem; margin: 0; line-height: 1.15; white-space: nowrap; font-variant-numeric: tabular-nums; }
 .framing small { font-size: 0.75rem; color: #d9c9a6; }
+.toolbar .to-album { position: fixed; bottom: 0.5rem; left: 0.5rem; border-color: #d9b26a55; background: #091128f0; }
 
 .swatch { width: 0.95rem; height: 0.95rem; border-radius: 50%; box-shadow: 0 0 0 1px #f5b84d99; }
 .swatch.dense { background: #cc9e5c; }
@@ -48,6 +49,18 @@ canvas:focus-visible + .aim { display: block; }
 .thread dd { margin: 0; font-variant-numeric: tabular-nums; }
 .thread p { margin: 0 0 0.6rem; font: italic 0.92rem/1.3 var(--font-heading); }
 
+dialog { border: 1px solid #d9b26a55; background: #091128; color: var(--linen); }
+.toasts { --toasts-inset: 0.6rem 0.6rem auto auto; }
+
+.album { width: 62rem; max-width: calc(100vw - 1.2rem); }
+.album h2 { margin: 0; font: italic 1.45rem/1.2 var(--font-heading); }
+.album ul { display: grid; grid-template-columns: repeat(auto-fill, minmax(min(16rem, 100%), 1fr)); gap: 1.4rem 1rem; margin: 0; padding: 0; list-style: none; outline: none; }
+.album li { display: grid; align-content: start; gap: 0.5rem; margin: 0; }
+.album img { width: 100%; aspect-ratio: 3 / 2; border-radius: 0.5rem; background: #131d37; object-fit: contain; }
+.piece-label h3 { margin: 0; font: italic 1.15rem/1.3 var(--font-heading); }
+.piece-label small { margin-left: 0.3rem; font: 0.78rem var(--font-sans); color: #d9c9a6; }
+.piece-label p { margin: 0; font-size: 0.78rem; color: #d9c9a6; }
+
 @media (max-width: 64rem) {
   .toolbar { bottom: 3.1rem; margin-inline: 0.4rem; }
 }
@@ -64,6 +77,7 @@ canvas:focus-visible + .aim { display: block; }
 
   /* There's no room for a fourth row, so this goes beside the zoom buttons. */
   .toolbar:has(.framing) .back { position: fixed; bottom: 0.35rem; left: 5.9rem; }
+  .toolbar .to-album { bottom: 0.35rem; }
 }
 
 @media (max-width: 22rem) {

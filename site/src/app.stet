@@ -2,11 +2,17 @@
 import browser
 import gpu
 import graphics
+import locale
+import time
 import extra/gestures
 import extra/zoomable/buttons
+import widgets/dialog
+import widgets/toasts
 import ./controls { Toolbar }
 import ./draw/scene { Scene }
 import ./frame { Framing }
+import ./keeping { AlbumDialog }
+import ./piece { Piece }
 import ./readouts { Account, Heading, Tally, ThreadCard }
 import ./world { Input, Point, World }
 
@@ -19,6 +25,7 @@ var gpu_number = 0
 
 // The world is too large to be a var, so handlers leave their input here for the next frame.
 var inputs: List<Input> = []
+var wants_piece = false
 var pointers = gestures.Pointers()
 
 // These are copied out of the world after each step, for the views.
@@ -67,10 +74,20 @@ fn play(canvas: HTMLCanvasElement) {
     world.resize(width_of(canvas), height_of(canvas))
     world.settings = controls.settings
     for input in replace(edit @inputs, []) { world.handle(input) }
+    if replace(edit @wants_piece, false) and world.piece(today()) is some(piece) { keep(piece) }
     world.step(seconds)
     update_readouts(world)
     if edit scene is some(current) { current.draw(world, canvas) }
   }
+}
+
+fn today() -> time.Date { locale.local_date(Clock.now()) else time.date(Clock.now()) }
+
+// The frame stays up if the piece is refused.
+action keep(take piece: Piece) {
+  skip if running
+
+  if await keeping.keep(piece) { @inputs.push(:drop_frame) }
 }
 
 fn update_readouts(world: World) {
@@ -121,6 +138,7 @@ view Page() {
   <main
     class="dark"
     on.keydown={
+      if keeping.is_open { return }
       if event.key == "Escape" {
         @inputs.extend([:drop_frame, :let_go])
       } else {
@@ -163,8 +181,13 @@ view Page() {
         sees_edge={@sees_edge}
         framing={@framing}
         on.go_to_edge={@inputs.push(:go_to_edge)}
+        is_keeping={@wants_piece or keep.running}
+        on.keep={@wants_piece = true}
         on.cancel={@inputs.push(:drop_frame)}
       />
     }
+    if keeping.is_open { <AlbumDialog/> }
+    <dialog.ConfirmDialog/>
+    <toasts.ToastList/>
   </main>
 }

@@ -3,6 +3,7 @@ import icons { Icon }
 import widgets/shortcuts
 import widgets/tooltips
 import ./frame { Frame, Framing }
+import ./keeping
 import ./rules/bobbin { Yarn }
 import ./world { Pace, Settings, Tool }
 
@@ -31,6 +32,7 @@ pub live settings = Settings {
   silk: @silk,
   pace: @pace,
   has_friezes: @has_friezes,
+  is_in_album: keeping.is_open,
 }
 
 type Command = choose(Choice) | toggle_pace(Pace) | toggle_friezes
@@ -58,7 +60,14 @@ pub fn press_key(event: KeyEvent) {
   if @listener.press(event, commands) is some(command) { run(command) }
 }
 
-pub view Toolbar(sees_edge: Bool, framing: Framing, on.go_to_edge, on.cancel) {
+pub view Toolbar(
+  sees_edge: Bool,
+  framing: Framing,
+  is_keeping: Bool,
+  on.go_to_edge,
+  on.keep,
+  on.cancel,
+) {
   <footer class="toolbar">
     if not sees_edge {
       <button class="primary back" on.click={on.go_to_edge()}>"Back to the bobbins"</button>
@@ -67,6 +76,8 @@ pub view Toolbar(sees_edge: Bool, framing: Framing, on.go_to_edge, on.cancel) {
       <FrameBar
         frame={frame}
         has_one_corner={framing.first_tap is not none}
+        is_keeping={is_keeping}
+        on.keep={on.keep()}
         on.cancel={on.cancel()}
       />
     } else if sees_edge {
@@ -87,11 +98,14 @@ pub view Toolbar(sees_edge: Bool, framing: Framing, on.go_to_edge, on.cancel) {
         </Toggle>
       </div>
     </div>
+    <button class="to-album" on.click={keeping.open_album()}>
+      <Icon name={icons.book_open}/>"Album"
+    </button>
     <tooltips.Tooltips/>
   </footer>
 }
 
-view FrameBar(frame: Frame, has_one_corner: Bool, on.cancel) {
+view FrameBar(frame: Frame, has_one_corner: Bool, is_keeping: Bool, on.keep, on.cancel) {
   <section class="framing plate row" aria-label="The frame">
     <p role="status">
       <strong>{frame.size_text()}</strong>
@@ -101,6 +115,14 @@ view FrameBar(frame: Frame, has_one_corner: Bool, on.cancel) {
         <small>"It needs 20 each way."</small>
       }
     </p>
+    <button
+      class="primary"
+      disabled={not frame.can_be_kept()}
+      aria-busy={is_keeping}
+      on.click={on.keep()}
+    >
+      "Keep this piece"
+    </button>
     <button class="ghost" on.click={on.cancel()}>"Cancel"</button>
   </section>
 }

@@ -7,6 +7,7 @@ import ./rules/measure { Spot, millimeter, pitch }
 const full_width = 500
 const tallest = 200
 const least_side = 10
+const border: F32 = 6
 
 // Its sides are on columns and rows of pins, as the lace lies flat.
 pub data Frame { left: Size, top: Size, right: Size, bottom: Size }
@@ -40,6 +41,11 @@ pub fn Frame.area(self) -> Camera2d {
     top_left: vec2(F32(@left), F32(@top)),
     size: vec2(F32(@right - @left), F32(@bottom - @top)),
   }
+}
+
+// The velvet that a piece is shown on, which is 12 mm wider all round.
+pub fn Frame.mount(self) -> Camera2d {
+  Camera2d { top_left: @area().top_left - border, size: @area().size + 2 * border }
 }
 
 // Its width and height.

@@ -1,7 +1,9 @@
 // The figures that the page shows about the lace.
 import icons { Icon }
+import locale
 import ./lace { Lace }
 import ./lacemaker { Lacemaker }
+import ./piece { Label }
 import ./rules/bobbin { Bobbin, Yarn }
 import ./rules/measure { millimeter }
 
@@ -99,4 +101,14 @@ pub view ThreadCard(account: Account, on.snip, on.close) {
       <button class="small ghost end" on.click={on.close()}>"Let go"</button>
     </div>
   </section>
+}
+
+pub view LabelText(label: Label) {
+  <div class="piece-label">
+    <h3>"{label.frame.size_text()} " <small>{locale.date(label.date)}</small></h3>
+    <p>
+      "{label.pins.with_noun("pin", "pins")}, {label.threads.with_noun("thread", "threads")}, "
+      "{label.millimeters.with_commas()} mm of thread"
+    </p>
+  </div>
 }

@@ -1,5 +1,6 @@
 // Everything that moves, and what a visitor can do to it. None of it needs a GPU.
 import shading { Vec2 }
+import time { Date }
 import extra/gestures { Motion }
 import ./camera { Camera }
 import ./drape { undraped }
@@ -10,6 +11,7 @@ import ./lacemaker { Lacemaker }
 import ./pattern/friezes
 import ./pattern/mark { Mark }
 import ./pattern/sketch { Brush, Sketch }
+import ./piece { Piece }
 import ./rules/bobbin { Bobbin, ThreadId, Yarn }
 import ./rules/measure { pitch }
 
@@ -47,6 +49,7 @@ pub data Settings {
   silk: Yarn = :madder,
   pace: Pace = :steady,
   has_friezes: Bool = true,
+  is_in_album: Bool = false,
 }
 
 // A point in the window, in CSS pixels.
@@ -195,11 +198,17 @@ pub fn World.hand(self) -> Vec2? { @place_ahead(@pointer) }
 
 pub fn World.lit_bobbin(self) -> Bobbin? { @maker.bobbin_of(try @journey?.thread) }
 
+// A copy of the lace that's framed, if there's enough of it to keep.
+pub fn World.piece(self, date: Date) -> Piece? {
+  frame = try @framing.frame
+  if frame.can_be_kept() { Piece.of(@maker, frame, date) } else { none }
+}
+
 // ## Time
 
 pub fn World.step(edit self, seconds: F64) {
   if @settings.tool != :keep { @framing = Framing() }
-  is_waiting = @framing.frame is not none
+  is_waiting = @framing.frame is not none or @settings.is_in_album
   pace = if is_waiting { Pace.paused } else { @settings.pace }
 
   // The work slows down for someone who leans in, or it would rush past too fast to follow.

@@ -1,0 +1,104 @@
+import test_tabs { BrowserTab, becomes_true, css, wait }
+import ./app { drag, figures }
+import ./controls { frame_size, open_first_screen, put_up_frame }
+import ./world { World, first_screen }
+
+with test_tabs
+
+const refusal = "The album is full. Throw a piece away first."
+
+pub fn keep_framed(tab: BrowserTab) {
+  tab.click("Keep this piece")
+  expect becomes_true(10s, () => tab.is_visible(css(".album")))
+  wait(250ms)
+}
+
+// This leaves the album open.
+pub fn keep_piece(tab: BrowserTab, world: World, from: (Int, Int), to: (Int, Int)) {
+  put_up_frame(tab, world, from, to)
+  keep_framed(tab)
+}
+
+// Keeps a piece of each width, which is 20 mm tall, and goes back to the curtain.
+fn keep_strips(tab: BrowserTab, world: World, widths: [Int]) {
+  for width in widths {
+    keep_piece(tab, world, (400, 100), (400 + width, 120))
+    tab.click("Back to the curtain")
+  }
+}
+
+pub fn labels(tab: BrowserTab) -> List<Text> { tab.texts(css(".album .piece-label")) }
+
+fn widths(tab: BrowserTab) -> List<Int> {
+  labels(tab).map(label => label.cut(' ').0.to_int() else panic("not a width"))
+}
+
+pub fn visit_album(tab: BrowserTab) {
+  tab.click("Album")
+  wait(250ms)
+}
+
+pub const rose_label = "200 by 140 mm Mar 1, 2027 3,500 pins, 241 threads, 41,729 mm of thread"
+
+test "an empty album says how to keep a piece, and then lists each with its label, newest first" {
+  set_time_limit(8m)
+  (tab, world) = (open_first_screen(), first_screen())
+  visit_album(tab)
+  expect tab.has_text(css(".album"), "Choose Keep, drag a frame")
+  tab.press("escape")
+
+  put_up_frame(tab, world, (400, 100), (418, 200))
+  expect frame_size(tab) == "18 by 100 mm" and tab.is_disabled("Keep this piece")
+  keep_piece(tab, world, (400, 100), (420, 120))
+  tab.click("Back to the curtain")
+  expect frame_size(tab) is none
+  keep_piece(tab, world, (600, 200), (400, 60))
+  expect labels(tab)[0] == rose_label and widths(tab) == [200, 20]
+  expect tab.count(css(".album img")) == 2 and not tab.has_text(css(".album"), "Choose Keep")
+}
+
+test "the work waits for the frame and the album, and then goes on as if neither had been there" {
+  set_time_limit(8m)
+  tab = open_first_screen()
+  tab.click("Snip")
+  drag(tab, (510.0, 445.0), (510.0, 445.0))
+  wait(250ms)
+  put_up_frame(tab, first_screen(), (400, 60), (600, 200))
+  tab.click("Pause")
+  wait(10s)
+  keep_framed(tab)
+
+  // The curtain's keys do nothing here.
+  tab.press("h")
+  wait(10s)
+  expect figures(tab)[..2] == ["999 at work", "31,110 pins"]
+  tab.click("Back to the curtain")
+  wait(20s)
+  expect figures(tab)[..2] == ["1,000 at work", "43,451 pins"]
+}
+
+fn throw_away_piece(tab: BrowserTab, place: Int, answer: Str = "Throw it away") {
+  tab.click(css(".album li:nth-child({place}) button", text: "Throw away"))
+  tab.click(answer)
+  wait(250ms)
+}
+
+test "a thirteenth piece is refused, and its frame stays up while another is thrown away" {
+  set_time_limit(8m)
+  (tab, world) = (open_first_screen(), first_screen())
+  twelve = List.filled_by(12, k => 42 - 2 * k)
+  keep_strips(tab, world, twelve.reversed())
+
+  put_up_frame(tab, world, (400, 60), (600, 200))
+  tab.click("Keep this piece")
+  expect becomes_true(10s, () => tab.is_visible(refusal))
+  visit_album(tab)
+  throw_away_piece(tab, 2, answer: "Leave it")
+  expect widths(tab) == twelve
+  throw_away_piece(tab, 2)
+  tab.press("escape")
+  wait(250ms)
+  expect frame_size(tab) == "200 by 140 mm"
+  keep_framed(tab)
+  expect widths(tab) == [200, 42] + twelve[2..]
+}
