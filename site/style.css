@@ -56,7 +56,9 @@ dialog { border: 1px solid #d9b26a55; background: #091128; color: var(--linen); 
 .album h2 { margin: 0; font: italic 1.45rem/1.2 var(--font-heading); }
 .album ul { display: grid; grid-template-columns: repeat(auto-fill, minmax(min(16rem, 100%), 1fr)); gap: 1.4rem 1rem; margin: 0; padding: 0; list-style: none; outline: none; }
 .album li { display: grid; align-content: start; gap: 0.5rem; margin: 0; }
-.album img { width: 100%; aspect-ratio: 3 / 2; border-radius: 0.5rem; background: #131d37; object-fit: contain; }
+.album p { margin: 0; }
+.album .unreadable { display: grid; place-content: center; font: italic 1rem var(--font-heading); }
+.album img, .album .unreadable { width: 100%; aspect-ratio: 3 / 2; border-radius: 0.5rem; background: #131d37; object-fit: contain; }
 .piece-label h3 { margin: 0; font: italic 1.15rem/1.3 var(--font-heading); }
 .piece-label small { margin-left: 0.3rem; font: 0.78rem var(--font-sans); color: #d9c9a6; }
 .piece-label p { margin: 0; font-size: 0.78rem; color: #d9c9a6; }

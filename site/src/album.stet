@@ -1,13 +1,41 @@
 // Which pieces the visitor has, and the rules for adding one.
-import ./piece { Label, Piece }
+import bytes { Bytes }
+import crc
+import ./piece { Label }
 
 const most_pieces = 12
 
-// `thumbnail` is a PNG.
-pub data Kept { label: Label, thumbnail: List<u8>, piece: Piece }
+// A piece as it's put away. `thumbnail` is a PNG, and `packed` is the piece's own bytes, gzipped,
+// which are unpacked only to open it.
+pub data Kept { label: Label, thumbnail: List<u8>, packed: List<u8> }
+Kept is Bytes
+
+// They begin with a checksum, so that the album can tell of any damage without unpacking.
+pub fn Kept.to_bytes(self) -> List<u8> {
+  body = bytes.encode(self)
+  var file = List<u8>()
+  file.put_be32(crc.crc32(0, body))
+  file.extend(body)
+  file
+}
+
+pub fn Kept.from_bytes(file: [u8]) -> Kept? {
+  checksum = try file.be32(0)
+  if checksum == crc.crc32(0, file[4..]) { bytes.try_decode<Kept>(file[4..]) } else { none }
+}
+
+// One that's `for_this_visit` is one that the browser wouldn't store.
+pub type Entry = stored(Frozen<Kept>) | for_this_visit(Frozen<Kept>) | unreadable
+
+pub fn Entry.kept(self) -> Frozen<Kept>? {
+  match self {
+    :stored(kept) | :for_this_visit(kept) => kept
+    :unreadable => none
+  }
+}
 
 // A later piece has a greater key.
-pub type Album { pub readonly entries: Map<Text, Frozen<Kept>> = Map() }
+pub type Album { pub readonly entries: Map<Text, Entry> = Map() }
 
 pub fn Album.new() -> Album { Album {} }
 
@@ -21,10 +49,18 @@ pub fn Album.next_key(self, now: Moment, token: Str) -> Text {
   "{max(now.ms(), newest + 1).zero_pad(16)}-{token}"
 }
 
-pub fn Album.add(edit self, key: Str, take entry: Frozen<Kept>) {
+pub fn Album.add(edit self, key: Str, take entry: Entry) {
   require not @is_full() and not @entries.has(key)
 
   @entries[key] = entry
 }
 
 pub fn Album.remove(edit self, key: Str) { _ = @entries.swap_remove(key) }
+
+// Takes in what other tabs have kept and thrown away, given all that the browser now has.
+pub fn Album.catch_up(edit self, stored: Map<Text, Entry>) {
+  @entries.retain((_, entry) => entry is :for_this_visit(_))
+  for key, entry in stored {
+    if not @entries.has(key) { @entries[key] = entry }
+  }
+}

@@ -87,7 +87,7 @@ fn today() -> time.Date { locale.local_date(Clock.now()) else time.date(Clock.no
 action keep(take piece: Piece) {
   skip if running
 
-  if await keeping.keep(piece) { @inputs.push(:drop_frame) }
+  await keeping.keep(piece, () => @inputs.push(:drop_frame))
 }
 
 fn update_readouts(world: World) {

@@ -1,29 +1,55 @@
 // The album on the page: keeping a piece, listing them, and throwing one away.
 import icons { Icon }
 import page
+import storage
 import widgets/dialog
 import widgets/toasts
 import ./album { Album, Kept }
-import ./draw/thumbnail
 import ./piece { Piece }
 import ./readouts { LabelText }
+import ./shelf
 
+// It's read from the browser's storage only once it's wanted.
 var album = Album()
+var is_storage_hidden = false
 pub var is_open = false
 
-pub fn open_album() { @is_open = true }
+live other_tabs = storage.watch(shelf.folder, on.outside_change: if @is_open { refresh() })
 
-// Returns false if the album is full. Otherwise it opens, to show the new piece.
-pub fn keep(piece: Piece) -> Bool {
-  kept = Frozen.of(Kept { label: piece.label(), thumbnail: await thumbnail.of(piece), piece })
-  if @album.is_full() {
-    toasts.show("The album is full. Throw a piece away first.", kind: :warning)
-    return false
-  }
-
-  @album.add(@album.next_key(Clock.now(), page.uuid()), kept)
+pub fn open_album() {
   @is_open = true
-  true
+  refresh()
+}
+
+action refresh() {
+  queue if running
+
+  await shelf.in_turn(() => await catch_up())
+}
+
+fn catch_up() {
+  known = copy @album
+  stored = await shelf.read_all(known)
+  @is_storage_hidden = stored is none
+  if stored is some(entries) { @album.catch_up(entries) }
+}
+
+// Unless the album is full, this calls `on_kept` and opens it, to show the new piece.
+pub fn keep(piece: Piece, on_kept: fn()) {
+  kept = Frozen.of(await shelf.pack(piece))
+  await shelf.in_turn(() => {
+    await catch_up()
+    if @album.is_full() {
+      toasts.show("The album is full. Throw a piece away first.", kind: :warning)
+      return
+    }
+
+    key = @album.next_key(Clock.now(), page.uuid())
+    is_stored = await shelf.store(key, kept.value)
+    @album.add(key, if is_stored { :stored(kept) } else { :for_this_visit(kept) })
+    @is_open = true
+    on_kept()
+  })
 }
 
 action throw_away(key: Text) {
@@ -36,7 +62,14 @@ action throw_away(key: Text) {
     decline: "Leave it",
     is_destructive: true,
   )
-  if is_sure { @album.remove(key) }
+  if not is_sure { return }
+  await shelf.in_turn(() => {
+    if @album.entries.get(key) is some(:for_this_visit(_)) or await shelf.erase(key) {
+      @album.remove(key)
+    } else {
+      toasts.show("The browser wouldn't let that piece be thrown away.", kind: :error)
+    }
+  })
 }
 
 pub view AlbumDialog() {
@@ -45,17 +78,31 @@ pub view AlbumDialog() {
       <h2>"Album"</h2>
       <button class="end" on.click={@is_open = false}>"Back to the curtain"</button>
     </header>
-    if @album.entries.is_empty() {
+    if @is_storage_hidden {
+      <p class="alert warning">
+        "This browser won't let the page look for pieces from other visits."
+      </p>
+    }
+    if @album.entries.is_empty() and not refresh.running {
       <p class="empty">
         "There's nothing here yet. Choose Keep, drag a frame round some finished lace, and press “Keep this piece”."
       </p>
     }
-    <ul tabindex="-1">
+    <ul tabindex="-1" aria-busy={refresh.running}>
       for key in @album.newest_first() {
-        kept = @album.entries.get(key) else continue
-        <li>
-          <Thumbnail kept={kept}/>
-          <LabelText label={kept.label}/>
+        entry = @album.entries.get(key) else continue
+        <li data-key={key}>
+          if entry.kept() is some(kept) {
+            <Thumbnail kept={kept}/>
+            <LabelText label={kept.label}/>
+          } else {
+            <p class="unreadable">"This piece can't be read."</p>
+          }
+          if entry is :for_this_visit(_) {
+            <p class="alert warning" role="alert">
+              "The browser wouldn't store this piece, so it won't outlast this visit."
+            </p>
+          }
           <div class="row">
             <button class="ghost end" on.click={throw_away(key)}>
               <Icon name={icons.trash_2}/>"Throw away"

@@ -83,22 +83,106 @@ fn throw_away_piece(tab: BrowserTab, place: Int, answer: Str = "Throw it away") 
   wait(250ms)
 }
 
-test "a thirteenth piece is refused, and its frame stays up while another is thrown away" {
-  set_time_limit(8m)
-  (tab, world) = (open_first_screen(), first_screen())
+pub fn reload(tab: BrowserTab) {
+  tab.reload()
+  tab.set_gpu_drawing(false)
+  wait(500ms)
+}
+
+test "two tabs keep twelve between them, and a thirteenth waits until one is thrown away" {
+  set_time_limit(12m)
+  (tab, other, world) = (open_first_screen(), open_first_screen(), first_screen())
   twelve = List.filled_by(12, k => 42 - 2 * k)
-  keep_strips(tab, world, twelve.reversed())
+  for pair in twelve.reversed().chunks(2) {
+    keep_strips(tab, world, [pair[0]])
+    keep_strips(other, world, [pair[1]])
+  }
+
+  other.close()
+  reload(tab)
+  visit_album(tab)
+  before = labels(tab)
+  expect widths(tab) == twelve
+  tab.click("Back to the curtain")
 
   put_up_frame(tab, world, (400, 60), (600, 200))
   tab.click("Keep this piece")
   expect becomes_true(10s, () => tab.is_visible(refusal))
   visit_album(tab)
   throw_away_piece(tab, 2, answer: "Leave it")
-  expect widths(tab) == twelve
+  expect labels(tab) == before
   throw_away_piece(tab, 2)
   tab.press("escape")
   wait(250ms)
   expect frame_size(tab) == "200 by 140 mm"
   keep_framed(tab)
-  expect widths(tab) == [200, 42] + twelve[2..]
+  reload(tab)
+  visit_album(tab)
+  expect labels(tab) == [rose_label, before[0]] + before[2..]
+}
+
+test "of two tabs that keep at once, only one gets the last place" {
+  set_time_limit(12m)
+  (tab, other, world) = (open_first_screen(), open_first_screen(), first_screen())
+  for k in 0..11 { tab.store_file("pieces/{k}", [1, 2, 3]) }
+  put_up_frame(tab, world, (400, 100), (420, 120))
+  put_up_frame(other, world, (400, 100), (420, 120))
+  tab.click("Keep this piece")
+  other.click("Keep this piece")
+  wait(1s)
+  (winner, loser) = if tab.is_visible(refusal) { (other, tab) } else { (tab, other) }
+  expect loser.is_visible(refusal) and not winner.is_visible(refusal)
+  visit_album(loser)
+  expect widths(loser) == [20] and widths(winner) == [20]
+
+  // An open album follows the other tab's.
+  winner.click(css(".album li:has(img) button", text: "Throw away"))
+  winner.click("Throw it away")
+  expect becomes_true(5s, () => widths(loser).is_empty() and loser.count(css(".album li")) == 11)
+}
+
+const for_this_visit = "The browser wouldn't store this piece, so it won't outlast this visit."
+
+test "a piece that the browser won't store is kept for this visit, beside those that it did" {
+  set_time_limit(8m)
+  (tab, world) = (open_first_screen(), first_screen())
+  keep_strips(tab, world, [20])
+  tab.set_storage_full(true)
+  keep_strips(tab, world, [22, 24])
+  visit_album(tab)
+  expect widths(tab) == [24, 22, 20]
+  expect tab.texts(css(".album .alert")) == [for_this_visit, for_this_visit]
+  throw_away_piece(tab, 1)
+  expect widths(tab) == [22, 20]
+  reload(tab)
+  visit_album(tab)
+  expect widths(tab) == [20] and not tab.is_visible(for_this_visit)
+}
+
+// The name under which the album's piece in this place is stored, counting from 1.
+pub fn path_of(tab: BrowserTab, place: Int) -> Text {
+  key = tab.attribute(css(".album li:nth-child({place})"), "data-key") else panic("it has a key")
+  "pieces/{key}"
+}
+
+test "a stored piece that has been cut short is said to be unreadable, and harms nothing else" {
+  set_time_limit(8m)
+  (tab, world) = (open_first_screen(), first_screen())
+  keep_strips(tab, world, [20, 22, 24])
+  visit_album(tab)
+  path = path_of(tab, 2)
+  body = tab.stored_file(path)?.body else panic("it was stored")
+  tab.store_file(path, body[..body.size - 100])
+  reload(tab)
+  visit_album(tab)
+  expect widths(tab) == [24, 20]
+  expect tab.texts(css(".album li"))[1] == "This piece can't be read. Throw away"
+  expect tab.stored_file(path) is not none
+  throw_away_piece(tab, 2)
+  expect tab.count(css(".album li")) == 2 and tab.stored_file(path) is none
+
+  tab.click("Back to the curtain")
+  tab.click("Pause")
+  wait(20s)
+  expect figures(tab)[1] == "43,585 pins"
 }

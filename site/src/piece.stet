@@ -1,4 +1,5 @@
 // A copy of the lace that was in a frame, and of its bobbins' accounts.
+import bytes { Bytes }
 import time { Date }
 import ./frame { Frame }
 import ./lace { Turn }
@@ -13,6 +14,8 @@ pub type Piece {
   pub readonly pins: List<Turn>,
   pub readonly shares: Map<ThreadId, Share>,
 }
+
+Piece is Bytes
 
 pub fn Piece.of(maker: Lacemaker, frame: Frame, date: Date) -> Piece {
   var pins = List<Turn>()
@@ -44,6 +47,10 @@ fn lengths_by_thread(pins: [Turn]) -> Map<ThreadId, Int> {
   lengths
 }
 
+pub fn Piece.to_bytes(self) -> List<u8> { bytes.encode(self) }
+
+pub fn Piece.from_bytes(saved: [u8]) -> Piece? { bytes.try_decode<Piece>(saved) }
+
 // One bobbin's account as it stood when a piece was kept, in millimeters.
 pub type Share {
   pub readonly number: Int,
@@ -55,6 +62,8 @@ pub type Share {
   pub readonly cut_off: Int,
 }
   claim @wound == @left + @here + @elsewhere + @cut_off
+
+Share is Bytes
 
 // The running totals are rounded, as they are for the curtain's card, so that the two agree.
 fn Share.of(bobbin: Bobbin, length_here: Int) -> Share {
