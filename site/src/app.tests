@@ -3,7 +3,7 @@ import test_tabs { BrowserTab, TestColor, css, open_blank_tab, open_tab, wait }
 import ./audit { lone_strands }
 import ./curve { in_pitches }
 import ./drape { draped }
-import ./world { pan, slashed_world, spans_of }
+import ./world { Point, pan, slashed_world, spans_of }
 
 with test_tabs
 
