@@ -58,10 +58,17 @@ dialog { border: 1px solid #d9b26a55; background: #091128; color: var(--linen); 
 .album li { display: grid; align-content: start; gap: 0.5rem; margin: 0; }
 .album p { margin: 0; }
 .album .unreadable { display: grid; place-content: center; font: italic 1rem var(--font-heading); }
-.album img, .album .unreadable { width: 100%; aspect-ratio: 3 / 2; border-radius: 0.5rem; background: #131d37; object-fit: contain; }
+.album img, .album .unreadable { width: 100%; aspect-ratio: 3 / 2; border-radius: 0.5rem; background: #0b1734; object-fit: contain; }
+.album img { cursor: pointer; }
 .piece-label h3 { margin: 0; font: italic 1.15rem/1.3 var(--font-heading); }
-.piece-label small { margin-left: 0.3rem; font: 0.78rem var(--font-sans); color: #d9c9a6; }
+.piece-label small { display: inline; margin-left: 0.3rem; font: 0.78rem var(--font-sans); color: #d9c9a6; }
 .piece-label p { margin: 0; font-size: 0.78rem; color: #d9c9a6; }
+
+.viewer { display: flex; flex-direction: column; gap: 0; width: 100vw; max-width: none; height: 100dvh; max-height: none; margin: 0; padding: 0; border: 0; border-radius: 0; }
+.viewer > header { margin: 0; padding: 0.5rem 0.9rem; border-bottom: 1px solid #d9b26a55; }
+.viewer .velvet { position: relative; flex: 1; min-height: 0; margin: 0; }
+.viewer canvas { cursor: grab; }
+.thread.share dl { grid-template-columns: 1.6fr 1fr 1fr 1.4fr 1fr; }
 
 @media (max-width: 64rem) {
   .toolbar { bottom: 3.1rem; margin-inline: 0.4rem; }

@@ -52,7 +52,9 @@ fn play(canvas: HTMLCanvasElement) {
     if replace(edit @wants_piece, false) and world.piece(today()) is some(piece) { keep(piece) }
     world.step(seconds)
     update_readouts(world)
-    if edit scene is some(current) { current.draw(world, canvas) }
+
+    // An opened piece covers the whole window.
+    if not keeping.has_opened_piece and edit scene is some(current) { current.draw(world, canvas) }
   }
 }
 

@@ -11,7 +11,15 @@ const closest_scale = 40.0
 const edge_depth = 20.0
 
 // (`x`, `y`) is the place at the middle of the window, and `scale` is the pixels in a pitch.
-pub type Camera { x: F64 = middle, y: F64, pub readonly scale: F64, width: F64, height: F64 }
+// `subject` is all that there is to look at, unless that's the curtain.
+pub type Camera {
+  x: F64 = middle,
+  y: F64,
+  pub readonly scale: F64,
+  width: F64,
+  height: F64,
+  subject: Camera2d? = none,
+}
 
 // Starts close enough to make out the net, with the working edge just below the middle.
 pub fn Camera.new(width: F64, height: F64, edge_y: F64) -> Camera {
@@ -21,13 +29,27 @@ pub fn Camera.new(width: F64, height: F64, edge_y: F64) -> Camera {
   camera
 }
 
+// Starts with the whole subject just fitting the window.
+pub fn Camera.fitted(subject: Camera2d, width: F64, height: F64) -> Camera {
+  center = (subject.top_left + subject.size / 2).to_f64()
+  var camera = Camera { x: center.x, y: center.y, scale: 0.0, width, height, subject }
+  camera.scale = camera.farthest_scale()
+  camera
+}
+
 pub fn Camera.go_to_edge(edit self, edge_y: F64) { @y = edge_y - 0.04 * @height / @scale }
 
 pub fn Camera.sees_edge(self, edge_y: F64) -> Bool { (edge_y - @y).abs() < @half_height() }
 
 pub fn Camera.half_height(self) -> F64 { @height / @scale / 2.0 }
 
-pub fn Camera.resize(edit self, width: F64, height: F64) { (@width, @height) = (width, height) }
+pub fn Camera.resize(edit self, width: F64, height: F64) {
+  if @subject is some(subject) and not @can_zoom_out() {
+    self = Camera.fitted(subject, width, height)
+  } else {
+    (@width, @height) = (width, height)
+  }
+}
 
 // Keeps up with the working edge, unless the visitor has left it to look at older lace.
 pub fn Camera.follow_edge(edit self, edge_y: F64, moved: F64) {
@@ -37,10 +59,21 @@ pub fn Camera.follow_edge(edit self, edge_y: F64, moved: F64) {
 // Pans and zooms, so that what was under the gesture stays under it.
 pub fn Camera.follow(edit self, motion: Motion) {
   (right, down) = (motion.x - @width / 2.0, motion.y - @height / 2.0)
-  scale = (@scale * motion.scale).clamp(@farthest_scale(), closest_scale)
+  scale = (@scale * motion.scale).clamp(@farthest_scale(), max(@farthest_scale(), closest_scale))
   @x += (right - motion.dx) / @scale - right / scale
   @y += (down - motion.dy) / @scale - down / scale
   @scale = scale
+  if @subject is some(subject) { @keep_over(subject, motion) }
+}
+
+// The middle of the window can go anywhere on the subject, and no farther. Zooming all the way out
+// puts it back, except in a pinch, whose fingers hold the subject.
+fn Camera.keep_over(edit self, subject: Camera2d, motion: Motion) {
+  (least, most) = (subject.top_left.to_f64(), (subject.top_left + subject.size).to_f64())
+  (@x, @y) = (@x.clamp(least.x, most.x), @y.clamp(least.y, most.y))
+  if motion.scale < 1.0 and motion.pointer_count == 0 and @scale == @farthest_scale() {
+    self = Camera.fitted(subject, @width, @height)
+  }
 }
 
 pub fn Camera.zoom(edit self, factor: F64) {
@@ -48,9 +81,20 @@ pub fn Camera.zoom(edit self, factor: F64) {
 }
 
 pub fn Camera.can_zoom_in(self) -> Bool { @scale < closest_scale }
-pub fn Camera.can_zoom_out(self) -> Bool { @scale > @farthest_scale() }
 
-fn Camera.farthest_scale(self) -> F64 { min(@width / widest_view, 3.0) }
+pub fn Camera.can_zoom_out(self) -> Bool {
+  match @subject {
+    some(subject) => self != Camera.fitted(subject, @width, @height)
+    none => @scale > @farthest_scale()
+  }
+}
+
+fn Camera.farthest_scale(self) -> F64 {
+  match @subject {
+    some(subject) => min(@width / F64(subject.size.x), @height / F64(subject.size.y))
+    none => min(@width / widest_view, 3.0)
+  }
+}
 
 // Stops the lace from being dragged out of sight. The keyboard taps the middle of the window, so
 // that can go as far as a hem, unless most of the lace's width is in view.

@@ -8,11 +8,14 @@ import ./album { Album, Kept }
 import ./piece { Piece }
 import ./readouts { LabelText }
 import ./shelf
+import ./viewer { Viewer }
 
 // It's read from the browser's storage only once it's wanted.
 var album = Album()
 var is_storage_hidden = false
 pub var is_open = false
+var opened: Frozen<Piece>? = none
+pub live has_opened_piece = @opened is not none
 
 live other_tabs = storage.watch(shelf.folder, on.outside_change: if @is_open { refresh() })
 
@@ -50,6 +53,17 @@ pub fn keep(piece: Piece, on_kept: fn()) {
     @is_open = true
     on_kept()
   })
+}
+
+action open_piece(kept: Frozen<Kept>) {
+  skip if running
+
+  piece = await shelf.unpack(kept.value) else {
+    toasts.show("That piece can't be read.", kind: :error)
+    return
+  }
+
+  if @is_open { @opened = Frozen.of(piece) }
 }
 
 action throw_away(key: Text) {
@@ -93,7 +107,7 @@ pub view AlbumDialog() {
         entry = @album.entries.get(key) else continue
         <li data-key={key}>
           if entry.kept() is some(kept) {
-            <Thumbnail kept={kept}/>
+            <Thumbnail kept={kept} on.open={open_piece(kept)}/>
             <LabelText label={kept.label}/>
           } else {
             <p class="unreadable">"This piece can't be read."</p>
@@ -104,6 +118,9 @@ pub view AlbumDialog() {
             </p>
           }
           <div class="row">
+            if entry.kept() is some(kept) {
+              <button on.click={open_piece(kept)}>"Open it"</button>
+            }
             <button class="ghost end" on.click={throw_away(key)}>
               <Icon name={icons.trash_2}/>"Throw away"
             </button>
@@ -112,10 +129,11 @@ pub view AlbumDialog() {
       }
     </ul>
   </dialog.Dialog>
+  if @opened is some(piece) { <Viewer piece={piece} on.close={@opened = none}/> }
 }
 
-view Thumbnail(kept: Frozen<Kept>) {
+view Thumbnail(kept: Frozen<Kept>, on.open) {
   var file = Files.from_bytes("piece.png", "image/png", kept.thumbnail)
 
-  <img file={@file} alt="The piece, on velvet"/>
+  <img file={@file} alt="The piece, on velvet" on.click={on.open()}/>
 }

@@ -38,6 +38,13 @@ pub fn visit_album(tab: BrowserTab) {
   wait(250ms)
 }
 
+// Places in the album are counted from 1.
+pub fn open_piece_at(tab: BrowserTab, place: Int) {
+  tab.click(css(".album li:nth-child({place}) button", text: "Open it"))
+  expect becomes_true(10s, () => tab.is_visible(css(".viewer")))
+  wait(500ms)
+}
+
 pub const rose_label = "200 by 140 mm Mar 1, 2027 3,500 pins, 241 threads, 41,729 mm of thread"
 
 test "an empty album says how to keep a piece, and then lists each with its label, newest first" {
@@ -70,7 +77,21 @@ test "the work waits for the frame and the album, and then goes on as if neither
 
   // The curtain's keys do nothing here.
   tab.press("h")
-  wait(10s)
+  wait(5s)
+  open_piece_at(tab, 1)
+  tab.press_in(css(".viewer canvas"), "+")
+  tab.press_in(css(".viewer canvas"), "enter")
+  wait(5s)
+  expect tab.is_visible(css(".viewer .thread"))
+
+  // The first lets go of the thread, and the second closes the piece.
+  for _ in 0..2 {
+    expect tab.is_visible(css(".viewer"))
+    tab.press("escape")
+    wait(250ms)
+  }
+
+  expect tab.count(css(".viewer, .thread")) == 0
   expect figures(tab)[..2] == ["999 at work", "31,110 pins"]
   tab.click("Back to the curtain")
   wait(20s)
@@ -159,7 +180,7 @@ test "a piece that the browser won't store is kept for this visit, beside those 
   expect widths(tab) == [20] and not tab.is_visible(for_this_visit)
 }
 
-// The name under which the album's piece in this place is stored, counting from 1.
+// The name under which the album's piece in this place is stored.
 pub fn path_of(tab: BrowserTab, place: Int) -> Text {
   key = tab.attribute(css(".album li:nth-child({place})"), "data-key") else panic("it has a key")
   "pieces/{key}"
@@ -177,6 +198,12 @@ test "a stored piece that has been cut short is said to be unreadable, and harms
   visit_album(tab)
   expect widths(tab) == [24, 20]
   expect tab.texts(css(".album li"))[1] == "This piece can't be read. Throw away"
+  for (place, width) in [(1, 24), (3, 20)] {
+    open_piece_at(tab, place)
+    expect tab.has_text(css(".viewer h3"), "{width} by 20 mm")
+    tab.click("Back to the album")
+  }
+
   expect tab.stored_file(path) is not none
   throw_away_piece(tab, 2)
   expect tab.count(css(".album li")) == 2 and tab.stored_file(path) is none

@@ -2,7 +2,7 @@
 import bytes { Bytes }
 import time { Date }
 import ./frame { Frame }
-import ./lace { Turn }
+import ./lace { Lace, Turn }
 import ./lacemaker { Lacemaker }
 import ./rules/bobbin { Bobbin, ThreadId, Yarn }
 import ./rules/measure { millimeter }
@@ -45,6 +45,13 @@ fn lengths_by_thread(pins: [Turn]) -> Map<ThreadId, Int> {
   }
 
   lengths
+}
+
+// The piece as a lace by itself, to draw and to follow threads through.
+pub fn Piece.as_lace(self) -> Lace {
+  var lace = Lace()
+  for pin in @pins { lace.add(pin) }
+  lace
 }
 
 pub fn Piece.to_bytes(self) -> List<u8> { bytes.encode(self) }

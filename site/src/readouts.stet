@@ -3,7 +3,7 @@ import icons { Icon }
 import locale
 import ./lace { Lace }
 import ./lacemaker { Lacemaker }
-import ./piece { Label }
+import ./piece { Label, Share }
 import ./rules/bobbin { Bobbin, Yarn }
 import ./rules/measure { millimeter }
 
@@ -83,10 +83,7 @@ spec fn is_rounded(millimeters: Int, length: Int) -> Bool {
 
 pub view ThreadCard(account: Account, on.snip, on.close) {
   <section class="thread plate" aria-label="The lit thread">
-    <h2>
-      <span class="swatch {account.yarn.name}"></span>
-      "{account.yarn.label}, bobbin {account.number}"
-    </h2>
+    <BobbinName yarn={account.yarn} number={account.number}/>
     <dl>
       <div><dt>"Wound"</dt><dd>"{account.wound} mm"</dd></div>
       <div><dt>"Left"</dt><dd>"{account.left}"</dd></div>
@@ -101,6 +98,24 @@ pub view ThreadCard(account: Account, on.snip, on.close) {
       <button class="small ghost end" on.click={on.close()}>"Let go"</button>
     </div>
   </section>
+}
+
+pub view ShareCard(share: Share, on.close) {
+  <section class="thread share plate" aria-label="The lit thread">
+    <BobbinName yarn={share.yarn} number={share.number}/>
+    <dl>
+      <div><dt>"Wound"</dt><dd>"{share.wound} mm"</dd></div>
+      <div><dt>"Left"</dt><dd>"{share.left}"</dd></div>
+      <div><dt>"Here"</dt><dd>"{share.here}"</dd></div>
+      <div><dt>"Elsewhere"</dt><dd>"{share.elsewhere}"</dd></div>
+      <div><dt>"Cut off"</dt><dd>"{share.cut_off}"</dd></div>
+    </dl>
+    <div class="row"><button class="small ghost end" on.click={on.close()}>"Let go"</button></div>
+  </section>
+}
+
+view BobbinName(yarn: Yarn, number: Int) {
+  <h2><span class="swatch {yarn.name}"></span>"{yarn.label}, bobbin {number}"</h2>
 }
 
 pub view LabelText(label: Label) {

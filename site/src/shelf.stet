@@ -12,6 +12,12 @@ pub fn pack(piece: Piece) -> Kept {
   Kept { label: piece.label(), thumbnail: await thumbnail.of(piece), packed }
 }
 
+pub fn unpack(kept: Kept) -> Piece? {
+  stream = Blob([Uint8Array(kept.packed)]).stream().pipe_through(DecompressionStream(:gzip))
+  unpacked = await Response(stream).array_buffer() catch _ { return none }
+  Piece.from_bytes(unpacked.list())
+}
+
 pub fn store(key: Str, kept: Kept) -> Bool {
   file = Files.from_bytes(key, "application/octet-stream", kept.to_bytes())
   await Storage.set_file("{folder}{key}", file)

@@ -39,8 +39,12 @@ fn edge_rows(world: World) -> gpu.Buffer<F32> {
   gpu.Buffer.of(world.maker.pillow.edge.rows.map(row => F32(F64(row))))
 }
 
+pub fn cloth_at(place: Vec2) -> Rgb {
+  velvet * (0.86 + 0.2 * noise(place * 0.03) + 0.09 * noise(place * 2.3))
+}
+
 pub fn Backdrop.color_at(self, place: Vec2, has_friezes: Bool, lens: Lens) -> Rgb {
-  cloth = velvet * (0.86 + 0.2 * noise(place * 0.03) + 0.09 * noise(place * 2.3))
+  cloth = cloth_at(place)
   showing = @pattern_strength(place)
   if showing == 0 { return cloth }
 

@@ -4,6 +4,7 @@ import graphics { RenderPass }
 import shading { Quad, Vec2, abs, rgb, sin, smoothstep, white }
 import ../curve { in_pitches }
 import ../drape { draped }
+import ../fringe { Hanging }
 import ../journey { Journey }
 import ../world { World }
 import ./bobbins
@@ -16,15 +17,16 @@ const halo = rgb(1, 0.55, 0.12)
 const dusk = rgb(0.46, 0.54, 0.76)
 const rows_lit_per_second: F32 = 160
 
-pub fn draw(edit pass: RenderPass, journey: Journey, world: World, lens: Lens) {
+// `hanging` is the thread's bobbin, if that's in the fringe.
+pub fn draw(edit pass: RenderPass, journey: Journey, hanging: Hanging?, lens: Lens) {
   dimmed = white.mix(dusk, smoothstep(0, 0.4, F32(journey.seconds)))
   pass.fill_with_alpha(:multiply, _ => dimmed.opaque())
 
   ribbons = gpu.Buffer.of(lit_ribbons(journey, lens))
   draw_halo(edit pass, ribbons, lens)
   draw_filament(edit pass, ribbons, lens)
-  if world.fringe.hanging.get(journey.thread) is some(hanging) {
-    bobbins.draw_lit(edit pass, journey.thread, hanging, filament, lens)
+  if hanging is some(bobbin) {
+    bobbins.draw_lit(edit pass, journey.thread, bobbin, filament, lens)
   }
 }
 
@@ -54,7 +56,7 @@ fn draw_halo(edit pass: RenderPass, ribbons: gpu.Buffer<Ribbon>, lens: Lens) {
   pass.draw_quads(
     ribbons,
     :sum,
-    ribbon => Quad.square(draped(ribbon.curve.from, lens.beat), radius),
+    ribbon => Quad.square(ribbon.curve.from + lens.fold_at(ribbon.curve.from).shift, radius),
     (pixel, ribbon) => {
       nearness = smoothstep(0.5, 0, (pixel.uv - 0.5).length())
       pulse = 1 + 1.6 * smoothstep(0.8, 1, sin(ribbon.curve.from.y * 0.1 - lens.seconds * 4))

@@ -1,8 +1,26 @@
 // What every shader knows about the frame that it's drawing.
 import shading { Camera2d, Vec2, saturate }
+import ../curve { growth }
+import ../drape { Fold, fold_at }
 
 // `pixel` is the width of one of the picture's pixels, in pitches. The working edge is at `beat`.
-pub data Lens { view: Camera2d, pixel: F32, beat: F32, roller_y: F32, seconds: F32 }
+// Lace that `is_flat` has been taken off the pillow, so it's finished, and has no folds.
+pub data Lens {
+  view: Camera2d,
+  pixel: F32,
+  beat: F32,
+  roller_y: F32,
+  seconds: F32,
+  is_flat: Bool = false,
+}
+
+pub fn Lens.fold_at(self, place: Vec2) -> Fold {
+  if @is_flat { Fold { shift: Vec2.zero(), light: 1 } } else { fold_at(place, @beat) }
+}
+
+pub fn Lens.growth(self, began: F32) -> F32 {
+  if @is_flat { 1 } else { growth(began, @beat) }
+}
 
 // Nothing is drawn farther than this from the place where it belongs.
 pub const margin: F32 = 6

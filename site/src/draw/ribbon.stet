@@ -1,7 +1,6 @@
 // A strand is drawn as a ribbon of triangles, which is shaded to look like thread.
 import shading { Rgb, Rgba, Vec4, abs, mix, random, saturate, sin, smoothstep, sqrt, vec4 }
-import ../curve { Curve, growth }
-import ../drape { fold_at }
+import ../curve { Curve }
 import ../lace { Turn }
 import ../rules/pillow { Strand }
 import ./colors { yarn_color }
@@ -48,8 +47,8 @@ fn Ribbon.corner(self, corner: u32, segments: Segments, lens: Lens) -> (Vec4, Fi
   heading = (@curve.at(along + 0.02) - point).xy().normalize_or_zero()
   girth = max(@curve.girth_at(along), @least_girth)
   aside = (girth + lens.pixel * 0.5) * (F32(corner % 2) * 2 - 1)
-  grown = @curve.from.mix(point.xy(), growth(@began, lens.beat))
-  fold = fold_at(grown, lens.beat)
+  grown = @curve.from.mix(point.xy(), lens.growth(@began))
+  fold = lens.fold_at(grown)
   clip = lens.view.project(grown + fold.shift + heading.perpendicular() * aside)
   (
     vec4(clip.x, clip.y, 0.5 - 0.25 * point.z, 1),

@@ -1,7 +1,7 @@
 // Puts the picture together: all that lies on the pillow, and then the pillow under it.
 import browser
 import graphics { Fragment, Frame, RenderPass, Texture }
-import shading { black, transparent, vec2 }
+import shading { Rgb, black, transparent, vec2 }
 import ../world { World }
 import ./backdrop { Backdrop }
 import ./bobbins
@@ -52,7 +52,10 @@ fn Scene.draw_work(self, edit pass: RenderPass, world: World, lens: Lens) {
   bobbins.draw(edit pass, world.fringe, lens)
   @threads.draw(edit pass, lens)
   pins.draw(edit pass, world.maker.lace, lens)
-  if world.journey is some(journey) { glow.draw(edit pass, journey, world, lens) }
+  if world.journey is some(journey) {
+    glow.draw(edit pass, journey, world.fringe.hanging.get(journey.thread), lens)
+  }
+
   roller.draw(edit pass, lens)
 
   // The roller is thick enough to hide a few rows that it has yet to wind.
@@ -67,10 +70,14 @@ fn Scene.lay_on_pillow(self, edit pass: RenderPass, work: Texture, has_friezes: 
   pass.camera = lens.view
   pass.fill(pixel => {
     velvet = @backdrop.color_at(pixel.position_2d(), has_friezes, lens)
-    under = velvet * (1 - 0.6 * shadow(work, pixel, lens))
-    over = work.sample(pixel.uv)
-    as_light((under * (1 - over.a) + over.rgb()) * lamplight(pixel))
+    as_light(laid_over(velvet, work, pixel, lens) * lamplight(pixel))
   })
+}
+
+pub fn laid_over(velvet: Rgb, work: Texture, pixel: Fragment, lens: Lens) -> Rgb {
+  under = velvet * (1 - 0.6 * shadow(work, pixel, lens))
+  over = work.sample(pixel.uv)
+  under * (1 - over.a) + over.rgb()
 }
 
 // The lamp is above and to the left.

@@ -4,7 +4,8 @@ import browser
 import shading { Rgb }
 import ../curve { Curve }
 import ../piece { Piece }
-import ./colors { velvet, yarn_color }
+import ../rules/bobbin { Yarn }
+import ./colors { as_light, velvet, yarn_color }
 
 const most_width: F32 = 480
 const most_height: F32 = 320
@@ -20,11 +21,16 @@ pub fn of(piece: Piece) -> List<u8> {
   pen.fill_rect(0, 0, canvas.width, canvas.height)
 
   steps = (scale / 2).to_int_clamped(2, 9)
+  var yarn: Yarn? = none
   for pin in piece.pins {
     for laid in pin.strands {
       strand = laid else continue
       curve = Curve.of(pin, strand)
-      pen.stroke_style = css_color(yarn_color(strand.span.yarn))
+      if strand.span.yarn != yarn {
+        yarn = strand.span.yarn
+        pen.stroke_style = css_color(yarn_color(strand.span.yarn))
+      }
+
       pen.line_width = F64(2 * curve.girth * scale)
       pen.begin_path()
       for k in 0..=steps {
@@ -39,4 +45,7 @@ pub fn of(piece: Piece) -> List<u8> {
   (await (await canvas.convert_to_blob()).array_buffer()).list()
 }
 
-fn css_color(color: Rgb) -> Text { "color(srgb {color.r} {color.g} {color.b})" }
+fn css_color(color: Rgb) -> Text {
+  light = as_light(color)
+  "color(srgb-linear {light.r} {light.g} {light.b})"
+}

@@ -1,0 +1,74 @@
+import shading { Vec2, vec2 }
+import extra/gestures { Motion }
+import ./audit { crest_of }
+import ./curve { in_pitches }
+import ./piece { bare_world, piece_of }
+import ./world { Point, first_screen, spans_of }
+
+pub fn rose_in(width: F64, height: F64) -> Inspection {
+  Inspection(Frozen.of(piece_of(first_screen(), (400, 600), (60, 200))), width, height)
+}
+
+pub fn window_point(inspection: Inspection, place: Vec2) -> Point {
+  offset = (place - inspection.camera.view().top_left).to_f64()
+  Point { x: offset.x * inspection.camera.scale, y: offset.y * inspection.camera.scale }
+}
+
+// Where each strand of this thread is on top of any others.
+pub fn crests_of(inspection: Inspection, thread: Int) -> List<Vec2> {
+  inspection.piece.pins.flat_map(
+    pin => pin.strands
+      .filter_map(laid => laid)
+      .filter(strand => strand.span.thread == thread)
+      .map(strand => crest_of(pin, strand))
+  )
+}
+
+test "a touch on any stretch of a thread lights all three, and nothing between them" {
+  var rose = rose_in(1280.0, 740.0)
+  whole = spans_of(599, first_screen()).map(span => (in_pitches(span.from), in_pitches(span.to)))
+  for crest in crests_of(rose, 599) {
+    rose.handle(:tap(window_point(rose, crest)))
+    expect rose.lit_share() == rose.piece.shares[599]
+  }
+
+  lit = (rose.journey?.steps else []).map(step => (step.curve.from, step.curve.to))
+  expect lit.size == crests_of(rose, 599).size and lit.all(ends => whole.has(ends))
+  expect List.filled_by(lit.size - 1, k => lit[k].1 != lit[k + 1].0).count(is_break => is_break)
+    == 2
+}
+
+test "a touch on the velvet lights nothing, and nor does one on a piece with no thread" {
+  var rose = rose_in(1280.0, 740.0)
+  rose.handle(:tap(Point { x: 640.0, y: 200.0 }))
+  expect rose.lit_share() is not none
+  rose.handle(:tap(Point { x: 20.0, y: 200.0 }))
+  expect rose.lit_share() is none
+
+  var bare = Inspection(Frozen.of(piece_of(bare_world(), (400, 420), (260, 280))), 400.0, 400.0)
+  bare.handle(:tap(Point { x: 200.0, y: 200.0 }))
+  expect bare.lit_share() is none
+}
+
+// With its velvet, the rose is 112 by 82 pitches.
+test "a piece is fitted to the window, and stays so as that changes" {
+  var rose = rose_in(1120.0, 2000.0)
+  expect rose.camera.scale == 10.0
+    and window_point(rose, vec2(250, 65)) == Point { x: 560.0, y: 1000.0 }
+  rose.resize(2000.0, 410.0)
+  expect rose.camera.scale == 5.0 and not rose.camera.can_zoom_out()
+}
+
+test "it zooms as closely as the curtain, can't be dragged out of sight, and can be fitted again" {
+  var rose = rose_in(1120.0, 820.0), world = first_screen()
+  rose.handle(:zoom(99.0))
+  world.handle(:zoom(99.0))
+  expect rose.camera.scale == world.camera.scale and not rose.camera.can_zoom_in()
+  rose.handle(:move(Motion { x: 0.0, y: 0.0, dx: 99_999.0, dy: -99_999.0, pointer_count: 1 }))
+  expect rose.camera.place_under(560.0, 410.0) == vec2(194, 106)
+  rose.handle(:zoom(0.0))
+  expect rose.camera == rose_in(1120.0, 820.0).camera
+
+  rose.handle(:move(Motion { x: 0.0, y: 0.0, dx: 100.0, pointer_count: 1 }))
+  expect rose.camera.place_under(560.0, 410.0) == vec2(240, 65) and rose.camera.can_zoom_out()
+}

@@ -1,0 +1,74 @@
+// An opened piece on the page. It has a canvas and input of its own, and can't reach the curtain.
+import browser
+import extra/zoomable/buttons
+import widgets/dialog
+import ./draw/flat { FlatScene }
+import ./inspection { Inspection }
+import ./piece { Piece, Share }
+import ./readouts { LabelText, ShareCard }
+import ./surface { Inputs, Surface, longest_step }
+
+pub view Viewer(piece: Frozen<Piece>, on.close) {
+  var inputs = Inputs()
+  var share: Share? = none
+  var can_zoom_in = true
+  var can_zoom_out = false
+
+  fn show(canvas: HTMLCanvasElement) {
+    var last_frame = await Window.next_frame()
+    size = surface.size_of(canvas)
+    var inspection = Inspection(piece, size.0, size.1)
+    var scene: FlatScene? = none, scene_gpu = surface.gpu_number
+    loop {
+      now = await Window.next_frame()
+      seconds = min((now - last_frame) / 1000.0, longest_step)
+      last_frame = now
+      if surface.has_gpu != true {
+        @inputs.forget()
+        continue
+      }
+
+      if scene is none or scene_gpu != surface.gpu_number {
+        (scene, scene_gpu) = (FlatScene(), surface.gpu_number)
+      }
+
+      (width, height) = surface.fit(canvas)
+      inspection.resize(width, height)
+      for input in @inputs.take_all() { inspection.handle(input) }
+      inspection.step(seconds)
+      @share = inspection.lit_share()
+      (@can_zoom_in, @can_zoom_out) =
+        (inspection.camera.can_zoom_in(), inspection.camera.can_zoom_out())
+      if edit scene is some(current) { current.draw(inspection, canvas) }
+    }
+  }
+
+  // Escape lets go of a lit thread first.
+  fn escape() {
+    if @share is none or surface.has_gpu != true { on.close() } else { @inputs.push(:let_go) }
+  }
+
+  <dialog.Dialog class="viewer" aria-label="The opened piece" on.close={escape()}>
+    <header class="row">
+      <LabelText label={piece.value.label()}/>
+      <div class="row end">
+        <button on.click={on.close()}>"Back to the album"</button>
+      </div>
+    </header>
+    <div class="velvet">
+      <Surface
+        inputs={edit @inputs}
+        aria-label="A piece of lace, lying on velvet. The arrow keys move it, plus and minus zoom, and Enter lights the thread in the middle."
+        on.mount={await show(element)}
+      />
+      if @share is some(share) {
+        <ShareCard share={share} on.close={@inputs.push(:let_go)}/>
+      }
+      <buttons.Buttons
+        can_zoom_in={@can_zoom_in}
+        can_zoom_out={@can_zoom_out}
+        on.zoom={@inputs.push(:zoom(value))}
+      />
+    </div>
+  </dialog.Dialog>
+}
