@@ -107,7 +107,10 @@ pub view AlbumDialog() {
         entry = @album.entries.get(key) else continue
         <li data-key={key}>
           if entry.kept() is some(kept) {
-            <Thumbnail kept={kept} on.open={open_piece(kept)}/>
+            <button class="plain opener" on.click={open_piece(kept)}>
+              <Thumbnail kept={kept}/>
+              <span>"Open it"</span>
+            </button>
             <LabelText label={kept.label}/>
           } else {
             <p class="unreadable">"This piece can't be read."</p>
@@ -118,9 +121,6 @@ pub view AlbumDialog() {
             </p>
           }
           <div class="row">
-            if entry.kept() is some(kept) {
-              <button on.click={open_piece(kept)}>"Open it"</button>
-            }
             <button class="ghost end" on.click={throw_away(key)}>
               <Icon name={icons.trash_2}/>"Throw away"
             </button>
@@ -132,8 +132,8 @@ pub view AlbumDialog() {
   if @opened is some(piece) { <Viewer piece={piece} on.close={@opened = none}/> }
 }
 
-view Thumbnail(kept: Frozen<Kept>, on.open) {
+view Thumbnail(kept: Frozen<Kept>) {
   var file = Files.from_bytes("piece.png", "image/png", kept.thumbnail)
 
-  <img file={@file} alt="The piece, on velvet" on.click={on.open()}/>
+  <img file={@file} alt="The piece, on velvet"/>
 }
