@@ -108,7 +108,7 @@ test "a stroke shows as paint under the brush's ring, and then as cloth" {
   for x in [320.0, 360.0, 400.0, 440.0, 480.0] { expect whiteness(tab, x, 240.0) > 170 }
 }
 
-fn is_red(color: TestColor) -> Bool {
+pub fn is_red(color: TestColor) -> Bool {
   color.r > 2 * color.g and color.r > 2 * color.b and color.r > 90
 }
 
@@ -136,7 +136,7 @@ test "a slash drops bobbins and leaves a hole, and the lace goes on in red silk"
 }
 
 // Slashes through 122 threads before the work has moved, and then lets it go on.
-fn open_and_slash() -> BrowserTab {
+pub fn open_and_slash() -> BrowserTab {
   tab = open(wants_less_motion: true, width: 1280, height: 800)
   tab.click("Snip")
   drag(tab, (510.0, 445.0), (770.0, 445.0))
@@ -209,7 +209,7 @@ test "the work goes at two and a half rows a second, or ten in a hurry, or pause
   expect pins_worked_in(tab, 1s) == 0
 }
 
-fn in_window(world: World, place: Vec2) -> (F64, F64) {
+pub fn in_window(world: World, place: Vec2) -> (F64, F64) {
   offset = (draped(place, F32(world.maker.beat)) - world.camera.view().top_left).to_f64()
   (offset.x * world.camera.scale, offset.y * world.camera.scale)
 }

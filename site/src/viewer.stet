@@ -1,12 +1,36 @@
 // An opened piece on the page. It has a canvas and input of its own, and can't reach the curtain.
 import browser
+import icons { Icon }
 import extra/zoomable/buttons
 import widgets/dialog
+import widgets/toasts
 import ./draw/flat { FlatScene }
+import ./draw/picture
 import ./inspection { Inspection }
 import ./piece { Piece, Share }
 import ./readouts { LabelText, ShareCard }
 import ./surface { Inputs, Surface, longest_step }
+
+var to_save: List<Frozen<Piece>> = []
+
+// A picture is finished even if its piece is closed meanwhile, and begun again if the GPU is lost.
+task save_pictures {
+  run while surface.has_gpu == true
+
+  loop {
+    await until not @to_save.is_empty()
+    piece = copy @to_save[0]
+    png = await picture.of(piece.value) catch _ { none }
+    if png is some(bytes) {
+      (width, height) = piece.frame.millimeters()
+      Files.download(Files.from_bytes("lace-{piece.date}-{width}x{height}.png", "image/png", bytes))
+    } else {
+      toasts.show("The browser couldn't make the picture.", kind: :error)
+    }
+
+    _ = @to_save.remove(0)
+  }
+}
 
 pub view Viewer(piece: Frozen<Piece>, on.close) {
   var inputs = Inputs()
@@ -43,6 +67,10 @@ pub view Viewer(piece: Frozen<Piece>, on.close) {
     }
   }
 
+  fn save() {
+    if not @to_save.any(other => other == piece) { @to_save.push(piece) }
+  }
+
   // Escape lets go of a lit thread first.
   fn escape() {
     if @share is none or surface.has_gpu != true { on.close() } else { @inputs.push(:let_go) }
@@ -52,6 +80,9 @@ pub view Viewer(piece: Frozen<Piece>, on.close) {
     <header class="row">
       <LabelText label={piece.value.label()}/>
       <div class="row end">
+        <button class="primary" aria-busy={not @to_save.is_empty()} on.click={save()}>
+          <Icon name={icons.download}/>"Save picture"
+        </button>
         <button on.click={on.close()}>"Back to the album"</button>
       </div>
     </header>

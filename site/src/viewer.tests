@@ -1,10 +1,13 @@
 import shading { Vec2, vec2 }
-import test_tabs { BrowserTab, TestColor, css, wait }
-import ./app { draw, is_golden }
+import test_tabs { BrowserTab, TestColor, becomes_true, css, wait }
+import ./app { drag, draw, in_window, is_red, open_and_slash }
+import ./audit { crest_of }
 import ./controls { open_first_screen }
 import ./inspection { Inspection, crests_of, rose_in, window_point }
-import ./keeping { keep_piece, open_piece_at, rose_label }
-import ./world { first_screen }
+import ./keeping { keep_framed, keep_piece, labels, open_piece_at, reload, rose_label, visit_album }
+import ./piece { piece_of }
+import ./png { colors_in, read_png }
+import ./world { first_screen, slashed_world }
 
 with test_tabs
 
@@ -20,6 +23,8 @@ fn color_of(tab: BrowserTab, rose: Inspection, place: Vec2) -> TestColor {
   point = window_point(rose, place)
   tab.color_at(css(piece_canvas), point.x, point.y)
 }
+
+fn is_velvet(color: TestColor) -> Bool { color is TestColor { r: 0..=20, b: 40..=70, a: 255, .. } }
 
 fn touch_bobbin_600(tab: BrowserTab, rose: Inspection) {
   point = window_point(rose, crests_of(rose, 599)[20])
@@ -43,7 +48,7 @@ test "an opened piece lies flat on velvet, and a touch lights a thread and gives
   (crests, others) = (crests_of(rose, 599), crests_of(rose, 480))
   expect others.size > 20 and (crests + others).all(crest => color_of(tab, rose, crest).r > 120)
   for place in [vec2(196, 65), vec2(304, 65), vec2(250, 26), vec2(250, 104)] {
-    expect color_of(tab, rose, place) is TestColor { r: 0..=20, b: 40..=70, .. }
+    expect is_velvet(color_of(tab, rose, place))
   }
 
   touch_bobbin_600(tab, rose)
@@ -55,4 +60,140 @@ test "an opened piece lies flat on velvet, and a touch lights a thread and gives
   tab.resize(320, 600)
   wait(250ms)
   expect not tab.overflows_horizontally(css(".viewer, .viewer .thread"))
+}
+
+// Saves the opened piece, and returns the file. Unless it `is_drawn`, only its size means anything.
+fn save_picture(tab: BrowserTab, is_drawn: Bool = true) -> List<u8> {
+  before = tab.downloads().size
+  tab.set_gpu_drawing(is_drawn)
+  tab.click("Save picture")
+  expect becomes_true(10s, () => tab.downloads().size > before)
+  tab.set_gpu_drawing(false)
+  tab.downloads()[before].body
+}
+
+fn size_in_pixels(file: [u8]) -> (Int, Int) {
+  saved = read_png(file)
+  expect saved.pixels_per_meter == 4000
+  (saved.width, saved.height)
+}
+
+fn expect_rose(tab: BrowserTab, rose: Inspection, file: [u8]) {
+  expect tab.texts(css(".viewer .piece-label")) == [rose_label]
+  touch_bobbin_600(tab, rose)
+  expect tab.texts(css(".viewer .thread")) == [card_of_600] and save_picture(tab) == file
+}
+
+test "a piece's label, card and picture outlast a snip, the roller, a reload and the GPU" {
+  set_time_limit(20m)
+  (tab, world) = (open_first_screen(), first_screen())
+  keep_piece(tab, world, (400, 60), (600, 200))
+  open_piece_at(tab, 1)
+  (rose, file) = (rose_as_in(tab), save_picture(tab))
+  expect size_in_pixels(file) == (896, 656)
+  expect tab.downloads()[0].name == "lace-2027-03-01-200x140.png"
+  tab.click("Back to the album")
+  tab.click("Back to the curtain")
+
+  tab.click("Snip")
+  on_thread = in_window(world, crests_of(rose, 599)[20])
+  drag(tab, on_thread, on_thread)
+  wait(250ms)
+  expect tab.texts(css(".thread h2")) == ["Linen, bobbin 600"]
+  tab.click("Snip this thread")
+  tab.click("Hurry")
+  wait(130s)
+  visit_album(tab)
+  open_piece_at(tab, 1)
+  expect_rose(tab, rose, file)
+
+  reload(tab)
+  visit_album(tab)
+  open_piece_at(tab, 1)
+  expect_rose(tab, rose, file)
+
+  tab.click("Let go")
+  wait(250ms)
+  tab.lose_gpu()
+  wait(8s)
+  expect_rose(tab, rose, file)
+  expect color_of(tab, rose, crests_of(rose, 599)[20]).r > 230
+
+  // On a phone, and close up.
+  tab.resize(375, 700, pixel_ratio: 2.0)
+  tab.press_in(css(piece_canvas), "+")
+  wait(250ms)
+  expect save_picture(tab) == file
+}
+
+test "a picture shows the hole, the lone threads and the red darn, even if storage is full" {
+  set_time_limit(12m)
+  tab = open_and_slash()
+  wait(20s)
+  tab.click("Pause")
+  tab.set_storage_full(true)
+  world = slashed_world(20)
+  keep_piece(tab, world, (400, 230), (600, 320))
+  expect labels(tab) == ["200 by 90 mm Mar 1, 2027 1,953 pins, 356 threads, 19,452 mm of thread"]
+  expect tab.has_text(css(".album"), "won't outlast this visit")
+  open_piece_at(tab, 1)
+  file = save_picture(tab)
+  expect size_in_pixels(file) == (896, 456)
+
+  // The picture's corner is 388 mm across and 218 down.
+  rows = colors_in(read_png(file))
+  piece = piece_of(world, (400, 600), (230, 320))
+  var lone = 0, red = 0
+  for pin in piece.pins {
+    strands = pin.strands.filter_map(laid => laid)
+    for strand in strands {
+      pixel = (crest_of(pin, strand) - vec2(194, 109)) * 8
+      color = rows[pixel.y.to_int_clamped()][pixel.x.to_int_clamped()]
+      expect color.r > 90
+      if strands.size == 1 { lone += 1 }
+      if strand.span.yarn == :madder and is_red(color) { red += 1 }
+    }
+  }
+
+  expect lone > 400 and red > 100
+  expect rows[170..280].all(row => row[438..458].all(is_velvet))
+  expect (rows[..24] + rows[432..]).all(row => row.all(is_velvet))
+  expect rows.all(row => (row[..24] + row[872..]).all(is_velvet))
+}
+
+test "the largest piece survives a reload, and its picture is 4,096 by 1,696" {
+  set_time_limit(20m)
+  tab = open_first_screen()
+  tab.click("Hurry")
+  wait(70s)
+  tab.click("Pause")
+  tab.click("Show all")
+  for _ in 0..4 {
+    drag(tab, (640.0, 120.0), (640.0, 700.0))
+    wait(250ms)
+  }
+
+  tab.click("Keep")
+  drag(tab, (1270.0, 20.0), (4.0, 780.0))
+  wait(250ms)
+  keep_framed(tab)
+
+  reload(tab)
+  visit_album(tab)
+  open_piece_at(tab, 1)
+  label = "1,000 by 400 mm Mar 1, 2027 50,044 pins, 1,211 threads, 607,901 mm of thread"
+  expect labels(tab) == [label] and tab.texts(css(".viewer .piece-label")) == [label]
+  expect size_in_pixels(save_picture(tab, is_drawn: false)) == (4096, 1696)
+}
+
+test "a picture that's asked for while the GPU is away is saved once it's back" {
+  set_time_limit(8m)
+  tab = open_first_screen()
+  keep_piece(tab, first_screen(), (400, 100), (420, 120))
+  open_piece_at(tab, 1)
+  tab.lose_gpu()
+  for _ in 0..2 { tab.click("Save picture") }
+  tab.click("Back to the album")
+  wait(10s)
+  expect tab.downloads().map(file => size_in_pixels(file.body)) == [(176, 176)]
 }

@@ -28,11 +28,11 @@ pub fn FlatScene.draw(edit self, inspection: Inspection, canvas: HTMLCanvasEleme
   frame.render_to_screen(black, (edit pass) => lay_on_velvet(edit pass, work, lens))
 }
 
-fn flat_lens(view: Camera2d, pixels_high: Int, seconds: F32) -> Lens {
+pub fn flat_lens(view: Camera2d, pixels_high: Int, seconds: F32) -> Lens {
   Lens { view, pixel: view.size.y / F32(pixels_high), beat: 0, roller_y: 0, seconds, is_flat: true }
 }
 
-fn lay_on_velvet(edit pass: RenderPass, work: Texture, lens: Lens) {
+pub fn lay_on_velvet(edit pass: RenderPass, work: Texture, lens: Lens) {
   pass.camera = lens.view
   pass.fill(pixel => as_light(laid_over(cloth_at(pixel.position_2d()), work, pixel, lens)))
 }

@@ -29,6 +29,8 @@ pub fn Strip.for_lens(lens: Lens) -> Strip {
   Strip { segments: 3 * (0.14 / lens.pixel).to_int_clamped(1, 8) }
 }
 
+pub fn Strip.for_print() -> Strip { Strip { segments: 12 } }
+
 pub fn Strip.vertices_each(self) -> u32 { u32(2 * @segments + 4) }
 
 pub fn Strip.vertex(self, ribbons: [Ribbon], vertex: Size, lens: Lens) -> (Vec4, Fiber)? {

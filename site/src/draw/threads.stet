@@ -41,13 +41,19 @@ fn upload(panel: Panel) -> Upload {
 
 // Depth decides which thread is on top, but it can't blend. So the solid middles of the threads are
 // drawn first, and then their soft edges. From afar, a thread is all edge.
-pub fn Threads.draw(self, edit pass: RenderPass, lens: Lens) {
-  if lens.pixel < 0.12 { @draw_part(edit pass, lens, is_middle: true) }
-  @draw_part(edit pass, lens)
+pub fn Threads.draw(self, edit pass: RenderPass, lens: Lens, is_for_print: Bool = false) {
+  strip = if is_for_print { Strip.for_print() } else { Strip.for_lens(lens) }
+  if lens.pixel < 0.12 { @draw_part(edit pass, strip, lens, is_middle: true) }
+  @draw_part(edit pass, strip, lens)
 }
 
-fn Threads.draw_part(self, edit pass: RenderPass, lens: Lens, is_middle: Bool = false) {
-  strip = Strip.for_lens(lens)
+fn Threads.draw_part(
+  self,
+  edit pass: RenderPass,
+  strip: Strip,
+  lens: Lens,
+  is_middle: Bool = false,
+) {
   for _, uploaded in @uploads {
     ribbons = uploaded.ribbons
     pass.draw(
