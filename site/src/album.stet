@@ -12,6 +12,8 @@ Kept is Bytes
 
 // They begin with a checksum, so that the album can tell of any damage without unpacking.
 pub fn Kept.to_bytes(self) -> List<u8> {
+  claim Kept.from_bytes(result) == self
+
   body = bytes.encode(self)
   var file = List<u8>()
   file.put_be32(crc.crc32(0, body))
@@ -36,10 +38,20 @@ pub fn Entry.kept(self) -> Frozen<Kept>? {
 
 // A later piece has a greater key.
 pub type Album { pub readonly entries: Map<Text, Entry> = Map() }
+  // A piece that only this tab has leaves by being thrown away, and in no other way.
+  claim every method except [remove] {
+    every key, entry in old @entries {
+      entry is not :for_this_visit(_) or @entries.get(key) == entry
+    }
+  }
 
 pub fn Album.new() -> Album { Album {} }
 
-pub fn Album.is_full(self) -> Bool { @entries.size >= most_pieces }
+pub fn Album.is_full(self) -> Bool {
+  claim result == (@entries.size >= 12)
+
+  @entries.size >= most_pieces
+}
 
 pub fn Album.newest_first(self) -> List<Text> { @entries.keys().sorted().reversed() }
 
@@ -51,14 +63,23 @@ pub fn Album.next_key(self, now: Moment, token: Str) -> Text {
 
 pub fn Album.add(edit self, key: Str, take entry: Entry) {
   require not @is_full() and not @entries.has(key)
+  claim @entries.get(key) == old entry and @entries.size <= 12
+  claim every other, before in old @entries { @entries.get(other) == before }
 
   @entries[key] = entry
 }
 
-pub fn Album.remove(edit self, key: Str) { _ = @entries.swap_remove(key) }
+pub fn Album.remove(edit self, key: Str) {
+  claim not @entries.has(key)
+  claim every other, before in old @entries { other == key or @entries.get(other) == before }
+
+  _ = @entries.swap_remove(key)
+}
 
 // Takes in what other tabs have kept and thrown away, given all that the browser now has.
 pub fn Album.catch_up(edit self, stored: Map<Text, Entry>) {
+  claim every key, _ in stored { @entries.has(key) }
+
   @entries.retain((_, entry) => entry is :for_this_visit(_))
   for key, entry in stored {
     if not @entries.has(key) { @entries[key] = entry }

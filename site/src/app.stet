@@ -5,14 +5,22 @@ import time
 import extra/zoomable/buttons
 import widgets/dialog
 import widgets/toasts
+import ./album { Album }
 import ./controls { Toolbar }
 import ./draw/scene { Scene }
 import ./frame { Framing }
 import ./keeping { AlbumDialog }
 import ./piece { Piece }
 import ./readouts { Account, Heading, Tally, ThreadCard }
+import ./shelf
 import ./surface { Inputs, Surface, longest_step }
 import ./world { Input, World }
+
+// A piece is thrown away only after a yes. Nothing else writes to the browser's storage but to
+// store a new one.
+claim before shelf.erase(_) { dialog.confirm returned true }
+claim before Album.remove(_, _) { dialog.confirm returned true }
+claim never uses Storage.set except [shelf.store, shelf.erase, shelf.in_turn]
 
 // The world is too large to be a var, so handlers leave their input here for the next frame.
 var inputs = Inputs()

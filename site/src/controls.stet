@@ -70,7 +70,9 @@ pub view Toolbar(
 ) {
   <footer class="toolbar">
     if not sees_edge {
-      <button class="primary back" on.click={on.go_to_edge()}>"Back to the bobbins"</button>
+      <button class="back" class.primary={framing.frame is none} on.click={on.go_to_edge()}>
+        "Back to the bobbins"
+      </button>
     }
     if framing.frame is some(frame) {
       <FrameBar

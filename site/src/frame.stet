@@ -21,6 +21,20 @@ pub fn Corner.nearest(place: Vec2) -> Corner {
 
 // The frame that reaches from `anchor` as far toward `far` as it may.
 pub fn Frame.between(anchor: Corner, far: Corner, maker: Lacemaker) -> Frame {
+  claim result.is_on_finished_lace(maker)
+
+  // Corners that break no rule are taken as they are.
+  spec left = min(anchor.column, far.column)
+  spec right = max(anchor.column, far.column)
+  spec top = min(anchor.row, far.row)
+  spec bottom = max(anchor.row, far.row)
+  claim if 0 <= left and right <= 500 { (result.left, result.right) == (left, right) }
+  claim if maker.lace.top <= top * pitch
+      and bottom - top <= 200
+      and every row in maker.pillow.edge.rows { bottom <= row } {
+    (result.top, result.bottom) == (top, bottom)
+  }
+
   (highest, lowest) = (maker.lace.top.ceil_div(pitch), maker.first_open_row())
   (x, far_x) = (anchor.column.clamp(0, full_width), far.column.clamp(0, full_width))
   y = anchor.row.clamp(highest, lowest)
@@ -28,11 +42,22 @@ pub fn Frame.between(anchor: Corner, far: Corner, maker: Lacemaker) -> Frame {
   Frame { left: min(x, far_x), top: min(y, far_y), right: max(x, far_x), bottom: max(y, far_y) }
 }
 
+// Whether it's below the roller, and above every row that some pair has yet to work.
+pub spec fn Frame.is_on_finished_lace(self, maker: Lacemaker) -> Bool {
+  maker.lace.top <= @top * pitch and every row in maker.pillow.edge.rows { @bottom <= row }
+}
+
 pub fn Frame.can_be_kept(self) -> Bool {
+  claim result == (@millimeters().0 >= 20 and @millimeters().1 >= 20)
+
   @right - @left >= least_side and @bottom - @top >= least_side
 }
 
 pub fn Frame.holds(self, spot: Spot) -> Bool {
+  // The left and top sides are in, and the others are out, so frames that meet share no pin.
+  claim result
+    == (@left <= spot.x.floor_div(pitch) < @right and @top <= spot.y.floor_div(pitch) < @bottom)
+
   @left * pitch <= spot.x < @right * pitch and @top * pitch <= spot.y < @bottom * pitch
 }
 
@@ -50,6 +75,8 @@ pub fn Frame.mount(self) -> Camera2d {
 
 // Its width and height.
 pub fn Frame.millimeters(self) -> (Int, Int) {
+  claim 0 <= result.0 <= 1000 and 0 <= result.1 <= 400
+
   ((@right - @left) * (pitch / millimeter), (@bottom - @top) * (pitch / millimeter))
 }
 
@@ -65,11 +92,18 @@ pub type Framing {
   pub readonly first_tap: Corner? = none,
   drag: Drag? = none,
 }
+  // So no frame can come back once the work has gone on.
+  claim @frame is not none or @drag?.frame is none
 
 // The rest is how things stood at the press, in case that turns out to begin a pinch.
 data Drag { anchor: Corner, frame: Frame?, first_tap: Corner? }
 
 pub fn Framing.new() -> Framing { Framing {} }
+
+pub spec fn Framing.is_on_finished_lace(self, maker: Lacemaker) -> Bool {
+  (if @frame is some(frame) { frame.is_on_finished_lace(maker) })
+    and if @drag is some(drag) and drag.frame is some(frame) { frame.is_on_finished_lace(maker) }
+}
 
 pub fn Framing.is_dragging(self) -> Bool { @drag is not none }
 

@@ -5,7 +5,8 @@ import ./frame { Frame }
 import ./lace { Lace, Turn }
 import ./lacemaker { Lacemaker }
 import ./rules/bobbin { Bobbin, ThreadId, Yarn }
-import ./rules/measure { millimeter }
+import ./rules/measure { is_rounded, millimeter }
+import ./rules/pillow { Strand }
 
 // No other module can write these fields, and no method here does.
 pub type Piece {
@@ -18,13 +19,21 @@ pub type Piece {
 Piece is Bytes
 
 pub fn Piece.of(maker: Lacemaker, frame: Frame, date: Date) -> Piece {
-  var pins = List<Turn>()
-  for panel in maker.lace.panels {
-    for pin in panel.pins {
-      if pin.is_worked() and frame.holds(pin.knot.at) { pins.push(pin) }
-    }
+  claim identical(result.pins, maker.lace.pins().filter(pin => is_in_piece(pin, frame)))
+  claim (result.frame, result.date) == (frame, date)
+
+  // It has an account for just the threads that are in it, which is that of the thread's own
+  // bobbin.
+  claim every thread: ThreadId {
+    result.shares.has(thread) == (length_in(result.pins, thread) > 0)
   }
 
+  claim every thread, share in result.shares {
+    maker.bobbin_of(thread) is some(bobbin)
+      and share.accounts_for(bobbin, length_in(result.pins, thread))
+  }
+
+  pins = pins_in(frame, maker.lace)
   var shares = Map<ThreadId, Share>()
   for thread, length in lengths_by_thread(pins) {
     bobbin = maker.bobbin_of(thread) else panic("a thread below the roller has its bobbin")
@@ -34,10 +43,51 @@ pub fn Piece.of(maker: Lacemaker, frame: Frame, date: Date) -> Piece {
   Piece { date, frame, pins, shares }
 }
 
+fn pins_in(frame: Frame, lace: Lace) -> List<Turn> {
+  claim identical(result, lace.pins().filter(pin => is_in_piece(pin, frame)))
+
+  var pins = List<Turn>()
+  for at, panel in lace.panels {
+    invariant identical(
+      pins,
+      lace.panels[..at].flat_map(done => done.pins).filter(pin => is_in_piece(pin, frame)),
+    )
+
+    pins.extend(panel.pins.filter(pin => pin.is_worked() and frame.holds(pin.knot.at)))
+  }
+
+  pins
+}
+
+spec fn is_in_piece(pin: Turn, frame: Frame) -> Bool {
+  frame.holds(pin.knot.at) and any laid in pin.strands { laid is not none }
+}
+
+spec fn length_in(pins: [Turn], thread: ThreadId) -> Int {
+  pins.sum(pin => pin.strands.sum(laid => length_of(laid, thread)))
+}
+
+spec fn length_of(laid: Strand?, thread: ThreadId) -> Int {
+  if laid is some(strand) and strand.span.thread == thread { strand.span.length } else { 0 }
+}
+
 fn lengths_by_thread(pins: [Turn]) -> Map<ThreadId, Int> {
+  claim every thread: ThreadId { (result.get(thread) else 0) == length_in(pins, thread) }
+  claim every _, length in result { length > 0 }
+
   var lengths = Map<ThreadId, Int>()
-  for pin in pins {
-    for laid in pin.strands {
+  for at, pin in pins {
+    invariant every thread: ThreadId {
+      (lengths.get(thread) else 0) == length_in(pins[..at], thread)
+    }
+
+    for place, laid in pin.strands {
+      invariant every thread: ThreadId {
+        (lengths.get(thread) else 0)
+          == length_in(pins[..at], thread)
+            + pin.strands[..place].sum(done => length_of(done, thread))
+      }
+
       if laid is some(strand) {
         lengths.get_or_insert(strand.span.thread, 0) += strand.span.length
       }
@@ -54,9 +104,20 @@ pub fn Piece.as_lace(self) -> Lace {
   lace
 }
 
-pub fn Piece.to_bytes(self) -> List<u8> { bytes.encode(self) }
+pub fn Piece.to_bytes(self) -> List<u8> {
+  claim bytes.spells(result, self)
 
-pub fn Piece.from_bytes(saved: [u8]) -> Piece? { bytes.try_decode<Piece>(saved) }
+  bytes.encode(self)
+}
+
+pub fn Piece.from_bytes(saved: [u8]) -> Piece? {
+  claim every piece: Piece {
+    if bytes.spells(saved, piece) { identical(result, some(piece)) }
+  }
+
+  proof maps_go_by_entries()
+  bytes.try_decode<Piece>(saved)
+}
 
 // One bobbin's account as it stood when a piece was kept, in millimeters.
 pub type Share {
@@ -72,8 +133,19 @@ pub type Share {
 
 Share is Bytes
 
+spec fn Share.accounts_for(self, bobbin: Bobbin, length_here: Int) -> Bool {
+  (@number, @yarn) == (bobbin.thread + 1, bobbin.yarn)
+    and is_rounded(@wound, bobbin.wound)
+    and is_rounded(@left, bobbin.left)
+    and is_rounded(@here, length_here)
+    and is_rounded(@elsewhere, bobbin.laid - length_here)
+    and is_rounded(@cut_off, bobbin.cut_off)
+}
+
 // The running totals are rounded, as they are for the curtain's card, so that the two agree.
-fn Share.of(bobbin: Bobbin, length_here: Int) -> Share {
+fn Share.of(bobbin: Bobbin, length_here: Size) -> Share {
+  claim result.accounts_for(bobbin, length_here)
+
   (wound, laid) = (bobbin.wound / millimeter, bobbin.laid / millimeter)
   (here, gone) = (length_here / millimeter, (bobbin.laid + bobbin.cut_off) / millimeter)
   Share {
@@ -90,6 +162,10 @@ fn Share.of(bobbin: Bobbin, length_here: Int) -> Share {
 pub data Label { date: Date, frame: Frame, pins: Int, threads: Int, millimeters: Int }
 
 pub fn Piece.label(self) -> Label {
+  // Lengths are summed, and then rounded down.
+  spec total = @pins.sum(pin => pin.strands.sum(laid => laid?.span.length else 0))
+  claim 0 <= total - result.millimeters * millimeter < millimeter
+
   length = @pins.sum(pin => pin.strands.sum(laid => laid?.span.length else 0))
   Label {
     date: @date,

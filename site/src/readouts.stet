@@ -5,7 +5,7 @@ import ./lace { Lace }
 import ./lacemaker { Lacemaker }
 import ./piece { Label, Share }
 import ./rules/bobbin { Bobbin, Yarn }
-import ./rules/measure { millimeter }
+import ./rules/measure { is_rounded, millimeter }
 
 pub data Tally { bobbins: Int, pins: Int, meters_laid: Int }
 
@@ -73,12 +73,6 @@ pub fn Account.of(bobbin: Bobbin, lace: Lace) -> Account {
     cut_off: gone - laid,
     starts_on_roller: lace.has_wound(bobbin.hung_at),
   }
-}
-
-// Whether a figure is less than a millimeter from the length that it stands for. So a length of
-// nothing always shows as 0.
-spec fn is_rounded(millimeters: Int, length: Int) -> Bool {
-  (millimeters * millimeter - length).abs() < millimeter
 }
 
 pub view ThreadCard(account: Account, on.snip, on.close) {

@@ -84,6 +84,8 @@ pub type World {
 }
   // The scissors find a thread's slot by the fringe, so that mustn't lag behind the pillow.
   claim @fringe.hangs_from(@maker.pillow)
+  // Neither the roller nor the working edge ever comes inside a frame.
+  claim @framing.is_on_finished_lace(@maker)
 
 // The window's size is in CSS pixels.
 pub fn World.new(width: F64, height: F64) -> World {
@@ -102,6 +104,11 @@ pub fn World.new(width: F64, height: F64) -> World {
 pub fn World.resize(edit self, width: F64, height: F64) { @camera.resize(width, height) }
 
 pub fn World.handle(edit self, input: Input) {
+  // With the Keep tool, no gesture cuts or paints. The lit thread's own button still snips.
+  claim if @settings.tool == :keep and input is not :snip_lit_thread {
+    identical(@maker, old @maker) and identical(@sketch, old @sketch)
+  }
+
   match input {
     :hover(point) => @pointer = point
     :press(point) => @press(point)
@@ -207,6 +214,10 @@ pub fn World.piece(self, date: Date) -> Piece? {
 // ## Time
 
 pub fn World.step(edit self, seconds: F64) {
+  // The work waits while a frame is up or the album is open.
+  claim if @framing.frame is not none or @settings.is_in_album { identical(@maker, old @maker) }
+  claim identical(@settings, old @settings)
+
   if @settings.tool != :keep { @framing = Framing() }
   is_waiting = @framing.frame is not none or @settings.is_in_album
   pace = if is_waiting { Pace.paused } else { @settings.pace }

@@ -23,3 +23,9 @@ pub fn distance(from: Spot, to: Spot) -> Int {
   root = square.isqrt()
   if root * root == square { root } else { root + 1 }
 }
+
+// Whether a figure is less than a millimeter from the length that it stands for. So a length of
+// nothing always shows as 0.
+pub spec fn is_rounded(millimeters: Int, length: Int) -> Bool {
+  (millimeters * millimeter - length).abs() < millimeter
+}
