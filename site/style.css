@@ -21,7 +21,8 @@ canvas:focus-visible + .aim { display: block; }
 .framing { flex-wrap: nowrap; padding-left: 0.8rem; }
 .framing p { display: grid; min-width: 7.6rem; margin: 0; line-height: 1.15; white-space: nowrap; font-variant-numeric: tabular-nums; }
 .framing small { font-size: 0.75rem; color: #d9c9a6; }
-.toolbar .to-album { position: fixed; bottom: 0.5rem; left: 0.5rem; border-color: #d9b26a55; background: #091128f0; }
+.toolbar .to-album { position: fixed; bottom: 0.5rem; left: 0.5rem; }
+.toolbar > button:not(.primary) { border-color: #d9b26a55; background: #091128f0; }
 
 .swatch { width: 0.95rem; height: 0.95rem; border-radius: 50%; box-shadow: 0 0 0 1px #f5b84d99; }
 .swatch.dense { background: #cc9e5c; }
@@ -52,7 +53,8 @@ canvas:focus-visible + .aim { display: block; }
 dialog { border: 1px solid #d9b26a55; background: #091128; color: var(--linen); }
 .toasts { --toasts-inset: 0.6rem 0.6rem auto auto; }
 
-.album { width: 62rem; max-width: calc(100vw - 1.2rem); }
+.album > header { position: sticky; top: 0; z-index: 1; margin: 0; padding-block: 0.9rem; background: inherit; }
+.album { padding-top: 0; width: 62rem; max-width: calc(100vw - 1.2rem); }
 .album h2 { margin: 0; font: italic 1.45rem/1.2 var(--font-heading); }
 .album ul { display: grid; grid-template-columns: repeat(auto-fill, minmax(min(16rem, 100%), 1fr)); gap: 1.4rem 1rem; margin: 0; padding: 0; list-style: none; outline: none; }
 .album li { display: grid; align-content: start; gap: 0.5rem; margin: 0; }
@@ -93,4 +95,5 @@ dialog { border: 1px solid #d9b26a55; background: #091128; color: var(--linen); 
 @media (max-width: 22rem) {
   .toolbar button { gap: 0.15rem; padding-inline: 0.2rem; }
   .framing p { min-width: 0; }
+  .toolbar:has(.framing) .back { left: 4.7rem; }
 }

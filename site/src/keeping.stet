@@ -24,6 +24,8 @@ pub fn open_album() {
   refresh()
 }
 
+fn close_album() { (@is_open, @opened) = (false, none) }
+
 action refresh() {
   queue if running
 
@@ -87,10 +89,10 @@ action throw_away(key: Text) {
 }
 
 pub view AlbumDialog() {
-  <dialog.Dialog class="album" aria-label="Album" on.close={@is_open = false}>
+  <dialog.Dialog class="album" aria-label="Album" on.close={close_album()}>
     <header class="row">
       <h2>"Album"</h2>
-      <button class="end" on.click={@is_open = false}>"Back to the curtain"</button>
+      <button class="end" on.click={close_album()}>"Back to the curtain"</button>
     </header>
     if @is_storage_hidden {
       <p class="alert warning">

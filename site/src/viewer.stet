@@ -37,6 +37,7 @@ pub view Viewer(piece: Frozen<Piece>, on.close) {
   var share: Share? = none
   var can_zoom_in = true
   var can_zoom_out = false
+  live label = piece.value.label()
 
   fn show(canvas: HTMLCanvasElement) {
     var last_frame = await Window.next_frame()
@@ -78,7 +79,7 @@ pub view Viewer(piece: Frozen<Piece>, on.close) {
 
   <dialog.Dialog class="viewer" aria-label="The opened piece" on.close={escape()}>
     <header class="row">
-      <LabelText label={piece.value.label()}/>
+      <LabelText label={@label}/>
       <div class="row end">
         <button class="primary" aria-busy={not @to_save.is_empty()} on.click={save()}>
           <Icon name={icons.download}/>"Save picture"
