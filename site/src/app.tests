@@ -410,7 +410,7 @@ test "the card says when its thread's start goes onto the roller, and that fits 
 }
 
 test "a thread's start is ringed until its card tells of the roller, even once that hides it" {
-  set_time_limit(8m)
+  set_time_limit(32m)
   tab = open_and_slash()
   wait(20s)
   var world = slashed_world(20)

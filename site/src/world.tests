@@ -4,6 +4,7 @@ import ./curve { Curve, growth, in_pitches }
 import ./drape { draped }
 import ./lace { kept_rows }
 import ./pattern/shapes { distance_to_segment }
+import ./piece { piece_of }
 import ./readouts { Account, Tally }
 import ./rules/bobbin { Span }
 import ./rules/stitch { Stitch }
@@ -561,4 +562,9 @@ test "they still hold when such a visit goes on until its own lace is on the rol
   // The gestures did land.
   silks = world.maker.lace.cut_bobbins.count(bobbin => bobbin.yarn != :linen)
   expect world.roller_y() > head_start and world.sketch.stroke_count > 100 and silks > 1000
+
+  // Every thread in the lace just below the roller still has its bobbin's account.
+  top = world.maker.lace.top.ceil_div(pitch)
+  piece = piece_of(world, (0, 1000), (2 * top, 2 * top + 400))
+  expect piece.shares.size > 1000 and piece.shares.all((_, share) => share.elsewhere >= 0)
 }
