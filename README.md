@@ -4,7 +4,7 @@ A curtain of bobbin lace, a meter wide, works itself downward in the browser. It
 
     stet run      # serves it at http://127.0.0.1:8080, for a browser that has WebGPU
     stet prove    # proves the rules
-    stet test     # takes a few minutes, since the page's tests draw in software
+    stet test     # takes some 20 minutes, since the page's tests draw in software
 
 ## What you can do
 
@@ -53,6 +53,12 @@ The owner has added these. The table below says how far each is proved.
 | The count of pins goes up by one for each pin that a thread came to, and nothing else changes it. The record says that a pin holds thread just if a bobbin leaves it. | That the tally shows that count, and that brass is drawn at just the recent pins that hold thread. |
 | The card is told that its thread's start is on the roller just when the roller has turned and passed it. | That the page then shows the line, and that the light reaches the start otherwise. |
 | A sketch holds whole rows, and at most 1,024. | That it grows to hold what's painted. |
+| A frame that's up is between 0 and 1,000 mm across, at most 400 tall, below the roller and above every unfinished row. Corners that break none of those rules are taken as they are. It can be kept just when it's 20 mm each way. | That its corners are the places that were pointed at, where it stops when they break a rule, and that it's drawn there. |
+| A new piece has just the worked pins of the record that stand in its frame, each with all its strands. Its label's length is their sum, rounded down. | That the page keeps the frame that's up, shows that label, and draws those strands. |
+| A piece has an account for just the threads that are in it. Each figure is less than a millimeter from its bobbin's, and they add up. | That a touch finds and lights the thread, and that the card shows each figure under its own label. |
+| A piece's bytes read back as that piece, and so do those of the file that holds them. | That the browser's gzip and storage give the bytes back, and that a damaged file is noticed. |
+| While a frame is up or the album is said to be open, time changes no bobbin or lace. With the Keep tool, no gesture cuts or paints. | That the page tells the world of the album, that the curtain's keys do nothing there, and that the work then goes on as before. |
+| A piece is erased, or removed from the album's list, only after a yes to a question. Nothing else writes to storage but to store a piece. Adding or removing one leaves the others as they were, and reading storage again never loses one that's only for this visit. | That it's the piece that was asked about, that a new piece gets a name of its own in storage, and that tabs take turns, and see each other's pieces. That a thirteenth is refused, and the newest comes first. |
 
 An audit follows every thread through the record. The tests run it after random snips, through random visits that mix painting, snipping and touching, and as lace goes onto the roller, up to row 1,200.
 
@@ -61,9 +67,10 @@ These are only tested too:
 - How much more than the straight line a stitch takes. That's an estimate from the distance and the twists. It's about a tenth more than the curve that's drawn in net, and a quarter more in the middle of an eyelet.
 - That threads go over and under where they cross, in a stitch that has all four and isn't crowded. In open work, about one crossing in fifty is drawn level.
 - Rule 5, that threads are drawn unbroken and lone ones taut. That's tried after random slashes.
+- Rule 13. A test unpacks a saved PNG, and finds each of the piece's strands in it.
 - The picture and the page's text. Tests open it with a GPU, and look for the lace, chalk, paint, pins, bobbins, silk, roller and lit thread. That GPU is in software, so the frame rate on a real one hasn't been measured.
 
-One thing is checked as it runs, at every pin: that the pillow accepts what the lacemaker gives it, which needs a fresh bobbin to be long enough for one stitch. If not, it panics. No proof says that the program never panics.
+One thing is checked as it runs, at every pin: that the pillow accepts what the lacemaker gives it, which needs a fresh bobbin to be long enough for one stitch. If not, it panics. Keeping a piece likewise checks that each of its threads still has its bobbin. No proof says that the program never panics.
 
 ## Choices that the brief left open
 
@@ -74,6 +81,11 @@ One thing is checked as it runs, at every pin: that the pillow accepts what the 
 - The page is for a visit, and isn't an exhibit that runs for days. Places are drawn as 32-bit floats, so close up, threads look frayed by 300,000 rows, which is 8 hours in a hurry or 33 at the usual pace. They look broken by a million. The whole numbers that the rules use stay exact.
 - Paint takes up to about 1,000 rows ahead of the edge, and the window never shows more than that.
 - The keyboard only taps, so it paints a line as a row of dabs, and snips one thread at a time.
+- Keeping a piece opens the album to show it, so the work goes on waiting until the visitor goes back.
+- A frame is measured on the flat lace, so its sides are drawn wavy where the curtain hangs in folds. It grows from the corner where it began. With Keep chosen, a tap sets a corner and lights no thread, and a third tap begins a new frame.
+- A piece that can't be read, or that's only for this visit, counts among the twelve. Other tabs don't know of the second kind, so a tab that has some may come to show more than twelve.
+- A piece's date is the visitor's own on the day that it was kept. Its picture is marked to print at life size.
+- The largest piece takes about two seconds to keep or to open, and 3 MB to store. Its picture is 17 MB.
 
 ## The code
 
@@ -84,8 +96,12 @@ It's in site/src, and world.stet is the place to start.
 | rules/ | Bobbins, stitches, the working edge, and the pillow that holds them to the rules |
 | pattern/ | Friezes, the visitor's sketch and darns, and how they become a stitch and a place for each pin |
 | lacemaker.stet, lace.stet | When each pin is worked, and the record of what was made |
-| curve.stet, drape.stet, fringe.stet, spindle.stet, journey.stet, camera.stet | Shapes and motion, which need no GPU |
-| draw/ | The shaders |
-| app.stet, controls.stet, readouts.stet | The page |
+| frame.stet, piece.stet, album.stet | The frame, the copy of what's in it, and the rules for having twelve |
+| curve.stet, drape.stet, fringe.stet, spindle.stet, journey.stet, camera.stet, inspection.stet | Shapes and motion, which need no GPU |
+| draw/ | The shaders, and a piece's two pictures |
+| app.stet, surface.stet, controls.stet, readouts.stet | The page |
+| keeping.stet, viewer.stet, shelf.stet | The album on the page, an opened piece, and the browser's storage |
 
-The page uses Stet's look, icons, tooltips, shortcuts, extra/gestures and extra/zoomable's buttons. It leaves out the `Zoomable` frame, which enlarges a finished picture that has edges. This one has no bottom, and is drawn afresh at each scale.
+A stored piece holds the record's own types, so after a change to `Turn` or anything in it, `stet check` compares them with saved/.
+
+The page uses Stet's look, icons, tooltips, shortcuts, dialogs, toasts, extra/gestures and extra/zoomable's buttons. It leaves out the `Zoomable` frame, which enlarges a finished picture that has edges. This one has no bottom, and is drawn afresh at each scale. An opened piece is drawn afresh too, and zoomable's rules wouldn't let its edges come to the middle, where Enter taps. The cropper moves a picture under a frame of one shape, so it doesn't suit framing. `storage.records` reads everything as JSON when the page opens, so pieces are files in `Storage` instead.
