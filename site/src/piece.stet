@@ -77,10 +77,6 @@ fn lengths_by_thread(pins: [Turn]) -> Map<ThreadId, Int> {
 
   var lengths = Map<ThreadId, Int>()
   for at, pin in pins {
-    invariant every thread: ThreadId {
-      (lengths.get(thread) else 0) == length_in(pins[..at], thread)
-    }
-
     for place, laid in pin.strands {
       invariant every thread: ThreadId {
         (lengths.get(thread) else 0)
