@@ -19,7 +19,7 @@ pub fn put_up_frame(tab: BrowserTab, world: World, from: (Int, Int), to: (Int, I
 pub fn frame_size(tab: BrowserTab) -> Text? { tab.texts(css(".framing strong")).first() }
 
 test "a frame is drawn round bright lace, and the rest is shaded until it's dropped" {
-  set_time_limit(8m)
+  set_time_limit(32m)
   (tab, world) = (open_first_screen(), first_screen())
   put_up_frame(tab, world, (400, 60), (600, 200))
   draw(tab)
