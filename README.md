@@ -10,12 +10,13 @@ A curtain of bobbin lace, a meter wide, works itself downward in the browser. It
 
 - **Paint** ahead of the working edge. Dense paint becomes cloth stitch, a veil becomes half stitch, and open paint becomes eyelets. The friezes give way round your sketch, or you can turn them off.
 - **Snip** a hanging thread, or slash through many. The neighbors lean in, share out their threads and darn over the loss, which holds up the pins that are waiting for them. 22 rows on, or at a hem sometimes 23, a bobbin of colored silk is hung in, and wanders through the lace until it runs out.
+- **Undo a snip,** with any tool, for 6 seconds at the usual pace. Press it again for the snip before.
 - **Touch** the finished lace to light one thread's journey, and to see its bobbin's account.
 - **Keep** a piece of the finished lace. Frame it by a drag, or by taps at two corners, and a copy goes into the album.
 - **Open the album** to see your pieces, newest first. An opened one lies flat, and can be dragged, zoomed, touched and saved as a picture.
 - **Look around** by dragging the lace, and zoom by the wheel, a pinch or the buttons. The work slows as you lean in.
 
-The keys 1 to 5 choose a tool, P pauses, H hurries, F turns the friezes on and off, and Escape drops a frame. While the picture has the focus, the arrows move it, + and - zoom, and Enter taps the ring in its middle.
+The keys 1 to 5 choose a tool, P pauses, H hurries, F turns the friezes on and off, Ctrl+Z or Cmd+Z undoes a snip, and Escape drops a frame. While the picture has the focus, the arrows move it, + and - zoom, and Enter taps the ring in its middle.
 
 ## Its rules
 
@@ -37,6 +38,8 @@ The owner has added these. The table below says how far each is proved.
 11. **A frame holds only finished lace.** Its sides fall on even millimeters, between 0 and 1,000 across, below the roller and above the highest unfinished row. It's at most 400 mm tall, and can't be kept under 20 mm either way.
 12. **The album takes twelve pieces,** which stay in this browser through a reload. Two tabs never overwrite each other's. One that the browser won't store is kept for the visit, and one that can't be read harms no other. The page says so of both.
 13. **A picture is a PNG at 4 pixels to the millimeter,** with 12 mm of velvet round the frame, whatever the window or zoom.
+14. **Undoing a snip brings back only the threads that it cut,** each in its own color, with just as much as it had left. No silk comes in their place. It changes no finished lace, paint or kept piece, and a snip that isn't undone goes on as it would have. A snip is all that was cut by one tap, one slash from press to lift, or one "Snip this thread".
+15. **The latest snip can be undone until the work has gone 15 rows past its end.** That's 6 seconds at the usual pace and 1.5 in a hurry. It's longer close up, and the time doesn't run while the work is paused or waiting. The button shows just while there's a snip to undo, and undoing does nothing while the album is open.
 
 ### What else is proved, and where each proof stops
 
@@ -75,6 +78,8 @@ One thing is checked as it runs, at every pin: that the pillow accepts what the 
 ## Choices that the brief left open
 
 - A bobbin holds about a meter. When it runs out it's cut off, and a fresh one of linen starts at the same spot.
+- Rule 3 still holds after an undo, so a cut bobbin stays cut. What was cut off it goes back to work on a new bobbin, with a new number, and a light that was on the old one moves to it. If the work hasn't moved, it starts just where the thread was cut. Otherwise it starts where its gap has got to, and the rows that were worked without it stay as they are.
+- Silk never comes within 15 rows' time of a cut. But a slash can be drawn out for so long that its first threads have their silk before it's undone. That silk stays, and the other threads come back.
 - A thread is lone at a pin that no other comes to. It still goes from pin to pin, so it bends in its last row or two, where a darn's rim draws the pins aside, and it turns back at a hem.
 - The last 700 rows are kept, which takes roughly 150 MB. A journey is entire if all of it that hangs below the roller is lit. The roller hides up to five rows that it has yet to wind, so a thread that starts there has its ring drawn over the roller.
 - At the usual pace, a sketch goes onto the roller under five minutes after it's worked. A reload starts the curtain afresh, and only the album lasts.
