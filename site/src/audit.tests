@@ -5,7 +5,7 @@ import ./lace { Lace, Turn }
 import ./lacemaker { Lacemaker, stitch_beats }
 import ./rules/bobbin { Bobbin }
 import ./rules/edge { column_count }
-import ./rules/measure { Spot, millimeter }
+import ./rules/measure { Spot, millimeter, pitch }
 import ./rules/pillow { Strand }
 
 // A gap may wait 9 beats for its scallop to start. Then those 9 rows and its own 23 may all be
@@ -50,9 +50,6 @@ fn audit_bobbin(bobbin: Bobbin, trail: Trail, lace: Lace) {
 
   unseen = bobbin.wound - (bobbin.left + trail.length + bobbin.cut_off)
   expect if trail.start == bobbin.hung_at { unseen == 0 } else { unseen > 0 }
-
-  // The lit thread's card relies on this.
-  expect bobbin.wound % millimeter == 0
 }
 
 // A column has a pin in every other row.
@@ -74,8 +71,13 @@ pub fn bobbins_in(maker: Lacemaker) -> List<Bobbin> {
 pub fn audit(maker: Lacemaker) {
   lace = maker.lace
   bobbins = bobbins_in(maker)
+  offcuts = Set.of(lace.cut_bobbins.map(bobbin => (bobbin.yarn, bobbin.cut_off)))
   var trails = follow_threads(lace)
   for bobbin in bobbins {
+    // A bobbin is wound in whole millimeters, or else with what was cut off an older one.
+    expect bobbin.wound % millimeter == 0
+      or offcuts.has((bobbin.yarn, bobbin.wound))
+      or is_on_roller(Spot { ..bobbin.hung_at, y: bobbin.hung_at.y - 30 * pitch }, lace)
     audit_bobbin(bobbin, trails.swap_remove(bobbin.thread) else trail_from(bobbin.hung_at), lace)
   }
 

@@ -225,7 +225,8 @@ pub fn Lacemaker.snip(edit self, index: SlotIndex, next_yarn: Yarn) {
   claim match (old @pillow).slots[index] {
     :gap(_) => identical(self, old self)
     :held(before) => @pillow.slots[index] is :gap(gap)
-      and gap == Gap { since_row: @pillow.edge.rows[index / 2], yarn: next_yarn }
+      and (gap.since_row, gap.yarn) == (@pillow.edge.rows[index / 2], next_yarn)
+      and gap.is_left_by(before)
       and @lace.cut_bobbins.last() is some(ended)
       and ended.is_cut_from(before)
       and identical(@lace.cut_bobbins, (old @lace).cut_bobbins + [ended])
@@ -234,6 +235,12 @@ pub fn Lacemaker.snip(edit self, index: SlotIndex, next_yarn: Yarn) {
   claim @pillow.differs_only_at(old @pillow, index)
 
   if @pillow.cut(index, next_yarn) is some(bobbin) { @lace.end_thread(bobbin) }
+}
+
+// Puts these snipped threads back to work, unless silk has taken their places, and returns their
+// new numbers.
+pub fn Lacemaker.hang_back(edit self, threads: Set<ThreadId>) -> Map<ThreadId, ThreadId> {
+  @pillow.hang_back(threads)
 }
 
 pub fn Lacemaker.bobbins_at_work(self) -> Int { @pillow.slots.count(slot => slot is :held(_)) }

@@ -2,6 +2,7 @@ import ./audit { audit, bobbins_in, longest_mend }
 import ./lace { kept_rows }
 import ./pattern/friezes
 import ./pattern/mark { Mark }
+import ./readouts { Account }
 
 fn run(edit maker: Lacemaker, beats: Int) {
   for _ in 0..beats { maker.advance(1.0, friezes.mark_at) }
@@ -145,6 +146,45 @@ test "the rules hold through any snips, and every gap is filled" (slashes: [Slas
 
   run(edit maker, longest_mend)
   expect maker.bobbins_at_work() == 1000
+  audit(maker)
+}
+
+test "threads that are hung back before the work has moved make the lace that they would have" {
+  var maker = after(each(0, 20))
+  var untouched = copy maker
+  for index in 440..560 { maker.snip(index, :madder) }
+  expect maker.hang_back(Set.of(maker.lace.cut_bobbins.map(bobbin => bobbin.thread))).size == 120
+  run(edit maker, 40)
+  run(edit untouched, 40)
+  expect shapes_in(maker) == shapes_in(untouched)
+  audit(maker)
+}
+
+// All that the record has, but for the threads' numbers.
+fn shapes_in(maker: Lacemaker) -> List<Turn> {
+  var pins = maker.lace.panels.flat_map(panel => panel.pins)
+  for edit pin in pins {
+    for edit laid in pin.strands {
+      if edit laid is some(strand) { strand.span.thread = 0 }
+    }
+  }
+
+  pins
+}
+
+test "a thread that's hung back with too little for a pin gives way to linen, as any does" {
+  var maker = Lacemaker()
+  while not maker.pillow.slots.any(slot => slot is :held(bobbin) and bobbin.left < millimeter) {
+    maker.advance(0.5, friezes.mark_at)
+  }
+
+  index = maker.pillow.slots.find_where(slot => slot is :held(bobbin) and bobbin.left < millimeter)
+  maker.snip(index else panic("it was just seen"), :madder)
+  cut = maker.lace.cut_bobbins.last() else panic("it was just cut")
+  thread = maker.hang_back(Set.of([cut.thread]))[cut.thread]
+  expect Account.of(maker.bobbin_of(thread) else panic("it's at work"), maker.lace).left == 1
+  run(edit maker, 3)
+  expect maker.bobbin_of(thread)?.cut_off == cut.cut_off and maker.bobbins_at_work() == 1000
   audit(maker)
 }
 

@@ -5,7 +5,7 @@ import ./frame { Frame }
 import ./lace { Lace, Turn }
 import ./lacemaker { Lacemaker }
 import ./rules/bobbin { Bobbin, ThreadId, Yarn }
-import ./rules/measure { is_rounded, millimeter }
+import ./rules/measure { is_rounded, millimeter, millimeters_used }
 import ./rules/pillow { Strand }
 
 // No other module can write these fields, and no method here does.
@@ -142,8 +142,10 @@ spec fn Share.accounts_for(self, bobbin: Bobbin, length_here: Int) -> Bool {
 fn Share.of(bobbin: Bobbin, length_here: Size) -> Share {
   claim result.accounts_for(bobbin, length_here)
 
-  (wound, laid) = (bobbin.wound / millimeter, bobbin.laid / millimeter)
-  (here, gone) = (length_here / millimeter, (bobbin.laid + bobbin.cut_off) / millimeter)
+  wound = millimeters_used(bobbin.wound, bobbin.wound)
+  here = millimeters_used(length_here, bobbin.wound)
+  laid = millimeters_used(bobbin.laid, bobbin.wound)
+  gone = millimeters_used(bobbin.laid + bobbin.cut_off, bobbin.wound)
   Share {
     number: bobbin.thread + 1,
     yarn: bobbin.yarn,

@@ -5,7 +5,7 @@ import ./lace { Lace }
 import ./lacemaker { Lacemaker }
 import ./piece { Label, Share }
 import ./rules/bobbin { Bobbin, Yarn }
-import ./rules/measure { is_rounded, millimeter }
+import ./rules/measure { is_rounded, millimeter, millimeters_used }
 
 pub data Tally { bobbins: Int, pins: Int, meters_laid: Int }
 
@@ -55,15 +55,15 @@ pub fn Account.of(bobbin: Bobbin, lace: Lace) -> Account {
   claim is_rounded(result.laid, bobbin.laid) and is_rounded(result.cut_off, bobbin.cut_off)
   claim result.number == bobbin.thread + 1 and result.yarn == bobbin.yarn
 
-  // The card offers a snip until it shows nothing left. Bobbins are wound in whole millimeters.
-  claim if bobbin.wound % millimeter == 0 { (result.left == 0) == (bobbin.cut_off > 0) }
+  // The card offers a snip until it shows nothing left.
+  claim (result.left == 0) == (bobbin.cut_off > 0)
 
   // The roller has left 0, where it began, and has passed the place where the thread was hung in.
   claim result.starts_on_roller == (lace.top > max(0, bobbin.hung_at.y))
 
-  wound = bobbin.wound / millimeter
-  laid = bobbin.laid / millimeter
-  gone = (bobbin.laid + bobbin.cut_off) / millimeter
+  wound = millimeters_used(bobbin.wound, bobbin.wound)
+  laid = millimeters_used(bobbin.laid, bobbin.wound)
+  gone = millimeters_used(bobbin.laid + bobbin.cut_off, bobbin.wound)
   Account {
     number: bobbin.thread + 1,
     yarn: bobbin.yarn,

@@ -24,6 +24,12 @@ pub fn distance(from: Spot, to: Spot) -> Int {
   if root * root == square { root } else { root + 1 }
 }
 
+// The whole millimeters that are gone from a bobbin once this much has been used. What's left is
+// rounded up, so it shows the same on any bobbin, and is 0 only when there's none.
+pub fn millimeters_used(length: Int, wound: Int) -> Int {
+  wound.ceil_div(millimeter) - (wound - length).ceil_div(millimeter)
+}
+
 // Whether a figure is less than a millimeter from the length that it stands for. So a length of
 // nothing always shows as 0.
 pub spec fn is_rounded(millimeters: Int, length: Int) -> Bool {

@@ -9,8 +9,12 @@ import ./stitch { Place, Route }
 pub const slot_count = 2 * pair_count
 pub type SlotIndex = Int where 0 <= it < slot_count
 
-// A place that lost its thread at `since_row`, and is waiting for a bobbin of this yarn.
-pub data Gap { since_row: Size, yarn: Yarn }
+// What was cut off the bobbin of `thread`.
+pub data Offcut { thread: ThreadId, yarn: Yarn, length: Length }
+
+// A place that lost its thread at `since_row`, and is waiting for a bobbin of this yarn. It goes
+// through the stitches as a thread does, and `tip` is where it leaves the lace.
+pub data Gap { since_row: Size, yarn: Yarn, tip: Spot, lost: Offcut? = none }
 pub type Slot = held(Bobbin) | gap(Gap)
 
 // One thread's part in a stitch. `end` is the place that it left by.
@@ -41,10 +45,8 @@ pub type Pillow {
 
 // A pillow with no bobbins on it yet.
 pub fn Pillow.new() -> Pillow {
-  Pillow {
-    edge: Edge(),
-    slots: List.filled(slot_count, Slot.gap(Gap { since_row: 0, yarn: :linen })),
-  }
+  gap = Gap { since_row: 0, yarn: :linen, tip: Spot { x: 0, y: 0 } }
+  Pillow { edge: Edge(), slots: List.filled(slot_count, Slot.gap(gap)) }
 }
 
 pub spec fn Slot.holds(self, thread: ThreadId) -> Bool {
@@ -94,11 +96,12 @@ pub fn Pillow.work(edit self, pin: Pin, knot: Knot) -> [Strand?; 4] {
   }
 
   // The threads take the routes that the stitch gives for the places that really have one, and a
-  // gap is carried along its route as it was.
+  // gap is carried along its route as it was, to where a thread would leave.
   claim if succeeds {
     every end, route in knot.stitch.work(are_held(old @slots, from)).routes {
       match (old @slots)[from + route.start] {
-        :gap(gap) => @slots[from + end] is :gap(moved) and moved == gap
+        :gap(gap) => @slots[from + end] is :gap(moved)
+          and moved == Gap { ..gap, tip: knot.exit(end) }
         :held(_) =>
           result[route.start] is some(strand) and (strand.route, strand.end) == (route, end)
       }
@@ -135,6 +138,8 @@ pub fn Pillow.work(edit self, pin: Pin, knot: Knot) -> [Strand?; 4] {
     if edit slot is :held(bobbin) {
       span = bobbin.lay(knot.exit(end), knot.thread_needed(bobbin.tip, end))
       strands[route.start] = Strand { span, route, end }
+    } else if edit slot is :gap(gap) {
+      gap.tip = knot.exit(end)
     }
 
     @slots[first + end] = slot
@@ -188,7 +193,8 @@ pub fn Pillow.cut(edit self, index: SlotIndex, next_yarn: Yarn) -> Bobbin? {
     :held(before) => result is some(after)
       and after.is_cut_from(before)
       and @slots[index] is :gap(gap)
-      and gap == Gap { since_row: @edge.rows[index / 2], yarn: next_yarn }
+      and (gap.since_row, gap.yarn) == (@edge.rows[index / 2], next_yarn)
+      and gap.is_left_by(before)
   }
 
   claim @slots[index] is :gap(_) and @differs_only_at(old self, index)
@@ -197,8 +203,17 @@ pub fn Pillow.cut(edit self, index: SlotIndex, next_yarn: Yarn) -> Bobbin? {
   :held(held) = @slots[index] else return none
   var bobbin = held
   bobbin.cut()
-  @slots[index] = :gap(Gap { since_row: @edge.rows[index / 2], yarn: next_yarn })
+  lost = Offcut { thread: bobbin.thread, yarn: bobbin.yarn, length: bobbin.cut_off }
+  @slots[index] =
+    :gap(Gap { since_row: @edge.rows[index / 2], yarn: next_yarn, tip: bobbin.tip, lost })
   bobbin
+}
+
+// Whether this gap starts where that bobbin's thread ended, and has lost all that was on it.
+pub spec fn Gap.is_left_by(self, bobbin: Bobbin) -> Bool {
+  @tip == bobbin.tip
+    and @lost is some(lost)
+    and (lost.thread, lost.yarn, lost.length) == (bobbin.thread, bobbin.yarn, bobbin.left)
 }
 
 // Hangs a fresh bobbin in this slot, if it's a gap. One that's at work is never pushed out.
@@ -218,6 +233,22 @@ pub fn Pillow.hang(edit self, index: SlotIndex, wound: Length, at: Spot) {
   :gap(gap) = @slots[index] else return
   @slots[index] = :held(Bobbin(@next_thread, gap.yarn, wound, at))
   @next_thread += 1
+}
+
+// Fills each gap that one of these threads left with what was cut off. A cut bobbin lays no more,
+// so that goes on a new one. Returns the new number of each thread that came back.
+pub fn Pillow.hang_back(edit self, threads: Set<ThreadId>) -> Map<ThreadId, ThreadId> {
+  var renumbered = Map<ThreadId, ThreadId>()
+  for index in 0..slot_count {
+    :gap(gap) = @slots[index] else continue
+    lost = gap.lost else continue
+    if not threads.has(lost.thread) { continue }
+    renumbered[lost.thread] = @next_thread
+    @slots[index] = :held(Bobbin(@next_thread, lost.yarn, lost.length, gap.tip))
+    @next_thread += 1
+  }
+
+  renumbered
 }
 
 pub spec fn Pillow.differs_only_at(self, before: Pillow, index: Int) -> Bool {

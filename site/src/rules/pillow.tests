@@ -54,3 +54,17 @@ test "a cut leaves a gap, which a fresh thread fills" {
   expect threads(pillow) == [0, 1, 4, 3]
   expect pillow.slots[2] is :held(fresh) and fresh.yarn == :woad
 }
+
+test "an offcut is hung back wherever its gap has gone, and other gaps stay open" {
+  var pillow = four_bobbins(1000)
+  for index in [1, 2] { _ = pillow.cut(index, :woad) }
+
+  // The two that are left close ranks, which sends the gaps to the outside.
+  _ = pillow.work(first_pin, first_knot)
+  expect threads(pillow) == [-1, 0, 3, -1]
+  expect pillow.hang_back(Set.of([0, 2])).map((was, now) => (was, now)) == [(2, 4)]
+  expect threads(pillow) == [-1, 0, 3, 4]
+  expect pillow.slots[3] is :held(back)
+    and (back.yarn, back.left, back.hung_at) == (:linen, 1000, first_knot.exit(3))
+  expect pillow.hang_back(Set.of([2])).is_empty()
+}
