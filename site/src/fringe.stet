@@ -1,7 +1,7 @@
 // The fringe of bobbins that hangs from the working edge. It follows the pillow, just for show.
 import shading { Vec2, random, smoothstep, vec2 }
 import ./curve { growth, in_pitches }
-import ./lacemaker { Lacemaker }
+import ./lacemaker { Lacemaker, least_winding }
 import ./pattern/shapes { distance_to_segment }
 import ./rules/bobbin { Bobbin, ThreadId, Yarn }
 import ./rules/pillow { Pillow, SlotIndex }
@@ -101,7 +101,9 @@ fn push(rest: Vec2, hand: Vec2?) -> Vec2 {
 fn Hanging.follow(edit self, bobbin: Bobbin, slot: SlotIndex, grown: F32) {
   @top = in_pitches(bobbin.last_tip).mix(in_pitches(bobbin.tip), grown)
   @slot = slot
-  @fullness = F32(F64(bobbin.left) / F64(bobbin.wound))
+
+  // One that's wound with an offcut isn't full to begin with.
+  @fullness = F32(F64(bobbin.left) / F64(max(bobbin.wound, least_winding)))
 }
 
 const stiffness: F32 = 70
@@ -158,6 +160,15 @@ pub fn Fringe.let_fall(edit self, thread: ThreadId) -> SlotIndex? {
   kick = vec2(random(thread + 1) * 10 - 5, random(thread + 2) * 12)
   @falling[thread] = Hanging { ..hanging, velocity: kick }
   hanging.slot
+}
+
+// Threads that have gone back to work are seen hanging at once, and are no longer seen to fall.
+pub fn Fringe.hang_back(edit self, renumbered: Map<ThreadId, ThreadId>, maker: Lacemaker) {
+  claim @hangs_from(maker.pillow)
+
+  @falling.retain((thread, _) => not renumbered.has(thread))
+  @step(maker, 0, none)
+  for _, thread in renumbered { @hanging[thread].opacity = 1 }
 }
 
 const gravity = vec2(0, 55)

@@ -45,6 +45,9 @@ fn nearest_thread(place: Vec2, lace: Lace) -> ThreadId? {
   nearest
 }
 
+// Lights a thread that has just been hung in, and so has laid nothing yet.
+pub fn Journey.move_to(edit self, thread: ThreadId) { (@thread, @steps) = (thread, []) }
+
 // Adds the strands that the thread has laid since the last call.
 pub fn Journey.follow(edit self, lace: Lace, seconds: F64) {
   for panel in lace.panels {

@@ -20,6 +20,8 @@ const short_handed_beats = 1.35
 // However much is snipped, no pin falls further behind than this, or it could be left out of sight.
 const most_beats_late = 8.0
 
+pub const least_winding = 900 * millimeter
+
 const scallop_columns = 500.0 / 7.0
 const scallop_rows = 9.0
 
@@ -67,7 +69,7 @@ pub fn Lacemaker.new() -> Lacemaker {
 // Bobbins are wound with from 0.9 to 1.4 meters, so that they don't all run out together, and so
 // that each runs out before the start of its thread reaches the roller.
 fn winding_for(at: Spot) -> Length {
-  (900 + (random(at.x + at.y * 977) * 500).to_int_clamped(0, 500)) * millimeter
+  least_winding + (random(at.x + at.y * 977) * 500).to_int_clamped(0, 500) * millimeter
 }
 
 // Works or passes over every pin that falls due in this many beats.

@@ -14,6 +14,7 @@ import ./pattern/sketch { Brush, Sketch }
 import ./piece { Piece }
 import ./rules/bobbin { Bobbin, ThreadId, Yarn }
 import ./rules/measure { pitch }
+import ./snips { Snips }
 
 const full_speed_scale = 7.0
 const farthest_ahead = 100.0
@@ -66,6 +67,7 @@ pub type Input =
   | zoom(F64)
   | go_to_edge
   | snip_lit_thread
+  | undo_snip
   | let_go
   | drop_frame
 
@@ -78,6 +80,7 @@ pub type World {
   pub readonly camera: Camera,
   pub readonly journey: Journey? = none,
   pub readonly framing: Framing = Framing(),
+  pub readonly snips: Snips = Snips(),
   pub readonly seconds: F64 = 0.0,
   pointer: Point? = none,
   tool_at: Vec2? = none,
@@ -104,8 +107,8 @@ pub fn World.new(width: F64, height: F64) -> World {
 pub fn World.resize(edit self, width: F64, height: F64) { @camera.resize(width, height) }
 
 pub fn World.handle(edit self, input: Input) {
-  // With the Keep tool, no gesture cuts or paints. The lit thread's own button still snips.
-  claim if @settings.tool == :keep and input is not :snip_lit_thread {
+  // With the Keep tool, no gesture cuts or paints. The buttons still snip, and undo a snip.
+  claim if @settings.tool == :keep and input is not :snip_lit_thread | :undo_snip {
     identical(@maker, old @maker) and identical(@sketch, old @sketch)
   }
 
@@ -114,16 +117,18 @@ pub fn World.handle(edit self, input: Input) {
     :press(point) => @press(point)
     :move(motion) => @move(motion)
     :tap(point) => @tap(@place_under(point))
-    :lift => @framing.lift()
+    :lift => @lift()
     :zoom(factor) => @camera.zoom(factor)
     :go_to_edge => @camera.go_to_edge(@maker.beat)
     :snip_lit_thread => if @journey?.thread is some(thread) { @snip(thread) }
+    :undo_snip => @undo_snip()
     :let_go => @journey = none
     :drop_frame => @framing = Framing()
   }
 }
 
 fn World.press(edit self, point: Point?) {
+  @snips.end_slash(@maker.beat)
   @tool_at = @place_ahead(point)
 
   // A second finger makes it a pinch, and the first may have slipped meanwhile.
@@ -131,6 +136,11 @@ fn World.press(edit self, point: Point?) {
   if @settings.tool == :keep and point is some(pressed) {
     @framing.press(@corner_at(@place_under(pressed)))
   }
+}
+
+fn World.lift(edit self) {
+  @snips.end_slash(@maker.beat)
+  @framing.lift()
 }
 
 fn World.move(edit self, motion: Motion) {
@@ -168,14 +178,14 @@ fn World.use_tool(edit self, last: Vec2, motion: Motion) {
       @sketch.stroke(brush, last, from)
       @sketch.stroke(brush, from, to)
     }
-    :snip => for thread in @fringe.crossed_by(from, to) { @snip(thread) }
+    :snip => for thread in @fringe.crossed_by(from, to) { @snip(thread, is_in_slash: true) }
     :keep => {}
   }
 
   @tool_at = to
 }
 
-fn World.snip(edit self, thread: ThreadId) {
+fn World.snip(edit self, thread: ThreadId, is_in_slash: Bool = false) {
   // It cuts this thread if it's hanging there, and never any other.
   claim every index, before in (old @maker).pillow.slots {
     if before.holds(thread) and (old @fringe).hanging.has(thread) {
@@ -185,7 +195,21 @@ fn World.snip(edit self, thread: ThreadId) {
     }
   }
 
-  if @fringe.let_fall(thread) is some(slot) { @maker.snip(slot, @settings.silk) }
+  slot = @fringe.let_fall(thread) else return
+  @maker.snip(slot, @settings.silk)
+  if is_in_slash { @snips.add_to_slash(thread) } else { @snips.add_single(thread, @maker.beat) }
+}
+
+fn World.undo_snip(edit self) {
+  if @settings.is_in_album { return }
+  threads = @snips.take_latest() else return
+  renumbered = @maker.hang_back(threads)
+  @fringe.hang_back(renumbered, @maker)
+
+  // The light goes with the thread, so that its card can snip it again.
+  if edit @journey is some(journey) and renumbered.get(journey.thread) is some(thread) {
+    journey.move_to(thread)
+  }
 }
 
 fn World.place_under(self, point: Point) -> Vec2 { @camera.place_under(point.x, point.y) }
@@ -233,6 +257,7 @@ pub fn World.step(edit self, seconds: F64) {
   }
 
   @fringe.step(@maker, F32(seconds), brush_at)
+  @snips.forget_old(@maker)
 
   @sketch.advance_to(@maker.first_open_row() - rows_looked_back)
   if edit @journey is some(journey) { journey.follow(@maker.lace, seconds) }

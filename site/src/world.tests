@@ -186,7 +186,7 @@ pub fn slashed_world(seconds: Int) -> World {
   world
 }
 
-fn bobbins_and_pins(world: World) -> (Int, Int) {
+pub fn bobbins_and_pins(world: World) -> (Int, Int) {
   tally = Tally.of(world.maker)
   (tally.bobbins, tally.pins)
 }
@@ -300,7 +300,7 @@ pub fn spans_of(thread: ThreadId, world: World) -> List<Span> {
   spans
 }
 
-fn card(world: World) -> Account {
+pub fn card(world: World) -> Account {
   Account.of(world.lit_bobbin() else panic("no thread is lit"), world.maker.lace)
 }
 
@@ -394,7 +394,7 @@ fn rolled_world() -> World {
   world
 }
 
-fn touch(edit world: World, place: Vec2) { world.tap(draped(place, F32(world.maker.beat))) }
+pub fn touch(edit world: World, place: Vec2) { world.tap(draped(place, F32(world.maker.beat))) }
 
 test "a touch finds any thread below the roller, and none that's wound onto it" {
   set_time_limit(2m)
@@ -439,7 +439,7 @@ test "a thread that's touched once the roller has turned is lit from its start, 
 
 // ## A visitor who tries everything
 
-fn threads_at_work(world: World) -> Set<ThreadId> {
+pub fn threads_at_work(world: World) -> Set<ThreadId> {
   Set.of(world.maker.pillow.slots.filter_map(slot => if slot is :held(bobbin) {
     bobbin.thread
   } else {

@@ -235,6 +235,16 @@ pub fn Pillow.hang(edit self, index: SlotIndex, wound: Length, at: Spot) {
   @next_thread += 1
 }
 
+// The threads that were cut, and whose gaps are still open.
+pub fn Pillow.missing_threads(self) -> Set<ThreadId> {
+  var missing = Set<ThreadId>()
+  for slot in @slots {
+    if slot is :gap(gap) and gap.lost is some(lost) { missing.add(lost.thread) }
+  }
+
+  missing
+}
+
 // Fills each gap that one of these threads left with what was cut off. A cut bobbin lays no more,
 // so that goes on a new one. Returns the new number of each thread that came back.
 pub fn Pillow.hang_back(edit self, threads: Set<ThreadId>) -> Map<ThreadId, ThreadId> {

@@ -1,0 +1,254 @@
+import extra/gestures { Motion }
+import ./audit { audit }
+import ./curve { in_pitches }
+import ./frame { drag_frame }
+import ./piece { piece_of }
+import ./rules/bobbin { Bobbin, Yarn }
+import ./rules/pillow { slot_count }
+import ./world {
+  Input, Pace, Point, World, bobbins_and_pins, card, drag, first_screen, run, spans_of,
+  threads_at_work, touch,
+}
+import ./pattern/friezes
+
+fn with_scissors() -> World {
+  var world = first_screen()
+  world.settings.tool = :snip
+  world
+}
+
+fn tap(edit world: World, x: F64, y: F64) {
+  for input in [Input.press(Point { x, y }), :tap(Point { x, y }), :lift] { world.handle(input) }
+}
+
+// These go across the hanging threads.
+fn slash(edit world: World, from: F64, to: F64) {
+  drag(edit world, from, 445.0, to - from, 0.0)
+  world.handle(:lift)
+}
+
+fn slash_on(edit world: World, from: F64, to: F64) {
+  world.handle(:move(Motion { x: to, y: 445.0, dx: to - from, pointer_count: 1 }))
+}
+
+// Returns how many are then at work.
+fn undo(edit world: World) -> Int {
+  world.handle(:undo_snip)
+  expect Set.of(world.fringe.hanging.keys()) == threads_at_work(world)
+  world.maker.bobbins_at_work()
+}
+
+fn at_work(world: World) -> List<Bobbin> {
+  world.maker.pillow.slots.filter_map(slot => if slot is :held(bobbin) { bobbin } else { none })
+}
+
+fn count_of(yarn: Yarn, world: World) -> Int { at_work(world).count(bobbin => bobbin.yarn == yarn) }
+
+test "a slash that's undone leaves no hole, darn or silk" {
+  var world = with_scissors(), untouched = first_screen()
+  expect world.snips.is_empty() and undo(edit world) == 1000
+  slash(edit world, 510.0, 770.0)
+  expect world.maker.bobbins_at_work() == 878 and not world.snips.is_empty()
+  expect undo(edit world) == 1000 and world.snips.is_empty()
+  expect world.fringe.falling.is_empty()
+  expect world.fringe.hanging.all((_, hanging) => hanging.opacity == 1)
+
+  run(edit world, 20)
+  run(edit untouched, 20)
+  expect bobbins_and_pins(world) == (1000, 43_585) and count_of(:linen, world) == 1000
+  knots = [world, untouched].map(
+    visit => visit.maker.lace.panels.flat_map(panel => panel.pins.map(pin => pin.knot))
+  )
+  expect knots[0] == knots[1]
+  expect at_work(world).map(bobbin => bobbin.left) == at_work(untouched).map(bobbin => bobbin.left)
+  expect piece_of(world, (400, 600), (230, 320)).label().pins == 2254
+  audit(world.maker)
+}
+
+test "each undo takes back one snip, the latest first" {
+  var world = with_scissors()
+  tap(edit world, 150.0, 445.0)
+  slash(edit world, 510.0, 770.0)
+  expect world.maker.bobbins_at_work() == 877 and undo(edit world) == 999
+
+  var twice = copy world
+  run(edit world, 20)
+  expect bobbins_and_pins(world) == (1000, 43_532) and count_of(:madder, world) == 1
+  expect undo(edit twice) == 1000
+  run(edit twice, 20)
+  expect bobbins_and_pins(twice) == (1000, 43_585) and count_of(:linen, twice) == 1000
+}
+
+test "a slash is one snip from press to lift" {
+  var world = with_scissors()
+  slash(edit world, 510.0, 640.0)
+  slash(edit world, 640.0, 770.0)
+  expect undo(edit world) == 939
+
+  world = with_scissors()
+  drag(edit world, 510.0, 445.0, 130.0, 0.0)
+  world.step(each(0.0, 0.25))
+  slash_on(edit world, 640.0, 770.0)
+  world.handle(:lift)
+  expect undo(edit world) == 1000
+}
+
+test "a gesture that cut nothing isn't a snip, and a thread that's back can be cut again" {
+  var world = with_scissors()
+  tap(edit world, 510.0, 445.0)
+  tap(edit world, 640.0, 650.0)
+  drag(edit world, 500.0, 700.0, 200.0, 0.0)
+  world.handle(:lift)
+  expect undo(edit world) == 1000 and world.snips.is_empty()
+  tap(edit world, 510.0, 445.0)
+  expect world.maker.bobbins_at_work() == 999 and undo(edit world) == 1000
+}
+
+test "the card's snip is undone with any tool, and the light goes with the thread" {
+  var world = first_screen()
+  touch(edit world, in_pitches(spans_of(599, world)[110].to))
+  before = card(world)
+  expect before.number == 600
+
+  // The second cuts nothing.
+  for _ in 0..2 { world.handle(:snip_lit_thread) }
+  world.settings.tool = :paint(:dense)
+  drag(edit world, 500.0, 650.0, 200.0, 0.0)
+  world.handle(:lift)
+  (settings, paint) = (world.settings, copy world.sketch.cells)
+  expect undo(edit world) == 1000 and world.snips.is_empty()
+  expect world.settings == settings and world.sketch.cells == paint and not paint.is_empty()
+
+  after = card(world)
+  expect (after.number, after.wound, after.left, after.cut_off)
+    == (1001, before.left, before.left, 0)
+  world.handle(:snip_lit_thread)
+  expect world.maker.bobbins_at_work() == 999
+  drag_frame(edit world, (400, 60), (600, 200))
+  expect undo(edit world) == 1000 and world.framing.frame is not none
+}
+
+test "nothing is undone in the album, and a snip that's left goes on as ever" {
+  var world = with_scissors()
+  slash(edit world, 510.0, 770.0)
+  world.settings.is_in_album = true
+  expect undo(edit world) == 878
+  run(edit world, 10)
+  world.settings.is_in_album = false
+  expect not world.snips.is_empty()
+  run(edit world, 20)
+  expect bobbins_and_pins(world) == (1000, 42_963) and count_of(:madder, world) == 122
+  expect world.snips.is_empty()
+}
+
+// ## While the work goes on
+
+test "six seconds on, the threads come back as they were, and the finished lace stays as it is" {
+  var world = with_scissors()
+  slash(edit world, 510.0, 770.0)
+  run(edit world, 20)
+
+  // This goes through red silk and linen, and would bring blue.
+  world.settings.silk = :woad
+  before = at_work(world)
+  (from, to) = each((640.0, 1000.0), (0.0, 1280.0))
+  slash(edit world, from, to)
+  cut = before.filter(bobbin => not threads_at_work(world).has(bobbin.thread))
+  expect Set.of(cut.map(bobbin => bobbin.yarn)) == Set.of([Yarn.madder, :linen])
+  run(edit world, 6)
+
+  (lace, first_new) = (copy world.maker.lace, world.maker.pillow.next_thread)
+  expect undo(edit world) == 1000 and world.maker.lace.panels == lace.panels
+  back = at_work(world).filter(bobbin => bobbin.thread >= first_new)
+  expect back.map(bobbin => (bobbin.left, Int(bobbin.yarn))).sorted()
+    == cut.map(bobbin => (bobbin.left, Int(bobbin.yarn))).sorted()
+
+  // With no friezes, it's all plain net between the hems, unless there's a darn.
+  world.settings.has_friezes = false
+  run(edit world, 20)
+  later = world.maker.lace.panels.flat_map(panel => panel.pins_after(lace.turn_count).list())
+  expect later.all(pin => pin.knot.stitch == :tulle or not (8 < in_pitches(pin.knot.at).x < 490))
+  expect later.all(pin => pin.strands.all(laid => laid is not none))
+  expect count_of(:woad, world) == 0
+
+  // Each starts beside its next pin, so none is drawn across what was finished.
+  spans = later.flat_map(pin => pin.strands.filter_map(laid => laid?.span))
+  expect spans.all(span => span.to.y - span.from.y < 400)
+  audit(world.maker)
+}
+
+test "a snip can be undone for 15 rows, which is 6 seconds, or 1.5 in a hurry" {
+  var world = with_scissors()
+  tap(edit world, 150.0, 445.0)
+  run(edit world, 2)
+  tap(edit world, 510.0, 445.0)
+  world.settings.pace = :paused
+  run(edit world, 30)
+  (pace, frames) = each((Pace.steady, 24), (Pace.hurried, 6))
+  world.settings.pace = pace
+  for _ in 0..frames { world.step(0.25) }
+
+  // The earlier one's time is up.
+  var in_time = copy world
+  expect undo(edit in_time) == 999 and in_time.snips.is_empty()
+  world.step(0.01)
+  expect world.snips.is_empty() and undo(edit world) == 998
+}
+
+test "a slow slash has its time from the lift" {
+  var world = with_scissors()
+  drag(edit world, 510.0, 445.0, 130.0, 0.0)
+  run(edit world, 3)
+  slash_on(edit world, 640.0, 770.0)
+  run(edit world, 1)
+  world.handle(:lift)
+  run(edit world, 6)
+  expect undo(edit world) == 1000 and count_of(:linen, world) == 1000
+}
+
+test "silk that has come during a long slash stays, and the rest of the threads come back" {
+  var world = with_scissors()
+  drag(edit world, 510.0, 445.0, 260.0, 0.0)
+  run(edit world, 20)
+  expect world.snips.is_empty() and count_of(:madder, world) == 122
+
+  drag(edit world, 100.0, 445.0, 100.0, 0.0)
+  silks = 122 + 1000 - world.maker.bobbins_at_work()
+  run(edit world, 10)
+  slash_on(edit world, 200.0, 400.0)
+  world.handle(:lift)
+  run(edit world, 6)
+  expect count_of(:madder, world) == silks and world.maker.bobbins_at_work() < 950
+  expect undo(edit world) == 1000
+  run(edit world, 20)
+  expect count_of(:madder, world) == silks
+  audit(world.maker)
+}
+
+test "an undo in the middle of a slash takes back what it has cut so far" {
+  var world = with_scissors()
+  tap(edit world, 150.0, 445.0)
+  drag(edit world, 510.0, 445.0, 130.0, 0.0)
+  expect undo(edit world) == 999
+  slash_on(edit world, 640.0, 770.0)
+  world.handle(:lift)
+  expect world.maker.bobbins_at_work() < 950 and undo(edit world) == 999
+}
+
+// Stitches are quickest where the work has fallen behind, and a hem's pins are two rows apart.
+test "silk never comes before a snip's time is up, even where the work is catching up" {
+  set_time_limit(2m)
+  var maker = Lacemaker(), cut_at = Map<ThreadId, F64>()
+  for frame in 0..400 {
+    for index in 0..slot_count {
+      if maker.pillow.slots[index] is :held(bobbin) and (index < 300 or index % 97 == frame % 97) {
+        cut_at[bobbin.thread] = maker.beat
+        maker.snip(index, :fern)
+      }
+    }
+
+    maker.advance(0.25, friezes.mark_at)
+    missing = maker.pillow.missing_threads()
+    expect cut_at.all((thread, beat) => missing.has(thread) or maker.beat > beat + beats_to_undo)
+  }
+}
