@@ -24,6 +24,9 @@ canvas:focus-visible + .aim { display: block; }
 .toolbar .to-album { position: fixed; bottom: 0.5rem; left: 0.5rem; }
 .toolbar > button:not(.primary) { border-color: #d9b26a55; background: #091128f0; }
 
+/* It comes and goes by itself, so it mustn't move the other controls. */
+.toolbar .undo { position: absolute; inset: auto 0 calc(100% + 0.4rem); width: fit-content; margin-inline: auto; background: #091128f0; box-shadow: inset 0 0 0 1px #d9b26a; }
+
 .swatch { width: 0.95rem; height: 0.95rem; border-radius: 50%; box-shadow: 0 0 0 1px #f5b84d99; }
 .swatch.dense { background: #cc9e5c; }
 .swatch.veil { background: #804d6b; }
@@ -75,6 +78,7 @@ dialog { border: 1px solid #d9b26a55; background: #091128; color: var(--linen); 
 
 @media (max-width: 64rem) {
   .toolbar { bottom: 3.1rem; margin-inline: 0.4rem; }
+  .toolbar .undo { position: fixed; inset: auto 2rem 0.35rem 0; }
 }
 
 @media (max-width: 42rem) {
@@ -89,6 +93,7 @@ dialog { border: 1px solid #d9b26a55; background: #091128; color: var(--linen); 
 
   /* There's no room for a fourth row, so this goes beside the zoom buttons. */
   .toolbar:has(.framing) .back { position: fixed; bottom: 0.35rem; left: 5.9rem; }
+  .toolbar:has(.framing):has(.back) .undo { position: static; min-height: 0; margin: 0; }
   .toolbar .to-album { bottom: 0.35rem; }
 }
 

@@ -4,6 +4,7 @@ import locale
 import time
 import extra/zoomable/buttons
 import widgets/dialog
+import widgets/shortcuts
 import widgets/toasts
 import ./album { Album }
 import ./controls { Toolbar }
@@ -30,6 +31,7 @@ var wants_piece = false
 var tally: Tally? = none
 var account: Account? = none
 var framing = Framing()
+var can_undo = false
 var sees_edge = true
 var can_zoom_in = true
 var can_zoom_out = true
@@ -79,6 +81,7 @@ fn update_readouts(world: World) {
   @tally = Tally.of(world.maker)
   @account = world.lit_bobbin().map(bobbin => Account.of(bobbin, world.maker.lace))
   @framing = world.framing
+  @can_undo = not world.snips.is_empty()
   @sees_edge = world.camera.sees_edge(world.maker.beat)
   (@can_zoom_in, @can_zoom_out) = (world.camera.can_zoom_in(), world.camera.can_zoom_out())
 }
@@ -90,6 +93,9 @@ view Page() {
       if keeping.is_open { return }
       if event.key == "Escape" {
         for input in [Input.drop_frame, :let_go] { @inputs.push(input) }
+      } else if shortcuts.keys_of(event) == "mod+z" {
+        event.prevent_default()
+        @inputs.push(:undo_snip)
       } else {
         controls.press_key(event)
       }
@@ -118,9 +124,11 @@ view Page() {
     } else {
       <Toolbar
         sees_edge={@sees_edge}
+        can_undo={@can_undo}
         framing={@framing}
         is_keeping={@wants_piece or keep.running}
         on.go_to_edge={@inputs.push(:go_to_edge)}
+        on.undo={@inputs.push(:undo_snip)}
         on.keep={@wants_piece = true}
         on.cancel={@inputs.push(:drop_frame)}
       />

@@ -62,9 +62,11 @@ pub fn press_key(event: KeyEvent) {
 
 pub view Toolbar(
   sees_edge: Bool,
+  can_undo: Bool,
   framing: Framing,
   is_keeping: Bool,
   on.go_to_edge,
+  on.undo,
   on.keep,
   on.cancel,
 ) {
@@ -99,6 +101,11 @@ pub view Toolbar(
           <Icon name={icons.fast_forward}/>
         </Toggle>
       </div>
+      if can_undo {
+        <button class="undo" data-tip="Undo snip" data-tip-keys="Ctrl+Z" on.click={on.undo()}>
+          <Icon name={icons.undo_2}/>"Undo snip"
+        </button>
+      }
     </div>
     <button class="to-album" on.click={keeping.open_album()}>
       <Icon name={icons.book_open}/>"Album"

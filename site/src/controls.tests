@@ -1,7 +1,8 @@
 import test_tabs { BrowserTab, css, open_blank_tab, wait }
-import ./app { colors, drag, draw, figures, is_golden, open, whiteness }
+import ./app { colors, drag, draw, figures, in_window, is_golden, open, whiteness }
+import ./curve { in_pitches }
 import ./frame { seen_at }
-import ./world { World, first_screen }
+import ./world { World, first_screen, spans_of }
 
 with test_tabs
 
@@ -68,16 +69,21 @@ fn expect_to_fit_phone(tab: BrowserTab) {
   }
 }
 
-test "on a phone, the hint and controls reach no higher than 510, and are easy to tap" {
-  set_time_limit(8m)
+fn open_phone(has_touch_screen: Bool) -> BrowserTab {
   tab = open_blank_tab()
   tab.add_gpu()
-  if each(true, false) { tab.add_touch_screen() }
+  if has_touch_screen { tab.add_touch_screen() }
   tab.resize(375, 700)
   tab.set_frame_rate(4)
   tab.visit("/")
   tab.set_gpu_drawing(false)
   wait(500ms)
+  tab
+}
+
+test "on a phone, the hint and controls reach no higher than 510, and are easy to tap" {
+  set_time_limit(8m)
+  tab = open_phone(each(true, false))
   expect tab.texts("Friezes") == ["Friezes"]
   for tool in Choice.all {
     tab.click(tool.label)
@@ -90,4 +96,117 @@ test "on a phone, the hint and controls reach no higher than 510, and are easy t
   for _ in 0..8 { tab.press_in(css("canvas"), "up") }
   expect_to_fit_phone(tab)
   expect frame_size(tab) == "0 by 0 mm" and tab.is_visible("Back to the bobbins")
+}
+
+// ## Undoing a snip
+
+const undo = "Undo snip"
+
+fn at_work(tab: BrowserTab) -> Text {
+  wait(250ms)
+  figures(tab)[0]
+}
+
+test "the button is there just while a slash can be undone, and its bobbins hang again" {
+  set_time_limit(16m)
+  tab = open_first_screen()
+  tab.press("ctrl+z")
+  expect at_work(tab) == "1,000 at work" and not tab.is_visible(undo)
+  tab.click("Snip")
+  tools = tab.bounding_box(css(".tools"))
+  drag(tab, (510.0, 445.0), (770.0, 445.0))
+  expect at_work(tab) == "878 at work" and tab.is_visible(undo)
+  expect tab.bounding_box(css(".tools")) == tools
+
+  // The cut bobbins have fallen out of sight by now.
+  wait(3s)
+  draw(tab)
+  expect not colors(tab, (560.0, 518.0), (720.0, 518.0), count: 40).any(is_golden)
+  tab.click(undo)
+  expect at_work(tab) == "1,000 at work" and not tab.is_visible(undo)
+  draw(tab)
+  expect colors(tab, (560.0, 518.0), (720.0, 518.0), count: 40).count(is_golden) > 5
+
+  tab.click("Pause")
+  wait(20s)
+  expect figures(tab)[..2] == ["1,000 at work", "43,585 pins"]
+}
+
+test "Ctrl+Z and Cmd+Z each undo one snip, and other keys don't" {
+  set_time_limit(8m)
+  tab = open_first_screen()
+  tab.click("Snip")
+  for point in [(150.0, 445.0), (510.0, 445.0), (640.0, 650.0)] { drag(tab, point, point) }
+  for keys in ["z", "ctrl+shift+z"] { tab.press(keys) }
+  expect at_work(tab) == "998 at work"
+  tab.press("ctrl+z")
+  expect at_work(tab) == "999 at work"
+  tab.press_in(css("canvas"), "meta+z")
+  expect at_work(tab) == "1,000 at work"
+  drag(tab, (510.0, 445.0), (510.0, 445.0))
+  expect at_work(tab) == "999 at work"
+}
+
+test "the card's snip is undone with a brush in hand, which leaves the paint" {
+  set_time_limit(16m)
+  (tab, world) = (open_first_screen(), first_screen())
+  on_thread = in_window(world, in_pitches(spans_of(599, world)[110].to))
+  tab.click("Snip")
+  drag(tab, on_thread, on_thread)
+  wait(250ms)
+  expect tab.texts(css(".thread h2")) == ["Linen, bobbin 600"]
+  tab.click("Snip this thread")
+  tab.click("Dense")
+  drag(tab, (500.0, 620.0), (700.0, 620.0))
+  expect at_work(tab) == "999 at work"
+  tab.click(undo)
+  expect at_work(tab) == "1,000 at work" and tab.attribute("Dense", "aria-pressed") == "true"
+  expect tab.texts(css(".thread dd")) == ["874 mm", "874", "0", "0"]
+  expect not tab.is_disabled("Snip this thread")
+  tab.click("Let go")
+  draw(tab)
+  expect colors(tab, (510.0, 620.0), (690.0, 620.0)).all(is_golden)
+}
+
+test "Ctrl+Z does nothing in the album, and the button goes after six seconds of work" {
+  set_time_limit(8m)
+  tab = open_first_screen()
+  tab.click("Snip")
+  drag(tab, (510.0, 445.0), (770.0, 445.0))
+  tab.click("Album")
+  tab.press("ctrl+z")
+  wait(250ms)
+  tab.click("Back to the curtain")
+  expect at_work(tab) == "878 at work"
+  tab.click("Pause")
+  wait(6s)
+  expect tab.is_visible(undo)
+  wait(250ms)
+  expect not tab.is_visible(undo)
+  tab.press("ctrl+z")
+  wait(13_750ms)
+  expect figures(tab)[..2] == ["1,000 at work", "42,963 pins"]
+}
+
+test "on a phone, there's room for the undo with any tool, and with a frame far from the bobbins" {
+  set_time_limit(8m)
+  tab = open_phone(each(true, false))
+  tab.click("Pause")
+  tab.click("Snip")
+  drag(tab, (187.0, 400.0), (187.0, 400.0))
+  for tool in Choice.all {
+    tab.click(tool.label)
+    expect_to_fit_phone(tab)
+    expect tab.is_visible(undo)
+      and not tab.bounding_box(undo).overlaps(tab.bounding_box(css(".hint")))
+  }
+
+  drag(tab, (100.0, 200.0), (100.0, 200.0))
+  expect_to_fit_phone(tab)
+  tab.click("Zoom in")
+  for _ in 0..8 { tab.press_in(css("canvas"), "up") }
+  expect_to_fit_phone(tab)
+  expect frame_size(tab) == "0 by 0 mm" and tab.is_visible("Back to the bobbins")
+  tab.click(undo)
+  expect at_work(tab) == "1,000 at work" and frame_size(tab) == "0 by 0 mm"
 }
