@@ -64,7 +64,7 @@ dialog { border: 1px solid #d9b26a55; background: #091128; color: var(--linen); 
 .album p { margin: 0; }
 .album .unreadable { display: grid; place-content: center; font: italic 1rem var(--font-heading); }
 .album img, .album .unreadable { width: 100%; aspect-ratio: 3 / 2; border-radius: 0.5rem; background: #0b1734; object-fit: contain; }
-.album .opener { position: relative; display: grid; padding: 0; }
+.album .opener { position: relative; display: grid; grid-template-columns: 100%; padding: 0; }
 .album .opener span { position: absolute; right: 0.4rem; bottom: 0.4rem; padding: 0.2rem 0.7rem; border: 1px solid #d9b26a99; border-radius: 1rem; background: #091128f0; font-size: 0.85rem; }
 .piece-label h3 { margin: 0; font: italic 1.15rem/1.3 var(--font-heading); }
 .piece-label small { display: inline; margin-left: 0.3rem; font: 0.78rem var(--font-sans); color: #d9c9a6; }

@@ -64,6 +64,33 @@ test "an empty album says how to keep a piece, and then lists each with its labe
   expect tab.count(css(".album img")) == 2 and not tab.has_text(css(".album"), "Choose Keep")
 }
 
+test "tall and wide pieces get the same space for their pictures, so their labels are level" {
+  set_time_limit(8m)
+  (tab, world) = (open_first_screen(), first_screen())
+  for (from, to) in [((400, 60), (450, 194)), ((400, 60), (532, 234)), ((300, 160), (742, 190))] {
+    keep_piece(tab, world, from, to)
+    tab.click("Back to the curtain")
+  }
+
+  visit_album(tab)
+  expect labels(tab).map(label => label.cut_text(" mm").0)
+    == ["442 by 30", "132 by 174", "50 by 134"]
+  tops = tab.bounding_boxes(css(".piece-label")).map(label => label.y)
+  expect tops.all(top => (top - tops[0]).abs() < 0.1)
+
+  for (width, height) in [(1280, 800), (375, 700)] {
+    tab.resize(width, height)
+    pictures = tab.bounding_boxes(css(".album img"))
+    for place, words in tab.bounding_boxes(css(".opener span")) {
+      picture = pictures[place]
+      expect (picture.width - pictures[0].width).abs() < 0.1 and picture.width > 280.0
+      expect (picture.height - picture.width * 2 / 3).abs() < 0.1
+      expect picture.x < words.x and words.x + words.width < picture.x + picture.width
+      expect picture.y < words.y and words.y + words.height < picture.y + picture.height
+    }
+  }
+}
+
 test "the work waits for the frame and the album, and then goes on as if neither had been there" {
   set_time_limit(8m)
   tab = open_first_screen()
