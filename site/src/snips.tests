@@ -3,10 +3,11 @@ import ./audit { audit }
 import ./curve { in_pitches }
 import ./frame { drag_frame }
 import ./piece { piece_of }
+import ./readouts { Account }
 import ./rules/bobbin { Bobbin, Yarn }
 import ./rules/pillow { slot_count }
 import ./world {
-  Input, Pace, Point, World, bobbins_and_pins, card, drag, first_screen, run, spans_of,
+  Input, Pace, Point, World, audit_light, bobbins_and_pins, card, drag, first_screen, run, spans_of,
   threads_at_work, touch,
 }
 import ./pattern/friezes
@@ -122,6 +123,11 @@ test "the card's snip is undone with any tool, and the light goes with the threa
   after = card(world)
   expect (after.number, after.wound, after.left, after.cut_off)
     == (1001, before.left, before.left, 0)
+  for _ in 0..2 {
+    audit_light(world)
+    run(edit world, 1)
+  }
+
   world.handle(:snip_lit_thread)
   expect world.maker.bobbins_at_work() == 999
   drag_frame(edit world, (400, 60), (600, 200))
@@ -175,6 +181,15 @@ test "six seconds on, the threads come back as they were, and the finished lace 
   spans = later.flat_map(pin => pin.strands.filter_map(laid => laid?.span))
   expect spans.all(span => span.to.y - span.from.y < 400)
   audit(world.maker)
+
+  // A piece's cards agree with the curtain's, though these weren't wound in whole millimeters.
+  piece = piece_of(world, (0, 1000), (340, 400))
+  for bobbin in back {
+    share = piece.shares[bobbin.thread]
+    account = Account.of(world.maker.bobbin_of(bobbin.thread) else panic("it's kept"), lace)
+    expect (share.wound, share.left, share.here + share.elsewhere)
+      == (account.wound, account.left, account.laid)
+  }
 }
 
 test "a snip can be undone for 15 rows, which is 6 seconds, or 1.5 in a hurry" {
@@ -251,4 +266,56 @@ test "silk never comes before a snip's time is up, even where the work is catchi
     missing = maker.pillow.missing_threads()
     expect cut_at.all((thread, beat) => missing.has(thread) or maker.beat > beat + beats_to_undo)
   }
+}
+
+// ## A plain model
+
+// These are close together, so that the gaps of different snips mingle.
+type Across = Int where 560 <= it <= 720
+type Seconds = Int where 0 <= it <= 4
+type Deed = tap(Across) | slash(Across, Across) | undo | wait(Seconds) | choose(Yarn)
+
+data Remembered { bobbins: List<(Int, Int)>, second: Int }
+
+// The color and length on each bobbin that's at work in one world, and not in the other.
+fn only_in(world: World, other: World) -> List<(Int, Int)> {
+  others = threads_at_work(other)
+  at_work(world)
+    .filter(bobbin => not others.has(bobbin.thread))
+    .map(bobbin => (Int(bobbin.yarn), bobbin.left))
+    .sorted()
+}
+
+test "an undo brings back just what the latest snip of the last six seconds cut" (
+  deeds: [Deed; 16],
+) {
+  set_time_limit(4m)
+  var world = with_scissors(), snips = List<Remembered>(), second = 0
+  for deed in deeds {
+    before = copy world
+    match deed {
+      :tap(x) => tap(edit world, F64(x), 445.0)
+      :slash(from, to) => slash(edit world, F64(from), F64(to))
+      :choose(yarn) => world.settings.silk = yarn
+      :wait(seconds) => {
+        run(edit world, seconds)
+        second += seconds
+        snips.retain(snip => second - snip.second <= 6)
+      }
+      :undo => {
+        _ = undo(edit world)
+        expect only_in(world, before) == (snips.pop()?.bobbins else [])
+        expect only_in(before, world).is_empty()
+      }
+    }
+
+    cut = only_in(before, world)
+    if deed is not :wait(_) and not cut.is_empty() {
+      snips.push(Remembered { bobbins: cut, second })
+    }
+
+    expect world.snips.is_empty() == snips.is_empty()
+  }
+
+  audit(world.maker)
 }

@@ -306,16 +306,21 @@ pub fn card(world: World) -> Account {
 
 // The light has to cover just the lit thread's strands, from the roller down to its tip. It has to
 // begin where the thread was hung in, unless the card says why not.
-fn audit_light(world: World) {
+pub fn audit_light(world: World) {
   journey = world.journey else return
   bobbin = world.lit_bobbin() else panic("a lit thread has a card")
   lit = journey.steps.map(step => (step.curve.from, step.curve.to))
   laid = spans_of(journey.thread, world).map(span => (in_pitches(span.from), in_pitches(span.to)))
   top = F32(world.roller_y())
   expect lit.filter(((_, to)) => to.y >= top) == laid.filter(((_, to)) => to.y >= top)
-  expect bobbin.thread == journey.thread and lit[lit.size - 1].1 == in_pitches(bobbin.tip)
 
-  shows_start = lit[0].0 == in_pitches(bobbin.hung_at) and (top == 0 or lit[0].0.y >= top)
+  // After an undo, the light can be on a thread that has yet to lay anything.
+  expect lit.is_empty() == (bobbin.laid == 0)
+  hung_at = in_pitches(bobbin.hung_at)
+  (start, end) = if lit.is_empty() { (hung_at, hung_at) } else { (lit[0].0, lit[lit.size - 1].1) }
+  expect bobbin.thread == journey.thread and end == in_pitches(bobbin.tip)
+
+  shows_start = start == hung_at and (top == 0 or start.y >= top)
   expect card(world).starts_on_roller == not shows_start
 }
 
@@ -469,25 +474,31 @@ fn random_settings(edit rng: Rng) -> Settings {
 fn random_gesture(edit rng: Rng, world: World) -> List<Input> {
   (from, to) = (random_point(edit rng, world), random_point(edit rng, world))
   motion = Motion { x: to.x, y: to.y, dx: to.x - from.x, dy: to.y - from.y, pointer_count: 1 }
-  match rng.below(12) {
+  match rng.below(14) {
     0..=3 => [:press(from), :hover(to), :move(motion)]
     4..=7 => [:press(from), :tap(from)]
     8 => [:snip_lit_thread]
     9 => [:let_go]
     10 => [:zoom((2.0 + rng.float() * 8.0) / world.camera.scale)]
+    11 | 12 => [:undo_snip]
     else => [:go_to_edge]
   }
 }
 
 // Only the scissors and the lit thread's button may cut, and the button cuts just that thread.
+// Only an undo hangs any in.
 fn handle_and_check(edit world: World, input: Input) {
   var expected = threads_at_work(world)
   if input is :snip_lit_thread and world.journey is some(lit) {
     _ = expected.swap_remove(lit.thread)
   }
 
-  ended_before = world.maker.lace.cut_bobbins.size
+  (ended_before, first_new) = (world.maker.lace.cut_bobbins.size, world.maker.pillow.next_thread)
   world.handle(input)
+  if input is :undo_snip {
+    for thread in first_new..world.maker.pillow.next_thread { expected.add(thread) }
+  }
+
   if world.settings.tool == :snip and input is :move(_) | :tap(_) {
     for bobbin in world.maker.lace.cut_bobbins[ended_before..] {
       _ = expected.swap_remove(bobbin.thread)
@@ -550,7 +561,7 @@ fn visit(seed: Int, rows: F64) -> World {
   world
 }
 
-test "the rules hold through any mix of painting, snipping and touching" (seed: Int) {
+test "the rules hold through any mix of painting, snipping, undoing and touching" (seed: Int) {
   set_time_limit(4m)
   _ = visit(seed, 50)
 }
