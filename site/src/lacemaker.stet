@@ -242,6 +242,9 @@ pub fn Lacemaker.snip(edit self, index: SlotIndex, next_yarn: Yarn) {
 // Puts these snipped threads back to work, unless silk has taken their places, and returns their
 // new numbers.
 pub fn Lacemaker.hang_back(edit self, threads: Set<ThreadId>) -> Map<ThreadId, ThreadId> {
+  claim @pillow.has_hung_back(old @pillow, threads)
+  claim identical(self, Lacemaker { ..old self, pillow: @pillow })
+
   @pillow.hang_back(threads)
 }
 

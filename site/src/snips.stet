@@ -16,6 +16,10 @@ pub fn Snips.new() -> Snips { Snips {} }
 
 pub fn Snips.is_empty(self) -> Bool { @finished.is_empty() and @slash.is_empty() }
 
+pub spec fn Snips.latest(self) -> Set<ThreadId>? {
+  if @slash.is_empty() { @finished.last()?.threads } else { @slash }
+}
+
 pub fn Snips.add_single(edit self, thread: ThreadId, beat: F64) {
   @finished.push(Snip { threads: Set.of([thread]), ended: beat })
 }
@@ -29,12 +33,29 @@ pub fn Snips.end_slash(edit self, beat: F64) {
 
 // The threads of the latest snip, which is then forgotten.
 pub fn Snips.take_latest(edit self) -> Set<ThreadId>? {
+  claim identical(result, (old self).latest())
+
   if not @slash.is_empty() { return replace(edit @slash, Set()) }
   (try @finished.pop()).threads
 }
 
 // Forgets each snip that's too old, or was so drawn out that silk has come for all of it.
 pub fn Snips.forget_old(edit self, maker: Lacemaker) {
+  // So the button never offers an undo that would bring nothing back.
+  claim if @latest() is some(threads) {
+    any thread in threads { maker.pillow.is_missing(thread) }
+  }
+
+  claim every snip in @finished { maker.beat <= snip.ended + 15.0 }
+
+  // None is forgotten sooner.
+  claim every snip in old @finished {
+    if maker.beat <= snip.ended + 15.0
+        and any thread in snip.threads { maker.pillow.is_missing(thread) } {
+      any kept in @finished { identical(kept, snip) }
+    }
+  }
+
   if @is_empty() { return }
   missing = maker.pillow.missing_threads()
   @finished.retain(
@@ -44,6 +65,8 @@ pub fn Snips.forget_old(edit self, maker: Lacemaker) {
 }
 
 fn has_any(threads: Set<ThreadId>, missing: Set<ThreadId>) -> Bool {
+  claim result == any thread in threads { missing.has(thread) }
+
   for thread in threads {
     if missing.has(thread) { return true }
   }

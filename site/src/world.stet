@@ -112,6 +112,15 @@ pub fn World.handle(edit self, input: Input) {
     identical(@maker, old @maker) and identical(@sketch, old @sketch)
   }
 
+  // An undo changes no finished lace or paint, and never takes a bobbin from its work.
+  claim if input is :undo_snip {
+    identical(@maker.lace, (old @maker).lace)
+      and identical(@sketch, old @sketch)
+      and every index, before in (old @maker).pillow.slots {
+        if before is :held(_) { identical(@maker.pillow.slots[index], before) }
+      }
+  }
+
   match input {
     :hover(point) => @pointer = point
     :press(point) => @press(point)
@@ -189,7 +198,10 @@ fn World.snip(edit self, thread: ThreadId, is_in_slash: Bool = false) {
   // It cuts this thread if it's hanging there, and never any other.
   claim every index, before in (old @maker).pillow.slots {
     if before.holds(thread) and (old @fringe).hanging.has(thread) {
-      @maker.pillow.slots[index] is :gap(gap) and gap.yarn == @settings.silk
+      @maker.pillow.slots[index] is :gap(gap)
+        and gap.yarn == @settings.silk
+        and before is :held(bobbin)
+        and gap.is_left_by(bobbin)
     } else {
       identical(@maker.pillow.slots[index], before)
     }
@@ -201,6 +213,15 @@ fn World.snip(edit self, thread: ThreadId, is_in_slash: Bool = false) {
 }
 
 fn World.undo_snip(edit self) {
+  // It brings back the latest snip's threads, and no others.
+  claim if not @settings.is_in_album and (old @snips).latest() is some(threads) {
+    @maker.pillow.has_hung_back((old @maker).pillow, threads)
+  } else {
+    identical(@maker, old @maker)
+  }
+
+  claim if @settings.is_in_album { identical(self, old self) }
+
   if @settings.is_in_album { return }
   threads = @snips.take_latest() else return
   renumbered = @maker.hang_back(threads)

@@ -237,6 +237,8 @@ pub fn Pillow.hang(edit self, index: SlotIndex, wound: Length, at: Spot) {
 
 // The threads that were cut, and whose gaps are still open.
 pub fn Pillow.missing_threads(self) -> Set<ThreadId> {
+  claim every thread: ThreadId { result.has(thread) == @is_missing(thread) }
+
   var missing = Set<ThreadId>()
   for slot in @slots {
     if slot is :gap(gap) and gap.lost is some(lost) { missing.add(lost.thread) }
@@ -245,9 +247,17 @@ pub fn Pillow.missing_threads(self) -> Set<ThreadId> {
   missing
 }
 
+pub spec fn Pillow.is_missing(self, thread: ThreadId) -> Bool {
+  any slot in @slots {
+    slot is :gap(gap) and gap.lost is some(lost) and lost.thread == thread
+  }
+}
+
 // Fills each gap that one of these threads left with what was cut off. A cut bobbin lays no more,
 // so that goes on a new one. Returns the new number of each thread that came back.
 pub fn Pillow.hang_back(edit self, threads: Set<ThreadId>) -> Map<ThreadId, ThreadId> {
+  claim @has_hung_back(old self, threads) and @brings_none_back(old self)
+
   var renumbered = Map<ThreadId, ThreadId>()
   for index in 0..slot_count {
     :gap(gap) = @slots[index] else continue
@@ -259,6 +269,20 @@ pub fn Pillow.hang_back(edit self, threads: Set<ThreadId>) -> Map<ThreadId, Thre
   }
 
   renumbered
+}
+
+// Whether this is `before`, with each of these threads back in its gap as it was when it was cut,
+// and every other bobbin and gap untouched.
+pub spec fn Pillow.has_hung_back(self, before: Pillow, threads: Set<ThreadId>) -> Bool {
+  identical(@edge, before.edge) and every index in 0..slot_count {
+    if before.slots[index] is :gap(gap) and gap.lost is some(lost) and threads.has(lost.thread) {
+      @slots[index] is :held(back)
+        and (back.yarn, back.left, back.laid) == (lost.yarn, lost.length, 0)
+        and back.hung_at == back.tip == gap.tip
+    } else {
+      identical(@slots[index], before.slots[index])
+    }
+  }
 }
 
 pub spec fn Pillow.differs_only_at(self, before: Pillow, index: Int) -> Bool {
