@@ -48,6 +48,8 @@ The owner has added these. The table below says how far each is proved.
 | Neighbors close ranks. Where two pairs meet on the pillow, they leave with their threads shared evenly, to within one. | Which stitch goes where, that pairs meet in all but an eyelet, and the order that each leaves its threads in. That the pins round a loss lean in and darn it. |
 | No two bobbins share a number, whether they're at work or cut, and a number is never used again. Looking one up finds that bobbin, if it's still kept. | That a touch finds the thread that's seen there, and that the light covers just that thread, until the last of it is on the roller. |
 | A snip of a hanging thread cuts that one and no other, and its bobbin goes into the record. | Which threads the scissors and the card's button choose, and that every thread at work is seen hanging from the end of its last strand. |
+| A gap starts where its thread was cut, remembers that thread's color and what was left of it, and goes through each pin to where a thread would leave. An undo fills just the gaps of the latest snip's threads, each from its gap's place, with that color and length. It changes no other bobbin or gap, no finished lace and no paint, and nothing at all while the album is said to be open. | Which threads make up a snip, and which snip is the latest. That they're seen hanging, that the light moves, and that no darn or silk follows. That a snip that's left goes as it did. |
+| After each step of the work, no finished snip is more than 15 rows' time old, and the latest has a thread to bring back. Time takes away no finished snip that's younger and still has one. | That the button shows just then, that a slash's time runs from the lift, and that silk never comes within 15 rows' time of a cut. |
 | No gap is carried more than 22 rows past the first pin that missed its thread. At a hem that can be 23, since the outermost pairs have no pin in odd rows. The code that fills gaps leaves younger ones alone. | That nothing else fills one sooner, and that the work keeps going, so that those rows are reached. |
 | A bobbin that's too short for its pin gives way to one of linen, at the same spot, and goes into the record. | That it stays there until its thread is on the roller. |
 | A pin doesn't begin until the stitches that bring its two pairs have had their time. | That the picture keeps those times, so that no strand is drawn until the one before it is finished. |
@@ -63,7 +65,7 @@ The owner has added these. The table below says how far each is proved.
 | While a frame is up or the album is said to be open, time changes no bobbin or lace. With the Keep tool, no gesture cuts or paints. | That the page tells the world of the album, that the curtain's keys do nothing there, and that the work then goes on as before. |
 | A piece is erased, or removed from the album's list, only after a yes to a question. Nothing else writes to storage but to store a piece. Adding or removing one leaves the others as they were, and reading storage again never loses one that's only for this visit. | That it's the piece that was asked about, that a new piece gets a name of its own in storage, and that tabs take turns, and see each other's pieces. That a thirteenth is refused, and the newest comes first. |
 
-An audit follows every thread through the record. The tests run it after random snips, through random visits that mix painting, snipping and touching, and as lace goes onto the roller, up to row 1,200.
+An audit follows every thread through the record. The tests run it after random snips, through random visits that mix painting, snipping, undoing and touching, and as lace goes onto the roller, up to row 1,200. Random snips, waits and undos are also compared with a plain list of what was cut.
 
 These are only tested too:
 
@@ -78,7 +80,7 @@ One thing is checked as it runs, at every pin: that the pillow accepts what the 
 ## Choices that the brief left open
 
 - A bobbin holds about a meter. When it runs out it's cut off, and a fresh one of linen starts at the same spot.
-- Rule 3 still holds after an undo, so a cut bobbin stays cut. What was cut off it goes back to work on a new bobbin, with a new number, and a light that was on the old one moves to it. If the work hasn't moved, it starts just where the thread was cut. Otherwise it starts where its gap has got to, and the rows that were worked without it stay as they are.
+- Rule 3 still holds after an undo, so a cut bobbin stays cut. What was cut off it goes back to work on a new bobbin, with a new number, and a light that was on the old one moves to it. If the work hasn't moved, it starts just where the thread was cut. Otherwise it starts where its gap has got to, with no brass pin, and the rows that were worked without it stay as they are, so a late undo leaves a narrow hole.
 - Silk never comes within 15 rows' time of a cut. But a slash can be drawn out for so long that its first threads have their silk before it's undone. That silk stays, and the other threads come back.
 - A thread is lone at a pin that no other comes to. It still goes from pin to pin, so it bends in its last row or two, where a darn's rim draws the pins aside, and it turns back at a hem.
 - The last 700 rows are kept, which takes roughly 150 MB. A journey is entire if all of it that hangs below the roller is lit. The roller hides up to five rows that it has yet to wind, so a thread that starts there has its ring drawn over the roller.
@@ -101,6 +103,7 @@ It's in site/src, and world.stet is the place to start.
 | rules/ | Bobbins, stitches, the working edge, and the pillow that holds them to the rules |
 | pattern/ | Friezes, the visitor's sketch and darns, and how they become a stitch and a place for each pin |
 | lacemaker.stet, lace.stet | When each pin is worked, and the record of what was made |
+| snips.stet | The snips that can still be undone |
 | frame.stet, piece.stet, album.stet | The frame, the copy of what's in it, and the rules for having twelve |
 | curve.stet, drape.stet, fringe.stet, spindle.stet, journey.stet, camera.stet, inspection.stet | Shapes and motion, which need no GPU |
 | draw/ | The shaders, and a piece's two pictures |
