@@ -49,7 +49,7 @@ The owner has added these. The table below says how far each is proved.
 | No two bobbins share a number, whether they're at work or cut, and a number is never used again. Looking one up finds that bobbin, if it's still kept. | That a touch finds the thread that's seen there, and that the light covers just that thread, until the last of it is on the roller. |
 | A snip of a hanging thread cuts that one and no other, and its bobbin goes into the record. | Which threads the scissors and the card's button choose, and that every thread at work is seen hanging from the end of its last strand. |
 | A gap starts where its thread was cut, remembers that thread's color and what was left of it, and goes through each pin to where a thread would leave. An undo fills just the gaps of the latest snip's threads, each from its gap's place, with that color and length. It changes no other bobbin or gap, no finished lace and no paint, and nothing at all while the album is said to be open. | Which threads make up a snip, and which snip is the latest. That they're seen hanging, that the light moves, and that no darn or silk follows. That a snip that's left goes as it did. |
-| After each step of the work, no finished snip is more than 15 rows' time old, and the latest has a thread to bring back. Time takes away no finished snip that's younger and still has one. | That the button shows just then, that a slash's time runs from the lift, and that silk never comes within 15 rows' time of a cut. |
+| After each step of the work, no snip is kept that ended over 15 rows' time ago, and the latest has a thread to bring back. None that ended since then is forgotten while it has one. | That the button shows just then, that a slash's time runs from the lift, and that silk never comes within 15 rows' time of a cut. |
 | No gap is carried more than 22 rows past the first pin that missed its thread. At a hem that can be 23, since the outermost pairs have no pin in odd rows. The code that fills gaps leaves younger ones alone. | That nothing else fills one sooner, and that the work keeps going, so that those rows are reached. |
 | A bobbin that's too short for its pin gives way to one of linen, at the same spot, and goes into the record. | That it stays there until its thread is on the roller. |
 | A pin doesn't begin until the stitches that bring its two pairs have had their time. | That the picture keeps those times, so that no strand is drawn until the one before it is finished. |
