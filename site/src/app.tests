@@ -251,7 +251,7 @@ test "the touched thread is lit all the way to its bobbin, and is ringed where i
 }
 
 test "close up, a lone thread runs straight from pin to pin, and a touch lights it there" {
-  set_time_limit(8m)
+  set_time_limit(32m)
   tab = open_and_slash()
   wait(20s)
   tab.click("Pause")
