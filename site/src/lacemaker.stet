@@ -193,6 +193,17 @@ fn Lacemaker.replace_spent_bobbins(edit self, column: Column, knot: Knot) {
   }
 
   for index in 2 * column..2 * column + 4 {
+    invariant every other, before in old @pillow.slots {
+      if 2 * column <= other < index and before is :held(spent) and before.is_too_short_for(knot) {
+        @pillow.slots[other] is :held(fresh)
+          and (fresh.yarn, fresh.laid) == (:linen, 0)
+          and fresh.thread != spent.thread
+          and fresh.hung_at == fresh.tip == spent.tip
+      } else {
+        identical(@pillow.slots[other], before)
+      }
+    }
+
     if not @pillow.slots[index].is_too_short_for(knot) { continue }
     spent = @pillow.cut(index, :linen) else continue
     @pillow.hang(index, winding_for(spent.tip), spent.tip)
