@@ -43,27 +43,32 @@ The owner has added these. The table below says how far each is proved.
 
 ### What else is proved, and where each proof stops
 
+The proofs stop short of the screen. So in every row, it's only tested that the page draws the right thing, shows each figure under its own label, and finds the thread or place that was pointed at.
+
+The *record* is the program's list of finished pins, strands and cut bobbins, from which the lace is drawn. A *gap* is the empty place that a cut thread leaves. It moves down through the stitches until it's filled.
+
 | Proved | Only tested |
 |-|-|
-| Neighbors close ranks. Where two pairs meet on the pillow, they leave with their threads shared evenly, to within one. | Which stitch goes where, that pairs meet in all but an eyelet, and the order that each leaves its threads in. That the pins round a loss lean in and darn it. |
-| No two bobbins share a number, whether they're at work or cut, and a number is never used again. Looking one up finds that bobbin, if it's still kept. | That a touch finds the thread that's seen there, and that the light covers just that thread, until the last of it is on the roller. |
-| A snip of a hanging thread cuts that one and no other, and its bobbin goes into the record. | Which threads the scissors and the card's button choose, and that every thread at work is seen hanging from the end of its last strand. |
-| A gap starts where its thread was cut, remembers that thread's color and what was left of it, and goes through each pin to where a thread would leave. An undo fills just the gaps of the latest snip's threads, each from its gap's place, with that color and length. It changes no other bobbin or gap, no finished lace and no paint, and nothing at all while the album is said to be open. | Which threads make up a snip, and which snip is the latest. That they're seen hanging, that the light moves, and that no darn or silk follows. That a snip that's left goes as it did. |
-| After each step of the work, no snip is kept that ended over 15 rows' time ago, and the latest has a thread to bring back. None that ended since then is forgotten while it has one. | That the button shows just then, that a slash's time runs from the lift, and that silk never comes within 15 rows' time of a cut. |
-| No gap is carried more than 22 rows past the first pin that missed its thread. At a hem that can be 23, since the outermost pairs have no pin in odd rows. The code that fills gaps leaves younger ones alone. | That nothing else fills one sooner, and that the work keeps going, so that those rows are reached. |
+| Neighbors close ranks. Where two pairs meet, they leave with their threads shared evenly, to within one. | Which stitch goes where, that pairs meet in all but an eyelet, and the order that each leaves its threads in. That the pins round a loss lean in and darn it. |
+| No two bobbins share a number, whether they're at work or cut, and a number is never used again. Looking one up finds that bobbin, if it's still kept. | That the light covers just the touched thread, until the last of it is on the roller. |
+| A snip of a hanging thread cuts that one and no other, and its bobbin goes into the record. | That every thread at work hangs from the end of its last strand. |
+| A gap starts where its thread was cut, and remembers that thread's color and what was left of it. An undo fills just the open gaps of the latest snip, each with that color and length, from where the gap has got to. | Which threads make up a snip, and which snip is the latest. That the light moves to the new bobbin, and that no darn or silk follows. A very slow slash may have some silk already, which stays. |
+| An undo changes no other bobbin or gap, no finished lace and no paint. | That a snip that isn't undone goes on as it would have. |
+| The check for old snips drops just those that are recorded as over 15 rows old, or have no thread left to bring back. | Rule 15 as a visitor meets it: that the check runs as the work goes on, that a snip's time starts at the tap or the lift, and that the button shows just that long. That silk never comes within that time of a cut. |
+| No gap is carried more than 22 rows past the first pin that missed its thread. At a hem that can be 23, since the outermost pairs have no pin in odd rows. The code that hangs in silk leaves younger gaps alone. | That only an undo fills one sooner, and that the work keeps going, so that those rows are reached. |
 | A bobbin that's too short for its pin gives way to one of linen, at the same spot, and goes into the record. | That it stays there until its thread is on the roller. |
-| A pin doesn't begin until the stitches that bring its two pairs have had their time. | That the picture keeps those times, so that no strand is drawn until the one before it is finished. |
-| When the lacemaker works a pin or passes it over, it goes into the record that's drawn, with a strand from each thread's old tip to its new one, of the length that its bobbin paid for. The roller takes no strand or cut bobbin that's still below it. | That the record as a whole has unbroken threads of the right lengths, and that a thread at work never leads into the roller. |
-| Each figure for the lit thread's card is less than a millimeter from its bobbin's, and they add up. | That the page shows each under its own label. |
-| The count of pins goes up by one for each pin that a thread came to, and nothing else changes it. The record says that a pin holds thread just if a bobbin leaves it. | That the tally shows that count, and that brass is drawn at just the recent pins that hold thread. |
-| The card is told that its thread's start is on the roller just when the roller has turned and passed it. | That the page then shows the line, and that the light reaches the start otherwise. |
+| A pin doesn't begin until the stitches that bring its two pairs have had their time. | That no strand is drawn until the one before it is finished. |
+| Each pin that's worked or passed over goes into the record. Each of its strands runs from where that thread last ended, and is as long as what came off the bobbin. The roller takes no strand or cut bobbin that's still below it. | That the record as a whole has unbroken threads of the right lengths, and that a thread at work never leads into the roller. |
+| Each figure on a card, in the curtain or in a piece, is less than a millimeter from its bobbin's, and they add up. A piece has a card for just the threads that are in it. | |
+| The count of pins goes up by one for each pin that a thread came to, and nothing else changes it. The record says that a pin holds thread just if a bobbin leaves it. | That brass stands at just the recent pins that hold thread. |
+| A card has the line about the roller just when the roller has turned and passed its thread's start. | That the light reaches the start otherwise. |
 | A sketch holds whole rows, and at most 1,024. | That it grows to hold what's painted. |
-| A frame that's up is between 0 and 1,000 mm across, at most 400 tall, below the roller and above every unfinished row. Corners that break none of those rules are taken as they are. It can be kept just when it's 20 mm each way. | That its corners are the places that were pointed at, where it stops when they break a rule, and that it's drawn there. |
-| A new piece has just the worked pins of the record that stand in its frame, each with all its strands. Its label's length is their sum, rounded down. | That the page keeps the frame that's up, shows that label, and draws those strands. |
-| A piece has an account for just the threads that are in it. Each figure is less than a millimeter from its bobbin's, and they add up. | That a touch finds and lights the thread, and that the card shows each figure under its own label. |
+| A frame is between 0 and 1,000 mm across, at most 400 tall, below the roller and above every unfinished row. Corners that break none of those rules are taken as they are. It can be kept just when it's at least 20 mm each way. | Where it stops when its corners break a rule. |
+| A new piece has just the worked pins of the record that stand in its frame, each with all its strands. Its label's length is their sum, rounded down. | That it's made from the frame that's up, and never changes afterward. Its label's counts of pins and threads. |
 | A piece's bytes read back as that piece, and so do those of the file that holds them. | That the browser's gzip and storage give the bytes back, and that a damaged file is noticed. |
-| While a frame is up or the album is said to be open, time changes no bobbin or lace. With the Keep tool, no gesture cuts or paints. | That the page tells the world of the album, that the curtain's keys do nothing there, and that the work then goes on as before. |
-| A piece is erased, or removed from the album's list, only after a yes to a question. Nothing else writes to storage but to store a piece. Adding or removing one leaves the others as they were, and reading storage again never loses one that's only for this visit. | That it's the piece that was asked about, that a new piece gets a name of its own in storage, and that tabs take turns, and see each other's pieces. That a thirteenth is refused, and the newest comes first. |
+| While a frame is up or the album is open, time changes no bobbin or lace. In the album, an undo does nothing. With the Keep tool, no gesture cuts or paints. | That the curtain knows when the album is open, that its keys do nothing there, and that the work then goes on as before. |
+| The page erases a stored piece only after the visitor has answered yes, and otherwise writes to storage only to store a piece. | That it erases the piece that was asked about, that a new piece never overwrites another, and that tabs take turns. |
+| Adding a piece to the album's list, or throwing one away, leaves the others as they were. One that's only for this visit leaves the list only after a yes. | That the list shows every stored piece, including other tabs'. It's read afresh from the browser, so a piece that the browser has cleared goes with no question. That a thirteenth is refused, and the newest comes first. |
 
 An audit follows every thread through the record. The tests run it after random snips, through random visits that mix painting, snipping, undoing and touching, and as lace goes onto the roller, up to row 1,200. Random snips, waits and undos are also compared with a plain list of what was cut.
 
@@ -75,7 +80,7 @@ These are only tested too:
 - Rule 13. A test unpacks a saved PNG, and finds each of the piece's strands in it.
 - The picture and the page's text. Tests open it with a GPU, and look for the lace, chalk, paint, pins, bobbins, silk, roller and lit thread. That GPU is in software, so the frame rate on a real one hasn't been measured.
 
-One thing is checked as it runs, at every pin: that the pillow accepts what the lacemaker gives it, which needs a fresh bobbin to be long enough for one stitch. If not, it panics. Keeping a piece likewise checks that each of its threads still has its bobbin. No proof says that the program never panics.
+Two things are checked as the program runs, and it panics if either fails. At every pin, both pairs must have arrived with thread enough for the stitch. When a piece is kept, each of its threads must still have its bobbin. No proof says that the program never panics.
 
 ## Choices that the brief left open
 
