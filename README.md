@@ -54,7 +54,7 @@ The *record* is the program's list of finished pins, strands and cut bobbins, fr
 | A snip of a hanging thread cuts that one and no other, and its bobbin goes into the record. | That every thread at work hangs from the end of its last strand. |
 | A gap starts where its thread was cut, and remembers that thread's color and what was left of it. An undo fills just the open gaps of the latest snip, each with that color and length, from where the gap has got to. | Which threads make up a snip, and which snip is the latest. That the light moves to the new bobbin, and that no darn or silk follows. A very slow slash may have some silk already, which stays. |
 | An undo changes no other bobbin or gap, no finished lace and no paint. | That a snip that isn't undone goes on as it would have. |
-| The check for old snips drops just those that are recorded as over 15 rows old, or have no thread left to bring back. | Rule 15 as a visitor meets it: that the check runs as the work goes on, that a snip's time starts at the tap or the lift, and that the button shows just that long. That silk never comes within that time of a cut. |
+| The check for old snips drops each finished snip that's recorded as over 15 rows old. It keeps a younger one that has a thread to bring back, and the latest that it leaves always has one. | Rule 15 as a visitor meets it: that the check runs as the work goes on, that a snip's time starts at the tap or the lift, and that the button shows just that long. That silk never comes within that time of a cut. |
 | No gap is carried more than 22 rows past the first pin that missed its thread. At a hem that can be 23, since the outermost pairs have no pin in odd rows. The code that hangs in silk leaves younger gaps alone. | That only an undo fills one sooner, and that the work keeps going, so that those rows are reached. |
 | A bobbin that's too short for its pin gives way to one of linen, at the same spot, and goes into the record. | That it stays there until its thread is on the roller. |
 | A pin doesn't begin until the stitches that bring its two pairs have had their time. | That no strand is drawn until the one before it is finished. |
