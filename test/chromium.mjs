@@ -21,7 +21,8 @@ const flags = [
 
 // This runs in the page. A frame comes only when it's asked for, a quarter of a second after the
 // last, and the GPU draws nothing, since it's in software.
-function holdFrames() {
+function preparePage() {
+  window.labelOf = button => button.ariaLabel ?? button.innerText.trim();
   let waiting = [], now = 0;
   window.requestAnimationFrame = callback => waiting.push(callback);
   window.runFrame = () => {
@@ -83,9 +84,18 @@ class Tab {
       .map(element => element.innerText).join(" ").replace(/\s+/g, " "), selector);
   }
 
+  // These two use no pointer. The keys go to the topmost picture.
   async press(label) {
     await this.run(label => [...document.querySelectorAll("button")]
-      .findLast(button => (button.ariaLabel ?? button.innerText.trim()) === label).click(), label);
+      .findLast(button => labelOf(button) === label).click(), label);
+    await this.frame();
+  }
+
+  async keys(...keys) {
+    await this.run(keys => {
+      const canvas = [...document.querySelectorAll("canvas")].at(-1);
+      for (const key of keys) canvas.dispatchEvent(new KeyboardEvent("keydown", { key, bubbles: true }));
+    }, keys);
     await this.frame();
   }
 
@@ -130,7 +140,7 @@ export async function withChromium(use) {
     const features = Object.entries({ "prefers-reduced-motion": "reduce", ...media });
     await tab.send("Page.enable");
     await tab.send("Page.setFontSizes", { fontSizes: { standard: font } });
-    await tab.send("Page.addScriptToEvaluateOnNewDocument", { source: `(${holdFrames})()` });
+    await tab.send("Page.addScriptToEvaluateOnNewDocument", { source: `(${preparePage})()` });
     await tab.send("Emulation.setDeviceMetricsOverride", { width, height, deviceScaleFactor: 1, mobile: false });
     await tab.send("Emulation.setTouchEmulationEnabled", { enabled: hasTouch });
     await tab.send("Emulation.setEmulatedMedia", { features: features.map(([name, value]) => ({ name, value })) });
