@@ -2,9 +2,9 @@
 
 A curtain of bobbin lace, a meter wide, works itself downward in the browser. It's made of a thousand separate threads, which are crossed and twisted round pins, and you can zoom in until you see each one go over and under. Left alone, it works friezes of roses, butterflies, stars, vines, peacocks and fans.
 
-    stet run      # serves it at http://127.0.0.1:8080, for a browser that has WebGPU
-    stet prove    # proves the rules
-    stet test     # takes some 20 minutes, since the page's tests draw in software
+    stet run               # serves it at http://127.0.0.1:8080, for a browser that has WebGPU
+    stet prove             # proves the rules
+    stet test --scripts    # takes some 20 minutes, since the page's tests draw in software
 
 ## What you can do
 
@@ -40,6 +40,7 @@ The owner has added these. The table below says how far each is proved.
 13. **A picture is a PNG at 4 pixels to the millimeter,** with 12 mm of velvet round the frame, whatever the window or zoom.
 14. **Undoing a snip brings back only the threads that it cut,** each in its own color, with just as much as it had left. No silk comes in their place. It changes no finished lace, paint or kept piece, and a snip that isn't undone goes on as it would have. A snip is all that was cut by one tap, one slash from press to lift, or one "Snip this thread".
 15. **The latest snip can be undone until the work has gone 15 rows past its end.** That's 6 seconds at the usual pace and 1.5 in a hurry. It's longer close up, and the time doesn't run while the work is paused or waiting. The button shows just while there's a snip to undo, and undoing does nothing while the album is open.
+16. **One tap or click acts on the lace or on a button, and never on both.** It presses a button only if it came down on that button, however slow the phone is.
 
 ### What else is proved, and where each proof stops
 
@@ -78,6 +79,7 @@ These are only tested too:
 - That threads go over and under where they cross, in a stitch that has all four and isn't crowded. In open work, about one crossing in fifty is drawn level.
 - Rule 5, that threads are drawn unbroken and lone ones taut. That's tried after random slashes.
 - Rule 13. A test unpacks a saved PNG, and finds each of the piece's strands in it.
+- Rule 16. Scripts bring up each button under a finger, in Chromium with touch emulated. No real phone has been tried.
 - The picture and the page's text. Tests open it with a GPU, and look for the lace, chalk, paint, pins, bobbins, silk, roller and lit thread. That GPU is in software, so the frame rate on a real one hasn't been measured.
 
 Two things are checked as the program runs, and it panics if either fails. At every pin, both pairs must have arrived with thread enough for the stitch. When a piece is kept, each of its threads must still have its bobbin. No proof says that the program never panics.
@@ -113,7 +115,10 @@ It's in site/src, and world.stet is the place to start.
 | curve.stet, drape.stet, fringe.stet, spindle.stet, journey.stet, camera.stet, inspection.stet | Shapes and motion, which need no GPU |
 | draw/ | The shaders, and a piece's two pictures |
 | app.stet, surface.stet, controls.stet, readouts.stet | The page |
+| presses.stet | Which taps and clicks count, as buttons come and go |
 | keeping.stet, viewer.stet, shelf.stet | The album on the page, an opened piece, and the browser's storage |
+
+The scripts in test/ drive Chromium themselves, for what a page test can't set up.
 
 A stored piece holds the record's own types, so after a change to `Turn` or anything in it, `stet check` compares them with saved/.
 

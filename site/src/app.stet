@@ -12,6 +12,7 @@ import ./draw/scene { Scene }
 import ./frame { Framing }
 import ./keeping { AlbumDialog }
 import ./piece { Piece }
+import ./presses
 import ./readouts { Account, Heading, Tally, ThreadCard }
 import ./shelf
 import ./surface { Inputs, Surface, longest_step }
@@ -89,6 +90,7 @@ fn update_readouts(world: World) {
 view Page() {
   <main
     class="dark"
+    on.mount={presses.watch(element)}
     on.keydown={
       if keeping.is_open { return }
       if event.key == "Escape" {

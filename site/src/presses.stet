@@ -1,0 +1,46 @@
+// Keeps each tap or click to what the visitor was aiming at, as buttons come and go.
+import browser
+
+// When each part of the page was put there.
+data Arrival { part: Node, time: F64 }
+
+var arrivals: List<Arrival> = []
+
+// The button that the latest press came down on, if that was there at the time.
+var aimed_at: Element? = none
+
+// This hears of each press before the buttons and the pictures do.
+pub fn watch(root: HTMLElement) {
+  MutationObserver(changes => note_arrivals(changes)).observe(root, child_list: true, subtree: true)
+  document.on_pointerdown(event => take_aim(event), capture: true)
+  document.on_mousedown(event => stop_if_unaimed(event), capture: true)
+  document.on_click(event => stop_if_unaimed(event), capture: true)
+}
+
+fn note_arrivals(changes: [MutationRecord]) {
+  // It has to be on the same clock as the presses.
+  time = Event("arrival").time_stamp
+  @arrivals.retain(arrival => arrival.part.is_connected)
+  for change in changes {
+    for part in change.added_nodes { @arrivals.push(Arrival { part, time }) }
+  }
+}
+
+fn button_under(event: Event) -> Element? { event.target_element?.closest("button") }
+
+// A busy page hears of a press late, and may have put a button under it meanwhile.
+fn take_aim(event: Event) {
+  button = button_under(event)
+  is_late =
+    @arrivals.any(arrival => event.time_stamp < arrival.time and arrival.part.contains(button))
+  @aimed_at = if is_late { none } else { button }
+}
+
+// A browser sends a tap's click, and the focus, to whatever is there once the finger has lifted. A
+// click from the keyboard has no `detail`.
+fn stop_if_unaimed(event: MouseEvent) {
+  button = button_under(event) else return
+  if event.detail == 0 or button.is_same_node(@aimed_at) { return }
+  event.prevent_default()
+  event.stop_propagation()
+}
