@@ -1,0 +1,110 @@
+import test_tabs { BoundingBox, BrowserTab, css, wait }
+import ./app { colors, drag, draw, figures, is_golden }
+import ./controls { frame_size, open_first_screen, put_up_frame }
+import ./world { first_screen }
+
+with test_tabs
+
+// Clicks whatever is at this point of the window.
+fn click_at(tab: BrowserTab, point: (F64, F64)) {
+  tab.point_at(css("main"), point.0, point.1)
+  tab.pointer_down()
+  tab.pointer_up()
+}
+
+fn middle_of(box: BoundingBox) -> (F64, F64) { (box.x + box.width / 2, box.y + box.height / 2) }
+
+// Clicks a button, and returns its middle 150 ms later. A frame comes in between.
+fn first_click(tab: BrowserTab, label: Str) -> (F64, F64) {
+  wait(400ms)
+  point = middle_of(tab.bounding_box(label))
+  click_at(tab, point)
+  wait(150ms)
+  point
+}
+
+fn click_twice(tab: BrowserTab, label: Str) -> (F64, F64) {
+  point = first_click(tab, label)
+  click_at(tab, point)
+  wait(450ms)
+  point
+}
+
+fn has_paint(tab: BrowserTab, point: (F64, F64)) -> Bool {
+  // The brush's ring is golden too.
+  tab.hover("Album")
+  draw(tab)
+  colors(tab, (point.0 - 4.0, point.1), (point.0 + 4.0, point.1), count: 4).all(is_golden)
+}
+
+fn snip_and_choose_dense(points: [(F64, F64)]) -> BrowserTab {
+  tab = open_first_screen()
+  tab.click("Snip")
+  for point in points { click_at(tab, point) }
+  wait(250ms)
+  tab.click("Dense")
+  tab
+}
+
+test "a double click on Undo snip leaves no paint, and a click there a second later does" {
+  set_time_limit(16m)
+  tab = snip_and_choose_dense([(510.0, 445.0)])
+  point = click_twice(tab, "Undo snip")
+  expect figures(tab)[0] == "1,000 at work" and not has_paint(tab, point)
+  click_at(tab, point)
+  expect has_paint(tab, point)
+}
+
+test "a click anywhere else paints at once" {
+  set_time_limit(16m)
+  tab = snip_and_choose_dense([(510.0, 445.0)])
+  _ = first_click(tab, "Undo snip")
+  click_at(tab, (300.0, 650.0))
+  expect has_paint(tab, (300.0, 650.0))
+}
+
+test "a double click on Undo snip undoes two snips" {
+  set_time_limit(8m)
+  tab = snip_and_choose_dense([(510.0, 445.0), (150.0, 445.0)])
+  expect figures(tab)[0] == "998 at work"
+  _ = click_twice(tab, "Undo snip")
+  expect figures(tab)[0] == "1,000 at work"
+}
+
+test "close up, a double click on Undo snip cuts no other thread" {
+  set_time_limit(8m)
+  tab = open_first_screen()
+  tab.click("Snip")
+  click_at(tab, (510.0, 445.0))
+  for _ in 0..2 { tab.click("Zoom in") }
+  point = click_twice(tab, "Undo snip")
+  expect figures(tab)[0] == "1,000 at work"
+  click_at(tab, point)
+  wait(250ms)
+  expect figures(tab)[0] == "999 at work"
+}
+
+test "a double click on Cancel leaves no frame" {
+  set_time_limit(8m)
+  tab = open_first_screen()
+  put_up_frame(tab, first_screen(), (400, 60), (600, 200))
+  _ = click_twice(tab, "Cancel")
+  expect frame_size(tab) is none
+}
+
+test "a double click on Let go leaves no thread lit" {
+  set_time_limit(8m)
+  tab = open_first_screen()
+  click_at(tab, (640.0, 250.0))
+  _ = click_twice(tab, "Let go")
+  expect tab.count(css(".thread")) == 0
+}
+
+test "a double click on Back to the bobbins leaves no paint" {
+  set_time_limit(16m)
+  tab = open_first_screen()
+  tab.click("Zoom in")
+  drag(tab, (640.0, 100.0), (640.0, 650.0))
+  point = click_twice(tab, "Back to the bobbins")
+  expect not tab.is_visible("Back to the bobbins") and not has_paint(tab, point)
+}
