@@ -1,6 +1,7 @@
 import test_tabs { BoundingBox, BrowserTab, css, wait }
-import ./app { colors, drag, draw, figures, is_golden }
+import ./app { colors, drag, draw, figures, is_golden, open }
 import ./controls { frame_size, open_first_screen, put_up_frame }
+import ./keeping { keep_piece, open_piece_at }
 import ./world { first_screen }
 
 with test_tabs
@@ -107,4 +108,90 @@ test "a double click on Back to the bobbins leaves no paint" {
   drag(tab, (640.0, 100.0), (640.0, 650.0))
   point = click_twice(tab, "Back to the bobbins")
   expect not tab.is_visible("Back to the bobbins") and not has_paint(tab, point)
+}
+
+// ## Any button
+
+fn spot_at(point: (F64, F64)) -> BoundingBox {
+  BoundingBox { x: point.0, y: point.1, width: 0.1, height: 0.1 }
+}
+
+// The middle of a box, and a point just inside each corner.
+fn points_in(box: BoundingBox) -> List<(F64, F64)> {
+  (left, top, right, bottom) = (box.x + 2, box.y + 2, box.x + box.width - 2, box.y + box.height - 2)
+  [middle_of(box), (left, top), (right, top), (left, bottom), (right, bottom)]
+}
+
+// Clicks a button, and then presses wherever it has made one of `buttons` go. That shows no effect
+// for half a second, and then it does. So the caller has to see that any press would show.
+fn expect_half_a_second(tab: BrowserTab, label: Str, buttons: Str = css("button")) {
+  before = tab.bounding_boxes(buttons)
+  middle = first_click(tab, label)
+  (after, screen) = (tab.bounding_boxes(css("button")), tab.screen())
+  points = before
+    .flat_map(box => if after.has(box) { [] } else { points_in(box) })
+    .filter(point => not after.any(box => box.overlaps(spot_at(point))))
+  expect points.has(middle)
+  for point in points { click_at(tab, point) }
+  wait(340ms)
+  for point in points {
+    tab.point_at(css("main"), point.0, point.1)
+    tab.pointer_down()
+    tab.point_at(css("main"), 180.0, 300.0)
+    tab.pointer_up()
+  }
+
+  wait(110ms)
+  expect tab.screen() == screen
+  click_at(tab, middle)
+  wait(250ms)
+  expect tab.screen() != screen
+}
+
+// With Keep chosen, a press anywhere on the lace or the pillow would change this frame.
+fn put_up_any_frame(tab: BrowserTab) {
+  drag(tab, (100.0, 200.0), (200.0, 260.0))
+  wait(250ms)
+}
+
+test "a press does nothing for half a second wherever a button of the curtain's has gone" {
+  set_time_limit(16m)
+  (width, height) = each((1280, 800), (375, 700))
+  tab = open(wants_less_motion: true, width: width, height: height)
+  tab.press_in(css("canvas"), "enter")
+  wait(250ms)
+  tab.click("Snip this thread")
+  tab.click("Keep")
+  for label in ["Undo snip", "Let go", "Cancel"] {
+    put_up_any_frame(tab)
+    expect_half_a_second(tab, label)
+  }
+
+  put_up_any_frame(tab)
+  tab.click("Album")
+  expect_half_a_second(tab, "Back to the curtain", buttons: css(".album button"))
+
+  put_up_any_frame(tab)
+  for _ in 0..8 { tab.press_in(css("canvas"), "down") }
+  wait(250ms)
+  expect_half_a_second(tab, "Back to the bobbins")
+}
+
+test "so it does where one has moved away, or in an opened piece" {
+  set_time_limit(16m)
+  tab = open_first_screen()
+
+  // The silks go, which draws the other buttons in.
+  tab.click("Snip")
+  point = first_click(tab, "Dense")
+  tab.press("5")
+  click_at(tab, point)
+  wait(450ms)
+  expect frame_size(tab) is none
+
+  keep_piece(tab, first_screen(), (400, 60), (600, 200))
+  open_piece_at(tab, 1)
+  for key in ["+", "+", "enter"] { tab.press_in(css(".viewer canvas"), key) }
+  wait(250ms)
+  expect_half_a_second(tab, "Let go", buttons: css(".viewer button"))
 }
