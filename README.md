@@ -41,6 +41,7 @@ The owner has added these. The table below says how far each is proved.
 14. **Undoing a snip brings back only the threads that it cut,** each in its own color, with just as much as it had left. No silk comes in their place. It changes no finished lace, paint or kept piece, and a snip that isn't undone goes on as it would have. A snip is all that was cut by one tap, one slash from press to lift, or one "Snip this thread".
 15. **The latest snip can be undone until the work has gone 15 rows past its end.** That's 6 seconds at the usual pace and 1.5 in a hurry. It's longer close up, and the time doesn't run while the work is paused or waiting. The button shows just while there's a snip to undo, and undoing does nothing while the album is open.
 16. **One tap or click acts on the lace or on a button, and never on both.** It presses a button only if it came down on that button, however slow the phone is.
+17. **For half a second after a press makes a button go, a press where that button was does nothing to the lace or the pillow.** A press anywhere else works at once, and so does one on a button that's still there.
 
 ### What else is proved, and where each proof stops
 
@@ -80,6 +81,7 @@ These are only tested too:
 - Rule 5, that threads are drawn unbroken and lone ones taut. That's tried after random slashes.
 - Rule 13. A test unpacks a saved PNG, and finds each of the piece's strands in it.
 - Rule 16. Scripts bring up each button under a finger, in Chromium with touch emulated. No real phone has been tried.
+- Rule 17. Tests click and drag wherever a button has gone, just before the half second is up and just after.
 - The picture and the page's text. Tests open it with a GPU, and look for the lace, chalk, paint, pins, bobbins, silk, roller and lit thread. That GPU is in software, so the frame rate on a real one hasn't been measured.
 
 Two things are checked as the program runs, and it panics if either fails. At every pin, both pairs must have arrived with thread enough for the stitch. When a piece is kept, each of its threads must still have its bobbin. No proof says that the program never panics.
@@ -95,6 +97,7 @@ Two things are checked as the program runs, and it panics if either fails. At ev
 - The page is for a visit, and isn't an exhibit that runs for days. Places are drawn as 32-bit floats, so close up, threads look frayed by 300,000 rows, which is 8 hours in a hurry or 33 at the usual pace. They look broken by a million. The whole numbers that the rules use stay exact.
 - Paint takes up to about 1,000 rows ahead of the edge, and the window never shows more than that.
 - The keyboard only taps, so it paints a line as a row of dabs, and snips one thread at a time.
+- Rule 17's half second starts as the press ends, and covers any button that goes or moves in that time, such as the rest of a card's. An ignored finger can still be half of a pinch.
 - Keeping a piece opens the album to show it, so the work goes on waiting until the visitor goes back.
 - A frame is measured on the flat lace, so its sides are drawn wavy where the curtain hangs in folds. It grows from the corner where it began. With Keep chosen, a tap sets a corner and lights no thread, and a third tap begins a new frame.
 - A piece that can't be read, or that's only for this visit, counts among the twelve. Other tabs don't know of the second kind, so a tab that has some may come to show more than twelve.

@@ -1,6 +1,9 @@
 // Keeps each tap or click to what the visitor was aiming at, as buttons come and go.
 import browser
 
+// This is in milliseconds, as the times of events are.
+const half_a_second = 500.0
+
 // When each part of the page was put there.
 data Arrival { part: Node, time: F64 }
 
@@ -9,6 +12,11 @@ var arrivals: List<Arrival> = []
 // The button that the latest press came down on, if that was there at the time.
 var aimed_at: Element? = none
 
+// Where the buttons were as each of the latest presses ended.
+data Place { box: DOMRect, time: F64 }
+
+var places: List<Place> = []
+
 // This hears of each press before the buttons and the pictures do.
 pub fn watch(root: HTMLElement) {
   MutationObserver(changes => note_arrivals(changes)).observe(root, child_list: true, subtree: true)
@@ -16,6 +24,8 @@ pub fn watch(root: HTMLElement) {
   document.on_mousedown(event => stop_if_unaimed(event), capture: true)
   document.on_click(event => stop_if_unaimed(event), capture: true)
 }
+
+// ## Buttons that come
 
 fn note_arrivals(changes: [MutationRecord]) {
   // It has to be on the same clock as the presses.
@@ -43,4 +53,27 @@ fn stop_if_unaimed(event: MouseEvent) {
   if event.detail == 0 or button.is_same_node(@aimed_at) { return }
   event.prevent_default()
   event.stop_propagation()
+}
+
+// ## Buttons that go
+
+// Call this as a press ends, before it has made any button go.
+pub fn note_places(event: PointerEvent) {
+  @places.retain(place => event.time_stamp < place.time + half_a_second)
+
+  // The buttons behind a dialog aren't there to be pressed.
+  layer = browser.event_of(event.handle)?.target_element?.closest("dialog, main") else return
+  for button in layer.query_selector_all("button") {
+    @places.push(Place { box: button.get_bounding_client_rect(), time: event.time_stamp })
+  }
+}
+
+// Whether a press on a picture is where a button was a moment ago. That has gone, or it would have
+// had the press.
+pub fn is_one_too_many(event: PointerEvent) -> Bool {
+  @places.any(
+    place => event.time_stamp < place.time + half_a_second
+      and place.box.left <= event.client_x <= place.box.right
+      and place.box.top <= event.client_y <= place.box.bottom
+  )
 }

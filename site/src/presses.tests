@@ -1,14 +1,18 @@
 import test_tabs { BoundingBox, BrowserTab, css, wait }
 import ./app { colors, drag, draw, figures, is_golden, open }
 import ./controls { frame_size, open_first_screen, put_up_frame }
-import ./keeping { keep_piece, open_piece_at }
+import ./keeping { keep_piece, open_piece_at, visit_album }
 import ./world { first_screen }
 
 with test_tabs
 
-// Clicks whatever is at this point of the window.
+// Points at whatever is at this point of the window.
+fn point_at(tab: BrowserTab, point: (F64, F64)) {
+  tab.point_at(css(".viewer, main:not(:has(.viewer))"), point.0, point.1)
+}
+
 fn click_at(tab: BrowserTab, point: (F64, F64)) {
-  tab.point_at(css("main"), point.0, point.1)
+  point_at(tab, point)
   tab.pointer_down()
   tab.pointer_up()
 }
@@ -19,7 +23,7 @@ fn middle_of(box: BoundingBox) -> (F64, F64) { (box.x + box.width / 2, box.y + b
 fn first_click(tab: BrowserTab, label: Str) -> (F64, F64) {
   wait(400ms)
   point = middle_of(tab.bounding_box(label))
-  click_at(tab, point)
+  tab.click(label)
   wait(150ms)
   point
 }
@@ -135,9 +139,9 @@ fn expect_half_a_second(tab: BrowserTab, label: Str, buttons: Str = css("button"
   for point in points { click_at(tab, point) }
   wait(340ms)
   for point in points {
-    tab.point_at(css("main"), point.0, point.1)
+    point_at(tab, point)
     tab.pointer_down()
-    tab.point_at(css("main"), 180.0, 300.0)
+    point_at(tab, (180.0, 300.0))
     tab.pointer_up()
   }
 
@@ -168,7 +172,7 @@ test "a press does nothing for half a second wherever a button of the curtain's 
   }
 
   put_up_any_frame(tab)
-  tab.click("Album")
+  visit_album(tab)
   expect_half_a_second(tab, "Back to the curtain", buttons: css(".album button"))
 
   put_up_any_frame(tab)
@@ -194,4 +198,15 @@ test "so it does where one has moved away, or in an opened piece" {
   for key in ["+", "+", "enter"] { tab.press_in(css(".viewer canvas"), key) }
   wait(250ms)
   expect_half_a_second(tab, "Let go", buttons: css(".viewer button"))
+}
+
+test "a pinch paints nothing, even if one finger comes down where a button has gone" {
+  set_time_limit(16m)
+  tab = snip_and_choose_dense([(510.0, 445.0)])
+  point = first_click(tab, "Undo snip")
+  tab.finger_down(css("canvas"), point.0, point.1)
+  tab.finger_down(css("canvas"), 300.0, 650.0, finger: 2)
+  tab.finger_move(css("canvas"), 500.0, 650.0, finger: 2)
+  for finger in [1, 2] { tab.finger_up(finger) }
+  expect not has_paint(tab, (490.0, 650.0))
 }

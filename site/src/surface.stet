@@ -3,6 +3,7 @@ import browser
 import gpu
 import graphics
 import extra/gestures
+import ./presses
 import ./world { Input, Point }
 
 // A hidden tab gets no frames, so the time between two is limited.
@@ -53,19 +54,26 @@ pub fn Inputs.forget(edit self) {
 fn point_of(event: PointerEvent) -> Point { Point { x: event.x, y: event.y } }
 
 pub view Surface(edit inputs: Inputs, ...canvas) {
+  // One click too many does nothing. But a second finger still makes it a pinch, or that finger
+  // would paint.
+  var is_ignoring = false
+
   fn press(event: PointerEvent) {
     @inputs.pointers.press(event)
-    can_use_tool = event.button == 0 and @inputs.pointers.count() == 1
+    is_alone = @inputs.pointers.count() == 1
+    @is_ignoring = is_alone and presses.is_one_too_many(event)
+    if @is_ignoring { return }
+    can_use_tool = event.button == 0 and is_alone
     @inputs.push(:press(if can_use_tool { point_of(event) } else { none }))
   }
 
   fn move(event: PointerEvent) {
     @inputs.push(:hover(point_of(event)))
-    if @inputs.pointers.move(event) is some(motion) { @inputs.push(:move(motion)) }
+    if @inputs.pointers.move(event) is some(motion) and not @is_ignoring { @inputs.push(:move(motion)) }
   }
 
   fn lift(event: PointerEvent) {
-    if @inputs.pointers.lift(event) and event.button == 0 { @inputs.push(:tap(point_of(event))) }
+    if @inputs.pointers.lift(event) and event.button == 0 and not @is_ignoring { @inputs.push(:tap(point_of(event))) }
     @inputs.push(:lift)
   }
 
