@@ -1,5 +1,5 @@
 import random
-import ./frame { hurried_world }
+import ./frame { hurried_world, seen_at }
 import ./readouts { Account }
 import ./rules/measure { pitch }
 import ./world { World, drag, first_screen, run, slashed_world, snip_thread }
@@ -121,4 +121,34 @@ test "a thread has its account in a piece, even if the roller has passed its cut
   while world.maker.lace.top <= tip.y { world.step(0.003) }
   expect world.maker.lace.top <= row * pitch
   expect piece_of(world, (0, 1000), (2 * row, 2 * row + 20)).shares[thread].cut_off > 0
+}
+
+// ## The hems
+
+// The leftmost thread was snipped on the first screen, 25 seconds ago.
+pub fn world_with_snipped_hem() -> World {
+  var world = first_screen()
+  :held(leftmost) = world.maker.pillow.slots[0] else panic("nothing has been snipped")
+  snip_thread(edit world, leftmost.thread)
+  run(edit world, 25)
+  world
+}
+
+test "a piece from 0 mm has the pins of a hem that leans out round a snip" {
+  world = world_with_snipped_hem()
+  whole = piece_of(world, (0, 1000), (220, 320))
+  expect whole.label().pins == 12_487 and whole.frame.size_text() == "1,000 by 100 mm"
+  halves = [(0, 500), (500, 1000)].map(across => piece_of(world, across, (220, 320)))
+  expect halves.sum(half => half.label().pins) == 12_487
+}
+
+test "it has those that eyelets push out too, and a piece from 2 mm doesn't" {
+  set_time_limit(2m)
+  var world = first_screen()
+  world.settings.tool = :paint(:open)
+  (from, to) = (seen_at(world, 0, 280), seen_at(world, 0, 400))
+  drag(edit world, from.x, from.y, 0.0, to.y - from.y)
+  run(edit world, 45)
+  expect piece_of(world, (2, 1000), (240, 440)).label().pins == 25_080
+  expect piece_of(world, (0, 1000), (240, 440)).label().pins == 25_130
 }
