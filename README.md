@@ -97,7 +97,7 @@ Two things are checked as the program runs, and it panics if either fails. At ev
 - The page is for a visit, and isn't an exhibit that runs for days. Places are drawn as 32-bit floats, so close up, threads look frayed by 300,000 rows, which is 8 hours in a hurry or 33 at the usual pace. They look broken by a million. The whole numbers that the rules use stay exact.
 - Paint takes up to about 1,000 rows ahead of the edge, and the window never shows more than that.
 - The keyboard only taps, so it paints a line as a row of dabs, and snips one thread at a time.
-- Rule 17's half second starts as the press ends, and covers any button that goes or moves in that time, such as the rest of a card's. An ignored finger can still be half of a pinch.
+- Rule 17's half second starts as a finger or the mouse's button lifts, and not at a key. It covers any button that goes or moves in that time, such as the rest of a card's. An ignored finger can still be half of a pinch.
 - Keeping a piece opens the album to show it, so the work goes on waiting until the visitor goes back.
 - A frame is measured on the flat lace, so its sides are drawn wavy where the curtain hangs in folds. It grows from the corner where it began. With Keep chosen, a tap sets a corner and lights no thread, and a third tap begins a new frame.
 - A piece that can't be read, or that's only for this visit, counts among the twelve. Other tabs don't know of the second kind, so a tab that has some may come to show more than twelve.

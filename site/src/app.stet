@@ -92,7 +92,6 @@ view Page() {
     class="dark"
     on.mount={presses.watch(element)}
     on.pointerup={presses.note_places(event)}
-    on.click={presses.note_places(event)}
     on.keydown={
       if keeping.is_open { return }
       if event.key == "Escape" {

@@ -69,11 +69,16 @@ pub view Surface(edit inputs: Inputs, ...canvas) {
 
   fn move(event: PointerEvent) {
     @inputs.push(:hover(point_of(event)))
-    if @inputs.pointers.move(event) is some(motion) and not @is_ignoring { @inputs.push(:move(motion)) }
+    if @inputs.pointers.move(event) is some(motion) and not @is_ignoring {
+      @inputs.push(:move(motion))
+    }
   }
 
   fn lift(event: PointerEvent) {
-    if @inputs.pointers.lift(event) and event.button == 0 and not @is_ignoring { @inputs.push(:tap(point_of(event))) }
+    if @inputs.pointers.lift(event) and event.button == 0 and not @is_ignoring {
+      @inputs.push(:tap(point_of(event)))
+    }
+
     @inputs.push(:lift)
   }
 
