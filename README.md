@@ -32,7 +32,7 @@ The owner has added these. The table below says how far each is proved.
 5. **Every thread is drawn unbroken.** One that crosses a hole alone is taut or gently curved, and joins the lace at both ends.
 6. **A lit journey can be followed to its start, or else its card says "Its start is wound on the roller."** It says so just when the roller has begun to turn, and has passed the place where the thread was hung in.
 7. **A sketch holds whole rows, and never more than 1,024,** since all are sent to the GPU.
-8. **A kept piece is exactly the lace that was framed, and never changes.** It holds each worked pin that stands in the frame as the lace lies flat, with every strand laid there, whole. A pin on the left or top side is in, and one on the right or bottom is out. It leaves the album only when the visitor throws it away.
+8. **A kept piece is exactly the lace that was framed, and never changes.** It holds each worked pin that stands in the frame as the lace lies flat, with every strand laid there, whole. A pin on the left or top side is in, and one on the right or bottom is out. A side at 0 or 1,000 mm across also takes every worked pin beyond it, in the frame's rows. It leaves the album only when the visitor throws it away.
 9. **Keeping and viewing pieces changes nothing in the curtain.** The work waits while a frame is up or the album is open, and then goes on at its former pace.
 10. **On a piece's card, what was wound equals what's left, here, elsewhere and cut off,** as they stood when the piece was kept.
 11. **A frame holds only finished lace.** Its sides fall on even millimeters, between 0 and 1,000 across, below the roller and above the highest unfinished row. It's at most 400 mm tall, and can't be kept under 20 mm either way.
@@ -66,7 +66,8 @@ The *record* is the program's list of finished pins, strands and cut bobbins, fr
 | A card has the line about the roller just when the roller has turned and passed its thread's start. | That the light reaches the start otherwise. |
 | A sketch holds whole rows, and at most 1,024. | That it grows to hold what's painted. |
 | A frame is between 0 and 1,000 mm across, at most 400 tall, below the roller and above every unfinished row. Corners that break none of those rules are taken as they are. It can be kept just when it's at least 20 mm each way. | Where it stops when its corners break a rule. |
-| A new piece has just the worked pins of the record that stand in its frame, each with all its strands. Its label's length is their sum, rounded down. | That it's made from the frame that's up, and never changes afterward. Its label's counts of pins and threads. |
+| Frames that meet share no pin. One that spans the curtain holds every pin in its rows, however far past a hem, and dividing it loses none. | That such pins are in its picture. |
+| A new piece has just the worked pins of the record that its frame holds, each with all its strands. Its label's length is their sum, rounded down. | That it's made from the frame that's up, and never changes afterward. Its label's counts of pins and threads. |
 | A piece's bytes read back as that piece, and so do those of the file that holds them. | That the browser's gzip and storage give the bytes back, and that a damaged file is noticed. |
 | While a frame is up or the album is open, time changes no bobbin or lace. In the album, an undo does nothing. With the Keep tool, no gesture cuts or paints. | That the curtain knows when the album is open, that its keys do nothing there, and that the work then goes on as before. |
 | The page erases a stored piece only after the visitor has answered yes, and otherwise writes to storage only to store a piece. | That it erases the piece that was asked about, that a new piece never overwrites another, and that tabs take turns. |
@@ -100,6 +101,7 @@ Two things are checked as the program runs, and it panics if either fails. At ev
 - Rule 17's half second starts as a finger or the mouse's button lifts, and not at a key. It covers any button that goes or moves in that time, such as the rest of a card's. An ignored finger can still be half of a pinch.
 - Keeping a piece opens the album to show it, so the work goes on waiting until the visitor goes back.
 - A frame is measured on the flat lace, so its sides are drawn wavy where the curtain hangs in folds. It grows from the corner where it began. With Keep chosen, a tap sets a corner and lights no thread, and a third tap begins a new frame.
+- Only the hems take pins from beyond a frame. The first frieze draws 30 pins a little above 0 mm, and no frame holds those.
 - A piece that can't be read, or that's only for this visit, counts among the twelve. Other tabs don't know of the second kind, so a tab that has some may come to show more than twelve.
 - A piece's date is the visitor's own on the day that it was kept. Its picture is marked to print at life size.
 - The largest piece takes about two seconds to keep or to open, and 3 MB to store. Its picture is 17 MB.

@@ -54,11 +54,18 @@ pub fn Frame.can_be_kept(self) -> Bool {
 }
 
 pub fn Frame.holds(self, spot: Spot) -> Bool {
-  // The left and top sides are in, and the others are out, so frames that meet share no pin.
+  // The left and top sides are in, and the others are out. A side at 0 or 1,000 mm takes all that's
+  // beyond it too.
+  spec column = spot.x.floor_div(pitch)
   claim result
-    == (@left <= spot.x.floor_div(pitch) < @right and @top <= spot.y.floor_div(pitch) < @bottom)
+    == (@left < @right
+      and (@left <= column or @left == 0)
+      and (column < @right or @right == 500)
+      and @top <= spot.y.floor_div(pitch) < @bottom)
 
-  @left * pitch <= spot.x < @right * pitch and @top * pitch <= spot.y < @bottom * pitch
+  // A pin that's been pushed past a hem counts as standing on it.
+  x = spot.x.clamp(0, full_width * pitch - 1)
+  @left * pitch <= x < @right * pitch and @top * pitch <= spot.y < @bottom * pitch
 }
 
 pub proof fn frames_that_meet_share_no_pin(first: Frame, second: Frame, pin: Spot) {

@@ -66,7 +66,9 @@ fn audit_piece(world: World, left: Int, right: Int, top: Int, bottom: Int) {
   piece = piece_of(world, (left, right), (top, bottom))
   framed = world.maker.lace.panels.flat_map(panel => panel.pins).filter(pin => {
     (across, down) = (F64(pin.knot.at.x) / 50, F64(pin.knot.at.y) / 50)
-    F64(left) <= across < F64(right) and F64(top) <= down < F64(bottom)
+    (left == 0 or F64(left) <= across)
+      and (right == 1000 or across < F64(right))
+      and F64(top) <= down < F64(bottom)
   })
 
   expect piece.pins == framed.filter(pin => pin.strands != [none; 4])
@@ -140,6 +142,7 @@ test "a piece from 0 mm has the pins of a hem that leans out round a snip" {
   expect whole.label().pins == 12_487 and whole.frame.size_text() == "1,000 by 100 mm"
   halves = [(0, 500), (500, 1000)].map(across => piece_of(world, across, (220, 320)))
   expect halves.sum(half => half.label().pins) == 12_487
+  for right in [20, 500, 1000] { audit_piece(world, 0, right, 220, 320) }
 }
 
 test "it has those that eyelets push out too, and a piece from 2 mm doesn't" {

@@ -5,7 +5,7 @@ import ./audit { crest_of }
 import ./controls { open_first_screen }
 import ./inspection { Inspection, crests_of, rose_in, window_point }
 import ./keeping { keep_framed, keep_piece, labels, open_piece_at, reload, rose_label, visit_album }
-import ./piece { piece_of }
+import ./piece { piece_of, world_with_snipped_hem }
 import ./png { colors_in, read_png }
 import ./world { first_screen, slashed_world }
 
@@ -159,6 +159,40 @@ test "a picture shows the hole, the lone threads and the red darn, even if stora
   expect rows[170..280].all(row => row[438..458].all(is_velvet))
   expect (rows[..24] + rows[432..]).all(row => row.all(is_velvet))
   expect rows.all(row => (row[..24] + row[872..]).all(is_velvet))
+}
+
+test "a full-width picture has its hem whole, where that leans out past 0 mm" {
+  set_time_limit(20m)
+  tab = open_first_screen()
+  var shown = first_screen(), world = world_with_snipped_hem()
+  tab.click("Show all")
+  tab.click("Snip")
+  shown.handle(:zoom(0.0))
+  shown.step(0.0)
+  leftmost = shown.fringe.hanging.values().min_by(thread => thread.head.x) else panic("some hang")
+  point = in_window(shown, leftmost.head - vec2(1, 0))
+  drag(tab, point, point)
+  tab.click("Pause")
+  wait(25s)
+  tab.click("Pause")
+  world.handle(:zoom(0.0))
+  world.step(0.0)
+  keep_piece(tab, world, (-20, 220), (1020, 320))
+  expect labels(tab)[0].starts_with("1,000 by 100 mm Mar 1, 2027 12,487 pins")
+  open_piece_at(tab, 1)
+  file = save_picture(tab)
+  expect size_in_pixels(file) == (4096, 496)
+
+  // The picture's corner is 12 mm left of the hem, and 208 down.
+  rows = colors_in(read_png(file))
+  outside = piece_of(world, (0, 1000), (220, 320)).pins.filter(pin => pin.knot.at.x < 0)
+  expect outside.size == 12
+  for pin in outside {
+    for strand in pin.strands.filter_map(laid => laid) {
+      pixel = (crest_of(pin, strand) - vec2(-6, 104)) * 8
+      expect rows[pixel.y.to_int_clamped()][pixel.x.to_int_clamped()].r > 90
+    }
+  }
 }
 
 test "the largest piece survives a reload, and its picture is 4,096 by 1,696" {
