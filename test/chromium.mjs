@@ -99,6 +99,8 @@ class Tab {
     await this.frame();
   }
 
+  setFont(pixels) { return this.send("Page.setFontSizes", { fontSizes: { standard: pixels } }); }
+
   finger(type, point, timestamp) {
     const touchPoints = point ? [{ x: point[0], y: point[1] }] : [];
     return this.send("Input.dispatchTouchEvent", { type, touchPoints, timestamp });
@@ -119,7 +121,8 @@ class Tab {
   }
 }
 
-// Passes `use` a function that opens the first screen, paused, in place of the one before.
+// Passes `use` a function that opens the first screen, paused and with an empty album, in place of
+// the one before.
 export async function withChromium(use) {
   const server = createServer(serveFile).listen(0, "127.0.0.1");
   const profile = await mkdtemp(join(tmpdir(), "bobbins-"));
@@ -130,16 +133,16 @@ export async function withChromium(use) {
   );
   const closed = once(browser, "close");
   const send = connect(browser);
-  let targetId;
+  let browserContextId;
 
-  async function open({ width, height, hasTouch = true, font = 16, media = {} }) {
-    if (targetId) await send("Target.closeTarget", { targetId });
-    ({ targetId } = await send("Target.createTarget", { url: "about:blank" }));
+  async function open({ width, height, hasTouch = true, media = {} }) {
+    if (browserContextId) await send("Target.disposeBrowserContext", { browserContextId });
+    ({ browserContextId } = await send("Target.createBrowserContext"));
+    const { targetId } = await send("Target.createTarget", { url: "about:blank", browserContextId });
     const { sessionId } = await send("Target.attachToTarget", { targetId, flatten: true });
     const tab = new Tab((method, params) => send(method, params, sessionId));
     const features = Object.entries({ "prefers-reduced-motion": "reduce", ...media });
     await tab.send("Page.enable");
-    await tab.send("Page.setFontSizes", { fontSizes: { standard: font } });
     await tab.send("Page.addScriptToEvaluateOnNewDocument", { source: `(${preparePage})()` });
     await tab.send("Emulation.setDeviceMetricsOverride", { width, height, deviceScaleFactor: 1, mobile: false });
     await tab.send("Emulation.setTouchEmulationEnabled", { enabled: hasTouch });
