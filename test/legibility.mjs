@@ -9,13 +9,14 @@ function checkLayout(highest) {
   const parts = [...layer.querySelectorAll("button, .hint, .framing p, .heading, .thread")]
     .filter(part => part.checkVisibility());
   const nameOf = part => part.matches("button") ? labelOf(part) : part.className || part.tagName;
+  const hasTouch = matchMedia("(pointer: coarse)").matches;
   const faults = [];
   for (const [i, part] of parts.entries()) {
     const box = part.getBoundingClientRect();
     const note = (isWrong, fault) => isWrong && faults.push(`${nameOf(part)} ${fault}`);
     note(box.left < 0 || box.top < 0 || box.right > innerWidth || box.bottom > innerHeight, "leaves the window");
     note(part.scrollWidth > part.clientWidth + 1, "is cut short");
-    note(part.matches("button") && Math.min(box.width, box.height) < 32, "is hard to tap");
+    note(hasTouch && part.matches("button") && Math.min(box.width, box.height) < 32, "is hard to tap");
     note(part.closest(".toolbar") && box.top < highest, `reaches above ${highest}`);
     for (const other of parts.slice(0, i).filter(other => !other.contains(part))) {
       const { left, top, right, bottom } = other.getBoundingClientRect();
@@ -95,16 +96,63 @@ async function lookAtColors(tab, theme) {
   for (const fault of await tab.run(checkColors, data)) faults.add(`in a ${theme} theme, ${fault}`);
 }
 
-await withChromium(async open => {
-  for (const theme of ["light", "dark"]) {
-    const tab = await open({ width: 375, height: 700, media: { "forced-colors": "active", "prefers-color-scheme": theme } });
-    await tab.press("Snip");
-    await lookAtColors(tab, theme);
+// Calls `look` with each tool, and each mix of the things that come and go.
+async function tour(tab, look) {
+  async function lookAtEachTool() {
+    for (const key of "12345") {
+      await tab.keys(key);
+      await look();
+    }
   }
 
-  const tab = await open({ width: 375, height: 700 });
-  await tab.press("Snip");
-  for (const font of [16, 24]) await lookAtLayout(tab, font);
+  // The frame has one corner, then is too small, and then could be kept. Then the bobbins are far away.
+  async function lookAtFrames() {
+    for (const keys of [["Enter"], ["Enter"], ["Enter", "ArrowUp", "ArrowUp", "ArrowLeft", "Enter"], Array(12).fill("ArrowDown")]) {
+      await tab.keys(...keys);
+      await look();
+    }
+  }
+
+  await lookAtEachTool();
+  await lookAtFrames();
+  await lookAtEachTool();
+  await tab.press("Back to the bobbins");
+
+  // The card is tallest once it tells of the roller.
+  await tab.keys("4", "ArrowUp", "Enter", "ArrowDown", "h");
+  await look();
+  await tab.waitFor(".thread p");
+  await tab.keys("p", "ArrowDown", "Enter", "ArrowUp");
+  await lookAtEachTool();
+  await lookAtFrames();
+  assert.notEqual(await tab.text("main:has(.thread):has(.framing):has(.back):has(.undo)"), "");
+
+  await tab.press("Keep this piece");
+  await tab.waitFor(".opener");
+  await look();
+  await tab.press("Open it");
+  await tab.waitFor(".viewer");
+  await tab.keys("Enter");
+  await tab.waitFor(".viewer .thread");
+  await look();
+}
+
+await withChromium(async open => {
+  const phone = { width: 375, height: 700 };
+  for (const theme of ["light", "dark"]) {
+    const tab = await open({ ...phone, media: { "forced-colors": "active", "prefers-color-scheme": theme } });
+    await tour(tab, async () => {
+      for (const font of [24, 16]) await lookAtLayout(tab, font);
+      await lookAtColors(tab, theme);
+    });
+  }
+
+  for (const hasTouch of [true, false]) {
+    const tab = await open({ ...phone, hasTouch });
+    await tour(tab, async () => {
+      for (let font = 24; font >= 16; font--) await lookAtLayout(tab, font);
+    });
+  }
 });
 
 assert.deepEqual([...faults], []);
