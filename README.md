@@ -42,6 +42,7 @@ The owner has added these. The table below says how far each is proved.
 15. **The latest snip can be undone until the work has gone 15 rows past its end.** That's 6 seconds at the usual pace and 1.5 in a hurry. It's longer close up, and the time doesn't run while the work is paused or waiting. The button shows just while there's a snip to undo, and undoing does nothing while the album is open.
 16. **One tap or click acts on the lace or on a button, and never on both.** It presses a button only if it came down on that button, however slow the phone is.
 17. **For half a second after a press makes a button go, a press where that button was does nothing to the lace or the pillow.** A press anywhere else works at once, and so does one on a button that's still there.
+18. **The controls work in forced colors, and with large text.** Every label can be read, every swatch shows its color, and it's plain which buttons are on. On a 375 by 700 phone with a font of up to 24 pixels, every control is wholly in the window, and none covers another. At the usual font, the hint and the toolbar reach no higher than 510.
 
 ### What else is proved, and where each proof stops
 
@@ -83,6 +84,7 @@ These are only tested too:
 - Rule 13. A test unpacks a saved PNG, and finds each of the piece's strands in it.
 - Rule 16. Scripts bring up each button under a finger, in Chromium with touch emulated. No real phone has been tried.
 - Rule 17. Tests click and drag wherever a button has gone, just before the half second is up and just after.
+- Rule 18. A script measures the controls at each font, and reads their colors from pictures in Chromium's light and dark forced colors.
 - The picture and the page's text. Tests open it with a GPU, and look for the lace, chalk, paint, pins, bobbins, silk, roller and lit thread. That GPU is in software, so the frame rate on a real one hasn't been measured.
 
 Two things are checked as the program runs, and it panics if either fails. At every pin, both pairs must have arrived with thread enough for the stitch. When a piece is kept, each of its threads must still have its bobbin. No proof says that the program never panics.

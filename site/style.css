@@ -102,3 +102,36 @@ dialog { border: 1px solid #d9b26a55; background: #091128; color: var(--linen); 
   .framing p { min-width: 0; }
   .toolbar:has(.framing) .back { left: 4.7rem; }
 }
+
+/* With large text, a phone is this narrow. The toolbar grows upward, and wraps if it has to. */
+@media (width < 20rem) {
+  .heading, .thread { inset: 0.3rem 0.3rem auto; padding: 0.4rem 0.5rem; }
+  .thread button { padding-inline: 0.4rem; }
+  .thread.share dl { grid-template-columns: 1.2fr 1.1fr 0.9fr; }
+  .thread.share dl > :first-child { grid-row: span 2; }
+  .toolbar { bottom: 2.5rem; margin-inline: 0.2rem; }
+  .toolbar button { min-width: max(1.5rem, 32px); height: auto; min-height: 2rem; }
+  .toolbar .segmented { flex: initial; flex-wrap: wrap; justify-content: center; }
+  .toolbar [aria-label=Tool] { flex: 1 1 100%; }
+  .toolbar [aria-label=Tool] button { flex: 1; flex-direction: column; gap: 0; min-width: fit-content; padding-top: 0.25rem; }
+  .hint { margin: 0; padding-inline: 0.4rem; line-height: 1.2; }
+  .framing { flex-wrap: wrap; padding-inline: 0.4rem; }
+  .framing p { flex: 1 1 100%; text-align: center; }
+  .toolbar:has(.framing) .back { position: static; }
+
+  /* The bottom row has room for the words, but not for their icons too. */
+  .toolbar .to-album { left: 0.2rem; }
+  .toolbar .undo, .toolbar:has(.framing):has(.back) .undo { position: fixed; min-height: 2rem; margin-inline: auto; }
+  :is(.to-album, .undo) .glyph { display: none; }
+  .zoomable-buttons { right: 0.2rem; }
+  .zoomable-buttons > button { width: max(1.5rem, 32px); }
+}
+
+/* The browser's colors replace the page's, and shadows aren't drawn. */
+@media (forced-colors: active) {
+  .swatch, .aim { forced-color-adjust: none; }
+  .swatch { box-shadow: 0 0 0 1px Canvas, 0 0 0 2px CanvasText; }
+  .hint { background: Canvas; }
+  .toolbar [aria-pressed=true] { background: Highlight; box-shadow: none; color: HighlightText; outline-color: CanvasText; }
+  button:is(:disabled, [aria-disabled=true]) { color: GrayText; opacity: 1; }
+}

@@ -56,7 +56,8 @@ async function checkColors(png) {
   const faults = [];
   for (const button of layer.querySelectorAll("button")) {
     for (const { left, top, right, bottom } of inkOf(button)) {
-      const ground = colorAt(left + 1, top + 1);
+      // An icon may reach its corners.
+      const ground = colorAt(left + 1, top);
       let best = 1;
       for (let x = left + 1; x < right - 1; x++) {
         for (let y = top + 1; y < bottom - 1; y++) best = Math.max(best, contrast(colorAt(x, y), ground));
