@@ -69,7 +69,7 @@ fn expect_to_fit_phone(tab: BrowserTab) {
   }
 }
 
-fn open_phone(has_touch_screen: Bool) -> BrowserTab {
+pub fn open_phone(has_touch_screen: Bool) -> BrowserTab {
   tab = open_blank_tab()
   tab.add_gpu()
   if has_touch_screen { tab.add_touch_screen() }
