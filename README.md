@@ -43,6 +43,7 @@ The owner has added these. The table below says how far each is proved.
 16. **One tap or click acts on the lace or on a button, and never on both.** It presses a button only if it came down on that button, however slow the phone is.
 17. **For half a second after a press makes a button go, a press where that button was does nothing to the lace or the pillow.** A press anywhere else works at once, and so does one on a button that's still there.
 18. **The controls work in forced colors, and with large text.** Every label can be read, every swatch shows its color, and it's plain which buttons are on. On a 375 by 700 phone with a font of up to 24 pixels, every control is wholly in the window, and none covers another. At the usual font, the hint and the toolbar reach no higher than 510.
+19. **On a phone on its side, the heading and the card together take at most half of the width.** That's in a window that's 640 to 900 wide and under 420 tall, at the usual font. The card takes the heading's place, and an opened piece's card keeps to half too.
 
 ### What else is proved, and where each proof stops
 
@@ -85,6 +86,7 @@ These are only tested too:
 - Rule 16. Scripts bring up each button under a finger, in Chromium with touch emulated. No real phone has been tried.
 - Rule 17. Tests click and drag wherever a button has gone, just before the half second is up and just after.
 - Rule 18. A script measures the controls at each font, and reads their colors from pictures in Chromium's light and dark forced colors.
+- Rule 19. Tests measure the heading and both cards at nine widths.
 - The picture and the page's text. Tests open it with a GPU, and look for the lace, chalk, paint, pins, bobbins, silk, roller and lit thread. That GPU is in software, so the frame rate on a real one hasn't been measured.
 
 Two things are checked as the program runs, and it panics if either fails. At every pin, both pairs must have arrived with thread enough for the stitch. When a piece is kept, each of its threads must still have its bobbin. No proof says that the program never panics.

@@ -81,7 +81,8 @@ dialog { border: 1px solid #d9b26a55; background: #091128; color: var(--linen); 
   .toolbar .undo { position: fixed; inset: auto 2rem 0.35rem 0; }
 }
 
-@media (max-width: 42rem) {
+/* In a short window that's a little wider, the full toolbar would cover the card. */
+@media (max-width: 42rem), (max-width: 52rem) and (height < 26.25rem) {
   .heading, .thread { right: 0.6rem; left: 0.6rem; width: auto; }
   main:has(.thread) .heading { display: none; }
   .toolbar { gap: 0.2rem; }
@@ -95,6 +96,13 @@ dialog { border: 1px solid #d9b26a55; background: #091128; color: var(--linen); 
   .toolbar:has(.framing) .back { position: fixed; bottom: 0.35rem; left: 5.9rem; }
   .toolbar:has(.framing):has(.back) .undo { position: static; min-height: 0; margin: 0; }
   .toolbar .to-album { bottom: 0.35rem; }
+}
+
+/* On a phone on its side, the card takes the heading's place, and half of the lace stays clear. */
+@media (40rem <= width <= 56.25rem) and (height < 26.25rem) {
+  .heading, .thread { right: auto; left: 0.6rem; width: min(19.5rem, 50% - 0.7rem); }
+  .thread.share { right: 0.6rem; left: auto; padding-inline: 0.5rem; }
+  main:has(.thread) .heading { display: none; }
 }
 
 @media (max-width: 22rem) {
