@@ -108,8 +108,8 @@ class Tab {
 
   // `timestamp` is when the finger really touched, in seconds since 1970.
   async tap(point, timestamp) {
-    await this.finger("touchStart", point, timestamp);
-    await this.finger("touchEnd", null, timestamp);
+    // Both are sent at once, or a busy machine could make a long press of them.
+    await Promise.all([this.finger("touchStart", point, timestamp), this.finger("touchEnd", null, timestamp)]);
     await this.frame();
   }
 
