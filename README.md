@@ -94,7 +94,7 @@ Two things are checked as the program runs, and it panics if either fails. At ev
 ## Choices that the brief left open
 
 - A bobbin holds about a meter. When it runs out it's cut off, and a fresh one of linen starts at the same spot.
-- Rule 3 still holds after an undo, so a cut bobbin stays cut. What was cut off it goes back to work on a new bobbin, with a new number, and a light that was on the old one moves to it. If the work hasn't moved, it starts just where the thread was cut. Otherwise it starts where its gap has got to, with no brass pin, and the rows that were worked without it stay as they are, so a late undo leaves a narrow hole.
+- Rule 3 still holds after an undo, so a cut bobbin stays cut. What was cut off it goes back to work on a new bobbin, with a new number, and a light that was on the old one moves to it. If the work hasn't moved, it starts just where the thread was cut. Otherwise it starts where its gap has got to, with no brass pin, and the rows that were worked without it stay as they are, so a late undo leaves a shallow hole, as wide as the slash.
 - Silk never comes within 15 rows' time of a cut. But a slash can be drawn out for so long that its first threads have their silk before it's undone. That silk stays, and the other threads come back.
 - A thread is lone at a pin that no other comes to. It still goes from pin to pin, so it bends in its last row or two, where a darn's rim draws the pins aside, and it turns back at a hem.
 - The last 700 rows are kept, which takes roughly 150 MB. A journey is entire if all of it that hangs below the roller is lit. The roller hides up to five rows that it has yet to wind, so a thread that starts there has its ring drawn over the roller.
