@@ -1,6 +1,6 @@
 import shading { Vec2, vec2 }
 import test_tabs { BrowserTab, TestColor, css, open_blank_tab, open_tab, wait }
-import ./audit { lone_strands }
+import ./testing/audit { lone_strands }
 import ./curve { in_pitches }
 import ./drape { draped }
 import ./world { Point, pan, slashed_world, spans_of }

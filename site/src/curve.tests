@@ -1,11 +1,12 @@
-import ./audit { longest_mend }
 import ./lacemaker { Lacemaker }
 import ./pattern/friezes
 import ./pattern/shapes { distance_to_segment }
 import ./rules/edge { Pin }
 import ./rules/knot { Knot }
-import ./rules/pillow { Pillow, SlotIndex, slot_count }
+import ./rules/pillow { Pillow }
 import ./rules/stitch { Stitch }
+import ./testing/audit { longest_mend }
+import ./testing/makers { Slash, strands_at, turns_in, work_for }
 
 // Works one stitch below two more of its kind, and returns the curves of its four threads.
 fn curves_of(stitch: Stitch) -> List<Curve> {
@@ -72,21 +73,16 @@ fn expect_taut(curve: Curve, strand: Strand) {
   expect are_in_line(heading(curve, leg_share - 0.005), heading(curve, leg_share + 0.005))
 }
 
-type Pause = Int where 0 <= it <= 12
-data Slash { first: SlotIndex, width: u8, pause: Pause }
-
 fn expect_lone_threads_taut(slashes: [Slash]) {
   var maker = Lacemaker(), last = Map<Int, (Curve, Place)>()
   for slash in slashes {
     maker.advance(F64(slash.pause), friezes.mark_at)
-    for index in slash.first..min(slash.first + slash.width, slot_count) {
-      maker.snip(index, :woad)
-    }
+    slash.cut(edit maker, :woad)
   }
 
-  for _ in 0..longest_mend { maker.advance(1.0, friezes.mark_at) }
-  for pin in maker.lace.panels.flat_map(panel => panel.pins) {
-    strands = pin.strands.filter_map(laid => laid)
+  work_for(edit maker, longest_mend)
+  for pin in turns_in(maker.lace) {
+    strands = strands_at(pin)
     for strand in strands {
       curve = Curve.of(pin, strand)
       if strands.size == 1 {

@@ -1,8 +1,9 @@
 import shading { Vec2, vec2 }
 import extra/gestures { Motion }
-import ./audit { crest_of }
 import ./curve { in_pitches }
 import ./piece { bare_world, piece_of }
+import ./testing/audit { crest_of }
+import ./testing/makers { strands_at }
 import ./world { Point, first_screen, spans_of }
 
 pub fn rose_in(width: F64, height: F64) -> Inspection {
@@ -17,8 +18,7 @@ pub fn window_point(inspection: Inspection, place: Vec2) -> Point {
 // Where each strand of this thread is on top of any others.
 pub fn crests_of(inspection: Inspection, thread: Int) -> List<Vec2> {
   inspection.piece.pins.flat_map(
-    pin => pin.strands
-      .filter_map(laid => laid)
+    pin => strands_at(pin)
       .filter(strand => strand.span.thread == thread)
       .map(strand => crest_of(pin, strand))
   )

@@ -1,16 +1,10 @@
-import ./audit { crest_of }
-import ./lacemaker { Lacemaker }
-import ./pattern/friezes
-
-fn run(edit maker: Lacemaker, beats: Int) {
-  for _ in 0..beats { maker.advance(1.0, friezes.mark_at) }
-}
+import ./testing/audit { crest_of }
+import ./testing/makers { maker_after, strands_at, turns_in, work_for }
 
 test "a touch on any strand finds that strand's thread" {
-  var maker = Lacemaker()
-  run(edit maker, 40)
+  maker = maker_after(40)
   for pin in maker.lace.panels[15].pins[..60] {
-    for strand in pin.strands.filter_map(laid => laid) {
+    for strand in strands_at(pin) {
       expect nearest_thread(crest_of(pin, strand), maker.lace) == strand.span.thread
     }
   }
@@ -19,11 +13,8 @@ test "a touch on any strand finds that strand's thread" {
 }
 
 test "a touch where two threads of cloth cross finds the one on top" {
-  var maker = Lacemaker()
-  run(edit maker, 20)
-  pin = maker.lace.panels
-      .flat_map(panel => panel.pins)
-      .first_where(pin => in_pitches(pin.knot.at) == Vec2 { x: 2, y: 6 })
+  maker = maker_after(20)
+  pin = turns_in(maker.lace).first_where(pin => in_pitches(pin.knot.at) == Vec2 { x: 2, y: 6 })
     else panic("that's in the hem")
 
   // A cross lifts place 1 over place 2, and a thread of cloth is 0.44 wide.
@@ -33,12 +24,11 @@ test "a touch where two threads of cloth cross finds the one on top" {
 }
 
 test "a journey is unbroken from where its thread was hung in, and grows with it" (x: u8) {
-  var maker = Lacemaker()
-  run(edit maker, 20)
+  var maker = maker_after(20)
   var journey =
     Journey.through(Vec2 { x: F32(x), y: 5 }, maker.lace) else panic("there's lace there")
   for _ in 0..10 {
-    run(edit maker, 1)
+    work_for(edit maker, 1)
     journey.follow(maker.lace, 0.4)
   }
 

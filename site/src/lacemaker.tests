@@ -1,38 +1,29 @@
-import ./audit { audit, bobbins_in, longest_mend }
 import ./lace { kept_rows }
 import ./pattern/friezes
 import ./pattern/mark { Mark }
 import ./readouts { Account }
-
-fn run(edit maker: Lacemaker, beats: Int) {
-  for _ in 0..beats { maker.advance(1.0, friezes.mark_at) }
-}
-
-fn after(beats: Int) -> Lacemaker {
-  var maker = Lacemaker()
-  run(edit maker, beats)
-  maker
-}
+import ./testing/audit { audit, bobbins_in, longest_mend }
+import ./testing/makers { Slash, maker_after, turns_in, work_for }
 
 test "the lace grows by a row a beat, along a scalloped edge" {
-  maker = after(30)
+  maker = maker_after(30)
   expect maker.pillow.edge.rows.max() == 30 and maker.pillow.edge.rows.min() == 22
   expect maker.bobbins_at_work() == 1000
   audit(maker)
 }
 
 test "a snip holds up the work near it, until a fresh bobbin is hung in" {
-  var maker = after(20)
+  var maker = maker_after(20)
   maker.snip(500, :madder)
-  run(edit maker, 18)
-  (rows, usual) = (maker.pillow.edge.rows, after(38).pillow.edge.rows)
+  work_for(edit maker, 18)
+  (rows, usual) = (maker.pillow.edge.rows, maker_after(38).pillow.edge.rows)
   expect maker.bobbins_at_work() == 999
   expect rows[250] < usual[250] - 2 and rows[200] == usual[200]
 
-  run(edit maker, 42)
+  work_for(edit maker, 42)
   expect maker.bobbins_at_work() == 1000
   expect maker.pillow.slots.count(slot => slot is :held(bobbin) and bobbin.yarn == :madder) == 1
-  expect maker.pillow.edge.rows == after(80).pillow.edge.rows
+  expect maker.pillow.edge.rows == maker_after(80).pillow.edge.rows
   audit(maker)
 }
 
@@ -52,7 +43,7 @@ fn rows_to_silk(take maker: Lacemaker, index: SlotIndex) -> Int? {
 }
 
 test "a fresh bobbin is hung in 22 rows on" {
-  expect rows_to_silk(after(each(0, 20, 21)), each(100, 501, 502, 903)) == 22
+  expect rows_to_silk(maker_after(each(0, 20, 21)), each(100, 501, 502, 903)) == 22
 }
 
 // Pairs 1 and 2 lose all their threads in row 13. The outermost pair then gives up one of its own,
@@ -60,7 +51,7 @@ test "a fresh bobbin is hung in 22 rows on" {
 test "at a hem it's 23 rows on, if the outermost pair has no pin in the 22nd" {
   var waits = Set<Int?>()
   for watched in 2..4 {
-    var maker = after(21)
+    var maker = maker_after(21)
     expect maker.pillow.edge.rows[..3] == [14, 13, 13]
     for index in 2..6 {
       if index != watched { maker.snip(index, :woad) }
@@ -73,9 +64,9 @@ test "at a hem it's 23 rows on, if the outermost pair has no pin in the 22nd" {
 }
 
 test "neighbors move into a wide gap from both sides" {
-  var maker = after(20)
+  var maker = maker_after(20)
   for index in 490..510 { maker.snip(index, :woad) }
-  run(edit maker, 15)
+  work_for(edit maker, 15)
   expect maker.bobbins_at_work() == 980
   expect maker.pillow.slots[490..500].count(slot => slot is :held(_)) >= 3
   expect maker.pillow.slots[500..510].count(slot => slot is :held(_)) >= 3
@@ -90,7 +81,7 @@ test "plain net is darned below a snip, its pins lean in, and it's plain everywh
   maker.advance(60.0, _ => Mark {})
 
   var darned = 0
-  for knot in maker.lace.panels.flat_map(panel => panel.pins.map(pin => pin.knot)) {
+  for knot in turns_in(maker.lace).map(pin => pin.knot) {
     (aside, below) = ((knot.at.x - lost.x).abs(), knot.at.y - lost.y)
     if below < -pitch or below > 23 * pitch or aside > 19 * pitch {
       expect knot.stitch == :tulle and knot.at.x % pitch == 0
@@ -105,19 +96,19 @@ test "plain net is darned below a snip, its pins lean in, and it's plain everywh
 }
 
 test "the lace starts again after every thread has been cut" {
-  var maker = after(12)
+  var maker = maker_after(12)
   for index in 0..slot_count { maker.snip(index, :fern) }
   expect maker.bobbins_at_work() == 0
-  run(edit maker, longest_mend)
+  work_for(edit maker, longest_mend)
   expect maker.bobbins_at_work() == 1000
   audit(maker)
 }
 
 test "pairs with no thread take their turns, however long a frame is" {
-  var slowly = after(12)
+  var slowly = maker_after(12)
   for index in 0..slot_count { slowly.snip(index, :fern) }
   var at_once = copy slowly
-  run(edit slowly, 20)
+  work_for(edit slowly, 20)
   at_once.advance(20.0, friezes.mark_at)
   expect at_once.pillow.edge.rows == slowly.pillow.edge.rows and at_once.first_open_row() > 12
 }
@@ -126,43 +117,38 @@ test "endless snipping doesn't leave the edge ever farther behind" {
   var maker = Lacemaker()
   for _ in 0..200 {
     for index in 400..600 { maker.snip(index, :fern) }
-    run(edit maker, 1)
+    work_for(edit maker, 1)
   }
 
   expect maker.first_open_row() > 180
 }
 
-type Pause = Int where 0 <= it <= 12
-data Slash { first: SlotIndex, width: u8, pause: Pause }
-
 test "the rules hold through any snips, and every gap is filled" (slashes: [Slash; 3]) {
   var maker = Lacemaker()
   for slash in slashes {
-    run(edit maker, slash.pause)
-    for index in slash.first..min(slash.first + slash.width, slot_count) {
-      maker.snip(index, :saffron)
-    }
+    work_for(edit maker, slash.pause)
+    slash.cut(edit maker, :saffron)
   }
 
-  run(edit maker, longest_mend)
+  work_for(edit maker, longest_mend)
   expect maker.bobbins_at_work() == 1000
   audit(maker)
 }
 
 test "threads that are hung back before the work has moved make the lace that they would have" {
-  var maker = after(each(0, 20))
+  var maker = maker_after(each(0, 20))
   var untouched = copy maker
   for index in 440..560 { maker.snip(index, :madder) }
   expect maker.hang_back(Set.of(maker.lace.cut_bobbins.map(bobbin => bobbin.thread))).size == 120
-  run(edit maker, 40)
-  run(edit untouched, 40)
+  work_for(edit maker, 40)
+  work_for(edit untouched, 40)
   expect shapes_in(maker) == shapes_in(untouched)
   audit(maker)
 }
 
 // All that the record has, but for the threads' numbers.
 fn shapes_in(maker: Lacemaker) -> List<Turn> {
-  var pins = maker.lace.panels.flat_map(panel => panel.pins)
+  var pins = turns_in(maker.lace)
   for edit pin in pins {
     for edit laid in pin.strands {
       if edit laid is some(strand) { strand.span.thread = 0 }
@@ -183,18 +169,18 @@ test "a thread that's hung back with too little for a pin gives way to linen, as
   cut = maker.lace.cut_bobbins.last() else panic("it was just cut")
   thread = maker.hang_back(Set.of([cut.thread]))[cut.thread]
   expect Account.of(maker.bobbin_of(thread) else panic("it's at work"), maker.lace).left == 1
-  run(edit maker, 3)
+  work_for(edit maker, 3)
   expect maker.bobbin_of(thread)?.cut_off == cut.cut_off and maker.bobbins_at_work() == 1000
   audit(maker)
 }
 
 test "spent bobbins are replaced, and old lace is rolled up" {
-  var maker = after(kept_rows)
+  var maker = maker_after(kept_rows)
   expect maker.lace.cut_bobbins.size >= 1000 and maker.bobbins_at_work() == 1000
   audit(maker)
 
   panel_count = maker.lace.panels.size
-  run(edit maker, 100)
+  work_for(edit maker, 100)
   expect maker.lace.top == 100 * pitch and maker.lace.panels.size < panel_count + 8
   audit(maker)
 
@@ -215,7 +201,7 @@ test "the rules hold as holes and whole threads go onto the roller" {
     }
 
     turns = maker.lace.turn_count
-    run(edit maker, 1)
+    work_for(edit maker, 1)
     for panel in maker.lace.panels {
       worked += panel.pins_after(turns).count(pin => pin.strands != [none; 4])
     }

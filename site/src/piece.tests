@@ -2,6 +2,7 @@ import random
 import ./frame { hurried_world, seen_at }
 import ./readouts { Account }
 import ./rules/measure { pitch }
+import ./testing/makers { turns_in }
 import ./world { World, drag, first_screen, run, slashed_world, snip_thread }
 
 const day = Date.parse("2027-03-01") else panic("that's a date")
@@ -64,7 +65,7 @@ test "a piece of a bare hole has nothing in it" {
 
 fn audit_piece(world: World, left: Int, right: Int, top: Int, bottom: Int) {
   piece = piece_of(world, (left, right), (top, bottom))
-  framed = world.maker.lace.panels.flat_map(panel => panel.pins).filter(pin => {
+  framed = turns_in(world.maker.lace).filter(pin => {
     (across, down) = (F64(pin.knot.at.x) / 50, F64(pin.knot.at.y) / 50)
     (left == 0 or F64(left) <= across)
       and (right == 1000 or across < F64(right))
@@ -101,7 +102,7 @@ fn rising_threads(world: World) -> List<(ThreadId, Int)> {
   world.maker.pillow.slots.filter_map(slot => {
     :held(bobbin) = slot else return none
     if bobbin.tip.y >= bobbin.last_tip.y { return none }
-    pins = world.maker.lace.panels.flat_map(panel => panel.pins)
+    pins = turns_in(world.maker.lace)
     pin = try pins.last_where(pin => pin.strands.any(laid => laid?.span.to == bobbin.last_tip))
     row = pin.knot.at.y / pitch
     if bobbin.tip.y < row * pitch - 5 { (bobbin.thread, row) } else { none }

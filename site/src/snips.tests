@@ -1,16 +1,17 @@
 import extra/gestures { Motion }
-import ./audit { audit }
 import ./curve { in_pitches }
 import ./frame { drag_frame }
+import ./pattern/friezes
 import ./piece { piece_of }
 import ./readouts { Account }
-import ./rules/bobbin { Bobbin, Yarn }
+import ./rules/bobbin { Yarn }
 import ./rules/pillow { slot_count }
+import ./testing/audit { audit }
+import ./testing/makers { held_bobbins, turns_in }
 import ./world {
   Input, Pace, Point, World, audit_light, bobbins_and_pins, card, drag, first_screen, run, spans_of,
   threads_at_work, touch,
 }
-import ./pattern/friezes
 
 fn with_scissors() -> World {
   var world = first_screen()
@@ -39,11 +40,9 @@ fn undo(edit world: World) -> Int {
   world.maker.bobbins_at_work()
 }
 
-fn at_work(world: World) -> List<Bobbin> {
-  world.maker.pillow.slots.filter_map(slot => if slot is :held(bobbin) { bobbin } else { none })
+fn count_of(yarn: Yarn, world: World) -> Int {
+  held_bobbins(world.maker).count(bobbin => bobbin.yarn == yarn)
 }
-
-fn count_of(yarn: Yarn, world: World) -> Int { at_work(world).count(bobbin => bobbin.yarn == yarn) }
 
 test "a slash that's undone leaves no hole, darn or silk" {
   var world = with_scissors(), untouched = first_screen()
@@ -57,11 +56,10 @@ test "a slash that's undone leaves no hole, darn or silk" {
   run(edit world, 20)
   run(edit untouched, 20)
   expect bobbins_and_pins(world) == (1000, 43_585) and count_of(:linen, world) == 1000
-  knots = [world, untouched].map(
-    visit => visit.maker.lace.panels.flat_map(panel => panel.pins.map(pin => pin.knot))
-  )
+  knots = [world, untouched].map(visit => turns_in(visit.maker.lace).map(pin => pin.knot))
   expect knots[0] == knots[1]
-  expect at_work(world).map(bobbin => bobbin.left) == at_work(untouched).map(bobbin => bobbin.left)
+  expect held_bobbins(world.maker).map(bobbin => bobbin.left)
+    == held_bobbins(untouched.maker).map(bobbin => bobbin.left)
   expect piece_of(world, (400, 600), (230, 320)).label().pins == 2254
   audit(world.maker)
 }
@@ -156,7 +154,7 @@ test "six seconds on, the threads come back as they were, and the finished lace 
 
   // This goes through red silk and linen, and would bring blue.
   world.settings.silk = :woad
-  before = at_work(world)
+  before = held_bobbins(world.maker)
   (from, to) = each((640.0, 1000.0), (0.0, 1280.0))
   slash(edit world, from, to)
   cut = before.filter(bobbin => not threads_at_work(world).has(bobbin.thread))
@@ -165,7 +163,7 @@ test "six seconds on, the threads come back as they were, and the finished lace 
 
   (lace, first_new) = (copy world.maker.lace, world.maker.pillow.next_thread)
   expect undo(edit world) == 1000 and world.maker.lace.panels == lace.panels
-  back = at_work(world).filter(bobbin => bobbin.thread >= first_new)
+  back = held_bobbins(world.maker).filter(bobbin => bobbin.thread >= first_new)
   expect back.map(bobbin => (bobbin.left, Int(bobbin.yarn))).sorted()
     == cut.map(bobbin => (bobbin.left, Int(bobbin.yarn))).sorted()
 
@@ -280,7 +278,7 @@ data Remembered { bobbins: List<(Int, Int)>, second: Int }
 // The color and length on each bobbin that's at work in one world, and not in the other.
 fn only_in(world: World, other: World) -> List<(Int, Int)> {
   others = threads_at_work(other)
-  at_work(world)
+  held_bobbins(world.maker)
     .filter(bobbin => not others.has(bobbin.thread))
     .map(bobbin => (Int(bobbin.yarn), bobbin.left))
     .sorted()

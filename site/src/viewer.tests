@@ -1,12 +1,13 @@
 import shading { Vec2, vec2 }
 import test_tabs { BrowserTab, TestColor, becomes_true, css, wait }
 import ./app { drag, draw, in_window, is_red, open_and_slash }
-import ./audit { crest_of }
 import ./controls { open_first_screen }
 import ./inspection { Inspection, crests_of, rose_in, window_point }
 import ./keeping { keep_framed, keep_piece, labels, open_piece_at, reload, rose_label, visit_album }
 import ./piece { piece_of, world_with_snipped_hem }
-import ./png { colors_in, read_png }
+import ./testing/audit { crest_of }
+import ./testing/makers { strands_at }
+import ./testing/png { colors_in, read_png }
 import ./world { first_screen, slashed_world }
 
 with test_tabs
@@ -145,7 +146,7 @@ test "a picture shows the hole, the lone threads and the red darn, even if stora
   piece = piece_of(world, (400, 600), (230, 320))
   var lone = 0, red = 0
   for pin in piece.pins {
-    strands = pin.strands.filter_map(laid => laid)
+    strands = strands_at(pin)
     for strand in strands {
       pixel = (crest_of(pin, strand) - vec2(194, 109)) * 8
       color = rows[pixel.y.to_int_clamped()][pixel.x.to_int_clamped()]
@@ -188,7 +189,7 @@ test "a full-width picture has its hem whole, where that leans out past 0 mm" {
   outside = piece_of(world, (0, 1000), (220, 320)).pins.filter(pin => pin.knot.at.x < 0)
   expect outside.size == 12
   for pin in outside {
-    for strand in pin.strands.filter_map(laid => laid) {
+    for strand in strands_at(pin) {
       pixel = (crest_of(pin, strand) - vec2(-6, 104)) * 8
       expect rows[pixel.y.to_int_clamped()][pixel.x.to_int_clamped()].r > 90
     }

@@ -1,5 +1,4 @@
 import random { Rng }
-import ./audit { audit, crest_of, lone_strands, longest_mend }
 import ./curve { Curve, growth, in_pitches }
 import ./drape { draped }
 import ./lace { kept_rows }
@@ -8,6 +7,8 @@ import ./piece { piece_of }
 import ./readouts { Account, Tally }
 import ./rules/bobbin { Span }
 import ./rules/stitch { Stitch }
+import ./testing/audit { audit, crest_of, lone_strands, longest_mend }
+import ./testing/makers { held_bobbins, turns_in }
 
 // A pitch is 4 pixels in this window, and the working edge is at about y = 410.
 fn new_world() -> World { World(1000.0, 760.0) }
@@ -24,7 +25,7 @@ pub fn drag(edit world: World, x: F64, y: F64, dx: F64, dy: F64) {
 pub fn snip_thread(edit world: World, thread: ThreadId) { world.snip(thread) }
 
 fn stitches_near(world: World, place: Vec2, radius: F32) -> Set<Stitch> {
-  knots = world.maker.lace.panels.flat_map(panel => panel.pins.map(pin => pin.knot))
+  knots = turns_in(world.maker.lace).map(pin => pin.knot)
   Set.of(
     knots.filter(knot => (in_pitches(knot.at) - place).length() < radius).map(knot => knot.stitch)
   )
@@ -445,11 +446,7 @@ test "a thread that's touched once the roller has turned is lit from its start, 
 // ## A visitor who tries everything
 
 pub fn threads_at_work(world: World) -> Set<ThreadId> {
-  Set.of(world.maker.pillow.slots.filter_map(slot => if slot is :held(bobbin) {
-    bobbin.thread
-  } else {
-    none
-  }))
+  Set.of(held_bobbins(world.maker).map(bobbin => bobbin.thread))
 }
 
 // Half of these are near the working edge, where the tools and the lacemaker meet.

@@ -1,4 +1,4 @@
-import ../audit { bobbins_in, longest_mend }
+import ../testing/audit { bobbins_in, longest_mend }
 import ../lacemaker { Lacemaker, stitch_beats }
 import ../pattern/mark { Mark }
 import ../rules/pillow { SlotIndex, slot_count }

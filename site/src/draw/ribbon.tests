@@ -3,8 +3,8 @@ import ../curve { in_pitches }
 import ../drape { draped }
 import ../journey { Journey }
 import ../lacemaker { Lacemaker, stitch_beats }
-import ../pattern/friezes
 import ../pattern/mark { Mark }
+import ../testing/makers { strands_at, turns_in, work_for }
 
 test "a thread is nearer to the viewer where it goes over than where it goes under" {
   var maker = Lacemaker()
@@ -33,8 +33,8 @@ test "a strand isn't seen to begin until the one before it is drawn to its end" 
   var maker = Lacemaker(), last = Map<Int, Ribbon>(), close_calls = 0
   maker.snip(500, :woad)
   for _ in 0..50 { maker.advance(1.0, _ => Mark {}) }
-  for pin in maker.lace.panels.flat_map(panel => panel.pins) {
-    for strand in pin.strands.filter_map(laid => laid) {
+  for pin in turns_in(maker.lace) {
+    for strand in strands_at(pin) {
       ribbon = Ribbon.of(pin, strand)
       expect end_distance(ribbon, ribbon.curve.from, ribbon.began) < 0.001
       if last.get(strand.span.thread) is some(before) {
@@ -80,7 +80,7 @@ fn plainly_seen(place: Vec2, maker: Lacemaker) -> Int? {
   var layers = List<(Int, F32, F32)>()
   for panel in maker.lace.panels {
     for pin in panel.pins.filter(pin => (in_pitches(pin.knot.at) - place).length() < 5) {
-      for strand in pin.strands.filter_map(laid => laid) {
+      for strand in strands_at(pin) {
         for (across, depth) in fragments(Ribbon.of(pin, strand), lens) {
           layers.push((strand.span.thread, across, depth))
         }
@@ -97,7 +97,7 @@ test "a touch finds the thread that's drawn on top, in any stitch and any yarn" 
   set_time_limit(2m)
   var maker = Lacemaker(), touched = 0, silks = 0
   for index in 440..560 by 3 { maker.snip(index, :woad) }
-  for _ in 0..100 { maker.advance(1.0, friezes.mark_at) }
+  work_for(edit maker, 100)
 
   // These are scattered over a darn and a rose.
   for k in 0..3000 {

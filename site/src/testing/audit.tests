@@ -1,12 +1,12 @@
 // Checks the three rules from the finished lace alone, as someone with a magnifying glass would.
 import shading { Vec2 }
-import ./curve { Curve }
-import ./lace { Lace, Turn }
-import ./lacemaker { Lacemaker, stitch_beats }
-import ./rules/bobbin { Bobbin }
-import ./rules/edge { column_count }
-import ./rules/measure { Spot, millimeter, pitch }
-import ./rules/pillow { Strand }
+import ../curve { Curve }
+import ../lace { Lace, Turn }
+import ../lacemaker { Lacemaker, stitch_beats }
+import ../rules/bobbin { Bobbin }
+import ../rules/edge { column_count }
+import ../rules/measure { Spot, millimeter, pitch }
+import ../rules/pillow { Strand }
 
 // A gap may wait 9 beats for its scallop to start. Then those 9 rows and its own 23 may all be
 // worked short-handed, at 1.35 beats each.
