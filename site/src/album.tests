@@ -1,5 +1,4 @@
-import ./piece { Piece, piece_of }
-import ./world { slashed_world }
+import ./testing/worlds { piece_of, slashed_world }
 
 fn some_kept() -> Kept {
   piece = piece_of(slashed_world(20), (480, 500), (230, 250))

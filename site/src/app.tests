@@ -1,9 +1,9 @@
 import shading { Vec2, vec2 }
 import test_tabs { BrowserTab, TestColor, css, open_blank_tab, open_tab, wait }
-import ./testing/audit { lone_strands }
 import ./curve { in_pitches }
-import ./drape { draped }
-import ./world { Point, pan, slashed_world, spans_of }
+import ./testing/makers { lone_strands }
+import ./testing/visitor { pan, seen_at, tap }
+import ./testing/worlds { slashed_world, spans_of }
 
 with test_tabs
 
@@ -209,13 +209,8 @@ test "the work goes at two and a half rows a second, or ten in a hurry, or pause
   expect pins_worked_in(tab, 1s) == 0
 }
 
-pub fn in_window(world: World, place: Vec2) -> (F64, F64) {
-  offset = (draped(place, F32(world.maker.beat)) - world.camera.view().top_left).to_f64()
-  (offset.x * world.camera.scale, offset.y * world.camera.scale)
-}
-
 fn color_of(tab: BrowserTab, world: World, place: Vec2) -> TestColor {
-  (x, y) = in_window(world, place)
+  (x, y) = seen_at(world, place)
   tab.color_at(css("canvas"), x, y)
 }
 
@@ -230,7 +225,7 @@ test "the touched thread is lit all the way to its bobbin, and is ringed where i
   tab = open(wants_less_motion: true)
   expect tab.attribute("Pause", "aria-pressed") == "true"
   var world = World(800.0, 560.0)
-  world.handle(:tap(Point { x: 400.0, y: 230.0 }))
+  tap(edit world, (400.0, 230.0))
   journey = world.journey else panic("there's lace there")
   drag(tab, (400.0, 230.0), (400.0, 230.0))
   wait(1s)
@@ -271,7 +266,7 @@ test "close up, a lone thread runs straight from pin to pin, and a touch lights 
     expect color_of(tab, world, place + vec2(0.4, -0.4)).r < 30
   }
 
-  middle = in_window(world, places[14])
+  middle = seen_at(world, places[14])
   drag(tab, middle, middle)
   wait(1s)
   draw(tab)
@@ -415,7 +410,7 @@ test "a thread's start is ringed until its card tells of the roller, even once t
   wait(20s)
   var world = slashed_world(20)
   silk = world.maker.bobbin_of(1060) else panic("it was hung in the hole")
-  on_silk = in_window(world, in_pitches(spans_of(silk.thread, world)[8].to))
+  on_silk = seen_at(world, in_pitches(spans_of(silk.thread, world)[8].to))
   drag(tab, on_silk, on_silk)
   tab.click("Hurry")
   world.settings.pace = :hurried

@@ -1,8 +1,9 @@
 import test_tabs { BrowserTab, css, open_blank_tab, wait }
-import ./app { colors, drag, draw, figures, in_window, is_golden, open, whiteness }
+import ./app { colors, drag, draw, figures, is_golden, open, whiteness }
 import ./curve { in_pitches }
-import ./frame { seen_at }
-import ./world { World, first_screen, spans_of }
+import ./testing/visitor { place_at, seen_at }
+import ./testing/worlds { first_screen, spans_of }
+import ./world { World }
 
 with test_tabs
 
@@ -11,9 +12,8 @@ pub fn open_first_screen() -> BrowserTab { open(wants_less_motion: true, width: 
 
 // Drags between two corners, which are in millimeters. The tab has to show what `world` does.
 pub fn put_up_frame(tab: BrowserTab, world: World, from: (Int, Int), to: (Int, Int)) {
-  (start, end) = (seen_at(world, from.0, from.1), seen_at(world, to.0, to.1))
   tab.click("Keep")
-  drag(tab, (start.x, start.y), (end.x, end.y))
+  drag(tab, seen_at(world, place_at(from)), seen_at(world, place_at(to)))
   wait(250ms)
 }
 
@@ -25,9 +25,9 @@ test "a frame is drawn round bright lace, and the rest is shaded until it's drop
   put_up_frame(tab, world, (400, 60), (600, 200))
   draw(tab)
   expect frame_size(tab) == "200 by 140 mm"
-  for (x, y) in [(400, 100), (600, 160), (450, 60), (550, 200)] {
-    side = seen_at(world, x, y)
-    expect is_golden(tab.color_at(css("canvas"), side.x, side.y))
+  for side in [(400, 100), (600, 160), (450, 60), (550, 200)] {
+    (x, y) = seen_at(world, place_at(side))
+    expect is_golden(tab.color_at(css("canvas"), x, y))
   }
 
   // These are the same petal of two roses.
@@ -150,7 +150,7 @@ test "Ctrl+Z and Cmd+Z each undo one snip, and other keys don't" {
 test "the card's snip is undone with a brush in hand, which leaves the paint" {
   set_time_limit(16m)
   (tab, world) = (open_first_screen(), first_screen())
-  on_thread = in_window(world, in_pitches(spans_of(599, world)[110].to))
+  on_thread = seen_at(world, in_pitches(spans_of(599, world)[110].to))
   tab.click("Snip")
   drag(tab, on_thread, on_thread)
   wait(250ms)

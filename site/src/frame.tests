@@ -1,26 +1,11 @@
-import shading { vec2 }
 import extra/gestures { Motion }
-import ./drape { draped }
-import ./world { Input, Pace, Point, World, drag, first_screen, run }
-
-// Where the window shows this place on the flat lace, which is in millimeters.
-pub fn seen_at(world: World, x: Int, y: Int) -> Point {
-  shown = draped(vec2(F32(x) / 2, F32(y) / 2), F32(world.maker.beat))
-  offset = (shown - world.camera.view().top_left).to_f64()
-  Point { x: offset.x * world.camera.scale, y: offset.y * world.camera.scale }
-}
-
-pub fn drag_frame(edit world: World, from: (Int, Int), to: (Int, Int)) {
-  (start, end) = (seen_at(world, from.0, from.1), seen_at(world, to.0, to.1))
-  world.settings.tool = :keep
-  drag(edit world, start.x, start.y, end.x - start.x, end.y - start.y)
-  world.handle(:lift)
-}
+import ./testing/visitor { drag_frame, place_at, run, start_drag, touch }
+import ./testing/worlds { first_screen, hurried }
+import ./world { Pace, World }
 
 fn tap_corner(edit world: World, x: Int, y: Int) {
-  point = seen_at(world, x, y)
   world.settings.tool = :keep
-  for input in [Input.press(point), :tap(point), :lift] { world.handle(input) }
+  touch(edit world, place_at((x, y)))
 }
 
 // The frame's left, right, top and bottom, in millimeters.
@@ -65,16 +50,9 @@ test "a frame can't be kept under 20 mm either way" {
   expect world.framing.frame?.can_be_kept() == can_be_kept
 }
 
-pub fn hurried_world(seconds: Int) -> World {
-  var world = first_screen()
-  world.settings.pace = :hurried
-  run(edit world, seconds)
-  world
-}
-
 test "a frame stays between the hems and below the roller, and grows to 400 mm from its start" {
   set_time_limit(2m)
-  var world = hurried_world(70)
+  var world = hurried(first_screen(), 70)
   drag_frame(edit world, (-40, 200), (1040, 1500))
   expect sides(world) == [0, 1000, 256, 656]
   drag_frame(edit world, (1040, 1500), (-40, 200))
@@ -94,7 +72,7 @@ test "a pinch, the wheel and the other button look around, and leave the frame a
   world.handle(:move(Motion { x: 640.0, y: 400.0, scale: 2.0 }))
 
   // The first finger slips before the second lands, and again after that has left.
-  drag(edit world, 300.0, 300.0, 12.0, 12.0)
+  start_drag(edit world, (300.0, 300.0), (312.0, 312.0))
   world.handle(:press(none))
   world.handle(:move(Motion { x: 640.0, y: 400.0, scale: 2.0, pointer_count: 2 }))
   world.handle(:lift)
@@ -111,13 +89,13 @@ test "a pinch, the wheel and the other button look around, and leave the frame a
 test "a frame that's dropped in the middle of a drag stays down" {
   var world = first_screen()
   world.settings.tool = :keep
-  drag(edit world, 300.0, 100.0, 200.0, 200.0)
+  start_drag(edit world, (300.0, 100.0), (500.0, 300.0))
   world.handle(:drop_frame)
   world.handle(:move(Motion { x: 510.0, y: 300.0, dx: 10.0, pointer_count: 1 }))
   expect sides(world) is none
 }
 
-pub fn is_same_work(world: World, other: World) -> Bool {
+fn is_same_work(world: World, other: World) -> Bool {
   world.maker.beat == other.maker.beat and world.maker.lace.panels == other.maker.lace.panels
 }
 

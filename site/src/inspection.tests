@@ -1,39 +1,21 @@
-import shading { Vec2, vec2 }
+import shading { vec2 }
 import extra/gestures { Motion }
 import ./curve { in_pitches }
-import ./piece { bare_world, piece_of }
-import ./testing/audit { crest_of }
-import ./testing/makers { strands_at }
-import ./world { Point, first_screen, spans_of }
-
-pub fn rose_in(width: F64, height: F64) -> Inspection {
-  Inspection(Frozen.of(piece_of(first_screen(), (400, 600), (60, 200))), width, height)
-}
-
-pub fn window_point(inspection: Inspection, place: Vec2) -> Point {
-  offset = (place - inspection.camera.view().top_left).to_f64()
-  Point { x: offset.x * inspection.camera.scale, y: offset.y * inspection.camera.scale }
-}
-
-// Where each strand of this thread is on top of any others.
-pub fn crests_of(inspection: Inspection, thread: Int) -> List<Vec2> {
-  inspection.piece.pins.flat_map(
-    pin => strands_at(pin)
-      .filter(strand => strand.span.thread == thread)
-      .map(strand => crest_of(pin, strand))
-  )
-}
+import ./testing/makers { crests_of, turns_in }
+import ./testing/visitor { as_point, window_point }
+import ./testing/worlds { bare_world, first_screen, piece_of, rose_in, spans_of }
+import ./world { Point }
 
 test "a touch on any stretch of a thread lights all three, and nothing between them" {
   var rose = rose_in(1280.0, 740.0)
   whole = spans_of(599, first_screen()).map(span => (in_pitches(span.from), in_pitches(span.to)))
-  for crest in crests_of(rose, 599) {
-    rose.handle(:tap(window_point(rose, crest)))
+  for crest in crests_of(599, turns_in(rose.lace)) {
+    rose.handle(:tap(as_point(window_point(rose.camera, crest))))
     expect rose.lit_share() == rose.piece.shares[599]
   }
 
   lit = (rose.journey?.steps else []).map(step => (step.curve.from, step.curve.to))
-  expect lit.size == crests_of(rose, 599).size and lit.all(ends => whole.has(ends))
+  expect lit.size == crests_of(599, turns_in(rose.lace)).size and lit.all(ends => whole.has(ends))
   expect List.filled_by(lit.size - 1, k => lit[k].1 != lit[k + 1].0).count(is_break => is_break)
     == 2
 }
@@ -45,7 +27,7 @@ test "a touch on the velvet lights nothing, and nor does one on a piece with no 
   rose.handle(:tap(Point { x: 20.0, y: 200.0 }))
   expect rose.lit_share() is none
 
-  var bare = Inspection(Frozen.of(piece_of(bare_world(), (400, 420), (260, 280))), 400.0, 400.0)
+  var bare = Inspection(Frozen.of(piece_of(bare_world(20), (400, 420), (260, 280))), 400.0, 400.0)
   bare.handle(:tap(Point { x: 200.0, y: 200.0 }))
   expect bare.lit_share() is none
 }
@@ -53,8 +35,7 @@ test "a touch on the velvet lights nothing, and nor does one on a piece with no 
 // With its velvet, the rose is 112 by 82 pitches.
 test "a piece is fitted to the window, and stays so as that changes" {
   var rose = rose_in(1120.0, 2000.0)
-  expect rose.camera.scale == 10.0
-    and window_point(rose, vec2(250, 65)) == Point { x: 560.0, y: 1000.0 }
+  expect rose.camera.scale == 10.0 and window_point(rose.camera, vec2(250, 65)) == (560.0, 1000.0)
   rose.resize(2000.0, 410.0)
   expect rose.camera.scale == 5.0 and not rose.camera.can_zoom_out()
 }

@@ -1,5 +1,4 @@
-import ./testing/audit { crest_of }
-import ./testing/makers { maker_after, strands_at, turns_in, work_for }
+import ./testing/makers { crest_of, maker_after, strands_at, turns_in, work_for }
 
 test "a touch on any strand finds that strand's thread" {
   maker = maker_after(40)

@@ -1,7 +1,8 @@
 import test_tabs { BrowserTab, becomes_true, css, wait }
 import ./app { drag, figures }
 import ./controls { frame_size, open_first_screen, put_up_frame }
-import ./world { World, first_screen }
+import ./testing/worlds { first_screen }
+import ./world { World }
 
 with test_tabs
 

@@ -1,17 +1,12 @@
 import random
-import ./frame { hurried_world, seen_at }
 import ./readouts { Account }
 import ./rules/measure { pitch }
 import ./testing/makers { turns_in }
-import ./world { World, drag, first_screen, run, slashed_world, snip_thread }
-
-const day = Date.parse("2027-03-01") else panic("that's a date")
-
-// The sides are in millimeters.
-pub fn piece_of(world: World, across: (Int, Int), down: (Int, Int)) -> Piece {
-  frame = Frame { left: across.0 / 2, right: across.1 / 2, top: down.0 / 2, bottom: down.1 / 2 }
-  Piece.of(world.maker, frame, day)
+import ./testing/visitor { place_at, run, seen_at, snip_thread, start_drag }
+import ./testing/worlds {
+  bare_world, first_screen, hurried, piece_of, slashed_world, world_with_snipped_hem,
 }
+import ./world { World }
 
 fn counts(piece: Piece) -> (Int, Int, Int) {
   label = piece.label()
@@ -46,21 +41,12 @@ test "a piece with a hole leaves out the pins that were passed over, and has its
 
 test "the largest piece reaches from hem to hem, just below the roller" {
   set_time_limit(2m)
-  expect counts(piece_of(hurried_world(70), (0, 1000), (256, 656))) == (50_044, 1211, 607_901)
-}
-
-// Every thread was cut on the first screen, 20 seconds ago.
-pub fn bare_world() -> World {
-  var world = first_screen()
-  world.settings.tool = :snip
-  drag(edit world, 640.0, 445.0, 1200.0, 0.0)
-  drag(edit world, 640.0, 445.0, -1200.0, 0.0)
-  run(edit world, 20)
-  world
+  expect counts(piece_of(hurried(first_screen(), 70), (0, 1000), (256, 656)))
+    == (50_044, 1211, 607_901)
 }
 
 test "a piece of a bare hole has nothing in it" {
-  expect counts(piece_of(bare_world(), (400, 420), (260, 280))) == (0, 0, 0)
+  expect counts(piece_of(bare_world(20), (400, 420), (260, 280))) == (0, 0, 0)
 }
 
 fn audit_piece(world: World, left: Int, right: Int, top: Int, bottom: Int) {
@@ -114,7 +100,7 @@ test "a thread has its account in a piece, even if the roller has passed its cut
   set_time_limit(4m)
   var world = first_screen()
   world.settings.tool = :paint(:open)
-  for y in 560..700 by 20 { drag(edit world, 400.0, F64(y), 480.0, 0.0) }
+  for y in 560..700 by 20 { start_drag(edit world, (400.0, F64(y)), (880.0, F64(y))) }
   while rising_threads(world).is_empty() { world.step(0.25) }
   (thread, row) = rising_threads(world)[0]
   snip_thread(edit world, thread)
@@ -127,15 +113,6 @@ test "a thread has its account in a piece, even if the roller has passed its cut
 }
 
 // ## The hems
-
-// The leftmost thread was snipped on the first screen, 25 seconds ago.
-pub fn world_with_snipped_hem() -> World {
-  var world = first_screen()
-  :held(leftmost) = world.maker.pillow.slots[0] else panic("nothing has been snipped")
-  snip_thread(edit world, leftmost.thread)
-  run(edit world, 25)
-  world
-}
 
 test "a piece from 0 mm has the pins of a hem that leans out round a snip" {
   world = world_with_snipped_hem()
@@ -150,8 +127,8 @@ test "it has those that eyelets push out too, and a piece from 2 mm doesn't" {
   set_time_limit(2m)
   var world = first_screen()
   world.settings.tool = :paint(:open)
-  (from, to) = (seen_at(world, 0, 280), seen_at(world, 0, 400))
-  drag(edit world, from.x, from.y, 0.0, to.y - from.y)
+  (from, to) = (seen_at(world, place_at((0, 280))), seen_at(world, place_at((0, 400))))
+  start_drag(edit world, from, (from.0, to.1))
   run(edit world, 45)
   expect piece_of(world, (2, 1000), (240, 440)).label().pins == 25_080
   expect piece_of(world, (0, 1000), (240, 440)).label().pins == 25_130

@@ -2,7 +2,7 @@ import test_tabs { BoundingBox, BrowserTab, css, wait }
 import ./app { colors, drag, draw, figures, is_golden, open }
 import ./controls { frame_size, open_first_screen, put_up_frame }
 import ./keeping { keep_piece, open_piece_at, visit_album }
-import ./world { first_screen }
+import ./testing/worlds { first_screen }
 
 with test_tabs
 

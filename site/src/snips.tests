@@ -1,36 +1,23 @@
-import extra/gestures { Motion }
 import ./curve { in_pitches }
-import ./frame { drag_frame }
 import ./pattern/friezes
-import ./piece { piece_of }
 import ./readouts { Account }
 import ./rules/bobbin { Yarn }
 import ./rules/pillow { slot_count }
-import ./testing/audit { audit }
+import ./testing/audit { audit, audit_light }
 import ./testing/makers { held_bobbins, turns_in }
-import ./world {
-  Input, Pace, Point, World, audit_light, bobbins_and_pins, card, drag, first_screen, run, spans_of,
-  threads_at_work, touch,
+import ./testing/visitor { drag_and_lift, drag_frame, drag_on, run, start_drag, tap, touch }
+import ./testing/worlds {
+  bobbins_and_pins, card, first_screen, piece_of, spans_of, threads_at_work, with_scissors,
 }
-
-fn with_scissors() -> World {
-  var world = first_screen()
-  world.settings.tool = :snip
-  world
-}
-
-fn tap(edit world: World, x: F64, y: F64) {
-  for input in [Input.press(Point { x, y }), :tap(Point { x, y }), :lift] { world.handle(input) }
-}
+import ./world { Pace, World }
 
 // These go across the hanging threads.
 fn slash(edit world: World, from: F64, to: F64) {
-  drag(edit world, from, 445.0, to - from, 0.0)
-  world.handle(:lift)
+  drag_and_lift(edit world, (from, 445.0), (to, 445.0))
 }
 
 fn slash_on(edit world: World, from: F64, to: F64) {
-  world.handle(:move(Motion { x: to, y: 445.0, dx: to - from, pointer_count: 1 }))
+  drag_on(edit world, (from, 445.0), (to, 445.0))
 }
 
 // Returns how many are then at work.
@@ -66,7 +53,7 @@ test "a slash that's undone leaves no hole, darn or silk" {
 
 test "each undo takes back one snip, the latest first" {
   var world = with_scissors()
-  tap(edit world, 150.0, 445.0)
+  tap(edit world, (150.0, 445.0))
   slash(edit world, 510.0, 770.0)
   expect world.maker.bobbins_at_work() == 877 and undo(edit world) == 999
 
@@ -85,7 +72,7 @@ test "a slash is one snip from press to lift" {
   expect undo(edit world) == 939
 
   world = with_scissors()
-  drag(edit world, 510.0, 445.0, 130.0, 0.0)
+  start_drag(edit world, (510.0, 445.0), (640.0, 445.0))
   world.step(each(0.0, 0.25))
   slash_on(edit world, 640.0, 770.0)
   world.handle(:lift)
@@ -94,12 +81,11 @@ test "a slash is one snip from press to lift" {
 
 test "a gesture that cut nothing isn't a snip, and a thread that's back can be cut again" {
   var world = with_scissors()
-  tap(edit world, 510.0, 445.0)
-  tap(edit world, 640.0, 650.0)
-  drag(edit world, 500.0, 700.0, 200.0, 0.0)
-  world.handle(:lift)
+  tap(edit world, (510.0, 445.0))
+  tap(edit world, (640.0, 650.0))
+  drag_and_lift(edit world, (500.0, 700.0), (700.0, 700.0))
   expect undo(edit world) == 1000 and world.snips.is_empty()
-  tap(edit world, 510.0, 445.0)
+  tap(edit world, (510.0, 445.0))
   expect world.maker.bobbins_at_work() == 999 and undo(edit world) == 1000
 }
 
@@ -112,8 +98,7 @@ test "the card's snip is undone with any tool, and the light goes with the threa
   // The second cuts nothing.
   for _ in 0..2 { world.handle(:snip_lit_thread) }
   world.settings.tool = :paint(:dense)
-  drag(edit world, 500.0, 650.0, 200.0, 0.0)
-  world.handle(:lift)
+  drag_and_lift(edit world, (500.0, 650.0), (700.0, 650.0))
   (settings, paint) = (world.settings, copy world.sketch.cells)
   expect undo(edit world) == 1000 and world.snips.is_empty()
   expect world.settings == settings and world.sketch.cells == paint and not paint.is_empty()
@@ -192,9 +177,9 @@ test "six seconds on, the threads come back as they were, and the finished lace 
 
 test "a snip can be undone for 15 rows, which is 6 seconds, or 1.5 in a hurry" {
   var world = with_scissors()
-  tap(edit world, 150.0, 445.0)
+  tap(edit world, (150.0, 445.0))
   run(edit world, 2)
-  tap(edit world, 510.0, 445.0)
+  tap(edit world, (510.0, 445.0))
   world.settings.pace = :paused
   run(edit world, 30)
   (pace, frames) = each((Pace.steady, 24), (Pace.hurried, 6))
@@ -210,7 +195,7 @@ test "a snip can be undone for 15 rows, which is 6 seconds, or 1.5 in a hurry" {
 
 test "a slow slash has its time from the lift" {
   var world = with_scissors()
-  drag(edit world, 510.0, 445.0, 130.0, 0.0)
+  start_drag(edit world, (510.0, 445.0), (640.0, 445.0))
   run(edit world, 3)
   slash_on(edit world, 640.0, 770.0)
   run(edit world, 1)
@@ -221,11 +206,11 @@ test "a slow slash has its time from the lift" {
 
 test "silk that has come during a long slash stays, and the rest of the threads come back" {
   var world = with_scissors()
-  drag(edit world, 510.0, 445.0, 260.0, 0.0)
+  start_drag(edit world, (510.0, 445.0), (770.0, 445.0))
   run(edit world, 20)
   expect world.snips.is_empty() and count_of(:madder, world) == 122
 
-  drag(edit world, 100.0, 445.0, 100.0, 0.0)
+  start_drag(edit world, (100.0, 445.0), (200.0, 445.0))
   silks = 122 + 1000 - world.maker.bobbins_at_work()
   run(edit world, 10)
   slash_on(edit world, 200.0, 400.0)
@@ -240,8 +225,8 @@ test "silk that has come during a long slash stays, and the rest of the threads 
 
 test "an undo in the middle of a slash takes back what it has cut so far" {
   var world = with_scissors()
-  tap(edit world, 150.0, 445.0)
-  drag(edit world, 510.0, 445.0, 130.0, 0.0)
+  tap(edit world, (150.0, 445.0))
+  start_drag(edit world, (510.0, 445.0), (640.0, 445.0))
   expect undo(edit world) == 999
   slash_on(edit world, 640.0, 770.0)
   world.handle(:lift)
@@ -292,7 +277,7 @@ test "an undo brings back just what the latest snip of the last six seconds cut"
   for deed in deeds {
     before = copy world
     match deed {
-      :tap(x) => tap(edit world, F64(x), 445.0)
+      :tap(x) => tap(edit world, (F64(x), 445.0))
       :slash(from, to) => slash(edit world, F64(from), F64(to))
       :choose(yarn) => world.settings.silk = yarn
       :wait(seconds) => {

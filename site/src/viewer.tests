@@ -1,14 +1,13 @@
 import shading { Vec2, vec2 }
 import test_tabs { BrowserTab, TestColor, becomes_true, css, wait }
-import ./app { drag, draw, in_window, is_red, open_and_slash }
+import ./app { drag, draw, is_red, open_and_slash }
 import ./controls { open_first_screen }
-import ./inspection { Inspection, crests_of, rose_in, window_point }
+import ./inspection { Inspection }
 import ./keeping { keep_framed, keep_piece, labels, open_piece_at, reload, rose_label, visit_album }
-import ./piece { piece_of, world_with_snipped_hem }
-import ./testing/audit { crest_of }
-import ./testing/makers { strands_at }
+import ./testing/makers { crest_of, crests_of, strands_at, turns_in }
 import ./testing/png { colors_in, read_png }
-import ./world { first_screen, slashed_world }
+import ./testing/visitor { seen_at, window_point }
+import ./testing/worlds { first_screen, piece_of, rose_in, slashed_world, world_with_snipped_hem }
 
 with test_tabs
 
@@ -21,15 +20,15 @@ fn rose_as_in(tab: BrowserTab) -> Inspection {
 }
 
 fn color_of(tab: BrowserTab, rose: Inspection, place: Vec2) -> TestColor {
-  point = window_point(rose, place)
-  tab.color_at(css(piece_canvas), point.x, point.y)
+  point = window_point(rose.camera, place)
+  tab.color_at(css(piece_canvas), point.0, point.1)
 }
 
 fn is_velvet(color: TestColor) -> Bool { color is TestColor { r: 0..=20, b: 40..=70, a: 255, .. } }
 
 fn touch_bobbin_600(tab: BrowserTab, rose: Inspection) {
-  point = window_point(rose, crests_of(rose, 599)[20])
-  tab.point_at(css(piece_canvas), point.x, point.y)
+  point = window_point(rose.camera, crests_of(599, turns_in(rose.lace))[20])
+  tab.point_at(css(piece_canvas), point.0, point.1)
   tab.pointer_down()
   tab.pointer_up()
   wait(1s)
@@ -46,7 +45,7 @@ test "an opened piece lies flat on velvet, and a touch lights a thread and gives
   expect tab.texts(css(".viewer .piece-label")) == [rose_label]
   draw(tab)
   rose = rose_as_in(tab)
-  (crests, others) = (crests_of(rose, 599), crests_of(rose, 480))
+  (crests, others) = (crests_of(599, turns_in(rose.lace)), crests_of(480, turns_in(rose.lace)))
   expect others.size > 20 and (crests + others).all(crest => color_of(tab, rose, crest).r > 120)
   for place in [vec2(196, 65), vec2(304, 65), vec2(250, 26), vec2(250, 104)] {
     expect is_velvet(color_of(tab, rose, place))
@@ -97,7 +96,7 @@ test "a piece's label, card and picture outlast a snip, the roller, a reload and
   tab.click("Back to the curtain")
 
   tab.click("Snip")
-  on_thread = in_window(world, crests_of(rose, 599)[20])
+  on_thread = seen_at(world, crests_of(599, turns_in(rose.lace))[20])
   drag(tab, on_thread, on_thread)
   wait(250ms)
   expect tab.texts(css(".thread h2")) == ["Linen, bobbin 600"]
@@ -118,7 +117,7 @@ test "a piece's label, card and picture outlast a snip, the roller, a reload and
   tab.lose_gpu()
   wait(8s)
   expect_rose(tab, rose, file)
-  expect color_of(tab, rose, crests_of(rose, 599)[20]).r > 230
+  expect color_of(tab, rose, crests_of(599, turns_in(rose.lace))[20]).r > 230
 
   // On a phone, and close up.
   tab.resize(375, 700, pixel_ratio: 2.0)
@@ -171,7 +170,7 @@ test "a full-width picture has its hem whole, where that leans out past 0 mm" {
   shown.handle(:zoom(0.0))
   shown.step(0.0)
   leftmost = shown.fringe.hanging.values().min_by(thread => thread.head.x) else panic("some hang")
-  point = in_window(shown, leftmost.head - vec2(1, 0))
+  point = seen_at(shown, leftmost.head - vec2(1, 0))
   drag(tab, point, point)
   tab.click("Pause")
   wait(25s)

@@ -3,26 +3,15 @@ import ./curve { Curve, growth, in_pitches }
 import ./drape { draped }
 import ./lace { kept_rows }
 import ./pattern/shapes { distance_to_segment }
-import ./piece { piece_of }
-import ./readouts { Account, Tally }
-import ./rules/bobbin { Span }
+import ./readouts { Account }
 import ./rules/stitch { Stitch }
-import ./testing/audit { audit, crest_of, lone_strands, longest_mend }
-import ./testing/makers { held_bobbins, turns_in }
-
-// A pitch is 4 pixels in this window, and the working edge is at about y = 410.
-fn new_world() -> World { World(1000.0, 760.0) }
-
-pub fn run(edit world: World, seconds: Int) {
-  for _ in 0..seconds * 4 { world.step(0.25) }
+import ./testing/audit { audit, audit_light, longest_mend }
+import ./testing/makers { crest_of, lone_strands, turns_in }
+import ./testing/visitor { pan, run, start_drag, tap, touch }
+import ./testing/worlds {
+  bare_world, bobbins_and_pins, card, first_screen, hurried, piece_of, slashed_world, small_screen,
+  spans_of, threads_at_work, with_scissors,
 }
-
-pub fn drag(edit world: World, x: F64, y: F64, dx: F64, dy: F64) {
-  world.handle(:press(Point { x, y }))
-  world.handle(:move(Motion { x: x + dx, y: y + dy, dx, dy, pointer_count: 1 }))
-}
-
-pub fn snip_thread(edit world: World, thread: ThreadId) { world.snip(thread) }
 
 fn stitches_near(world: World, place: Vec2, radius: F32) -> Set<Stitch> {
   knots = turns_in(world.maker.lace).map(pin => pin.knot)
@@ -32,7 +21,7 @@ fn stitches_near(world: World, place: Vec2, radius: F32) -> Set<Stitch> {
 }
 
 test "each brush's paint is worked in its own stitches" {
-  var world = new_world()
+  var world = small_screen()
   (brush, stitches) = each(
     (Brush.dense, [Stitch.cloth, :cloth]),
     (Brush.veil, [Stitch.half, :half]),
@@ -40,7 +29,7 @@ test "each brush's paint is worked in its own stitches" {
   )
   world.settings.tool = :paint(brush)
   middle = world.camera.place_under(400.0, 600.0)
-  drag(edit world, 300.0, 600.0, 200.0, 0.0)
+  start_drag(edit world, (300.0, 600.0), (500.0, 600.0))
   run(edit world, 30)
   expect stitches_near(world, middle, brush.radius - 1.5) == Set.of(stitches)
 }
@@ -52,14 +41,14 @@ test "paint far below the edge of a phone that shows all is worked in its turn" 
   world.handle(:zoom(0.0))
   world.step(0.0)
   middle = world.camera.place_under(200.0, 580.0)
-  drag(edit world, 100.0, 580.0, 200.0, 0.0)
+  start_drag(edit world, (100.0, 580.0), (300.0, 580.0))
   run(edit world, 40)
   expect stitches_near(world, middle, 1.5) == Set.of([Stitch.cloth])
 }
 
 test "a stroke is unbroken if the hand rests while the pillow moves on" {
-  var world = new_world()
-  drag(edit world, 480.0, 700.0, 20.0, 0.0)
+  var world = small_screen()
+  start_drag(edit world, (480.0, 700.0), (500.0, 700.0))
   run(edit world, 2)
   passed = world.camera.place_under(500.0, 700.0)
   run(edit world, 2)
@@ -72,7 +61,7 @@ data Leg { rest: Frames, dx: i8, dy: i8 }
 
 test "a brush paints all that passes under it" (brush: Brush, pace: Pace, legs: [Leg; 3]) {
   set_time_limit(2m)
-  var world = new_world(), at = Point { x: 500.0, y: 700.0 }
+  var world = small_screen(), at = Point { x: 500.0, y: 700.0 }
   world.settings = Settings { tool: :paint(brush), pace }
   world.handle(:press(at))
   for leg in legs {
@@ -92,7 +81,7 @@ test "a brush paints all that passes under it" (brush: Brush, pace: Pace, legs: 
 }
 
 test "scissors that rest among the threads move on with them, and cut none" {
-  var world = new_world()
+  var world = small_screen()
   world.settings = Settings { tool: :snip, pace: :hurried }
   for x in 400..600 by 10 {
     world.handle(:press(Point { x: F64(x), y: 470.0 }))
@@ -103,14 +92,14 @@ test "scissors that rest among the threads move on with them, and cut none" {
 }
 
 test "a drag that starts on the lace moves the pillow, and paints nothing" {
-  var world = new_world()
+  var world = small_screen()
   held = world.camera.place_under(500.0, 350.0)
-  drag(edit world, 500.0, 350.0, 40.0, 120.0)
+  start_drag(edit world, (500.0, 350.0), (540.0, 470.0))
   expect world.camera.place_under(540.0, 470.0) == held and world.sketch.stroke_count == 0
 }
 
 test "a pinch ahead of the edge paints nothing, even once a finger has lifted" {
-  var world = new_world()
+  var world = small_screen()
   world.handle(:press(Point { x: 500.0, y: 600.0 }))
   world.handle(:move(Motion { x: 500.0, y: 600.0, scale: 1.5, pointer_count: 2 }))
   world.handle(:move(Motion { x: 510.0, y: 600.0, dx: 10.0, pointer_count: 1 }))
@@ -118,9 +107,9 @@ test "a pinch ahead of the edge paints nothing, even once a finger has lifted" {
 }
 
 test "a tap of the scissors cuts the one thread under them, and its bobbin falls away" {
-  var world = new_world()
+  var world = small_screen()
   world.settings.tool = :snip
-  world.handle(:tap(Point { x: 500.0, y: 700.0 }))
+  tap(edit world, (500.0, 700.0))
   expect world.maker.bobbins_at_work() == 1000
 
   hanging = world.fringe.hanging[500]
@@ -133,7 +122,7 @@ test "a tap of the scissors cuts the one thread under them, and its bobbin falls
 }
 
 test "a tap of the scissors on a bobbin cuts its own thread, and not one behind it" {
-  var world = new_world()
+  var world = small_screen()
   world.settings.tool = :snip
   hanging = world.fringe.hanging[501]
   down = (hanging.head - hanging.top).normalize_or_zero()
@@ -144,9 +133,9 @@ test "a tap of the scissors on a bobbin cuts its own thread, and not one behind 
 }
 
 test "a slash cuts the threads that it crosses, and the chosen silk replaces them" {
-  var world = new_world()
+  var world = small_screen()
   world.settings = Settings { tool: :snip, silk: :fern }
-  drag(edit world, 480.0, 430.0, 40.0, 0.0)
+  start_drag(edit world, (480.0, 430.0), (520.0, 430.0))
 
   // There are two threads to a pitch, though they don't hang quite straight.
   cut = world.maker.lace.cut_bobbins
@@ -157,7 +146,7 @@ test "a slash cuts the threads that it crosses, and the chosen silk replaces the
 }
 
 test "without friezes, the lace is plain net" {
-  var world = new_world()
+  var world = small_screen()
   world.settings.has_friezes = false
   middle = world.camera.place_under(500.0, 600.0)
   run(edit world, 30)
@@ -165,7 +154,7 @@ test "without friezes, the lace is plain net" {
 }
 
 test "a touch in the folds lights the thread that's seen there" {
-  var world = new_world()
+  var world = small_screen()
   spans = world.maker.lace.panels[10].pins[..20].filter_map(pin => pin.strands[0]?.span)
   for span in spans {
     world.tap(draped(in_pitches(span.to), F32(world.maker.beat)))
@@ -175,26 +164,8 @@ test "a touch in the folds lights the thread that's seen there" {
 
 // ## Holes
 
-pub fn first_screen() -> World { World(1280.0, 800.0) }
-
-// The first screen, this long after a slash through 122 threads in the middle of it.
-pub fn slashed_world(seconds: Int) -> World {
-  var world = first_screen()
-  world.settings.tool = :snip
-  drag(edit world, 510.0, 445.0, 260.0, 0.0)
-  expect world.maker.bobbins_at_work() == 1000 - 122
-  run(edit world, seconds)
-  world
-}
-
-pub fn bobbins_and_pins(world: World) -> (Int, Int) {
-  tally = Tally.of(world.maker)
-  (tally.bobbins, tally.pins)
-}
-
 test "no pin is counted while no thread is at work" {
-  var world = first_screen(), idle_frames = 0
-  for thread in 0..1000 { world.snip(thread) }
+  var world = bare_world(0), idle_frames = 0
   for _ in 0..15 * 4 {
     if bobbins_and_pins(world) is (0, pins) {
       expect pins == 31_110
@@ -212,9 +183,8 @@ test "the bare pins in a slash's hole aren't counted" {
 }
 
 test "every pin round a single snip is counted" {
-  var world = first_screen()
-  world.settings.tool = :snip
-  world.handle(:tap(Point { x: 510.0, y: 445.0 }))
+  var world = with_scissors()
+  tap(edit world, (510.0, 445.0))
   expect bobbins_and_pins(world) == (999, 31_110)
   run(edit world, 20)
   expect bobbins_and_pins(world) == (1000, 43_451)
@@ -246,11 +216,6 @@ test "a touch on a lone thread lights it, along the curve that's drawn" {
 // ## Any window
 
 type Pixels = Int where 200 <= it <= 4000
-
-pub fn pan(edit world: World, dx: F64, dy: F64) {
-  world.handle(:move(Motion { x: 0.0, y: 0.0, dx, dy }))
-  world.step(0.0)
-}
 
 test "paint takes wherever a window can show the pillow ahead" (width: Pixels, height: Pixels) {
   set_time_limit(2m)
@@ -288,48 +253,11 @@ test "close up, the middle of any window goes as far as each hem" (width: Pixels
 
 // ## The roller
 
-pub fn spans_of(thread: ThreadId, world: World) -> List<Span> {
-  var spans = List<Span>()
-  for panel in world.maker.lace.panels {
-    for pin in panel.pins {
-      for laid in pin.strands {
-        if laid is some(strand) and strand.span.thread == thread { spans.push(strand.span) }
-      }
-    }
-  }
-
-  spans
-}
-
-pub fn card(world: World) -> Account {
-  Account.of(world.lit_bobbin() else panic("no thread is lit"), world.maker.lace)
-}
-
-// The light has to cover just the lit thread's strands, from the roller down to its tip. It has to
-// begin where the thread was hung in, unless the card says why not.
-pub fn audit_light(world: World) {
-  journey = world.journey else return
-  bobbin = world.lit_bobbin() else panic("a lit thread has a card")
-  lit = journey.steps.map(step => (step.curve.from, step.curve.to))
-  laid = spans_of(journey.thread, world).map(span => (in_pitches(span.from), in_pitches(span.to)))
-  top = F32(world.roller_y())
-  expect lit.filter(((_, to)) => to.y >= top) == laid.filter(((_, to)) => to.y >= top)
-
-  // After an undo, the light can be on a thread that has yet to lay anything.
-  expect lit.is_empty() == (bobbin.laid == 0)
-  hung_at = in_pitches(bobbin.hung_at)
-  (start, end) = if lit.is_empty() { (hung_at, hung_at) } else { (lit[0].0, lit[lit.size - 1].1) }
-  expect bobbin.thread == journey.thread and end == in_pitches(bobbin.tip)
-
-  shows_start = start == hung_at and (top == 0 or start.y >= top)
-  expect card(world).starts_on_roller == not shows_start
-}
-
 test "the card tells of the roller from the moment that it turns" {
   set_time_limit(2m)
   var world = first_screen()
   world.settings.pace = :hurried
-  world.handle(:tap(Point { x: 500.0, y: 250.0 }))
+  tap(edit world, (500.0, 250.0))
   number = card(world).number
 
   // It's 572 rows from the first screen to row 700.
@@ -362,10 +290,8 @@ test "for a thread that was hung in later, it waits until the roller has passed 
 
 test "the card of a thread that's still at work says nothing of the roller" {
   set_time_limit(2m)
-  var world = first_screen()
-  world.settings.pace = :hurried
-  run(edit world, 130)
-  world.handle(:tap(Point { x: 640.0, y: 400.0 }))
+  var world = hurried(first_screen(), 130)
+  tap(edit world, (640.0, 400.0))
   expect world.roller_y() == 728.0 and card(world).left > 0 and not card(world).starts_on_roller
   for slot in world.maker.pillow.slots {
     expect slot is :held(bobbin) and not Account.of(bobbin, world.maker.lace).starts_on_roller
@@ -374,9 +300,9 @@ test "the card of a thread that's still at work says nothing of the roller" {
 
 test "a thread stays lit as it runs out and goes onto the roller, until the last of it has gone" {
   set_time_limit(2m)
-  var world = new_world()
+  var world = small_screen()
   world.settings.pace = :hurried
-  world.handle(:tap(Point { x: 500.0, y: 300.0 }))
+  tap(edit world, (500.0, 300.0))
   thread = world.journey?.thread else panic("there's lace there")
   run(edit world, 60)
   spent = world.lit_bobbin() else panic("it should still be lit")
@@ -393,14 +319,10 @@ test "a thread stays lit as it runs out and goes onto the roller, until the last
 
 // The first 48 rows are on the roller.
 fn rolled_world() -> World {
-  var world = new_world()
-  world.settings.pace = :hurried
-  run(edit world, 62)
+  world = hurried(small_screen(), 62)
   expect world.roller_y() == 48.0
   world
 }
-
-pub fn touch(edit world: World, place: Vec2) { world.tap(draped(place, F32(world.maker.beat))) }
 
 test "a touch finds any thread below the roller, and none that's wound onto it" {
   set_time_limit(2m)
@@ -430,7 +352,7 @@ test "a touch finds any thread below the roller, and none that's wound onto it" 
 test "a thread that's touched once the roller has turned is lit from its start, and as it grows" {
   set_time_limit(2m)
   var world = rolled_world()
-  world.handle(:tap(Point { x: 500.0, y: 350.0 }))
+  tap(edit world, (500.0, 350.0))
   touched = world.lit_bobbin() else panic("there's lace there")
   expect touched.cut_off == 0
   for _ in 0..5 {
@@ -444,10 +366,6 @@ test "a thread that's touched once the roller has turned is lit from its start, 
 }
 
 // ## A visitor who tries everything
-
-pub fn threads_at_work(world: World) -> Set<ThreadId> {
-  Set.of(held_bobbins(world.maker).map(bobbin => bobbin.thread))
-}
 
 // Half of these are near the working edge, where the tools and the lacemaker meet.
 fn random_point(edit rng: Rng, world: World) -> Point {
@@ -539,7 +457,7 @@ fn visit_for_a_frame(edit world: World, edit rng: Rng) {
 
 // Audits the world ten times in a visit of this many rows, and again once it's been left to mend.
 fn visit(seed: Int, rows: F64) -> World {
-  var world = new_world(), rng = random.new(seed)
+  var world = small_screen(), rng = random.new(seed)
   for _ in 0..10 {
     until = world.maker.beat + rows / 10
     while world.maker.beat < until { visit_for_a_frame(edit world, edit rng) }

@@ -1,4 +1,4 @@
-import ../world { World }
+import ../testing/worlds { small_screen }
 
 // The thread or bobbin that the shaders paint at this place, unless that's a close call. A bobbin's
 // shadow is less than half opaque.
@@ -22,7 +22,7 @@ fn plainly_seen(place: Vec2, fringe: Fringe, lens: Lens) -> Int? {
 
 test "the scissors choose the thread or bobbin that's drawn where they tap" {
   set_time_limit(2m)
-  world = World(1000.0, 760.0)
+  world = small_screen()
   lens = Lens { view: world.camera.view(), pixel: 0.025, beat: 0, roller_y: 0, seconds: 0 }
   var tapped = 0
   for k in 0..5000 {

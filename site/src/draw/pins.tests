@@ -1,7 +1,7 @@
-import ../testing/audit { bobbins_in, longest_mend }
-import ../lacemaker { Lacemaker, stitch_beats }
+import ../lacemaker { Lacemaker }
 import ../pattern/mark { Mark }
 import ../rules/pillow { SlotIndex, slot_count }
+import ../testing/audit { bobbins_in, longest_mend }
 
 // The pins of the last 6 beats, or that are still being pulled, at which a thread was laid or hung.
 fn pins_that_hold_thread(maker: Lacemaker) -> List<Vec2> {

@@ -1,12 +1,12 @@
 // Checks the three rules from the finished lace alone, as someone with a magnifying glass would.
-import shading { Vec2 }
-import ../curve { Curve }
-import ../lace { Lace, Turn }
+import ../curve { in_pitches }
+import ../lace { Lace }
 import ../lacemaker { Lacemaker, stitch_beats }
 import ../rules/bobbin { Bobbin }
 import ../rules/edge { column_count }
 import ../rules/measure { Spot, millimeter, pitch }
-import ../rules/pillow { Strand }
+import ../world { World }
+import ./worlds { card, spans_of }
 
 // A gap may wait 9 beats for its scallop to start. Then those 9 rows and its own 23 may all be
 // worked short-handed, at 1.35 beats each.
@@ -93,20 +93,22 @@ pub fn audit(maker: Lacemaker) {
   expect if lace.top == 0 { uncounted == bare } else { uncounted >= bare }
 }
 
-// The highest point of a strand, where no other thread lies over it.
-pub fn crest_of(pin: Turn, strand: Strand) -> Vec2 {
-  points = List.filled_by(24, k => Curve.of(pin, strand).at(F32(k + 1) / 24))
-  (points.max_by(point => point.z) else panic("there are 24")).xy()
-}
+// The light has to cover just the lit thread's strands, from the roller down to its tip. It has to
+// begin where the thread was hung in, unless the card says why not.
+pub fn audit_light(world: World) {
+  journey = world.journey else return
+  bobbin = world.lit_bobbin() else panic("a lit thread has a card")
+  lit = journey.steps.map(step => (step.curve.from, step.curve.to))
+  laid = spans_of(journey.thread, world).map(span => (in_pitches(span.from), in_pitches(span.to)))
+  top = F32(world.roller_y())
+  expect lit.filter(((_, to)) => to.y >= top) == laid.filter(((_, to)) => to.y >= top)
 
-// Each strand that was the only one at its pin, with that pin.
-pub fn lone_strands(lace: Lace) -> List<(Turn, Strand)> {
-  var found = List<(Turn, Strand)>()
-  for panel in lace.panels {
-    for pin in panel.pins {
-      if pin.strands.filter_map(laid => laid) is [strand] { found.push((pin, strand)) }
-    }
-  }
+  // After an undo, the light can be on a thread that has yet to lay anything.
+  expect lit.is_empty() == (bobbin.laid == 0)
+  hung_at = in_pitches(bobbin.hung_at)
+  (start, end) = if lit.is_empty() { (hung_at, hung_at) } else { (lit[0].0, lit[lit.size - 1].1) }
+  expect bobbin.thread == journey.thread and end == in_pitches(bobbin.tip)
 
-  found
+  shows_start = start == hung_at and (top == 0 or start.y >= top)
+  expect card(world).starts_on_roller == not shows_start
 }

@@ -1,8 +1,10 @@
 // Works a lacemaker by itself, with no window or visitor, and reads what it has made.
+import shading { Vec2 }
+import ../curve { Curve }
 import ../lace { Lace, Turn }
 import ../lacemaker { Lacemaker }
 import ../pattern/friezes
-import ../rules/bobbin { Bobbin, Yarn }
+import ../rules/bobbin { Bobbin, ThreadId, Yarn }
 import ../rules/pillow { SlotIndex, Strand, slot_count }
 
 // Works the friezes, a beat at a time.
@@ -32,3 +34,29 @@ pub fn held_bobbins(maker: Lacemaker) -> List<Bobbin> {
 pub fn turns_in(lace: Lace) -> List<Turn> { lace.panels.flat_map(panel => panel.pins) }
 
 pub fn strands_at(pin: Turn) -> List<Strand> { pin.strands.filter_map(laid => laid) }
+
+// The highest point of a strand, where no other thread lies over it.
+pub fn crest_of(pin: Turn, strand: Strand) -> Vec2 {
+  points = List.filled_by(24, k => Curve.of(pin, strand).at(F32(k + 1) / 24))
+  (points.max_by(point => point.z) else panic("there are 24")).xy()
+}
+
+pub fn crests_of(thread: ThreadId, pins: [Turn]) -> List<Vec2> {
+  pins.flat_map(
+    pin => strands_at(pin)
+      .filter(strand => strand.span.thread == thread)
+      .map(strand => crest_of(pin, strand))
+  )
+}
+
+// Each strand that was the only one at its pin, with that pin.
+pub fn lone_strands(lace: Lace) -> List<(Turn, Strand)> {
+  var found = List<(Turn, Strand)>()
+  for panel in lace.panels {
+    for pin in panel.pins {
+      if strands_at(pin) is [strand] { found.push((pin, strand)) }
+    }
+  }
+
+  found
+}
