@@ -1,53 +1,18 @@
 import shading { Vec2, vec2 }
-import test_tabs { BrowserTab, TestColor, css, open_blank_tab, open_tab, wait }
+import test_tabs { BrowserTab, TestColor, css, open_tab, wait }
 import ./curve { in_pitches }
 import ./testing/makers { lone_strands }
+import ./testing/tabs {
+  click_at, color_at, colors, curtain, drag, draw, figures, is_golden, is_red, open, open_and_slash,
+  open_first_screen, whiteness,
+}
 import ./testing/visitor { pan, seen_at, tap }
 import ./testing/worlds { slashed_world, spans_of }
 
 with test_tabs
 
-// In the usual window here, a pitch is 3 pixels. The middle of the lace is at x = 400, and the
-// working edge's lowest points are at y = 303.
-pub fn open(wants_less_motion: Bool = false, width: Int = 800, height: Int = 560) -> BrowserTab {
-  tab = open_blank_tab()
-  tab.add_gpu()
-  tab.resize(width, height)
-  tab.set_reduced_motion(wants_less_motion)
-  tab.set_frame_rate(4)
-  tab.visit("/")
-  tab.set_gpu_drawing(false)
-  wait(500ms)
-  tab
-}
-
-// The GPU is in software, so it only draws the frames that are looked at.
-pub fn draw(tab: BrowserTab) {
-  tab.set_gpu_drawing(true)
-  wait(500ms)
-  tab.set_gpu_drawing(false)
-}
-
-// The colors at evenly spaced points along a line.
-pub fn colors(
-  tab: BrowserTab,
-  from: (F64, F64),
-  to: (F64, F64),
-  count: Int = 16,
-) -> List<TestColor> {
-  List.filled_by(count, k => {
-    part = F64(k) / F64(count)
-    tab.color_at(css("canvas"), from.0 + (to.0 - from.0) * part, from.1 + (to.1 - from.1) * part)
-  })
-}
-
 fn across(tab: BrowserTab, y: F64) -> List<TestColor> {
   colors(tab, (360.0, y), (440.0, y), count: 40)
-}
-
-// Linen has plenty of red and the velvet has little, so this says how much thread is near a point.
-pub fn whiteness(tab: BrowserTab, x: F64, y: F64) -> Int {
-  colors(tab, (x - 8.0, y - 3.0), (x + 8.0, y + 3.0)).sum(color => color.r) / 16
 }
 
 test "there's lace above the working edge, and chalk lines on velvet below it" {
@@ -71,10 +36,6 @@ test "a rose has dense petals, lighter ones round them, and an eyelet in its hea
   expect colors(tab, (396.0, 96.0), (404.0, 96.0), count: 8).all(color => color.r < 30)
 }
 
-pub fn is_golden(color: TestColor) -> Bool {
-  color.r > color.g > color.b and color.r > color.b + 60
-}
-
 test "close up, there are pins in the newest rows, then threads, and then wooden bobbins" {
   set_time_limit(8m)
   tab = open()
@@ -86,18 +47,11 @@ test "close up, there are pins in the newest rows, then threads, and then wooden
   expect across(tab, 555.0).any(is_golden)
 }
 
-pub fn drag(tab: BrowserTab, from: (F64, F64), to: (F64, F64)) {
-  tab.point_at(css("canvas"), from.0, from.1)
-  tab.pointer_down()
-  tab.point_at(css("canvas"), to.0, to.1)
-  tab.pointer_up()
-}
-
 test "a stroke shows as paint under the brush's ring, and then as cloth" {
   set_time_limit(8m)
   tab = open()
   drag(tab, (300.0, 420.0), (500.0, 420.0))
-  tab.point_at(css("canvas"), 100.5, 450.5)
+  tab.point_at(css(curtain), 100.5, 450.5)
   draw(tab)
   expect across(tab, 417.0).all(is_golden) and not across(tab, 440.0).any(is_golden)
   expect colors(tab, (100.0, 450.0), (118.0, 450.0), count: 2).map(is_golden) == [false, true]
@@ -107,12 +61,6 @@ test "a stroke shows as paint under the brush's ring, and then as cloth" {
   draw(tab)
   for x in [320.0, 360.0, 400.0, 440.0, 480.0] { expect whiteness(tab, x, 240.0) > 170 }
 }
-
-pub fn is_red(color: TestColor) -> Bool {
-  color.r > 2 * color.g and color.r > 2 * color.b and color.r > 90
-}
-
-pub fn figures(tab: BrowserTab) -> List<Text> { tab.texts(css(".tally li")) }
 
 test "a slash drops bobbins and leaves a hole, and the lace goes on in red silk" {
   set_time_limit(8m)
@@ -133,15 +81,6 @@ test "a slash drops bobbins and leaves a hole, and the lace goes on in red silk"
   expect figures(tab)[0] == "1,000 at work"
   expect whiteness(tab, 400.0, 165.0) < 30
   expect across(tab, 255.0).count(is_red) > 10
-}
-
-// Slashes through 122 threads before the work has moved, and then lets it go on.
-pub fn open_and_slash() -> BrowserTab {
-  tab = open(wants_less_motion: true, width: 1280, height: 800)
-  tab.click("Snip")
-  drag(tab, (510.0, 445.0), (770.0, 445.0))
-  tab.click("Pause")
-  tab
 }
 
 test "no brass pin stands on the bare velvet of a hole, or is in the tally" {
@@ -166,7 +105,7 @@ fn lengths(tab: BrowserTab) -> List<Int> {
 test "a touch lights a thread and dims the rest, and its card accounts for a snip" {
   set_time_limit(8m)
   tab = open()
-  drag(tab, (400.0, 230.0), (400.0, 230.0))
+  click_at(tab, (400.0, 230.0))
   wait(500ms)
   draw(tab)
   expect colors(tab, (396.0, 222.0), (404.0, 222.0), count: 8).any(is_golden)
@@ -209,13 +148,8 @@ test "the work goes at two and a half rows a second, or ten in a hurry, or pause
   expect pins_worked_in(tab, 1s) == 0
 }
 
-fn color_of(tab: BrowserTab, world: World, place: Vec2) -> TestColor {
-  (x, y) = seen_at(world, place)
-  tab.color_at(css("canvas"), x, y)
-}
-
 fn is_lit(tab: BrowserTab, world: World, place: Vec2) -> Bool {
-  color = color_of(tab, world, place)
+  color = color_at(tab, seen_at(world, place))
   color.r > 190 and color.g > 170 and color.b > 100
 }
 
@@ -227,7 +161,7 @@ test "the touched thread is lit all the way to its bobbin, and is ringed where i
   var world = World(800.0, 560.0)
   tap(edit world, (400.0, 230.0))
   journey = world.journey else panic("there's lace there")
-  drag(tab, (400.0, 230.0), (400.0, 230.0))
+  click_at(tab, (400.0, 230.0))
   wait(1s)
   draw(tab)
   for step in journey.steps.filter(step => 32 < step.curve.to.y < 118) {
@@ -262,12 +196,12 @@ test "close up, a lone thread runs straight from pin to pin, and a touch lights 
 
   // This is the first thread to cross from the left, so there's bare velvet above it.
   for place in places {
-    expect color_of(tab, world, place).r > 150
-    expect color_of(tab, world, place + vec2(0.4, -0.4)).r < 30
+    expect color_at(tab, seen_at(world, place)).r > 150
+    expect color_at(tab, seen_at(world, place + vec2(0.4, -0.4))).r < 30
   }
 
   middle = seen_at(world, places[14])
-  drag(tab, middle, middle)
+  click_at(tab, middle)
   wait(1s)
   draw(tab)
   expect tab.texts(css(".thread h2")) == ["Linen, bobbin {lone[0].thread + 1}"]
@@ -332,7 +266,7 @@ test "someone who has wandered from the edge is offered the way back" {
 test "the keyboard can light a thread, and let it go" {
   set_time_limit(8m)
   tab = open()
-  tab.press_in(css("canvas"), "enter")
+  tab.press_in(css(curtain), "enter")
   wait(500ms)
   expect tab.has_text(css(".thread h2"), "Linen, bobbin")
   tab.press("escape")
@@ -343,11 +277,11 @@ test "the keyboard can light a thread, and let it go" {
 test "the keyboard is shown where Enter will tap" {
   set_time_limit(8m)
   tab = open()
-  drag(tab, (400.0, 230.0), (400.0, 230.0))
+  click_at(tab, (400.0, 230.0))
   expect not tab.is_visible(css(".aim"))
   tab.press("tab")
   tab.press("shift+tab")
-  expect tab.is_focused(css("canvas")) and tab.is_visible(css(".aim"))
+  expect tab.is_focused(css(curtain)) and tab.is_visible(css(".aim"))
   aim = tab.bounding_box(css(".aim"))
   expect (aim.x + aim.width / 2, aim.y + aim.height / 2) == (400.0, 280.0)
 }
@@ -365,7 +299,7 @@ test "showing all brings both hems and the roller into the window" {
 test "a lit thread that has run out is seen to lead into the roller, and no farther" {
   set_time_limit(8m)
   tab = open()
-  drag(tab, (400.0, 230.0), (400.0, 230.0))
+  click_at(tab, (400.0, 230.0))
   tab.click("Hurry")
   wait(1s)
   name = tab.texts(css(".thread h2"))
@@ -385,8 +319,8 @@ test "a lit thread that has run out is seen to lead into the roller, and no fart
 test "the card says when its thread's start goes onto the roller, and that fits a phone" {
   set_time_limit(8m)
   line = "Its start is wound on the roller."
-  tab = open(wants_less_motion: true, width: 1280, height: 800)
-  drag(tab, (500.0, 250.0), (500.0, 250.0))
+  tab = open_first_screen()
+  click_at(tab, (500.0, 250.0))
   wait(500ms)
   name = tab.texts(css(".thread h2"))
   expect name.size == 1 and not tab.has_text(css(".thread"), "roller")
@@ -411,7 +345,7 @@ test "a thread's start is ringed until its card tells of the roller, even once t
   var world = slashed_world(20)
   silk = world.maker.bobbin_of(1060) else panic("it was hung in the hole")
   on_silk = seen_at(world, in_pitches(spans_of(silk.thread, world)[8].to))
-  drag(tab, on_silk, on_silk)
+  click_at(tab, on_silk)
   tab.click("Hurry")
   world.settings.pace = :hurried
   while world.roller_y() + 2.5 < F64(in_pitches(silk.hung_at).y) {
@@ -425,7 +359,7 @@ test "a thread's start is ringed until its card tells of the roller, even once t
   draw(tab)
   on_ring = in_pitches(silk.hung_at) - vec2(0, F32(7 / world.camera.scale))
   expect tab.texts(css(".thread h2")) == ["Red silk, bobbin 1061"]
-  before = color_of(tab, world, on_ring)
+  before = color_at(tab, seen_at(world, on_ring))
   expect before.r > before.b + 60 and not tab.has_text(css(".thread"), "roller")
 
   tab.click("Hurry")
@@ -433,7 +367,7 @@ test "a thread's start is ringed until its card tells of the roller, even once t
   tab.click("Pause")
   world.step(0.25)
   draw(tab)
-  after = color_of(tab, world, on_ring)
+  after = color_at(tab, seen_at(world, on_ring))
   expect after.r < after.b + 40 and tab.has_text(css(".thread"), "roller")
 }
 
@@ -442,7 +376,7 @@ test "the lace is still there after the GPU has been lost, and blind touches are
   tab = open()
   tab.lose_gpu()
   wait(1s)
-  drag(tab, (400.0, 230.0), (400.0, 230.0))
+  click_at(tab, (400.0, 230.0))
   wait(7s)
   expect tab.count(css(".thread")) == 0
   draw(tab)
@@ -457,19 +391,19 @@ test "a gesture that began with no GPU does nothing once it's back" {
   to = each(on_lace, in_fringe)
   tab = open(wants_less_motion: true)
   tab.click("Snip")
-  drag(tab, (400.0, 425.0), (400.0, 425.0))
+  click_at(tab, (400.0, 425.0))
   wait(500ms)
   tab.lose_gpu()
   wait(1s)
-  tab.point_at(css("canvas"), from.0, from.1)
+  tab.point_at(css(curtain), from.0, from.1)
   tab.pointer_down()
   wait(7s)
-  tab.point_at(css("canvas"), to.0, to.1)
+  tab.point_at(css(curtain), to.0, to.1)
   tab.pointer_up()
   wait(500ms)
   expect figures(tab)[0] == "1,000 at work" and tab.count(css(".thread")) == 0
 
-  drag(tab, in_fringe, in_fringe)
+  click_at(tab, in_fringe)
   wait(500ms)
   expect figures(tab)[0] == "999 at work"
 }

@@ -1,23 +1,14 @@
-import test_tabs { BrowserTab, css, open_blank_tab, wait }
-import ./app { colors, drag, draw, figures, is_golden, open, whiteness }
+import test_tabs { BrowserTab, css, wait }
 import ./curve { in_pitches }
+import ./testing/albums { put_up_frame }
+import ./testing/tabs {
+  at_work, click_at, color_at, colors, curtain, drag, draw, figures, frame_size, is_golden, open,
+  open_first_screen, whiteness,
+}
 import ./testing/visitor { place_at, seen_at }
 import ./testing/worlds { first_screen, spans_of }
-import ./world { World }
 
 with test_tabs
-
-// The first screen, paused before the work has moved.
-pub fn open_first_screen() -> BrowserTab { open(wants_less_motion: true, width: 1280, height: 800) }
-
-// Drags between two corners, which are in millimeters. The tab has to show what `world` does.
-pub fn put_up_frame(tab: BrowserTab, world: World, from: (Int, Int), to: (Int, Int)) {
-  tab.click("Keep")
-  drag(tab, seen_at(world, place_at(from)), seen_at(world, place_at(to)))
-  wait(250ms)
-}
-
-pub fn frame_size(tab: BrowserTab) -> Text? { tab.texts(css(".framing strong")).first() }
 
 test "a frame is drawn round bright lace, and the rest is shaded until it's dropped" {
   set_time_limit(32m)
@@ -26,8 +17,7 @@ test "a frame is drawn round bright lace, and the rest is shaded until it's drop
   draw(tab)
   expect frame_size(tab) == "200 by 140 mm"
   for side in [(400, 100), (600, 160), (450, 60), (550, 200)] {
-    (x, y) = seen_at(world, place_at(side))
-    expect is_golden(tab.color_at(css("canvas"), x, y))
+    expect is_golden(color_at(tab, seen_at(world, place_at(side))))
   }
 
   // These are the same petal of two roses.
@@ -41,14 +31,14 @@ test "the keyboard can frame, the work waits, and Escape or another tool drops t
   set_time_limit(8m)
   tab = open_first_screen()
   tab.press("5")
-  tab.press_in(css("canvas"), "enter")
+  tab.press_in(css(curtain), "enter")
   tab.press("p")
   wait(250ms)
   expect tab.texts(css(".framing p")) == ["0 by 0 mm Tap the other corner."]
 
   // An arrow moves by a tenth of the window, which is 61 mm across or 38 down. The folds add a
   // little, since the frame is measured on the flat lace.
-  for key in ["up", "up", "right", "enter"] { tab.press_in(css("canvas"), key) }
+  for key in ["up", "up", "right", "enter"] { tab.press_in(css(curtain), key) }
   wait(2s)
   expect frame_size(tab) == "62 by 76 mm" and figures(tab)[1] == "31,110 pins"
 
@@ -69,31 +59,19 @@ fn expect_to_fit_phone(tab: BrowserTab) {
   }
 }
 
-pub fn open_phone(has_touch_screen: Bool) -> BrowserTab {
-  tab = open_blank_tab()
-  tab.add_gpu()
-  if has_touch_screen { tab.add_touch_screen() }
-  tab.resize(375, 700)
-  tab.set_frame_rate(4)
-  tab.visit("/")
-  tab.set_gpu_drawing(false)
-  wait(500ms)
-  tab
-}
-
 test "on a phone, the hint and controls reach no higher than 510, and are easy to tap" {
   set_time_limit(8m)
-  tab = open_phone(each(true, false))
+  tab = open(width: 375, height: 700, has_touch_screen: each(true, false))
   expect tab.texts("Friezes") == ["Friezes"]
   for tool in Choice.all {
     tab.click(tool.label)
     expect_to_fit_phone(tab)
   }
 
-  drag(tab, (100.0, 200.0), (100.0, 200.0))
+  click_at(tab, (100.0, 200.0))
   expect_to_fit_phone(tab)
   tab.click("Zoom in")
-  for _ in 0..8 { tab.press_in(css("canvas"), "up") }
+  for _ in 0..8 { tab.press_in(css(curtain), "up") }
   expect_to_fit_phone(tab)
   expect frame_size(tab) == "0 by 0 mm" and tab.is_visible("Back to the bobbins")
 }
@@ -101,11 +79,6 @@ test "on a phone, the hint and controls reach no higher than 510, and are easy t
 // ## Undoing a snip
 
 const undo = "Undo snip"
-
-fn at_work(tab: BrowserTab) -> Text {
-  wait(250ms)
-  figures(tab)[0]
-}
 
 test "the button is there just while a slash can be undone, and its bobbins hang again" {
   set_time_limit(16m)
@@ -136,14 +109,14 @@ test "Ctrl+Z and Cmd+Z each undo one snip, and other keys don't" {
   set_time_limit(8m)
   tab = open_first_screen()
   tab.click("Snip")
-  for point in [(150.0, 445.0), (510.0, 445.0), (640.0, 650.0)] { drag(tab, point, point) }
+  for point in [(150.0, 445.0), (510.0, 445.0), (640.0, 650.0)] { click_at(tab, point) }
   for keys in ["z", "ctrl+shift+z"] { tab.press(keys) }
   expect at_work(tab) == "998 at work"
   tab.press("ctrl+z")
   expect at_work(tab) == "999 at work"
-  tab.press_in(css("canvas"), "meta+z")
+  tab.press_in(css(curtain), "meta+z")
   expect at_work(tab) == "1,000 at work"
-  drag(tab, (510.0, 445.0), (510.0, 445.0))
+  click_at(tab, (510.0, 445.0))
   expect at_work(tab) == "999 at work"
 }
 
@@ -152,7 +125,7 @@ test "the card's snip is undone with a brush in hand, which leaves the paint" {
   (tab, world) = (open_first_screen(), first_screen())
   on_thread = seen_at(world, in_pitches(spans_of(599, world)[110].to))
   tab.click("Snip")
-  drag(tab, on_thread, on_thread)
+  click_at(tab, on_thread)
   wait(250ms)
   expect tab.texts(css(".thread h2")) == ["Linen, bobbin 600"]
   tab.click("Snip this thread")
@@ -190,10 +163,10 @@ test "Ctrl+Z does nothing in the album, and the button goes after six seconds of
 
 test "on a phone, there's room for the undo with any tool, and with a frame far from the bobbins" {
   set_time_limit(8m)
-  tab = open_phone(each(true, false))
+  tab = open(width: 375, height: 700, has_touch_screen: each(true, false))
   tab.click("Pause")
   tab.click("Snip")
-  drag(tab, (187.0, 400.0), (187.0, 400.0))
+  click_at(tab, (187.0, 400.0))
   for tool in Choice.all {
     tab.click(tool.label)
     expect_to_fit_phone(tab)
@@ -201,10 +174,10 @@ test "on a phone, there's room for the undo with any tool, and with a frame far 
       and not tab.bounding_box(undo).overlaps(tab.bounding_box(css(".hint")))
   }
 
-  drag(tab, (100.0, 200.0), (100.0, 200.0))
+  click_at(tab, (100.0, 200.0))
   expect_to_fit_phone(tab)
   tab.click("Zoom in")
-  for _ in 0..8 { tab.press_in(css("canvas"), "up") }
+  for _ in 0..8 { tab.press_in(css(curtain), "up") }
   expect_to_fit_phone(tab)
   expect frame_size(tab) == "0 by 0 mm" and tab.is_visible("Back to the bobbins")
   tab.click(undo)

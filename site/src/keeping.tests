@@ -1,24 +1,16 @@
 import test_tabs { BrowserTab, becomes_true, css, wait }
-import ./app { drag, figures }
-import ./controls { frame_size, open_first_screen, put_up_frame }
+import ./testing/albums {
+  keep_framed, keep_piece, labels, open_piece_at, put_up_frame, rose_label, visit_album,
+}
+import ./testing/tabs {
+  click_at, curtain, figures, frame_size, open_first_screen, piece_canvas, reload,
+}
 import ./testing/worlds { first_screen }
 import ./world { World }
 
 with test_tabs
 
 const refusal = "The album is full. Throw a piece away first."
-
-pub fn keep_framed(tab: BrowserTab) {
-  tab.click("Keep this piece")
-  expect becomes_true(10s, () => tab.is_visible(css(".album")))
-  wait(250ms)
-}
-
-// This leaves the album open.
-pub fn keep_piece(tab: BrowserTab, world: World, from: (Int, Int), to: (Int, Int)) {
-  put_up_frame(tab, world, from, to)
-  keep_framed(tab)
-}
 
 // Keeps a piece of each width, which is 20 mm tall, and goes back to the curtain.
 fn keep_strips(tab: BrowserTab, world: World, widths: [Int]) {
@@ -28,25 +20,9 @@ fn keep_strips(tab: BrowserTab, world: World, widths: [Int]) {
   }
 }
 
-pub fn labels(tab: BrowserTab) -> List<Text> { tab.texts(css(".album .piece-label")) }
-
 fn widths(tab: BrowserTab) -> List<Int> {
   labels(tab).map(label => label.cut(' ').0.to_int() else panic("not a width"))
 }
-
-pub fn visit_album(tab: BrowserTab) {
-  tab.click("Album")
-  wait(250ms)
-}
-
-// Places in the album are counted from 1.
-pub fn open_piece_at(tab: BrowserTab, place: Int) {
-  tab.click(css(".album li:nth-child({place}) button", text: "Open it"))
-  expect becomes_true(10s, () => tab.is_visible(css(".viewer")))
-  wait(500ms)
-}
-
-pub const rose_label = "200 by 140 mm Mar 1, 2027 3,500 pins, 241 threads, 41,729 mm of thread"
 
 test "an empty album says how to keep a piece, and then lists each with its label, newest first" {
   set_time_limit(8m)
@@ -96,7 +72,7 @@ test "the work waits for the frame and the album, and then goes on as if neither
   set_time_limit(8m)
   tab = open_first_screen()
   tab.click("Snip")
-  drag(tab, (510.0, 445.0), (510.0, 445.0))
+  click_at(tab, (510.0, 445.0))
   wait(250ms)
   put_up_frame(tab, first_screen(), (400, 60), (600, 200))
   tab.click("Pause")
@@ -107,8 +83,8 @@ test "the work waits for the frame and the album, and then goes on as if neither
   tab.press("h")
   wait(5s)
   open_piece_at(tab, 1)
-  tab.press_in(css(".viewer canvas"), "+")
-  tab.press_in(css(".viewer canvas"), "enter")
+  tab.press_in(css(piece_canvas), "+")
+  tab.press_in(css(piece_canvas), "enter")
   wait(5s)
   expect tab.is_visible(css(".viewer .thread"))
 
@@ -130,12 +106,6 @@ fn throw_away_piece(tab: BrowserTab, place: Int, answer: Str = "Throw it away") 
   tab.click(css(".album li:nth-child({place}) button", text: "Throw away"))
   tab.click(answer)
   wait(250ms)
-}
-
-pub fn reload(tab: BrowserTab) {
-  tab.reload()
-  tab.set_gpu_drawing(false)
-  wait(500ms)
 }
 
 test "two tabs keep twelve between them, and a thirteenth waits until one is thrown away" {
@@ -209,7 +179,7 @@ test "a piece that the browser won't store is kept for this visit, beside those 
 }
 
 // The name under which the album's piece in this place is stored.
-pub fn path_of(tab: BrowserTab, place: Int) -> Text {
+fn path_of(tab: BrowserTab, place: Int) -> Text {
   key = tab.attribute(css(".album li:nth-child({place})"), "data-key") else panic("it has a key")
   "pieces/{key}"
 }

@@ -1,21 +1,15 @@
 import test_tabs { BoundingBox, BrowserTab, css, wait }
-import ./app { colors, drag, draw, figures, is_golden, open }
-import ./controls { frame_size, open_first_screen, put_up_frame }
-import ./keeping { keep_piece, open_piece_at, visit_album }
+import ./testing/albums { keep_piece, open_piece_at, put_up_frame, visit_album }
+import ./testing/tabs {
+  click_at, colors, curtain, drag, draw, figures, frame_size, is_golden, open, open_first_screen,
+  piece_canvas,
+}
 import ./testing/worlds { first_screen }
 
 with test_tabs
 
-// Points at whatever is at this point of the window.
-fn point_at(tab: BrowserTab, point: (F64, F64)) {
-  tab.point_at(css(".viewer, main:not(:has(.viewer))"), point.0, point.1)
-}
-
-fn click_at(tab: BrowserTab, point: (F64, F64)) {
-  point_at(tab, point)
-  tab.pointer_down()
-  tab.pointer_up()
-}
+// A press on this goes to whatever is at that point of the window.
+const anything = ".viewer, main:not(:has(.viewer))"
 
 fn middle_of(box: BoundingBox) -> (F64, F64) { (box.x + box.width / 2, box.y + box.height / 2) }
 
@@ -30,7 +24,7 @@ fn first_click(tab: BrowserTab, label: Str) -> (F64, F64) {
 
 fn click_twice(tab: BrowserTab, label: Str) -> (F64, F64) {
   point = first_click(tab, label)
-  click_at(tab, point)
+  click_at(tab, point, on: anything)
   wait(450ms)
   point
 }
@@ -136,18 +130,12 @@ fn expect_half_a_second(tab: BrowserTab, label: Str, buttons: Str = css("button"
     .flat_map(box => if after.has(box) { [] } else { points_in(box) })
     .filter(point => not after.any(box => box.overlaps(spot_at(point))))
   expect points.has(middle)
-  for point in points { click_at(tab, point) }
+  for point in points { click_at(tab, point, on: anything) }
   wait(340ms)
-  for point in points {
-    point_at(tab, point)
-    tab.pointer_down()
-    point_at(tab, (180.0, 300.0))
-    tab.pointer_up()
-  }
-
+  for point in points { drag(tab, point, (180.0, 300.0), on: anything) }
   wait(110ms)
   expect tab.screen() == screen
-  click_at(tab, middle)
+  click_at(tab, middle, on: anything)
   wait(250ms)
   expect tab.screen() != screen
 }
@@ -162,7 +150,7 @@ test "a press does nothing for half a second wherever a button of the curtain's 
   set_time_limit(16m)
   (width, height) = each((1280, 800), (375, 700))
   tab = open(wants_less_motion: true, width: width, height: height)
-  tab.press_in(css("canvas"), "enter")
+  tab.press_in(css(curtain), "enter")
   wait(250ms)
   tab.click("Snip this thread")
   tab.click("Keep")
@@ -176,7 +164,7 @@ test "a press does nothing for half a second wherever a button of the curtain's 
   expect_half_a_second(tab, "Back to the curtain", buttons: css(".album button"))
 
   put_up_any_frame(tab)
-  for _ in 0..8 { tab.press_in(css("canvas"), "down") }
+  for _ in 0..8 { tab.press_in(css(curtain), "down") }
   wait(250ms)
   expect_half_a_second(tab, "Back to the bobbins")
 }
@@ -195,7 +183,7 @@ test "so it does where one has moved away, or in an opened piece" {
 
   keep_piece(tab, first_screen(), (400, 60), (600, 200))
   open_piece_at(tab, 1)
-  for key in ["+", "+", "enter"] { tab.press_in(css(".viewer canvas"), key) }
+  for key in ["+", "+", "enter"] { tab.press_in(css(piece_canvas), key) }
   wait(250ms)
   expect_half_a_second(tab, "Let go", buttons: css(".viewer button"))
 }
@@ -204,9 +192,9 @@ test "a pinch paints nothing, even if one finger comes down where a button has g
   set_time_limit(16m)
   tab = snip_and_choose_dense([(510.0, 445.0)])
   point = first_click(tab, "Undo snip")
-  tab.finger_down(css("canvas"), point.0, point.1)
-  tab.finger_down(css("canvas"), 300.0, 650.0, finger: 2)
-  tab.finger_move(css("canvas"), 500.0, 650.0, finger: 2)
+  tab.finger_down(css(curtain), point.0, point.1)
+  tab.finger_down(css(curtain), 300.0, 650.0, finger: 2)
+  tab.finger_move(css(curtain), 500.0, 650.0, finger: 2)
   for finger in [1, 2] { tab.finger_up(finger) }
   expect not has_paint(tab, (490.0, 650.0))
 }

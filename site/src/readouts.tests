@@ -1,7 +1,6 @@
 import test_tabs { BoundingBox, BrowserTab, css, wait }
-import ./app { drag, open }
-import ./controls { open_phone }
-import ./keeping { keep_framed, open_piece_at }
+import ./testing/albums { keep_framed, open_piece_at }
+import ./testing/tabs { click_at, curtain, open, piece_canvas }
 
 with test_tabs
 
@@ -10,13 +9,13 @@ fn right_of(box: BoundingBox) -> F64 { box.x + box.width }
 test "on a phone on its side, the card leaves the touched place and half of the window clear" {
   set_time_limit(8m)
   tab = open(wants_less_motion: true, width: 667, height: 331)
-  drag(tab, (500.0, 135.0), (500.0, 135.0))
+  click_at(tab, (500.0, 135.0))
   wait(250ms)
   expect tab.texts(css(".thread h2")) == ["Linen, bobbin 583"]
   expect tab.bounding_boxes(css(".heading, .thread")).all(box => right_of(box) <= 333.0)
 
   // This fails if anything covers the place.
-  tab.point_at(css("canvas"), 500.0, 135.0)
+  tab.point_at(css(curtain), 500.0, 135.0)
   tab.resize(844, 340)
   expect tab.bounding_boxes(css(".heading, .thread")).all(box => right_of(box) <= 422.0)
 }
@@ -44,18 +43,18 @@ fn expect_half_of_short_windows(tab: BrowserTab, plates: Str, others: Str) {
 
 test "in any short window, the heading and either card keep to half of the width" {
   set_time_limit(16m)
-  tab = open_phone(each(true, false))
+  tab = open(width: 375, height: 700, has_touch_screen: each(true, false))
   (plates, toolbar) = (".heading, .thread", ".hint, .toolbar .plate, .toolbar button")
   tab.click("Pause")
   expect_half_of_short_windows(tab, plates, toolbar)
 
   // The toolbar is largest with the silks, or with a frame far from the bobbins.
-  for key in ["4", "up", "enter"] { tab.press_in(css("canvas"), key) }
+  for key in ["4", "up", "enter"] { tab.press_in(css(curtain), key) }
   wait(250ms)
   expect tab.is_visible(css(".thread"))
   expect_half_of_short_windows(tab, plates, toolbar)
   for key in ["5", "enter", "up", "up", "left", "enter", "up", "up", "up", "up"] {
-    tab.press_in(css("canvas"), key)
+    tab.press_in(css(curtain), key)
   }
 
   tab.click("Zoom in")
@@ -66,7 +65,7 @@ test "in any short window, the heading and either card keep to half of the width
   tab.click("Let go")
   keep_framed(tab)
   open_piece_at(tab, 1)
-  tab.press_in(css(".viewer canvas"), "enter")
+  tab.press_in(css(piece_canvas), "enter")
   wait(250ms)
   expect_half_of_short_windows(
     tab,

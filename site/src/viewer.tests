@@ -1,17 +1,19 @@
 import shading { Vec2, vec2 }
 import test_tabs { BrowserTab, TestColor, becomes_true, css, wait }
-import ./app { drag, draw, is_red, open_and_slash }
-import ./controls { open_first_screen }
 import ./inspection { Inspection }
-import ./keeping { keep_framed, keep_piece, labels, open_piece_at, reload, rose_label, visit_album }
+import ./testing/albums {
+  card_of_600, keep_framed, keep_piece, labels, open_piece_at, rose_label, visit_album,
+}
 import ./testing/makers { crest_of, crests_of, strands_at, turns_in }
 import ./testing/png { colors_in, read_png }
+import ./testing/tabs {
+  click_at, color_at, curtain, drag, draw, is_red, open_and_slash, open_first_screen, piece_canvas,
+  reload,
+}
 import ./testing/visitor { seen_at, window_point }
 import ./testing/worlds { first_screen, piece_of, rose_in, slashed_world, world_with_snipped_hem }
 
 with test_tabs
-
-const piece_canvas = ".viewer canvas"
 
 // What the tab's canvas should be showing of the rose.
 fn rose_as_in(tab: BrowserTab) -> Inspection {
@@ -19,23 +21,18 @@ fn rose_as_in(tab: BrowserTab) -> Inspection {
   rose_in(box.width.round(), box.height.round())
 }
 
-fn color_of(tab: BrowserTab, rose: Inspection, place: Vec2) -> TestColor {
-  point = window_point(rose.camera, place)
-  tab.color_at(css(piece_canvas), point.0, point.1)
+fn color_on_piece(tab: BrowserTab, rose: Inspection, place: Vec2) -> TestColor {
+  color_at(tab, window_point(rose.camera, place), on: piece_canvas)
 }
 
 fn is_velvet(color: TestColor) -> Bool { color is TestColor { r: 0..=20, b: 40..=70, a: 255, .. } }
 
+fn on_thread_600(rose: Inspection) -> Vec2 { crests_of(599, turns_in(rose.lace))[20] }
+
 fn touch_bobbin_600(tab: BrowserTab, rose: Inspection) {
-  point = window_point(rose.camera, crests_of(599, turns_in(rose.lace))[20])
-  tab.point_at(css(piece_canvas), point.0, point.1)
-  tab.pointer_down()
-  tab.pointer_up()
+  click_at(tab, window_point(rose.camera, on_thread_600(rose)), on: piece_canvas)
   wait(1s)
 }
-
-const card_of_600 =
-  "Linen, bobbin 600 Wound 1255 mm Left 874 Here 207 Elsewhere 174 Cut off 0 Let go"
 
 test "an opened piece lies flat on velvet, and a touch lights a thread and gives its account" {
   set_time_limit(12m)
@@ -46,16 +43,17 @@ test "an opened piece lies flat on velvet, and a touch lights a thread and gives
   draw(tab)
   rose = rose_as_in(tab)
   (crests, others) = (crests_of(599, turns_in(rose.lace)), crests_of(480, turns_in(rose.lace)))
-  expect others.size > 20 and (crests + others).all(crest => color_of(tab, rose, crest).r > 120)
+  expect others.size > 20
+    and (crests + others).all(crest => color_on_piece(tab, rose, crest).r > 120)
   for place in [vec2(196, 65), vec2(304, 65), vec2(250, 26), vec2(250, 104)] {
-    expect is_velvet(color_of(tab, rose, place))
+    expect is_velvet(color_on_piece(tab, rose, place))
   }
 
   touch_bobbin_600(tab, rose)
   draw(tab)
   expect tab.texts(css(".viewer .thread")) == [card_of_600]
-  expect crests.all(crest => color_of(tab, rose, crest).r > 230)
-  expect others.all(crest => color_of(tab, rose, crest).r < 170)
+  expect crests.all(crest => color_on_piece(tab, rose, crest).r > 230)
+  expect others.all(crest => color_on_piece(tab, rose, crest).r < 170)
 
   tab.resize(320, 600)
   wait(250ms)
@@ -96,8 +94,8 @@ test "a piece's label, card and picture outlast a snip, the roller, a reload and
   tab.click("Back to the curtain")
 
   tab.click("Snip")
-  on_thread = seen_at(world, crests_of(599, turns_in(rose.lace))[20])
-  drag(tab, on_thread, on_thread)
+  on_thread = seen_at(world, on_thread_600(rose))
+  click_at(tab, on_thread)
   wait(250ms)
   expect tab.texts(css(".thread h2")) == ["Linen, bobbin 600"]
   tab.click("Snip this thread")
@@ -117,7 +115,7 @@ test "a piece's label, card and picture outlast a snip, the roller, a reload and
   tab.lose_gpu()
   wait(8s)
   expect_rose(tab, rose, file)
-  expect color_of(tab, rose, crests_of(599, turns_in(rose.lace))[20]).r > 230
+  expect color_on_piece(tab, rose, on_thread_600(rose)).r > 230
 
   // On a phone, and close up.
   tab.resize(375, 700, pixel_ratio: 2.0)
@@ -171,7 +169,7 @@ test "a full-width picture has its hem whole, where that leans out past 0 mm" {
   shown.step(0.0)
   leftmost = shown.fringe.hanging.values().min_by(thread => thread.head.x) else panic("some hang")
   point = seen_at(shown, leftmost.head - vec2(1, 0))
-  drag(tab, point, point)
+  click_at(tab, point)
   tab.click("Pause")
   wait(25s)
   tab.click("Pause")
