@@ -383,7 +383,7 @@ test "the lace is still there after the GPU has been lost, and blind touches are
   expect whiteness(tab, 400.0, 250.0) > 40
 }
 
-test "a gesture that began with no GPU does nothing once it's back" {
+test "a gesture that began with no GPU does nothing once the GPU is back" {
   set_time_limit(8m)
   on_lace = (310.0, 230.0)
   in_fringe = (490.0, 330.0)

@@ -80,7 +80,7 @@ test "on a phone, the hint and controls reach no higher than 510, and are easy t
 
 const undo = "Undo snip"
 
-test "the button is there just while a slash can be undone, and its bobbins hang again" {
+test "Undo snip is there just while a slash can be undone, and its bobbins hang again" {
   set_time_limit(16m)
   tab = open_first_screen()
   tab.press("ctrl+z")
@@ -141,7 +141,7 @@ test "the card's snip is undone with a brush in hand, which leaves the paint" {
   expect colors(tab, (510.0, 620.0), (690.0, 620.0)).all(is_golden)
 }
 
-test "Ctrl+Z does nothing in the album, and the button goes after six seconds of work" {
+test "Ctrl+Z does nothing in the album, and Undo snip goes after six seconds of work" {
   set_time_limit(8m)
   tab = open_first_screen()
   tab.click("Snip")

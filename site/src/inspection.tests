@@ -6,7 +6,7 @@ import ./testing/visitor { as_point, window_point }
 import ./testing/worlds { bare_world, first_screen, piece_of, rose_in, spans_of }
 import ./world { Point }
 
-test "a touch on any stretch of a thread lights all three, and nothing between them" {
+test "a touch on any of a thread's three stretches in a piece lights them all, and nothing between" {
   var rose = rose_in(1280.0, 740.0)
   whole = spans_of(599, first_screen()).map(span => (in_pitches(span.from), in_pitches(span.to)))
   for crest in crests_of(599, turns_in(rose.lace)) {
@@ -40,7 +40,7 @@ test "a piece is fitted to the window, and stays so as that changes" {
   expect rose.camera.scale == 5.0 and not rose.camera.can_zoom_out()
 }
 
-test "it zooms as closely as the curtain, can't be dragged out of sight, and can be fitted again" {
+test "a piece zooms as closely as the curtain, can't be dragged away, and can be fitted again" {
   var rose = rose_in(1120.0, 820.0), world = first_screen()
   rose.handle(:zoom(99.0))
   world.handle(:zoom(99.0))

@@ -42,13 +42,13 @@ fn rows_to_silk(take maker: Lacemaker, index: SlotIndex) -> Int? {
   none
 }
 
-test "a fresh bobbin is hung in 22 rows on" {
+test "a fresh bobbin is hung in 22 rows after a snip" {
   expect rows_to_silk(maker_after(each(0, 20, 21)), each(100, 501, 502, 903)) == 22
 }
 
 // Pairs 1 and 2 lose all their threads in row 13. The outermost pair then gives up one of its own,
 // and takes one of pair 1's gaps in return.
-test "at a hem it's 23 rows on, if the outermost pair has no pin in the 22nd" {
+test "at a hem, a fresh bobbin comes 23 rows on if the outermost pair has no pin in the 22nd" {
   var waits = Set<Int?>()
   for watched in 2..4 {
     var maker = maker_after(21)

@@ -123,7 +123,7 @@ test "a piece from 0 mm has the pins of a hem that leans out round a snip" {
   for right in [20, 500, 1000] { audit_piece(world, 0, right, 220, 320) }
 }
 
-test "it has those that eyelets push out too, and a piece from 2 mm doesn't" {
+test "a piece from 0 mm has the pins that eyelets push past the hem, and one from 2 mm doesn't" {
   set_time_limit(2m)
   var world = first_screen()
   world.settings.tool = :paint(:open)

@@ -54,7 +54,7 @@ test "a double click on Undo snip leaves no paint, and a click there a second la
   expect has_paint(tab, point)
 }
 
-test "a click anywhere else paints at once" {
+test "just after Undo snip has gone, a click anywhere else paints at once" {
   set_time_limit(16m)
   tab = snip_and_choose_dense([(510.0, 445.0)])
   _ = first_click(tab, "Undo snip")
@@ -169,7 +169,7 @@ test "a press does nothing for half a second wherever a button of the curtain's 
   expect_half_a_second(tab, "Back to the bobbins")
 }
 
-test "so it does where one has moved away, or in an opened piece" {
+test "a press does nothing for half a second where a button has moved, or gone from an opened piece" {
   set_time_limit(16m)
   tab = open_first_screen()
 

@@ -132,7 +132,7 @@ test "nothing is undone in the album, and a snip that's left goes on as ever" {
 
 // ## While the work goes on
 
-test "six seconds on, the threads come back as they were, and the finished lace stays as it is" {
+test "an undo after six seconds brings the threads back as they were, and leaves the finished lace" {
   var world = with_scissors()
   slash(edit world, 510.0, 770.0)
   run(edit world, 20)
@@ -193,7 +193,7 @@ test "a snip can be undone for 15 rows, which is 6 seconds, or 1.5 in a hurry" {
   expect world.snips.is_empty() and undo(edit world) == 998
 }
 
-test "a slow slash has its time from the lift" {
+test "a slow slash can be undone for six seconds from its lift" {
   var world = with_scissors()
   start_drag(edit world, (510.0, 445.0), (640.0, 445.0))
   run(edit world, 3)

@@ -2,7 +2,7 @@ import ../testing/worlds { small_screen }
 
 // The thread or bobbin that the shaders paint at this place, unless that's a close call. A bobbin's
 // shadow is less than half opaque.
-fn plainly_seen(place: Vec2, fringe: Fringe, lens: Lens) -> Int? {
+fn seen_in_fringe(place: Vec2, fringe: Fringe, lens: Lens) -> Int? {
   var threads = List<Int>(), front: (Int, F32)? = none
   for thread, hanging in fringe.hanging {
     if abs(hanging.head.x - place.x) > 10 { continue }
@@ -27,7 +27,7 @@ test "the scissors choose the thread or bobbin that's drawn where they tap" {
   var tapped = 0
   for k in 0..5000 {
     place = vec2(500 * random(2 * k), 120 + 40 * random(2 * k + 1))
-    thread = plainly_seen(place, world.fringe, lens) else continue
+    thread = seen_in_fringe(place, world.fringe, lens) else continue
     expect world.fringe.nearest(place, 3) == thread
     tapped += 1
   }

@@ -40,6 +40,6 @@ test "brass pins stand just where a thread was lately laid or hung in" (
   watch_pins(F64(tenths) / 10, min(ends[0], ends[1]), max(ends[0], ends[1]))
 }
 
-test "they still do when every thread has been cut" {
+test "once every thread is cut, brass pins stand just where one was lately laid or hung in" {
   watch_pins(each(0.0, 12.0, 20.5), 0, slot_count - 1)
 }

@@ -73,7 +73,7 @@ fn fragments(ribbon: Ribbon, lens: Lens) -> List<(F32, F32)> {
 }
 
 // The thread that's drawn on top at this place, unless that's a close call.
-fn plainly_seen(place: Vec2, maker: Lacemaker) -> Int? {
+fn seen_in_lace(place: Vec2, maker: Lacemaker) -> Int? {
   beat = F32(maker.beat)
   view = Camera2d { top_left: draped(place, beat) - 1, size: vec2(2, 2) }
   lens = Lens { view, pixel: 0.1, beat, roller_y: 0, seconds: 0 }
@@ -102,7 +102,7 @@ test "a touch finds the thread that's drawn on top, in any stitch and any yarn" 
   // These are scattered over a darn and a rose.
   for k in 0..3000 {
     place = vec2(210 + 80 * random(2 * k), 80 * random(2 * k + 1))
-    thread = plainly_seen(place, maker) else continue
+    thread = seen_in_lace(place, maker) else continue
     expect Journey.through(place, maker.lace)?.thread == thread
     touched += 1
     if thread >= 1000 { silks += 1 }
