@@ -1,5 +1,5 @@
-// Opens the built page in Chromium, for what a page test can't set up: a slow phone, forced colors
-// and the browser's own font size.
+// Opens the built page in Chromium, for what a page test can't set up: a slow phone, forced colors,
+// the browser's own font size and a drag with the right button.
 import { spawn } from "node:child_process";
 import { once } from "node:events";
 import { mkdtemp, readFile, rm } from "node:fs/promises";
@@ -117,6 +117,14 @@ class Tab {
     await this.finger("touchStart", from);
     await this.finger("touchMove", to);
     await this.finger("touchEnd");
+    await this.frame();
+  }
+
+  // Clicks or drags with one of the mouse's buttons.
+  async mouse(button, from, to = from) {
+    for (const [type, [x, y]] of [["mousePressed", from], ["mouseMoved", to], ["mouseReleased", to]]) {
+      await this.send("Input.dispatchMouseEvent", { type, x, y, button, clickCount: 1 });
+    }
     await this.frame();
   }
 }

@@ -148,6 +148,14 @@ test "the work goes at two and a half rows a second, or ten in a hurry, or pause
   expect pins_worked_in(tab, 1s) == 0
 }
 
+test "the work slows for someone who leans in" {
+  set_time_limit(8m)
+  tab = open_first_screen()
+  for label in ["Zoom in", "Zoom in", "Pause"] { tab.click(label) }
+  wait(20s)
+  expect figures(tab)[1] == "37,575 pins"
+}
+
 fn is_lit(tab: BrowserTab, world: World, place: Vec2) -> Bool {
   color = color_at(tab, seen_at(world, place))
   color.r > 190 and color.g > 170 and color.b > 100

@@ -47,15 +47,31 @@ test "the keyboard can frame, the work waits, and Escape or another tool drops t
   expect frame_size(tab) is none and figures(tab)[1] != "31,110 pins"
 }
 
+test "with Keep chosen, the heading asks for a frame, and a narrow one says what it needs" {
+  set_time_limit(8m)
+  tab = open_first_screen()
+  put_up_frame(tab, first_screen(), (400, 100), (418, 200))
+  expect tab.texts(css(".heading p")) == ["Frame a piece of the lace to keep it."]
+  expect tab.texts(css(".framing p")) == ["18 by 100 mm It needs 20 each way."]
+}
+
+// Every button has to be wholly in a window of this size, and clear of the others.
+fn expect_buttons_apart(tab: BrowserTab, width: F64, height: F64) {
+  buttons = tab.bounding_boxes(css("button"))
+  for i, button in buttons {
+    expect button.x >= 0.0 and button.x + button.width <= width
+    expect button.y >= 0.0 and button.y + button.height <= height
+    expect not buttons[..i].any(other => other.overlaps(button))
+  }
+}
+
 fn expect_to_fit_phone(tab: BrowserTab) {
   wait(250ms)
   toolbar = tab.bounding_box(css(".toolbar"))
   expect toolbar.y >= 510.0 and not tab.overflows_horizontally(css(".toolbar, .toolbar button"))
-  buttons = tab.bounding_boxes(css("button"))
-  for i, button in buttons {
-    expect button.y >= 510.0 and button.x >= 0.0 and button.x + button.width <= 375.0
-    expect min(button.width, button.height) >= 32.0
-    expect not buttons[..i].any(other => other.overlaps(button))
+  expect_buttons_apart(tab, 375.0, 700.0)
+  for button in tab.bounding_boxes(css("button")) {
+    expect button.y >= 510.0 and min(button.width, button.height) >= 32.0
   }
 }
 
@@ -159,6 +175,67 @@ test "Ctrl+Z does nothing in the album, and Undo snip goes after six seconds of 
   tab.press("ctrl+z")
   wait(13_750ms)
   expect figures(tab)[..2] == ["1,000 at work", "42,963 pins"]
+}
+
+test "close up, Undo snip stays for longer, since the work is slower" {
+  set_time_limit(8m)
+  tab = open_first_screen()
+  tab.click("Snip")
+  click_at(tab, (510.0, 445.0))
+  for label in ["Zoom in", "Zoom in", "Pause"] { tab.click(label) }
+  wait(11_500ms)
+  expect tab.is_visible(undo)
+  wait(250ms)
+  expect not tab.is_visible(undo)
+}
+
+test "a slash that the browser cancels is a snip of its own" {
+  set_time_limit(8m)
+  tab = open(wants_less_motion: true, width: 1280, height: 800, has_touch_screen: true)
+  tab.click("Snip")
+  tab.finger_down(css(curtain), 510.0, 445.0)
+  tab.finger_move(css(curtain), 640.0, 445.0)
+  tab.cancel_touch()
+  expect at_work(tab) == "939 at work"
+  tab.finger_down(css(curtain), 640.0, 445.0)
+  tab.finger_move(css(curtain), 770.0, 445.0)
+  tab.finger_up()
+  expect at_work(tab) == "878 at work"
+  for expected in ["939 at work", "1,000 at work"] {
+    tab.click(undo)
+    expect at_work(tab) == expected
+  }
+}
+
+test "Undo snip is above the hint from 1,025 wide, or else in the bottom row, and moves nothing" {
+  set_time_limit(8m)
+  width = each(1025, 1024)
+  tab = open(wants_less_motion: true, width: width, height: 768)
+  tab.click("Snip")
+  before = tab.bounding_boxes(css("button"))
+  tab.press_in(css(curtain), "down")
+  tab.press("enter")
+  expect at_work(tab) == "999 at work" and tab.bounding_boxes(css("button:not(.undo)")) == before
+
+  (box, album) = (tab.bounding_box(undo), tab.bounding_box("Album"))
+  if width == 1025 {
+    expect box.y + box.height <= tab.bounding_box(css(".hint")).y
+  } else {
+    expect album.y < box.y + box.height / 2 < album.y + album.height
+    expect album.x + album.width < box.x
+      and box.x + box.width < tab.bounding_box(css(".zoomable-buttons")).x
+  }
+}
+
+test "at 320 by 568, every button is clear, even with an undo and a frame far from the bobbins" {
+  set_time_limit(8m)
+  tab = open(wants_less_motion: true, width: 320, height: 568, has_touch_screen: each(true, false))
+  for key in ["4", "down", "enter"] { tab.press_in(css(curtain), key) }
+  expect at_work(tab) == "999 at work"
+  for key in ["5", "enter"] + List.filled(8, "down") { tab.press_in(css(curtain), key) }
+  wait(250ms)
+  expect [undo, "Keep this piece", "Back to the bobbins"].all(label => tab.is_visible(label))
+  expect_buttons_apart(tab, 320.0, 568.0)
 }
 
 test "on a phone, there's room for the undo with any tool, and with a frame far from the bobbins" {

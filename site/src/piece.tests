@@ -133,3 +133,10 @@ test "a piece from 0 mm has the pins that eyelets push past the hem, and one fro
   expect piece_of(world, (2, 1000), (240, 440)).label().pins == 25_080
   expect piece_of(world, (0, 1000), (240, 440)).label().pins == 25_130
 }
+
+test "no frame holds the 30 pins that stand above 0 mm" {
+  world = first_screen()
+  top = piece_of(world, (0, 1000), (0, 20))
+  expect turns_in(world.maker.lace).count(pin => pin.knot.at.y < 0) == 30
+  expect top.label().pins == 2405 and top.pins.all(pin => pin.knot.at.y >= 0)
+}

@@ -1,8 +1,8 @@
 import test_tabs { BoundingBox, BrowserTab, css, wait }
 import ./testing/albums { keep_piece, open_piece_at, put_up_frame, visit_album }
 import ./testing/tabs {
-  click_at, colors, curtain, drag, draw, figures, frame_size, is_golden, open, open_first_screen,
-  piece_canvas,
+  at_work, click_at, colors, curtain, drag, draw, figures, frame_size, is_golden, open,
+  open_first_screen, piece_canvas,
 }
 import ./testing/worlds { first_screen }
 
@@ -106,6 +106,21 @@ test "a double click on Back to the bobbins leaves no paint" {
   drag(tab, (640.0, 100.0), (640.0, 650.0))
   point = click_twice(tab, "Back to the bobbins")
   expect not tab.is_visible("Back to the bobbins") and not has_paint(tab, point)
+}
+
+test "a key starts no half second, so a click just after Ctrl+Z works where Undo snip was" {
+  set_time_limit(8m)
+  tab = open_first_screen()
+  tab.click("Snip")
+  click_at(tab, (510.0, 445.0))
+  wait(400ms)
+  tab.click("Keep")
+  wait(1s)
+  expect tab.bounding_box("Undo snip").overlaps(spot_at((640.0, 689.0)))
+  tab.press("ctrl+z")
+  wait(150ms)
+  click_at(tab, (640.0, 689.0))
+  expect at_work(tab) == "1,000 at work" and tab.is_visible("Tap the other corner.")
 }
 
 // ## Any button

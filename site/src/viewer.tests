@@ -7,8 +7,8 @@ import ./testing/albums {
 import ./testing/makers { crest_of, crests_of, strands_at, turns_in }
 import ./testing/png { colors_in, read_png }
 import ./testing/tabs {
-  click_at, color_at, curtain, drag, draw, is_red, open_and_slash, open_first_screen, piece_canvas,
-  reload,
+  at_work, click_at, color_at, curtain, drag, draw, is_red, open_and_slash, open_first_screen,
+  piece_canvas, reload,
 }
 import ./testing/visitor { seen_at, window_point }
 import ./testing/worlds { first_screen, piece_of, rose_in, slashed_world, world_with_snipped_hem }
@@ -58,6 +58,27 @@ test "an opened piece lies flat on velvet, and a touch lights a thread and gives
   tab.resize(320, 600)
   wait(250ms)
   expect not tab.overflows_horizontally(css(".viewer, .viewer .thread"))
+}
+
+test "a piece's card shows a snip that came before it was kept, even one that was undone" {
+  set_time_limit(12m)
+  (tab, world) = (open_first_screen(), first_screen())
+  click_at(tab, seen_at(world, on_thread_600(rose_in(1280.0, 800.0))))
+  wait(250ms)
+  tab.click("Snip this thread")
+  expect at_work(tab) == "999 at work"
+  if each(false, true) {
+    tab.click("Undo snip")
+    expect at_work(tab) == "1,000 at work"
+  }
+
+  tab.click("Let go")
+  wait(500ms)
+  keep_piece(tab, world, (400, 60), (600, 200))
+  open_piece_at(tab, 1)
+  touch_bobbin_600(tab, rose_as_in(tab))
+  expect tab.texts(css(".viewer .thread"))
+    == ["Linen, bobbin 600 Wound 1255 mm Left 0 Here 207 Elsewhere 174 Cut off 874 Let go"]
 }
 
 // Saves the opened piece, and returns the file. Unless it `is_drawn`, only its size means anything.
