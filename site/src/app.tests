@@ -125,12 +125,12 @@ test "a touch lights a thread and dims the rest, and its card accounts for a sni
 }
 
 fn pins_worked_in(tab: BrowserTab, time: Duration) -> Int {
-  before = pin_count(tab)
+  before = pins_in_tally(tab)
   wait(time)
-  pin_count(tab) - before
+  pins_in_tally(tab) - before
 }
 
-fn pin_count(tab: BrowserTab) -> Int {
+fn pins_in_tally(tab: BrowserTab) -> Int {
   figures(tab)[1].replace(",", "").strip_suffix(" pins")?.to_int() else panic("not a count of pins")
 }
 

@@ -38,16 +38,16 @@ pub fn growth(began: F32, beat: F32) -> F32 { smoothstep(0, stitch_beats, beat -
 // Dyed silk is heavier than linen, so that one thread of it can be followed from afar.
 const silk_girth: F32 = 0.15
 
-pub fn Curve.of(pin: Turn, strand: Strand) -> Curve {
-  (knot, route) = (pin.knot, strand.route)
-  mate = pin.strands[route.start ^ 1] else strand
+pub fn Curve.of(turn: Turn, strand: Strand) -> Curve {
+  (knot, route) = (turn.knot, strand.route)
+  mate = turn.strands[route.start ^ 1] else strand
   (from, to) = (in_pitches(strand.span.from), in_pitches(strand.span.to))
   from_sway = (from - in_pitches(mate.span.from)) / 2
   in_knot = in_pitches(knot.entry(route.entry))
   entry_sway = (in_knot - in_pitches(knot.entry(mate.route.entry))) / 2
 
   // A thread that's alone at its pin has no others to go round, so it's pulled taut.
-  is_alone = pin.strands.count(laid => laid is not none) == 1
+  is_alone = turn.strands.count(laid => laid is not none) == 1
   entry = if is_alone { from.mix(to, 0.5) } else { in_knot }
 
   // A thread that crosses others and comes back to its own side has to reach round them.
@@ -69,7 +69,7 @@ pub fn Curve.of(pin: Turn, strand: Strand) -> Curve {
     crossings: F32(route.crossings),
     leg_lift: lift(route.start),
     bend_lift: lift(route.entry),
-    from_girth: max(F32(pin.came_from[route.start / 2].girth) / pitch, least_girth),
+    from_girth: max(F32(turn.came_from[route.start / 2].girth) / pitch, least_girth),
     girth: max(F32(knot.stitch.girth) / pitch, least_girth),
   }
 }
@@ -116,10 +116,10 @@ pub fn Curve.approach(self, place: Vec2) -> (F32, F32) {
 }
 
 fn Curve.on_leg(self, t: F32) -> Vec3 {
-  turn = pi * @twists
+  angle = pi * @twists
   middle =
-    (@from - @from_sway).mix(@entry - @entry_sway * cos(turn), t) + @ease * (t * (1 - t).powi(4))
-  Vec3.of(middle + @from_sway.mix(@entry_sway, t) * cos(turn * t), @leg_lift * sin(turn * t))
+    (@from - @from_sway).mix(@entry - @entry_sway * cos(angle), t) + @ease * (t * (1 - t).powi(4))
+  Vec3.of(middle + @from_sway.mix(@entry_sway, t) * cos(angle * t), @leg_lift * sin(angle * t))
 }
 
 fn Curve.on_bend(self, t: F32) -> Vec3 {

@@ -24,8 +24,8 @@ fn curves_of(stitch: Stitch) -> List<Curve> {
   }
 
   strands = pillow.work(Pin { row: 0, column: 0 }, knot)
-  pin = Turn { knot, strands, came_from: [stitch; 2], beat: 0.0, holds_thread: true }
-  strands.filter_map(strand => Curve.of(pin, try strand))
+  turn = Turn { knot, strands, came_from: [stitch; 2], beat: 0.0, holds_thread: true }
+  strands.filter_map(strand => Curve.of(turn, try strand))
 }
 
 test "a curve runs from tip to tip without a jump" (stitch: Stitch) {
@@ -81,10 +81,10 @@ fn expect_lone_threads_taut(slashes: [Slash]) {
   }
 
   work_for(edit maker, longest_mend)
-  for pin in turns_in(maker.lace) {
-    strands = strands_at(pin)
+  for turn in turns_in(maker.lace) {
+    strands = strands_at(turn)
     for strand in strands {
-      curve = Curve.of(pin, strand)
+      curve = Curve.of(turn, strand)
       if strands.size == 1 {
         expect_taut(curve, strand)
         if last.get(strand.span.thread) is some((before, end)) {

@@ -68,20 +68,20 @@ pub fn Frame.holds(self, spot: Spot) -> Bool {
   @left * pitch <= x < @right * pitch and @top * pitch <= spot.y < @bottom * pitch
 }
 
-pub proof fn frames_that_meet_share_no_pin(first: Frame, second: Frame, pin: Spot) {
+pub proof fn frames_that_meet_share_no_pin(first: Frame, second: Frame, spot: Spot) {
   claim if first.right == second.left or first.bottom == second.top {
-    not (first.holds(pin) and second.holds(pin))
+    not (first.holds(spot) and second.holds(spot))
   }
 }
 
 // However far a hem has been pushed out, and wherever the curtain is divided.
-pub proof fn frames_that_span_the_curtain_leave_no_pin_out(frame: Frame, divide: Size, pin: Spot) {
+pub proof fn frames_that_span_the_curtain_leave_no_pin_out(frame: Frame, divide: Size, spot: Spot) {
   claim if (frame.left, frame.right) == (0, 500) {
-    frame.holds(pin) == (frame.top * pitch <= pin.y < frame.bottom * pitch)
+    frame.holds(spot) == (frame.top * pitch <= spot.y < frame.bottom * pitch)
   }
 
-  claim if frame.left <= divide <= frame.right and frame.holds(pin) {
-    Frame { ..frame, right: divide }.holds(pin) or Frame { ..frame, left: divide }.holds(pin)
+  claim if frame.left <= divide <= frame.right and frame.holds(spot) {
+    Frame { ..frame, right: divide }.holds(spot) or Frame { ..frame, left: divide }.holds(spot)
   }
 }
 

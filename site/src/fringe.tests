@@ -26,8 +26,8 @@ test "each bobbin on the pillow hangs below the tip of its own thread" {
 
 test "a thread whose stitch has only just begun still hangs from where it was" {
   var maker = Lacemaker()
-  while maker.lace.pin_count == 0 { maker.advance(0.001, friezes.mark_at) }
-  span = maker.lace.panels[0].pins[0].strands[0]?.span else panic("nothing has been snipped")
+  while maker.lace.pins_worked == 0 { maker.advance(0.001, friezes.mark_at) }
+  span = maker.lace.panels[0].turns[0].strands[0]?.span else panic("nothing has been snipped")
   expect (Fringe(maker).hanging[span.thread].top - in_pitches(span.from)).length() < 0.001
 }
 

@@ -35,10 +35,10 @@ test "every pin round a single snip is counted" {
 test "the threads that cross a hole alone go straight from pin to pin" {
   lone = lone_strands(slashed_world(20).maker.lace)
   expect lone.size > 400
-  for (pin, strand) in lone {
+  for (turn, strand) in lone {
     (from, to) = (in_pitches(strand.span.from), in_pitches(strand.span.to))
     for k in 0..=24 {
-      expect distance_to_segment(Curve.of(pin, strand).at(F32(k) / 24).xy(), from, to) < 0.1
+      expect distance_to_segment(Curve.of(turn, strand).at(F32(k) / 24).xy(), from, to) < 0.1
     }
   }
 }
@@ -46,8 +46,8 @@ test "the threads that cross a hole alone go straight from pin to pin" {
 test "a touch on a lone thread lights it, along the curve that's drawn" {
   set_time_limit(2m)
   var world = slashed_world(20)
-  for (pin, strand) in lone_strands(world.maker.lace) {
-    curve = Curve.of(pin, strand)
+  for (turn, strand) in lone_strands(world.maker.lace) {
+    curve = Curve.of(turn, strand)
     touch(edit world, curve.at(0.5).xy())
     journey = world.journey else panic("there's a thread there")
     expect journey.thread == strand.span.thread and journey.steps.any(step => step.curve == curve)

@@ -15,7 +15,7 @@ pub type Journey {
   pub readonly touched: Vec2,
   pub readonly steps: List<Step> = [],
   pub readonly seconds: F64 = 0.0,
-  pins_seen: Size = 0,
+  turns_seen: Size = 0,
 }
 
 // The journey of the thread that's nearest to this place, if any is in reach. Where several cross,
@@ -30,12 +30,12 @@ fn nearest_thread(place: Vec2, lace: Lace) -> ThreadId? {
   var nearest: ThreadId? = none, least = (touch_reach, F32(0))
   for panel in lace.panels {
     if not panel.overlaps(place.y - touch_reach, place.y + touch_reach) { continue }
-    for pin in panel.pins {
-      if (in_pitches(pin.knot.at) - place).length() > 2 * touch_reach { continue }
-      for laid in pin.strands {
+    for turn in panel.turns {
+      if (in_pitches(turn.knot.at) - place).length() > 2 * touch_reach { continue }
+      for laid in turn.strands {
         strand = laid else continue
         if strand.span.to.y < lace.top { continue }
-        (distance, height) = Curve.of(pin, strand).approach(place)
+        (distance, height) = Curve.of(turn, strand).approach(place)
         rank = (distance, -height)
         if rank < least { (nearest, least) = (strand.span.thread, rank) }
       }
@@ -51,15 +51,15 @@ pub fn Journey.move_to(edit self, thread: ThreadId) { (@thread, @steps) = (threa
 // Adds the strands that the thread has laid since the last call.
 pub fn Journey.follow(edit self, lace: Lace, seconds: F64) {
   for panel in lace.panels {
-    for pin in panel.pins_after(@pins_seen) {
-      for laid in pin.strands {
+    for turn in panel.turns_after(@turns_seen) {
+      for laid in turn.strands {
         if laid is some(strand) and strand.span.thread == @thread {
-          @steps.push(Step { curve: Curve.of(pin, strand), began: pin.beat })
+          @steps.push(Step { curve: Curve.of(turn, strand), began: turn.beat })
         }
       }
     }
   }
 
-  @pins_seen = lace.turn_count
+  @turns_seen = lace.turn_count
   @seconds += seconds
 }

@@ -2,9 +2,9 @@ import ./testing/makers { crest_of, maker_after, strands_at, turns_in, work_for 
 
 test "a touch on any strand finds that strand's thread" {
   maker = maker_after(40)
-  for pin in maker.lace.panels[15].pins[..60] {
-    for strand in strands_at(pin) {
-      expect nearest_thread(crest_of(pin, strand), maker.lace) == strand.span.thread
+  for turn in maker.lace.panels[15].turns[..60] {
+    for strand in strands_at(turn) {
+      expect nearest_thread(crest_of(turn, strand), maker.lace) == strand.span.thread
     }
   }
 
@@ -13,12 +13,12 @@ test "a touch on any strand finds that strand's thread" {
 
 test "a touch where two threads of cloth cross finds the one on top" {
   maker = maker_after(20)
-  pin = turns_in(maker.lace).first_where(pin => in_pitches(pin.knot.at) == Vec2 { x: 2, y: 6 })
+  turn = turns_in(maker.lace).first_where(turn => in_pitches(turn.knot.at) == Vec2 { x: 2, y: 6 })
     else panic("that's in the hem")
 
   // A cross lifts place 1 over place 2, and a thread of cloth is 0.44 wide.
-  over = pin.strands[1] else panic("nothing has been snipped")
-  crossing = Curve.of(pin, over).at(0.75).xy()
+  over = turn.strands[1] else panic("nothing has been snipped")
+  crossing = Curve.of(turn, over).at(0.75).xy()
   expect nearest_thread(crossing + Vec2 { x: 0.1, y: -0.1 }, maker.lace) == over.span.thread
 }
 

@@ -125,9 +125,9 @@ fn Lacemaker.work(edit self, pin: Pin, knot: Knot, start: F64) {
 
   // It goes into the record, with a strand from the tip of each thread that came to it, of the
   // length that its bobbin paid for.
-  claim identical(@lace.pins(), (old @lace).pins() + [@lace.last_pin()])
-  claim @lace.last_pin().knot == knot and identical(@lace.last_pin().beat, start)
-  claim every place, laid in @lace.last_pin().strands {
+  claim identical(@lace.turns(), (old @lace).turns() + [@lace.last_turn()])
+  claim @lace.last_turn().knot == knot and identical(@lace.last_turn().beat, start)
+  claim every place, laid in @lace.last_turn().strands {
     match (old @pillow).slots[2 * pin.column + place] {
       :gap(_) => laid is none
       :held(before) => laid is some(strand)
@@ -141,8 +141,8 @@ fn Lacemaker.work(edit self, pin: Pin, knot: Knot, start: F64) {
 
   // It's counted just if a thread came to it, and holds thread just if one leaves it.
   spec is_worked = has_bobbin_at(old @pillow, pin)
-  claim @lace.pin_count == (old @lace).pin_count + (if is_worked { 1 } else { 0 })
-  claim @lace.last_pin().holds_thread == has_bobbin_at(@pillow, pin)
+  claim @lace.pins_worked == (old @lace).pins_worked + (if is_worked { 1 } else { 0 })
+  claim @lace.last_turn().holds_thread == has_bobbin_at(@pillow, pin)
 
   @replace_spent_bobbins(pin.column, knot)
   strands = @pillow.work(pin, knot) catch refusal {

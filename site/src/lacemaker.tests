@@ -81,7 +81,7 @@ test "plain net is darned below a snip, its pins lean in, and it's plain everywh
   maker.advance(60.0, _ => Mark {})
 
   var darned = 0
-  for knot in turns_in(maker.lace).map(pin => pin.knot) {
+  for knot in turns_in(maker.lace).map(turn => turn.knot) {
     (aside, below) = ((knot.at.x - lost.x).abs(), knot.at.y - lost.y)
     if below < -pitch or below > 23 * pitch or aside > 19 * pitch {
       expect knot.stitch == :tulle and knot.at.x % pitch == 0
@@ -148,14 +148,14 @@ test "threads that are hung back before the work has moved make the lace that th
 
 // All that the record has, but for the threads' numbers.
 fn shapes_in(maker: Lacemaker) -> List<Turn> {
-  var pins = turns_in(maker.lace)
-  for edit pin in pins {
-    for edit laid in pin.strands {
+  var turns = turns_in(maker.lace)
+  for edit turn in turns {
+    for edit laid in turn.strands {
       if edit laid is some(strand) { strand.span.thread = 0 }
     }
   }
 
-  pins
+  turns
 }
 
 test "a thread that's hung back with too little for a pin gives way to linen, as any does" {
@@ -203,10 +203,10 @@ test "the rules hold as holes and whole threads go onto the roller" {
     turns = maker.lace.turn_count
     work_for(edit maker, 1)
     for panel in maker.lace.panels {
-      worked += panel.pins_after(turns).count(pin => pin.strands != [none; 4])
+      worked += panel.turns_after(turns).count(turn => turn.strands != [none; 4])
     }
 
-    expect maker.lace.pin_count == worked
+    expect maker.lace.pins_worked == worked
     for bobbin in bobbins_in(maker) { laid_by_thread[bobbin.thread] = bobbin.laid }
     if beat - kept_rows is 0 | 1 | 15 | 30 | 40 | 55 | 499 { audit(maker) }
   }

@@ -8,80 +8,82 @@ import ./rules/bobbin { Bobbin, ThreadId, Yarn }
 import ./rules/measure { is_rounded, millimeter, millimeters_used }
 import ./rules/pillow { Strand }
 
-// No other module can write these fields, and no method here does.
+// It has the turns of the pins that were worked in its frame. No other module can write these
+// fields, and no method here does.
 pub type Piece {
   pub readonly date: Date,
   pub readonly frame: Frame,
-  pub readonly pins: List<Turn>,
+  pub readonly turns: List<Turn>,
   pub readonly shares: Map<ThreadId, Share>,
 }
 
-Piece is Bytes
+// Albums already have the field under this name.
+Piece is Bytes { turns as "pins" }
 
 pub fn Piece.of(maker: Lacemaker, frame: Frame, date: Date) -> Piece {
-  claim identical(result.pins, maker.lace.pins().filter(pin => is_in_piece(pin, frame)))
+  claim identical(result.turns, maker.lace.turns().filter(turn => is_in_piece(turn, frame)))
   claim (result.frame, result.date) == (frame, date)
 
   // It has an account for just the threads that are in it, which is that of the thread's own
   // bobbin.
   claim every thread: ThreadId {
-    result.shares.has(thread) == (length_in(result.pins, thread) > 0)
+    result.shares.has(thread) == (length_in(result.turns, thread) > 0)
   }
 
   claim every thread, share in result.shares {
     maker.bobbin_of(thread) is some(bobbin)
-      and share.accounts_for(bobbin, length_in(result.pins, thread))
+      and share.accounts_for(bobbin, length_in(result.turns, thread))
   }
 
-  pins = pins_in(frame, maker.lace)
+  turns = worked_turns_in(frame, maker.lace)
   var shares = Map<ThreadId, Share>()
-  for thread, length in lengths_by_thread(pins) {
+  for thread, length in lengths_by_thread(turns) {
     bobbin = maker.bobbin_of(thread) else panic("a thread below the roller has its bobbin")
     shares[thread] = Share.of(bobbin, length)
   }
 
-  Piece { date, frame, pins, shares }
+  Piece { date, frame, turns, shares }
 }
 
-fn pins_in(frame: Frame, lace: Lace) -> List<Turn> {
-  claim identical(result, lace.pins().filter(pin => is_in_piece(pin, frame)))
+fn worked_turns_in(frame: Frame, lace: Lace) -> List<Turn> {
+  claim identical(result, lace.turns().filter(turn => is_in_piece(turn, frame)))
 
-  var pins = List<Turn>()
+  var turns = List<Turn>()
   for at, panel in lace.panels {
     invariant identical(
-      pins,
-      lace.panels[..at].flat_map(done => done.pins).filter(pin => is_in_piece(pin, frame)),
+      turns,
+      lace.panels[..at].flat_map(done => done.turns).filter(turn => is_in_piece(turn, frame)),
     )
 
-    pins.extend(panel.pins.filter(pin => pin.is_worked() and frame.holds(pin.knot.at)))
+    turns.extend(panel.turns.filter(turn => turn.is_worked() and frame.holds(turn.knot.at)))
   }
 
-  pins
+  turns
 }
 
-spec fn is_in_piece(pin: Turn, frame: Frame) -> Bool {
-  frame.holds(pin.knot.at) and any laid in pin.strands { laid is not none }
+spec fn is_in_piece(turn: Turn, frame: Frame) -> Bool {
+  frame.holds(turn.knot.at) and any laid in turn.strands { laid is not none }
 }
 
-spec fn length_in(pins: [Turn], thread: ThreadId) -> Int {
-  pins.sum(pin => pin.strands.sum(laid => length_of(laid, thread)))
+spec fn length_in(turns: [Turn], thread: ThreadId) -> Int {
+  turns.sum(turn => turn.strands.sum(laid => length_of(laid, thread)))
 }
 
 spec fn length_of(laid: Strand?, thread: ThreadId) -> Int {
   if laid is some(strand) and strand.span.thread == thread { strand.span.length } else { 0 }
 }
 
-fn lengths_by_thread(pins: [Turn]) -> Map<ThreadId, Int> {
-  claim every thread: ThreadId { (result.get(thread) else 0) == length_in(pins, thread) }
+fn lengths_by_thread(turns: [Turn]) -> Map<ThreadId, Int> {
+  claim every thread: ThreadId { (result.get(thread) else 0) == length_in(turns, thread) }
   claim every _, length in result { length > 0 }
 
   var lengths = Map<ThreadId, Int>()
-  for at, pin in pins {
-    for place, laid in pin.strands {
+  for at, turn in turns {
+    for place, laid in turn.strands {
       invariant every thread: ThreadId {
         (lengths.get(thread) else 0)
-          == length_in(pins[..at], thread)
-            + pin.strands[..place].sum(done => length_of(done, thread))
+          == length_in(turns[..at], thread)
+            + turn.strands[..place].sum(done => length_of(done, thread))
       }
 
       if laid is some(strand) {
@@ -96,7 +98,7 @@ fn lengths_by_thread(pins: [Turn]) -> Map<ThreadId, Int> {
 // The piece as a lace by itself, to draw and to follow threads through.
 pub fn Piece.as_lace(self) -> Lace {
   var lace = Lace()
-  for pin in @pins { lace.add(pin) }
+  for turn in @turns { lace.add(turn) }
   lace
 }
 
@@ -161,14 +163,14 @@ pub data Label { date: Date, frame: Frame, pins: Int, threads: Int, millimeters:
 
 pub fn Piece.label(self) -> Label {
   // Lengths are summed, and then rounded down.
-  spec total = @pins.sum(pin => pin.strands.sum(laid => laid?.span.length else 0))
+  spec total = @turns.sum(turn => turn.strands.sum(laid => laid?.span.length else 0))
   claim 0 <= total - result.millimeters * millimeter < millimeter
 
-  length = @pins.sum(pin => pin.strands.sum(laid => laid?.span.length else 0))
+  length = @turns.sum(turn => turn.strands.sum(laid => laid?.span.length else 0))
   Label {
     date: @date,
     frame: @frame,
-    pins: @pins.size,
+    pins: @turns.size,
     threads: @shares.size,
     millimeters: length / millimeter,
   }

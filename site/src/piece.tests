@@ -51,16 +51,16 @@ test "a piece of a bare hole has nothing in it" {
 
 fn audit_piece(world: World, left: Int, right: Int, top: Int, bottom: Int) {
   piece = piece_of(world, (left, right), (top, bottom))
-  framed = turns_in(world.maker.lace).filter(pin => {
-    (across, down) = (F64(pin.knot.at.x) / 50, F64(pin.knot.at.y) / 50)
+  framed = turns_in(world.maker.lace).filter(turn => {
+    (across, down) = (F64(turn.knot.at.x) / 50, F64(turn.knot.at.y) / 50)
     (left == 0 or F64(left) <= across)
       and (right == 1000 or across < F64(right))
       and F64(top) <= down < F64(bottom)
   })
 
-  expect piece.pins == framed.filter(pin => pin.strands != [none; 4])
+  expect piece.turns == framed.filter(turn => turn.strands != [none; 4])
 
-  spans = framed.flat_map(pin => pin.strands.filter_map(laid => laid?.span))
+  spans = framed.flat_map(turn => turn.strands.filter_map(laid => laid?.span))
   expect Set.of(piece.shares.keys()) == Set.of(spans.map(span => span.thread))
   for thread, share in piece.shares {
     card = Account.of(world.maker.bobbin_of(thread) else panic("it's kept"), world.maker.lace)
@@ -88,9 +88,9 @@ fn rising_threads(world: World) -> List<(ThreadId, Int)> {
   world.maker.pillow.slots.filter_map(slot => {
     :held(bobbin) = slot else return none
     if bobbin.tip.y >= bobbin.last_tip.y { return none }
-    pins = turns_in(world.maker.lace)
-    pin = try pins.last_where(pin => pin.strands.any(laid => laid?.span.to == bobbin.last_tip))
-    row = pin.knot.at.y / pitch
+    turns = turns_in(world.maker.lace)
+    turn = try turns.last_where(turn => turn.strands.any(laid => laid?.span.to == bobbin.last_tip))
+    row = turn.knot.at.y / pitch
     if bobbin.tip.y < row * pitch - 5 { (bobbin.thread, row) } else { none }
   })
 }
@@ -137,6 +137,6 @@ test "a piece from 0 mm has the pins that eyelets push past the hem, and one fro
 test "no frame holds the 30 pins that stand above 0 mm" {
   world = first_screen()
   top = piece_of(world, (0, 1000), (0, 20))
-  expect turns_in(world.maker.lace).count(pin => pin.knot.at.y < 0) == 30
-  expect top.label().pins == 2405 and top.pins.all(pin => pin.knot.at.y >= 0)
+  expect turns_in(world.maker.lace).count(turn => turn.knot.at.y < 0) == 30
+  expect top.label().pins == 2405 and top.turns.all(turn => turn.knot.at.y >= 0)
 }

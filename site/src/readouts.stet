@@ -12,7 +12,7 @@ pub data Tally { bobbins: Int, pins: Int, meters_laid: Int }
 pub fn Tally.of(maker: Lacemaker) -> Tally {
   Tally {
     bobbins: maker.bobbins_at_work(),
-    pins: maker.lace.pin_count,
+    pins: maker.lace.pins_worked,
     meters_laid: maker.lace.thread_laid / (1000 * millimeter),
   }
 }

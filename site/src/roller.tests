@@ -85,10 +85,10 @@ test "a touch finds any thread below the roller, and none that's wound onto it" 
   var world = rolled_world(), touched = 0
   panels = world.maker.lace.panels
   for panel in panels[..8] + [panels[150]] {
-    for pins in panel.pins.chunks(25) {
-      strand = pins[0].strands[0] else panic("nothing has been snipped")
+    for turns in panel.turns.chunks(25) {
+      strand = turns[0].strands[0] else panic("nothing has been snipped")
       if strand.span.to.y < world.maker.lace.top { continue }
-      touch(edit world, crest_of(pins[0], strand))
+      touch(edit world, crest_of(turns[0], strand))
       expect world.lit_bobbin()?.thread == strand.span.thread
       audit_light(world)
       touched += 1

@@ -43,7 +43,7 @@ test "a slash that's undone leaves no hole, darn or silk" {
   run(edit world, 20)
   run(edit untouched, 20)
   expect bobbins_and_pins(world) == (1000, 43_585) and count_of(:linen, world) == 1000
-  knots = [world, untouched].map(visit => turns_in(visit.maker.lace).map(pin => pin.knot))
+  knots = [world, untouched].map(visit => turns_in(visit.maker.lace).map(turn => turn.knot))
   expect knots[0] == knots[1]
   expect held_bobbins(world.maker).map(bobbin => bobbin.left)
     == held_bobbins(untouched.maker).map(bobbin => bobbin.left)
@@ -155,13 +155,13 @@ test "an undo after six seconds brings the threads back as they were, and leaves
   // With no friezes, it's all plain net between the hems, unless there's a darn.
   world.settings.has_friezes = false
   run(edit world, 20)
-  later = world.maker.lace.panels.flat_map(panel => panel.pins_after(lace.turn_count).list())
-  expect later.all(pin => pin.knot.stitch == :tulle or not (8 < in_pitches(pin.knot.at).x < 490))
-  expect later.all(pin => pin.strands.all(laid => laid is not none))
+  later = world.maker.lace.panels.flat_map(panel => panel.turns_after(lace.turn_count).list())
+  expect later.all(turn => turn.knot.stitch == :tulle or not (8 < in_pitches(turn.knot.at).x < 490))
+  expect later.all(turn => turn.strands.all(laid => laid is not none))
   expect count_of(:woad, world) == 0
 
   // Each starts beside its next pin, so none is drawn across what was finished.
-  spans = later.flat_map(pin => pin.strands.filter_map(laid => laid?.span))
+  spans = later.flat_map(turn => turn.strands.filter_map(laid => laid?.span))
   expect spans.all(span => span.to.y - span.from.y < 400)
   audit(world.maker)
 

@@ -163,10 +163,10 @@ test "a picture shows the hole, the lone threads and the red darn, even if stora
   rows = colors_in(read_png(file))
   piece = piece_of(world, (400, 600), (230, 320))
   var lone = 0, red = 0
-  for pin in piece.pins {
-    strands = strands_at(pin)
+  for turn in piece.turns {
+    strands = strands_at(turn)
     for strand in strands {
-      pixel = (crest_of(pin, strand) - vec2(194, 109)) * 8
+      pixel = (crest_of(turn, strand) - vec2(194, 109)) * 8
       color = rows[pixel.y.to_int_clamped()][pixel.x.to_int_clamped()]
       expect color.r > 90
       if strands.size == 1 { lone += 1 }
@@ -204,11 +204,11 @@ test "a full-width picture has its hem whole, where that leans out past 0 mm" {
 
   // The picture's corner is 12 mm left of the hem, and 208 down.
   rows = colors_in(read_png(file))
-  outside = piece_of(world, (0, 1000), (220, 320)).pins.filter(pin => pin.knot.at.x < 0)
+  outside = piece_of(world, (0, 1000), (220, 320)).turns.filter(turn => turn.knot.at.x < 0)
   expect outside.size == 12
-  for pin in outside {
-    for strand in strands_at(pin) {
-      pixel = (crest_of(pin, strand) - vec2(-6, 104)) * 8
+  for turn in outside {
+    for strand in strands_at(turn) {
+      pixel = (crest_of(turn, strand) - vec2(-6, 104)) * 8
       expect rows[pixel.y.to_int_clamped()][pixel.x.to_int_clamped()].r > 90
     }
   }

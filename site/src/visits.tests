@@ -72,9 +72,9 @@ fn audit_fringe(world: World) {
   panels = world.maker.lace.panels
   var ends = Map<ThreadId, Vec2>()
   for panel in panels[panels.size - 6..] {
-    for pin in panel.pins {
-      grown = growth(F32(pin.beat), F32(world.maker.beat))
-      for laid in pin.strands {
+    for turn in panel.turns {
+      grown = growth(F32(turn.beat), F32(world.maker.beat))
+      for laid in turn.strands {
         span = laid?.span else continue
         ends[span.thread] = in_pitches(span.from).mix(in_pitches(span.to), grown)
       }

@@ -7,7 +7,7 @@ import ./testing/visitor { run, start_drag, tap }
 import ./testing/worlds { small_screen }
 
 fn stitches_near(world: World, place: Vec2, radius: F32) -> Set<Stitch> {
-  knots = turns_in(world.maker.lace).map(pin => pin.knot)
+  knots = turns_in(world.maker.lace).map(turn => turn.knot)
   Set.of(
     knots.filter(knot => (in_pitches(knot.at) - place).length() < radius).map(knot => knot.stitch)
   )
@@ -148,7 +148,7 @@ test "without friezes, the lace is plain net" {
 
 test "a touch in the folds lights the thread that's seen there" {
   var world = small_screen()
-  spans = world.maker.lace.panels[10].pins[..20].filter_map(pin => pin.strands[0]?.span)
+  spans = world.maker.lace.panels[10].turns[..20].filter_map(turn => turn.strands[0]?.span)
   for span in spans {
     world.tap(draped(in_pitches(span.to), F32(world.maker.beat)))
     expect world.lit_bobbin()?.thread == span.thread

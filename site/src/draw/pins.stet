@@ -19,8 +19,8 @@ pub fn draw(edit pass: RenderPass, lace: Lace, lens: Lens) {
   pass.draw_quads(
     gpu.Buffer.of(pins_in_place(lace, lens.beat)),
     :alpha,
-    pin => Quad.stroke(pin.point, pin.head(), head_radius + lens.pixel),
-    (pixel, pin) => pin.color_at(pixel.position_2d(), lens),
+    sprite => Quad.stroke(sprite.point, sprite.head(), head_radius + lens.pixel),
+    (pixel, sprite) => sprite.color_at(pixel.position_2d(), lens),
   )
 }
 
@@ -28,13 +28,13 @@ fn pins_in_place(lace: Lace, beat: F32) -> List<Sprite> {
   var sprites = List<Sprite>()
   for panel in reverse lace.panels {
     var is_recent = false
-    for pin in panel.pins {
-      began = F32(pin.beat)
+    for turn in panel.turns {
+      began = F32(turn.beat)
       pulled = growth(began + beats_in_place, beat)
       if pulled == 1 { continue }
       is_recent = true
-      if not pin.holds_thread { continue }
-      point = in_pitches(pin.knot.at) - vec2(F32(pin.knot.gape) / pitch, 0)
+      if not turn.holds_thread { continue }
+      point = in_pitches(turn.knot.at) - vec2(F32(turn.knot.gape) / pitch, 0)
       sprites.push(Sprite { point, lifted: 1 - growth(began, beat) + pulled })
     }
 

@@ -8,11 +8,11 @@ fn pins_that_hold_thread(maker: Lacemaker) -> List<Vec2> {
   starts = Set.of(bobbins_in(maker).map(bobbin => bobbin.hung_at))
   var points = List<Vec2>()
   for panel in reverse maker.lace.panels {
-    for pin in panel.pins {
-      if growth(F32(pin.beat) + 6, F32(maker.beat)) == 1 { continue }
-      if pin.strands.any(laid => laid is not none)
-          or [0, 1, 2, 3].any(place => starts.has(pin.knot.exit(place))) {
-        points.push(in_pitches(pin.knot.at))
+    for turn in panel.turns {
+      if growth(F32(turn.beat) + 6, F32(maker.beat)) == 1 { continue }
+      if turn.strands.any(laid => laid is not none)
+          or [0, 1, 2, 3].any(place => starts.has(turn.knot.exit(place))) {
+        points.push(in_pitches(turn.knot.at))
       }
     }
   }

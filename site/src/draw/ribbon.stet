@@ -8,11 +8,11 @@ import ./lens { Lens }
 
 pub data Ribbon { curve: Curve, color: Rgb, least_girth: F32 = 0, began: F32 }
 
-pub fn Ribbon.of(pin: Turn, strand: Strand) -> Ribbon {
+pub fn Ribbon.of(turn: Turn, strand: Strand) -> Ribbon {
   Ribbon {
-    curve: Curve.of(pin, strand),
+    curve: Curve.of(turn, strand),
     color: yarn_color(strand.span.yarn) * (0.93 + 0.07 * random(strand.span.thread)),
-    began: F32(pin.beat),
+    began: F32(turn.beat),
   }
 }
 

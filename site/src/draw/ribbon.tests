@@ -9,8 +9,8 @@ import ../testing/makers { strands_at, turns_in, work_for }
 test "a thread is nearer to the viewer where it goes over than where it goes under" {
   var maker = Lacemaker()
   maker.advance(1.0, _ => Mark { ground: :dense })
-  pin = maker.lace.panels[0].pins[0]
-  ribbon = Ribbon.of(pin, pin.strands[1] else panic("nothing has been cut"))
+  turn = maker.lace.panels[0].turns[0]
+  ribbon = Ribbon.of(turn, turn.strands[1] else panic("nothing has been cut"))
   view = Camera2d { top_left: vec2(0, 0), size: vec2(500, 300) }
   lens = Lens { view, pixel: 0.1, beat: 9, roller_y: 0, seconds: 0 }
 
@@ -33,9 +33,9 @@ test "a strand isn't seen to begin until the one before it is drawn to its end" 
   var maker = Lacemaker(), last = Map<Int, Ribbon>(), close_calls = 0
   maker.snip(500, :woad)
   for _ in 0..50 { maker.advance(1.0, _ => Mark {}) }
-  for pin in turns_in(maker.lace) {
-    for strand in strands_at(pin) {
-      ribbon = Ribbon.of(pin, strand)
+  for turn in turns_in(maker.lace) {
+    for strand in strands_at(turn) {
+      ribbon = Ribbon.of(turn, strand)
       expect end_distance(ribbon, ribbon.curve.from, ribbon.began) < 0.001
       if last.get(strand.span.thread) is some(before) {
         // A finished ribbon overshoots its end a little.
@@ -79,9 +79,9 @@ fn seen_in_lace(place: Vec2, maker: Lacemaker) -> Int? {
   lens = Lens { view, pixel: 0.1, beat, roller_y: 0, seconds: 0 }
   var layers = List<(Int, F32, F32)>()
   for panel in maker.lace.panels {
-    for pin in panel.pins.filter(pin => (in_pitches(pin.knot.at) - place).length() < 5) {
-      for strand in strands_at(pin) {
-        for (across, depth) in fragments(Ribbon.of(pin, strand), lens) {
+    for turn in panel.turns.filter(turn => (in_pitches(turn.knot.at) - place).length() < 5) {
+      for strand in strands_at(turn) {
+        for (across, depth) in fragments(Ribbon.of(turn, strand), lens) {
           layers.push((strand.span.thread, across, depth))
         }
       }

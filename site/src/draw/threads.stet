@@ -5,7 +5,7 @@ import ../lace { Lace, Panel }
 import ./lens { Lens, margin }
 import ./ribbon { Ribbon, Strip }
 
-data Upload { pin_count: Size, ribbons: gpu.Buffer<Ribbon> }
+data Upload { turn_count: Size, ribbons: gpu.Buffer<Ribbon> }
 
 // The ribbons of the panels that are in view, by the panels' numbers.
 pub type Threads { uploads: Map<Int, Upload> = Map() }
@@ -17,7 +17,7 @@ pub fn Threads.update(edit self, lace: Lace, lens: Lens) {
     lace.panels.filter_map(panel => if is_in_view(panel, lens) { panel.number } else { none })
   @uploads.retain((number, _) => in_view.any(seen => seen == number))
   for panel in lace.panels {
-    if is_in_view(panel, lens) and @uploads.get(panel.number)?.pin_count != panel.pins.size {
+    if is_in_view(panel, lens) and @uploads.get(panel.number)?.turn_count != panel.turns.size {
       @uploads[panel.number] = upload(panel)
     }
   }
@@ -30,13 +30,13 @@ fn is_in_view(panel: Panel, lens: Lens) -> Bool {
 
 fn upload(panel: Panel) -> Upload {
   var ribbons = List<Ribbon>()
-  for pin in panel.pins {
-    for laid in pin.strands {
-      if laid is some(strand) { ribbons.push(Ribbon.of(pin, strand)) }
+  for turn in panel.turns {
+    for laid in turn.strands {
+      if laid is some(strand) { ribbons.push(Ribbon.of(turn, strand)) }
     }
   }
 
-  Upload { pin_count: panel.pins.size, ribbons: gpu.Buffer.of(ribbons) }
+  Upload { turn_count: panel.turns.size, ribbons: gpu.Buffer.of(ribbons) }
 }
 
 // Depth decides which thread is on top, but it can't blend. So the solid middles of the threads are

@@ -22,10 +22,10 @@ pub fn of(piece: Piece) -> List<u8> {
 
   steps = (scale / 2).to_int_clamped(2, 9)
   var yarn: Yarn? = none
-  for pin in piece.pins {
-    for laid in pin.strands {
+  for turn in piece.turns {
+    for laid in turn.strands {
       strand = laid else continue
-      curve = Curve.of(pin, strand)
+      curve = Curve.of(turn, strand)
       if strand.span.yarn != yarn {
         yarn = strand.span.yarn
         pen.stroke_style = css_color(yarn_color(strand.span.yarn))

@@ -24,8 +24,8 @@ fn is_on_roller(spot: Spot, lace: Lace) -> Bool { lace.top > 0 and spot.y < lace
 fn follow_threads(lace: Lace) -> Map<Int, Trail> {
   var trails = Map<Int, Trail>()
   for panel in lace.panels {
-    for pin in panel.pins {
-      for laid in pin.strands {
+    for turn in panel.turns {
+      for laid in turn.strands {
         span = laid?.span else continue
         edit trail = trails.get_or_insert(span.thread, trail_from(span.from))
         if span.from != trail.end
@@ -34,8 +34,8 @@ fn follow_threads(lace: Lace) -> Map<Int, Trail> {
           trail = trail_from(span.from)
         }
 
-        expect span.from == trail.end and pin.beat >= trail.beat + stitch_beats
-        trail = Trail { ..trail, end: span.to, length: trail.length + span.length, beat: pin.beat }
+        expect span.from == trail.end and turn.beat >= trail.beat + stitch_beats
+        trail = Trail { ..trail, end: span.to, length: trail.length + span.length, beat: turn.beat }
       }
     }
   }
@@ -53,7 +53,7 @@ fn audit_bobbin(bobbin: Bobbin, trail: Trail, lace: Lace) {
 }
 
 // A column has a pin in every other row.
-fn pins_above_edge(maker: Lacemaker) -> Int {
+fn turns_above_edge(maker: Lacemaker) -> Int {
   List
     .filled_by(column_count, column => (maker.pillow.edge.rows[column] + 1 - column % 2) / 2)
     .sum()
@@ -85,11 +85,11 @@ pub fn audit(maker: Lacemaker) {
   expect trails.all((_, trail) => is_on_roller(trail.end, lace))
   forgotten = lace.thread_laid - bobbins.sum(bobbin => bobbin.laid)
   expect if lace.top == 0 { forgotten == 0 } else { forgotten >= 0 }
-  expect lace.turn_count == pins_above_edge(maker)
+  expect lace.turn_count == turns_above_edge(maker)
 
   // Only the pins that had no thread are left out of the count. Some may be on the roller.
-  bare = lace.panels.sum(panel => panel.pins.count(pin => pin.strands.all(laid => laid is none)))
-  uncounted = lace.turn_count - lace.pin_count
+  bare = lace.panels.sum(panel => panel.turns.count(turn => turn.strands.all(laid => laid is none)))
+  uncounted = lace.turn_count - lace.pins_worked
   expect if lace.top == 0 { uncounted == bare } else { uncounted >= bare }
 }
 

@@ -31,30 +31,30 @@ pub fn held_bobbins(maker: Lacemaker) -> List<Bobbin> {
   maker.pillow.slots.filter_map(slot => if slot is :held(bobbin) { bobbin } else { none })
 }
 
-pub fn turns_in(lace: Lace) -> List<Turn> { lace.panels.flat_map(panel => panel.pins) }
+pub fn turns_in(lace: Lace) -> List<Turn> { lace.panels.flat_map(panel => panel.turns) }
 
-pub fn strands_at(pin: Turn) -> List<Strand> { pin.strands.filter_map(laid => laid) }
+pub fn strands_at(turn: Turn) -> List<Strand> { turn.strands.filter_map(laid => laid) }
 
 // The highest point of a strand, where no other thread lies over it.
-pub fn crest_of(pin: Turn, strand: Strand) -> Vec2 {
-  points = List.filled_by(24, k => Curve.of(pin, strand).at(F32(k + 1) / 24))
+pub fn crest_of(turn: Turn, strand: Strand) -> Vec2 {
+  points = List.filled_by(24, k => Curve.of(turn, strand).at(F32(k + 1) / 24))
   (points.max_by(point => point.z) else panic("there are 24")).xy()
 }
 
-pub fn crests_of(thread: ThreadId, pins: [Turn]) -> List<Vec2> {
-  pins.flat_map(
-    pin => strands_at(pin)
+pub fn crests_of(thread: ThreadId, turns: [Turn]) -> List<Vec2> {
+  turns.flat_map(
+    turn => strands_at(turn)
       .filter(strand => strand.span.thread == thread)
-      .map(strand => crest_of(pin, strand))
+      .map(strand => crest_of(turn, strand))
   )
 }
 
-// Each strand that was the only one at its pin, with that pin.
+// Each strand that was the only one at its pin, with that pin's turn.
 pub fn lone_strands(lace: Lace) -> List<(Turn, Strand)> {
   var found = List<(Turn, Strand)>()
   for panel in lace.panels {
-    for pin in panel.pins {
-      if strands_at(pin) is [strand] { found.push((pin, strand)) }
+    for turn in panel.turns {
+      if strands_at(turn) is [strand] { found.push((turn, strand)) }
     }
   }
 

@@ -66,8 +66,8 @@ pub fn threads_at_work(world: World) -> Set<ThreadId> {
 pub fn spans_of(thread: ThreadId, world: World) -> List<Span> {
   var spans = List<Span>()
   for panel in world.maker.lace.panels {
-    for pin in panel.pins {
-      for laid in pin.strands {
+    for turn in panel.turns {
+      for laid in turn.strands {
         if laid is some(strand) and strand.span.thread == thread { spans.push(strand.span) }
       }
     }
