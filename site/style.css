@@ -74,7 +74,7 @@ dialog { border: 1px solid #d9b26a55; background: #091128; color: var(--linen); 
 .viewer > header { margin: 0; padding: 0.5rem 0.9rem; border-bottom: 1px solid #d9b26a55; }
 .viewer .velvet { position: relative; flex: 1; min-height: 0; margin: 0; }
 .viewer canvas { cursor: grab; }
-.thread.share dl { grid-template-columns: 1.6fr 1fr 1fr 1.4fr 1fr; }
+.thread.in-piece dl { grid-template-columns: 1.6fr 1fr 1fr 1.4fr 1fr; }
 
 @media (max-width: 64rem) {
   .toolbar { bottom: 3.1rem; margin-inline: 0.4rem; }
@@ -101,7 +101,7 @@ dialog { border: 1px solid #d9b26a55; background: #091128; color: var(--linen); 
 /* On a phone on its side, the card takes the heading's place, and half of the lace stays clear. */
 @media (40rem <= width <= 56.25rem) and (height < 26.25rem) {
   .heading, .thread { right: auto; left: 0.6rem; width: min(19.5rem, 50% - 0.7rem); }
-  .thread.share { right: 0.6rem; left: auto; padding-inline: 0.5rem; }
+  .thread.in-piece { right: 0.6rem; left: auto; padding-inline: 0.5rem; }
   main:has(.thread) .heading { display: none; }
 }
 
@@ -115,8 +115,8 @@ dialog { border: 1px solid #d9b26a55; background: #091128; color: var(--linen); 
 @media (width < 20rem) {
   .heading, .thread { inset: 0.3rem 0.3rem auto; padding: 0.4rem 0.5rem; }
   .thread button { padding-inline: 0.4rem; }
-  .thread.share dl { grid-template-columns: 1.2fr 1.1fr 0.9fr; }
-  .thread.share dl > :first-child { grid-row: span 2; }
+  .thread.in-piece dl { grid-template-columns: 1.2fr 1.1fr 0.9fr; }
+  .thread.in-piece dl > :first-child { grid-row: span 2; }
   .toolbar { bottom: 2.5rem; margin-inline: 0.2rem; }
   .toolbar button { min-width: max(1.5rem, 32px); height: auto; min-height: 2rem; }
   .toolbar .segmented { flex: initial; flex-wrap: wrap; justify-content: center; }

@@ -42,8 +42,8 @@ test "a piece that an earlier version stored has the same bytes, and opens as it
   rose = piece_of(first_screen(), (400, 600), (60, 200))
   stored = rose.to_bytes()
   expect (stored.size, crc.crc32(0, stored)) == (1_058_672, 2_696_115_091)
-  share = Piece.from_bytes(stored)?.shares.get(599) else panic("bobbin 600 is in it")
-  expect (share.wound, share.left, share.here, share.elsewhere, share.cut_off)
+  account = Piece.from_bytes(stored)?.accounts.get(599) else panic("bobbin 600 is in it")
+  expect (account.wound, account.left, account.here, account.elsewhere, account.cut_off)
     == (1255, 874, 207, 174, 0)
 
   kept = Kept.from_bytes(earlier_file) else panic("it was stored whole")

@@ -6,6 +6,7 @@ import extra/zoomable/buttons
 import widgets/dialog
 import widgets/shortcuts
 import widgets/toasts
+import ./account { Account, starts_on_roller }
 import ./album { Album }
 import ./controls { Toolbar }
 import ./draw/scene { Scene }
@@ -13,7 +14,7 @@ import ./frame { Framing }
 import ./keeping { AlbumDialog }
 import ./piece { Piece }
 import ./presses
-import ./readouts { Account, Heading, Tally, ThreadCard }
+import ./readouts { CurtainCard, Heading, Tally }
 import ./shelf
 import ./surface { Inputs, Surface, longest_step }
 import ./world { Input, World }
@@ -30,7 +31,8 @@ var wants_piece = false
 
 // These are copied out of the world after each step, for the views.
 var tally: Tally? = none
-var account: Account? = none
+var lit_account: Account? = none
+var is_start_on_roller = false
 var framing = Framing()
 var can_undo = false
 var sees_edge = true
@@ -80,7 +82,9 @@ action keep(take piece: Piece) {
 
 fn update_readouts(world: World) {
   @tally = Tally.of(world.maker)
-  @account = world.lit_bobbin().map(bobbin => Account.of(bobbin, world.maker.lace))
+  lit = world.lit_bobbin()
+  @lit_account = lit.map(Account.in_curtain)
+  @is_start_on_roller = lit is some(bobbin) and starts_on_roller(bobbin, world.maker.lace)
   @framing = world.framing
   @can_undo = not world.snips.is_empty()
   @sees_edge = world.camera.sees_edge(world.maker.beat)
@@ -110,9 +114,10 @@ view Page() {
       on.mount={await play(element)}
     />
     <Heading tally={@tally} is_framing={controls.settings.tool == :keep}/>
-    if @account is some(account) {
-      <ThreadCard
+    if @lit_account is some(account) {
+      <CurtainCard
         account={account}
+        starts_on_roller={@is_start_on_roller}
         on.snip={@inputs.push(:snip_lit_thread)}
         on.close={@inputs.push(:let_go)}
       />

@@ -1,8 +1,9 @@
 // An opened piece, which can be looked over but not changed. None of it needs a GPU.
+import ./account { Account }
 import ./camera { Camera }
 import ./journey { Journey }
 import ./lace { Lace }
-import ./piece { Piece, Share }
+import ./piece { Piece }
 import ./world { Input }
 
 pub type Inspection {
@@ -39,4 +40,4 @@ pub fn Inspection.step(edit self, seconds: F64) {
   if edit @journey is some(journey) { journey.follow(@lace, seconds) }
 }
 
-pub fn Inspection.lit_share(self) -> Share? { @piece.shares.get(try @journey?.thread) }
+pub fn Inspection.lit_account(self) -> Account? { @piece.accounts.get(try @journey?.thread) }

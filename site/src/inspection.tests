@@ -11,7 +11,7 @@ test "a touch on any of a thread's three stretches in a piece lights them all, a
   whole = spans_of(599, first_screen()).map(span => (in_pitches(span.from), in_pitches(span.to)))
   for crest in crests_of(599, turns_in(rose.lace)) {
     rose.handle(:tap(as_point(window_point(rose.camera, crest))))
-    expect rose.lit_share() == rose.piece.shares[599]
+    expect rose.lit_account() == rose.piece.accounts[599]
   }
 
   lit = (rose.journey?.steps else []).map(step => (step.curve.from, step.curve.to))
@@ -23,13 +23,13 @@ test "a touch on any of a thread's three stretches in a piece lights them all, a
 test "a touch on the velvet lights nothing, and nor does one on a piece with no thread" {
   var rose = rose_in(1280.0, 740.0)
   rose.handle(:tap(Point { x: 640.0, y: 200.0 }))
-  expect rose.lit_share() is not none
+  expect rose.lit_account() is not none
   rose.handle(:tap(Point { x: 20.0, y: 200.0 }))
-  expect rose.lit_share() is none
+  expect rose.lit_account() is none
 
   var bare = Inspection(Frozen.of(piece_of(bare_world(20), (400, 420), (260, 280))), 400.0, 400.0)
   bare.handle(:tap(Point { x: 200.0, y: 200.0 }))
-  expect bare.lit_share() is none
+  expect bare.lit_account() is none
 }
 
 // With its velvet, the rose is 112 by 82 pitches.

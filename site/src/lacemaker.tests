@@ -1,7 +1,7 @@
+import ./account { Account }
 import ./lace { kept_rows }
 import ./pattern/friezes
 import ./pattern/mark { Mark }
-import ./readouts { Account }
 import ./testing/audit { audit, bobbins_in, longest_mend }
 import ./testing/makers { Slash, maker_after, turns_in, work_for }
 
@@ -168,7 +168,7 @@ test "a thread that's hung back with too little for a pin gives way to linen, as
   maker.snip(index else panic("it was just seen"), :madder)
   cut = maker.lace.cut_bobbins.last() else panic("it was just cut")
   thread = maker.hang_back(Set.of([cut.thread]))[cut.thread]
-  expect Account.of(maker.bobbin_of(thread) else panic("it's at work"), maker.lace).left == 1
+  expect Account.in_curtain(maker.bobbin_of(thread) else panic("it's at work")).left == 1
   work_for(edit maker, 3)
   expect maker.bobbin_of(thread)?.cut_off == cut.cut_off and maker.bobbins_at_work() == 1000
   audit(maker)

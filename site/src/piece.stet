@@ -1,24 +1,25 @@
 // A copy of the lace that was in a frame, and of its bobbins' accounts.
 import bytes { Bytes }
 import time { Date }
+import ./account { Account }
 import ./frame { Frame }
 import ./lace { Lace, Turn }
 import ./lacemaker { Lacemaker }
-import ./rules/bobbin { Bobbin, ThreadId, Yarn }
-import ./rules/measure { is_rounded, millimeter, millimeters_used }
+import ./rules/bobbin { ThreadId }
+import ./rules/measure { millimeter }
 import ./rules/pillow { Strand }
 
-// It has the turns of the pins that were worked in its frame. No other module can write these
-// fields, and no method here does.
+// It has the turns of the pins that were worked in its frame, and the accounts as they stood when
+// it was kept. No other module can write these fields, and no method here does.
 pub type Piece {
   pub readonly date: Date,
   pub readonly frame: Frame,
   pub readonly turns: List<Turn>,
-  pub readonly shares: Map<ThreadId, Share>,
+  pub readonly accounts: Map<ThreadId, Account>,
 }
 
-// Albums already have the field under this name.
-Piece is Bytes { turns as "pins" }
+// Albums already have the fields under these names.
+Piece is Bytes { turns as "pins", accounts as "shares" }
 
 pub fn Piece.of(maker: Lacemaker, frame: Frame, date: Date) -> Piece {
   claim identical(result.turns, maker.lace.turns().filter(turn => is_in_piece(turn, frame)))
@@ -27,22 +28,22 @@ pub fn Piece.of(maker: Lacemaker, frame: Frame, date: Date) -> Piece {
   // It has an account for just the threads that are in it, which is that of the thread's own
   // bobbin.
   claim every thread: ThreadId {
-    result.shares.has(thread) == (length_in(result.turns, thread) > 0)
+    result.accounts.has(thread) == (length_in(result.turns, thread) > 0)
   }
 
-  claim every thread, share in result.shares {
+  claim every thread, account in result.accounts {
     maker.bobbin_of(thread) is some(bobbin)
-      and share.accounts_for(bobbin, length_in(result.turns, thread))
+      and account.is_true_to(bobbin, length_in(result.turns, thread))
   }
 
   turns = worked_turns_in(frame, maker.lace)
-  var shares = Map<ThreadId, Share>()
+  var accounts = Map<ThreadId, Account>()
   for thread, length in lengths_by_thread(turns) {
     bobbin = maker.bobbin_of(thread) else panic("a thread below the roller has its bobbin")
-    shares[thread] = Share.of(bobbin, length)
+    accounts[thread] = Account.of(bobbin, length)
   }
 
-  Piece { date, frame, turns, shares }
+  Piece { date, frame, turns, accounts }
 }
 
 fn worked_turns_in(frame: Frame, lace: Lace) -> List<Turn> {
@@ -117,48 +118,6 @@ pub fn Piece.from_bytes(saved: [u8]) -> Piece? {
   bytes.try_decode<Piece>(saved)
 }
 
-// One bobbin's account as it stood when a piece was kept, in millimeters.
-pub type Share {
-  pub readonly number: Int,
-  pub readonly yarn: Yarn,
-  pub readonly wound: Int,
-  pub readonly left: Int,
-  pub readonly here: Int,
-  pub readonly elsewhere: Int,
-  pub readonly cut_off: Int,
-}
-  claim @wound == @left + @here + @elsewhere + @cut_off
-
-Share is Bytes
-
-spec fn Share.accounts_for(self, bobbin: Bobbin, length_here: Int) -> Bool {
-  (@number, @yarn) == (bobbin.thread + 1, bobbin.yarn)
-    and is_rounded(@wound, bobbin.wound)
-    and is_rounded(@left, bobbin.left)
-    and is_rounded(@here, length_here)
-    and is_rounded(@elsewhere, bobbin.laid - length_here)
-    and is_rounded(@cut_off, bobbin.cut_off)
-}
-
-// The running totals are rounded, as they are for the curtain's card, so that the two agree.
-fn Share.of(bobbin: Bobbin, length_here: Size) -> Share {
-  claim result.accounts_for(bobbin, length_here)
-
-  wound = millimeters_used(bobbin.wound, bobbin.wound)
-  here = millimeters_used(length_here, bobbin.wound)
-  laid = millimeters_used(bobbin.laid, bobbin.wound)
-  gone = millimeters_used(bobbin.laid + bobbin.cut_off, bobbin.wound)
-  Share {
-    number: bobbin.thread + 1,
-    yarn: bobbin.yarn,
-    wound,
-    left: wound - gone,
-    here,
-    elsewhere: laid - here,
-    cut_off: gone - laid,
-  }
-}
-
 pub data Label { date: Date, frame: Frame, pins: Int, threads: Int, millimeters: Int }
 
 pub fn Piece.label(self) -> Label {
@@ -171,7 +130,7 @@ pub fn Piece.label(self) -> Label {
     date: @date,
     frame: @frame,
     pins: @turns.size,
-    threads: @shares.size,
+    threads: @accounts.size,
     millimeters: length / millimeter,
   }
 }

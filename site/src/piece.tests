@@ -1,5 +1,4 @@
 import random
-import ./readouts { Account }
 import ./rules/measure { pitch }
 import ./testing/makers { turns_in }
 import ./testing/visitor { place_at, run, seen_at, snip_thread, start_drag }
@@ -21,8 +20,8 @@ test "a piece of the first screen has the pins of its two halves, which share so
 }
 
 test "a thread that runs in and out has one account, which splits what it laid" {
-  share = piece_of(first_screen(), (400, 600), (60, 200)).shares[599]
-  expect share == Share {
+  account = piece_of(first_screen(), (400, 600), (60, 200)).accounts[599]
+  expect account is Account {
     number: 600,
     yarn: :linen,
     wound: 1255,
@@ -36,7 +35,7 @@ test "a thread that runs in and out has one account, which splits what it laid" 
 test "a piece with a hole leaves out the pins that were passed over, and has its red silk" {
   piece = piece_of(slashed_world(20), (400, 600), (230, 320))
   expect counts(piece) == (1953, 356, 19_452)
-  expect piece.shares.count((_, share) => share.yarn == :madder) == 122
+  expect piece.accounts.count((_, account) => account.yarn == :madder) == 122
 }
 
 test "the largest piece reaches from hem to hem, just below the roller" {
@@ -61,12 +60,12 @@ fn audit_piece(world: World, left: Int, right: Int, top: Int, bottom: Int) {
   expect piece.turns == framed.filter(turn => turn.strands != [none; 4])
 
   spans = framed.flat_map(turn => turn.strands.filter_map(laid => laid?.span))
-  expect Set.of(piece.shares.keys()) == Set.of(spans.map(span => span.thread))
-  for thread, share in piece.shares {
-    card = Account.of(world.maker.bobbin_of(thread) else panic("it's kept"), world.maker.lace)
-    expect share.here == spans.filter(span => span.thread == thread).sum(span => span.length) / 50
-    expect share.elsewhere >= 0 and share.here + share.elsewhere == card.laid
-    expect (share.number, share.yarn, share.wound, share.left, share.cut_off)
+  expect Set.of(piece.accounts.keys()) == Set.of(spans.map(span => span.thread))
+  for thread, account in piece.accounts {
+    card = Account.in_curtain(world.maker.bobbin_of(thread) else panic("it's kept"))
+    expect account.here == spans.filter(span => span.thread == thread).sum(span => span.length) / 50
+    expect account.elsewhere >= 0 and account.here + account.elsewhere == card.laid()
+    expect (account.number, account.yarn, account.wound, account.left, account.cut_off)
       == (card.number, card.yarn, card.wound, card.left, card.cut_off)
   }
 }
@@ -109,7 +108,7 @@ test "a thread has its account in a piece, even if the roller has passed its cut
   while world.maker.lace.top < tip.y - pitch { world.step(0.25) }
   while world.maker.lace.top <= tip.y { world.step(0.003) }
   expect world.maker.lace.top <= row * pitch
-  expect piece_of(world, (0, 1000), (2 * row, 2 * row + 20)).shares[thread].cut_off > 0
+  expect piece_of(world, (0, 1000), (2 * row, 2 * row + 20)).accounts[thread].cut_off > 0
 }
 
 // ## The hems

@@ -1,12 +1,14 @@
 // Touching and following threads as the lace goes onto the roller.
 import shading { Vec2 }
+import ./account { starts_on_roller }
 import ./curve { in_pitches }
-import ./readouts { Account }
 import ./rules/measure { pitch }
 import ./testing/audit { audit_light }
 import ./testing/makers { crest_of }
 import ./testing/visitor { run, tap, touch }
-import ./testing/worlds { card, first_screen, hurried, slashed_world, small_screen, spans_of }
+import ./testing/worlds {
+  card, card_tells_of_roller, first_screen, hurried, slashed_world, small_screen, spans_of,
+}
 import ./world { World }
 
 test "the card tells of the roller from the moment that it turns" {
@@ -18,7 +20,7 @@ test "the card tells of the roller from the moment that it turns" {
 
   // It's 572 rows from the first screen to row 700.
   for frame in 0..=70 * 4 {
-    expect card(world).number == number and card(world).starts_on_roller == (F64(frame) * 2.5 > 572)
+    expect card(world).number == number and card_tells_of_roller(world) == (F64(frame) * 2.5 > 572)
     world.step(0.25)
   }
 }
@@ -35,7 +37,7 @@ test "the card of a thread that was hung in later tells of the roller only once 
   var offsets = Set<Int>()
   while world.maker.lace.top < silk.hung_at.y + 2 {
     offset = world.maker.lace.top - silk.hung_at.y
-    expect card(world).starts_on_roller == (offset > 0)
+    expect card_tells_of_roller(world) == (offset > 0)
     if offset >= -1 { audit_light(world) }
     offsets.add(offset)
     world.step(0.003)
@@ -48,9 +50,9 @@ test "the card of a thread that's still at work says nothing of the roller" {
   set_time_limit(2m)
   var world = hurried(first_screen(), 130)
   tap(edit world, (640.0, 400.0))
-  expect world.roller_y() == 728.0 and card(world).left > 0 and not card(world).starts_on_roller
+  expect world.roller_y() == 728.0 and card(world).left > 0 and not card_tells_of_roller(world)
   for slot in world.maker.pillow.slots {
-    expect slot is :held(bobbin) and not Account.of(bobbin, world.maker.lace).starts_on_roller
+    expect slot is :held(bobbin) and not starts_on_roller(bobbin, world.maker.lace)
   }
 }
 

@@ -1,6 +1,6 @@
+import ./account { Account }
 import ./curve { in_pitches }
 import ./pattern/friezes
-import ./readouts { Account }
 import ./rules/bobbin { Yarn }
 import ./rules/pillow { slot_count }
 import ./testing/audit { audit, audit_light }
@@ -168,10 +168,10 @@ test "an undo after six seconds brings the threads back as they were, and leaves
   // A piece's cards agree with the curtain's, though these weren't wound in whole millimeters.
   piece = piece_of(world, (0, 1000), (340, 400))
   for bobbin in back {
-    share = piece.shares[bobbin.thread]
-    account = Account.of(world.maker.bobbin_of(bobbin.thread) else panic("it's kept"), lace)
-    expect (share.wound, share.left, share.here + share.elsewhere)
-      == (account.wound, account.left, account.laid)
+    in_piece = piece.accounts[bobbin.thread]
+    in_curtain = Account.in_curtain(world.maker.bobbin_of(bobbin.thread) else panic("it's kept"))
+    expect (in_piece.wound, in_piece.left, in_piece.here + in_piece.elsewhere)
+      == (in_curtain.wound, in_curtain.left, in_curtain.laid())
   }
 }
 

@@ -4,11 +4,12 @@ import icons { Icon }
 import extra/zoomable/buttons
 import widgets/dialog
 import widgets/toasts
+import ./account { Account }
 import ./draw/flat { FlatScene }
 import ./draw/picture
 import ./inspection { Inspection }
-import ./piece { Piece, Share }
-import ./readouts { LabelText, ShareCard }
+import ./piece { Piece }
+import ./readouts { LabelText, PieceCard }
 import ./surface { Inputs, Surface, longest_step }
 
 var to_save: List<Frozen<Piece>> = []
@@ -34,7 +35,7 @@ task save_pictures {
 
 pub view Viewer(piece: Frozen<Piece>, on.close) {
   var inputs = Inputs()
-  var share: Share? = none
+  var lit_account: Account? = none
   var can_zoom_in = true
   var can_zoom_out = false
   live label = piece.value.label()
@@ -61,7 +62,7 @@ pub view Viewer(piece: Frozen<Piece>, on.close) {
       inspection.resize(width, height)
       for input in @inputs.take_all() { inspection.handle(input) }
       inspection.step(seconds)
-      @share = inspection.lit_share()
+      @lit_account = inspection.lit_account()
       (@can_zoom_in, @can_zoom_out) =
         (inspection.camera.can_zoom_in(), inspection.camera.can_zoom_out())
       if edit scene is some(current) { current.draw(inspection, canvas) }
@@ -74,7 +75,7 @@ pub view Viewer(piece: Frozen<Piece>, on.close) {
 
   // Escape lets go of a lit thread first.
   fn escape() {
-    if @share is none or surface.has_gpu != true { on.close() } else { @inputs.push(:let_go) }
+    if @lit_account is none or surface.has_gpu != true { on.close() } else { @inputs.push(:let_go) }
   }
 
   <dialog.Dialog class="viewer" aria-label="The opened piece" on.close={escape()}>
@@ -93,8 +94,8 @@ pub view Viewer(piece: Frozen<Piece>, on.close) {
         aria-label="A piece of lace, lying on velvet. The arrow keys move it, plus and minus zoom, and Enter lights the thread in the middle."
         on.mount={await show(element)}
       />
-      if @share is some(share) {
-        <ShareCard share={share} on.close={@inputs.push(:let_go)}/>
+      if @lit_account is some(account) {
+        <PieceCard account={account} on.close={@inputs.push(:let_go)}/>
       }
       <buttons.Buttons
         can_zoom_in={@can_zoom_in}

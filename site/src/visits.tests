@@ -138,5 +138,5 @@ test "the rules hold when a random visit goes on until its own lace is on the ro
   // Every thread in the lace just below the roller still has its bobbin's account.
   top = world.maker.lace.top.ceil_div(pitch)
   piece = piece_of(world, (0, 1000), (2 * top, 2 * top + 400))
-  expect piece.shares.size > 1000 and piece.shares.all((_, share) => share.elsewhere >= 0)
+  expect piece.accounts.size > 1000 and piece.accounts.all((_, account) => account.elsewhere >= 0)
 }

@@ -6,7 +6,7 @@ import ../rules/bobbin { Bobbin }
 import ../rules/edge { column_count }
 import ../rules/measure { Spot, millimeter, pitch }
 import ../world { World }
-import ./worlds { card, spans_of }
+import ./worlds { card_tells_of_roller, spans_of }
 
 // A gap may wait 9 beats for its scallop to start. Then those 9 rows and its own 23 may all be
 // worked short-handed, at 1.35 beats each.
@@ -110,5 +110,5 @@ pub fn audit_light(world: World) {
   expect bobbin.thread == journey.thread and end == in_pitches(bobbin.tip)
 
   shows_start = start == hung_at and (top == 0 or start.y >= top)
-  expect card(world).starts_on_roller == not shows_start
+  expect card_tells_of_roller(world) == not shows_start
 }

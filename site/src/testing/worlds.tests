@@ -1,9 +1,10 @@
 // The worlds that tests start from, and what can be read off one.
 import time { Date }
+import ../account { Account, starts_on_roller }
 import ../frame { Frame }
 import ../inspection { Inspection }
 import ../piece { Piece }
-import ../readouts { Account, Tally }
+import ../readouts { Tally }
 import ../rules/bobbin { Span, ThreadId }
 import ../world { World }
 import ./makers { held_bobbins }
@@ -77,7 +78,11 @@ pub fn spans_of(thread: ThreadId, world: World) -> List<Span> {
 }
 
 pub fn card(world: World) -> Account {
-  Account.of(world.lit_bobbin() else panic("no thread is lit"), world.maker.lace)
+  Account.in_curtain(world.lit_bobbin() else panic("no thread is lit"))
+}
+
+pub fn card_tells_of_roller(world: World) -> Bool {
+  starts_on_roller(world.lit_bobbin() else panic("no thread is lit"), world.maker.lace)
 }
 
 // ## Pieces
