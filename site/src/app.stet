@@ -88,7 +88,7 @@ fn update_readouts(world: World) {
   @framing = world.framing
   @can_undo = not world.snips.is_empty()
   @sees_edge = world.camera.sees_edge(world.maker.beat)
-  (@can_zoom_in, @can_zoom_out) = (world.camera.can_zoom_in(), world.camera.can_zoom_out())
+  (@can_zoom_in, @can_zoom_out) = (world.camera.view.can_zoom_in(), world.camera.can_zoom_out())
 }
 
 view Page() {

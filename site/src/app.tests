@@ -365,7 +365,7 @@ test "a thread's start is ringed until its card tells of the roller, even once t
   for _ in 0..8 { drag(tab, (600.0, 200.0), (600.0, 600.0)) }
   pan(edit world, 0.0, 8 * 400.0)
   draw(tab)
-  on_ring = in_pitches(silk.hung_at) - vec2(0, F32(7 / world.camera.scale))
+  on_ring = in_pitches(silk.hung_at) - vec2(0, F32(7 / world.camera.view.scale))
   expect tab.texts(css(".thread h2")) == ["Red silk, bobbin 1061"]
   before = color_at(tab, seen_at(world, on_ring))
   expect before.r > before.b + 60 and not tab.has_text(css(".thread"), "roller")

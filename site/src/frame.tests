@@ -68,7 +68,7 @@ test "a frame stays between the hems and below the roller, and grows to 400 mm f
 test "a pinch, the wheel and the other button look around, and leave the frame as it was" {
   var world = first_screen()
   drag_frame(edit world, (400, 60), (600, 200))
-  scale = world.camera.scale
+  scale = world.camera.view.scale
   world.handle(:move(Motion { x: 640.0, y: 400.0, scale: 2.0 }))
 
   // The first finger slips before the second lands, and again after that has left.
@@ -79,10 +79,11 @@ test "a pinch, the wheel and the other button look around, and leave the frame a
   world.handle(:move(Motion { x: 320.0, y: 320.0, dx: 8.0, pointer_count: 1 }))
   world.handle(:lift)
 
-  held = world.camera.place_under(500.0, 350.0)
+  held = world.camera.view.place_under(500.0, 350.0)
   world.handle(:press(none))
   world.handle(:move(Motion { x: 540.0, y: 350.0, dx: 40.0, pointer_count: 1 }))
-  expect world.camera.scale == 4 * scale and world.camera.place_under(540.0, 350.0) == held
+  expect world.camera.view.scale == 4 * scale
+    and world.camera.view.place_under(540.0, 350.0) == held
   expect sides(world) == [400, 600, 60, 200]
 }
 

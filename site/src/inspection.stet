@@ -1,15 +1,15 @@
 // An opened piece, which can be looked over but not changed. None of it needs a GPU.
 import ./account { Account }
-import ./camera { Camera }
 import ./journey { Journey }
 import ./lace { Lace }
 import ./piece { Piece }
+import ./piece_camera { PieceCamera }
 import ./world { Input }
 
 pub type Inspection {
   piece: Frozen<Piece>,
   pub readonly lace: Lace,
-  pub readonly camera: Camera,
+  pub readonly camera: PieceCamera,
   pub readonly journey: Journey? = none,
   pub readonly seconds: F64 = 0.0,
 }
@@ -18,7 +18,7 @@ pub type Inspection {
 pub fn Inspection.new(take piece: Frozen<Piece>, width: F64, height: F64) -> Inspection {
   Inspection {
     lace: piece.value.as_lace(),
-    camera: Camera.fitted(piece.frame.mount(), width, height),
+    camera: PieceCamera(piece.frame.mount(), width, height),
     piece,
   }
 }
@@ -29,7 +29,7 @@ pub fn Inspection.handle(edit self, input: Input) {
   match input {
     :move(motion) => @camera.follow(motion)
     :zoom(factor) => @camera.zoom(factor)
-    :tap(point) => @journey = Journey.through(@camera.place_under(point.x, point.y), @lace)
+    :tap(point) => @journey = Journey.through(@camera.view.place_under(point.x, point.y), @lace)
     :let_go => @journey = none
     else => {}
   }

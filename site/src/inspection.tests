@@ -10,7 +10,7 @@ test "a touch on any of a thread's three stretches in a piece lights them all, a
   var rose = rose_in(1280.0, 740.0)
   whole = spans_of(599, first_screen()).map(span => (in_pitches(span.from), in_pitches(span.to)))
   for crest in crests_of(599, turns_in(rose.lace)) {
-    rose.handle(:tap(as_point(window_point(rose.camera, crest))))
+    rose.handle(:tap(as_point(window_point(rose.camera.view, crest))))
     expect rose.lit_account() == rose.piece.accounts[599]
   }
 
@@ -35,21 +35,22 @@ test "a touch on the velvet lights nothing, and nor does one on a piece with no 
 // With its velvet, the rose is 112 by 82 pitches.
 test "a piece is fitted to the window, and stays so as that changes" {
   var rose = rose_in(1120.0, 2000.0)
-  expect rose.camera.scale == 10.0 and window_point(rose.camera, vec2(250, 65)) == (560.0, 1000.0)
+  expect rose.camera.view.scale == 10.0
+    and window_point(rose.camera.view, vec2(250, 65)) == (560.0, 1000.0)
   rose.resize(2000.0, 410.0)
-  expect rose.camera.scale == 5.0 and not rose.camera.can_zoom_out()
+  expect rose.camera.view.scale == 5.0 and not rose.camera.can_zoom_out()
 }
 
 test "a piece zooms as closely as the curtain, can't be dragged away, and can be fitted again" {
   var rose = rose_in(1120.0, 820.0), world = first_screen()
   rose.handle(:zoom(99.0))
   world.handle(:zoom(99.0))
-  expect rose.camera.scale == world.camera.scale and not rose.camera.can_zoom_in()
+  expect rose.camera.view.scale == world.camera.view.scale and not rose.camera.view.can_zoom_in()
   rose.handle(:move(Motion { x: 0.0, y: 0.0, dx: 99_999.0, dy: -99_999.0, pointer_count: 1 }))
-  expect rose.camera.place_under(560.0, 410.0) == vec2(194, 106)
+  expect rose.camera.view.place_under(560.0, 410.0) == vec2(194, 106)
   rose.handle(:zoom(0.0))
   expect rose.camera == rose_in(1120.0, 820.0).camera
 
   rose.handle(:move(Motion { x: 0.0, y: 0.0, dx: 100.0, pointer_count: 1 }))
-  expect rose.camera.place_under(560.0, 410.0) == vec2(240, 65) and rose.camera.can_zoom_out()
+  expect rose.camera.view.place_under(560.0, 410.0) == vec2(240, 65) and rose.camera.can_zoom_out()
 }

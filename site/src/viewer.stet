@@ -64,7 +64,7 @@ pub view Viewer(piece: Frozen<Piece>, on.close) {
       inspection.step(seconds)
       @lit_account = inspection.lit_account()
       (@can_zoom_in, @can_zoom_out) =
-        (inspection.camera.can_zoom_in(), inspection.camera.can_zoom_out())
+        (inspection.camera.view.can_zoom_in(), inspection.camera.can_zoom_out())
       if edit scene is some(current) { current.draw(inspection, canvas) }
     }
   }

@@ -22,7 +22,7 @@ fn rose_as_in(tab: BrowserTab) -> Inspection {
 }
 
 fn color_on_piece(tab: BrowserTab, rose: Inspection, place: Vec2) -> TestColor {
-  color_at(tab, window_point(rose.camera, place), on: piece_canvas)
+  color_at(tab, window_point(rose.camera.view, place), on: piece_canvas)
 }
 
 fn is_velvet(color: TestColor) -> Bool { color is TestColor { r: 0..=20, b: 40..=70, a: 255, .. } }
@@ -30,7 +30,7 @@ fn is_velvet(color: TestColor) -> Bool { color is TestColor { r: 0..=20, b: 40..
 fn on_thread_600(rose: Inspection) -> Vec2 { crests_of(599, turns_in(rose.lace))[20] }
 
 fn touch_bobbin_600(tab: BrowserTab, rose: Inspection) {
-  click_at(tab, window_point(rose.camera, on_thread_600(rose)), on: piece_canvas)
+  click_at(tab, window_point(rose.camera.view, on_thread_600(rose)), on: piece_canvas)
   wait(1s)
 }
 

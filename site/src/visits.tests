@@ -13,8 +13,8 @@ import ./world { Input, Pace, Point, Settings, World }
 
 // Half of these are near the working edge, where the tools and the lacemaker meet.
 fn random_point(edit rng: Rng, world: World) -> Point {
-  edge = (world.maker.beat - F64(world.camera.view().top_left.y)) * world.camera.scale
-  near_edge = edge + (rng.float() - 0.5) * 40.0 * world.camera.scale
+  edge = (world.maker.beat - F64(world.camera.view.area().top_left.y)) * world.camera.view.scale
+  near_edge = edge + (rng.float() - 0.5) * 40.0 * world.camera.view.scale
   Point {
     x: rng.float() * 1000.0,
     y: if rng.chance(0.5) { near_edge } else { rng.float() * 760.0 },
@@ -38,7 +38,7 @@ fn random_gesture(edit rng: Rng, world: World) -> List<Input> {
     4..=7 => [:press(from), :tap(from)]
     8 => [:snip_lit_thread]
     9 => [:let_go]
-    10 => [:zoom((2.0 + rng.float() * 8.0) / world.camera.scale)]
+    10 => [:zoom((2.0 + rng.float() * 8.0) / world.camera.view.scale)]
     11 | 12 => [:undo_snip]
     else => [:go_to_edge]
   }

@@ -12,12 +12,12 @@ test "paint takes wherever a window can show the pillow ahead" (width: Pixels, h
     pan(edit world, 0.0, -99_999.0)
     for tenths in 5..=10 {
       (x, y) = (F64(width) / 2, F64(height * tenths) / 10)
-      place = world.camera.place_under(x, y)
+      place = world.camera.view.place_under(x, y)
       tap(edit world, (x, y))
       expect world.sketch.at(place).dense > 2 or not world.maker.is_ahead(place)
     }
 
-    expect world.maker.is_ahead(world.camera.place_under(0.0, F64(height)))
+    expect world.maker.is_ahead(world.camera.view.place_under(0.0, F64(height)))
   }
 }
 
@@ -25,7 +25,7 @@ test "the middle of a wide window, where Enter taps, can be brought to the first
   var world = World(2560.0, 1300.0)
   world.handle(:zoom(99.0))
   pan(edit world, 99_999.0, 0.0)
-  expect world.camera.place_under(1280.0, 650.0).x < 0
+  expect world.camera.view.place_under(1280.0, 650.0).x < 0
 }
 
 test "close up, the middle of any window goes as far as each hem" (width: Pixels, height: Pixels) {
@@ -34,6 +34,6 @@ test "close up, the middle of any window goes as far as each hem" (width: Pixels
   world.handle(:zoom(99.0))
   for (dx, hem) in [(99_999.0, F32(-1)), (-99_999.0, 499)] {
     pan(edit world, dx, 0.0)
-    expect world.camera.place_under(F64(width) / 2, 0.0).x == hem
+    expect world.camera.view.place_under(F64(width) / 2, 0.0).x == hem
   }
 }

@@ -2,7 +2,7 @@
 import shading { Vec2 }
 import time { Date }
 import extra/gestures { Motion }
-import ./camera { Camera }
+import ./curtain_camera { CurtainCamera }
 import ./drape { undraped }
 import ./frame { Corner, Framing }
 import ./fringe { Fringe }
@@ -77,7 +77,7 @@ pub type World {
   pub readonly maker: Lacemaker,
   pub readonly fringe: Fringe,
   pub readonly sketch: Sketch,
-  pub readonly camera: Camera,
+  pub readonly camera: CurtainCamera,
   pub readonly journey: Journey? = none,
   pub readonly framing: Framing = Framing(),
   pub readonly snips: Snips = Snips(),
@@ -95,7 +95,7 @@ pub fn World.new(width: F64, height: F64) -> World {
   var maker = Lacemaker()
   for _ in 0..head_start { maker.advance(1.0, friezes.mark_at) }
   World {
-    camera: Camera(width, height, maker.beat),
+    camera: CurtainCamera(width, height, maker.beat),
     fringe: Fringe(maker),
     sketch: Sketch(),
     maker,
@@ -156,7 +156,7 @@ fn World.move(edit self, motion: Motion) {
   // The last finger of a pinch mustn't paint as it leaves.
   if motion.pointer_count > 1 { @tool_at = none }
   if @framing.is_dragging() and motion.pointer_count == 1 {
-    @framing.drag_to(@corner_at(@camera.place_under(motion.x, motion.y)), @maker)
+    @framing.drag_to(@corner_at(@camera.view.place_under(motion.x, motion.y)), @maker)
   } else if @tool_at is some(last) and motion.pointer_count == 1 {
     @use_tool(last, motion)
   } else {
@@ -180,8 +180,8 @@ fn World.tap(edit self, place: Vec2) {
 // The pillow may have slid under the tool since it was at `last`. The hanging threads haven't,
 // since the window keeps up with them.
 fn World.use_tool(edit self, last: Vec2, motion: Motion) {
-  from = @camera.place_under(motion.x - motion.dx, motion.y - motion.dy)
-  to = @camera.place_under(motion.x, motion.y)
+  from = @camera.view.place_under(motion.x - motion.dx, motion.y - motion.dy)
+  to = @camera.view.place_under(motion.x, motion.y)
   match @settings.tool {
     :paint(brush) => {
       @sketch.stroke(brush, last, from)
@@ -233,7 +233,7 @@ fn World.undo_snip(edit self) {
   }
 }
 
-fn World.place_under(self, point: Point) -> Vec2 { @camera.place_under(point.x, point.y) }
+fn World.place_under(self, point: Point) -> Vec2 { @camera.view.place_under(point.x, point.y) }
 
 // The corner of the flat lace that's seen nearest to this place.
 fn World.corner_at(self, shown: Vec2) -> Corner {
@@ -268,7 +268,8 @@ pub fn World.step(edit self, seconds: F64) {
   pace = if is_waiting { Pace.paused } else { @settings.pace }
 
   // The work slows down for someone who leans in, or it would rush past too fast to follow.
-  beats = seconds * pace.beats_per_second * min(full_speed_scale / @camera.scale, 1.0).pow(0.75)
+  beats =
+    seconds * pace.beats_per_second * min(full_speed_scale / @camera.view.scale, 1.0).pow(0.75)
   @seconds += seconds
 
   // Bobbins make way for a brush, but they don't dodge the scissors.
@@ -286,7 +287,7 @@ pub fn World.step(edit self, seconds: F64) {
   @camera.follow_edge(@maker.beat, beats)
 
   // The window never shows more of the pillow than can be painted.
-  lowest = min(@maker.beat + farthest_ahead, @sketch.bottom() - @camera.half_height())
+  lowest = min(@maker.beat + farthest_ahead, @sketch.bottom() - @camera.view.half_height())
   @camera.keep_between(@roller_y(), lowest)
 }
 

@@ -21,7 +21,7 @@ test "each brush's paint is worked in its own stitches" {
     (Brush.open, [Stitch.torchon, :eyelet]),
   )
   world.settings.tool = :paint(brush)
-  middle = world.camera.place_under(400.0, 600.0)
+  middle = world.camera.view.place_under(400.0, 600.0)
   start_drag(edit world, (300.0, 600.0), (500.0, 600.0))
   run(edit world, 30)
   expect stitches_near(world, middle, brush.radius - 1.5) == Set.of(stitches)
@@ -33,7 +33,7 @@ test "paint far below the edge of a phone that shows all is worked in its turn" 
   world.settings = Settings { pace: :hurried, has_friezes: false }
   world.handle(:zoom(0.0))
   world.step(0.0)
-  middle = world.camera.place_under(200.0, 580.0)
+  middle = world.camera.view.place_under(200.0, 580.0)
   start_drag(edit world, (100.0, 580.0), (300.0, 580.0))
   run(edit world, 40)
   expect stitches_near(world, middle, 1.5) == Set.of([Stitch.cloth])
@@ -43,7 +43,7 @@ test "a stroke is unbroken if the hand rests while the pillow moves on" {
   var world = small_screen()
   start_drag(edit world, (480.0, 700.0), (500.0, 700.0))
   run(edit world, 2)
-  passed = world.camera.place_under(500.0, 700.0)
+  passed = world.camera.view.place_under(500.0, 700.0)
   run(edit world, 2)
   world.handle(:move(Motion { x: 520.0, y: 700.0, dx: 20.0, pointer_count: 1 }))
   expect world.sketch.at(passed).dense > 0
@@ -86,9 +86,9 @@ test "scissors that rest among the threads move on with them, and cut none" {
 
 test "a drag that starts on the lace moves the pillow, and paints nothing" {
   var world = small_screen()
-  held = world.camera.place_under(500.0, 350.0)
+  held = world.camera.view.place_under(500.0, 350.0)
   start_drag(edit world, (500.0, 350.0), (540.0, 470.0))
-  expect world.camera.place_under(540.0, 470.0) == held and world.sketch.stroke_count == 0
+  expect world.camera.view.place_under(540.0, 470.0) == held and world.sketch.stroke_count == 0
 }
 
 test "a pinch ahead of the edge paints nothing, even once a finger has lifted" {
@@ -96,7 +96,7 @@ test "a pinch ahead of the edge paints nothing, even once a finger has lifted" {
   world.handle(:press(Point { x: 500.0, y: 600.0 }))
   world.handle(:move(Motion { x: 500.0, y: 600.0, scale: 1.5, pointer_count: 2 }))
   world.handle(:move(Motion { x: 510.0, y: 600.0, dx: 10.0, pointer_count: 1 }))
-  expect world.camera.scale == 6.0 and world.sketch.stroke_count == 0
+  expect world.camera.view.scale == 6.0 and world.sketch.stroke_count == 0
 }
 
 test "a tap of the scissors cuts the one thread under them, and its bobbin falls away" {
@@ -141,7 +141,7 @@ test "a slash cuts the threads that it crosses, and the chosen silk replaces the
 test "without friezes, the lace is plain net" {
   var world = small_screen()
   world.settings.has_friezes = false
-  middle = world.camera.place_under(500.0, 600.0)
+  middle = world.camera.view.place_under(500.0, 600.0)
   run(edit world, 30)
   expect stitches_near(world, middle, 40) == Set.of([Stitch.tulle])
 }

@@ -23,7 +23,7 @@ fn seen_in_fringe(place: Vec2, fringe: Fringe, lens: Lens) -> Int? {
 test "the scissors choose the thread or bobbin that's drawn where they tap" {
   set_time_limit(2m)
   world = small_screen()
-  lens = Lens { view: world.camera.view(), pixel: 0.025, beat: 0, roller_y: 0, seconds: 0 }
+  lens = Lens { view: world.camera.view.area(), pixel: 0.025, beat: 0, roller_y: 0, seconds: 0 }
   var tapped = 0
   for k in 0..5000 {
     place = vec2(500 * random(2 * k), 120 + 40 * random(2 * k + 1))

@@ -17,7 +17,7 @@ pub fn FlatScene.new() -> FlatScene { FlatScene {} }
 
 pub fn FlatScene.draw(edit self, inspection: Inspection, canvas: HTMLCanvasElement) {
   var frame = Frame.new(canvas)
-  lens = flat_lens(inspection.camera.view(), frame.height, F32(inspection.seconds))
+  lens = flat_lens(inspection.camera.view.area(), frame.height, F32(inspection.seconds))
   @threads.update(inspection.lace, lens)
   work = frame.render_to_texture(frame.width, frame.height, transparent, (edit pass) => {
     pass.camera = lens.view

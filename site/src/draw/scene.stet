@@ -37,7 +37,7 @@ pub fn Scene.draw(edit self, world: World, canvas: HTMLCanvasElement) {
 }
 
 fn lens_on(world: World, pixels_high: Int) -> Lens {
-  view = world.camera.view()
+  view = world.camera.view.area()
   Lens {
     view,
     pixel: view.size.y / F32(pixels_high),

@@ -1,9 +1,9 @@
 // Does to a World what a visitor would. A point is in the window, and a place is on the flat lace.
 import shading { Vec2, vec2 }
 import extra/gestures { Motion }
-import ../camera { Camera }
 import ../drape { draped }
 import ../rules/bobbin { ThreadId }
+import ../viewport { Viewport }
 import ../world { Input, Point, World }
 import ./makers { crests_of, turns_in }
 
@@ -18,14 +18,14 @@ pub fn place_at(millimeters: (Int, Int)) -> Vec2 {
   vec2(F32(millimeters.0), F32(millimeters.1)) / 2
 }
 
-pub fn window_point(camera: Camera, place: Vec2) -> (F64, F64) {
-  offset = (place - camera.view().top_left).to_f64()
-  (offset.x * camera.scale, offset.y * camera.scale)
+pub fn window_point(view: Viewport, place: Vec2) -> (F64, F64) {
+  offset = (place - view.area().top_left).to_f64()
+  (offset.x * view.scale, offset.y * view.scale)
 }
 
 // The curtain hangs in folds, which move a place a little.
 pub fn seen_at(world: World, place: Vec2) -> (F64, F64) {
-  window_point(world.camera, draped(place, F32(world.maker.beat)))
+  window_point(world.camera.view, draped(place, F32(world.maker.beat)))
 }
 
 pub fn as_point(point: (F64, F64)) -> Point { Point { x: point.0, y: point.1 } }
