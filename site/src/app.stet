@@ -16,7 +16,7 @@ import ./piece { Piece }
 import ./presses
 import ./readouts { CurtainCard, Heading, Tally }
 import ./shelf
-import ./surface { Inputs, Surface, longest_step }
+import ./surface { Inputs, Surface, Tick }
 import ./world { Input, World }
 
 // A piece is thrown away only after a yes. Nothing else writes to the browser's storage but to
@@ -40,35 +40,27 @@ var can_zoom_in = true
 var can_zoom_out = true
 
 fn play(canvas: HTMLCanvasElement) {
-  var last_frame = await Window.next_frame()
-  size = surface.size_of(canvas)
-  var world = World(size.0, size.1)
-  var scene: Scene? = none, scene_gpu = surface.gpu_number
-  loop {
-    now = await Window.next_frame()
-    seconds = min((now - last_frame) / 1000.0, longest_step)
-    last_frame = now
+  await surface.animate(
+    canvas,
+    World.new,
+    Scene.new,
+    () => @inputs.forget(),
+    (edit world, edit scene, tick) => {
+      advance(edit world, tick)
 
-    if surface.has_gpu != true {
-      @inputs.forget()
-      continue
-    }
+      // An opened piece covers the whole window.
+      if not keeping.has_opened_piece { scene.draw(world, canvas) }
+    },
+  )
+}
 
-    if scene is none or scene_gpu != surface.gpu_number {
-      (scene, scene_gpu) = (Scene(world), surface.gpu_number)
-    }
-
-    (width, height) = surface.fit(canvas)
-    world.resize(width, height)
-    world.settings = controls.settings
-    for input in @inputs.take_all() { world.handle(input) }
-    if replace(edit @wants_piece, false) and world.piece(today()) is some(piece) { keep(piece) }
-    world.step(seconds)
-    update_readouts(world)
-
-    // An opened piece covers the whole window.
-    if not keeping.has_opened_piece and edit scene is some(current) { current.draw(world, canvas) }
-  }
+fn advance(edit world: World, tick: Tick) {
+  world.resize(tick.width, tick.height)
+  world.settings = controls.settings
+  for input in @inputs.take_all() { world.handle(input) }
+  if replace(edit @wants_piece, false) and world.piece(today()) is some(piece) { keep(piece) }
+  world.step(tick.seconds)
+  update_readouts(world)
 }
 
 fn today() -> time.Date { locale.local_date(Clock.now()) else time.date(Clock.now()) }

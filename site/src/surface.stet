@@ -1,4 +1,5 @@
-// A canvas that the GPU draws on, and the input that it gathers for its next frame.
+// A canvas that the GPU draws on, the loop of its frames, and the input that it gathers for the
+// next.
 import browser
 import gpu
 import graphics
@@ -7,11 +8,11 @@ import ./presses
 import ./world { Input, Point }
 
 // A hidden tab gets no frames, so the time between two is limited.
-pub const longest_step = 0.25
+const longest_step = 0.25
 
 // `gpu_number` changes whenever the GPU is replaced, since all that was on the old one is gone.
 pub var has_gpu: Bool? = none
-pub var gpu_number = 0
+var gpu_number = 0
 
 // A browser may take its GPU away, as after a long sleep, and then have none for a while.
 task find_gpu {
@@ -27,13 +28,44 @@ task find_gpu {
   }
 }
 
-// Gives the canvas the pixels that it needs, and returns its size in CSS pixels.
-pub fn fit(canvas: HTMLCanvasElement) -> (F64, F64) {
-  graphics.resize_to_display(canvas, most_pixels: 6_000_000)
-  size_of(canvas)
+// The time since the last frame, and the canvas's size in CSS pixels.
+pub data Tick { seconds: F64, width: F64, height: F64 }
+
+// Makes a model to suit the canvas's size, and then calls `on_frame` for each frame, or `on_blind`
+// while there's no GPU. A scene is what's kept on the GPU, so each GPU gets a new one.
+pub fn animate<Model: Owned, Scene: Owned>(
+  canvas: HTMLCanvasElement,
+  new_model: fn(F64, F64) -> Model,
+  new_scene: fn(Model) -> Scene,
+  on_blind: fn(),
+  on_frame: fn(edit Model, edit Scene, Tick),
+) {
+  var last_frame = await Window.next_frame()
+  size = size_of(canvas)
+  var model = new_model(size.0, size.1)
+  var scene: Scene? = none, scene_gpu = @gpu_number
+  loop {
+    now = await Window.next_frame()
+    seconds = min((now - last_frame) / 1000.0, longest_step)
+    last_frame = now
+    if @has_gpu != true {
+      on_blind()
+      continue
+    }
+
+    if scene is none or scene_gpu != @gpu_number {
+      (scene, scene_gpu) = (new_scene(model), @gpu_number)
+    }
+
+    graphics.resize_to_display(canvas, most_pixels: 6_000_000)
+    (width, height) = size_of(canvas)
+    if edit scene is some(current) {
+      on_frame(edit model, edit current, Tick { seconds, width, height })
+    }
+  }
 }
 
-pub fn size_of(canvas: HTMLCanvasElement) -> (F64, F64) {
+fn size_of(canvas: HTMLCanvasElement) -> (F64, F64) {
   (F64(max(canvas.client_width, 1)), F64(max(canvas.client_height, 1)))
 }
 

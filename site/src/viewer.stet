@@ -10,7 +10,7 @@ import ./draw/picture
 import ./inspection { Inspection }
 import ./piece { Piece }
 import ./readouts { LabelText, PieceCard }
-import ./surface { Inputs, Surface, longest_step }
+import ./surface { Inputs, Surface, Tick }
 
 var to_save: List<Frozen<Piece>> = []
 
@@ -41,32 +41,25 @@ pub view Viewer(piece: Frozen<Piece>, on.close) {
   live label = piece.value.label()
 
   fn show(canvas: HTMLCanvasElement) {
-    var last_frame = await Window.next_frame()
-    size = surface.size_of(canvas)
-    var inspection = Inspection(piece, size.0, size.1)
-    var scene: FlatScene? = none, scene_gpu = surface.gpu_number
-    loop {
-      now = await Window.next_frame()
-      seconds = min((now - last_frame) / 1000.0, longest_step)
-      last_frame = now
-      if surface.has_gpu != true {
-        @inputs.forget()
-        continue
-      }
+    await surface.animate(
+      canvas,
+      (width, height) => Inspection(piece, width, height),
+      _ => FlatScene(),
+      () => @inputs.forget(),
+      (edit inspection, edit scene, tick) => {
+        advance(edit inspection, tick)
+        scene.draw(inspection, canvas)
+      },
+    )
+  }
 
-      if scene is none or scene_gpu != surface.gpu_number {
-        (scene, scene_gpu) = (FlatScene(), surface.gpu_number)
-      }
-
-      (width, height) = surface.fit(canvas)
-      inspection.resize(width, height)
-      for input in @inputs.take_all() { inspection.handle(input) }
-      inspection.step(seconds)
-      @lit_account = inspection.lit_account()
-      (@can_zoom_in, @can_zoom_out) =
-        (inspection.camera.view.can_zoom_in(), inspection.camera.can_zoom_out())
-      if edit scene is some(current) { current.draw(inspection, canvas) }
-    }
+  fn advance(edit inspection: Inspection, tick: Tick) {
+    inspection.resize(tick.width, tick.height)
+    for input in @inputs.take_all() { inspection.handle(input) }
+    inspection.step(tick.seconds)
+    @lit_account = inspection.lit_account()
+    @can_zoom_in = inspection.camera.view.can_zoom_in()
+    @can_zoom_out = inspection.camera.can_zoom_out()
   }
 
   fn save() {
