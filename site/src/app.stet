@@ -78,7 +78,7 @@ fn update_readouts(world: World) {
   @lit_account = lit.map(Account.in_curtain)
   @is_start_on_roller = lit is some(bobbin) and starts_on_roller(bobbin, world.maker.lace)
   @framing = world.framing
-  @can_undo = not world.snips.is_empty()
+  @can_undo = world.can_undo()
   @sees_edge = world.camera.sees_edge(world.maker.beat)
   (@can_zoom_in, @can_zoom_out) = (world.camera.view.can_zoom_in(), world.camera.can_zoom_out())
 }

@@ -109,45 +109,18 @@ pub fn Frame.size_text(self) -> Text {
   "{width.with_commas()} by {height} mm"
 }
 
-// A frame that's up, if there is one, and the gesture that's making it. `first_tap` is a corner
-// that's waiting for its opposite.
-pub type Framing {
-  pub readonly frame: Frame? = none,
-  pub readonly first_tap: Corner? = none,
-  drag: Drag? = none,
-}
-  // So no frame can come back once the work has gone on.
-  claim @frame is not none or @drag?.frame is none
-
-// The rest is how things stood at the press, in case that turns out to begin a pinch.
-data Drag { anchor: Corner, frame: Frame?, first_tap: Corner? }
+// The frame that's up, if there is one. `first_tap` is a corner that's waiting for its opposite.
+pub type Framing { pub readonly frame: Frame? = none, pub readonly first_tap: Corner? = none }
 
 pub fn Framing.new() -> Framing { Framing {} }
 
 pub spec fn Framing.is_on_finished_lace(self, maker: Lacemaker) -> Bool {
-  (if @frame is some(frame) { frame.is_on_finished_lace(maker) })
-    and if @drag is some(drag) and drag.frame is some(frame) { frame.is_on_finished_lace(maker) }
+  if @frame is some(frame) { frame.is_on_finished_lace(maker) }
 }
 
-pub fn Framing.is_dragging(self) -> Bool { @drag is not none }
-
-pub fn Framing.press(edit self, anchor: Corner) {
-  @drag = Drag { anchor, frame: @frame, first_tap: @first_tap }
-}
-
-pub fn Framing.drag_to(edit self, far: Corner, maker: Lacemaker) {
-  drag = @drag else return
-  @frame = Frame.between(drag.anchor, far, maker)
+pub fn Framing.drag(edit self, anchor: Corner, far: Corner, maker: Lacemaker) {
+  @frame = Frame.between(anchor, far, maker)
   @first_tap = none
-}
-
-pub fn Framing.lift(edit self) { @drag = none }
-
-// Takes back whatever a drag that's under way has done.
-pub fn Framing.undo_drag(edit self) {
-  if @drag is some(drag) {
-    self = Framing { frame: drag.frame, first_tap: drag.first_tap }
-  }
 }
 
 pub fn Framing.tap(edit self, corner: Corner, maker: Lacemaker) {

@@ -8,40 +8,29 @@ const beats_to_undo = 15.0
 
 data Snip { threads: Set<ThreadId>, ended: F64 }
 
-// `slash` has the threads that have been cut since a press that's still held. It's the latest snip,
-// and its time doesn't run until the lift.
-pub type Snips { finished: List<Snip> = [], slash: Set<ThreadId> = Set() }
+// A slash joins these at its lift, so its time doesn't run until then.
+pub type Snips { finished: List<Snip> = [] }
 
 pub fn Snips.new() -> Snips { Snips {} }
 
-pub fn Snips.is_empty(self) -> Bool { @finished.is_empty() and @slash.is_empty() }
+pub fn Snips.is_empty(self) -> Bool { @finished.is_empty() }
 
-pub spec fn Snips.latest(self) -> Set<ThreadId>? {
-  if @slash.is_empty() { @finished.last()?.threads } else { @slash }
-}
+pub spec fn Snips.latest(self) -> Set<ThreadId>? { @finished.last()?.threads }
 
-pub fn Snips.add_single(edit self, thread: ThreadId, beat: F64) {
-  @finished.push(Snip { threads: Set.of([thread]), ended: beat })
-}
-
-pub fn Snips.add_to_slash(edit self, thread: ThreadId) { @slash.add(thread) }
-
-pub fn Snips.end_slash(edit self, beat: F64) {
-  if @slash.is_empty() { return }
-  @finished.push(Snip { threads: replace(edit @slash, Set()), ended: beat })
+// A gesture that cut nothing isn't a snip.
+pub fn Snips.add(edit self, take threads: Set<ThreadId>, beat: F64) {
+  if not threads.is_empty() { @finished.push(Snip { threads, ended: beat }) }
 }
 
 // The threads of the latest snip, which is then forgotten.
 pub fn Snips.take_latest(edit self) -> Set<ThreadId>? {
   claim identical(result, (old self).latest())
 
-  if not @slash.is_empty() { return replace(edit @slash, Set()) }
   (try @finished.pop()).threads
 }
 
 // Forgets each snip that's too old, or was so drawn out that silk has come for all of it.
 pub fn Snips.forget_old(edit self, maker: Lacemaker) {
-  // So the button never offers an undo that would bring nothing back.
   claim if @latest() is some(threads) {
     any thread in threads { maker.pillow.is_missing(thread) }
   }
@@ -61,10 +50,9 @@ pub fn Snips.forget_old(edit self, maker: Lacemaker) {
   @finished.retain(
     snip => maker.beat <= snip.ended + beats_to_undo and has_any(snip.threads, missing)
   )
-  if not has_any(@slash, missing) { @slash.clear() }
 }
 
-fn has_any(threads: Set<ThreadId>, missing: Set<ThreadId>) -> Bool {
+pub fn has_any(threads: Set<ThreadId>, missing: Set<ThreadId>) -> Bool {
   claim result == any thread in threads { missing.has(thread) }
 
   for thread in threads {

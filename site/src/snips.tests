@@ -33,10 +33,10 @@ fn count_of(yarn: Yarn, world: World) -> Int {
 
 test "a slash that's undone leaves no hole, darn or silk" {
   var world = with_scissors(), untouched = first_screen()
-  expect world.snips.is_empty() and undo(edit world) == 1000
+  expect not world.can_undo() and undo(edit world) == 1000
   slash(edit world, 510.0, 770.0)
-  expect world.maker.bobbins_at_work() == 878 and not world.snips.is_empty()
-  expect undo(edit world) == 1000 and world.snips.is_empty()
+  expect world.maker.bobbins_at_work() == 878 and world.can_undo()
+  expect undo(edit world) == 1000 and not world.can_undo()
   expect world.fringe.falling.is_empty()
   expect world.fringe.hanging.all((_, hanging) => hanging.opacity == 1)
 
@@ -84,7 +84,7 @@ test "a gesture that cut nothing isn't a snip, and a thread that's back can be c
   tap(edit world, (510.0, 445.0))
   tap(edit world, (640.0, 650.0))
   drag_and_lift(edit world, (500.0, 700.0), (700.0, 700.0))
-  expect undo(edit world) == 1000 and world.snips.is_empty()
+  expect undo(edit world) == 1000 and not world.can_undo()
   tap(edit world, (510.0, 445.0))
   expect world.maker.bobbins_at_work() == 999 and undo(edit world) == 1000
 }
@@ -100,7 +100,7 @@ test "the card's snip is undone with any tool, and the light goes with the threa
   world.settings.tool = :paint(:dense)
   drag_and_lift(edit world, (500.0, 650.0), (700.0, 650.0))
   (settings, paint) = (world.settings, copy world.sketch.cells)
-  expect undo(edit world) == 1000 and world.snips.is_empty()
+  expect undo(edit world) == 1000 and not world.can_undo()
   expect world.settings == settings and world.sketch.cells == paint and not paint.is_empty()
 
   after = card(world)
@@ -124,10 +124,10 @@ test "nothing is undone in the album, and a snip that's left goes on as ever" {
   expect undo(edit world) == 878
   run(edit world, 10)
   world.settings.is_in_album = false
-  expect not world.snips.is_empty()
+  expect world.can_undo()
   run(edit world, 20)
   expect bobbins_and_pins(world) == (1000, 42_963) and count_of(:madder, world) == 122
-  expect world.snips.is_empty()
+  expect not world.can_undo()
 }
 
 // ## While the work goes on
@@ -188,9 +188,9 @@ test "a snip can be undone for 15 rows, which is 6 seconds, or 1.5 in a hurry" {
 
   // The earlier one's time is up.
   var in_time = copy world
-  expect undo(edit in_time) == 999 and in_time.snips.is_empty()
+  expect undo(edit in_time) == 999 and not in_time.can_undo()
   world.step(0.01)
-  expect world.snips.is_empty() and undo(edit world) == 998
+  expect not world.can_undo() and undo(edit world) == 998
 }
 
 test "a slow slash can be undone for six seconds from its lift" {
@@ -208,7 +208,7 @@ test "silk that has come during a long slash stays, and the rest of the threads 
   var world = with_scissors()
   start_drag(edit world, (510.0, 445.0), (770.0, 445.0))
   run(edit world, 20)
-  expect world.snips.is_empty() and count_of(:madder, world) == 122
+  expect not world.can_undo() and count_of(:madder, world) == 122
 
   start_drag(edit world, (100.0, 445.0), (200.0, 445.0))
   silks = 122 + 1000 - world.maker.bobbins_at_work()
@@ -297,7 +297,7 @@ test "an undo brings back just what the latest snip of the last six seconds cut"
       snips.push(Remembered { bobbins: cut, second })
     }
 
-    expect world.snips.is_empty() == snips.is_empty()
+    expect world.can_undo() == not snips.is_empty()
   }
 
   audit(world.maker)

@@ -6,6 +6,7 @@ import ./curtain_camera { CurtainCamera }
 import ./drape { undraped }
 import ./frame { Corner, Framing }
 import ./fringe { Fringe }
+import ./gesture { FrameDrag, Gesture }
 import ./journey { Journey }
 import ./lacemaker { Lacemaker }
 import ./pattern/friezes
@@ -71,7 +72,6 @@ pub type Input =
   | let_go
   | drop_frame
 
-// `tool_at` is where the tool last touched the pillow, unless the latest press is to drag it.
 pub type World {
   pub settings: Settings = Settings {},
   pub readonly maker: Lacemaker,
@@ -80,15 +80,20 @@ pub type World {
   pub readonly camera: CurtainCamera,
   pub readonly journey: Journey? = none,
   pub readonly framing: Framing = Framing(),
-  pub readonly snips: Snips = Snips(),
   pub readonly seconds: F64 = 0.0,
   pointer: Point? = none,
-  tool_at: Vec2? = none,
+  gesture: Gesture = Gesture(),
+  snips: Snips = Snips(),
 }
   // The scissors find a thread's slot by the fringe, so that mustn't lag behind the pillow.
   claim @fringe.hangs_from(@maker.pillow)
   // Neither the roller nor the working edge ever comes inside a frame.
   claim @framing.is_on_finished_lace(@maker)
+  // Nor inside one that a pinch would bring back, since the work waits while there is one.
+  claim if @gesture.frame_drag is some(drag) {
+    drag.before.is_on_finished_lace(@maker)
+      and (@framing.frame is not none or drag.before.frame is none)
+  }
 
 // The window's size is in CSS pixels.
 pub fn World.new(width: F64, height: F64) -> World {
@@ -132,36 +137,38 @@ pub fn World.handle(edit self, input: Input) {
     :snip_lit_thread => if @journey?.thread is some(thread) { @snip(thread) }
     :undo_snip => @undo_snip()
     :let_go => @journey = none
-    :drop_frame => @framing = Framing()
+    :drop_frame => @drop_frame()
   }
 }
 
 fn World.press(edit self, point: Point?) {
-  @snips.end_slash(@maker.beat)
-  @tool_at = @place_ahead(point)
-
   // A second finger makes it a pinch, and the first may have slipped meanwhile.
-  @framing.undo_drag()
-  if @settings.tool == :keep and point is some(pressed) {
-    @framing.press(@corner_at(@place_under(pressed)))
-  }
+  if @gesture.frame_drag is some(drag) { @framing = drag.before }
+  @lift()
+  @gesture = Gesture(tool_at: @place_ahead(point), frame_drag: @frame_drag_from(point))
 }
 
-fn World.lift(edit self) {
-  @snips.end_slash(@maker.beat)
-  @framing.lift()
+fn World.frame_drag_from(self, point: Point?) -> FrameDrag? {
+  if @settings.tool != :keep { return none }
+  FrameDrag { anchor: @corner_at(@place_under(try point)), before: @framing }
 }
 
 fn World.move(edit self, motion: Motion) {
-  // The last finger of a pinch mustn't paint as it leaves.
-  if motion.pointer_count > 1 { @tool_at = none }
-  if @framing.is_dragging() and motion.pointer_count == 1 {
-    @framing.drag_to(@corner_at(@camera.view.place_under(motion.x, motion.y)), @maker)
-  } else if @tool_at is some(last) and motion.pointer_count == 1 {
-    @use_tool(last, motion)
-  } else {
-    @camera.follow(motion)
+  to = @camera.view.place_under(motion.x, motion.y)
+  match @gesture.move(motion.pointer_count, to) {
+    :drag_frame(anchor) => @framing.drag(anchor, @corner_at(to), @maker)
+    :use_tool(last) => {
+      @use_tool(last, @camera.view.place_under(motion.x - motion.dx, motion.y - motion.dy), to)
+    }
+    :move_lace => @camera.follow(motion)
   }
+}
+
+fn World.lift(edit self) { @snips.add(@gesture.lift(), @maker.beat) }
+
+fn World.drop_frame(edit self) {
+  @gesture.drop_frame()
+  @framing = Framing()
 }
 
 fn World.tap(edit self, place: Vec2) {
@@ -179,9 +186,7 @@ fn World.tap(edit self, place: Vec2) {
 
 // The pillow may have slid under the tool since it was at `last`. The hanging threads haven't,
 // since the window keeps up with them.
-fn World.use_tool(edit self, last: Vec2, motion: Motion) {
-  from = @camera.view.place_under(motion.x - motion.dx, motion.y - motion.dy)
-  to = @camera.view.place_under(motion.x, motion.y)
+fn World.use_tool(edit self, last: Vec2, from: Vec2, to: Vec2) {
   match @settings.tool {
     :paint(brush) => {
       @sketch.stroke(brush, last, from)
@@ -190,8 +195,6 @@ fn World.use_tool(edit self, last: Vec2, motion: Motion) {
     :snip => for thread in @fringe.crossed_by(from, to) { @snip(thread, is_in_slash: true) }
     :keep => {}
   }
-
-  @tool_at = to
 }
 
 fn World.snip(edit self, thread: ThreadId, is_in_slash: Bool = false) {
@@ -209,12 +212,23 @@ fn World.snip(edit self, thread: ThreadId, is_in_slash: Bool = false) {
 
   slot = @fringe.let_fall(thread) else return
   @maker.snip(slot, @settings.silk)
-  if is_in_slash { @snips.add_to_slash(thread) } else { @snips.add_single(thread, @maker.beat) }
+  if is_in_slash {
+    @gesture.add_to_slash(thread)
+  } else {
+    @snips.add(Set.of([thread]), @maker.beat)
+  }
 }
+
+// A slash that's under way is the latest.
+spec fn World.latest_snip(self) -> Set<ThreadId>? {
+  if @gesture.slash.is_empty() { @snips.latest() } else { @gesture.slash }
+}
+
+pub fn World.can_undo(self) -> Bool { not (@gesture.slash.is_empty() and @snips.is_empty()) }
 
 fn World.undo_snip(edit self) {
   // It brings back the latest snip's threads, and no others.
-  claim if not @settings.is_in_album and (old @snips).latest() is some(threads) {
+  claim if not @settings.is_in_album and (old self).latest_snip() is some(threads) {
     @maker.pillow.has_hung_back((old @maker).pillow, threads)
   } else {
     identical(@maker, old @maker)
@@ -223,7 +237,8 @@ fn World.undo_snip(edit self) {
   claim if @settings.is_in_album { identical(self, old self) }
 
   if @settings.is_in_album { return }
-  threads = @snips.take_latest() else return
+  slash = @gesture.take_slash()
+  threads = if slash.is_empty() { @snips.take_latest() else return } else { slash }
   renumbered = @maker.hang_back(threads)
   @fringe.hang_back(renumbered, @maker)
 
@@ -263,7 +278,7 @@ pub fn World.step(edit self, seconds: F64) {
   claim if @framing.frame is not none or @settings.is_in_album { identical(@maker, old @maker) }
   claim identical(@settings, old @settings)
 
-  if @settings.tool != :keep { @framing = Framing() }
+  if @settings.tool != :keep { @drop_frame() }
   is_waiting = @framing.frame is not none or @settings.is_in_album
   pace = if is_waiting { Pace.paused } else { @settings.pace }
 
@@ -279,7 +294,7 @@ pub fn World.step(edit self, seconds: F64) {
   }
 
   @fringe.step(@maker, F32(seconds), brush_at)
-  @snips.forget_old(@maker)
+  @forget_old_snips()
 
   @sketch.advance_to(@maker.first_open_row() - rows_looked_back)
   if edit @journey is some(journey) { journey.follow(@maker.lace, seconds) }
@@ -289,6 +304,16 @@ pub fn World.step(edit self, seconds: F64) {
   // The window never shows more of the pillow than can be painted.
   lowest = min(@maker.beat + farthest_ahead, @sketch.bottom() - @camera.view.half_height())
   @camera.keep_between(@roller_y(), lowest)
+}
+
+fn World.forget_old_snips(edit self) {
+  // So the button never offers an undo that would bring nothing back.
+  claim if @latest_snip() is some(threads) {
+    any thread in threads { @maker.pillow.is_missing(thread) }
+  }
+
+  @snips.forget_old(@maker)
+  @gesture.forget_mended_slash(@maker)
 }
 
 pub fn World.roller_y(self) -> F64 { F64(@maker.lace.top) / pitch }
