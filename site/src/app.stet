@@ -84,10 +84,8 @@ fn update_readouts(world: World) {
 }
 
 view Page() {
-  <main
+  <presses.Main
     class="dark"
-    on.mount={presses.watch(element)}
-    on.pointerup={presses.note_places(event)}
     on.keydown={
       if keeping.is_open { return }
       if event.key == "Escape" {
@@ -136,5 +134,5 @@ view Page() {
     if keeping.is_open { <AlbumDialog/> }
     <dialog.ConfirmDialog/>
     <toasts.ToastList/>
-  </main>
+  </presses.Main>
 }

@@ -1,4 +1,5 @@
-// Keeps each tap or click to what the visitor was aiming at, as buttons come and go.
+// Keeps each tap or click to what the visitor was aiming at. It doesn't press a button that has
+// come since it began, and for half a second it does nothing where a button has gone.
 import browser
 
 // This is in milliseconds, as the times of events are.
@@ -17,15 +18,23 @@ data Place { box: DOMRect, time: F64 }
 
 var places: List<Place> = []
 
-// This hears of each press before the buttons and the pictures do.
-pub fn watch(root: HTMLElement) {
+// The page's outermost element, which listens for both rules. The first uses the browser's own
+// listeners, since only those can stop a click before a button hears it. The second uses Stet's
+// handlers, since only their times follow the clock of a page test.
+pub view Main(children: view(), ...main) {
+  <main on.mount={guard_new_buttons(element)} on.pointerup={note_places(event)} ...>
+    children()
+  </main>
+}
+
+// ## Buttons that come
+
+fn guard_new_buttons(root: HTMLElement) {
   MutationObserver(changes => note_arrivals(changes)).observe(root, child_list: true, subtree: true)
   document.on_pointerdown(event => take_aim(event), capture: true)
   document.on_mousedown(event => stop_if_unaimed(event), capture: true)
   document.on_click(event => stop_if_unaimed(event), capture: true)
 }
-
-// ## Buttons that come
 
 fn note_arrivals(changes: [MutationRecord]) {
   // It has to be on the same clock as the presses.
@@ -57,8 +66,8 @@ fn stop_if_unaimed(event: MouseEvent) {
 
 // ## Buttons that go
 
-// Call this as a press ends, before it has made any button go.
-pub fn note_places(event: PointerEvent) {
+// This runs as a press ends, before its click has made any button go.
+fn note_places(event: PointerEvent) {
   @places.retain(place => event.time_stamp < place.time + half_a_second)
 
   // The buttons behind a dialog aren't there to be pressed.
@@ -69,7 +78,8 @@ pub fn note_places(event: PointerEvent) {
 }
 
 // Whether a press on a picture is where a button was a moment ago. That has gone, or it would have
-// had the press.
+// had the press. Such a press isn't stopped here, since its finger may yet be half of a pinch. So
+// each Surface asks.
 pub fn is_one_too_many(event: PointerEvent) -> Bool {
   @places.any(
     place => event.time_stamp < place.time + half_a_second
