@@ -70,7 +70,7 @@ pub view Toolbar(
   on.keep,
   on.cancel,
 ) {
-  <footer class="toolbar">
+  <footer class="toolbar" class.crowded={not sees_edge and framing.frame is not none}>
     if not sees_edge {
       <button class="back" class.primary={framing.frame is none} on.click={on.go_to_edge()}>
         "Back to the bobbins"
