@@ -1,8 +1,9 @@
 import shading { Vec2, vec2 }
-import test_tabs { BrowserTab, TestColor, becomes_true, css, wait }
+import test_tabs { BrowserTab, TestColor, css, wait }
 import ./inspection { Inspection }
 import ./testing/albums {
-  card_of_600, keep_framed, keep_piece, labels, open_piece_at, rose_label, visit_album,
+  card_of_600, keep_framed, keep_piece, labels, open_piece_at, rose_label, save_picture,
+  visit_album,
 }
 import ./testing/makers { crest_of, crests_of, strands_at, turns_in }
 import ./testing/png { colors_in, read_png }
@@ -79,16 +80,6 @@ test "a piece's card shows a snip that came before it was kept, even one that wa
   touch_bobbin_600(tab, rose_as_in(tab))
   expect tab.texts(css(".viewer .thread"))
     == ["Linen, bobbin 600 Wound 1255 mm Left 0 Here 207 Elsewhere 174 Cut off 874 Let go"]
-}
-
-// Saves the opened piece, and returns the file. Unless it `is_drawn`, only its size means anything.
-fn save_picture(tab: BrowserTab, is_drawn: Bool = true) -> List<u8> {
-  before = tab.downloads().size
-  tab.set_gpu_drawing(is_drawn)
-  tab.click("Save picture")
-  expect becomes_true(10s, () => tab.downloads().size > before)
-  tab.set_gpu_drawing(false)
-  tab.downloads()[before].body
 }
 
 fn size_in_pixels(file: [u8]) -> (Int, Int) {

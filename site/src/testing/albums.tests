@@ -42,3 +42,13 @@ pub fn open_piece_at(tab: BrowserTab, place: Int) {
   expect becomes_true(10s, () => tab.is_visible(css(".viewer")))
   wait(500ms)
 }
+
+// Saves the opened piece, and returns the file. Unless it `is_drawn`, only its size means anything.
+pub fn save_picture(tab: BrowserTab, is_drawn: Bool = true) -> List<u8> {
+  before = tab.downloads().size
+  tab.set_gpu_drawing(is_drawn)
+  tab.click("Save picture")
+  expect becomes_true(10s, () => tab.downloads().size > before)
+  tab.set_gpu_drawing(false)
+  tab.downloads()[before].body
+}
